@@ -1,0 +1,37 @@
+// The words and measures of the trade, which both the server and the page use.
+
+// The stages of production, in order.
+pub table Stage | label: Str {
+  accepted      | "Accepted"
+  copyediting   | "Copyediting"
+  typesetting   | "Typesetting"
+  author_proofs | "Author proofs"
+  corrections   | "Corrections"
+  finished      | "Finished"
+}
+
+pub table Kind  | label: Str {
+  article       | "Article"
+  communication | "Communication"
+  review        | "Review"
+  perspective   | "Perspective"
+  editorial     | "Editorial"
+  correction    | "Correction"
+}
+
+// A run of pages, which includes both its ends.
+pub data Span { first: Int, last: Int }
+
+pub fn Span.page_count(self) -> Int { @last - @first + 1 }
+
+pub fn Span.label(self) -> Text {
+  if @first == @last { "{@first}" } else { "{@first}–{@last}" }
+}
+
+// The label as it reads in a sentence.
+pub fn Span.phrase(self) -> Text {
+  if @first == @last { "page {@label()}" } else { "pages {@label()}" }
+}
+
+expect Span { first: 7, last: 7 }.phrase() == "page 7"
+expect Span { first: 7, last: 12 }.phrase() == "pages 7–12"

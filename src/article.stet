@@ -1,0 +1,55 @@
+// One article, as it's saved.
+import time
+import ../share/terms { Kind, Stage }
+
+// A form shows the message that follows each `where`.
+pub type Code = Text
+  where not it.is_blank() and it.char_count() <= 30, "Enter a manuscript ID of up to 30 characters."
+
+pub type Title = Text
+  where not it.is_blank() and it.char_count() <= 400, "Enter a title of up to 400 characters."
+
+pub type Authors = Text where it.char_count() <= 400, "Keep the authors to 400 characters."
+pub type Note = Text where it.char_count() <= 500, "Keep the note to 500 characters."
+pub type PageCount = Int where 1 <= it <= 999, "Enter a whole number of pages, from 1 to 999."
+
+// What the managing editor says about an article.
+pub data ArticleDetails {
+  code: Code,
+  title: Title,
+  authors: Authors = "",
+  kind: Kind = :article,
+  editor_id: Text? = none,
+}
+
+// What its production editor says. Until `is_firm`, the count is an estimate, and `firm_by` is when
+// they expect to know it.
+pub data Report {
+  stage: Stage = :accepted,
+  pages: PageCount,
+  is_firm: Bool = false,
+  firm_by: time.Date? = none,
+  note: Note = "",
+} where is_firm or stage is not :finished, "A finished article needs a firm page count."
+
+// `count_revision` lets a release notice a count that was changed and then changed back.
+pub data Article { id: Text, details: ArticleDetails, report: Report, count_revision: Int = 0 }
+
+pub fn Article.is_firm(self) -> Bool { @report.is_firm }
+pub fn Article.is_finished(self) -> Bool { @report.stage is :finished }
+
+pub fn Report.has_same_count(self, other: Report) -> Bool {
+  @pages == other.pages and @is_firm == other.is_firm
+}
+
+pub fn Article.with_report(self, report: Report) -> Article {
+  claim result.id == @id and result.details == @details and result.report == report
+  claim if report.pages == @report.pages and report.is_firm == @report.is_firm {
+    result.count_revision == @count_revision
+  } else {
+    result.count_revision > @count_revision
+  }
+
+  step = if report.has_same_count(@report) { 0 } else { 1 }
+  Article { ..self, report, count_revision: @count_revision + step }
+}
