@@ -20,7 +20,7 @@ pub table Kind  | label: Str {
 }
 
 // A run of pages, which includes both its ends.
-pub data Span { first: Int, last: Int }
+pub data Span { first: Size, last: Size }
 
 pub fn Span.page_count(self) -> Int { @last - @first + 1 }
 

@@ -1,5 +1,12 @@
-// One issue of the journal, as it's saved.
+// One issue of the journal, as it's saved, and the changes that can be made to it.
+must only panic explicitly
+
+import calls
 import time
+import server/store
+import ../share/terms { Span }
+import ./article { Article, Report }
+import ./numbering
 
 // A form shows the message that follows each `where`.
 pub type Serial = Int where 1 <= it <= 9_999, "Enter a number from 1 to 9,999."
@@ -14,4 +21,92 @@ pub data IssueDetails {
 
 pub fn IssueDetails.name(self) -> Text { "Vol. {@volume}, No. {@number}" }
 
-pub data Issue { details: IssueDetails }
+// `articles` is the running order. Pages are released from the front, so `released` has the final
+// pages of its first so many articles.
+pub type Issue {
+  pub readonly details: IssueDetails,
+  pub readonly articles: List<Article> = [],
+  pub readonly released: List<Span> = [],
+}
+  // Page numbers run without gaps or overlaps.
+  claim numbering.runs_on(@details.first_page, @articles, @released)
+  // A released article's count is firm, and so is every earlier one.
+  claim every i in 0..@released.size { i < @articles.size and @articles[i].report.is_firm }
+  // Released articles can't be moved or resized.
+  claim every method { keeps_released(old self, self) }
+
+pub Issue is store.Row
+
+pub fn Issue.new(details: IssueDetails) -> Issue { Issue { details } }
+
+// Whether each article that was released `before` has the same place, length and pages `after`.
+pub fn keeps_released(before: Issue, after: Issue) -> Bool {
+  before.released.size <= after.released.size and every i in 0..before.released.size {
+    after.articles[i].id == before.articles[i].id
+      and after.articles[i].report.pages == before.articles[i].report.pages
+      and after.released[i] == before.released[i]
+  }
+}
+
+// ## Reading
+
+pub fn Issue.position_of(self, article_id: Str) -> Size {
+  claim if succeeds {
+    result < @articles.size and @articles[result].id == article_id
+  }
+
+  @articles.find_where(it => it.id == article_id)
+    else fail calls.not_found("That article is no longer in this issue.")
+}
+
+pub fn Issue.is_released(self, position: Size) -> Bool { position < @released.size }
+
+// Returns every article's pages. Those past the released ones are provisional.
+pub fn Issue.spans(self) -> List<Span> { numbering.spans(@details.first_page, @articles) }
+
+fn Issue.check_not_released(self, position: Size, consequence: Str) {
+  if @is_released(position) {
+    code = @articles[position].details.code
+    fail calls.invalid(
+      "{code} has been released as {@released[position].phrase()}, so {consequence}."
+    )
+  }
+}
+
+// ## Changing
+
+pub fn Issue.append(edit self, added: Article) {
+  claim @articles == old @articles + [added]
+
+  @articles.push(added)
+}
+
+pub fn Issue.report(edit self, position: Size, report: Report) {
+  require position < @articles.size
+  claim if succeeds {
+    @articles[position] == (old @articles)[position].with_report(report)
+  }
+
+  claim if position >= old @released.size { succeeds }
+
+  saved = @articles[position]
+  if not report.has_same_count(saved.report) {
+    @check_not_released(position, "its page count can't change")
+  }
+
+  @articles[position] = saved.with_report(report)
+}
+
+// Moves the article at `from`, so that it ends up at `to`.
+pub fn Issue.move(edit self, from: Size, to: Size) {
+  require from < @articles.size and to < @articles.size
+  claim succeeds == (from >= old @released.size and to >= old @released.size)
+  claim is_permutation(@articles, old @articles)
+  claim if succeeds { @articles[to] == (old @articles)[from] }
+
+  @check_not_released(from, "it can't be moved")
+  @check_not_released(to, "nothing can go in front of it")
+  var order = copy @articles
+  order.insert(to, order.remove(from))
+  @articles = order
+}

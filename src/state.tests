@@ -17,7 +17,7 @@ test "only a managing editor can set someone else's name" {
 }
 
 test "only a managing editor can add an issue" {
-  added = Issue { details: IssueDetails { volume: 1, number: 1, first_page: 1 } }
+  added = Issue(IssueDetails { volume: 1, number: 1, first_page: 1 })
   for role in Role.all {
     expect is_allowed("ann", role, current => current.issues.put("new", added))
       == (role is :managing_editor)
