@@ -19,6 +19,16 @@ pub table Kind  | label: Str {
   correction    | "Correction"
 }
 
+// Where an article stands in the numbering. `ready` ones are firm, as is everything ahead of them.
+// The first that isn't firm is `blocking`. Behind it, firm ones are `waiting`.
+pub table Standing | label: Str {
+  released         | "Released"
+  ready            | "Ready to release"
+  blocking         | "Blocking"
+  waiting          | "Waiting"
+  estimated        | "Not firm yet"
+}
+
 // A run of pages, which includes both its ends.
 pub data Span { first: Size, last: Size }
 

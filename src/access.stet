@@ -24,3 +24,31 @@ pub fn may_manage(rank: Int) -> Bool { rank >= Role.managing_editor.rank }
 pub fn check_manages(tx: Tx) {
   if not may_manage(tx.role) { fail calls.forbidden("Only a managing editor can do that.") }
 }
+
+pub fn State.issue_to_manage(self, tx: Tx, id: Str) -> Issue {
+  check_manages(tx)
+  @find_issue(id)
+}
+
+// ## Reporting
+
+pub fn may_be_assigned(member: members.Member) -> Bool {
+  member.role >= Role.production_editor.rank and not member.disabled
+}
+
+pub fn may_report(user_id: Str, rank: Int, on: Article) -> Bool {
+  if may_manage(rank) { return true }
+  rank >= Role.production_editor.rank
+    and (on.details.editor_id is none or on.details.editor_id == user_id)
+}
+
+// Returns the issue, and the article's position in it.
+pub fn State.article_to_report_on(self, tx: Tx, issue_id: Str, id: Str) -> (Issue, Size) {
+  saved = @find_issue(issue_id)
+  position = saved.position_of(id)
+  if not may_report(tx.user_id, tx.role, saved.articles[position]) {
+    fail calls.forbidden("Only this article's editor or a managing editor can report on it.")
+  }
+
+  (saved, position)
+}

@@ -30,7 +30,7 @@ test "only a managing editor can tell what someone's email address is" with scen
 // What a role may use is listed after `except`, so a route that's added later has to refuse it.
 const not_for_viewers = """
   /_calls/* except /_calls/account/* /_calls/reset/* /_calls/sign_out /_calls/session
-  /_calls/issues/list
+  /_calls/issues/list /_calls/board/get
   """
 
 // This is called twice, on one server.
@@ -43,7 +43,7 @@ fn set_up_users(name: Str) -> Customer {
   Customer {
     people: [editor],
     staff: [copy manager],
-    staff_only: ["/_calls/people/*", "/_calls/issues/add"],
+    staff_only: ["/_calls/people/*", "/_calls/issues/add", "/_calls/articles/add"],
     refused: [(signed_out, "/_calls/account/me"), (viewer, not_for_viewers)],
     leavers: [(leaver, manager.new_call(Server.people.set_disabled(leaver_id, true)))],
   }

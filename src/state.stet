@@ -8,6 +8,7 @@ import server/members
 import server/saved_state { Tx }
 import server/store
 import ../share/roles { Role }
+import ./article { Article }
 import ./issue { Issue }
 
 pub type UserName = Text
@@ -52,9 +53,48 @@ pub State is saved_state.Stored {
       only_own_name or is_managing,
     )
 
-    is_untouched = issues.all_changes(before.issues, (_, _, _) => false)
-    tx.guard_rule("only a managing editor can change an issue", is_untouched or is_managing)
+    only_reports = issues.all_changes(before.issues, (_, was, now) => {
+      was is some(earlier)
+        and now is some(later)
+        and differs_only_in_reports(earlier, later, tx.user_id)
+        and tx.role >= Role.production_editor.rank
+    })
+
+    kept_roles = tx.keeps_rule(
+      "a production editor only reports, and a viewer changes nothing",
+      is_managing or only_reports,
+    )
+    proved require kept_roles
+
+    // Issue's own claims don't stop a whole row from being replaced or removed.
+    stays_released = issues.all_changes(before.issues, (_, was, now) => {
+      earlier = was else return true
+      if now is some(later) {
+        issue.keeps_released(earlier, later)
+      } else {
+        earlier.released.is_empty()
+      }
+    })
+
+    kept_released =
+      tx.keeps_rule("a released article keeps its place, length and pages", stays_released)
+    proved require kept_released
   }
+}
+
+// Whether all that has changed is the reports on articles that no other editor has.
+fn differs_only_in_reports(before: Issue, after: Issue, editor_id: Str) -> Bool {
+  after.details == before.details
+    and after.released == before.released
+    and after.articles.size == before.articles.size
+    and every i in 0..before.articles.size {
+      is_same_or_reported(before.articles[i], after.articles[i], editor_id)
+    }
+}
+
+fn is_same_or_reported(before: Article, after: Article, editor_id: Str) -> Bool {
+  if before.details.editor_id is some(owner) and owner != editor_id { return after == before }
+  after.id == before.id and after.details == before.details
 }
 
 pub fn State.save_issue(edit self, id: Str, take changed: Issue) { @issues.put(id, changed) }

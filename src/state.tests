@@ -1,9 +1,14 @@
 // These tests break each rule in `State.rules` on purpose. The mutations never do, so nothing else
 // would notice if a rule were weakened or removed.
-import ./issue { IssueDetails }
+import ./article { Report }
+import ./issue { issue_of }
 
+// Starts from an issue whose first article is released, and whose last is Pia's.
 fn is_allowed(user_id: Str, role: Role, make_edit: fn(edit State)) -> Bool {
-  before = State {}
+  var before = State {}, saved = issue_of("4 5? 6", released: 1), last = copy saved.articles[2]
+  (last.id, last.details.editor_id) = ("D", "pia")
+  saved.append(last)
+  before.issues.put("3", saved)
   var after = copy before, tx = saved_state.fake_tx(user_id, Moment.epoch(), role.rank)
   make_edit(edit after)
   saved_state.run_rules(before, after, edit tx)
@@ -17,9 +22,33 @@ test "only a managing editor can set someone else's name" {
 }
 
 test "only a managing editor can add an issue" {
-  added = Issue(IssueDetails { volume: 1, number: 1, first_page: 1 })
+  added = issue_of("")
   for role in Role.all {
     expect is_allowed("ann", role, current => current.issues.put("new", added))
       == (role is :managing_editor)
   }
+}
+
+fn may_change(user_id: Str, role: Role, change: fn(edit Issue) fails calls.CallError) -> Bool {
+  is_allowed(user_id, role, current => {
+    var saved = current.issues.get("3") else panic("it's there from the start")
+    change(edit saved) catch e { panic("{e}") }
+    current.save_issue("3", saved)
+  })
+}
+
+test "a production editor only reports, and a viewer changes nothing" {
+  report = Report { pages: 9 }
+  expect may_change("pia", :production_editor, it => it.report(each(1, 3), report))
+  expect not may_change("raj", :production_editor, it => it.report(3, report))
+  expect not may_change("pia", :viewer, it => it.report(3, report))
+  expect not may_change("pia", :production_editor, it => it.move(1, 2))
+  expect may_change("mo", :managing_editor, it => it.move(1, 2))
+}
+
+test "not even a managing editor can replace or remove what's released" {
+  expect may_change("mo", :managing_editor, it => { it = issue_of("4 7", released: 1) })
+  expect not may_change("mo", :managing_editor, it => { it = issue_of("5 7", released: 1) })
+  expect not may_change("mo", :managing_editor, it => { it = issue_of("4 7") })
+  expect not is_allowed("mo", :managing_editor, current => current.issues.remove("3"))
 }

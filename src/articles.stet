@@ -1,0 +1,59 @@
+// Adding articles to an issue, and reporting on them.
+import calls { Edit }
+import unicode
+import server/backend { Tx, User }
+import ./article { Article, ArticleDetails, PageCount, Report }
+import ./state { State }
+
+pub data NewArticle { details: ArticleDetails, pages: PageCount }
+
+// An article joins the end of the running order, with an estimated count.
+export mutation add(
+  user: User,
+  edit db: State,
+  edit tx: Tx,
+  issue_id: Text,
+  added: NewArticle,
+) -> Text {
+  var saved = db.issue_to_manage(tx, issue_id)
+  id = tx.new_id()
+  check_code_is_free(db, user, id, added.details.code)
+  check_editor(tx, added.details.editor_id)
+  saved.append(Article { id, details: added.details, report: Report { pages: added.pages } })
+  db.save_issue(issue_id, saved)
+  id
+}
+
+export mutation report(
+  edit db: State,
+  edit tx: Tx,
+  issue_id: Text,
+  id: Text,
+  change: Edit<Report>,
+) -> Report {
+  var (saved, position) = db.article_to_report_on(tx, issue_id, id)
+  was = copy saved.articles[position].report
+  var reported = change.over(was)
+  if reported.is_firm { reported.firm_by = none }
+  if reported == was { return was }
+
+  saved.report(position, reported)
+  db.save_issue(issue_id, saved)
+  reported
+}
+
+// A manuscript that was entered twice would be printed twice.
+fn check_code_is_free(db: State, user: User, id: Str, code: Str) {
+  wanted = unicode.name_key(code)
+  for (_, other) in db.all_issues(user) {
+    if other.articles.any(it => it.id != id and unicode.name_key(it.details.code) == wanted) {
+      fail calls.invalid("{code} is already in {other.details.name()}.")
+    }
+  }
+}
+
+fn check_editor(tx: Tx, editor_id: Text?) {
+  id = editor_id else return
+  if tx.members.get(id) is some(member) and state.may_be_assigned(member) { return }
+  fail calls.invalid("That person isn't an editor any more. Choose someone else.")
+}

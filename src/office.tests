@@ -1,0 +1,70 @@
+// The scenes' shared setting: a managing editor, a production editor and an issue.
+import calls { Edit }
+import server/scenarios { TestClient }
+import ../share/terms { Stage }
+import ./account { signed_in }
+import ./article { ArticleDetails, PageCount, Report }
+import ./articles { NewArticle }
+import ./board { Board, Entry }
+import ./issue { FirstPage, IssueDetails, Serial }
+import ./issues
+import ./people { invited }
+
+pub data Office { manager: TestClient, editor: TestClient, editor_id: Text, issue_id: Text }
+
+// Sets up Vol. 58, No. 3, which starts at page 101. `counts` is its running order, as in
+// "4! 10? 6", where "!" is finished, "?" is an estimate, and the rest are firm but still in
+// corrections. The articles are A, B, C and so on, and Pia is their editor.
+pub fn office_with(counts: Str) -> Office {
+  (editor, editor_id) = invited("pia", :production_editor)
+  var office = Office { manager: signed_in("admin"), editor, editor_id, issue_id: "" }
+  office = office.with_issue(3, 101)
+  for i, word in counts.split(' ').list() {
+    if not word.is_empty() { office.add("ABCDEFGHIJ"[i..i + 1], word) }
+  }
+
+  office
+}
+
+// Returns the same people, at work on a new issue.
+pub fn Office.with_issue(
+  self,
+  number: Serial,
+  first_page: FirstPage,
+  volume: Serial = 58,
+) -> Office {
+  issue_id = @manager.send(Server.issues.add(IssueDetails { volume, number, first_page }))
+  Office { ..self, issue_id }
+}
+
+pub fn Office.add(self, code: Str, count: Str) {
+  pages = count.replace("?", "").replace("!", "").to_int() else panic("not a count")
+  details = ArticleDetails { code, title: "Paper {code}", editor_id: @editor_id }
+  _ = @manager.send(Server.articles.add(@issue_id, NewArticle { details, pages }))
+  if count.ends_with("?") { return }
+  @report(code, pages, stage: if count.ends_with("!") { :finished } else { :corrections })
+}
+
+pub fn Office.report(
+  self,
+  code: Str,
+  pages: PageCount,
+  is_firm: Bool = true,
+  stage: Stage = :corrections,
+) {
+  entry = @entry(code)
+  change = Edit.of(entry.report, Report { stage, pages, is_firm })
+  _ = @editor.send(Server.articles.report(@issue_id, entry.id, change))
+}
+
+pub fn Office.address(self) -> Text { "/issues/{@issue_id}" }
+pub fn Office.board(self) -> Board { @manager.send(Server.board.get(@issue_id)) }
+
+pub fn Office.entry(self, code: Str) -> Entry {
+  copy (@board().entries.first_where(it => it.details.code == code) else panic("not listed"))
+}
+
+// Returns the running order as lines such as "A 101–104 ready".
+pub fn Office.order(self) -> List<Text> {
+  @board().entries.map(it => "{it.details.code} {it.span.label()} {it.standing.name}")
+}
