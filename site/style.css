@@ -7,9 +7,20 @@
   --radius: 0.5rem;
 }
 
+/* Each standing has one color, wherever it's drawn. */
+.is-released { --tone: light-dark(#1f4e8c, #8db4ea) }
+.is-ready { --tone: light-dark(#17724a, #62cf9a) }
+.is-blocking { --tone: light-dark(#b3261e, #ff9188) }
+.is-waiting { --tone: light-dark(#8f5a00, #ecb654) }
+.is-estimated { --tone: light-dark(#6b6660, #a9a49d) }
+.badge.standing { color: var(--tone); background: color-mix(in srgb, var(--tone) 12%, transparent) }
+
+.code { white-space: nowrap; font-variant-numeric: tabular-nums }
+dialog.roomy { width: 38rem; max-width: calc(100vw - 2rem) }
+dialog { overflow-wrap: break-word }
 .account-link { color: inherit; text-decoration: none; --gap: 0.5rem }
 .short-form { max-width: 28rem }
-.field-pair { display: grid; grid-template-columns: repeat(2, minmax(0, 1fr)); gap: 1rem }
+.field-pair { display: grid; align-items: start; grid-template-columns: repeat(2, minmax(0, 1fr)); gap: 1rem }
 
 /* Signing in */
 .doorway { padding-top: 12vh }
@@ -20,3 +31,5 @@
 .sign-in-again > .row { order: -1 }
 .sign-in-again::backdrop { background: var(--background) }
 fieldset[name=code] { display: contents }
+
+@media print { .no-print { display: none !important } }

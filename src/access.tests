@@ -3,6 +3,7 @@ import server/scenarios { anonymous }
 import server/two_worlds
 import ./account { joined, signed_in }
 import ./main { play }
+import ./office { Office }
 import ./people { invited }
 
 // This finds each export by itself, and fails if a visitor, someone who has left or a lower role
@@ -38,8 +39,13 @@ fn set_up_users(name: Str) -> Customer {
   (viewer, signed_out, manager) =
     (joined("viewer-{name}"), joined("old-{name}"), signed_in("admin"))
   expect signed_out.post("/_calls/sign_out", "").status() == 204
-  (editor, _) = invited(name, :production_editor)
+  (editor, editor_id) = invited(name, :production_editor)
   (leaver, leaver_id) = invited("left-{name}", :managing_editor)
+
+  // The test learns how to make each call from the ones that are made here.
+  office = Office { manager, editor, editor_id, issue_id: "" }.with_issue(1, 1, volume: name.size)
+  office.add("{name}-1", "4")
+  Office { ..office, editor: leaver, editor_id: leaver_id }.add("{name}-2", "6")
   Customer {
     people: [editor],
     staff: [copy manager],

@@ -17,7 +17,7 @@ export mutation add(user: User, edit db: State, edit tx: Tx, details: IssueDetai
   state.check_manages(tx)
   id = tx.new_id()
   check_number_is_free(db, user, id, details)
-  db.save_issue(id, Issue(details))
+  db.add_issue(id, Issue(details))
   id
 }
 

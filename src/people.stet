@@ -49,6 +49,17 @@ export query list(staff: Staff) -> List<Person> {
   })
 }
 
+pub data Editor { key id: Text, name: Text }
+
+// The people whom an article can be given to.
+export query editors(_: Staff) -> List<Editor> {
+  database.members()
+    .list().items
+    .filter(member => state.may_be_assigned(member))
+    .map(member => Editor { id: member.id, name: account.name_of(database.state(), member.id) })
+    .sorted_by(editor => editor.name[..])
+}
+
 // Adds a member, and mails them a link. Until they've used it, inviting them again sends a new one.
 // Checking the mail settings needs a port, which a transaction can't use. So this returns `After`,
 // and Invitation's `save` is the transaction.

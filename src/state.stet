@@ -97,4 +97,5 @@ fn is_same_or_reported(before: Article, after: Article, editor_id: Str) -> Bool 
   after.id == before.id and after.details == before.details
 }
 
+pub fn State.add_issue(edit self, id: Str, take added: Issue) { @issues.insert(id, added) }
 pub fn State.save_issue(edit self, id: Str, take changed: Issue) { @issues.put(id, changed) }

@@ -1,5 +1,6 @@
 // Setting up an issue.
 import editing { Draft }
+import router
 import widgets/dialog { AlertDialog }
 import ../../src/issues { IssueDetails }
 import ./layout { Field, FormButtons }
@@ -13,8 +14,8 @@ pub view NewIssueDialog(on.close) {
       edits={edit @draft}
       key={1}
       on.submit={
-        _ = await Server.issues.add(form)
-        on.close()
+        id = await Server.issues.add(form)
+        router.push("/issues/{id}")
       }
     >
       <IssueFields details={edit @draft}/>

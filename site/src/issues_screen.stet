@@ -17,6 +17,6 @@ view IssuesScreen() at "/" in Shell {
     }
   </header>
   if @listed.is_empty() { <p class="empty">"There are no issues yet."</p> }
-  for issue in @listed { <h3>{issue.name}</h3> }
+  for issue in @listed { <h3><a href="/issues/{issue.id}">{issue.name}</a></h3> }
   if @is_adding { <NewIssueDialog on.close={@is_adding = false}/> }
 }

@@ -1,0 +1,59 @@
+// One issue's status board.
+import icons { Icon }
+import locale
+import ../../src/board { Board }
+import ./article_forms { NewArticleDialog }
+import ./layout { Shell }
+import ./report_form { ReportDialog }
+import ./running_order { RunningOrder }
+
+// The dialogs belong to the screen, so they stay open if someone else moves the row that they're
+// for.
+pub type OpenDialog = new_article | report(Text)
+
+view BoardScreen(id: Text) at "/issues/{id}" in Shell {
+  live issue = await Server.board.get(id)
+  var open: OpenDialog? = none
+
+  <title>{@issue.name}</title>
+  <header>
+    <hgroup>
+      <h1>{@issue.name}</h1>
+      <p>{subtitle(@issue)}</p>
+    </hgroup>
+    if @issue.may_manage {
+      <div class="row no-print">
+        <button on.click={@open = :new_article}><Icon name={icons.plus}/>"Add article"</button>
+      </div>
+    }
+  </header>
+  if @issue.entries.is_empty() {
+    <p class="empty">
+      "This issue has no articles yet. The managing editor adds them, in running order."
+    </p>
+  } else {
+    <RunningOrder issue={@issue} on.open={@open = value}/>
+  }
+  if @open is some(open) {
+    <BoardDialog issue={@issue} open={open} on.close={@open = none}/>
+  }
+}
+
+view BoardDialog(issue: Board, open: OpenDialog, on.close) {
+  match open {
+    :new_article => <NewArticleDialog issue_id={issue.id} on.close={on.close()}/>
+    :report(id) => if issue.entries.first_where(it => it.id == id) is some(entry) {
+      <ReportDialog key={id} issue_id={issue.id} entry={entry} on.close={on.close()}/>
+    }
+  }
+}
+
+pub fn subtitle(issue: Board) -> Text {
+  page_count = issue.entries.sum(entry => entry.span.page_count())
+  var parts: List<Text> = [
+    issue.entries.size.with_noun("article", "articles"),
+    "{page_count.with_noun("page", "pages")} from page {issue.details.first_page}",
+  ]
+  if issue.details.press_date is some(day) { parts.push("Press date {locale.date(day)}") }
+  parts.join(" · ")
+}

@@ -1,0 +1,83 @@
+// These scenes read the board as people see it, and compare it with figures worked out by hand.
+import test_tabs { css }
+import server/scenarios { becomes_true }
+import ./main { play }
+import ./office { office_with }
+import ./people { invited }
+
+with scenarios
+
+test "each row shows its article's pages, stage, count and standing" with test_tabs {
+  play(() => {
+    office = office_with("4! 10? 1 3?")
+    tab = office.editor.open_tab(office.address())
+    expect tab.is_visible("4 articles · 18 pages from page 101")
+    expect tab.texts(css(".entry .pages")) == ["101–104", "~105–114", "~115", "~116–118"]
+    expect tab.texts(css(".entry .stage")) == ["Finished", "Accepted", "Corrections", "Accepted"]
+    expect tab.texts(css(".entry .count"))
+      == ["4 pages, firm", "About 10 pages", "1 page, firm", "About 3 pages"]
+    expect tab.texts(css(".entry .standing"))
+      == ["Ready to release", "Blocking", "Waiting", "Not firm yet"]
+  })
+}
+
+test "an article is added, its editor reports, and the other screen follows" with test_tabs {
+  play(() => {
+    office = office_with("")
+    manager = office.manager.open_tab(office.address())
+    expect manager.has_text(css(".empty"), "no articles yet")
+    manager.click("Add article")
+    manager.type("Title", "Paper A")
+    manager.type("Manuscript ID", "A")
+    manager.type("Kind", "Review")
+    manager.type("Editor", "pia")
+    manager.type("Estimated pages", "20")
+    manager.click("Add to the end")
+    expect manager.is_visible("A · Review · pia")
+
+    editor = office.editor.open_tab(office.address())
+    editor.click("Report on A")
+    editor.type("Page count", "22")
+    editor.click("This count is firm")
+    editor.click("Save report")
+    expect becomes_true(10s, () => manager.texts(css(".entry .pages")) == ["101–122"])
+  })
+}
+
+test "a report's mistakes are explained" with test_tabs {
+  play(() => {
+    office = office_with("10?")
+    tab = office.editor.open_tab(office.address())
+    tab.click("Report on A")
+    tab.type("Page count", "0")
+    tab.click("Save report")
+    expect tab.is_visible("Enter a whole number of pages, from 1 to 999.")
+    tab.type("Page count", "9")
+    tab.type("Stage", "Finished")
+    tab.click("Save report")
+    expect tab.is_visible("A finished article needs a firm page count.")
+    expect office.entry("A").report.pages == 10
+  })
+}
+
+test "a report doesn't silently overwrite one that was made meanwhile" with test_tabs {
+  play(() => {
+    office = office_with("10?")
+    tab = office.manager.open_tab(office.address())
+    tab.click("Report on A")
+    tab.type("Page count", "11")
+    office.report("A", 14)
+    tab.click("Save report")
+    expect tab.has_text(css("dialog"), "while you were editing")
+    expect office.entry("A").report.pages == 14
+  })
+}
+
+test "a viewer, or the editor of other articles, gets no buttons" with test_tabs {
+  play(() => {
+    office = office_with("4 10? 6")
+    tab = invited("vi", each(:viewer, :production_editor)).0.open_tab(office.address())
+    expect tab.count(css(".entry")) == 3
+    expect tab.count(css(".order button")) == 0 and tab.count(css("main > header button")) == 0
+  })
+}
