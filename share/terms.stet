@@ -34,6 +34,13 @@ pub data Span { first: Size, last: Size }
 
 pub fn Span.page_count(self) -> Int { @last - @first + 1 }
 
+pub fn Span.overlaps(self, other: Span) -> Bool { @first <= other.last and other.first <= @last }
+
+// Returns the whole of some spans that follow one another, or none if there are none.
+pub fn join(spans: [Span]) -> Span? {
+  Span { first: (try spans.first()).first, last: (try spans.last()).last }
+}
+
 pub fn Span.label(self) -> Text {
   if @first == @last { "{@first}" } else { "{@first}–{@last}" }
 }

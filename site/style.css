@@ -16,6 +16,10 @@
 .badge.standing { color: var(--tone); background: color-mix(in srgb, var(--tone) 12%, transparent) }
 
 .code { white-space: nowrap; font-variant-numeric: tabular-nums }
+.folio { font: 600 1.0625rem var(--font-heading); white-space: nowrap }
+.grow { flex: 1 1 14rem }
+.preview { max-height: 45vh; overflow-y: auto }
+.preview.outdated .folio { text-decoration: line-through; color: var(--muted-foreground) }
 dialog.roomy { width: 38rem; max-width: calc(100vw - 2rem) }
 dialog { overflow-wrap: break-word }
 .account-link { color: inherit; text-decoration: none; --gap: 0.5rem }

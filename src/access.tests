@@ -31,7 +31,7 @@ test "only a managing editor can tell what someone's email address is" with scen
 // What a role may use is listed after `except`, so a route that's added later has to refuse it.
 const not_for_viewers = """
   /_calls/* except /_calls/account/* /_calls/reset/* /_calls/sign_out /_calls/session
-  /_calls/issues/list /_calls/board/get
+  /_calls/issues/list /_calls/board/get /_calls/releases/objection
   """
 
 // This is called twice, on one server.
@@ -44,12 +44,15 @@ fn set_up_users(name: Str) -> Customer {
 
   // The test learns how to make each call from the ones that are made here.
   office = Office { manager, editor, editor_id, issue_id: "" }.with_issue(1, 1, volume: name.size)
-  office.add("{name}-1", "4")
+  office.add("{name}-1", "4!")
+  office.release(1)
   Office { ..office, editor: leaver, editor_id: leaver_id }.add("{name}-2", "6")
   Customer {
     people: [editor],
     staff: [copy manager],
-    staff_only: ["/_calls/people/*", "/_calls/issues/add", "/_calls/articles/add"],
+    staff_only: [
+      "/_calls/people/*", "/_calls/issues/add", "/_calls/articles/add", "/_calls/releases/release",
+    ],
     refused: [(signed_out, "/_calls/account/me"), (viewer, not_for_viewers)],
     leavers: [(leaver, manager.new_call(Server.people.set_disabled(leaver_id, true)))],
   }

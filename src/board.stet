@@ -8,6 +8,7 @@ import ./numbering
 import ./state { State }
 
 pub type ArticleDetails = article.ArticleDetails
+pub type Allotment = issue.Allotment
 pub type Report = article.Report
 
 // An article's place in the running order. Its `span` is provisional until it's released.
@@ -26,6 +27,7 @@ pub data Board {
   name: Text,
   details: IssueDetails,
   entries: List<Entry>,
+  releasable: List<Allotment>,
   may_manage: Bool,
 }
 
@@ -39,6 +41,7 @@ pub fn describe(db: State, user: User, id: Str, saved: Issue) -> Board {
     name: saved.details.name(),
     details: saved.details,
     entries: entries(db, user, saved),
+    releasable: saved.releasable(),
     may_manage: state.may_manage(user.role),
   }
 }

@@ -64,6 +64,8 @@ pub fn Issue.is_released(self, position: Size) -> Bool { position < @released.si
 // Returns every article's pages. Those past the released ones are provisional.
 pub fn Issue.spans(self) -> List<Span> { numbering.spans(@details.first_page, @articles) }
 
+pub fn Issue.released_span(self) -> Span? { terms.join(@released) }
+
 fn Issue.check_not_released(self, position: Size, consequence: Str) {
   if @is_released(position) {
     code = @articles[position].details.code
@@ -109,4 +111,54 @@ pub fn Issue.move(edit self, from: Size, to: Size) {
   var order = copy @articles
   order.insert(to, order.remove(from))
   @articles = order
+}
+
+// ## Releasing
+
+// One line of a release's preview: the pages that an article would get, and the count behind them.
+pub data Allotment { key id: Text, count_revision: Int, span: Span }
+
+// Returns all that could be released now.
+pub fn Issue.releasable(self) -> List<Allotment> {
+  claim @released.size + result.size == numbering.reach(@articles)
+
+  spans = @spans()
+  start = @released.size
+  List.filled_by(numbering.reach(@articles) - start, i => Allotment {
+    id: @articles[start + i].id,
+    count_revision: @articles[start + i].count_revision,
+    span: spans[start + i],
+  })
+}
+
+// Releases the articles in a preview, which may stop short of all that could be. Returns false if
+// the preview no longer holds.
+pub fn Issue.release(edit self, preview: [Allotment]) -> Bool {
+  spec start = old @released.size
+  claim @articles == old @articles and @details == old @details
+  claim @released
+    == (if result { old @released + preview.map(line => line.span) } else { old @released })
+
+  // Nothing is released on a count, or in an order, that has changed since the preview.
+  claim if result {
+    every i in 0..preview.size {
+      @articles[start + i].id == preview[i].id
+        and @articles[start + i].count_revision == preview[i].count_revision
+    }
+  }
+
+  // A preview that still holds is never refused.
+  claim if preview.size <= (old self).releasable().size
+      and preview == (old self).releasable()[..preview.size] {
+    result
+  }
+
+  if not @matches(preview) { return false }
+  @released += preview.map(line => line.span)
+  true
+}
+
+fn Issue.matches(self, preview: [Allotment]) -> Bool {
+  current = @releasable()
+  preview.size <= current.size and preview == current[..preview.size]
 }

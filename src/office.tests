@@ -9,6 +9,7 @@ import ./board { Board, Entry }
 import ./issue { FirstPage, IssueDetails, Serial }
 import ./issues
 import ./people { invited }
+import ./releases
 
 pub data Office { manager: TestClient, editor: TestClient, editor_id: Text, issue_id: Text }
 
@@ -55,6 +56,10 @@ pub fn Office.report(
   entry = @entry(code)
   change = Edit.of(entry.report, Report { stage, pages, is_firm })
   _ = @editor.send(Server.articles.report(@issue_id, entry.id, change))
+}
+
+pub fn Office.release(self, count: Size) {
+  @manager.send(Server.releases.release(@issue_id, @board().releasable[..count]))
 }
 
 pub fn Office.address(self) -> Text { "/issues/{@issue_id}" }

@@ -1,5 +1,5 @@
 // The pieces that describe an article, wherever it's listed.
-import ../../share/terms { Stage, Standing }
+import ../../share/terms { Span, Stage, Standing }
 import ../../src/board { Entry, Report }
 
 pub view StandingBadge(standing: Standing) {
@@ -13,6 +13,20 @@ pub view StageMeter(stage: Stage) {
       for step in Stage.all key step { <i class.done={Int(step) <= Int(stage)}></i> }
     </span>
   </div>
+}
+
+// An article in a preview, with the pages that it would get.
+pub view PreviewLine(entry: Entry, span: Span) {
+  <li>
+    <div>
+      {entry.details.title}
+      <small>
+        <span class="code">{entry.details.code}</span>
+        " · {entry.report.stage.label} · {count_label(entry.report)}"
+      </small>
+    </div>
+    <strong class="folio">{span.label()}</strong>
+  </li>
 }
 
 pub fn count_label(report: Report) -> Text {

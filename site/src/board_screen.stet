@@ -4,12 +4,13 @@ import locale
 import ../../src/board { Board }
 import ./article_forms { NewArticleDialog }
 import ./layout { Shell }
+import ./release_dialog { ReleaseDialog }
 import ./report_form { ReportDialog }
 import ./running_order { RunningOrder }
 
 // The dialogs belong to the screen, so they stay open if someone else moves the row that they're
 // for.
-pub type OpenDialog = new_article | report(Text)
+pub type OpenDialog = new_article | report(Text) | release
 
 view BoardScreen(id: Text) at "/issues/{id}" in Shell {
   live issue = await Server.board.get(id)
@@ -24,6 +25,9 @@ view BoardScreen(id: Text) at "/issues/{id}" in Shell {
     if @issue.may_manage {
       <div class="row no-print">
         <button on.click={@open = :new_article}><Icon name={icons.plus}/>"Add article"</button>
+        <button class="primary" disabled={@issue.releasable.is_empty()} on.click={@open = :release}>
+          "Preview release"
+        </button>
       </div>
     }
   </header>
@@ -42,6 +46,7 @@ view BoardScreen(id: Text) at "/issues/{id}" in Shell {
 view BoardDialog(issue: Board, open: OpenDialog, on.close) {
   match open {
     :new_article => <NewArticleDialog issue_id={issue.id} on.close={on.close()}/>
+    :release => <ReleaseDialog key={issue.id} issue={issue} on.close={on.close()}/>
     :report(id) => if issue.entries.first_where(it => it.id == id) is some(entry) {
       <ReportDialog key={id} issue_id={issue.id} entry={entry} on.close={on.close()}/>
     }

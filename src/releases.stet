@@ -1,0 +1,41 @@
+// Releasing page numbers. The page sends back the preview that it showed, and that is released
+// exactly or not at all.
+import calls
+import server/backend { Tx, User }
+import ./issue { Allotment, Issue }
+import ./state { State }
+
+export mutation release(edit db: State, edit tx: Tx, issue_id: Text, preview: List<Allotment>) {
+  db.save_issue(issue_id, after_release(db.issue_to_manage(tx, issue_id), preview))
+}
+
+// Says why this preview would now be refused, so that the page can warn before anyone presses.
+export query objection(user: User, db: State, issue_id: Text, preview: List<Allotment>) -> Text? {
+  saved = db.issue(user, issue_id)
+  _ = after_release(saved, preview) catch refusal { return refusal.message }
+  none
+}
+
+fn after_release(take saved: Issue, preview: [Allotment]) -> Issue {
+  if preview.is_empty() { fail calls.invalid("There's nothing to release.") }
+  if not saved.release(preview) { fail calls.invalid(what_changed(saved, preview)) }
+  saved
+}
+
+fn what_changed(saved: Issue, preview: [Allotment]) -> Text {
+  for line in preview {
+    position = saved.position_of(line.id) catch _ {
+      return "An article in this preview has left the issue."
+    }
+
+    current = saved.articles[position]
+    code = current.details.code
+    if saved.is_released(position) { return "{code} has already been released." }
+    if not current.is_firm() { return "The page count of {code} is no longer firm." }
+    if current.count_revision != line.count_revision {
+      return "The page count of {code} was changed after this preview was shown. It's now {current.report.pages}."
+    }
+  }
+
+  "The running order or the first page was changed after this preview was shown."
+}
