@@ -136,8 +136,10 @@ pub fn Issue.releasable(self) -> List<Allotment> {
 pub fn Issue.release(edit self, preview: [Allotment]) -> Bool {
   spec start = old @released.size
   claim @articles == old @articles and @details == old @details
-  claim @released
-    == (if result { old @released + preview.map(line => line.span) } else { old @released })
+  claim @released.size == start + (if result { preview.size } else { 0 })
+  claim if result {
+    every i in 0..preview.size { @released[start + i] == preview[i].span }
+  }
 
   // Nothing is released on a count, or in an order, that has changed since the preview.
   claim if result {
@@ -154,7 +156,7 @@ pub fn Issue.release(edit self, preview: [Allotment]) -> Bool {
   }
 
   if not @matches(preview) { return false }
-  @released += preview.map(line => line.span)
+  @released = @spans()[..@released.size + preview.size]
   true
 }
 
