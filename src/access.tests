@@ -47,11 +47,15 @@ fn set_up_users(name: Str) -> Customer {
   office.add("{name}-1", "4!")
   office.release(1)
   Office { ..office, editor: leaver, editor_id: leaver_id }.add("{name}-2", "6")
+  office.add("{name}-3", "8?")
+  office.move("{name}-3", "{name}-2")
+  office.move_blocker(office.move_preview())
   Customer {
     people: [editor],
     staff: [copy manager],
     staff_only: [
-      "/_calls/people/*", "/_calls/issues/add", "/_calls/articles/add", "/_calls/releases/release",
+      "/_calls/people/*", "/_calls/issues/add", "/_calls/articles/add", "/_calls/order/*",
+      "/_calls/releases/release",
     ],
     refused: [(signed_out, "/_calls/account/me"), (viewer, not_for_viewers)],
     leavers: [(leaver, manager.new_call(Server.people.set_disabled(leaver_id, true)))],

@@ -22,12 +22,23 @@ pub data Entry {
   may_report: Bool,
 }
 
+// An article that moving the blocker would free, and the pages that it would then get.
+pub data Freed { key id: Text, span: Span }
+
+// What would come of moving the blocker to the end. `next_blocker_id` is where numbering would then
+// stop, unless that's at the same article.
+pub data MovePreview { blocker_id: Text, freed: List<Freed>, next_blocker_id: Text? }
+
+// The articles behind the blocker whose counts are firm are `waiting`, and some are `finished` too.
+pub data HoldUp { blocker: Entry, waiting: Int, finished: Int, if_moved: MovePreview }
+
 pub data Board {
   key id: Text,
   name: Text,
   details: IssueDetails,
   entries: List<Entry>,
   releasable: List<Allotment>,
+  hold_up: HoldUp?,
   may_manage: Bool,
 }
 
@@ -36,11 +47,13 @@ export query get(user: User, db: State, issue_id: Text) -> Board {
 }
 
 pub fn describe(db: State, user: User, id: Str, saved: Issue) -> Board {
+  listed = entries(db, user, saved)
   Board {
     id,
     name: saved.details.name(),
     details: saved.details,
-    entries: entries(db, user, saved),
+    hold_up: hold_up(saved, listed),
+    entries: listed,
     releasable: saved.releasable(),
     may_manage: state.may_manage(user.role),
   }
@@ -78,4 +91,25 @@ fn standing(saved: Issue, position: Size) -> Standing {
   if position < reach { return :ready }
   if position == reach { return :blocking }
   if saved.articles[position].is_firm() { :waiting } else { :estimated }
+}
+
+fn hold_up(saved: Issue, listed: [Entry]) -> HoldUp? {
+  waiting = numbering.waiting(saved.articles)
+  HoldUp {
+    blocker: listed[try saved.blocker()],
+    waiting: waiting.size,
+    finished: waiting.count(it => it.is_finished()),
+    if_moved: try move_preview(saved),
+  }
+}
+
+pub fn move_preview(saved: Issue) -> MovePreview? {
+  position = try saved.blocker()
+  freed = saved.freed_by_moving_blocker()
+  spans = numbering.spans(saved.spans()[position].first, freed)
+  MovePreview {
+    blocker_id: saved.articles[position].id,
+    freed: List.filled_by(freed.size, i => Freed { id: freed[i].id, span: spans[i] }),
+    next_blocker_id: saved.articles.get(position + 1 + freed.size)?.id,
+  }
 }

@@ -113,6 +113,31 @@ pub fn Issue.move(edit self, from: Size, to: Size) {
   @articles = order
 }
 
+// ## Getting past the blocker
+
+pub fn Issue.blocker(self) -> Size? {
+  reach = numbering.reach(@articles)
+  if reach < @articles.size { reach } else { none }
+}
+
+// Returns the articles that could be numbered if the blocker went to the end.
+pub fn Issue.freed_by_moving_blocker(self) -> List<Article> {
+  position = @blocker() else return []
+  @articles[position + 1..][..numbering.firm_run_after(@articles, position)]
+}
+
+pub fn Issue.move_blocker_to_end(edit self) {
+  // The preview is honest: numbering then goes further by just the articles that it listed.
+  spec start = numbering.reach(old @articles)
+  spec freed = (old self).freed_by_moving_blocker()
+  claim numbering.reach(@articles) == start + freed.size
+  claim every i in 0..freed.size { @articles[start + i] == freed[i] }
+  claim is_permutation(@articles, old @articles)
+
+  position = @blocker() else return
+  @articles = @articles[..position] + @articles[position + 1..] + [@articles[position]]
+}
+
 // ## Releasing
 
 // One line of a release's preview: the pages that an article would get, and the count behind them.

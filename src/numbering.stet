@@ -49,13 +49,6 @@ pub fn firm_run_after(articles: [Article], position: Size) -> Size {
   reach(articles[position + 1..])
 }
 
-// The preview is honest: once the blocker is last, numbering goes just that much further.
-pub proof fn moving_the_blocker_frees_its_run(before: [Article], after: [Article]) {
-  require reach(before) < before.size
-  require after == before[..reach(before)] + before[reach(before) + 1..] + [before[reach(before)]]
-  claim reach(after) == reach(before) + firm_run_after(before, reach(before))
-}
-
 // The harm that `runs_on` is there to prevent: no two articles share a page.
 pub proof fn no_page_is_shared(
   first_page: Int,

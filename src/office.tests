@@ -1,13 +1,14 @@
 // The scenes' shared setting: a managing editor, a production editor and an issue.
-import calls { Edit }
+import calls { Edit, Seen }
 import server/scenarios { TestClient }
 import ../share/terms { Stage }
 import ./account { signed_in }
 import ./article { ArticleDetails, PageCount, Report }
 import ./articles { NewArticle }
-import ./board { Board, Entry }
+import ./board { Board, Entry, MovePreview }
 import ./issue { FirstPage, IssueDetails, Serial }
 import ./issues
+import ./order
 import ./people { invited }
 import ./releases
 
@@ -60,6 +61,18 @@ pub fn Office.report(
 
 pub fn Office.release(self, count: Size) {
   @manager.send(Server.releases.release(@issue_id, @board().releasable[..count]))
+}
+
+pub fn Office.move(self, code: Str, before: Str?) {
+  @manager.send(Server.order.move(@issue_id, @entry(code).id, before.map(it => @entry(it).id)))
+}
+
+pub fn Office.move_preview(self) -> MovePreview {
+  copy (@board().hold_up else panic("nothing is blocking")).if_moved
+}
+
+pub fn Office.move_blocker(self, preview: MovePreview) {
+  @manager.send(Server.order.move_blocker_to_end(@issue_id, Seen.of(preview)))
 }
 
 pub fn Office.address(self) -> Text { "/issues/{@issue_id}" }

@@ -6,6 +6,7 @@ import ./account_mail
 import ./articles
 import ./board
 import ./issues
+import ./order
 import ./people
 import ./releases
 import ./reset
@@ -24,6 +25,7 @@ pub fn add(edit router: backend.Router) {
   articles.add_routes(edit router)
   board.add_routes(edit router)
   issues.add_routes(edit router)
+  order.add_routes(edit router)
   people.add_routes(edit router)
   releases.add_routes(edit router)
   reset.add_routes(edit router)

@@ -1,6 +1,6 @@
 // The pieces that describe an article, wherever it's listed.
 import ../../share/terms { Span, Stage, Standing }
-import ../../src/board { Entry, Report }
+import ../../src/board { Board, Entry, Report }
 
 pub view StandingBadge(standing: Standing) {
   <span class="badge standing is-{standing.name}">{standing.label}</span>
@@ -37,4 +37,8 @@ pub fn count_label(report: Report) -> Text {
 // Page numbers that rest on an estimate are marked, so that nobody quotes them.
 pub fn pages_label(entry: Entry) -> Text {
   if entry.standing is :released | :ready { entry.span.label() } else { "~{entry.span.label()}" }
+}
+
+pub fn find_entry(issue: Board, id: Str) -> Entry? {
+  issue.entries.first_where(entry => entry.id == id)
 }

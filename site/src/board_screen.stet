@@ -3,14 +3,17 @@ import icons { Icon }
 import locale
 import ../../src/board { Board }
 import ./article_forms { NewArticleDialog }
+import ./article_parts { find_entry }
+import ./hold_up { HoldUpPanel }
 import ./layout { Shell }
+import ./move_dialog { MoveDialog }
 import ./release_dialog { ReleaseDialog }
 import ./report_form { ReportDialog }
 import ./running_order { RunningOrder }
 
 // The dialogs belong to the screen, so they stay open if someone else moves the row that they're
 // for.
-pub type OpenDialog = new_article | report(Text) | release
+pub type OpenDialog = new_article | report(Text) | release | move_blocker
 
 view BoardScreen(id: Text) at "/issues/{id}" in Shell {
   live issue = await Server.board.get(id)
@@ -36,6 +39,7 @@ view BoardScreen(id: Text) at "/issues/{id}" in Shell {
       "This issue has no articles yet. The managing editor adds them, in running order."
     </p>
   } else {
+    <HoldUpPanel issue={@issue} on.preview_move={@open = :move_blocker}/>
     <RunningOrder issue={@issue} on.open={@open = value}/>
   }
   if @open is some(open) {
@@ -47,7 +51,8 @@ view BoardDialog(issue: Board, open: OpenDialog, on.close) {
   match open {
     :new_article => <NewArticleDialog issue_id={issue.id} on.close={on.close()}/>
     :release => <ReleaseDialog key={issue.id} issue={issue} on.close={on.close()}/>
-    :report(id) => if issue.entries.first_where(it => it.id == id) is some(entry) {
+    :move_blocker => <MoveDialog issue={issue} on.close={on.close()}/>
+    :report(id) => if find_entry(issue, id) is some(entry) {
       <ReportDialog key={id} issue_id={issue.id} entry={entry} on.close={on.close()}/>
     }
   }

@@ -1,0 +1,79 @@
+// The board's three answers: how far numbering can go, what's blocking it, and what waits behind.
+import icons { Icon }
+import ../../src/board { Board, Entry, HoldUp }
+import ./article_parts { count_label }
+
+pub view HoldUpPanel(issue: Board, on.preview_move) {
+  <div class="answers">
+    <Reach entries={issue.entries}/>
+    if issue.hold_up is some(hold_up) {
+      <Blocker blocker={hold_up.blocker}/>
+      <Waiting hold_up={hold_up} on.preview_move={on.preview_move()}/>
+    } else {
+      <div class="answer blocker clear is-ready">
+        <h2>"Held up by"</h2>
+        <p class="figure">"Nothing"</p>
+        <p>
+          if issue.releasable.is_empty() {
+            "Every article has its final page numbers."
+          } else {
+            "Every count is firm."
+          }
+        </p>
+      </div>
+    }
+  </div>
+}
+
+view Reach(entries: [Entry]) {
+  live released = entries.count(entry => entry.standing is :released)
+  live ready = entries.count(entry => entry.standing is :ready)
+
+  <div class="answer reach is-ready">
+    <h2>"Numbering can go to"</h2>
+    <p class="figure">
+      if entries.last_where(entry => entry.standing is :released | :ready) is some(last) {
+        "Page {last.span.last}"
+      } else {
+        <span class="muted">"No page yet"</span>
+      }
+    </p>
+    <p>"That covers {@released + @ready} of {entries.size.with_noun("article", "articles")}."</p>
+    <p class="muted">"{@released} released, {@ready} ready to release"</p>
+  </div>
+}
+
+view Blocker(blocker: Entry) {
+  live report = blocker.report
+
+  <div class="answer blocker is-blocking">
+    <h2>"Held up by"</h2>
+    <p class="figure">{blocker.details.code}</p>
+    <p><strong>{blocker.details.title}</strong></p>
+    <p class="muted">
+      "{count_label(@report)} · {@report.stage.label} · {blocker.editor else "No editor"}"
+    </p>
+    if not @report.note.is_blank() { <p><em>{@report.note}</em></p> }
+  </div>
+}
+
+view Waiting(hold_up: HoldUp, on.preview_move) {
+  live unfinished = hold_up.waiting - hold_up.finished
+  live freed = hold_up.if_moved.freed.size
+
+  <div class="answer waiting is-waiting">
+    <h2>"Waiting behind it"</h2>
+    <p class="figure">{hold_up.finished.with_noun("finished article", "finished articles")}</p>
+    if @unfinished > 0 {
+      <p>
+        "And {@unfinished} still in production, with {if @unfinished == 1 { "a firm count" } else { "firm counts" }}."
+      </p>
+    }
+    if hold_up.waiting > 0 {
+      <p>"Moving it to the end would free " <strong>"{@freed} of {hold_up.waiting}"</strong> "."</p>
+      <button class="no-print" on.click={on.preview_move()}>
+        <Icon name={icons.arrow_down_to_line}/>"Preview the move"
+      </button>
+    }
+  </div>
+}

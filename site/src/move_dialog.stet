@@ -1,0 +1,64 @@
+// What moving the blocker to the end would free. Anyone can look, and a managing editor can do it.
+import calls
+import widgets/dialog { Dialog }
+import widgets/toasts
+import ../../src/board { Board, HoldUp }
+import ../../src/order
+import ./article_parts { PreviewLine, find_entry }
+
+pub view MoveDialog(issue: Board, on.close) {
+  <Dialog class="roomy" aria-label="Move preview" on.close={on.close()}>
+    if issue.hold_up is some(hold_up) {
+      <MovePreview issue={issue} hold_up={hold_up} on.close={on.close()}/>
+    } else {
+      <h2>"Every count is firm now, so nothing needs to move."</h2>
+      <footer><button on.click={on.close()}>"Close"</button></footer>
+    }
+  </Dialog>
+}
+
+view MovePreview(issue: Board, hold_up: HoldUp, on.close) {
+  live preview = hold_up.if_moved
+  live decision = calls.deciding_on(@preview)
+
+  action move() {
+    skip if running
+
+    code = copy hold_up.blocker.details.code
+    await Server.order.move_blocker_to_end(issue.id, @decision.seen)
+    toasts.show("Moved {code} to the end.", kind: :success)
+    await on.close()
+  }
+
+  <hgroup>
+    <h2>"If " <span class="code">{hold_up.blocker.details.code}</span> " goes to the end"</h2>
+    <p>{outcome(issue, hold_up)}</p>
+  </hgroup>
+  <form on.submit={move()}>
+    if not @preview.freed.is_empty() {
+      <ul class="list preview">
+        for freed in @preview.freed {
+          entry = find_entry(issue, freed.id) else continue
+          <PreviewLine entry={entry} span={freed.span}/>
+        }
+      </ul>
+    }
+    <footer>
+      <button type="button" on.click={on.close()}>"Close"</button>
+      if issue.may_manage { <button class="primary">"Move it to the end"</button> }
+    </footer>
+  </form>
+}
+
+fn outcome(issue: Board, hold_up: HoldUp) -> Text {
+  freed = hold_up.if_moved.freed
+  gain = match freed.last() {
+    some(last) => "That frees {freed.size.with_noun("article", "articles")}, and numbering can go to page {last.span.last}."
+    none => "That frees nothing yet."
+  }
+
+  match find_entry(issue, hold_up.if_moved.next_blocker_id else "") {
+    some(next) => "{gain} The next to block would be {next.details.code}."
+    none => "{gain} Nothing else is in the way."
+  }
+}

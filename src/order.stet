@@ -1,0 +1,37 @@
+// Changing an issue's running order.
+import calls { Seen }
+import server/backend { Tx }
+import ./board { MovePreview }
+import ./state { State }
+
+// Puts an article just before another, or else last. Naming the neighbor, and not a position, keeps
+// the meaning if the order has changed since the page was drawn.
+export mutation move(edit db: State, edit tx: Tx, issue_id: Text, id: Text, before: Text?) {
+  var saved = db.issue_to_manage(tx, issue_id)
+  from = saved.position_of(id)
+  gap = if before is some(neighbor) { saved.position_of(neighbor) } else { saved.articles.size }
+  to = if gap > from { gap - 1 } else { gap }
+  if to == from { return }
+
+  saved.move(from, to)
+  db.save_issue(issue_id, saved)
+}
+
+export mutation move_blocker_to_end(
+  edit db: State,
+  edit tx: Tx,
+  issue_id: Text,
+  seen: Seen<MovePreview>,
+) {
+  var saved = db.issue_to_manage(tx, issue_id)
+  preview = board.move_preview(saved)
+    else fail calls.invalid("Every count is firm now, so nothing needs to move.")
+  seen.check_unchanged(
+    preview,
+    message: "This preview has changed since you saw it, so nothing was moved.",
+  )
+  if saved.articles.last()?.id == preview.blocker_id { return }
+
+  saved.move_blocker_to_end()
+  db.save_issue(issue_id, saved)
+}
