@@ -1,5 +1,5 @@
 import test_tabs { css }
-import server/scenarios
+import server/scenarios { wait }
 import ./main { play }
 import ./office { office_with }
 
@@ -78,5 +78,38 @@ test "an article goes just before the one that's named, unless either is release
     expect office.order()[1..] == ["D 105–111 ready", "B 112–116 ready", "C 117–122 ready"]
     expect office.move("A", none) fails e and e.message.ends_with("it can't be moved.")
     expect office.move("B", "A") fails e and e.message.ends_with("nothing can go in front of it.")
+  })
+}
+
+test "a row is moved by its handle or its menu, and a released one has no handle" with test_tabs {
+  play(() => {
+    office = office_with("4 10? 6 3")
+    office.release(1)
+    tab = office.manager.open_tab(office.address())
+    expect not tab.is_visible("Move A")
+    tab.press_in("Move B", "space")
+    tab.press("down")
+    tab.press("space")
+    expect tab.texts(css(".entry .code")).join("") == "ACBD"
+
+    tab.click("More for D")
+    tab.click("Move ahead of the blocker")
+    expect tab.texts(css(".entry .code")).join("") == "ACDB"
+    expect tab.texts(css(".entry .pages")) == ["101–104", "105–110", "111–113", "~114–123"]
+  })
+}
+
+test "a move that's overtaken by a release goes back, and says why" with test_tabs {
+  play(() => {
+    office = office_with("4 6")
+    tab = office.manager.open_tab(office.address())
+    tab.set_network(:late_request(2s))
+    tab.click("More for A")
+    tab.click("Move to the end")
+    expect tab.texts(css(".entry .code")) == ["B", "A"]
+    office.release(1)
+    wait(10s)
+    expect tab.texts(css(".entry .code")) == ["A", "B"]
+    expect tab.has_text(css("body"), "A has been released as pages 101–104, so it can't be moved.")
   })
 }

@@ -1,4 +1,25 @@
-.order { list-style: none; margin: 0; padding: 0; display: grid; gap: 0.375rem }
+.orders, .order { list-style: none; margin: 0; padding: 0; display: grid; gap: 0.375rem }
+
+.order > :global(li) {
+  display: flex;
+  align-items: center;
+  gap: 0.375rem;
+  min-width: 0;
+  margin: 0;
+  padding: 0.55rem 0.625rem 0.55rem 0.375rem;
+  border: 1px solid var(--border);
+  border-radius: var(--radius);
+  background: var(--card);
+}
+
+.order > :global(li:has(.is-released)) { background: var(--muted); border-color: transparent }
+
+.order > :global(li:has(.is-blocking)) {
+  border-color: var(--destructive);
+  background: color-mix(in srgb, var(--destructive) 4%, var(--card));
+}
+
+.lock { flex: none; width: 1.75rem; display: grid; place-items: center; color: var(--muted-foreground) }
 
 .entry {
   flex: 1;

@@ -1,17 +1,65 @@
 // An issue's articles, in the order that they'll be printed.
+import icons { Icon }
+import extra/sortable { Sortable }
+import widgets/menus { Menu, MenuItem }
 import ../../src/board { Board, Entry }
+import ../../src/order
 import ./article_parts { StageMeter, StandingBadge, count_label, pages_label }
 import ./board_screen { OpenDialog }
 
 pub view RunningOrder(issue: Board, on.open: OpenDialog) {
-  <ul class="order" aria-label="Running order">
-    for entry in issue.entries {
-      <li><EntryRow entry={entry} on.open={on.open(value)}/></li>
+  live fixed = issue.entries.filter(entry => entry.standing is :released or not issue.may_manage)
+
+  // A dropped row stays where it was put while the move is being saved.
+  live movable = with_moves(
+    issue.entries[@fixed.size..],
+    Server.order.move.pending.map(call => (call.args.id, call.args.before)),
+  )
+
+  <div class="orders">
+    if not @fixed.is_empty() {
+      <ul class="order" aria-label={if issue.may_manage { "Released" } else { "Running order" }}>
+        for entry in @fixed {
+          <li>
+            <span class="lock">
+              if entry.standing is :released { <Icon name={icons.lock}/> }
+            </span>
+            <EntryRow issue={issue} entry={entry} on.open={on.open(value)}/>
+          </li>
+        }
+      </ul>
     }
-  </ul>
+    if not @movable.is_empty() {
+      <Sortable
+        class="order"
+        label="Running order"
+        items={@movable}
+        id={entry => entry.id}
+        name={entry => entry.details.code}
+        by_handle_only={true}
+        on.move={Server.order.move(issue.id, value.id, value.before)}
+      >
+        view row(entry) {
+          <EntryRow issue={issue} entry={entry} on.open={on.open(value)}/>
+        }
+      </Sortable>
+    }
+  </div>
 }
 
-view EntryRow(entry: Entry, on.open: OpenDialog) {
+// Each move is an article's id, and that of the one that it goes before.
+fn with_moves(entries: [Entry], moves: [(Text, Text?)]) -> List<Entry> {
+  var moved: List<Entry> = entries
+  for (id, before) in moves {
+    from = moved.find_where(it => it.id == id) else continue
+    entry = moved.remove(from)
+    moved.insert(moved.find_where(it => it.id == before) else moved.size, entry)
+  }
+
+  moved
+}
+
+view EntryRow(issue: Board, entry: Entry, on.open: OpenDialog) {
   live details = entry.details
 
   <div class="entry is-{entry.standing.name}">
@@ -37,6 +85,21 @@ view EntryRow(entry: Entry, on.open: OpenDialog) {
           "Report"
         </button>
       }
+      if issue.may_manage and entry.standing is not :released {
+        <EntryMenu issue={issue} entry={entry}/>
+      }
     </div>
   </div>
+}
+
+view EntryMenu(issue: Board, entry: Entry) {
+  <Menu class="ghost icon small" aria-label="More for {entry.details.code}">
+    view label() { <Icon name={icons.ellipsis}/> }
+    if entry.standing is :waiting and issue.hold_up is some(hold_up) {
+      <MenuItem on.click={Server.order.move(issue.id, entry.id, hold_up.blocker.id)}>
+        "Move ahead of the blocker"
+      </MenuItem>
+    }
+    <MenuItem on.click={Server.order.move(issue.id, entry.id, none)}>"Move to the end"</MenuItem>
+  </Menu>
 }
