@@ -1,4 +1,4 @@
-// Who may see and do what. State's issues are private to this module, so queries and mutations get
+// Who may see and do what. State's tables are private to this module, so queries and mutations get
 // them from these functions, and don't test the caller themselves.
 part of state
 
@@ -11,6 +11,17 @@ pub fn State.issue(self, _user: User, id: Str) -> Issue { @find_issue(id) }
 // Returns each issue with its id, in the order of publication.
 pub fn State.all_issues(self, _user: User) -> List<(Text, Issue)> {
   @issues.all().to_list().sorted_by(((_, saved)) => (saved.details.volume, saved.details.number))
+}
+
+// Returns a page of an issue's history, newest first.
+pub fn State.history(
+  self,
+  _user: User,
+  issue_id: Str,
+  cursor: Str,
+  size: Size,
+) -> store.Page<Event> {
+  @events.all().under(issue_id).reversed().page(cursor, size, (_, event) => some(copy event))
 }
 
 fn State.find_issue(self, id: Str) -> Issue {

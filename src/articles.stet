@@ -20,7 +20,12 @@ export mutation add(
   check_code_is_free(db, user, id, added.details.code)
   check_editor(tx, added.details.editor_id)
   saved.append(Article { id, details: added.details, report: Report { pages: added.pages } })
-  db.save_issue(issue_id, saved)
+  db.save_issue(
+    edit tx,
+    issue_id,
+    saved,
+    "added {added.details.code}, at about {added.pages.with_noun("page", "pages")}",
+  )
   id
 }
 
@@ -38,8 +43,31 @@ export mutation report(
   if reported == was { return was }
 
   saved.report(position, reported)
-  db.save_issue(issue_id, saved)
+  code = copy saved.articles[position].details.code
+  db.save_issue(edit tx, issue_id, saved, "reported on {code}: {differences(was, reported)}")
   reported
+}
+
+fn differences(was: Report, now: Report) -> Text {
+  var parts = List<Text>()
+  if now.stage != was.stage { parts.push("{was.stage.label} → {now.stage.label}") }
+  if now.pages != was.pages {
+    parts.push("{was.pages} → {now.pages.with_noun("page", "pages")}")
+  }
+
+  if now.is_firm != was.is_firm {
+    parts.push(if now.is_firm { "count is firm" } else { "count is no longer firm" })
+  }
+
+  if now.firm_by != was.firm_by and not now.is_firm {
+    parts.push(if now.firm_by is some(day) { "expected firm by {day}" } else { "date removed" })
+  }
+
+  if now.note != was.note {
+    parts.push(if now.note.is_blank() { "note removed" } else { "“{now.note}”" })
+  }
+
+  parts.join(", ")
 }
 
 // A manuscript that was entered twice would be printed twice.

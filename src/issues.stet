@@ -15,15 +15,13 @@ export query list(user: User, db: State) -> List<ListedIssue> {
 
 export mutation add(user: User, edit db: State, edit tx: Tx, details: IssueDetails) -> Text {
   state.check_manages(tx)
-  id = tx.new_id()
-  check_number_is_free(db, user, id, details)
-  db.add_issue(id, Issue(details))
-  id
+  check_number_is_free(db, user, details)
+  db.add_issue(edit tx, Issue(details), "set up the issue, starting at page {details.first_page}")
 }
 
-fn check_number_is_free(db: State, user: User, id: Str, details: IssueDetails) {
-  for (other_id, other) in db.all_issues(user) {
-    if other_id != id and other.details.name() == details.name() {
+fn check_number_is_free(db: State, user: User, details: IssueDetails) {
+  for (_, other) in db.all_issues(user) {
+    if other.details.name() == details.name() {
       fail calls.invalid("{details.name()} already exists.", field: "number")
     }
   }

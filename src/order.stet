@@ -14,7 +14,8 @@ export mutation move(edit db: State, edit tx: Tx, issue_id: Text, id: Text, befo
   if to == from { return }
 
   saved.move(from, to)
-  db.save_issue(issue_id, saved)
+  code = copy saved.articles[to].details.code
+  db.save_issue(edit tx, issue_id, saved, "moved {code} from place {from + 1} to {to + 1}")
 }
 
 export mutation move_blocker_to_end(
@@ -32,6 +33,8 @@ export mutation move_blocker_to_end(
   )
   if saved.articles.last()?.id == preview.blocker_id { return }
 
+  code = copy saved.articles[saved.position_of(preview.blocker_id)].details.code
+  freed = preview.freed.size.with_noun("article", "articles")
   saved.move_blocker_to_end()
-  db.save_issue(issue_id, saved)
+  db.save_issue(edit tx, issue_id, saved, "moved {code} to the end, which freed {freed}")
 }

@@ -6,7 +6,11 @@ import ./issue { Allotment, Issue }
 import ./state { State }
 
 export mutation release(edit db: State, edit tx: Tx, issue_id: Text, preview: List<Allotment>) {
-  db.save_issue(issue_id, after_release(db.issue_to_manage(tx, issue_id), preview))
+  saved = after_release(db.issue_to_manage(tx, issue_id), preview)
+  lines = preview.map(
+    line => "{saved.articles[saved.position_of(line.id)].details.code} as {line.span.phrase()}"
+  )
+  db.save_issue(edit tx, issue_id, saved, "released {lines.join(", ")}")
 }
 
 // Says why this preview would now be refused, so that the page can warn before anyone presses.

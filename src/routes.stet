@@ -5,6 +5,7 @@ import ./account
 import ./account_mail
 import ./articles
 import ./board
+import ./history
 import ./issues
 import ./order
 import ./people
@@ -24,6 +25,7 @@ pub fn add(edit router: backend.Router) {
   account.add_routes(edit router)
   articles.add_routes(edit router)
   board.add_routes(edit router)
+  history.add_routes(edit router)
   issues.add_routes(edit router)
   order.add_routes(edit router)
   people.add_routes(edit router)

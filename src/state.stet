@@ -14,12 +14,16 @@ import ./issue { Issue }
 pub type UserName = Text
   where not it.is_blank() and it.char_count() <= 100, "Enter a name of up to 100 characters."
 
+// One line of an issue's history. `summary` follows the person's name, as in "moved A to the end".
+pub data Event { at: Moment, user_id: Text, summary: Text }
+
 pub type State {
   // By user id. These are shown to others, and email addresses aren't.
   pub names: store.Table<Text, UserName> = store.Table(),
 
-  // By id. Other modules can only reach these through access.stet.
-  issues: store.Table<Text, Issue> = store.Table(),
+  // Other modules can only read these through access.stet.
+  issues: store.Table<Text, Issue> = store.Table(),          // by id
+  events: store.Table<(Text, Text), Event> = store.Table(),  // by issue id, and then oldest first
 }
 
 pub State is store.Tables
@@ -44,7 +48,7 @@ pub State is saved_state.Stored {
   // This runs after every change, whichever mutation made it. If a rule is broken, nothing is
   // saved.
   fn rules(before: State, after: State, edit tx: Tx) {
-    State { names, issues } = after
+    State { names, issues, events } = after
     is_managing = tx.role >= Role.managing_editor.rank
 
     only_own_name = names.all_changes(before.names, (member_id, _, _) => member_id == tx.user_id)
@@ -79,6 +83,18 @@ pub State is saved_state.Stored {
     kept_released =
       tx.keeps_rule("a released article keeps its place, length and pages", stays_released)
     proved require kept_released
+
+    is_recorded = issues.all_changes(
+      before.issues,
+      (id, _, _) => events.count_under(id) > before.events.count_under(id),
+    )
+    kept_record = tx.keeps_rule("every change to an issue is in its history", is_recorded)
+    proved require kept_record
+
+    is_honest = events.all_old_rows(before.events, _ => false)
+      and events.all_new_values(before.events, event => event.user_id, id => id == tx.user_id)
+    kept_history = tx.keeps_rule("the history is only added to, in one's own name", is_honest)
+    proved require kept_history
   }
 }
 
@@ -97,5 +113,21 @@ fn is_same_or_reported(before: Article, after: Article, editor_id: Str) -> Bool 
   after.id == before.id and after.details == before.details
 }
 
-pub fn State.add_issue(edit self, id: Str, take added: Issue) { @issues.insert(id, added) }
-pub fn State.save_issue(edit self, id: Str, take changed: Issue) { @issues.put(id, changed) }
+// ## Changing rows
+// Each of these takes the line that the history will have.
+
+pub fn State.add_issue(edit self, edit tx: Tx, take added: Issue, summary: Str) -> Text {
+  id = tx.new_id()
+  @issues.insert(id, added)
+  @record(edit tx, id, summary)
+  id
+}
+
+pub fn State.save_issue(edit self, edit tx: Tx, id: Str, take changed: Issue, summary: Str) {
+  @issues.put(id, changed)
+  @record(edit tx, id, summary)
+}
+
+fn State.record(edit self, edit tx: Tx, issue_id: Str, summary: Str) {
+  @events.insert((issue_id, tx.new_id()), Event { at: tx.now, user_id: tx.user_id, summary })
+}

@@ -1,9 +1,11 @@
 // One issue's status board.
 import icons { Icon }
 import locale
+import widgets/tabs
 import ../../src/board { Board }
 import ./article_forms { NewArticleDialog }
 import ./article_parts { find_entry }
+import ./history_list { HistoryList }
 import ./hold_up { HoldUpPanel }
 import ./layout { Shell }
 import ./move_dialog { MoveDialog }
@@ -15,7 +17,12 @@ import ./running_order { RunningOrder }
 // for.
 pub type OpenDialog = new_article | report(Text) | release | move_blocker
 
-view BoardScreen(id: Text) at "/issues/{id}" in Shell {
+table Section | label: Str {
+  order       | "Running order"
+  history     | "History"
+}
+
+view BoardScreen(id: Text, edit show: Section = :order) at "/issues/{id}" in Shell {
   live issue = await Server.board.get(id)
   var open: OpenDialog? = none
 
@@ -40,8 +47,23 @@ view BoardScreen(id: Text) at "/issues/{id}" in Shell {
     </p>
   } else {
     <HoldUpPanel issue={@issue} on.preview_move={@open = :move_blocker}/>
-    <RunningOrder issue={@issue} on.open={@open = value}/>
   }
+  <tabs.Tabs
+    id="sections"
+    class="no-print"
+    aria-label="Sections"
+    items={Section.all}
+    selected={@show}
+    on.select={@show = value}
+  >
+    view label(section) { {section.label} }
+  </tabs.Tabs>
+  <tabs.Panel id="sections">
+    match @show {
+      :order => <RunningOrder issue={@issue} on.open={@open = value}/>
+      :history => <HistoryList issue_id={id}/>
+    }
+  </tabs.Panel>
   if @open is some(open) {
     <BoardDialog issue={@issue} open={open} on.close={@open = none}/>
   }
