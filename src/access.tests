@@ -50,11 +50,14 @@ fn set_up_users(name: Str) -> Customer {
   office.add("{name}-3", "8?")
   office.move("{name}-3", "{name}-2")
   office.move_blocker(office.move_preview())
+  next = office.with_issue(2, 100, volume: name.size)
+  office.transfer("{name}-3", next)
+  next.remove(next.entry("{name}-3"))
   Customer {
     people: [editor],
     staff: [copy manager],
     staff_only: [
-      "/_calls/people/*", "/_calls/issues/add", "/_calls/articles/add", "/_calls/order/*",
+      "/_calls/people/*", "/_calls/issues/add", "/_calls/articles/*", "/_calls/order/*",
       "/_calls/releases/release",
     ],
     refused: [(signed_out, "/_calls/account/me"), (viewer, not_for_viewers)],

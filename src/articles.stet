@@ -1,7 +1,8 @@
-// Adding articles to an issue, and reporting on them.
-import calls { Edit }
+// Adding, editing and removing an issue's articles.
+import calls { Edit, Seen }
 import unicode
 import server/backend { Tx, User }
+import ./account
 import ./article { Article, ArticleDetails, PageCount, Report }
 import ./state { State }
 
@@ -29,45 +30,68 @@ export mutation add(
   id
 }
 
-export mutation report(
+export mutation update(
+  user: User,
   edit db: State,
   edit tx: Tx,
   issue_id: Text,
   id: Text,
-  change: Edit<Report>,
-) -> Report {
-  var (saved, position) = db.article_to_report_on(tx, issue_id, id)
-  was = copy saved.articles[position].report
-  var reported = change.over(was)
-  if reported.is_firm { reported.firm_by = none }
-  if reported == was { return was }
+  change: Edit<ArticleDetails>,
+) -> ArticleDetails {
+  var saved = db.issue_to_manage(tx, issue_id)
+  position = saved.position_of(id)
+  was = copy saved.articles[position].details
+  details = change.over(was)
+  if details == was { return was }
 
-  saved.report(position, reported)
-  code = copy saved.articles[position].details.code
-  db.save_issue(edit tx, issue_id, saved, "reported on {code}: {differences(was, reported)}")
-  reported
+  check_code_is_free(db, user, id, details.code)
+  if details.editor_id != was.editor_id { check_editor(tx, details.editor_id) }
+  saved.describe_article(position, details)
+  db.save_issue(edit tx, issue_id, saved, edit_summary(db, was, details))
+  details
 }
 
-fn differences(was: Report, now: Report) -> Text {
-  var parts = List<Text>()
-  if now.stage != was.stage { parts.push("{was.stage.label} → {now.stage.label}") }
-  if now.pages != was.pages {
-    parts.push("{was.pages} → {now.pages.with_noun("page", "pages")}")
+fn edit_summary(db: State, was: ArticleDetails, now: ArticleDetails) -> Text {
+  var summary = "edited {was.code}"
+  if now.code != was.code { summary += " (now {now.code})" }
+  if now.editor_id == was.editor_id { return summary }
+  match now.editor_id {
+    some(id) => "{summary}, and gave it to {account.name_of(db, id)}"
+    none => "{summary}, and left it with no editor"
   }
+}
 
-  if now.is_firm != was.is_firm {
-    parts.push(if now.is_firm { "count is firm" } else { "count is no longer firm" })
-  }
+// For a manuscript that has been withdrawn. `seen` is the report that this was decided on.
+export mutation remove(edit db: State, edit tx: Tx, issue_id: Text, id: Text, seen: Seen<Report>) {
+  var saved = db.issue_to_manage(tx, issue_id)
+  removed = saved.remove(saved.position_of(id))
+  seen.check_unchanged(removed.report)
+  db.save_issue(
+    edit tx,
+    issue_id,
+    saved,
+    "removed {removed.details.code}, “{removed.details.title}”",
+  )
+}
 
-  if now.firm_by != was.firm_by and not now.is_firm {
-    parts.push(if now.firm_by is some(day) { "expected firm by {day}" } else { "date removed" })
-  }
+// Moves an article to the end of another issue.
+export mutation transfer(
+  edit db: State,
+  edit tx: Tx,
+  issue_id: Text,
+  id: Text,
+  seen: Seen<Report>,
+  target_id: Text,
+) {
+  var source = db.issue_to_manage(tx, issue_id), target = db.issue_to_manage(tx, target_id)
+  if target_id == issue_id { fail calls.invalid("It's in that issue already.") }
 
-  if now.note != was.note {
-    parts.push(if now.note.is_blank() { "note removed" } else { "“{now.note}”" })
-  }
-
-  parts.join(", ")
+  moved = source.remove(source.position_of(id))
+  seen.check_unchanged(moved.report)
+  target.append(moved)
+  summary = "moved {moved.details.code} from {source.details.name()} to {target.details.name()}"
+  db.save_issue(edit tx, issue_id, source, summary)
+  db.save_issue(edit tx, target_id, target, summary)
 }
 
 // A manuscript that was entered twice would be printed twice.

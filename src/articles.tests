@@ -1,7 +1,9 @@
-import server/scenarios { anonymous }
+import test_tabs { css }
+import server/scenarios { anonymous, becomes_true }
 import ./main { play }
 import ./office { office_with }
 import ./people { invited }
+import ./reports
 
 with scenarios
 
@@ -21,7 +23,7 @@ test "an article is reported on by its editor or a managing editor, and nobody e
     office = office_with("10?")
     entry = office.entry("A")
     change = Edit.of(entry.report, Report { pages: 9, is_firm: true })
-    reporting = Server.articles.report(office.issue_id, entry.id, change)
+    reporting = Server.reports.save(office.issue_id, entry.id, change)
     expect anonymous().send(reporting) fails e and e.kind is :signed_out
     expect invited("vi").0.send(reporting) fails e and e.kind is :forbidden
     expect invited("raj", :production_editor).0.send(reporting) fails e and e.kind is :forbidden
@@ -35,7 +37,7 @@ test "any production editor may report on an article that has no editor" {
     added = NewArticle { details: ArticleDetails { code: "A", title: "Paper A" }, pages: 4 }
     id = office.manager.send(Server.articles.add(office.issue_id, added))
     reporting =
-      Server.articles.report(office.issue_id, id, Edit.of(Report { pages: 4 }, Report { pages: 5 }))
+      Server.reports.save(office.issue_id, id, Edit.of(Report { pages: 4 }, Report { pages: 5 }))
     expect invited("vi").0.send(reporting) fails e and e.kind is :forbidden
     expect office.editor.send(reporting).pages == 5
   })
@@ -55,5 +57,63 @@ test "an article isn't added twice, for a viewer to edit, or by a production edi
     added.details.editor_id = invited("vi").1
     expect office.manager.send(Server.articles.add(office.issue_id, added)) fails e
       and e.message.contains("isn't an editor")
+  })
+}
+
+test "an article can't leave once it's released, or on a report that's out of date" {
+  play(() => {
+    office = office_with("4 10?")
+    office.release(1)
+    expect office.remove(office.entry("A")) fails e and e.message.ends_with("stay in this issue.")
+    expect office.transfer("A", office.with_issue(4, 200)) fails e
+      and e.message.ends_with("stay in this issue.")
+    expect office.transfer("B", office) fails e and e.message == "It's in that issue already."
+
+    seen = office.entry("B")
+    office.report("B", 9)
+    expect office.remove(seen) fails e and e.code == "changed_elsewhere"
+    expect office.order() == ["A 101–104 released", "B 105–113 ready"]
+  })
+}
+
+// ## Through the page
+
+test "an article is given to a new editor when its own has left" with test_tabs {
+  play(() => {
+    office = office_with("4")
+    office.release(1)
+    _ = invited("raj", :production_editor)
+    office.manager.send(Server.people.set_disabled(office.editor_id, true))
+    tab = office.manager.open_tab(office.address())
+    for (field, text, shown) in [
+      ("Kind", "Review", "A · Review · pia"), ("Editor", "raj", "A · Review · raj"),
+    ] {
+      tab.click("More for A")
+      tab.click("Edit or reassign")
+      tab.type(field, text)
+      tab.click("Save")
+      expect tab.is_visible(shown)
+    }
+  })
+}
+
+test "a blocker goes to the next issue, and a withdrawn article is removed" with test_tabs {
+  play(() => {
+    office = office_with("10? 4 6")
+    next = office.with_issue(4, 200)
+    (tab, editor) =
+      (office.manager.open_tab(office.address()), office.editor.open_tab(office.address()))
+    editor.click("Report on A")
+    tab.click("More for A")
+    tab.click("Move to another issue")
+    tab.type("Issue", "Vol. 58, No. 4")
+    tab.click("Move it")
+    expect next.order() == ["A 200–209 blocking"]
+    expect becomes_true(10s, () => editor.is_visible("That article is no longer in this issue."))
+
+    tab.click("More for B")
+    tab.click("Remove")
+    tab.click("Remove it")
+    expect tab.texts(css(".entry .pages")) == ["101–106"]
   })
 }

@@ -5,7 +5,7 @@ import calls
 import time
 import server/store
 import ../share/terms { Span }
-import ./article { Article, Report }
+import ./article { Article, ArticleDetails, Report }
 import ./numbering
 
 // A form shows the message that follows each `where`.
@@ -81,6 +81,23 @@ pub fn Issue.append(edit self, added: Article) {
   claim @articles == old @articles + [added]
 
   @articles.push(added)
+}
+
+pub fn Issue.remove(edit self, position: Size) -> Article {
+  require position < @articles.size
+  claim if succeeds {
+    result == (old @articles)[position]
+      and @articles == (old @articles)[..position] + (old @articles)[position + 1..]
+  }
+
+  @check_not_released(position, "it has to stay in this issue")
+  @articles.remove(position)
+}
+
+pub fn Issue.describe_article(edit self, position: Size, details: ArticleDetails) {
+  require position < @articles.size
+
+  @articles[position].details = details
 }
 
 pub fn Issue.report(edit self, position: Size, report: Report) {

@@ -11,6 +11,7 @@ import ./issues
 import ./order
 import ./people { invited }
 import ./releases
+import ./reports
 
 pub data Office { manager: TestClient, editor: TestClient, editor_id: Text, issue_id: Text }
 
@@ -56,7 +57,7 @@ pub fn Office.report(
 ) {
   entry = @entry(code)
   change = Edit.of(entry.report, Report { stage, pages, is_firm })
-  _ = @editor.send(Server.articles.report(@issue_id, entry.id, change))
+  _ = @editor.send(Server.reports.save(@issue_id, entry.id, change))
 }
 
 pub fn Office.release(self, count: Size) {
@@ -73,6 +74,17 @@ pub fn Office.move_preview(self) -> MovePreview {
 
 pub fn Office.move_blocker(self, preview: MovePreview) {
   @manager.send(Server.order.move_blocker_to_end(@issue_id, Seen.of(preview)))
+}
+
+pub fn Office.transfer(self, code: Str, target: Office) {
+  entry = @entry(code)
+  @manager.send(
+    Server.articles.transfer(@issue_id, entry.id, Seen.of(entry.report), target.issue_id)
+  )
+}
+
+pub fn Office.remove(self, entry: Entry) {
+  @manager.send(Server.articles.remove(@issue_id, entry.id, Seen.of(entry.report)))
 }
 
 pub fn Office.address(self) -> Text { "/issues/{@issue_id}" }

@@ -10,6 +10,7 @@ import ./issues
 import ./order
 import ./people
 import ./releases
+import ./reports
 import ./reset
 import ./state { database }
 
@@ -30,6 +31,7 @@ pub fn add(edit router: backend.Router) {
   order.add_routes(edit router)
   people.add_routes(edit router)
   releases.add_routes(edit router)
+  reports.add_routes(edit router)
   reset.add_routes(edit router)
   backend.add_sign_out(edit router, database)
   router.background(() => account_mail.send_codes(database))

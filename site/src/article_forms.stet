@@ -1,9 +1,11 @@
 // The managing editor's forms for an article.
+import calls
 import editing { Draft }
 import widgets/dialog { AlertDialog }
 import ../../share/terms { Kind }
 import ../../src/articles { NewArticle }
-import ../../src/board { ArticleDetails }
+import ../../src/board { ArticleDetails, Entry }
+import ../../src/issues
 import ../../src/people
 import ./layout { Field, FormButtons }
 
@@ -28,8 +30,28 @@ pub view NewArticleDialog(issue_id: Text, on.close) {
   </AlertDialog>
 }
 
-view ArticleFields(edit details: Draft<ArticleDetails>, children: view()) {
-  live editors = Server.people.editors()
+pub view EditArticleDialog(issue_id: Text, entry: Entry, on.close) {
+  var draft = Draft.of(entry.details)
+
+  <AlertDialog class="roomy" aria-label="Edit an article" on.close={on.close()}>
+    <h2>"Edit {entry.details.code}"</h2>
+    <form
+      edits={edit @draft}
+      key={entry.id}
+      on.submit={
+        await Server.articles.update(issue_id, entry.id, form)
+        on.close()
+      }
+    >
+      <ArticleFields details={edit @draft} saved={entry}/>
+      <FormButtons label="Save" on.cancel={on.close()}/>
+    </form>
+  </AlertDialog>
+}
+
+view ArticleFields(edit details: Draft<ArticleDetails>, saved: Entry? = none, children: view()) {
+  live loaded = Server.people.editors()
+  live editors = @loaded else []
 
   <Field label="Title" value={edit @details.title} required autocomplete="off"/>
   <Field label="Authors" value={edit @details.authors} autocomplete="off"/>
@@ -45,9 +67,46 @@ view ArticleFields(edit details: Draft<ArticleDetails>, children: view()) {
       "Editor"
       <select value={edit @details.editor_id}>
         <option value="">"Nobody yet"</option>
-        for editor in @editors else [] { <option value={editor.id}>{editor.name}</option> }
+
+        // Its present editor is offered even if they've left, so that the rest can still be edited.
+        present_id = saved?.details.editor_id
+        if present_id is some(id) { <option value={id}>{saved?.editor else ""}</option> }
+        for editor in @editors if editor.id != present_id {
+          <option value={editor.id}>{editor.name}</option>
+        }
       </select>
     </label>
     children()
   </div>
+}
+
+pub view TransferDialog(issue_id: Text, entry: Entry, on.close) {
+  live listed = Server.issues.list()
+  live decision = calls.deciding_on(entry.report)
+
+  others = (@listed else return).filter(other => other.id != issue_id)
+
+  <AlertDialog aria-label="Choose an issue" on.close={on.close()}>
+    <h2>"Move {entry.details.code} to another issue"</h2>
+    if others.last() is some(latest) {
+      <form
+        on.submit={
+          await Server.articles.transfer(issue_id, entry.id, @decision.seen, form)
+          on.close()
+        }
+      >
+        <label>
+          "Issue"
+          <select name="target_id" value={latest.id}>
+            for other in others { <option value={other.id}>{other.name}</option> }
+          </select>
+        </label>
+        <p class="muted">"It will go at the end, and keep its editor, stage and count."</p>
+        <FormButtons label="Move it" on.cancel={on.close()}/>
+      </form>
+    } else {
+      <p>"There's no other issue yet. Set one up first."</p>
+      <footer><button on.click={on.close()}>"Close"</button></footer>
+    }
+  </AlertDialog>
 }

@@ -3,19 +3,11 @@ import icons { Icon }
 import locale
 import widgets/tabs
 import ../../src/board { Board }
-import ./article_forms { NewArticleDialog }
-import ./article_parts { find_entry }
+import ./board_dialogs { BoardDialog, OpenDialog }
 import ./history_list { HistoryList }
 import ./hold_up { HoldUpPanel }
 import ./layout { Shell }
-import ./move_dialog { MoveDialog }
-import ./release_dialog { ReleaseDialog }
-import ./report_form { ReportDialog }
 import ./running_order { RunningOrder }
-
-// The dialogs belong to the screen, so they stay open if someone else moves the row that they're
-// for.
-pub type OpenDialog = new_article | report(Text) | release | move_blocker
 
 table Section | label: Str {
   order       | "Running order"
@@ -66,17 +58,6 @@ view BoardScreen(id: Text, edit show: Section = :order) at "/issues/{id}" in She
   </tabs.Panel>
   if @open is some(open) {
     <BoardDialog issue={@issue} open={open} on.close={@open = none}/>
-  }
-}
-
-view BoardDialog(issue: Board, open: OpenDialog, on.close) {
-  match open {
-    :new_article => <NewArticleDialog issue_id={issue.id} on.close={on.close()}/>
-    :release => <ReleaseDialog key={issue.id} issue={issue} on.close={on.close()}/>
-    :move_blocker => <MoveDialog issue={issue} on.close={on.close()}/>
-    :report(id) => if find_entry(issue, id) is some(entry) {
-      <ReportDialog key={id} issue_id={issue.id} entry={entry} on.close={on.close()}/>
-    }
   }
 }
 

@@ -2,8 +2,8 @@
 import editing { Draft }
 import widgets/dialog { AlertDialog }
 import ../../share/terms { Stage }
-import ../../src/articles
 import ../../src/board { Entry }
+import ../../src/reports
 import ./layout { Field, FormButtons }
 
 pub view ReportDialog(issue_id: Text, entry: Entry, on.close) {
@@ -22,7 +22,7 @@ pub view ReportDialog(issue_id: Text, entry: Entry, on.close) {
       edits={edit @draft}
       key={entry.id}
       on.submit={
-        await Server.articles.report(issue_id, entry.id, form)
+        await Server.reports.save(issue_id, entry.id, form)
         on.close()
       }
     >

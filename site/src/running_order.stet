@@ -1,11 +1,11 @@
 // An issue's articles, in the order that they'll be printed.
 import icons { Icon }
 import extra/sortable { Sortable }
-import widgets/menus { Menu, MenuItem }
 import ../../src/board { Board, Entry }
 import ../../src/order
 import ./article_parts { StageMeter, StandingBadge, count_label, pages_label }
-import ./board_screen { OpenDialog }
+import ./board_dialogs { OpenDialog }
+import ./entry_menu { EntryMenu }
 
 pub view RunningOrder(issue: Board, on.open: OpenDialog) {
   live fixed = issue.entries.filter(entry => entry.standing is :released or not issue.may_manage)
@@ -80,26 +80,14 @@ view EntryRow(issue: Board, entry: Entry, on.open: OpenDialog) {
         <button
           class="small"
           aria-label="Report on {@details.code}"
-          on.click={on.open(:report(entry.id))}
+          on.click={on.open(:article(entry.id, :report))}
         >
           "Report"
         </button>
       }
-      if issue.may_manage and entry.standing is not :released {
-        <EntryMenu issue={issue} entry={entry}/>
+      if issue.may_manage {
+        <EntryMenu issue={issue} entry={entry} on.open={on.open(value)}/>
       }
     </div>
   </div>
-}
-
-view EntryMenu(issue: Board, entry: Entry) {
-  <Menu class="ghost icon small" aria-label="More for {entry.details.code}">
-    view label() { <Icon name={icons.ellipsis}/> }
-    if entry.standing is :waiting and issue.hold_up is some(hold_up) {
-      <MenuItem on.click={Server.order.move(issue.id, entry.id, hold_up.blocker.id)}>
-        "Move ahead of the blocker"
-      </MenuItem>
-    }
-    <MenuItem on.click={Server.order.move(issue.id, entry.id, none)}>"Move to the end"</MenuItem>
-  </Menu>
 }

@@ -1,0 +1,42 @@
+// The board's dialogs. They belong to the screen and not to a row, so one stays open if someone
+// else moves or releases its article.
+import widgets/dialog { Dialog }
+import ../../src/board { Board }
+import ./article_forms { EditArticleDialog, NewArticleDialog, TransferDialog }
+import ./article_parts { find_entry }
+import ./move_dialog { MoveDialog }
+import ./release_dialog { ReleaseDialog }
+import ./report_form { ReportDialog }
+
+pub type ArticleForm = report | details | transfer
+pub type OpenDialog = new_article | release | move_blocker | article(id: Text, form: ArticleForm)
+
+pub view BoardDialog(issue: Board, open: OpenDialog, on.close) {
+  match open {
+    :new_article => <NewArticleDialog issue_id={issue.id} on.close={on.close()}/>
+    :release => <ReleaseDialog key={issue.id} issue={issue} on.close={on.close()}/>
+    :move_blocker => <MoveDialog issue={issue} on.close={on.close()}/>
+    :article(id, wanted) => <ArticleDialog
+      issue={issue}
+      id={id}
+      wanted={wanted}
+      on.close={on.close()}
+    />
+  }
+}
+
+view ArticleDialog(issue: Board, id: Text, wanted: ArticleForm, on.close) {
+  if find_entry(issue, id) is some(entry) {
+    match wanted {
+      :report => <ReportDialog key={id} issue_id={issue.id} entry={entry} on.close={on.close()}/>
+      :details => <EditArticleDialog issue_id={issue.id} entry={entry} on.close={on.close()}/>
+      :transfer => <TransferDialog issue_id={issue.id} entry={entry} on.close={on.close()}/>
+    }
+  } else {
+    <Dialog aria-label="The article has gone" on.close={on.close()}>
+      <h2>"That article is no longer in this issue."</h2>
+      <p>"The history says what happened to it."</p>
+      <footer><button on.click={on.close()}>"Close"</button></footer>
+    </Dialog>
+  }
+}

@@ -1,0 +1,43 @@
+// What a managing editor can do to one article.
+import calls
+import icons { Icon }
+import widgets/dialog
+import widgets/menus { Menu, MenuItem }
+import ../../src/articles
+import ../../src/board { Board, Entry }
+import ../../src/order
+import ./board_dialogs { OpenDialog }
+
+pub view EntryMenu(issue: Board, entry: Entry, on.open: OpenDialog) {
+  live decision = calls.deciding_on(entry.report)
+
+  action remove() {
+    skip if running
+
+    question = "Remove {entry.details.code}?"
+    detail = "Its details are deleted, and the articles behind it move up."
+    if await dialog.confirm(question, detail, accept: "Remove it", is_destructive: true) {
+      await Server.articles.remove(issue.id, entry.id, @decision.seen)
+    }
+  }
+
+  <Menu class="ghost icon small" aria-label="More for {entry.details.code}">
+    view label() { <Icon name={icons.ellipsis}/> }
+    <MenuItem on.click={on.open(:article(entry.id, :details))}>"Edit or reassign"</MenuItem>
+    if entry.standing is :waiting and issue.hold_up is some(hold_up) {
+      <MenuItem on.click={Server.order.move(issue.id, entry.id, hold_up.blocker.id)}>
+        "Move ahead of the blocker"
+      </MenuItem>
+    }
+    if entry.standing is not :released {
+      if issue.entries.last()?.id != entry.id {
+        <MenuItem on.click={Server.order.move(issue.id, entry.id, none)}>
+          "Move to the end"
+        </MenuItem>
+      }
+      <MenuItem on.click={on.open(:article(entry.id, :transfer))}>"Move to another issue"</MenuItem>
+      <hr/>
+      <MenuItem on.click={remove()}>"Remove"</MenuItem>
+    }
+  </Menu>
+}
