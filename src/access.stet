@@ -10,7 +10,15 @@ pub fn State.issue(self, _user: User, id: Str) -> Issue { @find_issue(id) }
 
 // Returns each issue with its id, in the order of publication.
 pub fn State.all_issues(self, _user: User) -> List<(Text, Issue)> {
-  @issues.all().to_list().sorted_by(((_, saved)) => (saved.details.volume, saved.details.number))
+  @issues.all_by(it => it.number).to_list()
+}
+
+pub fn State.issue_numbered(self, _user: User, volume: Int, number: Int) -> (Text, Issue)? {
+  @issues.find(it => it.number, (volume, number))
+}
+
+pub fn State.issue_in_the_way(self, _user: User, changed: Issue) -> Issue? {
+  @issue_overlapping(changed)
 }
 
 // Returns a page of an issue's history, newest first.

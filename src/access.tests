@@ -1,7 +1,10 @@
+import calls { Edit }
 import server/access_test { Customer }
 import server/scenarios { anonymous }
 import server/two_worlds
 import ./account { joined, signed_in }
+import ./article { ArticleDetails }
+import ./articles
 import ./main { play }
 import ./office { Office }
 import ./people { invited }
@@ -32,6 +35,7 @@ test "only a managing editor can tell what someone's email address is" with scen
 const not_for_viewers = """
   /_calls/* except /_calls/account/* /_calls/reset/* /_calls/sign_out /_calls/session
   /_calls/issues/list /_calls/board/get /_calls/history/page /_calls/releases/objection
+  /_calls/issues/previous
   """
 
 // This is called twice, on one server.
@@ -46,6 +50,9 @@ fn set_up_users(name: Str) -> Customer {
   office = Office { manager, editor, editor_id, issue_id: "" }.with_issue(1, 1, volume: name.size)
   office.add("{name}-1", "4!")
   office.release(1)
+  first = office.entry("{name}-1")
+  retitling = Edit.of(first.details, ArticleDetails { ..first.details, title: "New title" })
+  _ = manager.send(Server.articles.update(office.issue_id, first.id, retitling))
   Office { ..office, editor: leaver, editor_id: leaver_id }.add("{name}-2", "6")
   office.add("{name}-3", "8?")
   office.move("{name}-3", "{name}-2")
@@ -57,8 +64,8 @@ fn set_up_users(name: Str) -> Customer {
     people: [editor],
     staff: [copy manager],
     staff_only: [
-      "/_calls/people/*", "/_calls/issues/add", "/_calls/articles/*", "/_calls/order/*",
-      "/_calls/releases/release",
+      "/_calls/people/*", "/_calls/issues/add", "/_calls/issues/update", "/_calls/issues/delete",
+      "/_calls/articles/*", "/_calls/order/*", "/_calls/releases/release",
     ],
     refused: [(signed_out, "/_calls/account/me"), (viewer, not_for_viewers)],
     leavers: [(leaver, manager.new_call(Server.people.set_disabled(leaver_id, true)))],

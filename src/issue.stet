@@ -39,12 +39,15 @@ pub Issue is store.Row
 
 pub fn Issue.new(details: IssueDetails) -> Issue { Issue { details } }
 
-// Whether each article that was released `before` has the same place, length and pages `after`.
+// Whether each article that was released `before` has the same issue, place, length and pages
+// `after`.
 pub fn keeps_released(before: Issue, after: Issue) -> Bool {
   before.released.size <= after.released.size and every i in 0..before.released.size {
     after.articles[i].id == before.articles[i].id
       and after.articles[i].report.pages == before.articles[i].report.pages
       and after.released[i] == before.released[i]
+      and after.details.volume == before.details.volume
+      and after.details.number == before.details.number
   }
 }
 
@@ -66,6 +69,10 @@ pub fn Issue.spans(self) -> List<Span> { numbering.spans(@details.first_page, @a
 
 pub fn Issue.released_span(self) -> Span? { terms.join(@released) }
 
+pub fn Issue.shares_released_pages(self, other: Issue) -> Bool {
+  @released_span() is some(ours) and other.released_span() is some(theirs) and ours.overlaps(theirs)
+}
+
 fn Issue.check_not_released(self, position: Size, consequence: Str) {
   if @is_released(position) {
     code = @articles[position].details.code
@@ -76,6 +83,17 @@ fn Issue.check_not_released(self, position: Size, consequence: Str) {
 }
 
 // ## Changing
+
+pub fn Issue.describe(edit self, details: IssueDetails) {
+  if not @released.is_empty()
+      and details != (IssueDetails { ..@details, press_date: details.press_date }) {
+    fail calls.invalid(
+      "Pages have been released, so the volume, number and first page can't change."
+    )
+  }
+
+  @details = details
+}
 
 pub fn Issue.append(edit self, added: Article) {
   claim @articles == old @articles + [added]

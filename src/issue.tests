@@ -1,10 +1,10 @@
 import ./numbering { running_order }
 
 // Returns an issue that starts at page 101, with its first so many articles released.
-pub fn issue_of(counts: Str, released: Size = 0) -> Issue {
+pub fn issue_of(counts: Str, released: Size = 0, number: Serial = 3) -> Issue {
   articles = running_order(counts)
   Issue {
-    details: IssueDetails { volume: 58, number: 3, first_page: 101 },
+    details: IssueDetails { volume: 58, number, first_page: 101 },
     articles,
     released: numbering.spans(101, articles[..released]),
   }

@@ -1,5 +1,5 @@
 // Listing the journal's issues, and setting them up.
-import calls
+import calls { Edit }
 import server/backend { Tx, User }
 import ./issue { Issue }
 import ./state { State }
@@ -19,10 +19,54 @@ export mutation add(user: User, edit db: State, edit tx: Tx, details: IssueDetai
   db.add_issue(edit tx, Issue(details), "set up the issue, starting at page {details.first_page}")
 }
 
+export mutation update(
+  user: User,
+  edit db: State,
+  edit tx: Tx,
+  id: Text,
+  change: Edit<IssueDetails>,
+) -> IssueDetails {
+  var saved = db.issue_to_manage(tx, id)
+  details = change.over(saved.details)
+  if details == saved.details { return details }
+
+  if details.name() != saved.details.name() { check_number_is_free(db, user, details) }
+  saved.describe(details)
+  press = if details.press_date is some(day) { "press date {day}" } else { "no press date" }
+  db.save_issue(
+    edit tx,
+    id,
+    saved,
+    "made this {details.name()}, from page {details.first_page}, with {press}",
+  )
+  details
+}
+
+// Only an empty issue can go, so an out-of-date screen can't delete anyone's work.
+export mutation delete(edit db: State, edit tx: Tx, id: Text) {
+  saved = db.issue_to_manage(tx, id)
+  if not saved.articles.is_empty() {
+    fail calls.invalid("This issue has articles in it, so it can't be deleted.")
+  }
+
+  db.remove_issue(edit tx, id, "deleted {saved.details.name()}")
+}
+
 fn check_number_is_free(db: State, user: User, details: IssueDetails) {
-  for (_, other) in db.all_issues(user) {
-    if other.details.name() == details.name() {
-      fail calls.invalid("{details.name()} already exists.", field: "number")
-    }
+  if db.issue_numbered(user, details.volume, details.number) is not none {
+    fail calls.invalid("{details.name()} already exists.")
+  }
+}
+
+// Where the volume's previous issue ends. That can change until all of it is released.
+pub data Previous { name: Text, last_page: Int, is_final: Bool }
+
+export query previous(user: User, db: State, id: Text) -> Previous? {
+  details = copy db.issue(user, id).details
+  (_, earlier) = try db.issue_numbered(user, details.volume, details.number - 1)
+  Previous {
+    name: earlier.details.name(),
+    last_page: try earlier.spans().last()?.last,
+    is_final: earlier.released.size == earlier.articles.size,
   }
 }

@@ -2,6 +2,7 @@ import test_tabs { css }
 import server/scenarios
 import ./account { joined, signed_in }
 import ./main { play }
+import ./office { office_with }
 
 test "a managing editor sets up an issue, but not the same one twice" with scenarios, test_tabs {
   play(() => {
@@ -19,5 +20,76 @@ test "a managing editor sets up an issue, but not the same one twice" with scena
     viewer = joined("vi").open_tab("/")
     expect viewer.texts(css("main h3")) == ["Vol. 58, No. 3"]
     expect not viewer.is_visible("New issue")
+  })
+}
+
+test "the first page can change until there's a release, and then only the date can"
+    with scenarios, test_tabs {
+  play(() => {
+    office = office_with("4 6")
+    tab = office.manager.open_tab(office.address())
+    tab.click("Edit issue")
+    tab.type("First page", "201")
+    tab.click("Save")
+    expect tab.texts(css(".entry .pages")) == ["201–204", "205–210"]
+
+    office.release(1)
+    tab.click("Edit issue")
+    tab.type("Press date", "2027-03-12")
+    tab.click("Save")
+    expect tab.is_visible("2 articles · 10 pages from page 201 · Press date Mar 12, 2027")
+
+    tab.click("Edit issue")
+    tab.type(each("First page", "Volume", "Number"), "7")
+    tab.click("Save")
+    expect tab.is_visible(
+      "Pages have been released, so the volume, number and first page can't change."
+    )
+  })
+}
+
+test "only an empty issue can be deleted" with scenarios, test_tabs {
+  play(() => {
+    office = office_with("4?")
+    expect office.manager.send(Server.issues.delete(office.issue_id)) fails e
+      and e.message.contains("has articles in it")
+    tab = office.manager.open_tab(office.with_issue(4, 200).address())
+    tab.click("Edit issue")
+    tab.click("Delete this issue")
+    tab.click("Delete it")
+    expect tab.texts(css("main h3")) == ["Vol. 58, No. 3"]
+  })
+}
+
+test "two issues of a volume can't release the same page, but two volumes can" with scenarios {
+  play(() => {
+    office = office_with("4 1")
+    for other in [office.with_issue(4, 105), office.with_issue(1, 101, volume: 59)] {
+      other.add(other.board().name, "6")
+      other.release(1)
+    }
+
+    expect office.release(2) fails e
+      and e.message == "That would overlap Vol. 58, No. 4, which has released pages 105–110."
+    office.release(1)
+  })
+}
+
+test "the board warns if an issue doesn't start where the last one ends" with scenarios, test_tabs {
+  play(() => {
+    office = office_with("4 6?")
+    next = office.with_issue(4, 111)
+    next.add("Z", "3")
+    tab = office.manager.open_tab(next.address())
+    expect tab.count(css(".alert")) == 0
+    tab.click("Preview release")
+    expect tab.has_text(css(".alert"), "Vol. 58, No. 3 isn't fully released")
+    tab.click("Cancel")
+
+    office.report("B", 5)
+    office.release(2)
+    tab.reload()
+    expect tab.texts(css(".alert"))
+      == ["Vol. 58, No. 3 ends on page 109, but this issue starts on page 111."]
   })
 }

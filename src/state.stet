@@ -14,6 +14,15 @@ import ./issue { Issue }
 pub type UserName = Text
   where not it.is_blank() and it.char_count() <= 100, "Enter a name of up to 100 characters."
 
+pub data IssueIndexes { volume: store.Index<Int>, number: store.Index<(Int, Int)> }
+
+pub IssueIndexes is store.Indexes<Text, Issue> {
+  fn add_keys(edit self, _id: Text, saved: Issue) {
+    @volume.add(saved.details.volume)
+    @number.add_unique((saved.details.volume, saved.details.number))
+  }
+}
+
 // One line of an issue's history. `summary` follows the person's name, as in "moved A to the end".
 pub data Event { at: Moment, user_id: Text, summary: Text }
 
@@ -22,7 +31,7 @@ pub type State {
   pub names: store.Table<Text, UserName> = store.Table(),
 
   // Other modules can only read these through access.stet.
-  issues: store.Table<Text, Issue> = store.Table(),          // by id
+  issues: store.Table<Text, Issue, store.InMemory, IssueIndexes> = store.Table(),  // by id
   events: store.Table<(Text, Text), Event> = store.Table(),  // by issue id, and then oldest first
 }
 
@@ -96,6 +105,15 @@ pub State is saved_state.Stored {
     kept_history = tx.keeps_rule("the history is only added to, in one's own name", is_honest)
     proved require kept_history
   }
+
+  fn invariants(before: State, after: State, edit checks: saved_state.Checks) {
+    are_apart = after.issues.all_changes(before.issues, (_, _, now) => {
+      changed = now else return true
+      after.issue_overlapping(changed) is none
+    })
+
+    checks.guard_rule("no page of a volume is released in two issues", are_apart)
+  }
 }
 
 // Whether all that has changed is the reports on articles that no other editor has.
@@ -113,6 +131,17 @@ fn is_same_or_reported(before: Article, after: Article, editor_id: Str) -> Bool 
   after.id == before.id and after.details == before.details
 }
 
+// Returns another issue of the same volume that has released any of the same pages.
+fn State.issue_overlapping(self, changed: Issue) -> Issue? {
+  @issues
+    .all_with_key(it => it.volume, changed.details.volume)
+    .values()
+    .first_where(
+      other => other.details.number != changed.details.number
+        and other.shares_released_pages(changed)
+    )
+}
+
 // ## Changing rows
 // Each of these takes the line that the history will have.
 
@@ -125,6 +154,11 @@ pub fn State.add_issue(edit self, edit tx: Tx, take added: Issue, summary: Str) 
 
 pub fn State.save_issue(edit self, edit tx: Tx, id: Str, take changed: Issue, summary: Str) {
   @issues.put(id, changed)
+  @record(edit tx, id, summary)
+}
+
+pub fn State.remove_issue(edit self, edit tx: Tx, id: Str, summary: Str) {
+  @issues.remove(id)
   @record(edit tx, id, summary)
 }
 

@@ -29,7 +29,7 @@ test "only a managing editor can set someone else's name" {
 }
 
 test "only a managing editor can add an issue" {
-  added = issue_of("")
+  added = issue_of("", number: 4)
   for role in Role.all {
     expect is_allowed("ann", role, current => current.issues.put("4", added))
       == (role is :managing_editor)
@@ -62,7 +62,7 @@ test "not even a managing editor can replace or remove what's released" {
 
 test "every change to an issue is in its history" {
   expect not is_allowed("mo", :managing_editor, current => {
-    current.issues.put("4", issue_of(""))
+    current.issues.put("4", issue_of("", number: 4))
     current.events.remove(("4", "new"))
   })
 }
@@ -79,4 +79,11 @@ test "the history is only added to, in one's own name" {
     :managing_editor,
     current => current.events.put(("3", "new"), event_by("pia")),
   )
+}
+
+test "no page of a volume is released in two issues" {
+  for released in 0..=1 {
+    next = issue_of("2", released: released, number: 4)
+    expect is_allowed("mo", :managing_editor, it => it.issues.put("4", next)) == (released == 0)
+  }
 }

@@ -4,15 +4,23 @@ import widgets/dialog { Dialog }
 import ../../src/board { Board }
 import ./article_forms { EditArticleDialog, NewArticleDialog, TransferDialog }
 import ./article_parts { find_entry }
+import ./issue_forms { EditIssueDialog }
 import ./move_dialog { MoveDialog }
 import ./release_dialog { ReleaseDialog }
 import ./report_form { ReportDialog }
 
 pub type ArticleForm = report | details | transfer
-pub type OpenDialog = new_article | release | move_blocker | article(id: Text, form: ArticleForm)
+
+pub type OpenDialog =
+  | issue
+  | new_article
+  | release
+  | move_blocker
+  | article(id: Text, form: ArticleForm)
 
 pub view BoardDialog(issue: Board, open: OpenDialog, on.close) {
   match open {
+    :issue => <EditIssueDialog issue={issue} on.close={on.close()}/>
     :new_article => <NewArticleDialog issue_id={issue.id} on.close={on.close()}/>
     :release => <ReleaseDialog key={issue.id} issue={issue} on.close={on.close()}/>
     :move_blocker => <MoveDialog issue={issue} on.close={on.close()}/>

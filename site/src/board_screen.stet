@@ -4,6 +4,7 @@ import locale
 import widgets/tabs
 import ../../src/board { Board }
 import ./board_dialogs { BoardDialog, OpenDialog }
+import ./first_page_warning { FirstPageWarning }
 import ./history_list { HistoryList }
 import ./hold_up { HoldUpPanel }
 import ./layout { Shell }
@@ -26,6 +27,7 @@ view BoardScreen(id: Text, edit show: Section = :order) at "/issues/{id}" in She
     </hgroup>
     if @issue.may_manage {
       <div class="row no-print">
+        <button class="ghost" on.click={@open = :issue}>"Edit issue"</button>
         <button on.click={@open = :new_article}><Icon name={icons.plus}/>"Add article"</button>
         <button class="primary" disabled={@issue.releasable.is_empty()} on.click={@open = :release}>
           "Preview release"
@@ -33,6 +35,7 @@ view BoardScreen(id: Text, edit show: Section = :order) at "/issues/{id}" in She
       </div>
     }
   </header>
+  <FirstPageWarning issue={@issue}/>
   if @issue.entries.is_empty() {
     <p class="empty">
       "This issue has no articles yet. The managing editor adds them, in running order."

@@ -1,7 +1,8 @@
-// Setting up an issue.
+// Setting up an issue, and changing or deleting it.
 import editing { Draft }
 import router
 import widgets/dialog { AlertDialog }
+import ../../src/board { Board }
 import ../../src/issues { IssueDetails }
 import ./layout { Field, FormButtons }
 
@@ -20,6 +21,42 @@ pub view NewIssueDialog(on.close) {
     >
       <IssueFields details={edit @draft}/>
       <FormButtons label="Create issue" on.cancel={on.close()}/>
+    </form>
+  </AlertDialog>
+}
+
+pub view EditIssueDialog(issue: Board, on.close) {
+  var draft = Draft.of(issue.details)
+
+  action delete() {
+    skip if running
+
+    if await dialog.confirm("Delete {issue.name}?", accept: "Delete it", is_destructive: true) {
+      await Server.issues.delete(issue.id)
+      router.replace("/")
+    }
+  }
+
+  <AlertDialog aria-label="Edit the issue" on.close={on.close()}>
+    <h2>"Edit {issue.name}"</h2>
+    <form
+      edits={edit @draft}
+      key={issue.id}
+      on.submit={
+        await Server.issues.update(issue.id, form)
+        on.close()
+      }
+    >
+      if issue.entries.any(entry => entry.standing is :released) {
+        <p class="alert">"Pages have been released, so only the press date can change."</p>
+      }
+      <IssueFields details={edit @draft}/>
+      if issue.entries.is_empty() {
+        <div>
+          <button type="button" class="link danger" on.click={delete()}>"Delete this issue"</button>
+        </div>
+      }
+      <FormButtons label="Save" on.cancel={on.close()}/>
     </form>
   </AlertDialog>
 }
