@@ -65,7 +65,7 @@ fn set_up_users(name: Str) -> Customer {
     staff: [copy manager],
     staff_only: [
       "/_calls/people/*", "/_calls/issues/add", "/_calls/issues/update", "/_calls/issues/delete",
-      "/_calls/articles/*", "/_calls/order/*", "/_calls/releases/release",
+      "/_calls/articles/*", "/_calls/order/*", "/_calls/sample/*", "/_calls/releases/release",
     ],
     refused: [(signed_out, "/_calls/account/me"), (viewer, not_for_viewers)],
     leavers: [(leaver, manager.new_call(Server.people.set_disabled(leaver_id, true)))],
