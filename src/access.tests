@@ -34,7 +34,7 @@ test "only a managing editor can tell what someone's email address is" with scen
 // What a role may use is listed after `except`, so a route that's added later has to refuse it.
 const not_for_viewers = """
   /_calls/* except /_calls/account/* /_calls/reset/* /_calls/sign_out /_calls/session
-  /_calls/issues/list /_calls/board/get /_calls/history/page /_calls/releases/objection
+  /_calls/issues/list /_calls/board/* /_calls/history/page /_calls/releases/objection
   /_calls/issues/previous
   """
 

@@ -39,6 +39,7 @@ pub data Board {
   entries: List<Entry>,
   releasable: List<Allotment>,
   hold_up: HoldUp?,
+  is_complete: Bool,
   may_manage: Bool,
 }
 
@@ -46,7 +47,14 @@ export query get(user: User, db: State, issue_id: Text) -> Board {
   describe(db, user, issue_id, db.issue(user, issue_id))
 }
 
-pub fn describe(db: State, user: User, id: Str, saved: Issue) -> Board {
+// The boards of the issues that still have pages to release.
+export query in_production(user: User, db: State) -> List<Board> {
+  db.all_issues(user)
+    .filter(((_, saved)) => not saved.is_complete())
+    .map(((id, saved)) => describe(db, user, id, saved))
+}
+
+fn describe(db: State, user: User, id: Str, saved: Issue) -> Board {
   listed = entries(db, user, saved)
   Board {
     id,
@@ -55,6 +63,7 @@ pub fn describe(db: State, user: User, id: Str, saved: Issue) -> Board {
     hold_up: hold_up(saved, listed),
     entries: listed,
     releasable: saved.releasable(),
+    is_complete: saved.is_complete(),
     may_manage: state.may_manage(user.role),
   }
 }

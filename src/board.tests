@@ -1,6 +1,6 @@
 // These scenes read the board as people see it, and compare it with figures worked out by hand.
 import test_tabs { css }
-import server/scenarios { becomes_true }
+import server/scenarios { becomes_true, wait }
 import ./main { play }
 import ./office { office_with }
 import ./people { invited }
@@ -79,5 +79,45 @@ test "a viewer, or the editor of other articles, gets no buttons" with test_tabs
     tab = invited("vi", each(:viewer, :production_editor)).0.open_tab(office.address())
     expect tab.count(css(".entry")) == 3
     expect tab.count(css(".order button")) == 0 and tab.count(css("main > header button")) == 0
+  })
+}
+
+test "the strip draws each article as wide as it is long" with test_tabs {
+  play(() => {
+    office = office_with("5 10 20? 15 5? 5")
+    office.release(1)
+    tab = office.editor.open_tab(office.address())
+    widths = tab.bounding_boxes(css(".block")).map(box => box.width)
+    expect widths.map(width => (5.0 * width / widths[0]).round())
+      == [5.0, 10.0, 20.0, 15.0, 5.0, 5.0]
+    expect tab.texts(css(".block")) == ["101", "106", "116", "~136", "~151", "~156"]
+    expect tab.texts(css(".block.is-blocking")) == ["116"]
+    expect tab.texts(css(".legend li")) == [
+      "Released 5 pp.",
+      "Ready to release 10 pp.",
+      "Blocking 20 pp.",
+      "Waiting 20 pp.",
+      "Not firm yet 5 pp.",
+    ]
+  })
+}
+
+test "a board that's left open notices when its dates have passed" with test_tabs {
+  set_time_limit(120s)
+  play(() => {
+    office = office_with("10?")
+    tab = office.manager.open_tab(office.address())
+    tab.click("Edit issue")
+    tab.type("Press date", "2027-03-01")
+    tab.click("Save")
+    tab.click("Report on A")
+    tab.type("Expected to be firm by", "2027-03-02")
+    tab.click("Save report")
+    expect tab.texts(css(".countdown, .due")) == ["Goes to press today", "Due Mar 2, after press"]
+    tab.hide()
+    wait(48h)
+    tab.show()
+    wait(1m)
+    expect tab.texts(css(".countdown, .due")) == ["2 days past press date", "Was due Mar 2"]
   })
 }

@@ -64,6 +64,10 @@ pub fn Issue.position_of(self, article_id: Str) -> Size {
 
 pub fn Issue.is_released(self, position: Size) -> Bool { position < @released.size }
 
+pub fn Issue.is_complete(self) -> Bool {
+  not @articles.is_empty() and @released.size == @articles.size
+}
+
 // Returns every article's pages. Those past the released ones are provisional.
 pub fn Issue.spans(self) -> List<Span> { numbering.spans(@details.first_page, @articles) }
 

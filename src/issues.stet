@@ -1,16 +1,32 @@
 // Listing the journal's issues, and setting them up.
 import calls { Edit }
 import server/backend { Tx, User }
+import ../share/terms { Span }
 import ./issue { Issue }
 import ./state { State }
 
+pub type FirstPage = issue.FirstPage
 pub type IssueDetails = issue.IssueDetails
+pub type Serial = issue.Serial
 
-pub data ListedIssue { key id: Text, name: Text, details: IssueDetails }
+pub data ListedIssue {
+  key id: Text,
+  name: Text,
+  details: IssueDetails,
+  article_count: Int,
+  span: Span?,
+  is_complete: Bool,
+}
 
 export query list(user: User, db: State) -> List<ListedIssue> {
-  db.all_issues(user)
-    .map(((id, saved)) => ListedIssue { id, name: saved.details.name(), details: saved.details })
+  db.all_issues(user).map(((id, saved)) => ListedIssue {
+    id,
+    name: saved.details.name(),
+    details: saved.details,
+    article_count: saved.articles.size,
+    span: terms.join(saved.spans()),
+    is_complete: saved.is_complete(),
+  })
 }
 
 export mutation add(user: User, edit db: State, edit tx: Tx, details: IssueDetails) -> Text {
@@ -67,6 +83,6 @@ export query previous(user: User, db: State, id: Text) -> Previous? {
   Previous {
     name: earlier.details.name(),
     last_page: try earlier.spans().last()?.last,
-    is_final: earlier.released.size == earlier.articles.size,
+    is_final: earlier.is_complete(),
   }
 }

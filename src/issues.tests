@@ -18,7 +18,7 @@ test "a managing editor sets up an issue, but not the same one twice" with scena
 
     expect tab.is_visible("Vol. 58, No. 3 already exists.")
     viewer = joined("vi").open_tab("/")
-    expect viewer.texts(css("main h3")) == ["Vol. 58, No. 3"]
+    expect viewer.texts(css(".issue-card h2")) == ["Vol. 58, No. 3"]
     expect not viewer.is_visible("New issue")
   })
 }
@@ -57,7 +57,7 @@ test "only an empty issue can be deleted" with scenarios, test_tabs {
     tab.click("Edit issue")
     tab.click("Delete this issue")
     tab.click("Delete it")
-    expect tab.texts(css("main h3")) == ["Vol. 58, No. 3"]
+    expect tab.texts(css(".issue-card h2")) == ["Vol. 58, No. 3"]
   })
 }
 
@@ -91,5 +91,20 @@ test "the board warns if an issue doesn't start where the last one ends" with sc
     tab.reload()
     expect tab.texts(css(".alert"))
       == ["Vol. 58, No. 3 ends on page 109, but this issue starts on page 111."]
+  })
+}
+
+test "the list says what holds each issue up, and suggests the next" with scenarios, test_tabs {
+  play(() => {
+    office = office_with("4 10? 6! 2 3!")
+    done = office.with_issue(2, 91)
+    done.add("Z", "10")
+    done.release(1)
+    tab = office.manager.open_tab("/")
+    expect tab.texts(css(".issue-card p"))
+      == ["Held up by B, “Paper B”, with 2 finished articles behind it."]
+    expect tab.is_visible("1 ready to release") and tab.is_visible("1 article, pages 91–100")
+    tab.click("New issue")
+    expect (tab.value("Volume"), tab.value("Number"), tab.value("First page")) == ("58", "4", "126")
   })
 }

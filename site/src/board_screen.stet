@@ -4,10 +4,12 @@ import locale
 import widgets/tabs
 import ../../src/board { Board }
 import ./board_dialogs { BoardDialog, OpenDialog }
+import ./dates { PressCountdown }
 import ./first_page_warning { FirstPageWarning }
 import ./history_list { HistoryList }
 import ./hold_up { HoldUpPanel }
 import ./layout { Shell }
+import ./page_strip { PageStrip, StripLegend }
 import ./running_order { RunningOrder }
 
 table Section | label: Str {
@@ -23,7 +25,7 @@ view BoardScreen(id: Text, edit show: Section = :order) at "/issues/{id}" in She
   <header>
     <hgroup>
       <h1>{@issue.name}</h1>
-      <p>{subtitle(@issue)}</p>
+      <p class="row"><span>{subtitle(@issue)}</span><PressCountdown issue={@issue}/></p>
     </hgroup>
     if @issue.may_manage {
       <div class="row no-print">
@@ -41,6 +43,7 @@ view BoardScreen(id: Text, edit show: Section = :order) at "/issues/{id}" in She
       "This issue has no articles yet. The managing editor adds them, in running order."
     </p>
   } else {
+    <div><PageStrip entries={@issue.entries}/><StripLegend entries={@issue.entries}/></div>
     <HoldUpPanel issue={@issue} on.preview_move={@open = :move_blocker}/>
   }
   <tabs.Tabs

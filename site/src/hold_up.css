@@ -14,7 +14,8 @@
 }
 
 .answer.clear { grid-column: 2 / -1 }
-.answer button { margin-top: 0.375rem }
+.answer button { margin-top: 0.375rem; box-shadow: inset 0 0 0 1px var(--border) }
+.answer button:not(:hover) { background: var(--card) }
 h2 { font: 600 0.8125rem var(--font-sans); color: var(--muted-foreground); letter-spacing: 0 }
 p { margin: 0 }
 .figure { font: 600 1.75rem / 1.15 var(--font-heading); color: var(--tone) }

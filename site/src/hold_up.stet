@@ -1,13 +1,15 @@
 // The board's three answers: how far numbering can go, what's blocking it, and what waits behind.
 import icons { Icon }
+import time
 import ../../src/board { Board, Entry, HoldUp }
 import ./article_parts { count_label }
+import ./dates { FirmBy }
 
 pub view HoldUpPanel(issue: Board, on.preview_move) {
   <div class="answers">
     <Reach entries={issue.entries}/>
     if issue.hold_up is some(hold_up) {
-      <Blocker blocker={hold_up.blocker}/>
+      <Blocker blocker={hold_up.blocker} press_date={issue.details.press_date}/>
       <Waiting hold_up={hold_up} on.preview_move={on.preview_move()}/>
     } else {
       <div class="answer blocker clear is-ready">
@@ -43,12 +45,15 @@ view Reach(entries: [Entry]) {
   </div>
 }
 
-view Blocker(blocker: Entry) {
+view Blocker(blocker: Entry, press_date: time.Date?) {
   live report = blocker.report
 
   <div class="answer blocker is-blocking">
     <h2>"Held up by"</h2>
-    <p class="figure">{blocker.details.code}</p>
+    <div class="row">
+      <p class="figure">{blocker.details.code}</p>
+      <FirmBy day={@report.firm_by} press_date={press_date}/>
+    </div>
     <p><strong>{blocker.details.title}</strong></p>
     <p class="muted">
       "{count_label(@report)} · {@report.stage.label} · {blocker.editor else "No editor"}"

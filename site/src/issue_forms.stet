@@ -3,11 +3,21 @@ import editing { Draft }
 import router
 import widgets/dialog { AlertDialog }
 import ../../src/board { Board }
-import ../../src/issues { IssueDetails }
+import ../../src/issues { FirstPage, IssueDetails, ListedIssue, Serial }
 import ./layout { Field, FormButtons }
 
-pub view NewIssueDialog(on.close) {
-  var draft = Draft<IssueDetails>.blank()
+// Suggests the issue that would follow `latest`.
+fn suggest(edit draft: Draft<IssueDetails>, latest: ListedIssue?) {
+  previous = latest else return
+  draft.volume.set(previous.details.volume)
+  if Serial.of(previous.details.number + 1) is some(number) { draft.number.set(number) }
+  if previous.span is some(span) and FirstPage.of(span.last + 1) is some(page) {
+    draft.first_page.set(page)
+  }
+}
+
+pub view NewIssueDialog(latest: ListedIssue?, on.close) {
+  var draft = Draft<IssueDetails>.blank().preset((edit blank) => suggest(edit blank, latest))
 
   <AlertDialog aria-label="Set up an issue" on.close={on.close()}>
     <h2>"Set up an issue"</h2>

@@ -19,7 +19,7 @@
   background: color-mix(in srgb, var(--destructive) 4%, var(--card));
 }
 
-.lock { flex: none; width: 1.75rem; display: grid; place-items: center; color: var(--muted-foreground) }
+.lock { flex: none; width: 2rem; display: grid; place-items: center; color: var(--muted-foreground) }
 
 .entry {
   flex: 1;
