@@ -51,14 +51,20 @@ pub fn State.issue_to_manage(self, tx: Tx, id: Str) -> Issue {
 
 // ## Reporting
 
+pub fn is_editor(rank: Int) -> Bool { rank >= Role.production_editor.rank }
+
 pub fn may_be_assigned(member: members.Member) -> Bool {
-  member.role >= Role.production_editor.rank and not member.disabled
+  is_editor(member.role) and not member.disabled
 }
 
 pub fn may_report(user_id: Str, rank: Int, on: Article) -> Bool {
   if may_manage(rank) { return true }
-  rank >= Role.production_editor.rank
-    and (on.details.editor_id is none or on.details.editor_id == user_id)
+  is_editor(rank) and (on.details.editor_id is none or on.details.editor_id == user_id)
+}
+
+// A managing editor may report on anything, but their desk has only what an editor's would.
+pub fn is_on_desk(user: User, candidate: Article) -> Bool {
+  may_report(user.id, min(user.role, Role.production_editor.rank), candidate)
 }
 
 // Returns the issue, and the article's position in it.

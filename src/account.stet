@@ -12,12 +12,13 @@ pub fn name_of(db: State, user_id: Str) -> Text {
   db.names.get(user_id) else "Someone who has left"
 }
 
-pub data Profile { name: Text, role: Role, may_manage: Bool }
+pub data Profile { name: Text, role: Role, has_desk: Bool, may_manage: Bool }
 
 export query me(user: User, db: State) -> Profile {
   Profile {
     name: name_of(db, user.id),
     role: roles.with_rank(user.role),
+    has_desk: state.is_editor(user.role),
     may_manage: state.may_manage(user.role),
   }
 }

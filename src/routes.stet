@@ -5,6 +5,7 @@ import ./account
 import ./account_mail
 import ./articles
 import ./board
+import ./desk
 import ./history
 import ./issues
 import ./order
@@ -27,6 +28,7 @@ pub fn add(edit router: backend.Router) {
   account.add_routes(edit router)
   articles.add_routes(edit router)
   board.add_routes(edit router)
+  desk.add_routes(edit router)
   history.add_routes(edit router)
   issues.add_routes(edit router)
   order.add_routes(edit router)

@@ -4,6 +4,7 @@ import site
 import ./layout { Doorway }
 import ./account_screen
 import ./board_screen
+import ./desk_screen
 import ./issues_screen
 import ./people_screen
 import ./reset_screens

@@ -42,6 +42,11 @@ pub view Shell(children: view()) in Layout {
         <a href="/" aria-current={if @section == "issues" { "page" }}>
           <Icon name={icons.book_open}/>"Issues"
         </a>
+        if @me.has_desk {
+          <a href="/desk" aria-current={if @section == "desk" { "page" }}>
+            <Icon name={icons.clipboard_list}/>"My desk"
+          </a>
+        }
         if @me.may_manage {
           <a href="/people" aria-current={if @section == "people" { "page" }}>
             <Icon name={icons.users}/>"People"
