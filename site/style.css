@@ -37,4 +37,5 @@ dialog { overflow-wrap: break-word }
 .sign-in-again::backdrop { background: var(--background) }
 fieldset[name=code] { display: contents }
 
+@media screen { .contents { max-height: 80vh } }
 @media print { .no-print { display: none !important } }

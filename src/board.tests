@@ -121,3 +121,18 @@ test "a board that's left open notices when its dates have passed" with test_tab
     expect tab.texts(css(".countdown, .due")) == ["2 days past press date", "Was due Mar 2"]
   })
 }
+
+test "the contents, and their spreadsheet, have only released pages" with test_tabs {
+  play(() => {
+    office = office_with("4 1 6 10?")
+    office.release(2)
+    tab = office.editor.open_tab(office.address())
+    tab.click("Contents")
+    expect tab.texts(css("td strong")) == ["Paper A", "Paper B"]
+    expect tab.texts(css("td .folio")) == ["101–104", "105"]
+    expect tab.has_text(css("main"), "That leaves out 2 articles.")
+    tab.click("Download CSV")
+    expect tab.downloads()[0].text().lines()[1..]
+      == ["A,Article,Paper A,,101,104", "B,Article,Paper B,,105,105"]
+  })
+}

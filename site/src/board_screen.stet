@@ -4,6 +4,7 @@ import locale
 import widgets/tabs
 import ../../src/board { Board }
 import ./board_dialogs { BoardDialog, OpenDialog }
+import ./contents { Contents }
 import ./dates { PressCountdown }
 import ./first_page_warning { FirstPageWarning }
 import ./history_list { HistoryList }
@@ -14,6 +15,7 @@ import ./running_order { RunningOrder }
 
 table Section | label: Str {
   order       | "Running order"
+  contents    | "Contents"
   history     | "History"
 }
 
@@ -59,6 +61,7 @@ view BoardScreen(id: Text, edit show: Section = :order) at "/issues/{id}" in She
   <tabs.Panel id="sections">
     match @show {
       :order => <RunningOrder issue={@issue} on.open={@open = value}/>
+      :contents => <Contents issue={@issue}/>
       :history => <HistoryList issue_id={id}/>
     }
   </tabs.Panel>
