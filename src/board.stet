@@ -54,6 +54,13 @@ export query in_production(user: User, db: State) -> List<Board> {
     .map(((id, saved)) => describe(db, user, id, saved))
 }
 
+// The running order as it would be with the blocker at the end. Nothing is saved.
+export query if_blocker_moved(user: User, db: State, issue_id: Text) -> List<Entry> {
+  var imagined = db.issue(user, issue_id)
+  imagined.move_blocker_to_end()
+  entries(db, user, imagined)
+}
+
 fn describe(db: State, user: User, id: Str, saved: Issue) -> Board {
   listed = entries(db, user, saved)
   Board {

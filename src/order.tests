@@ -24,6 +24,8 @@ test "the board names the blocker, counts what waits, and previews its move" wit
       "That frees 2 articles, and numbering can go to page 115. The next to block would be F."
     )
     expect tab.texts(css("dialog .folio")) == ["107–112", "113–115"]
+    expect tab.attribute(css(".comparison .strip:last-child"), "aria-label")
+      == "Released: 4 pages, Ready to release: 11 pages, Blocking: 8 pages, Waiting: 6 pages, Not firm yet: 10 pages"
     expect office.entry("C").standing is :blocking
 
     tab.click("Move it to the end")

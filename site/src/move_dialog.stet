@@ -5,6 +5,7 @@ import widgets/toasts
 import ../../src/board { Board, HoldUp }
 import ../../src/order
 import ./article_parts { PreviewLine, find_entry }
+import ./page_strip { PageStrip }
 
 pub view MoveDialog(issue: Board, on.close) {
   <Dialog class="roomy" aria-label="Move preview" on.close={on.close()}>
@@ -20,6 +21,7 @@ pub view MoveDialog(issue: Board, on.close) {
 view MovePreview(issue: Board, hold_up: HoldUp, on.close) {
   live preview = hold_up.if_moved
   live decision = calls.deciding_on(@preview)
+  live imagined = Server.board.if_blocker_moved(issue.id)
 
   action move() {
     skip if running
@@ -35,6 +37,12 @@ view MovePreview(issue: Board, hold_up: HoldUp, on.close) {
     <p>{outcome(issue, hold_up)}</p>
   </hgroup>
   <form on.submit={move()}>
+    <div class="comparison">
+      <small class="muted">"Now"</small>
+      <PageStrip entries={issue.entries} is_small={true}/>
+      <small class="muted">"After"</small>
+      <PageStrip entries={@imagined else []} is_small={true}/>
+    </div>
     if not @preview.freed.is_empty() {
       <ul class="list preview">
         for freed in @preview.freed {
