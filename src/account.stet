@@ -1,5 +1,5 @@
 // Joining, signing in, and a user's own account.
-import calls
+import calls { Edit }
 import server/backend { Password, Session, User }
 import ../share/joining { anyone_may_join }
 import ../share/roles { Role }
@@ -8,11 +8,11 @@ import ./state { database, State }
 
 pub type UserName = state.UserName
 
-pub fn name_of(db: State, user_id: Str) -> Text {
+pub fn name_of(db: State, user_id: Str) -> UserName {
   db.names.get(user_id) else "Someone who has left"
 }
 
-pub data Profile { name: Text, role: Role, has_desk: Bool, may_manage: Bool }
+pub data Profile { name: UserName, role: Role, has_desk: Bool, may_manage: Bool }
 
 export query me(user: User, db: State) -> Profile {
   Profile {
@@ -21,6 +21,12 @@ export query me(user: User, db: State) -> Profile {
     has_desk: state.is_editor(user.role),
     may_manage: state.may_manage(user.role),
   }
+}
+
+export mutation rename(user: User, edit db: State, change: Edit<UserName>) -> UserName {
+  name = change.over(db.names.get(user.id) else panic("every account has a name"))
+  db.names.put(user.id, name)
+  name
 }
 
 // The page calls this twice: the first call mails a code, and the second brings it. Without that, a
