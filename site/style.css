@@ -18,17 +18,23 @@
 .code { white-space: nowrap; font-variant-numeric: tabular-nums }
 .folio { font: 600 1.0625rem var(--font-heading); white-space: nowrap }
 .two-lines { display: grid; gap: 0.2rem; justify-items: start; padding-block: 0.25rem }
+.history > li { align-items: center; overflow-wrap: anywhere }
 .grow { flex: 1 1 14rem }
 .preview { max-height: 45vh; overflow-y: auto }
 .preview.outdated .folio { text-decoration: line-through; color: var(--muted-foreground) }
 dialog.roomy { width: 38rem; max-width: calc(100vw - 2rem) }
 dialog { overflow-wrap: break-word }
 .account-link { color: inherit; text-decoration: none; --gap: 0.5rem }
+.error-page { display: grid; gap: 1rem; justify-items: center; padding: 15vh 1rem; text-align: center }
 .short-form { max-width: 28rem }
 .field-pair { display: grid; align-items: start; grid-template-columns: repeat(2, minmax(0, 1fr)); gap: 1rem }
 
 /* Signing in */
 .doorway { padding-top: 12vh }
+.motif { display: grid; grid-template-columns: 3fr 2fr 6fr 2fr 3fr 2fr; gap: 2px; height: 1.5rem }
+.motif i { border-radius: 3px; background: var(--tone) }
+.motif .is-waiting { opacity: 0.35 }
+.motif .is-blocking { background: repeating-linear-gradient(135deg, var(--tone) 0 2px, transparent 2px 6px) }
 .sign-in { width: 100%; max-width: 24rem; margin-inline: auto }
 .signed-out { visibility: hidden }
 .sign-in-again { width: 26rem; border: 0; background: none; box-shadow: none }

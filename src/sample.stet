@@ -9,7 +9,7 @@ import ./article { Article, ArticleDetails, Authors, Code, Note, PageCount, Repo
 import ./issue { Issue, IssueDetails }
 import ./state { State }
 
-// Released pages can't be deleted, so the sample is in a volume that a real issue won't need.
+// Released pages can't be deleted, so the sample is in a volume that most journals are past.
 const volume = 1
 const papers_csv: Str = embed "sample.csv"
 

@@ -17,9 +17,9 @@ pub view Contents(issue: Board) {
   live left_out = issue.entries.size - @lines.size
   live columns = [
     data_table.column("title", "Article", cell_class: "wrap"),
-    data_table.column("kind", "Kind"),
-    data_table.column("code", "Manuscript"),
-    data_table.column("first", "Pages"),
+    data_table.column("kind", "Kind", width: 150),
+    data_table.column("code", "Manuscript", width: 190),
+    data_table.column("first", "Pages", width: 140),
   ]
   live table =
     data_table.table(@lines, line => line.code, @columns, default_sort: "first", is_paged: false)
@@ -32,7 +32,7 @@ pub view Contents(issue: Board) {
           " That leaves out {@left_out.with_noun("article", "articles")}."
         }
       </p>
-      <button class="no-print" disabled={@lines.is_empty()} on.click={download(issue)}>
+      <button class="end no-print" disabled={@lines.is_empty()} on.click={download(issue)}>
         <Icon name={icons.download}/>"Download CSV"
       </button>
     </div>

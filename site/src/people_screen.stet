@@ -32,11 +32,11 @@ view PeopleScreen() at "/people" in Shell {
   <data_table.Table table={@table} label="Accounts">
     view cell(person, field) {
       match field {
-        "role" => {
-          "{person.role.label} "
+        "role" => <div class="row">
+          <span>{person.role.label}</span>
           if person.is_invited { <span class="badge">"Invited"</span> }
           if person.is_disabled { <span class="badge danger">"Disabled"</span> }
-        }
+        </div>
         "actions" => if person.may_change { <PersonMenu person={person}/> }
         else => "{@table.cell_text(person, field)}"
       }

@@ -31,7 +31,12 @@ pub view ReleaseDialog(issue: Board, on.close) {
     skip if running
 
     pages = @span else return
-    await Server.releases.release(issue.id, @chosen)
+    await Server.releases.release(issue.id, @chosen) catch error {
+      // There's no need for a notice too, if the dialog is already giving this reason.
+      if (@objection else none) == error.message { return }
+      fail error
+    }
+
     toasts.show("Released {pages.phrase()}.", kind: :success)
     await on.close()
   }

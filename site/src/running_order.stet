@@ -5,6 +5,7 @@ import ../../src/board { Board, Entry }
 import ../../src/order
 import ./article_parts { StageMeter, StandingBadge, count_label, pages_label }
 import ./board_dialogs { OpenDialog }
+import ./dates { FirmBy }
 import ./entry_menu { EntryMenu }
 
 pub view RunningOrder(issue: Board, on.open: OpenDialog) {
@@ -71,6 +72,9 @@ view EntryRow(issue: Board, entry: Entry, on.open: OpenDialog) {
         " · {@details.kind.label} · {entry.editor else "No editor"}"
       </small>
       if not entry.report.note.is_blank() { <small class="note">{entry.report.note}</small> }
+      if entry.standing is :estimated and entry.report.firm_by is some(day) {
+        <div><FirmBy day={day} press_date={issue.details.press_date}/></div>
+      }
     </div>
     <StageMeter stage={entry.report.stage}/>
     <span class="count" class.muted={not entry.report.is_firm}>{count_label(entry.report)}</span>

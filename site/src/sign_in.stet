@@ -1,13 +1,20 @@
 // Signing in and joining. Either one loads the page afresh, at the same address.
 import calls
 import ../../share/joining { anyone_may_join }
+import ../../share/terms { Standing }
 import ../../src/account
 import ./layout { Field }
+
+// A small picture of an issue that's held up.
+const motif: List<Standing> = [:released, :ready, :blocking, :waiting, :waiting, :waiting]
 
 pub view SignInForm() {
   var is_joining = false
 
   <div class="card stack sign-in">
+    <div class="motif" aria-hidden="true">
+      for i, standing in motif key i { <i class="is-{standing.name}"></i> }
+    </div>
     <hgroup>
       <h1>"Pages Held Up"</h1>
       <p>"See how far an issue can be numbered, and what it's waiting for."</p>
