@@ -33,18 +33,20 @@ test "the first page can change until there's a release, and then only the date 
     tab.click("Save")
     expect tab.texts(css(".entry .pages")) == ["201–204", "205–210"]
 
-    office.release(1)
-    tab.click("Edit issue")
-    tab.type("Press date", "2027-03-12")
-    tab.click("Save")
-    expect tab.is_visible("2 articles · 10 pages from page 201 · Press date Mar 12, 2027")
-
     tab.click("Edit issue")
     tab.type(each("First page", "Volume", "Number"), "7")
+    office.release(1)
     tab.click("Save")
     expect tab.is_visible(
       "Pages have been released, so the volume, number and first page can't change."
     )
+    tab.click("Cancel")
+
+    tab.click("Edit issue")
+    expect tab.is_disabled("First page")
+    tab.type("Press date", "2027-03-12")
+    tab.click("Save")
+    expect tab.is_visible("2 articles · 10 pages from page 201 · Press date Mar 12, 2027")
   })
 }
 

@@ -20,7 +20,7 @@ pub type OpenDialog =
 
 pub view BoardDialog(issue: Board, open: OpenDialog, on.close) {
   match open {
-    :issue => <EditIssueDialog issue={issue} on.close={on.close()}/>
+    :issue => <EditIssueDialog key={issue.id} issue={issue} on.close={on.close()}/>
     :new_article => <NewArticleDialog issue_id={issue.id} on.close={on.close()}/>
     :release => <ReleaseDialog key={issue.id} issue={issue} on.close={on.close()}/>
     :move_blocker => <MoveDialog issue={issue} on.close={on.close()}/>

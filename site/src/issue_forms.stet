@@ -38,6 +38,9 @@ pub view NewIssueDialog(latest: ListedIssue?, on.close) {
 pub view EditIssueDialog(issue: Board, on.close) {
   var draft = Draft.of(issue.details)
 
+  // A release that comes while the form is open doesn't lock it, so that typing can be taken back.
+  var is_locked = issue.entries.any(entry => entry.standing is :released)
+
   action delete() {
     skip if running
 
@@ -57,10 +60,10 @@ pub view EditIssueDialog(issue: Board, on.close) {
         on.close()
       }
     >
-      if issue.entries.any(entry => entry.standing is :released) {
+      if @is_locked {
         <p class="alert">"Pages have been released, so only the press date can change."</p>
       }
-      <IssueFields details={edit @draft}/>
+      <IssueFields details={edit @draft} is_locked={@is_locked}/>
       if issue.entries.is_empty() {
         <div>
           <button type="button" class="link danger" on.click={delete()}>"Delete this issue"</button>
@@ -71,11 +74,29 @@ pub view EditIssueDialog(issue: Board, on.close) {
   </AlertDialog>
 }
 
-view IssueFields(edit details: Draft<IssueDetails>) {
+view IssueFields(edit details: Draft<IssueDetails>, is_locked: Bool = false) {
   <div class="field-pair">
-    <Field label="Volume" inputmode="numeric" value={edit @details.volume} required/>
-    <Field label="Number" inputmode="numeric" value={edit @details.number} required/>
-    <Field label="First page" inputmode="numeric" value={edit @details.first_page} required/>
+    <Field
+      label="Volume"
+      inputmode="numeric"
+      value={edit @details.volume}
+      disabled={is_locked}
+      required
+    />
+    <Field
+      label="Number"
+      inputmode="numeric"
+      value={edit @details.number}
+      disabled={is_locked}
+      required
+    />
+    <Field
+      label="First page"
+      inputmode="numeric"
+      value={edit @details.first_page}
+      disabled={is_locked}
+      required
+    />
     <Field label="Press date" type="date" value={edit @details.press_date}/>
   </div>
 }
