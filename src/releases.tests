@@ -1,6 +1,7 @@
 import tasks
 import test_tabs { css }
 import server/scenarios { becomes_true, kill, start, wait }
+import ./history
 import ./main { play }
 import ./office { Office, office_with }
 
@@ -89,6 +90,20 @@ test "when a release and a new count race, exactly one of them is saved" {
         expect office.order() == ["A 101–105 ready", "B 106–111 ready"]
       }
     })
+  })
+}
+
+test "a release is saved once, even if the server crashes or its disk fails" {
+  set_time_limit(5m)
+  play(() => {
+    office = office_with("4 6 10?")
+    releasing = Server.releases.release(office.issue_id, office.board().releasable)
+    same_call = office.manager.with_header("idempotency-key", "first-release")
+    _ = simulate(() => same_call.post_call(releasing))
+    same_call.send(releasing)
+    expect office.order() == ["A 101–104 released", "B 105–110 released", "C 111–120 blocking"]
+    lines = copy office.manager.send(Server.history.page(office.issue_id, "")).lines
+    expect lines.count(line => line.summary.starts_with("released")) == 1
   })
 }
 
