@@ -6,11 +6,12 @@ import server/backend { Tx, User }
 import ../share/roles { Role }
 import ../share/terms { Kind, Stage }
 import ./article { Article, ArticleDetails, Authors, Code, Note, PageCount, Report, Title }
-import ./issue { Issue, IssueDetails }
+import ./issue { Issue, IssueDetails, Serial }
 import ./state { State }
 
 // Released pages can't be deleted, so the sample is in a volume that most journals are past.
 const volume = 1
+const start_page = 165
 const papers_csv: Str = embed "sample.csv"
 
 // `number` is its issue's. Its count is firm unless there's a `doubt` about it.
@@ -27,36 +28,33 @@ data Paper {
 
 Paper is csv.Csv
 
-data Plan { number: Int, days_to_press: Int, released: Size }
-
-const plans = [
-  Plan { number: 2, days_to_press: -18, released: 4 },
-  Plan { number: 3, days_to_press: 10, released: 2 },
-  Plan { number: 4, days_to_press: 38, released: 0 },
-]
-
 export mutation load(user: User, edit db: State, edit tx: Tx) {
   state.check_manages(tx)
   if not db.all_issues(user).is_empty() {
     fail calls.invalid("The sample can only be loaded while there are no issues.")
   }
 
+  add_issue(edit db, edit tx, number: 2, days_to_press: -18, released: 4)
+  add_issue(edit db, edit tx, number: 3, days_to_press: 10, released: 2)
+  add_issue(edit db, edit tx, number: 4, days_to_press: 38, released: 0)
+}
+
+fn add_issue(edit db: State, edit tx: Tx, number: Serial, days_to_press: Int, released: Size) {
   papers = csv.decode<Paper>(papers_csv, ',') catch _ { panic("the sample is well formed") }
   editors = production_editors(tx)
   today = time.date(tx.now)
-  var first_page = 165
-  for plan in plans {
-    press_date = today.plus_days(plan.days_to_press)
-    var added = Issue(IssueDetails { volume, number: plan.number, first_page, press_date })
-    for i, paper in papers {
-      if paper.number != plan.number { continue }
-      added.append(paper.to_article(tx.new_id(), editors.get(i % max(editors.size, 1)), today))
-      first_page += paper.pages
+  first_page = start_page + papers.filter(it => it.number < number).sum(it => it.pages)
+  var added =
+    Issue(IssueDetails { volume, number, first_page, press_date: today.plus_days(days_to_press) })
+  for i, paper in papers {
+    editor_id = editors.get(i % max(editors.size, 1))
+    if paper.number == number {
+      added.append(paper.to_article("sample-{i}", editor_id, today))
     }
-
-    _ = added.release(added.releasable()[..plan.released])
-    _ = db.add_issue(edit tx, added, "loaded this sample issue")
   }
+
+  _ = added.release(added.releasable()[..released])
+  _ = db.add_issue(edit tx, added, "loaded this sample issue")
 }
 
 fn production_editors(tx: Tx) -> List<Text> {
