@@ -1,5 +1,5 @@
 // These scenes read the board as people see it, and compare it with figures worked out by hand.
-import test_tabs { css }
+import test_tabs { BrowserTab, css }
 import server/scenarios { becomes_true, wait }
 import ./main { play }
 import ./office { office_with }
@@ -102,6 +102,13 @@ test "the strip draws each article as wide as it is long" with test_tabs {
   })
 }
 
+fn leave_for_a_day(tab: BrowserTab) {
+  tab.hide()
+  wait(24h)
+  tab.show()
+  wait(1m)
+}
+
 test "a board that's left open notices when its dates have passed" with test_tabs {
   set_time_limit(120s)
   play(() => {
@@ -114,11 +121,15 @@ test "a board that's left open notices when its dates have passed" with test_tab
     tab.type("Expected to be firm by", "2027-03-02")
     tab.click("Save report")
     expect tab.texts(css(".countdown, .due")) == ["Goes to press today", "Due Mar 2, after press"]
-    tab.hide()
-    wait(48h)
-    tab.show()
-    wait(1m)
+    leave_for_a_day(tab)
+    expect tab.texts(css(".countdown, .due")) == ["1 day past press date", "Due Mar 2, after press"]
+    leave_for_a_day(tab)
     expect tab.texts(css(".countdown, .due")) == ["2 days past press date", "Was due Mar 2"]
+
+    tab.click("Report on A")
+    tab.click("This count is firm")
+    tab.click("Save report")
+    expect office.entry("A").report.firm_by is none
   })
 }
 
