@@ -19,8 +19,23 @@
 
 ### People
 8. Only people who have been invited see anything. Each of them sees every issue.
-9. A viewer changes nothing.
-10. A production editor reports on their own articles, and on those that have no editor. They change nothing else.
+9. A viewer changes nothing but their own account.
+10. A production editor reports on their own articles, and on those that have no editor. They change nothing else in an issue.
 11. Only a managing editor sets up issues, adds and assigns articles, sets the running order, releases pages, manages people and sees their email addresses.
 
 ## Other rules that a user would notice
+- A release may stop short of all that's ready. A change behind its last article, or to a stage or a note, doesn't stop it. A change to the order of its articles or to the first page does.
+- Making a count firm, or taking that back, counts as changing it. An editor can do either until the article is released.
+- An open release preview keeps its numbers until the person updates it.
+- Moving the blocker from its preview is refused if the blocker, or what would be freed, has changed.
+- A released article's stage, note, title, authors, kind, manuscript ID and editor can still be corrected.
+- After an issue's first release, its volume, number and first page are fixed. More articles can still be added at its end.
+- An article that's added, or moved from another issue, goes last. A new one's count is an estimate.
+- Every article starts on a new page and has 1 to 999 whole pages. There are no blank pages between articles.
+- No two articles share a manuscript ID, ignoring case, and no two issues share a volume and number.
+- Only an issue with no articles can be deleted.
+- A "~" marks page numbers that rest on an estimate. The contents list only released pages.
+- Making a count firm clears the date by which it was expected. Dates go by the reader's calendar, and one that has passed only gets a warning.
+- An article leaves its editor's desk once it's both finished and released. If the editor leaves, it stays theirs until the managing editor reassigns it.
+- People can change their own names, and the history shows the present ones.
+- The sample can only be loaded while there are no issues. Its released pages are as permanent as any.
