@@ -54,6 +54,7 @@ pub fn keeps_released(before: Issue, after: Issue) -> Bool {
 // ## Reading
 
 pub fn Issue.position_of(self, article_id: Str) -> Size {
+  claim succeeds == @articles.any(it => it.id == article_id)
   claim if succeeds {
     result < @articles.size and @articles[result].id == article_id
   }
@@ -89,6 +90,14 @@ fn Issue.check_not_released(self, position: Size, consequence: Str) {
 // ## Changing
 
 pub fn Issue.describe(edit self, details: IssueDetails) {
+  spec was = old @details
+  spec keeps_numbers = details.volume == was.volume
+    and details.number == was.number
+    and details.first_page == was.first_page
+  claim succeeds == (old @released.size == 0 or keeps_numbers)
+  claim @details == (if succeeds { details } else { was })
+  claim @articles == old @articles and @released == old @released
+
   if not @released.is_empty()
       and details != (IssueDetails { ..@details, press_date: details.press_date }) {
     fail calls.invalid(
@@ -101,15 +110,17 @@ pub fn Issue.describe(edit self, details: IssueDetails) {
 
 pub fn Issue.append(edit self, added: Article) {
   claim @articles == old @articles + [added]
+  claim @details == old @details and @released == old @released
 
   @articles.push(added)
 }
 
 pub fn Issue.remove(edit self, position: Size) -> Article {
   require position < @articles.size
+  claim succeeds == (position >= old @released.size)
+  claim @details == old @details and @released == old @released
   claim if succeeds {
-    result == (old @articles)[position]
-      and @articles == (old @articles)[..position] + (old @articles)[position + 1..]
+    result == (old @articles)[position] and @articles == without(old @articles, position)
   }
 
   @check_not_released(position, "it has to stay in this issue")
@@ -119,16 +130,20 @@ pub fn Issue.remove(edit self, position: Size) -> Article {
 pub fn Issue.describe_article(edit self, position: Size, details: ArticleDetails) {
   require position < @articles.size
 
+  // Its id, its report and its count's revision stay as they were, and so does all else.
+  claim @articles[position] == Article { ..(old @articles)[position], details }
+  claim @differs_only_at(old self, position)
+
   @articles[position].details = details
 }
 
 pub fn Issue.report(edit self, position: Size, report: Report) {
   require position < @articles.size
-  claim if succeeds {
-    @articles[position] == (old @articles)[position].with_report(report)
-  }
-
-  claim if position >= old @released.size { succeeds }
+  spec was = (old @articles)[position]
+  spec keeps_count = report.pages == was.report.pages and report.is_firm == was.report.is_firm
+  claim succeeds == (position >= old @released.size or keeps_count)
+  claim @articles[position] == (if succeeds { was.with_report(report) } else { was })
+  claim @differs_only_at(old self, position)
 
   saved = @articles[position]
   if not report.has_same_count(saved.report) {
@@ -145,11 +160,29 @@ pub fn Issue.move(edit self, from: Size, to: Size) {
   claim is_permutation(@articles, old @articles)
   claim if succeeds { @articles[to] == (old @articles)[from] }
 
+  // The others keep their order.
+  claim if succeeds { without(@articles, to) == without(old @articles, from) }
+  claim @details == old @details and @released == old @released
+
   @check_not_released(from, "it can't be moved")
   @check_not_released(to, "nothing can go in front of it")
   var order = copy @articles
   order.insert(to, order.remove(from))
   @articles = order
+}
+
+pub spec fn without(articles: [Article], position: Int) -> [Article] {
+  require 0 <= position < articles.size
+
+  articles[..position] + articles[position + 1..]
+}
+
+// Whether everything but the article at `position` is as it was.
+pub spec fn Issue.differs_only_at(self, was: Issue, position: Int) -> Bool {
+  @details == was.details
+    and @released == was.released
+    and @articles.size == was.articles.size
+    and every i in 0..@articles.size { i == position or @articles[i] == was.articles[i] }
 }
 
 // ## Getting past the blocker
@@ -172,6 +205,14 @@ pub fn Issue.move_blocker_to_end(edit self) {
   claim numbering.reach(@articles) == start + freed.size
   claim every i in 0..freed.size { @articles[start + i] == freed[i] }
   claim is_permutation(@articles, old @articles)
+  claim @details == old @details and @released == old @released
+
+  // The blocker goes last, and the others keep their order.
+  claim if start < old @articles.size {
+    @articles == without(old @articles, start) + [(old @articles)[start]]
+  } else {
+    @articles == old @articles
+  }
 
   position = @blocker() else return
   @articles = @articles[..position] + @articles[position + 1..] + [@articles[position]]
