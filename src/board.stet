@@ -1,4 +1,6 @@
 // What an issue's board shows.
+part proofs/board
+
 import server/backend { User }
 import ../share/terms { Span, Standing }
 import ./account
@@ -62,7 +64,35 @@ export query if_blocker_moved(user: User, db: State, issue_id: Text) -> List<Ent
 }
 
 fn describe(db: State, user: User, id: Str, saved: Issue) -> Board {
+  spec rows = result.entries
+  claim lists(saved, rows)
+
+  // The figures at the top of the board agree with the rows below them.
+  claim if result.hold_up is some(held) {
+    held.blocker.standing is :blocking
+      and rows.has(held.blocker)
+      and held.waiting == rows.count(it => it.standing is :waiting)
+      and held.finished
+        == rows.count(it => it.standing is :waiting and it.report.stage is :finished)
+      and held.if_moved == move_preview(saved)
+  } else {
+    every row in rows { row.report.is_firm }
+  }
+
+  // A release's preview shows the rows that are ready, and sends back `releasable`.
+  spec start = saved.released.size
+  claim every i, row in rows {
+    (row.standing is :ready) == (start <= i < start + result.releasable.size)
+  }
+
+  claim every i, line in result.releasable {
+    line.id == rows[start + i].id
+      and line.span == rows[start + i].span
+      and line.count_revision == saved.articles[start + i].count_revision
+  }
+
   listed = entries(db, user, saved)
+  proof waiting_rows_add_up(saved, listed)
   Board {
     id,
     name: saved.details.name(),
@@ -75,7 +105,23 @@ fn describe(db: State, user: User, id: Str, saved: Issue) -> Board {
   }
 }
 
+// Whether `rows` are the issue's articles in order, each with the right pages and standing.
+pub spec fn lists(saved: Issue, rows: [Entry]) -> Bool {
+  rows.size == saved.articles.size and every i, row in rows {
+    row.id == saved.articles[i].id
+      and row.details == saved.articles[i].details
+      and row.report == saved.articles[i].report
+      and row.standing == standing(saved, i)
+      and row.span.first
+        == (if i == 0 { saved.details.first_page } else { rows[i - 1].span.last + 1 })
+      and row.span.last == row.span.first + row.report.pages - 1
+      and (i >= saved.released.size or row.span == saved.released[i])
+  }
+}
+
 pub fn entries(db: State, user: User, saved: Issue) -> List<Entry> {
+  claim lists(saved, result)
+
   spans = saved.spans()
   var listed = List<Entry>()
   for position, it in saved.articles {
@@ -110,6 +156,16 @@ fn standing(saved: Issue, position: Size) -> Standing {
 }
 
 fn hold_up(saved: Issue, listed: [Entry]) -> HoldUp? {
+  require listed.size == saved.articles.size
+  spec position = numbering.reach(saved.articles)
+  claim (result is none) == every it in saved.articles { it.report.is_firm }
+  claim if result is some(held) {
+    held.blocker == listed[position]
+      and held.waiting == saved.articles[position + 1..].count(it => it.report.is_firm)
+      and held.finished == saved.articles[position + 1..].count(it => it.report.stage is :finished)
+      and held.if_moved == move_preview(saved)
+  }
+
   waiting = numbering.waiting(saved.articles)
   HoldUp {
     blocker: listed[try saved.blocker()],
@@ -120,6 +176,9 @@ fn hold_up(saved: Issue, listed: [Entry]) -> HoldUp? {
 }
 
 pub fn move_preview(saved: Issue) -> MovePreview? {
+  claim (result is none) == every it in saved.articles { it.report.is_firm }
+  claim if result is some(preview) { previews_move(saved, preview) }
+
   position = try saved.blocker()
   freed = saved.freed_by_moving_blocker()
   spans = numbering.spans(saved.spans()[position].first, freed)
@@ -128,4 +187,22 @@ pub fn move_preview(saved: Issue) -> MovePreview? {
     freed: List.filled_by(freed.size, i => Freed { id: freed[i].id, span: spans[i] }),
     next_blocker_id: saved.articles.get(position + 1 + freed.size)?.id,
   }
+}
+
+// Whether `preview` has the firm articles that directly follow the blocker, numbered from where it
+// starts, and then the first that isn't firm.
+pub spec fn previews_move(saved: Issue, preview: MovePreview) -> Bool {
+  start = numbering.reach(saved.articles)
+  end = start + 1 + preview.freed.size
+  end <= saved.articles.size
+    and preview.blocker_id == saved.articles[start].id
+    and preview.next_blocker_id == saved.articles.get(end)?.id
+    and (end == saved.articles.size or not saved.articles[end].report.is_firm)
+    and every i, freed in preview.freed {
+      freed.id == saved.articles[start + 1 + i].id
+        and saved.articles[start + 1 + i].report.is_firm
+        and freed.span.first
+          == (if i == 0 { saved.spans()[start].first } else { preview.freed[i - 1].span.last + 1 })
+        and freed.span.last == freed.span.first + saved.articles[start + 1 + i].report.pages - 1
+    }
 }

@@ -70,7 +70,16 @@ pub fn Issue.is_complete(self) -> Bool {
 }
 
 // Returns every article's pages. Those past the released ones are provisional.
-pub fn Issue.spans(self) -> List<Span> { numbering.spans(@details.first_page, @articles) }
+pub fn Issue.spans(self) -> List<Span> {
+  claim result.size == @articles.size and numbering.runs_on(@details.first_page, @articles, result)
+  claim every i, span in @released { result[i] == span }
+
+  spans = numbering.spans(@details.first_page, @articles)
+  proof numbering.numbered_alike(
+    @details.first_page, @articles, spans, @articles, @released, @released.size,
+  )
+  spans
+}
 
 pub fn Issue.released_span(self) -> Span? { terms.join(@released) }
 

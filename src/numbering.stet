@@ -64,3 +64,22 @@ pub proof fn no_page_is_shared(
     no_page_is_shared(first_page, articles, given, earlier, later - 1)
   }
 }
+
+// There's only one way to number the same counts from the same page.
+pub proof fn numbered_alike(
+  first_page: Int,
+  articles: [Article],
+  given: [Span],
+  other_articles: [Article],
+  other_given: [Span],
+  count: Size,
+) {
+  require runs_on(first_page, articles, given) and count <= given.size
+  require runs_on(first_page, other_articles, other_given) and count <= other_given.size
+  require every i in 0..count { articles[i].report.pages == other_articles[i].report.pages }
+  claim every i in 0..count { given[i] == other_given[i] }
+
+  if count > 0 {
+    numbered_alike(first_page, articles, given, other_articles, other_given, count - 1)
+  }
+}
