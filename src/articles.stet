@@ -4,6 +4,7 @@ import unicode
 import server/backend { Tx, User }
 import ./account
 import ./article { Article, ArticleDetails, PageCount, Report }
+import ./issue
 import ./state { State }
 
 pub data NewArticle { details: ArticleDetails, pages: PageCount }
@@ -16,6 +17,15 @@ export mutation add(
   issue_id: Text,
   added: NewArticle,
 ) -> Text {
+  claim if succeeds {
+    (old db).saved_issue(issue_id) is some(was)
+      and db.saved_issue(issue_id)?.articles
+        == was.articles
+          + [Article { id: result, details: added.details, report: Report { pages: added.pages } }]
+  }
+
+  claim db.changed_only_issue(old db, issue_id)
+
   var saved = db.issue_to_manage(tx, issue_id)
   id = tx.new_id()
   check_code_is_free(db, user, id, added.details.code)
@@ -38,6 +48,16 @@ export mutation update(
   id: Text,
   change: Edit<ArticleDetails>,
 ) -> ArticleDetails {
+  claim if succeeds {
+    (old db).saved_issue(issue_id) is some(earlier)
+      and db.saved_issue(issue_id) is some(later)
+      and earlier.find(id) is some(at)
+      and later.differs_only_at(earlier, at)
+      and later.articles[at] == Article { ..earlier.articles[at], details: result }
+  }
+
+  claim db.changed_only_issue(old db, issue_id)
+
   var saved = db.issue_to_manage(tx, issue_id)
   position = saved.position_of(id)
   was = copy saved.articles[position].details
@@ -63,6 +83,15 @@ fn edit_summary(db: State, was: ArticleDetails, now: ArticleDetails) -> Text {
 
 // For a manuscript that has been withdrawn. `seen` is the report that this was decided on.
 export mutation remove(edit db: State, edit tx: Tx, issue_id: Text, id: Text, seen: Seen<Report>) {
+  claim if succeeds {
+    (old db).saved_issue(issue_id) is some(was)
+      and was.find(id) is some(at)
+      and was.articles[at].report == seen.value
+      and db.saved_issue(issue_id)?.articles == issue.without(was.articles, at)
+  }
+
+  claim db.changed_only_issue(old db, issue_id)
+
   var saved = db.issue_to_manage(tx, issue_id)
   removed = saved.remove(saved.position_of(id))
   seen.check_unchanged(removed.report)
@@ -83,6 +112,9 @@ export mutation transfer(
   seen: Seen<Report>,
   target_id: Text,
 ) {
+  // It leaves the one and joins the other, just as it was. No other article or issue changes.
+  claim if succeeds { is_transferred(old db, db, id, issue_id, target_id) }
+
   var source = db.issue_to_manage(tx, issue_id), target = db.issue_to_manage(tx, target_id)
   if target_id == issue_id { fail calls.invalid("It's in that issue already.") }
 
@@ -92,6 +124,25 @@ export mutation transfer(
   summary = "moved {moved.details.code} from {source.details.name()} to {target.details.name()}"
   db.save_issue(edit tx, issue_id, source, summary)
   db.save_issue(edit tx, target_id, target, summary)
+}
+
+spec fn is_transferred(
+  before: State,
+  after: State,
+  id: Str,
+  source_id: Str,
+  target_id: Str,
+) -> Bool {
+  source = before.saved_issue(source_id) else return false
+  target = before.saved_issue(target_id) else return false
+  position = source.find(id) else return false
+  after.saved_issue(source_id)?.articles == issue.without(source.articles, position)
+    and after.saved_issue(target_id)?.articles == target.articles + [source.articles[position]]
+    and every other: Text {
+      other == source_id
+        or other == target_id
+        or after.saved_issue(other) == before.saved_issue(other)
+    }
 }
 
 // A manuscript that was entered twice would be printed twice.

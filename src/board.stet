@@ -46,6 +46,10 @@ pub data Board {
 }
 
 export query get(user: User, db: State, issue_id: Text) -> Board {
+  claim if succeeds {
+    db.saved_issue(issue_id) is some(saved) and result == describe(db, user, issue_id, saved)
+  }
+
   describe(db, user, issue_id, db.issue(user, issue_id))
 }
 

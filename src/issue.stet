@@ -32,6 +32,11 @@ pub type Issue {
   claim numbering.runs_on(@details.first_page, @articles, @released)
   // A released article's count is firm, and so is every earlier one.
   claim every i in 0..@released.size { i < @articles.size and @articles[i].report.is_firm }
+  // No article is listed twice.
+  // allow(slow-guard): An issue has tens of articles, and is only read from the server's own disk.
+  claim every i in 0..@articles.size {
+    every j in 0..i { @articles[i].id != @articles[j].id }
+  }
   // Released articles can't be moved or resized.
   claim every method { keeps_released(old self, self) }
 
@@ -61,6 +66,10 @@ pub fn Issue.position_of(self, article_id: Str) -> Size {
 
   @articles.find_where(it => it.id == article_id)
     else fail calls.not_found("That article is no longer in this issue.")
+}
+
+pub spec fn Issue.find(self, article_id: Str) -> Int? {
+  @articles.find_where(it => it.id == article_id)
 }
 
 pub fn Issue.is_released(self, position: Size) -> Bool { position < @released.size }
@@ -121,6 +130,7 @@ pub fn Issue.append(edit self, added: Article) {
   claim @articles == old @articles + [added]
   claim @details == old @details and @released == old @released
 
+  if @articles.any(it => it.id == added.id) { panic("an article joins an issue only once") }
   @articles.push(added)
 }
 

@@ -42,6 +42,10 @@ export mutation update(
   id: Text,
   change: Edit<IssueDetails>,
 ) -> IssueDetails {
+  claim if succeeds { db.saved_issue(id)?.details == result }
+  claim db.saved_issue(id)?.articles == (old db).saved_issue(id)?.articles
+  claim db.changed_only_issue(old db, id)
+
   var saved = db.issue_to_manage(tx, id)
   details = change.over(saved.details)
   if details == saved.details { return details }
@@ -60,6 +64,12 @@ export mutation update(
 
 // Only an empty issue can go, so an out-of-date screen can't delete anyone's work.
 export mutation delete(edit db: State, edit tx: Tx, id: Text) {
+  claim if succeeds {
+    (old db).saved_issue(id) is some(was) and was.articles.is_empty()
+  }
+
+  claim db.changed_only_issue(old db, id)
+
   saved = db.issue_to_manage(tx, id)
   if not saved.articles.is_empty() {
     fail calls.invalid("This issue has articles in it, so it can't be deleted.")

@@ -2,11 +2,25 @@
 import calls { Seen }
 import server/backend { Tx }
 import ./board { MovePreview }
+import ./issue
 import ./state { State }
 
 // Puts an article just before another, or else last. Naming the neighbor, and not a position, keeps
 // the meaning if the order has changed since the page was drawn.
 export mutation move(edit db: State, edit tx: Tx, issue_id: Text, id: Text, before: Text?) {
+  claim if succeeds {
+    (old db).saved_issue(issue_id) is some(was)
+      and db.saved_issue(issue_id) is some(now)
+      and was.find(id) is some(origin)
+      and any at in 0..now.articles.size {
+        now.articles[at] == was.articles[origin]
+          and issue.without(now.articles, at) == issue.without(was.articles, origin)
+          and (before == id or now.articles.get(at + 1)?.id == before)
+      }
+  }
+
+  claim db.changed_only_issue(old db, issue_id)
+
   var saved = db.issue_to_manage(tx, issue_id)
   from = saved.position_of(id)
   gap = if before is some(neighbor) { saved.position_of(neighbor) } else { saved.articles.size }
@@ -24,6 +38,15 @@ export mutation move_blocker_to_end(
   issue_id: Text,
   seen: Seen<MovePreview>,
 ) {
+  claim if succeeds {
+    (old db).saved_issue(issue_id) is some(was)
+      and board.previews_move(was, seen.value)
+      and was.blocker() is some(at)
+      and db.saved_issue(issue_id)?.articles == issue.without(was.articles, at) + [was.articles[at]]
+  }
+
+  claim db.changed_only_issue(old db, issue_id)
+
   var saved = db.issue_to_manage(tx, issue_id)
   preview = board.move_preview(saved)
     else fail calls.invalid("Every count is firm now, so nothing needs to move.")

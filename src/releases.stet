@@ -12,6 +12,19 @@ export mutation release(
   issue_id: Text,
   preview: List<Allotment>,
 ) {
+  claim if succeeds {
+    (old db).saved_issue(issue_id) is some(was)
+      and db.saved_issue(issue_id) is some(now)
+      and now.released == was.released + preview.map(line => line.span)
+      and now.articles == was.articles
+      and every i, line in preview {
+        was.articles[was.released.size + i].id == line.id
+          and was.articles[was.released.size + i].count_revision == line.count_revision
+      }
+  }
+
+  claim db.changed_only_issue(old db, issue_id)
+
   saved = after_release(db, user, db.issue_to_manage(tx, issue_id), preview)
   lines = preview.map(
     line => "{saved.articles[saved.position_of(line.id)].details.code} as {line.span.phrase()}"

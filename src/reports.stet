@@ -11,6 +11,16 @@ export mutation save(
   id: Text,
   change: Edit<Report>,
 ) -> Report {
+  claim if succeeds {
+    (old db).saved_issue(issue_id) is some(earlier)
+      and db.saved_issue(issue_id) is some(later)
+      and earlier.find(id) is some(at)
+      and later.differs_only_at(earlier, at)
+      and later.articles[at] == earlier.articles[at].with_report(result)
+  }
+
+  claim db.changed_only_issue(old db, issue_id)
+
   var (saved, position) = db.article_to_report_on(tx, issue_id, id)
   was = copy saved.articles[position].report
   var reported = change.over(was)

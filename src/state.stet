@@ -142,6 +142,16 @@ fn State.issue_overlapping(self, changed: Issue) -> Issue? {
     )
 }
 
+// ## For the exports' claims
+
+pub spec fn State.saved_issue(self, id: Str) -> Issue? { @issues.row(id) }
+
+pub spec fn State.changed_only_issue(self, before: State, id: Str) -> Bool {
+  every other: Text {
+    other == id or @issues.row(other) == before.issues.row(other)
+  }
+}
+
 // ## Changing rows
 // Each of these takes the line that the history will have.
 
