@@ -53,3 +53,29 @@ pub fn Article.with_report(self, report: Report) -> Article {
   step = if report.has_same_count(@report) { 0 } else { 1 }
   Article { ..self, report, count_revision: @count_revision + step }
 }
+
+// Whether the revision hasn't fallen since `earlier`, and has risen if the count has changed.
+pub fn Article.revision_follows(self, earlier: Article) -> Bool {
+  @count_revision > earlier.count_revision
+    or (@count_revision == earlier.count_revision
+      and @report.pages == earlier.report.pages
+      and @report.is_firm == earlier.report.is_firm)
+}
+
+// This is why a release may go by revisions. If an article has the revision that its preview had,
+// its count hasn't changed at any time in between, even to be changed back.
+pub proof fn same_revision_means_no_change(versions: [Article]) {
+  require versions.size > 0
+  require every i in 1..versions.size { versions[i].revision_follows(versions[i - 1]) }
+
+  spec previewed = versions[0]
+  spec latest = versions[versions.size - 1]
+  claim latest.count_revision >= previewed.count_revision
+  claim if latest.count_revision == previewed.count_revision {
+    every it in versions {
+      it.report.pages == previewed.report.pages and it.report.is_firm == previewed.report.is_firm
+    }
+  }
+
+  if versions.size > 1 { same_revision_means_no_change(versions[..versions.size - 1]) }
+}

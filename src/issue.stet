@@ -68,6 +68,8 @@ pub fn Issue.position_of(self, article_id: Str) -> Size {
     else fail calls.not_found("That article is no longer in this issue.")
 }
 
+pub fn Issue.has(self, article_id: Str) -> Bool { @articles.any(it => it.id == article_id) }
+
 pub spec fn Issue.find(self, article_id: Str) -> Int? {
   @articles.find_where(it => it.id == article_id)
 }
@@ -130,7 +132,7 @@ pub fn Issue.append(edit self, added: Article) {
   claim @articles == old @articles + [added]
   claim @details == old @details and @released == old @released
 
-  if @articles.any(it => it.id == added.id) { panic("an article joins an issue only once") }
+  if @has(added.id) { panic("an article joins an issue only once") }
   @articles.push(added)
 }
 

@@ -93,6 +93,22 @@ pub State is saved_state.Stored {
       tx.keeps_rule("a released article keeps its place, length and pages", stays_released)
     proved require kept_released
 
+    // An article that's new to an issue is compared with itself in the issue that it came from.
+    revisions_rise = issues.all_changes(before.issues, (_, was, now) => {
+      later = now else return true
+      revisions_follow(was, later.articles)
+        and issues.all_changes(
+          before.issues,
+          (_, source, _) => revisions_follow(source, arrivals(was, later)),
+        )
+    })
+
+    kept_revisions = tx.keeps_rule(
+      "a count's revision never falls, and rises when the count changes",
+      revisions_rise,
+    )
+    proved require kept_revisions
+
     is_recorded = issues.all_changes(
       before.issues,
       (id, _, _) => events.count_under(id) > before.events.count_under(id),
@@ -129,6 +145,17 @@ fn differs_only_in_reports(before: Issue, after: Issue, editor_id: Str) -> Bool 
 fn is_same_or_reported(before: Article, after: Article, editor_id: Str) -> Bool {
   if before.details.editor_id is some(owner) and owner != editor_id { return after == before }
   after.id == before.id and after.details == before.details
+}
+
+fn revisions_follow(was: Issue?, articles: [Article]) -> Bool {
+  earlier = was else return true
+  articles.all(now => {
+    earlier.articles.all(it => it.id != now.id or now.revision_follows(it))
+  })
+}
+
+fn arrivals(was: Issue?, now: Issue) -> List<Article> {
+  now.articles.filter(it => not (was is some(earlier) and earlier.has(it.id)))
 }
 
 // Returns another issue of the same volume that has released any of the same pages.

@@ -1,11 +1,14 @@
 // These tests break each rule in `State.rules` on purpose. The mutations never do, so nothing else
 // would notice if a rule were weakened or removed.
-import ./article { Report }
+import ./article { ArticleDetails, Report }
 import ./issue { issue_of }
 
-// Starts from an issue whose first article is released, and whose last is Pia's.
+// Returns the first rule that a change breaks. The tests name it, or one rule could hide the loss
+// of another.
+//
+// It starts from an issue whose first article is released, and whose last is Pia's.
 // The change comes with a line in the history, unless `make_edit` removes that.
-fn is_allowed(user_id: Str, role: Role, make_edit: fn(edit State)) -> Bool {
+fn broken_by(user_id: Str, role: Role, make_edit: fn(edit State)) -> Text? {
   var before = State {}, saved = issue_of("4 5? 6", released: 1), last = copy saved.articles[2]
   (last.id, last.details.editor_id) = ("D", "pia")
   saved.append(last)
@@ -15,7 +18,23 @@ fn is_allowed(user_id: Str, role: Role, make_edit: fn(edit State)) -> Bool {
   for id in ["3", "4"] { after.events.put((id, "new"), event_by(user_id)) }
   make_edit(edit after)
   saved_state.run_rules(before, after, edit tx)
-  tx.broken_rule is none
+  tx.broken_rule.map(rule => "{rule}")
+}
+
+fn broken_by_manager(make_edit: fn(edit State)) -> Text? {
+  broken_by("mo", :managing_editor, make_edit)
+}
+
+fn broken_by_change(
+  user_id: Str,
+  role: Role,
+  change: fn(edit Issue) fails calls.CallError,
+) -> Text? {
+  broken_by(user_id, role, current => {
+    var saved = current.issues.get("3") else panic("it's there from the start")
+    change(edit saved) catch e { panic("{e}") }
+    current.issues.put("3", saved)
+  })
 }
 
 fn event_by(user_id: Str) -> Event {
@@ -23,67 +42,97 @@ fn event_by(user_id: Str) -> Event {
 }
 
 test "only a managing editor can set someone else's name" {
-  expect is_allowed("ann", :viewer, current => current.names.put("ann", "Ann"))
-  expect not is_allowed("bo", :production_editor, current => current.names.put("ann", "Ann"))
-  expect is_allowed("bo", :managing_editor, current => current.names.put("ann", "Ann"))
+  expect broken_by("ann", :viewer, it => it.names.put("ann", "Ann")) is none
+  expect broken_by("bo", :production_editor, it => it.names.put("ann", "Ann"))
+    == "only a managing editor can set someone else's name"
+  expect broken_by_manager(it => it.names.put("ann", "Ann")) is none
 }
+
+const roles_rule = "a production editor only reports, and a viewer changes nothing"
 
 test "only a managing editor can add an issue" {
   added = issue_of("", number: 4)
-  for role in Role.all {
-    expect is_allowed("ann", role, current => current.issues.put("4", added))
-      == (role is :managing_editor)
-  }
-}
-
-fn may_change(user_id: Str, role: Role, change: fn(edit Issue) fails calls.CallError) -> Bool {
-  is_allowed(user_id, role, current => {
-    var saved = current.issues.get("3") else panic("it's there from the start")
-    change(edit saved) catch e { panic("{e}") }
-    current.issues.put("3", saved)
-  })
+  expect broken_by("ann", each(:viewer, :production_editor), it => it.issues.put("4", added))
+    == roles_rule
+  expect broken_by_manager(it => it.issues.put("4", added)) is none
 }
 
 test "a production editor only reports, and a viewer changes nothing" {
   report = Report { pages: 9 }
-  expect may_change("pia", :production_editor, it => it.report(each(1, 3), report))
-  expect not may_change("raj", :production_editor, it => it.report(3, report))
-  expect not may_change("pia", :viewer, it => it.report(3, report))
-  expect not may_change("pia", :production_editor, it => it.move(1, 2))
-  expect may_change("mo", :managing_editor, it => it.move(1, 2))
+  expect broken_by_change("pia", :production_editor, it => it.report(each(1, 3), report)) is none
+  expect broken_by_change("raj", :production_editor, it => it.report(3, report)) == roles_rule
+  expect broken_by_change("pia", :viewer, it => it.report(3, report)) == roles_rule
+  expect broken_by_change("pia", :production_editor, it => it.move(1, 2)) == roles_rule
+  expect broken_by_change("mo", :managing_editor, it => it.move(1, 2)) is none
+}
+
+test "a production editor can't release, remove or edit even their own articles" {
+  expect broken_by_change("pia", :production_editor, it => it.describe_article(3, ArticleDetails {
+    code: "D",
+    title: "New title",
+    editor_id: "pia",
+  })) == roles_rule
+
+  expect broken_by_change("pia", :production_editor, it => { _ = it.remove(3) }) == roles_rule
+  expect broken_by_change("pia", :production_editor, it => {
+    it.report(1, Report { pages: 5, is_firm: true })
+    _ = it.release(it.releasable())
+  }) == roles_rule
 }
 
 test "not even a managing editor can replace or remove what's released" {
-  expect may_change("mo", :managing_editor, it => { it = issue_of("4 7", released: 1) })
-  expect not may_change("mo", :managing_editor, it => { it = issue_of("5 7", released: 1) })
-  expect not may_change("mo", :managing_editor, it => { it = issue_of("4 7") })
-  expect not is_allowed("mo", :managing_editor, current => current.issues.remove("3"))
+  rule = "a released article keeps its place, length and pages"
+  expect broken_by_manager(it => it.issues.put("3", issue_of("4 5?", released: 1))) is none
+  expect broken_by_manager(it => it.issues.put("3", issue_of("5 5?", released: 1))) == rule
+  expect broken_by_manager(it => it.issues.put("3", issue_of("4 5?", released: 1, number: 5)))
+    == rule
+  expect broken_by_manager(it => it.issues.put("3", issue_of("4 5?"))) == rule
+  expect broken_by_manager(it => it.issues.remove("3")) == rule
 }
 
-test "every change to an issue is in its history" {
-  expect not is_allowed("mo", :managing_editor, current => {
-    current.issues.put("4", issue_of("", number: 4))
-    current.events.remove(("4", "new"))
+// Takes out D, whose count is 6, firm and at revision 0. Then it alters D, and puts it last in the
+// issue with that id.
+fn broken_by_return(issue_id: Str, alter: fn(edit Article)) -> Text? {
+  broken_by_manager(current => {
+    var source = current.issues.get("3") else panic("it's there from the start")
+    var moved = source.remove(3) catch e { panic("{e}") }
+    current.issues.put("3", source)
+    alter(edit moved)
+    var target = current.issues.get(issue_id) else issue_of("", number: 4)
+    target.append(moved)
+    current.issues.put(issue_id, target)
   })
 }
 
+test "a count can't change without its revision, even on the way to another issue" {
+  rule = "a count's revision never falls, and rises when the count changes"
+  issue_id = each("3", "4")
+  expect broken_by_return(issue_id, it => { it.report.stage = :finished }) is none
+  expect broken_by_return(issue_id, it => { (it.report.pages, it.count_revision) = (7, 1) }) is none
+  expect broken_by_return(issue_id, it => { it.report.pages = 7 }) == rule
+  expect broken_by_return(issue_id, it => { it.report.is_firm = false }) == rule
+  expect broken_by_return(issue_id, it => { it.count_revision = -1 }) == rule
+}
+
+test "every change to an issue is in its history" {
+  broken = broken_by_manager(current => {
+    current.issues.put("4", issue_of("", number: 4))
+    current.events.remove(("4", "new"))
+  })
+
+  expect broken == "every change to an issue is in its history"
+}
+
 test "the history is only added to, in one's own name" {
-  expect not is_allowed("mo", :managing_editor, current => current.events.remove(("3", "old")))
-  expect not is_allowed(
-    "jo",
-    :managing_editor,
-    current => current.events.put(("3", "old"), event_by("jo")),
-  )
-  expect not is_allowed(
-    "mo",
-    :managing_editor,
-    current => current.events.put(("3", "new"), event_by("pia")),
-  )
+  rule = "the history is only added to, in one's own name"
+  expect broken_by_manager(it => it.events.remove(("3", "old"))) == rule
+  expect broken_by("jo", :managing_editor, it => it.events.put(("3", "old"), event_by("jo")))
+    == rule
+  expect broken_by_manager(it => it.events.put(("3", "new"), event_by("pia"))) == rule
 }
 
 test "no page of a volume is released in two issues" {
-  for released in 0..=1 {
-    next = issue_of("2", released: released, number: 4)
-    expect is_allowed("mo", :managing_editor, it => it.issues.put("4", next)) == (released == 0)
-  }
+  rule = "no page of a volume is released in two issues"
+  expect broken_by_manager(it => it.issues.put("4", issue_of("2", number: 4))) is none
+  expect broken_by_manager(it => it.issues.put("4", issue_of("2", released: 1, number: 4))) == rule
 }
