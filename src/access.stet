@@ -17,8 +17,8 @@ pub fn State.issue_numbered(self, _user: User, volume: Int, number: Int) -> (Tex
   @issues.find(it => it.number, (volume, number))
 }
 
-pub fn State.issue_in_the_way(self, _user: User, changed: Issue) -> Issue? {
-  @issue_overlapping(changed)
+pub fn State.issue_in_the_way(self, _user: User, id: Str, changed: Issue) -> Issue? {
+  @issue_overlapping(id, changed)
 }
 
 // Returns a page of an issue's history, newest first.

@@ -94,7 +94,17 @@ pub fn Issue.spans(self) -> List<Span> {
 
 pub fn Issue.released_span(self) -> Span? { terms.join(@released) }
 
+// Whether all that one issue has released comes before all that the other has.
+pub spec fn are_apart(one: Issue, other: Issue) -> Bool {
+  one.released.is_empty()
+    or other.released.is_empty()
+    or one.released[one.released.size - 1].last < other.released[0].first
+    or other.released[other.released.size - 1].last < one.released[0].first
+}
+
 pub fn Issue.shares_released_pages(self, other: Issue) -> Bool {
+  claim result != are_apart(self, other)
+
   @released_span() is some(ours) and other.released_span() is some(theirs) and ours.overlaps(theirs)
 }
 

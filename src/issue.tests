@@ -1,12 +1,18 @@
 import ./numbering { running_order }
 
-// Returns an issue that starts at page 101, with its first so many articles released.
-pub fn issue_of(counts: Str, released: Size = 0, number: Serial = 3) -> Issue {
+// Returns an issue with its first so many articles released.
+pub fn issue_of(
+  counts: Str,
+  released: Size = 0,
+  volume: Serial = 58,
+  number: Serial = 3,
+  first_page: FirstPage = 101,
+) -> Issue {
   articles = running_order(counts)
   Issue {
-    details: IssueDetails { volume: 58, number, first_page: 101 },
+    details: IssueDetails { volume, number, first_page },
     articles,
-    released: numbering.spans(101, articles[..released]),
+    released: numbering.spans(first_page, articles[..released]),
   }
 }
 

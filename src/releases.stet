@@ -25,7 +25,7 @@ export mutation release(
 
   claim db.changed_only_issue(old db, issue_id)
 
-  saved = after_release(db, user, db.issue_to_manage(tx, issue_id), preview)
+  saved = after_release(db, user, issue_id, db.issue_to_manage(tx, issue_id), preview)
   lines = preview.map(
     line => "{saved.articles[saved.position_of(line.id)].details.code} as {line.span.phrase()}"
   )
@@ -35,14 +35,16 @@ export mutation release(
 // Says why this preview would now be refused, so that the page can warn before anyone presses.
 export query objection(user: User, db: State, issue_id: Text, preview: List<Allotment>) -> Text? {
   saved = db.issue(user, issue_id)
-  _ = after_release(db, user, saved, preview) catch refusal { return refusal.message }
+  _ = after_release(db, user, issue_id, saved, preview) catch refusal { return refusal.message }
   none
 }
 
-fn after_release(db: State, user: User, take saved: Issue, preview: [Allotment]) -> Issue {
+fn after_release(db: State, user: User, id: Str, take saved: Issue, preview: [Allotment]) -> Issue {
+  claim if succeeds { db.has_room_for(id, result) }
+
   if preview.is_empty() { fail calls.invalid("There's nothing to release.") }
   if not saved.release(preview) { fail calls.invalid(what_changed(saved, preview)) }
-  if db.issue_in_the_way(user, saved) is some(other) and other.released_span() is some(taken) {
+  if db.issue_in_the_way(user, id, saved) is some(other) and other.released_span() is some(taken) {
     fail calls.invalid(
       "That would overlap {other.details.name()}, which has released {taken.phrase()}."
     )

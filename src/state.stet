@@ -1,6 +1,7 @@
 // What the server saves, and the rules that every change has to follow. access.stet says who may
 // see and do what.
 part access
+part proofs/state
 
 import calls
 import server/backend { User }
@@ -120,12 +121,17 @@ pub State is saved_state.Stored {
       and events.all_new_values(before.events, event => event.user_id, id => id == tx.user_id)
     kept_history = tx.keeps_rule("the history is only added to, in one's own name", is_honest)
     proved require kept_history
+
+    // No page of a volume is released in two issues. `invariants` has the guard for this one.
+    if not tx.skips_proof {
+      proved require if before.is_valid() { after.is_valid() }
+    }
   }
 
   fn invariants(before: State, after: State, edit checks: saved_state.Checks) {
-    are_apart = after.issues.all_changes(before.issues, (_, _, now) => {
+    are_apart = after.issues.all_changes(before.issues, (id, _, now) => {
       changed = now else return true
-      after.issue_overlapping(changed) is none
+      after.issue_overlapping(id, changed) is none
     })
 
     checks.guard_rule("no page of a volume is released in two issues", are_apart)
@@ -158,15 +164,32 @@ fn arrivals(was: Issue?, now: Issue) -> List<Article> {
   now.articles.filter(it => not (was is some(earlier) and earlier.has(it.id)))
 }
 
+// Whether no page of a volume is released in two issues.
+pub spec fn State.is_valid(self) -> Bool {
+  every id: Text {
+    if @issues.row(id) is some(saved) { @has_room_for(id, saved) }
+  }
+}
+
+pub spec fn State.has_room_for(self, id: Str, changed: Issue) -> Bool {
+  every other_id: Text {
+    if other_id != id
+        and @issues.row(other_id) is some(other)
+        and other.details.volume == changed.details.volume {
+      issue.are_apart(other, changed)
+    }
+  }
+}
+
 // Returns another issue of the same volume that has released any of the same pages.
-fn State.issue_overlapping(self, changed: Issue) -> Issue? {
-  @issues
-    .all_with_key(it => it.volume, changed.details.volume)
-    .values()
-    .first_where(
-      other => other.details.number != changed.details.number
-        and other.shares_released_pages(changed)
-    )
+fn State.issue_overlapping(self, id: Str, changed: Issue) -> Issue? {
+  claim (result is none) == @has_room_for(id, changed)
+  claim if result is some(other) { not issue.are_apart(other, changed) }
+
+  in_volume = @issues.all_with_key(it => it.volume, changed.details.volume).to_list()
+  in_volume.first_where(
+    ((other_id, other)) => other_id != id and other.shares_released_pages(changed)
+  )?.1
 }
 
 // ## For the exports' claims
@@ -184,6 +207,10 @@ pub spec fn State.changed_only_issue(self, before: State, id: Str) -> Bool {
 
 pub fn State.add_issue(edit self, edit tx: Tx, take added: Issue, summary: Str) -> Text {
   id = tx.new_id()
+  if @issue_overlapping(id, added) is not none {
+    panic("only the sample's issues start out with released pages, and those are apart")
+  }
+
   @issues.insert(id, added)
   @record(edit tx, id, summary)
   id

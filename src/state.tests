@@ -136,3 +136,17 @@ test "no page of a volume is released in two issues" {
   expect broken_by_manager(it => it.issues.put("4", issue_of("2", number: 4))) is none
   expect broken_by_manager(it => it.issues.put("4", issue_of("2", released: 1, number: 4))) == rule
 }
+
+test "two issues may meet, but not share even one page of a volume" {
+  // No. 3 has released pages 101 to 104.
+  for (first_page, count, overlaps) in [
+    (99, "2", false), (100, "2", true), (102, "1", true), (100, "6", true), (104, "2", true),
+    (105, "2", false),
+  ] {
+    for volume in [58, 59] {
+      other = issue_of(count, released: 1, volume: volume, number: 4, first_page: first_page)
+      expect (broken_by_manager(it => it.issues.put("4", other)) is not none)
+        == (overlaps and volume == 58)
+    }
+  }
+}
