@@ -1,6 +1,6 @@
 // Joining, signing in, and a user's own account.
 import calls { Edit }
-import server/backend { Password, Session, User }
+import server/backend { Password, Session, Tx, User }
 import ../share/joining { anyone_may_join }
 import ../share/roles { Role }
 import ./account_mail
@@ -23,9 +23,9 @@ export query me(user: User, db: State) -> Profile {
   }
 }
 
-export mutation rename(user: User, edit db: State, change: Edit<UserName>) -> UserName {
-  name = change.over(db.names.get(user.id) else panic("every account has a name"))
-  db.names.put(user.id, name)
+export mutation rename(edit db: State, edit tx: Tx, change: Edit<UserName>) -> UserName {
+  name = change.over(db.names.get(tx.user_id) else panic("every account has a name"))
+  db.names.put(tx.user_id, name)
   name
 }
 

@@ -62,10 +62,11 @@ pub State is saved_state.Stored {
     is_managing = tx.role >= Role.managing_editor.rank
 
     only_own_name = names.all_changes(before.names, (member_id, _, _) => member_id == tx.user_id)
-    tx.guard_rule(
+    kept_names = tx.keeps_rule(
       "only a managing editor can set someone else's name",
       only_own_name or is_managing,
     )
+    proved require kept_names
 
     only_reports = issues.all_changes(before.issues, (_, was, now) => {
       was is some(earlier)
