@@ -27,7 +27,7 @@
 - A release may stop short of all that's ready. A change behind its last article, or to a stage or a note, doesn't stop it. A change to the order of its articles or to the first page does.
 - Making a count firm, or taking that back, counts as changing it. An editor can do either until the article is released.
 - An open release preview keeps its numbers until the person updates it.
-- Moving the blocker from its preview is refused if the blocker, or what would be freed, has changed.
+- Moving the blocker from its preview is refused if the blocker, the articles or pages that would be freed, or the next to block has changed.
 - A released article's stage, note, title, authors, kind, manuscript ID and editor can still be corrected.
 - After an issue's first release, its volume, number and first page are fixed. More articles can still be added at its end.
 - An article that's added, or moved from another issue, goes last. A new one's count is an estimate.

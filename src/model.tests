@@ -1,110 +1,206 @@
-// Takes random steps on the real server and on a plain model, which shares none of its code, and
-// compares the whole board after each.
-import calls { CallError }
-import server/scenarios
-import ./board { Board }
-import ./main { play }
-import ./office { Office, office_with }
-import ./releases
+// A plain model of the journal, written from SPEC.md and NOTES.md. It shares none of the server's
+// code. comparison.tests takes the same steps on both.
 
-type Place = Int where 0 <= it <= 3
-type Pages = Int where 1 <= it <= 2  // With only two, a count is often changed back.
+// These have few values, so that counts are often changed back and issues often collide.
+pub type Slot = Int where 0 <= it <= 2
+pub type Place = Int where 0 <= it <= 5
+pub type Pages = Int where 1 <= it <= 2
+pub type StartPage = Int where 101 <= it <= 108
+pub type Volume = Int where 58 <= it <= 59
 
-type Step =
-  | report(place: Place, pages: Pages, is_firm: Bool)
-  | move(from: Place, to: Place)
+pub type Progress = estimate | firm | finished
+pub type Person = manager | pia | raj | viewer
+pub type Editor = pia | raj | nobody
+
+// A place wraps around, so that it always names an article unless the issue is empty.
+pub type ArticleStep =
+  | report(pages: Pages, progress: Progress)
+  | move(to: Place)
+  | transfer(target: Slot)
+  | assign(editor: Editor)
+  | remove
+
+// `release` and `move_blocker` go by what the last `look` showed, however long ago that was.
+pub type Step =
+  | look
+  | release(count: Place)
   | move_blocker
-  | preview
-  | release
+  | add(pages: Pages)
+  | renumber(volume: Volume, first_page: StartPage)
+  | at(place: Place, step: ArticleStep)
+
+pub type Outcome = accepted | refused | forbidden
 
 // `changes` counts the times that its length or firmness has changed.
-data Paper { code: Text, pages: Int, is_firm: Bool, changes: Int = 0 }
+pub data Paper { code: Text, pages: Int, progress: Progress, editor: Editor = :pia, changes: Int = 0 }
 
-// `shown` is the front of the running order at the last preview, up to the blocker.
-data Model { papers: List<Paper>, released: Int = 0, shown: List<Paper> = [] }
+pub data Line { code: Text, changes: Int, first: Int, last: Int }
+pub data MoveOutlook { blocker: Text, freed: List<(Text, Int, Int)>, next_blocker: Text? }
 
-fn Model.reach(self) -> Int {
+pub data PlainIssue { volume: Int, first_page: Int, papers: List<Paper> = [], released: Int = 0 }
+
+pub fn PlainIssue.reach(self) -> Int {
   var count = 0
-  while count < @papers.size and @papers[count].is_firm { count += 1 }
+  while count < @papers.size and @papers[count].progress is not :estimate { count += 1 }
   count
 }
 
-// Returns whether the step is allowed.
-fn Model.apply(edit self, step: Step) -> Bool {
+pub fn PlainIssue.lines(self) -> List<Line> {
+  List.filled_by(@papers.size, i => Line {
+    code: @papers[i].code,
+    changes: @papers[i].changes,
+    first: @first_page + @papers[..i].sum(it => it.pages),
+    last: @first_page + @papers[..i + 1].sum(it => it.pages) - 1,
+  })
+}
+
+pub fn PlainIssue.ready(self) -> List<Line> { @lines()[@released..@reach()] }
+
+pub fn PlainIssue.standing(self, place: Int) -> Text {
+  if place < @released { return "released" }
+  match (@papers[..place].any(it => it.progress is :estimate), @papers[place].progress) {
+    (false, :estimate) => "blocking"
+    (false, _) => "ready"
+    (true, :estimate) => "estimated"
+    (true, _) => "waiting"
+  }
+}
+
+pub fn PlainIssue.with_blocker_last(self) -> PlainIssue {
+  var moved = copy self
+  if @reach() < @papers.size { moved.papers.push(moved.papers.remove(@reach())) }
+  moved
+}
+
+// Makes the move on a copy, and reads off what came of it.
+pub fn PlainIssue.move_outlook(self) -> MoveOutlook? {
+  blocker = try @papers.get(@reach())
+  moved = @with_blocker_last()
+  next = moved.papers[moved.reach()]
+  MoveOutlook {
+    blocker: blocker.code,
+    freed: moved.lines()[@reach()..moved.reach()].map(it => (it.code, it.first, it.last)),
+    next_blocker: if next == blocker { none } else { some(next.code) },
+  }
+}
+
+// Returns each paper that's on someone's desk, and how many others a firm count for it would free.
+pub fn PlainIssue.desk_of(self, editor: Editor) -> List<(Text, Int)> {
+  var desk = List<(Text, Int)>()
+  for place, paper in @papers {
+    is_done = place < @released and paper.progress is :finished
+    if is_done or not [editor, :nobody].has(paper.editor) { continue }
+    var settled = copy self
+    settled.papers[place].progress = :firm
+    desk.push((paper.code, max(settled.reach() - @reach() - 1, 0)))
+  }
+
+  desk
+}
+
+pub data Journal {
+  issues: List<PlainIssue>,
+  last_seen: List<PlainIssue>,
+  history_sizes: List<Int>,
+  papers_added: Int = 0,
+}
+
+pub fn Journal.new(issues: [PlainIssue]) -> Journal {
+  Journal { issues, last_seen: issues, history_sizes: issues.map(_ => 1) }
+}
+
+pub fn Journal.next_code(self) -> Text { "P{@papers_added}" }
+
+pub fn Journal.apply(edit self, person: Person, slot: Slot, step: Step) -> Outcome {
+  if step is :at(_, _) and @issues[slot].papers.is_empty() { return :accepted }
+  if not may_take(person, @issues[slot], step) { return :forbidden }
+
+  var next = copy self
+  if not next.attempt(slot, step) or next.has_a_page_twice() { return :refused }
+  for i in 0..@issues.size {
+    if next.issues[i] != @issues[i] { next.history_sizes[i] += 1 }
+  }
+
+  self = next
+  :accepted
+}
+
+fn may_take(person: Person, issue: PlainIssue, step: Step) -> Bool {
+  if person is :manager or step is :look { return true }
+  :at(place, :report(_, _)) = step else return false
+  editor = issue.papers[place % issue.papers.size].editor
+  (person, editor) is (:pia, :pia | :nobody) | (:raj, :raj | :nobody)
+}
+
+fn Journal.attempt(edit self, slot: Slot, step: Step) -> Bool {
+  issue = copy @issues[slot]
   match step {
-    :report(place, pages, is_firm) => {
-      was = copy @papers[place]
-      if (was.pages, was.is_firm) == (pages, is_firm) { return true }
-      if place < @released { return false }
-      @papers[place] = Paper { code: was.code, pages, is_firm, changes: was.changes + 1 }
+    :look => @last_seen[slot] = issue
+    :release(count) => {
+      var shown = @last_seen[slot].ready(), current = issue.ready()
+      shown.truncate(count)
+      current.truncate(shown.size)
+      if shown.is_empty() or shown != current { return false }
+      @issues[slot].released += shown.size
     }
-    :move(from, to) => {
-      if from != to and min(from, to) < @released { return false }
-      @papers.insert(to, @papers.remove(from))
+    :move_blocker => {
+      shown = @last_seen[slot].move_outlook() else return false
+      if issue.move_outlook() != shown { return false }
+      @issues[slot] = issue.with_blocker_last()
     }
-    :move_blocker => if @reach() < @papers.size { @papers.push(@papers.remove(@reach())) }
-    :preview => @shown = @papers[..@reach()]
-    :release => {
-      if @shown.size <= @released or @shown != @papers[..@shown.size] { return false }
-      @released = @shown.size
+    :add(pages) => {
+      code = @next_code()
+      @issues[slot].papers.push(Paper { code, pages, progress: :estimate })
+      @papers_added += 1
     }
+    :renumber(volume, first_page) => {
+      @issues[slot] = PlainIssue { ..issue, volume, first_page }
+      return issue.released == 0 or @issues[slot] == issue
+    }
+    :at(place, article_step) => return @attempt_at(slot, place % issue.papers.size, article_step)
   }
 
   true
 }
 
-fn Model.expect_on(self, shown: Board) {
-  var page = 101
-  for i, paper in @papers {
-    entry = shown.entries[i]
-    expect entry.details.code == paper.code and entry.span.first == page
-    page += paper.pages
-    expect entry.span.last == page - 1 and (entry.standing is :released) == (i < @released)
+fn Journal.attempt_at(edit self, slot: Slot, place: Int, step: ArticleStep) -> Bool {
+  (paper, released) = (@issues[slot].papers[place], @issues[slot].released)
+  if step is :transfer(target) {
+    if target == slot { return false }
+    @issues[target].papers.push(paper)
   }
 
-  expect shown.releasable.size == @reach() - @released
-  expect shown.hold_up?.blocker.details.code == @papers.get(@reach())?.code
-  hold_up = shown.hold_up else return
-  var moved = copy self
-  _ = moved.apply(:move_blocker)
-  expect hold_up.if_moved.freed.size == moved.reach() - @reach()
-  expect hold_up.waiting == @papers.count(it => it.is_firm) - @reach()
-}
-
-fn send(office: Office, step: Step, edit previewed: Board) {
-  var codes = office.board().entries.map(it => it.details.code)
+  edit papers = @issues[slot].papers
   match step {
-    :report(place, pages, is_firm) => office.report(codes[place], pages, is_firm: is_firm)
-    :move(from, to) => {
-      moved = codes.remove(from)
-      office.move(moved, codes.get(to))
+    :report(pages, progress) => {
+      (papers[place].pages, papers[place].progress) = (pages, progress)
+      if pages == paper.pages and (progress is :estimate) == (paper.progress is :estimate) { return true }
+      papers[place].changes += 1
+      place >= released
     }
-    :move_blocker => if office.board().hold_up is some(it) { office.move_blocker(it.if_moved) }
-    :preview => previewed = office.board()
-    :release => office.manager.send(Server.releases.release(office.issue_id, previewed.releasable))
+    :move(wanted) => {
+      to = wanted % papers.size
+      papers.insert(to, papers.remove(place))
+      to == place or min(to, place) >= released
+    }
+    :assign(editor) => {
+      papers[place].editor = editor
+      true
+    }
+    :remove | :transfer(_) => {
+      _ = papers.remove(place)
+      place >= released
+    }
   }
 }
 
-test "the server agrees with a plain model" (steps: List<Step>) with scenarios {
-  set_time_limit(5m)
-  play(() => {
-    office = office_with("1 2 2? 1")
-    var previewed = office.board()
-    var model = Model {
-      papers: [
-        Paper { code: "A", pages: 1, is_firm: true },
-        Paper { code: "B", pages: 2, is_firm: true },
-        Paper { code: "C", pages: 2, is_firm: false },
-        Paper { code: "D", pages: 1, is_firm: true },
-      ],
+fn Journal.has_a_page_twice(self) -> Bool {
+  var taken = List<(Int, Int)>()
+  for issue in @issues {
+    for line in issue.lines()[..issue.released] {
+      for page in line.first..=line.last { taken.push((issue.volume, page)) }
     }
+  }
 
-    _ = model.apply(:preview)
-
-    for step in steps {
-      is_refused = send(office, step, edit previewed) fails CallError { kind: :invalid, .. }
-      expect model.apply(step) != is_refused
-      model.expect_on(office.board())
-    }
-  })
+  Set.of(taken).size < taken.size
 }

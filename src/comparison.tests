@@ -1,0 +1,295 @@
+// Takes the same steps on the real server and on the plain model, and compares them after each.
+import calls { CallError, Edit }
+import random
+import server/scenarios { TestClient, kill, start }
+import ./article { ArticleDetails }
+import ./articles
+import ./board { Board, Entry, MovePreview }
+import ./desk
+import ./history
+import ./issue { IssueDetails }
+import ./issues
+import ./main { play }
+import ./model {
+  ArticleStep, Editor, Journal, MoveOutlook, Outcome, Person, PlainIssue, Progress, Slot, Step,
+}
+import ./office { Office, office_with }
+import ./people { invited }
+import ./releases
+
+with scenarios
+
+// `clients` has one for each Person, and `editor_ids` one for each Editor. `offices` and
+// `last_seen` have one for each issue.
+type Comparison {
+  clients: List<TestClient>,
+  editor_ids: List<Text?>,
+  offices: List<Office>,
+  last_seen: List<Board>,
+  model: Journal,
+}
+
+// The first two issues are in one volume, and would overlap if the first were released in full.
+fn Comparison.new() -> Comparison {
+  first = office_with("")
+  (raj, raj_id) = invited("raj", :production_editor)
+  offices: List<Office> = [first, first.with_issue(4, 105), first.with_issue(5, 101, volume: 59)]
+  var both = Comparison {
+    clients: [first.manager, first.editor, raj, invited("vi").0],
+    editor_ids: [first.editor_id, raj_id, none],
+    last_seen: offices.map(it => it.board()),
+    offices,
+    model: Journal([
+      PlainIssue { volume: 58, first_page: 101 },
+      PlainIssue { volume: 58, first_page: 105 },
+      PlainIssue { volume: 59, first_page: 101 },
+    ]),
+  }
+
+  both.fill(0, [:firm, :finished, :estimate, :finished, :firm])
+  both.fill(1, [:firm, :estimate])
+  both
+}
+
+fn Comparison.fill(edit self, slot: Slot, papers: [Progress]) {
+  for place, progress in papers {
+    steps: [Step] = [:add(1), :at(place, :report(1 + place % 2, progress)), :look]
+    for step in steps { _ = @take_step(:manager, slot, step) }
+  }
+}
+
+// ## Taking a step
+
+fn Comparison.take_step(edit self, person: Person, slot: Slot, step: Step) -> Outcome {
+  outcome = @outcome_on_server(person, slot, step)
+  expect (step, outcome) == (step, @model.apply(person, slot, step))
+  outcome
+}
+
+fn Comparison.outcome_on_server(edit self, person: Person, slot: Slot, step: Step) -> Outcome {
+  @send(person, slot, step) catch e {
+    if e.kind is :forbidden { return :forbidden }
+    if e.kind is :invalid or e.code == "changed_elsewhere" { return :refused }
+    fail e
+  }
+
+  :accepted
+}
+
+fn Comparison.send(edit self, person: Person, slot: Slot, step: Step) {
+  client = copy @clients[Int(person)]
+  office = Office { ..@offices[slot], manager: client, editor: client }
+  match step {
+    :look => @last_seen[slot] = office.board()
+    :release(count) => {
+      var preview = copy @last_seen[slot].releasable
+      preview.truncate(count)
+      objection = client.send(Server.releases.objection(office.issue_id, preview))
+      client.send(Server.releases.release(office.issue_id, preview)) catch e {
+        expect e.kind is :forbidden or e.message == objection
+        fail e
+      }
+
+      expect objection is none
+    }
+    :move_blocker => {
+      nothing = MovePreview { blocker_id: "", freed: [], next_blocker_id: none }
+      office.move_blocker(@last_seen[slot].hold_up?.if_moved else nothing)
+    }
+    :add(pages) => office.add(@model.next_code(), "{pages}?")
+    :renumber(volume, first_page) => {
+      was = copy office.board().details
+      _ = client.send(Server.issues.update(office.issue_id, Edit.of(was, IssueDetails {
+        ..was,
+        volume,
+        first_page,
+      })))
+    }
+    :at(place, article_step) => @send_at(office, place, article_step)
+  }
+}
+
+fn Comparison.send_at(self, office: Office, place: Int, step: ArticleStep) {
+  var others = copy office.board().entries
+  if others.is_empty() { return }
+  entry = others.remove(place % others.size)
+  code = entry.details.code
+  match step {
+    :report(pages, progress) => office.report(
+      code,
+      pages,
+      is_firm: progress is not :estimate,
+      stage: if progress is :finished { :finished } else { :accepted },
+    )
+    :move(to) => office.move(code, others.get(to % (others.size + 1))?.details.code)
+    :transfer(target) => office.transfer(code, @offices[target])
+    :assign(editor) => {
+      details = ArticleDetails { ..entry.details, editor_id: @editor_ids[Int(editor)] }
+      _ = office.manager.send(
+        Server.articles.update(office.issue_id, entry.id, Edit.of(entry.details, details))
+      )
+    }
+    :remove => office.remove(entry)
+  }
+}
+
+// ## Comparing
+
+fn Comparison.expect_same_boards(self) {
+  for slot, office in @offices {
+    (shown, plain) = (office.board(), @model.issues[slot])
+    expect (shown.details.volume, shown.details.first_page) == (plain.volume, plain.first_page)
+    expect_rows(shown.entries, plain)
+    expect shown.releasable.map(
+      it => (code_of(shown, it.id), Int(it.span.first), Int(it.span.last))
+    ) == plain.ready().map(it => (it.code, it.first, it.last))
+    expect_hold_up(shown, plain)
+  }
+}
+
+fn expect_rows(entries: [Entry], plain: PlainIssue) {
+  expect entries.map(it => (Text(it.details.code), Int(it.span.first), Int(it.span.last)))
+    == plain.lines().map(it => (it.code, it.first, it.last))
+  for place, entry in entries {
+    paper = plain.papers[place]
+    expect entry.standing.name == plain.standing(place)
+    expect (entry.report.stage is :finished) == (paper.progress is :finished)
+    expect (entry.editor else "nobody") == paper.editor.name
+  }
+}
+
+fn expect_hold_up(shown: Board, plain: PlainIssue) {
+  expect shown.hold_up?.blocker.details.code == plain.papers.get(plain.reach())?.code
+  held = shown.hold_up else return
+  behind = plain.papers[plain.reach() + 1..]
+  expect held.waiting == behind.count(it => it.progress is not :estimate)
+  expect held.finished == behind.count(it => it.progress is :finished)
+  expect plain.move_outlook() == MoveOutlook {
+    blocker: code_of(shown, held.if_moved.blocker_id),
+    freed: held.if_moved.freed.map(
+      it => (code_of(shown, it.id), Int(it.span.first), Int(it.span.last))
+    ),
+    next_blocker: held.if_moved.next_blocker_id.map(id => code_of(shown, id)),
+  }
+}
+
+fn code_of(shown: Board, id: Str) -> Text {
+  shown.entries.first_where(it => it.id == id)?.details.code else panic("not listed")
+}
+
+// These take more calls than the boards, so they aren't compared after every step.
+fn Comparison.expect_same_elsewhere(self) {
+  desk = @clients[Int(Person.pia)].send(Server.desk.mine())
+  for slot, office in @offices {
+    plain = @model.issues[slot]
+    expect_rows(
+      office.manager.send(Server.board.if_blocker_moved(office.issue_id)),
+      plain.with_blocker_last(),
+    )
+    expect history_size(office, "") == @model.history_sizes[slot]
+    expect desk
+        .filter(it => it.issue_id == office.issue_id)
+        .map(it => (Text(it.entry.details.code), it.frees))
+        .sorted()
+      == plain.desk_of(:pia).sorted()
+  }
+}
+
+fn history_size(office: Office, cursor: Str) -> Int fails CallError {
+  page = office.manager.send(Server.history.page(office.issue_id, cursor))
+  page.lines.size + (page.older.map(older => history_size(office, older)) else 0)
+}
+
+// ## The tests
+
+test "the server agrees with a plain model" (steps: List<(Slot, Step)>) {
+  set_time_limit(5m)
+  play(() => {
+    var both = Comparison()
+    for (slot, step) in steps {
+      _ = both.take_step(:manager, slot, step)
+      both.expect_same_boards()
+    }
+
+    both.expect_same_elsewhere()
+  })
+}
+
+// Generated lists shrink well, but they're short. These runs are long enough for previews to go out
+// of date, and for one issue's pages to run into another's.
+test "they still agree after a long day's work by everyone, and a restart" {
+  set_time_limit(5m)
+  seed = each(0..12)
+  play(() => {
+    var both = Comparison(), dice = random.new(seed)
+    for turn in 0..100 {
+      (slot, step) = ([0, 0, 0, 1, 1, 2][dice.below(6)], random_step(edit dice))
+      person = if dice.below(4) == 0 { Person.all[dice.below(4)] } else { :manager }
+      _ = both.take_step(person, slot, step)
+      both.expect_same_boards()
+      if turn % 10 == 0 { both.expect_same_elsewhere() }
+    }
+
+    kill()
+    start([])
+    both.expect_same_boards()
+    both.expect_same_elsewhere()
+  })
+}
+
+fn random_step(edit dice: random.Rng) -> Step {
+  (place, pages) = (dice.below(6), 1 + dice.below(2))
+  match dice.below(20) {
+    0..=2 => :look
+    3..=5 => :release(1 + dice.below(3))
+    6 => :move_blocker
+    7..=9 => :add(pages)
+    10 => :renumber(58 + dice.below(2), 101 + dice.below(8))
+    11 => :at(place, :move(dice.below(6)))
+    12 => :at(place, :transfer(dice.below(3)))
+    13 => :at(place, :assign(Editor.all[dice.below(3)]))
+    14 => :at(place, :remove)
+    else => :at(place, :report(pages, Progress.all[dice.below(3)]))
+  }
+}
+
+// Chance seldom puts just one change between a preview and its release, so these are by hand. The
+// preview is of the first two articles, which have one page and two.
+test "a release is stopped by a change to what its preview showed, and by no other" {
+  cases: [(List<(Slot, Step)>, Outcome)] = [
+    ([(0, :at(0, :report(1, :finished)))], :accepted),
+    ([(0, :at(0, :assign(:raj)))], :accepted),
+    ([(0, :at(2, :report(2, :firm)))], :accepted),
+    ([(0, :move_blocker), (0, :add(1)), (0, :at(2, :remove))], :accepted),
+    ([(1, :at(0, :transfer(0)))], :accepted),
+    ([(0, :at(0, :move(1))), (0, :at(0, :move(1)))], :accepted),
+    ([(0, :at(1, :transfer(2))), (2, :at(0, :transfer(0))), (0, :at(4, :move(1)))], :accepted),
+    ([(1, :renumber(58, 104)), (1, :look), (1, :release(1))], :accepted),
+    ([(1, :renumber(58, 103)), (1, :look), (1, :release(1))], :refused),
+    ([(0, :at(1, :report(1, :firm)))], :refused),
+    ([(0, :at(0, :report(2, :firm))), (0, :at(0, :report(1, :firm)))], :refused),
+    ([(0, :at(0, :report(1, :estimate))), (0, :at(0, :report(1, :firm)))], :refused),
+    (
+      [
+        (0, :at(1, :transfer(2))), (2, :at(0, :report(1, :firm))),
+        (2, :at(0, :report(2, :finished))), (2, :at(0, :transfer(0))), (0, :at(4, :move(1))),
+      ],
+      :refused,
+    ),
+    ([(0, :at(0, :move(1)))], :refused),
+    // The article that takes the second's place has the same count, at the same revision.
+    ([(0, :at(3, :move(1)))], :refused),
+    ([(0, :at(1, :remove))], :refused),
+    ([(0, :at(0, :transfer(1)))], :refused),
+    ([(0, :renumber(58, 102))], :refused),
+    ([(0, :release(1))], :refused),
+  ]
+
+  (meanwhile, outcome) = cases[each(0..cases.size)]
+  play(() => {
+    var both = Comparison()
+    for (slot, step) in meanwhile { expect both.take_step(:manager, slot, step) is :accepted }
+    expect both.take_step(:manager, 0, :release(2)) == outcome
+    both.expect_same_boards()
+  })
+}
