@@ -1,4 +1,4 @@
-import calls { Edit }
+import calls { Edit, Seen }
 import server/access_test { Customer }
 import server/scenarios { anonymous }
 import server/two_worlds
@@ -6,7 +6,10 @@ import ./account { joined, signed_in }
 import ./article { ArticleDetails }
 import ./articles
 import ./main { play }
-import ./office { Office }
+import ./office { Office, office_with }
+import ./order
+import ./reset
+import ./sample
 import ./people { invited }
 
 // This finds each export by itself, and fails if a visitor, someone who has left or a lower role
@@ -21,13 +24,36 @@ test "each route refuses those whom it isn't for" with scenarios {
 test "only a managing editor can tell what someone's email address is" with scenarios {
   set_time_limit(5m)
   two_worlds.run(play, worlds => {
-    (admin, (bo, _)) = (signed_in("admin"), invited("bo", :production_editor))
+    office = office_with("4 10? 6")
+    (admin, viewer) = (office.manager, joined("vi"))
     _ = worlds.secretly_either(
       owner: admin,
-      outsiders: [bo, anonymous()],
-      () => admin.post_call(Server.people.invite("Ann", "ann@example.com", :viewer)),
-      () => admin.post_call(Server.people.invite("Ann", "amy@example.com", :viewer)),
+      outsiders: [office.editor, viewer, anonymous()],
+      () => admin.post_call(Server.people.invite("Ann", "ann@example.com", :production_editor)),
+      () => admin.post_call(Server.people.invite("Ann", "amy@example.com", :production_editor)),
     )
+
+    // This puts Ann on the board and in the history.
+    ann = copy (admin.send(Server.people.list()).last() else panic("she has just been invited"))
+    Office { ..office, editor_id: ann.id }.add("D", "3?")
+    entry = office.entry("A")
+    change = Edit.of(entry.details, ArticleDetails { ..entry.details, editor_id: ann.id })
+    assigning = Server.articles.update(office.issue_id, entry.id, change)
+    (next, preview) = (office.with_issue(4, 200), office.move_preview())
+
+    // The test can't make up these calls by itself. The last two guess her address.
+    for outsider in [office.editor, viewer, anonymous()] {
+      _ = outsider.post_call(assigning)
+      _ = outsider.post_call(
+        Server.articles.transfer(office.issue_id, entry.id, Seen.of(entry.report), next.issue_id)
+      )
+      _ = outsider.post_call(Server.order.move_blocker_to_end(office.issue_id, Seen.of(preview)))
+      _ = outsider.post_call(Server.sample.load())
+      _ = outsider.post_call(Server.reset.send_link("ann@example.com"))
+      _ = outsider.post_call(Server.account.sign_in("ann@example.com", "a-wrong-one"))
+    }
+
+    _ = admin.send(assigning)
   })
 }
 

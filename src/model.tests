@@ -32,7 +32,13 @@ pub type Step =
 pub type Outcome = accepted | refused | forbidden
 
 // `changes` counts the times that its length or firmness has changed.
-pub data Paper { code: Text, pages: Int, progress: Progress, editor: Editor = :pia, changes: Int = 0 }
+pub data Paper {
+  code: Text,
+  pages: Int,
+  progress: Progress,
+  editor: Editor = :pia,
+  changes: Int = 0,
+}
 
 pub data Line { code: Text, changes: Int, first: Int, last: Int }
 pub data MoveOutlook { blocker: Text, freed: List<(Text, Int, Int)>, next_blocker: Text? }
@@ -174,7 +180,10 @@ fn Journal.attempt_at(edit self, slot: Slot, place: Int, step: ArticleStep) -> B
   match step {
     :report(pages, progress) => {
       (papers[place].pages, papers[place].progress) = (pages, progress)
-      if pages == paper.pages and (progress is :estimate) == (paper.progress is :estimate) { return true }
+      if pages == paper.pages and (progress is :estimate) == (paper.progress is :estimate) {
+        return true
+      }
+
       papers[place].changes += 1
       place >= released
     }
