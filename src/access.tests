@@ -64,6 +64,11 @@ const not_for_viewers = """
   /_calls/issues/previous /_calls/desk/mine
   """
 
+const not_for_visitors = """
+  /_calls/* except /_calls/account/join /_calls/account/sign_in /_calls/reset/* /_calls/sign_out
+  /_calls/session
+  """
+
 // This is called twice, on one server.
 fn set_up_users(name: Str) -> Customer {
   (viewer, signed_out, manager) =
@@ -86,6 +91,7 @@ fn set_up_users(name: Str) -> Customer {
   next = office.with_issue(2, 100, volume: name.size)
   office.transfer("{name}-3", next)
   next.remove(next.entry("{name}-3"))
+  manager.send(Server.people.set_disabled(leaver_id, true))
   Customer {
     people: [editor],
     staff: [copy manager],
@@ -93,7 +99,11 @@ fn set_up_users(name: Str) -> Customer {
       "/_calls/people/*", "/_calls/issues/add", "/_calls/issues/update", "/_calls/issues/delete",
       "/_calls/articles/*", "/_calls/order/*", "/_calls/sample/*", "/_calls/releases/release",
     ],
-    refused: [(signed_out, "/_calls/account/me"), (viewer, not_for_viewers)],
-    leavers: [(leaver, manager.new_call(Server.people.set_disabled(leaver_id, true)))],
+    // The leaver isn't in `leavers`, since those may go on using a `:shared` route.
+    refused: [
+      (signed_out, not_for_visitors),
+      (leaver, not_for_visitors),
+      (viewer, not_for_viewers),
+    ],
   }
 }

@@ -1,8 +1,14 @@
+import calls { Edit }
 import test_tabs { open_tab }
-import server/scenarios { TestClient, anonymous, checkpoint }
+import server/scenarios { TestClient, anonymous, checkpoint, wait }
 import ./account { mailed_code, signed_in }
+import ./article { Report }
+import ./history
 import ./main { play }
+import ./office { Office, office_with }
 import ./people
+import ./releases
+import ./reports
 import ./reset
 
 // Returns someone whom the admin has invited, and their account's id.
@@ -60,5 +66,41 @@ test "a managing editor can disable another, even the first, but not themselves"
     ann.send(Server.people.set_disabled(id_of(ann, "admin"), true))
     expect first.send(Server.people.list()) fails e and e.kind is :signed_out
     expect ann.send(Server.people.set_disabled(ann_id, true)) fails e and e.kind is :forbidden
+  })
+}
+
+test "someone who has left can't use the ids that worked for them, or an open page"
+    with scenarios, test_tabs {
+  play(() => {
+    office = office_with("4 6")
+    (ann, ann_id) = invited("ann", :managing_editor)
+    hers = Office { ..office, manager: ann, editor: ann, editor_id: ann_id }
+    tab = ann.open_tab(office.address())
+    hers.add("Earlier", "3")
+    hers.release(1)
+    (entry, preview) = (hers.entry("Earlier"), hers.board().releasable)
+    wait(10s)
+    expect tab.received_text().contains("Paper Earlier")
+
+    office.manager.send(Server.people.set_disabled(ann_id, true))
+    office.add("Later", "5?")
+    change = Edit.of(entry.report, Report { pages: 9 })
+    expect hers.board() fails e and e.kind is :signed_out
+    expect ann.send(Server.history.page(office.issue_id, "")) fails e and e.kind is :signed_out
+    expect ann.send(Server.reports.save(office.issue_id, entry.id, change)) fails e
+      and e.kind is :signed_out
+    expect ann.send(Server.releases.release(office.issue_id, preview)) fails e
+      and e.kind is :signed_out
+    wait(2m)
+    expect not tab.received_text().contains("Paper Later")
+  })
+}
+
+test "an editor who's made a viewer can't report, even on what's still theirs" with scenarios {
+  play(() => {
+    office = office_with("4")
+    office.manager.send(Server.people.set_role(office.editor_id, :viewer))
+    expect office.report("A", 5) fails e and e.kind is :forbidden
+    expect office.entry("A").editor == "pia"
   })
 }
