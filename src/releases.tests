@@ -1,4 +1,3 @@
-import tasks
 import test_tabs { css }
 import server/scenarios { becomes_true, kill, start, wait }
 import ./history
@@ -67,29 +66,6 @@ test "a released count is still locked after a restart" {
     expect office.report("A", 5) fails e
       and e.message == "A has been released as pages 101–104, so its page count can't change."
     expect office.order() == ["A 101–104 released", "B 105–110 ready"]
-  })
-}
-
-test "when a release and a new count race, exactly one of them is saved" {
-  play(() => {
-    office = office_with("4 6")
-    preview = copy office.board().releasable
-    simulate(only: [], () => {
-      saved = tasks.map_index(2, i => {
-        if i == 0 {
-          refusal(office, preview) == "It was released."
-        } else {
-          not (office.report("A", 5) fails _)
-        }
-      })
-
-      expect saved[0] != saved[1]
-      if saved[0] {
-        expect office.order() == ["A 101–104 released", "B 105–110 released"]
-      } else {
-        expect office.order() == ["A 101–105 ready", "B 106–111 ready"]
-      }
-    })
   })
 }
 

@@ -1,0 +1,99 @@
+// Two people act at the same moment, and only one of them can have their way. Each seed runs the
+// server's tasks in another order.
+import calls { CallError, Edit, Seen }
+import sim
+import tasks
+import server/scenarios
+import ./article { Report }
+import ./articles
+import ./main { play }
+import ./office { office_with }
+import ./order
+import ./releases
+import ./reports
+
+with scenarios
+
+// Runs both at once, and expects exactly one of them to be saved.
+fn first_wins(
+  first: concurrent fn() fails CallError,
+  second: concurrent fn() fails CallError,
+) -> Bool {
+  (has_first, has_second) =
+    simulate(only: [], () => tasks.all(() => is_saved(first), () => is_saved(second)))
+  expect has_first != has_second
+  has_first
+}
+
+// The loser has to be told why, and not get a server error.
+fn is_saved(call: fn() fails CallError) -> Bool {
+  call() catch e {
+    expect e.kind is :invalid | :not_found
+    return false
+  }
+
+  true
+}
+
+test "when a release and a new count race, exactly one of them is saved" (_seed: sim.Seed) {
+  set_time_limit(5m)
+  play(() => {
+    office = office_with("4 6")
+    entry = office.entry("A")
+    releasing = Server.releases.release(office.issue_id, office.board().releasable)
+    change = Edit.of(entry.report, Report { pages: 5, is_firm: true })
+    reporting = Server.reports.save(office.issue_id, entry.id, change)
+    if first_wins(
+      () => office.manager.send(releasing),
+      () => { _ = office.editor.send(reporting) },
+    ) {
+      expect office.order() == ["A 101–104 released", "B 105–110 released"]
+    } else {
+      expect office.order() == ["A 101–105 ready", "B 106–111 ready"]
+    }
+  })
+}
+
+test "when a release and a move race, exactly one of them is saved" (_seed: sim.Seed) {
+  set_time_limit(5m)
+  play(() => {
+    office = office_with("4 6")
+    releasing = Server.releases.release(office.issue_id, office.board().releasable)
+    moving = Server.order.move(office.issue_id, office.entry("A").id, none)
+    if first_wins(() => office.manager.send(releasing), () => office.manager.send(moving)) {
+      expect office.order() == ["A 101–104 released", "B 105–110 released"]
+    } else {
+      expect office.order() == ["B 101–106 ready", "A 107–110 ready"]
+    }
+  })
+}
+
+test "when two issues race to release one page, exactly one of them gets it" (_seed: sim.Seed) {
+  set_time_limit(5m)
+  play(() => {
+    office = office_with("4")
+    next = office.with_issue(4, 104)
+    next.add("Z", "2")
+    if first_wins(() => office.release(1), () => next.release(1)) {
+      expect office.order() + next.order() == ["A 101–104 released", "Z 104–105 ready"]
+    } else {
+      expect office.order() + next.order() == ["A 101–104 ready", "Z 104–105 released"]
+    }
+  })
+}
+
+test "when two transfers of an article race, it ends up in exactly one issue" (_seed: sim.Seed) {
+  set_time_limit(5m)
+  play(() => {
+    office = office_with("4?")
+    (entry, next, later) = (office.entry("A"), office.with_issue(4, 201), office.with_issue(5, 301))
+    moves = [next, later].map(
+      it => Server.articles.transfer(office.issue_id, entry.id, Seen.of(entry.report), it.issue_id)
+    )
+    if first_wins(() => office.manager.send(moves[0]), () => office.manager.send(moves[1])) {
+      expect office.order() + next.order() + later.order() == ["A 201–204 blocking"]
+    } else {
+      expect office.order() + next.order() + later.order() == ["A 301–304 blocking"]
+    }
+  })
+}
