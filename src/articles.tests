@@ -76,6 +76,38 @@ test "an article can't leave once it's released, or on a report that's out of da
   })
 }
 
+test "an article isn't sent to another issue on a report that's out of date" {
+  play(() => {
+    office = office_with("10?")
+    (seen, next) = (office.entry("A"), office.with_issue(4, 200))
+    office.report("A", 9)
+    moving = Server.articles.transfer(office.issue_id, seen.id, Seen.of(seen.report), next.issue_id)
+    expect office.manager.send(moving) fails e and e.code == "changed_elsewhere"
+    expect office.order() + next.order() == ["A 101–109 ready"]
+  })
+}
+
+test "a released article's manuscript ID can be corrected, but not to one that's taken" {
+  play(() => {
+    office = office_with("4 6")
+    office.release(1)
+    office.with_issue(4, 200).add("Z", "3")
+    entry = office.entry("A")
+    for code in ["b", "z", "a"] {
+      change = Edit.of(entry.details, ArticleDetails { ..entry.details, code })
+      correcting = Server.articles.update(office.issue_id, entry.id, change)
+      if code == "a" {
+        _ = office.manager.send(correcting)
+      } else {
+        expect office.manager.send(correcting) fails e
+          and e.message.contains("is already in Vol. 58")
+      }
+    }
+
+    expect office.order() == ["a 101–104 released", "B 105–110 ready"]
+  })
+}
+
 // ## Through the page
 
 test "an article is given to a new editor when its own has left" with test_tabs {

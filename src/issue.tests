@@ -8,12 +8,10 @@ pub fn issue_of(
   number: Serial = 3,
   first_page: FirstPage = 101,
 ) -> Issue {
-  articles = running_order(counts)
-  Issue {
-    details: IssueDetails { volume, number, first_page },
-    articles,
-    released: numbering.spans(first_page, articles[..released]),
-  }
+  var made = Issue(IssueDetails { volume, number, first_page })
+  for it in running_order(counts) { made.append(it) }
+  _ = made.release(made.releasable()[..released])
+  made
 }
 
 fn order_of(issue: Issue) -> Text { issue.articles.map(it => it.id).join("") }

@@ -50,6 +50,17 @@ test "the first page can change until there's a release, and then only the date 
   })
 }
 
+test "an issue can't be given another's volume and number" with scenarios {
+  play(() => {
+    office = office_with("").with_issue(4, 200)
+    was = copy office.board().details
+    renumbering =
+      Server.issues.update(office.issue_id, Edit.of(was, IssueDetails { ..was, number: 3 }))
+    expect office.manager.send(renumbering) fails e
+      and e.message == "Vol. 58, No. 3 already exists."
+  })
+}
+
 test "only an empty issue can be deleted" with scenarios, test_tabs {
   play(() => {
     office = office_with("4?")

@@ -104,3 +104,15 @@ test "an editor who's made a viewer can't report, even on what's still theirs" w
     expect office.entry("A").editor == "pia"
   })
 }
+
+test "an invitation that's been withdrawn lets nobody in" with scenarios {
+  play(() => {
+    (admin, since) = (signed_in("admin"), checkpoint())
+    admin.send(Server.people.invite("ann", "ann@example.com", :managing_editor))
+    code = mailed_code("ann", since)
+    admin.send(Server.people.withdraw(id_of(admin, "ann")))
+    expect anonymous().send(Server.reset.set_password(code, "a-password")) fails e
+      and e.kind is :invalid
+    expect admin.send(Server.people.list()).map(it => it.email) == ["admin@example.com"]
+  })
+}
