@@ -219,6 +219,8 @@ pub spec fn Issue.differs_only_at(self, was: Issue, position: Int) -> Bool {
 // ## Getting past the blocker
 
 pub fn Issue.blocker(self) -> Size? {
+  claim result == @articles.find_where(it => not it.report.is_firm)
+
   reach = numbering.reach(@articles)
   if reach < @articles.size { reach } else { none }
 }
