@@ -171,6 +171,10 @@ fn hold_up(saved: Issue, listed: [Entry]) -> HoldUp? {
   }
 
   waiting = numbering.waiting(saved.articles)
+
+  // A finished article is always firm, so none is lost by counting only those that wait.
+  prove waiting.count(it => it.is_finished())
+    == saved.articles[position..].count(it => it.report.stage is :finished)
   HoldUp {
     blocker: listed[try saved.blocker()],
     waiting: waiting.size,

@@ -58,9 +58,12 @@ proof fn waiting_rows_add_up(saved: Issue, rows: [Entry]) {
   claim rows.count(it => it.standing is :waiting and it.report.stage is :finished)
     == saved.articles[end..].count(it => it.report.stage is :finished)
 
+  // No row waits until after the blocker.
   prove rows == rows[..end] + rows[end..]
   prove rows[..end].count(it => it.standing is :waiting) == 0
   prove rows[..end].count(it => it.standing is :waiting and it.report.stage is :finished) == 0
+
+  // Behind it, a row waits just when its article is firm, and a finished article always is.
   count_alike(
     rows[end..],
     saved.articles[end..],

@@ -25,7 +25,6 @@ pub proof fn a_citation_fits_one_article(
   }
 
   if db.saved_issue(id) is some(one) { released_in_order(one) }
-  if db.saved_issue(other_id) is some(other) { released_in_order(other) }
 }
 
 pub spec fn has_page(saved: Issue, position: Size, page: Int) -> Bool {
@@ -36,11 +35,5 @@ proof fn released_in_order(saved: Issue) {
   spec spans = saved.released
   claim every later in 0..spans.size {
     every earlier in 0..later { spans[earlier].last < spans[later].first }
-  }
-
-  prove every later in 0..spans.size {
-    every earlier in 0..later { spans[earlier].last < spans[later].first }
-  } by {
-    numbering.no_page_is_shared(saved.details.first_page, saved.articles, spans, earlier, later)
   }
 }
