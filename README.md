@@ -17,25 +17,46 @@ To check a change, run `stet prove --thorough` and `stet test --thorough --scrip
 ## What's proved, and what's only tested
 [NOTES.md](NOTES.md) has the rules in full, and the questions that the spec leaves open.
 
-Proved for every change that the server can make:
+### Proved for every change that the server can make
+These cover any mutation that's added later.
 - An issue's released pages run on from its first page with no gap or overlap, and each article gets just as many as its count.
 - A released article's count is firm, and so is every earlier one.
 - A released article keeps its issue, place, length and pages.
-- Only a managing editor changes an issue, except that a production editor reports on articles that are theirs or nobody's.
+- No page of a volume is released twice, in one issue or in two. For the sample's issues, which start out with released pages, that's checked as each is added.
+- A count's revision never falls, and it rises whenever the count or its firmness changes, even as the article moves to another issue. So a count that still has its preview's revision hasn't changed since, even to be changed back.
+- Only a managing editor changes an issue, except that a production editor reports on articles that are theirs or nobody's. Only a managing editor sets someone else's name.
 - Each change to an issue adds a line to its history under that person's account, and no line is edited or removed. What the line says is only tested.
 
-Proved of the functions that do the work. That the server and the page call them with the right values is only tested.
-- A release gives out exactly the pages in its preview, and only if its articles are in the same order and their counts have the same revisions. A report raises the revision whenever it changes the count or whether that's firm.
-- Moving the blocker to the end lets numbering go further by just the articles that were said to be freed.
-- A move within an issue never loses or repeats an article.
-- The article marked as blocking is the first whose count isn't firm, and those marked as waiting are the firm ones behind it.
+### Proved of what each mutation saves
+Each of these also leaves every other issue alone.
+- A release gives out exactly the pages in the preview that it's sent, and only if those articles are next in order and their counts have the same revisions.
+- A move puts the article just before the one that was named, or last, and the others keep their order.
+- Moving the blocker puts it last, and the others keep their order. It's only done if its preview is still right.
+- A move between issues takes the article out of one and puts it last in the other, unchanged. No article is lost or repeated.
+- A report changes only that article's report and revision, and an edit only its details. That what's saved is what was typed is only tested.
+- Adding or removing an article leaves the others as they were. Editing an issue leaves its articles alone, and only an empty issue is deleted.
 
-Checked on every change, but not proved: no page of a volume is released in two issues.
+### Proved of an issue's board, as the server sends it
+- Its rows are the issue's articles in order. Their pages run on from the first page, and a released row has the pages that were released.
+- The blocker is the first article whose count isn't firm. The figures for waiting and finished articles are the numbers of firm and of finished ones behind it, and agree with the rows.
+- The preview of moving the blocker comes true. After the move, numbering goes further by just the articles that it listed, on the pages that it listed, and stops at the next blocker that it named.
+- What it offers for release is just the rows that are ready, with the pages that those show.
 
-Only tested: everything that the page shows, the counts of waiting and finished articles, moves between issues, accounts, and that visitors see nothing and only managing editors see email addresses. The tests compare the server with a plain model over random steps, and cover out-of-date screens, races, lost replies, crashes and an issue of 300 articles.
+### Where the proofs stop
+- They trust Stet's store and sign-in, and that a new article never gets an id that has been used before. They say nothing of a call that panics, which saves nothing.
+- They're about this program's changes. Rows that another release saved are checked at the start, for gaps, overlaps, released counts that aren't firm, and an article that's twice in one issue.
+- That no issue lists an article twice is checked whenever one joins it, and proved of the other changes. That none is in two issues rests on each mutation's own claims, so a new mutation needs its own.
+- An Issue is proved to accept each move, report, removal and release that the rules allow. That the server goes on to accept them is only tested.
+
+### Only tested
+- Everything that the page shows and sends, the desk, the list of issues, and the strip of pages in a move's preview.
+- That manuscript IDs and issue numbers aren't repeated.
+- Accounts, that visitors and people who have left see nothing, and that only managing editors see email addresses.
+
+The tests compare the server with a plain model of three issues, in which four people add, report on, reassign, move, transfer, remove and release articles, and change volumes and first pages. They also cover out-of-date screens, races, lost replies, crashes and an issue of 300 articles.
 
 ## Reading the code
-Start with src/issue.stet and src/numbering.stet, which have the rules about pages. src/state.stet has the rules for every change, and src/access.stet says who may do what. The other files in src/ export what the screens in site/src/ call. src/office.tests sets up the tests' scenes.
+Start with src/issue.stet and src/numbering.stet, which have the rules about pages. src/state.stet has the rules for every change, and src/access.stet says who may do what. The other files in src/ export what the screens in site/src/ call. src/proofs/ has lemmas, which never run. src/office.tests sets up the tests' scenes, and src/model.tests is the plain model.
 
 Every account may read every issue, so rows have no owner and aren't `Private`. Instead, the tables of issues and history are private to the state's module, and reading them takes a signed-in user.
 
