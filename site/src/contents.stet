@@ -75,7 +75,7 @@ fn download(issue: Board) {
     sheet.write_row([line.code, line.kind, line.title, line.authors, "{line.first}", "{line.last}"])
   }
 
-  Files.download(
-    File([sheet.take_text()], "contents-{issue.details.volume}-{issue.details.number}.csv")
-  )
+  // Without the byte-order mark, Excel garbles subscripts and accents.
+  text: Text = "\u{feff}{sheet.take_text()}"
+  Files.download(File([text], "contents-{issue.details.volume}-{issue.details.number}.csv"))
 }
