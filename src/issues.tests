@@ -107,6 +107,37 @@ test "the board warns if an issue doesn't start where the last one ends" with sc
   })
 }
 
+test "a release warns of a gap after an issue that's empty, or a number that's skipped"
+    with scenarios, test_tabs {
+  play(() => {
+    office = office_with("4 6")
+    office.release(2)
+    if each(false, true) { _ = office.with_issue(4, 111) }
+    later = office.with_issue(5, 200)
+    later.add("Z", "3")
+    tab = office.manager.open_tab(later.address())
+    tab.click("Preview release")
+    expect tab.texts(css("dialog .alert"))
+      == ["Vol. 58, No. 3 ends on page 110, but this issue starts on page 200."]
+  })
+}
+
+test "a release warns if it stops short of the next issue's released pages"
+    with scenarios, test_tabs {
+  play(() => {
+    office = office_with("4 6?")
+    next = office.with_issue(4, 111)
+    next.add("Z", "3")
+    next.release(1)
+    office.report("B", 5)
+    tab = office.manager.open_tab(office.address())
+    tab.click("Preview release")
+    expect tab.texts(css("dialog .alert")) == [
+      "Vol. 58, No. 4 has been released from page 111, but this issue is expected to end on page 109.",
+    ]
+  })
+}
+
 test "the list says what holds each issue up, and suggests the next" with scenarios, test_tabs {
   play(() => {
     office = office_with("4 10? 6! 2 3!")
