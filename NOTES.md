@@ -30,6 +30,7 @@
 - Moving the blocker from its preview is refused if the blocker, the articles or pages that would be freed, or the next to block has changed.
 - A released article's stage, note, title, authors, kind, manuscript ID and editor can still be corrected.
 - After an issue's first release, its volume, number and first page are fixed. More articles can still be added at its end.
+- A board, and its release preview, warn if its pages don't follow on from the nearest earlier issue of the volume that has articles. They also warn if they don't meet the nearest later one, once that has a release. The board's own figures go by its issue alone.
 - An article that's added, or moved from another issue, goes last. A new one's count is an estimate.
 - Every article starts on a new page and has 1 to 999 whole pages. There are no blank pages between articles.
 - No two articles share a manuscript ID, ignoring case, and no two issues share a volume and number.

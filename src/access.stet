@@ -13,6 +13,11 @@ pub fn State.all_issues(self, _user: User) -> List<(Text, Issue)> {
   @issues.all_by(it => it.number).to_list()
 }
 
+// Returns them in the order of publication.
+pub fn State.issues_in_volume(self, _user: User, volume: Int) -> List<Issue> {
+  @issues.all_by(it => it.number).under(volume).values()
+}
+
 pub fn State.issue_numbered(self, _user: User, volume: Int, number: Int) -> (Text, Issue)? {
   @issues.find(it => it.number, (volume, number))
 }

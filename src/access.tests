@@ -61,7 +61,7 @@ test "only a managing editor can tell what someone's email address is" with scen
 const not_for_viewers = """
   /_calls/* except /_calls/account/* /_calls/reset/* /_calls/sign_out /_calls/session
   /_calls/issues/list /_calls/board/* /_calls/history/page /_calls/releases/objection
-  /_calls/issues/previous /_calls/desk/mine
+  /_calls/issues/neighbors /_calls/desk/mine
   """
 
 const not_for_visitors = """

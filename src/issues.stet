@@ -84,15 +84,28 @@ fn check_number_is_free(db: State, user: User, details: IssueDetails) {
   }
 }
 
-// Where the volume's previous issue ends. That can change until all of it is released.
+// Where the issue before ends. That can change until all of it is released.
 pub data Previous { name: Text, last_page: Int, is_final: Bool }
 
-export query previous(user: User, db: State, id: Text) -> Previous? {
+// Where the issue after starts. That can change until its first release.
+pub data Next { name: Text, first_page: Int, is_fixed: Bool }
+
+pub data Neighbors { previous: Previous?, next: Next? }
+
+// The nearest issues of the same volume that have any pages. Their numbers needn't be adjacent.
+export query neighbors(user: User, db: State, id: Text) -> Neighbors {
   details = copy db.issue(user, id).details
-  (_, earlier) = try db.issue_numbered(user, details.volume, details.number - 1)
-  Previous {
-    name: earlier.details.name(),
-    last_page: try earlier.spans().last()?.last,
-    is_final: earlier.is_complete(),
+  printed = db.issues_in_volume(user, details.volume).filter(it => not it.articles.is_empty())
+  Neighbors {
+    previous: printed.last_where(it => it.details.number < details.number).map(it => Previous {
+      name: it.details.name(),
+      last_page: it.spans()[it.articles.size - 1].last,
+      is_final: it.is_complete(),
+    }),
+    next: printed.first_where(it => it.details.number > details.number).map(it => Next {
+      name: it.details.name(),
+      first_page: it.details.first_page,
+      is_fixed: not it.released.is_empty(),
+    }),
   }
 }

@@ -6,7 +6,7 @@ import ../../src/board { Board }
 import ./board_dialogs { BoardDialog, OpenDialog }
 import ./contents { Contents }
 import ./dates { PressCountdown }
-import ./first_page_warning { FirstPageWarning }
+import ./gap_warnings { GapWarnings }
 import ./history_list { HistoryList }
 import ./hold_up { HoldUpPanel }
 import ./layout { Shell }
@@ -39,7 +39,7 @@ view BoardScreen(id: Text, edit show: Section = :order) at "/issues/{id}" in She
       </div>
     }
   </header>
-  <FirstPageWarning issue={@issue}/>
+  <GapWarnings issue={@issue}/>
   if @issue.entries.is_empty() {
     <p class="empty">
       "This issue has no articles yet. The managing editor adds them, in running order."

@@ -5,7 +5,7 @@ import ../../share/terms
 import ../../src/board { Allotment, Board }
 import ../../src/releases
 import ./article_parts { PreviewLine }
-import ./first_page_warning { FirstPageWarning }
+import ./gap_warnings { GapWarnings }
 
 pub view ReleaseDialog(issue: Board, on.close) {
   // The board follows other people's changes. The preview mustn't, or numbers could be released
@@ -62,7 +62,7 @@ pub view ReleaseDialog(issue: Board, on.close) {
       <ul class="list preview" class.outdated={@problem is not none}>
         for entry in @ready[..@count] { <PreviewLine entry={entry} span={entry.span}/> }
       </ul>
-      <FirstPageWarning issue={issue} is_releasing={true}/>
+      <GapWarnings issue={issue} is_releasing={true}/>
       if @problem is some(problem) {
         <div class="alert danger row" role="alert">
           <span class="grow">{problem}</span>
