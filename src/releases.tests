@@ -1,6 +1,9 @@
+import calls { Edit }
 import test_tabs { css }
 import server/scenarios { becomes_true, kill, start, wait }
 import ./history
+import ./issue { IssueDetails }
+import ./issues
 import ./main { play }
 import ./office { Office, office_with }
 
@@ -26,6 +29,24 @@ test "a release is refused if a count in it has changed, even if it was changed 
     office.report("B", 6)
     expect refusal(office, preview).starts_with("The page count of B was changed")
     expect office.order() == ["A 101–104 ready", "B 105–110 ready", "C 111–120 blocking"]
+  })
+}
+
+fn renumber(office: Office, volume: issue.Serial, number: issue.Serial) {
+  was = copy office.board().details
+  change = Edit.of(was, IssueDetails { ..was, volume, number })
+  _ = office.manager.send(Server.issues.update(office.issue_id, change))
+}
+
+test "a release is refused if the issue has been given another volume or number" {
+  play(() => {
+    office = office_with("4 6")
+    preview = copy office.board().releasable
+    (volume, number) = each((85, 3), (58, 4))
+    renumber(office, volume, number)
+    expect refusal(office, preview)
+      == "This issue was made Vol. {volume}, No. {number} after this preview was shown."
+    expect office.order() == ["A 101–104 ready", "B 105–110 ready"]
   })
 }
 
