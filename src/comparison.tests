@@ -253,8 +253,19 @@ fn random_step(edit dice: random.Rng) -> Step {
   }
 }
 
-// Chance seldom puts just one change between a preview and its release, so these are by hand. The
-// preview is of the first two articles, which have one page and two.
+// The runs above seldom put just one change between a preview and its release.
+test "they agree on whether any one step stops a release" (step: Step) {
+  set_time_limit(5m)
+  play(() => {
+    var both = Comparison()
+    _ = both.take_step(:manager, 0, step)
+    _ = both.take_step(:manager, 0, :release(2))
+    both.expect_same_boards()
+  })
+}
+
+// These answers are by hand, so they check the model too. The preview is of the first two articles,
+// which have one page and two.
 test "a release is stopped by a change to what its preview showed, and by no other" {
   cases: [(List<(Slot, Step)>, Outcome)] = [
     ([(0, :at(0, :report(1, :finished)))], :accepted),

@@ -40,7 +40,8 @@ pub data Paper {
   changes: Int = 0,
 }
 
-pub data Line { code: Text, changes: Int, first: Int, last: Int }
+// A page number only means something in its volume.
+pub data Line { code: Text, changes: Int, volume: Int, first: Int, last: Int }
 pub data MoveOutlook { blocker: Text, freed: List<(Text, Int, Int)>, next_blocker: Text? }
 
 pub data PlainIssue { volume: Int, first_page: Int, papers: List<Paper> = [], released: Int = 0 }
@@ -55,6 +56,7 @@ pub fn PlainIssue.lines(self) -> List<Line> {
   List.filled_by(@papers.size, i => Line {
     code: @papers[i].code,
     changes: @papers[i].changes,
+    volume: @volume,
     first: @first_page + @papers[..i].sum(it => it.pages),
     last: @first_page + @papers[..i + 1].sum(it => it.pages) - 1,
   })
