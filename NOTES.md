@@ -24,7 +24,7 @@
 11. Only a managing editor sets up issues, adds and assigns articles, sets the running order, releases pages, manages people and sees their email addresses.
 
 ## Other rules that a user would notice
-- A release may stop short of all that's ready. A change behind its last article, or to a stage or a note, doesn't stop it. A change to the order of its articles or to the first page does.
+- A release may stop short of all that's ready. A change behind its last article, or to a stage or a note, doesn't stop it. A change to the order of its articles, or to the issue's volume, number or first page, does.
 - Making a count firm, or taking that back, counts as changing it. An editor can do either until the article is released.
 - An open release preview keeps its numbers until the person updates it.
 - Moving the blocker from its preview is refused if the blocker, the articles or pages that would be freed, or the next to block has changed.

@@ -29,7 +29,7 @@ These cover any mutation that's added later.
 
 ### Proved of what each mutation saves
 Each of these also leaves every other issue alone.
-- A release gives out exactly the pages in the preview that it's sent, and only if those articles are next in order and their counts have the same revisions.
+- A release gives out exactly the pages in the preview that it's sent, in the volume and issue number that it names, and only if those articles are next in order and their counts have the same revisions.
 - A move puts the article just before the one that was named, or last, and the others keep their order.
 - Moving the blocker puts it last, and the others keep their order. It's only done if its preview is still right.
 - A move between issues takes the article out of one and puts it last in the other, unchanged. No article is lost or repeated.

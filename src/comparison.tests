@@ -293,6 +293,7 @@ test "a release is stopped by a change to what its preview showed, and by no oth
     ([(0, :at(1, :remove))], :refused),
     ([(0, :at(0, :transfer(1)))], :refused),
     ([(0, :renumber(58, 102))], :refused),
+    ([(0, :renumber(59, 101))], :refused),
     ([(0, :release(1))], :refused),
   ]
 

@@ -253,8 +253,8 @@ pub fn Issue.move_blocker_to_end(edit self) {
 
 // ## Releasing
 
-// One line of a release's preview: the pages that an article would get, and the count behind them.
-pub data Allotment { key id: Text, count_revision: Int, span: Span }
+// One line of a release's preview: where an article would be cited, and the count behind that.
+pub data Allotment { key id: Text, count_revision: Int, volume: Int, number: Int, span: Span }
 
 // Returns all that could be released now.
 pub fn Issue.releasable(self) -> List<Allotment> {
@@ -265,6 +265,8 @@ pub fn Issue.releasable(self) -> List<Allotment> {
   List.filled_by(numbering.reach(@articles) - start, i => Allotment {
     id: @articles[start + i].id,
     count_revision: @articles[start + i].count_revision,
+    volume: @details.volume,
+    number: @details.number,
     span: spans[start + i],
   })
 }
@@ -276,7 +278,11 @@ pub fn Issue.release(edit self, preview: [Allotment]) -> Bool {
   claim @articles == old @articles and @details == old @details
   claim @released.size == start + (if result { preview.size } else { 0 })
   claim if result {
-    every i in 0..preview.size { @released[start + i] == preview[i].span }
+    every i in 0..preview.size {
+      @released[start + i] == preview[i].span
+        and @details.volume == preview[i].volume
+        and @details.number == preview[i].number
+    }
   }
 
   // Nothing is released on a count, or in an order, that has changed since the preview.

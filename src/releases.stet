@@ -17,9 +17,12 @@ export mutation release(
       and db.saved_issue(issue_id) is some(now)
       and now.released == was.released + preview.map(line => line.span)
       and now.articles == was.articles
+      and now.details == was.details
       and every i, line in preview {
         was.articles[was.released.size + i].id == line.id
           and was.articles[was.released.size + i].count_revision == line.count_revision
+          and now.details.volume == line.volume
+          and now.details.number == line.number
       }
   }
 
@@ -55,6 +58,10 @@ fn after_release(db: State, user: User, id: Str, take saved: Issue, preview: [Al
 
 fn what_changed(saved: Issue, preview: [Allotment]) -> Text {
   for line in preview {
+    if (line.volume, line.number) != (saved.details.volume, saved.details.number) {
+      return "This issue was made {saved.details.name()} after this preview was shown."
+    }
+
     position = saved.position_of(line.id) catch _ {
       return "An article in this preview has left the issue."
     }

@@ -65,8 +65,14 @@ test "a new stage, or a count further back, doesn't stop a release or add to it"
 test "a made-up preview can't jump the blocker, or choose its own pages" {
   play(() => {
     office = office_with("4 10? 6")
-    lines = office.board().entries
-      .map(it => Allotment { id: it.id, count_revision: Int(it.report.is_firm), span: it.span })
+    lines = office.board().entries.map(it => Allotment {
+      id: it.id,
+      count_revision: Int(it.report.is_firm),
+      volume: 58,
+      number: 3,
+      span: it.span,
+    })
+
     expect refusal(office, lines) == "The page count of B is no longer firm."
     expect refusal(office, [lines[0], lines[2]]).starts_with("The running order")
     expect refusal(office, [Allotment { ..lines[0], span: lines[2].span }])
@@ -134,6 +140,21 @@ test "an open preview keeps its numbers when a count changes, until it's updated
     tab.click("Update the preview")
     tab.click("Release pages 101–111")
     expect office.order() == ["A 101–105 released", "B 106–111 released"]
+  })
+}
+
+test "an open preview keeps its issue's name, until it's updated" with test_tabs {
+  play(() => {
+    office = office_with("4")
+    tab = office.manager.open_tab(office.address())
+    tab.click("Preview release")
+    renumber(office, 85, 3)
+    expect becomes_true(10s, () => tab.is_disabled("Release pages 101–104"))
+    expect tab.is_visible("Release page numbers in Vol. 58, No. 3")
+    tab.click("Update the preview")
+    expect tab.is_visible("Release page numbers in Vol. 85, No. 3")
+    tab.click("Release pages 101–104")
+    expect office.order() == ["A 101–104 released"]
   })
 }
 

@@ -43,7 +43,7 @@ pub view ReleaseDialog(issue: Board, on.close) {
 
   <AlertDialog class="roomy" aria-label="Release preview" on.close={on.close()}>
     <hgroup>
-      <h2>"Release page numbers"</h2>
+      <h2>"Release page numbers in {@shown.name}"</h2>
       <p>"This can't be undone. Once released, an article can't be moved or resized."</p>
     </hgroup>
     <form data-never-store="" on.submit={release()}>
