@@ -149,3 +149,21 @@ test "a blocker goes to the next issue, and a withdrawn article is removed" with
     expect tab.texts(css(".entry .pages")) == ["101–106"]
   })
 }
+
+test "an article isn't removed if it became another while the question was open" with test_tabs {
+  play(() => {
+    office = office_with("10? 4")
+    tab = office.manager.open_tab(office.address())
+    tab.click("More for A")
+    tab.click("Remove")
+    entry = office.entry("A")
+    details = ArticleDetails { ..entry.details, code: "Q", title: "Another paper" }
+    change = Edit.of(entry.details, details)
+    _ = office.manager.send(Server.articles.update(office.issue_id, entry.id, change))
+    expect becomes_true(10s, () => tab.texts(css(".entry .code")) == ["Q", "B"])
+    expect tab.is_visible("Remove A?")
+    tab.click("Remove it")
+    expect office.order() == ["Q 101–110 blocking", "B 111–114 waiting"]
+    expect tab.has_text(css("body"), "has changed")
+  })
+}
