@@ -1,7 +1,7 @@
 import test_tabs { css }
 import server/scenarios { anonymous, becomes_true }
 import ./main { play }
-import ./office { office_with }
+import ./office { Office, office_with }
 import ./people { invited }
 import ./reports
 
@@ -85,6 +85,52 @@ test "an article isn't sent to another issue on a report that's out of date" {
     expect office.manager.send(moving) fails e and e.code == "changed_elsewhere"
     expect office.order() + next.order() == ["A 101–109 ready"]
   })
+}
+
+type Part = code | title | authors | kind | editor | stage | pages | firmness | note
+
+test "an article only leaves its issue if all of it is as it was shown" (
+  changed: Part?,
+  is_its_own: Bool,
+  is_transfer: Bool,
+) {
+  set_time_limit(5m)
+  play(() => {
+    office = office_with("10? 4?")
+    (shown, next) = (office.entry("A"), office.with_issue(4, 200))
+    if changed is some(part) {
+      change_part(office, if is_its_own { "A" } else { "B" }, part)
+    }
+
+    {
+      if is_transfer { office.transfer_as_seen(shown, next) } else { office.remove(shown) }
+    } catch e {
+      expect e.code == "changed_elsewhere"
+    }
+
+    has_stayed = office.board().entries.any(it => it.id == shown.id)
+    expect has_stayed == (changed is not none and is_its_own)
+  })
+}
+
+fn change_part(office: Office, code: Str, part: Part) {
+  was = office.entry(code)
+  var details = copy was.details, report = copy was.report
+  match part {
+    :code => details.code = "Q"
+    :title => details.title = "Another paper"
+    :authors => details.authors = "P. Novák"
+    :kind => details.kind = :review
+    :editor => details.editor_id = none
+    :stage => report.stage = :typesetting
+    :pages => report.pages = 9
+    :firmness => report.is_firm = true
+    :note => report.note = "It isn't withdrawn after all."
+  }
+
+  (manager, issue_id) = (office.manager, office.issue_id)
+  _ = manager.send(Server.articles.update(issue_id, was.id, Edit.of(was.details, details)))
+  _ = manager.send(Server.reports.save(issue_id, was.id, Edit.of(was.report, report)))
 }
 
 test "a released article's manuscript ID can be corrected, but not to one that's taken" {

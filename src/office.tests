@@ -76,8 +76,9 @@ pub fn Office.move_blocker(self, preview: MovePreview) {
   @manager.send(Server.order.move_blocker_to_end(@issue_id, Seen.of(preview)))
 }
 
-pub fn Office.transfer(self, code: Str, target: Office) {
-  entry = @entry(code)
+pub fn Office.transfer(self, code: Str, target: Office) { @transfer_as_seen(@entry(code), target) }
+
+pub fn Office.transfer_as_seen(self, entry: Entry, target: Office) {
   @manager.send(
     Server.articles.transfer(@issue_id, entry.id, Seen.of(entry.report), target.issue_id)
   )
