@@ -35,6 +35,7 @@
 - Every article starts on a new page and has 1 to 999 whole pages. There are no blank pages between articles.
 - No two articles share a manuscript ID, ignoring case, and no two issues share a volume and number.
 - Only an issue with no articles can be deleted.
+- Removing an article, moving it to another issue or deleting an issue is refused if anything about it has changed since it was shown. The person can then press again.
 - A "~" marks page numbers that rest on an estimate. The contents list only released pages.
 - Making a count firm clears the date by which it was expected. Dates go by the reader's calendar, and one that has passed only gets a warning.
 - An article leaves its editor's desk once it's both finished and released. If the editor leaves, it stays theirs until the managing editor reassigns it.

@@ -35,6 +35,7 @@ Each of these also leaves every other issue alone.
 - A move between issues takes the article out of one and puts it last in the other, unchanged. No article is lost or repeated.
 - A report changes only that article's report and revision, and an edit only its details. That what's saved is what was typed is only tested.
 - Adding or removing an article leaves the others as they were. Editing an issue leaves its articles alone, and only an empty issue is deleted.
+- An article is only removed or sent to another issue, and an issue only deleted, if it's still as the call says that it was shown.
 
 ### Proved of an issue's board, as the server sends it
 - Its rows are the issue's articles in order. Their pages run on from the first page, and a released row has the pages that were released.

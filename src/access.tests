@@ -6,8 +6,9 @@ import ./account { joined, signed_in }
 import ./article { ArticleDetails }
 import ./articles
 import ./main { play }
-import ./office { Office, office_with }
+import ./office { Office, as_seen, office_with }
 import ./order
+import ./releases
 import ./reset
 import ./sample
 import ./people { invited }
@@ -40,13 +41,16 @@ test "only a managing editor can tell what someone's email address is" with scen
     change = Edit.of(entry.details, ArticleDetails { ..entry.details, editor_id: ann.id })
     assigning = Server.articles.update(office.issue_id, entry.id, change)
     (next, preview) = (office.with_issue(4, 200), office.move_preview())
+    ready = copy office.board().releasable
 
     // The test can't make up these calls by itself. The last two guess her address.
     for outsider in [office.editor, viewer, anonymous()] {
       _ = outsider.post_call(assigning)
       _ = outsider.post_call(
-        Server.articles.transfer(office.issue_id, entry.id, Seen.of(entry.report), next.issue_id)
+        Server.articles.transfer(office.issue_id, entry.id, as_seen(entry), next.issue_id)
       )
+      _ = outsider.post_call(Server.articles.remove(office.issue_id, entry.id, as_seen(entry)))
+      _ = outsider.post_call(Server.releases.release(office.issue_id, ready))
       _ = outsider.post_call(Server.order.move_blocker_to_end(office.issue_id, Seen.of(preview)))
       _ = outsider.post_call(Server.sample.load())
       _ = outsider.post_call(Server.reset.send_link("ann@example.com"))

@@ -81,20 +81,29 @@ fn edit_summary(db: State, was: ArticleDetails, now: ArticleDetails) -> Text {
   }
 }
 
-// For a manuscript that has been withdrawn. `seen` is the report that this was decided on.
-export mutation remove(edit db: State, edit tx: Tx, issue_id: Text, id: Text, seen: Seen<Report>) {
+// What someone was looking at when they decided that an article should leave its issue.
+pub data ShownArticle { details: ArticleDetails, report: Report }
+
+// For a manuscript that has been withdrawn.
+export mutation remove(
+  edit db: State,
+  edit tx: Tx,
+  issue_id: Text,
+  id: Text,
+  seen: Seen<ShownArticle>,
+) {
   claim if succeeds {
     (old db).saved_issue(issue_id) is some(was)
       and was.find(id) is some(at)
-      and was.articles[at].report == seen.value
       and db.saved_issue(issue_id)?.articles == issue.without(was.articles, at)
   }
 
+  claim if succeeds { is_as_shown(old db, issue_id, id, seen.value) }
   claim db.changed_only_issue(old db, issue_id)
 
   var saved = db.issue_to_manage(tx, issue_id)
   removed = saved.remove(saved.position_of(id))
-  seen.check_unchanged(removed.report)
+  check_as_shown(removed, seen)
   db.save_issue(
     edit tx,
     issue_id,
@@ -109,21 +118,33 @@ export mutation transfer(
   edit tx: Tx,
   issue_id: Text,
   id: Text,
-  seen: Seen<Report>,
+  seen: Seen<ShownArticle>,
   target_id: Text,
 ) {
   // It leaves the one and joins the other, just as it was. No other article or issue changes.
   claim if succeeds { is_transferred(old db, db, id, issue_id, target_id) }
+  claim if succeeds { is_as_shown(old db, issue_id, id, seen.value) }
 
   var source = db.issue_to_manage(tx, issue_id), target = db.issue_to_manage(tx, target_id)
   if target_id == issue_id { fail calls.invalid("It's in that issue already.") }
 
   moved = source.remove(source.position_of(id))
-  seen.check_unchanged(moved.report)
+  check_as_shown(moved, seen)
   target.append(moved)
   summary = "moved {moved.details.code} from {source.details.name()} to {target.details.name()}"
   db.save_issue(edit tx, issue_id, source, summary)
   db.save_issue(edit tx, target_id, target, summary)
+}
+
+fn check_as_shown(leaving: Article, seen: Seen<ShownArticle>) {
+  seen.check_unchanged(ShownArticle { details: leaving.details, report: leaving.report })
+}
+
+spec fn is_as_shown(db: State, issue_id: Str, id: Str, shown: ShownArticle) -> Bool {
+  db.saved_issue(issue_id) is some(saved)
+    and saved.find(id) is some(at)
+    and saved.articles[at].details == shown.details
+    and saved.articles[at].report == shown.report
 }
 
 spec fn is_transferred(

@@ -1,7 +1,7 @@
 import test_tabs { css }
 import server/scenarios { anonymous, becomes_true }
 import ./main { play }
-import ./office { Office, office_with }
+import ./office { Office, as_seen, office_with }
 import ./people { invited }
 import ./reports
 
@@ -81,7 +81,7 @@ test "an article isn't sent to another issue on a report that's out of date" {
     office = office_with("10?")
     (seen, next) = (office.entry("A"), office.with_issue(4, 200))
     office.report("A", 9)
-    moving = Server.articles.transfer(office.issue_id, seen.id, Seen.of(seen.report), next.issue_id)
+    moving = Server.articles.transfer(office.issue_id, seen.id, as_seen(seen), next.issue_id)
     expect office.manager.send(moving) fails e and e.code == "changed_elsewhere"
     expect office.order() + next.order() == ["A 101–109 ready"]
   })

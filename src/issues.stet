@@ -1,5 +1,5 @@
 // Listing the journal's issues, and setting them up.
-import calls { Edit }
+import calls { Edit, Seen }
 import server/backend { Tx, User }
 import ../share/terms { Span }
 import ./issue { Issue }
@@ -63,9 +63,9 @@ export mutation update(
 }
 
 // Only an empty issue can go, so an out-of-date screen can't delete anyone's work.
-export mutation delete(edit db: State, edit tx: Tx, id: Text) {
+export mutation delete(edit db: State, edit tx: Tx, id: Text, seen: Seen<IssueDetails>) {
   claim if succeeds {
-    (old db).saved_issue(id) is some(was) and was.articles.is_empty()
+    (old db).saved_issue(id) is some(was) and was.articles.is_empty() and was.details == seen.value
   }
 
   claim db.changed_only_issue(old db, id)
@@ -75,6 +75,7 @@ export mutation delete(edit db: State, edit tx: Tx, id: Text) {
     fail calls.invalid("This issue has articles in it, so it can't be deleted.")
   }
 
+  seen.check_unchanged(saved.details)
   db.remove_issue(edit tx, id, "deleted {saved.details.name()}")
 }
 

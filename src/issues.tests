@@ -64,13 +64,25 @@ test "an issue can't be given another's volume and number" with scenarios {
 test "only an empty issue can be deleted" with scenarios, test_tabs {
   play(() => {
     office = office_with("4?")
-    expect office.manager.send(Server.issues.delete(office.issue_id)) fails e
-      and e.message.contains("has articles in it")
+    deleting = Server.issues.delete(office.issue_id, Seen.of(office.board().details))
+    expect office.manager.send(deleting) fails e and e.message.contains("has articles in it")
     tab = office.manager.open_tab(office.with_issue(4, 200).address())
     tab.click("Edit issue")
     tab.click("Delete this issue")
     tab.click("Delete it")
     expect tab.texts(css(".issue-card h2")) == ["Vol. 58, No. 3"]
+  })
+}
+
+test "an issue isn't deleted if it has been renumbered since it was shown" with scenarios {
+  play(() => {
+    office = office_with("")
+    was = copy office.board().details
+    change = Edit.of(was, IssueDetails { ..was, number: 4 })
+    _ = office.manager.send(Server.issues.update(office.issue_id, change))
+    expect office.manager.send(Server.issues.delete(office.issue_id, Seen.of(was))) fails e
+      and e.code == "changed_elsewhere"
+    expect office.board().name == "Vol. 58, No. 4"
   })
 }
 

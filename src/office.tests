@@ -4,7 +4,7 @@ import server/scenarios { TestClient }
 import ../share/terms { Stage }
 import ./account { signed_in }
 import ./article { ArticleDetails, PageCount, Report }
-import ./articles { NewArticle }
+import ./articles { NewArticle, ShownArticle }
 import ./board { Board, Entry, MovePreview }
 import ./issue { FirstPage, IssueDetails, Serial }
 import ./issues
@@ -80,12 +80,16 @@ pub fn Office.transfer(self, code: Str, target: Office) { @transfer_as_seen(@ent
 
 pub fn Office.transfer_as_seen(self, entry: Entry, target: Office) {
   @manager.send(
-    Server.articles.transfer(@issue_id, entry.id, Seen.of(entry.report), target.issue_id)
+    Server.articles.transfer(@issue_id, entry.id, as_seen(entry), target.issue_id)
   )
 }
 
 pub fn Office.remove(self, entry: Entry) {
-  @manager.send(Server.articles.remove(@issue_id, entry.id, Seen.of(entry.report)))
+  @manager.send(Server.articles.remove(@issue_id, entry.id, as_seen(entry)))
+}
+
+pub fn as_seen(entry: Entry) -> Seen<ShownArticle> {
+  Seen.of(ShownArticle { details: entry.details, report: entry.report })
 }
 
 pub fn Office.address(self) -> Text { "/issues/{@issue_id}" }

@@ -1,13 +1,13 @@
 // Two people act at the same moment, and only one of them can have their way. Each seed runs the
 // server's tasks in another order.
-import calls { CallError, Edit, Seen }
+import calls { CallError, Edit }
 import sim
 import tasks
 import server/scenarios
 import ./article { Report }
 import ./articles
 import ./main { play }
-import ./office { office_with }
+import ./office { as_seen, office_with }
 import ./order
 import ./releases
 import ./reports
@@ -88,7 +88,7 @@ test "when two transfers of an article race, it ends up in exactly one issue" (_
     office = office_with("4?")
     (entry, next, later) = (office.entry("A"), office.with_issue(4, 201), office.with_issue(5, 301))
     moves = [next, later].map(
-      it => Server.articles.transfer(office.issue_id, entry.id, Seen.of(entry.report), it.issue_id)
+      it => Server.articles.transfer(office.issue_id, entry.id, as_seen(entry), it.issue_id)
     )
     if first_wins(() => office.manager.send(moves[0]), () => office.manager.send(moves[1])) {
       expect office.order() + next.order() + later.order() == ["A 201–204 blocking"]

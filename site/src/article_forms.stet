@@ -7,6 +7,7 @@ import ../../src/articles { NewArticle }
 import ../../src/board { ArticleDetails, Entry }
 import ../../src/issues
 import ../../src/people
+import ./article_parts { as_shown }
 import ./layout { Field, FormButtons }
 
 pub view NewArticleDialog(issue_id: Text, on.close) {
@@ -82,7 +83,7 @@ view ArticleFields(edit details: Draft<ArticleDetails>, saved: Entry? = none, ch
 
 pub view TransferDialog(issue_id: Text, entry: Entry, on.close) {
   live listed = Server.issues.list()
-  live decision = calls.deciding_on(entry.report)
+  live decision = calls.deciding_on(as_shown(entry))
 
   others = (@listed else return).filter(other => other.id != issue_id)
 

@@ -1,5 +1,6 @@
 // The pieces that describe an article, wherever it's listed.
 import ../../share/terms { Span, Stage, Standing }
+import ../../src/articles { ShownArticle }
 import ../../src/board { Board, Entry, Report }
 
 pub view StandingBadge(standing: Standing) {
@@ -41,4 +42,8 @@ pub fn pages_label(entry: Entry) -> Text {
 
 pub fn find_entry(issue: Board, id: Str) -> Entry? {
   issue.entries.first_where(entry => entry.id == id)
+}
+
+pub fn as_shown(entry: Entry) -> ShownArticle {
+  ShownArticle { details: entry.details, report: entry.report }
 }

@@ -6,10 +6,11 @@ import widgets/menus { Menu, MenuItem }
 import ../../src/articles
 import ../../src/board { Board, Entry }
 import ../../src/order
+import ./article_parts { as_shown }
 import ./board_dialogs { OpenDialog }
 
 pub view EntryMenu(issue: Board, entry: Entry, on.open: OpenDialog) {
-  live decision = calls.deciding_on(entry.report)
+  live decision = calls.deciding_on(as_shown(entry))
 
   action remove() {
     skip if running

@@ -1,4 +1,5 @@
 // Setting up an issue, and changing or deleting it.
+import calls
 import editing { Draft }
 import router
 import widgets/dialog { AlertDialog }
@@ -37,6 +38,7 @@ pub view NewIssueDialog(latest: ListedIssue?, on.close) {
 
 pub view EditIssueDialog(issue: Board, on.close) {
   var draft = Draft.of(issue.details)
+  live decision = calls.deciding_on(issue.details)
 
   // A release that comes while the form is open doesn't lock it, so that typing can be taken back.
   var is_locked = issue.entries.any(entry => entry.standing is :released)
@@ -45,7 +47,7 @@ pub view EditIssueDialog(issue: Board, on.close) {
     skip if running
 
     if await dialog.confirm("Delete {issue.name}?", accept: "Delete it", is_destructive: true) {
-      await Server.issues.delete(issue.id)
+      await Server.issues.delete(issue.id, @decision.seen)
       router.replace("/")
     }
   }
