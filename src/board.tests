@@ -60,6 +60,18 @@ test "a report's mistakes are explained" with test_tabs {
   })
 }
 
+test "a half-typed date doesn't stop a count from being made firm" with test_tabs {
+  play(() => {
+    office = office_with("10?")
+    tab = office.editor.open_tab(office.address())
+    tab.click("Report on A")
+    tab.type("Expected to be firm by", "0027-03-05")
+    tab.click("This count is firm")
+    tab.click("Save report")
+    expect office.entry("A").report == Report { pages: 10, is_firm: true }
+  })
+}
+
 test "a report doesn't silently overwrite one that was made meanwhile" with test_tabs {
   play(() => {
     office = office_with("10?")
