@@ -72,6 +72,18 @@ test "a half-typed date doesn't stop a count from being made firm" with test_tab
   })
 }
 
+test "a good date is kept if a count is made firm and that's taken back" with test_tabs {
+  play(() => {
+    office = office_with("10?")
+    tab = office.editor.open_tab(office.address())
+    tab.click("Report on A")
+    tab.type("Expected to be firm by", "2027-03-05")
+    for _ in 0..2 { tab.click("This count is firm") }
+    tab.click("Save report")
+    expect tab.texts(css(".due")) == ["Due Mar 5"]
+  })
+}
+
 test "a report doesn't silently overwrite one that was made meanwhile" with test_tabs {
   play(() => {
     office = office_with("10?")

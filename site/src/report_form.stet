@@ -13,6 +13,11 @@ pub view ReportDialog(issue_id: Text, entry: Entry, on.close) {
   // able to take back a count that they've typed.
   var is_locked = entry.standing is :released
 
+  // A firm count hides the date, which would still stop the form if it couldn't be read.
+  fn drop_unreadable_date() {
+    if @draft.firm_by.value() is none { @draft.firm_by.set(none) }
+  }
+
   <AlertDialog class="roomy" aria-label="Report" on.close={on.close()}>
     <hgroup>
       <h2>"Report on " <span class="code">{entry.details.code}</span></h2>
@@ -45,7 +50,7 @@ pub view ReportDialog(issue_id: Text, entry: Entry, on.close) {
         />
       </div>
       <label>
-        <input type="checkbox" role="switch" checked={edit @draft.is_firm} disabled={@is_locked}/>
+        <input type="checkbox" role="switch" checked={edit @draft.is_firm} on.change={if checked { drop_unreadable_date() }} disabled={@is_locked}/>
         "This count is firm"
       </label>
       if @draft.is_firm.value() != true {
