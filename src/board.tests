@@ -157,6 +157,23 @@ test "a board that's left open notices when its dates have passed" with test_tab
   })
 }
 
+test "a count that's due in another year says which" with test_tabs {
+  play(() => {
+    office = office_with("10?")
+    tab = office.editor.open_tab(office.address())
+    for (day, shown) in [
+      ("2028-03-05", "Due Mar 5, 2028"),
+      ("2026-03-05", "Was due Mar 5, 2026"),
+      ("2027-12-31", "Due Dec 31"),
+    ] {
+      tab.click("Report on A")
+      tab.type("Expected to be firm by", day)
+      tab.click("Save report")
+      expect tab.texts(css(".due")) == [shown]
+    }
+  })
+}
+
 test "the contents, and their spreadsheet, have only released pages" with test_tabs {
   play(() => {
     office = office_with("4 1 6 10?")
