@@ -37,7 +37,7 @@
 - Only an issue with no articles can be deleted.
 - Removing an article, moving it to another issue or deleting an issue is refused if anything about it has changed since it was shown. The person can then press again.
 - A "~" marks page numbers that rest on an estimate. The contents list only released pages.
-- Making a count firm clears the date by which it was expected. Dates go by the reader's calendar, and one that has passed only gets a warning.
+- Making a count firm clears the date by which it was expected. Dates go by the reader's calendar, and one that has passed only gets a warning. Its year is shown unless that's this year.
 - An article leaves its editor's desk once it's both finished and released. If the editor leaves, it stays theirs until the managing editor reassigns it.
 - People can change their own names, and the history shows the present ones.
 - The sample can only be loaded while there are no issues. Its released pages are as permanent as any.

@@ -18,7 +18,8 @@ fn local_today() -> time.Date { locale.local_date(Clock.now()) else time.date(Cl
 // When an editor expects a count to be firm.
 pub view FirmBy(day: time.Date?, press_date: time.Date?) {
   expected = day else return
-  label = locale.date(expected, style: :month_and_day)
+  is_this_year = expected.year == @today.year
+  label = locale.date(expected, style: if is_this_year { :month_and_day } else { :medium })
 
   if expected < @today {
     <span class="due badge danger">"Was due {label}"</span>
