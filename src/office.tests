@@ -79,9 +79,7 @@ pub fn Office.move_blocker(self, preview: MovePreview) {
 pub fn Office.transfer(self, code: Str, target: Office) { @transfer_as_seen(@entry(code), target) }
 
 pub fn Office.transfer_as_seen(self, entry: Entry, target: Office) {
-  @manager.send(
-    Server.articles.transfer(@issue_id, entry.id, as_seen(entry), target.issue_id)
-  )
+  @manager.send(Server.articles.transfer(@issue_id, entry.id, as_seen(entry), target.issue_id))
 }
 
 pub fn Office.remove(self, entry: Entry) {

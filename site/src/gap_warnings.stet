@@ -10,6 +10,7 @@ pub view GapWarnings(issue: Board, is_releasing: Bool = false) {
   if neighbors.previous is some(previous) {
     <StartWarning issue={issue} previous={previous} is_releasing={is_releasing}/>
   }
+
   // Until the next issue has a release, its first page can be mended, and its own board says so.
   if neighbors.next is some(next) and next.is_fixed { <EndWarning issue={issue} next={next}/> }
 }
@@ -40,4 +41,6 @@ view EndWarning(issue: Board, next: Next) {
   }
 }
 
-fn ends(is_final: Bool) -> Text { if is_final { "ends" } else { "is expected to end" } }
+fn ends(is_final: Bool) -> Text {
+  if is_final { "ends" } else { "is expected to end" }
+}

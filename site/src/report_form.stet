@@ -50,7 +50,13 @@ pub view ReportDialog(issue_id: Text, entry: Entry, on.close) {
         />
       </div>
       <label>
-        <input type="checkbox" role="switch" checked={edit @draft.is_firm} on.change={if checked { drop_unreadable_date() }} disabled={@is_locked}/>
+        <input
+          type="checkbox"
+          role="switch"
+          checked={edit @draft.is_firm}
+          on.change={if checked { drop_unreadable_date() }}
+          disabled={@is_locked}
+        />
         "This count is firm"
       </label>
       if @draft.is_firm.value() != true {
