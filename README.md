@@ -21,14 +21,14 @@ To check a change, run `stet prove --thorough` and `stet test --thorough --scrip
 These cover any mutation that's added later.
 - An issue's released pages run on from its first page with no gap or overlap, and each article gets just as many as its count.
 - A released article's count is firm, and so is every earlier one.
-- A released article keeps its issue, place, length and pages.
+- A released article keeps its issue, place, length and pages. Its manuscript ID, title and authors can still be edited.
 - No page of a volume is released twice, in one issue or in two. For the sample's issues, which start out with released pages, that's checked as each is added.
 - A count's revision never falls, and it rises whenever the count or its firmness changes, even as the article moves to another issue. So a count that still has its preview's revision hasn't changed since, even to be changed back.
 - Only a managing editor changes an issue, except that a production editor reports on articles that are theirs or nobody's. Only a managing editor sets someone else's name.
 - Each change to an issue adds a line to its history under that person's account, and no line is edited or removed. What the line says is only tested.
 
 ### Proved of what each mutation saves
-Each of these also leaves every other issue alone.
+Each of these also leaves every other issue alone. Only a release gives out pages, and only editing an issue changes its volume, number or first page. The compiler stops a new mutation from releasing by `Issue.release`, which only a release and the sample may use.
 - A release gives out exactly the pages in the preview that it's sent, in the volume and issue number that it names, and only if those articles are next in order and their counts have the same revisions.
 - A move puts the article just before the one that was named, or last, and the others keep their order.
 - Moving the blocker puts it last, and the others keep their order. It's only done if its preview is still right.

@@ -25,6 +25,7 @@ export mutation add(
   }
 
   claim db.changed_only_issue(old db, issue_id)
+  claim db.changed_only_articles(old db, issue_id)
 
   var saved = db.issue_to_manage(tx, issue_id)
   id = tx.new_id()
@@ -100,6 +101,7 @@ export mutation remove(
 
   claim if succeeds { is_as_shown(old db, issue_id, id, seen.value) }
   claim db.changed_only_issue(old db, issue_id)
+  claim db.changed_only_articles(old db, issue_id)
 
   var saved = db.issue_to_manage(tx, issue_id)
   removed = saved.remove(saved.position_of(id))
@@ -124,6 +126,7 @@ export mutation transfer(
   // It leaves the one and joins the other, just as it was. No other article or issue changes.
   claim if succeeds { is_transferred(old db, db, id, issue_id, target_id) }
   claim if succeeds { is_as_shown(old db, issue_id, id, seen.value) }
+  claim db.changed_only_articles(old db, issue_id) and db.changed_only_articles(old db, target_id)
 
   var source = db.issue_to_manage(tx, issue_id), target = db.issue_to_manage(tx, target_id)
   if target_id == issue_id { fail calls.invalid("It's in that issue already.") }

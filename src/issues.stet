@@ -44,6 +44,7 @@ export mutation update(
 ) -> IssueDetails {
   claim if succeeds { db.saved_issue(id)?.details == result }
   claim db.saved_issue(id)?.articles == (old db).saved_issue(id)?.articles
+  claim db.saved_issue(id)?.released == (old db).saved_issue(id)?.released
   claim db.changed_only_issue(old db, id)
 
   var saved = db.issue_to_manage(tx, id)

@@ -11,6 +11,8 @@ export mutation move(edit db: State, edit tx: Tx, issue_id: Text, id: Text, befo
   claim if succeeds {
     (old db).saved_issue(issue_id) is some(was)
       and db.saved_issue(issue_id) is some(now)
+      and now.details == was.details
+      and now.released == was.released
       and was.find(id) is some(origin)
       and any at in 0..now.articles.size {
         now.articles[at] == was.articles[origin]
@@ -46,6 +48,7 @@ export mutation move_blocker_to_end(
   }
 
   claim db.changed_only_issue(old db, issue_id)
+  claim db.changed_only_articles(old db, issue_id)
 
   var saved = db.issue_to_manage(tx, issue_id)
   preview = board.move_preview(saved)

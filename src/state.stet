@@ -203,6 +203,12 @@ pub spec fn State.changed_only_issue(self, before: State, id: Str) -> Bool {
   }
 }
 
+// Whether the issue has the same details as `before`, and has released no more pages.
+pub spec fn State.changed_only_articles(self, before: State, id: Str) -> Bool {
+  @issues.row(id)?.details == before.issues.row(id)?.details
+    and @issues.row(id)?.released == before.issues.row(id)?.released
+}
+
 // ## Changing rows
 // Each of these takes the line that the history will have.
 
