@@ -14,7 +14,7 @@
 3. A released article keeps its place, its length and its page numbers for good.
 4. A release gives out exactly the numbers that its preview showed. It's refused if any count in the preview has changed since, even if that was changed back. So a count's revision never falls, and rises with each change to the count or its firmness.
 5. No page of a volume is released in two issues.
-6. Moving an article, within an issue or to another, never loses or repeats one, and the others keep their order.
+6. Moving an article, within an issue or to another, never loses or repeats one, and the others keep their order. No article is in two issues.
 7. Every change to an issue is in its history, under the name of whoever made it, and the history is never rewritten.
 
 ### People

@@ -46,7 +46,7 @@ Each of these also leaves every other issue alone. Only a release gives out page
 ### Where the proofs stop
 - They trust Stet's store and sign-in, and that a new article never gets an id that has been used before. They say nothing of a call that panics, which saves nothing.
 - They're about this program's changes. Rows that another release saved are checked at the start, for gaps, overlaps, released counts that aren't firm, and an article that's twice in one issue.
-- That no issue lists an article twice is checked whenever one joins it, and proved of the other changes. That none is in two issues rests on each mutation's own claims, so a new mutation needs its own.
+- That no issue lists an article twice is checked whenever one joins it, and proved of the other changes. That none is in two issues is checked on every change, whichever mutation makes it.
 - An Issue is proved to accept each move, report, removal and release that the rules allow. That the server goes on to accept them is only tested.
 
 ### Only tested

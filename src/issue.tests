@@ -7,9 +7,10 @@ pub fn issue_of(
   volume: Serial = 58,
   number: Serial = 3,
   first_page: FirstPage = 101,
+  id_prefix: Str = "",
 ) -> Issue {
   var made = Issue(IssueDetails { volume, number, first_page })
-  for it in running_order(counts) { made.append(it) }
+  for it in running_order(counts) { made.append(Article { ..it, id: "{id_prefix}{it.id}" }) }
   _ = made.release(made.releasable()[..released])
   made
 }

@@ -123,6 +123,14 @@ pub State is saved_state.Stored {
     kept_history = tx.keeps_rule("the history is only added to, in one's own name", is_honest)
     proved require kept_history
 
+    // This one is checked on every change, and isn't proved.
+    is_in_one_issue = issues.all_changes(before.issues, (_, was, now) => {
+      later = now else return true
+      arrivals(was, later).all(arrived => after.issues_with(arrived.id) == 1)
+    })
+
+    tx.guard_rule("no article is in two issues", is_in_one_issue)
+
     // No page of a volume is released in two issues. `invariants` has the guard for this one.
     if not tx.skips_proof {
       proved require if before.is_valid() { after.is_valid() }
@@ -163,6 +171,10 @@ fn revisions_follow(was: Issue?, articles: [Article]) -> Bool {
 
 fn arrivals(was: Issue?, now: Issue) -> List<Article> {
   now.articles.filter(it => not (was is some(earlier) and earlier.has(it.id)))
+}
+
+fn State.issues_with(self, article_id: Str) -> Int {
+  @issues.all().values().count(it => it.has(article_id))
 }
 
 // Whether no page of a volume is released in two issues.

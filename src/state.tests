@@ -114,6 +114,18 @@ test "a count can't change without its revision, even on the way to another issu
   expect broken_by_return(issue_id, it => { it.count_revision = -1 }) == rule
 }
 
+test "an article can move to another issue, but can't be in both" {
+  expect broken_by_return("4", _ => {}) is none
+  broken = broken_by_manager(current => {
+    source = current.issues.get("3") else panic("it's there from the start")
+    var target = issue_of("", number: 4)
+    target.append(source.articles[each(0, 3)])
+    current.issues.put("4", target)
+  })
+
+  expect broken == "no article is in two issues"
+}
+
 test "every change to an issue is in its history" {
   broken = broken_by_manager(current => {
     current.issues.put("4", issue_of("", number: 4))
@@ -133,8 +145,11 @@ test "the history is only added to, in one's own name" {
 
 test "no page of a volume is released in two issues" {
   rule = "no page of a volume is released in two issues"
-  expect broken_by_manager(it => it.issues.put("4", issue_of("2", number: 4))) is none
-  expect broken_by_manager(it => it.issues.put("4", issue_of("2", released: 1, number: 4))) == rule
+  expect broken_by_manager(it => it.issues.put("4", issue_of("2", number: 4, id_prefix: "4")))
+    is none
+  expect broken_by_manager(
+    it => it.issues.put("4", issue_of("2", released: 1, number: 4, id_prefix: "4"))
+  ) == rule
 }
 
 test "two issues may meet, but not share even one page of a volume" {
@@ -144,7 +159,14 @@ test "two issues may meet, but not share even one page of a volume" {
     (105, "2", false),
   ] {
     for volume in [58, 59] {
-      other = issue_of(count, released: 1, volume: volume, number: 4, first_page: first_page)
+      other = issue_of(
+        count,
+        released: 1,
+        volume: volume,
+        number: 4,
+        first_page: first_page,
+        id_prefix: "4",
+      )
       expect (broken_by_manager(it => it.issues.put("4", other)) is not none)
         == (overlaps and volume == 58)
     }
