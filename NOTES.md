@@ -1,6 +1,11 @@
 # Notes
 
 ## Open questions about the spec
+- **Should an issue have to wait for the one before it?** It doesn't. With a warning, No. 4 can be released while No. 3 still has an estimate, or from the wrong page. If No. 3 then shrinks, the volume keeps a gap unless it's filled, and if it grows, its last article has to go to another issue. If "every earlier article" means the whole volume, that release should be refused. Then no pages could be skipped for inserts or advertisements.
+- **Should a released article's manuscript ID and title be locked?** They aren't, so that typing mistakes can be corrected. But a managing editor can then put another paper on released pages, or swap two, and the history doesn't keep the old title. Locking the ID would stop a swap, and leave a mistyped one wrong for good.
+- **May people take any name?** They may, even a colleague's. The history then shows all their changes under that name, and only People tells the two apart. The alternative is that only a managing editor changes names.
+- **Should the sample be removable?** It isn't. One press leaves three made-up issues in Volume 1 for good, so don't load it on a server that will have real issues.
+- **Are two manuscript IDs the same if they only look alike?** No. "JC-1" with a non-breaking hyphen or an invisible space, as pasted from a document, counts as a new one, so a paper could be entered twice. The journal's own format for IDs would settle that.
 - **Is "finished" the same as "firm"?** Not here. Finished is the last stage, and needs a firm count. A count can be firm sooner, and numbering goes by firm counts alone. The board gives both figures.
 - **Can the blocker itself be released, since all before it are firm?** No. Its last page isn't known, and a released article can't be resized.
 - **Do page numbers run on from one issue to the next?** We assume that they run through a volume, as is usual in chemistry. The managing editor sets each issue's first page. An overlap between two issues is refused, and a gap only gets a warning. A journal that starts every issue at page 1 would need that rule removed.
@@ -34,10 +39,10 @@
 - An article that's added, or moved from another issue, goes last. A new one's count is an estimate.
 - Every article starts on a new page and has 1 to 999 whole pages. There are no blank pages between articles.
 - No two articles share a manuscript ID, ignoring case, and no two issues share a volume and number.
-- Only an issue with no articles can be deleted.
+- Only an issue with no articles can be deleted. Its history is kept, but no screen shows it.
 - Removing an article, moving it to another issue or deleting an issue is refused if anything about it has changed since it was shown. The person can then press again.
 - A "~" marks page numbers that rest on an estimate. The contents list only released pages.
 - Making a count firm clears the date by which it was expected. Dates go by the reader's calendar, and one that has passed only gets a warning. Its year is shown unless that's this year.
 - An article leaves its editor's desk once it's both finished and released. If the editor leaves, it stays theirs until the managing editor reassigns it.
-- People can change their own names, and the history shows the present ones.
+- People can change their own names, and the history shows who made each change by their present one. A line's text, such as whom an article was given to, keeps the name of the time.
 - The sample can only be loaded while there are no issues. Its released pages are as permanent as any.

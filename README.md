@@ -10,7 +10,7 @@ A status board for a journal's issues. One article of uncertain length keeps all
 
     ADMIN_EMAIL=you@example.com ADMIN_PASSWORD=a-long-password stet run --watch
 
-Open http://127.0.0.1:8081 and sign in with those, as the managing editor. Press "Load sample issues" to try it, and invite the others from People. Nobody can join without an invitation. `stet run` prints the mail that it would send, and needs Node 22.15 or later.
+Open http://127.0.0.1:8081 and sign in with those, as the managing editor. Press "Load sample issues" to try it, though not on data that you mean to keep, since the sample stays. Invite the others from People. Nobody can join without an invitation. `stet run` prints the mail that it would send, and needs Node 22.15 or later.
 
 To check a change, run `stet prove --thorough` and `stet test --thorough --scripts`. If it changes a saved type, run `stet accept` too.
 
@@ -41,7 +41,7 @@ Each of these also leaves every other issue alone. Only a release gives out page
 - Its rows are the issue's articles in order. Their pages run on from the first page, and a released row has the pages that were released.
 - The blocker is the first article whose count isn't firm. The figures for waiting and finished articles are the numbers of firm and of finished ones behind it, and agree with the rows.
 - The preview of moving the blocker comes true. After the move, numbering goes further by just the articles that it listed, on the pages that it listed, and stops at the next blocker that it named.
-- What it offers for release is just the rows that are ready, with the pages that those show.
+- What it offers for release is just the rows that are ready, with the pages that those show. That goes by this issue alone, so a release can still be refused for pages that another has.
 
 ### Where the proofs stop
 - They trust Stet's store and sign-in, and that a new article never gets an id that has been used before. They say nothing of a call that panics, which saves nothing.
@@ -52,6 +52,7 @@ Each of these also leaves every other issue alone. Only a release gives out page
 ### Only tested
 - Everything that the page shows and sends, the desk, the list of issues, and the strip of pages in a move's preview.
 - That manuscript IDs and issue numbers aren't repeated.
+- The warnings about a gap between two issues. Nothing rules such a gap out.
 - Accounts, that visitors and people who have left see nothing, and that only managing editors see email addresses.
 
 The tests compare the server with a plain model of three issues, in which four people add, report on, reassign, move, transfer, remove and release articles, and change volumes and first pages. They also cover out-of-date screens, races, lost replies, crashes and an issue of 300 articles.
