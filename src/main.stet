@@ -18,7 +18,7 @@ import ./routes
 import ./sample
 import ./state { database }
 
-// No other mutation, even one that's added later, can give out pages that nobody has previewed.
+// Pages aren't released as a side effect of another mutation, even one that's added later.
 claim never uses issue.Issue.release except [releases.after_release, sample.add_issue]
 
 fn main() {
