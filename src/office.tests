@@ -6,7 +6,7 @@ import ./account { signed_in }
 import ./article { ArticleDetails, PageCount, Report }
 import ./articles { NewArticle, ShownArticle }
 import ./board { Board, Entry, MovePreview }
-import ./issue { FirstPage, IssueDetails, Serial }
+import ./issue { Allotment, FirstPage, IssueDetails, Serial }
 import ./issues
 import ./order
 import ./people { invited }
@@ -62,6 +62,27 @@ pub fn Office.report(
 
 pub fn Office.release(self, count: Size) {
   @manager.send(Server.releases.release(@issue_id, @board().releasable[..count]))
+}
+
+// Tries to release the first article, whether or not the board offers it. Its count has to have been
+// made firm just once.
+pub fn Office.release_regardless(self) {
+  shown = @board()
+  line = Allotment {
+    id: shown.entries[0].id,
+    count_revision: 1,
+    volume: shown.details.volume,
+    number: shown.details.number,
+    span: shown.entries[0].span,
+  }
+
+  @manager.send(Server.releases.release(@issue_id, [line]))
+}
+
+pub fn Office.renumber(self, volume: Serial, number: Serial, first_page: FirstPage) {
+  was = copy @board().details
+  change = Edit.of(was, IssueDetails { ..was, volume, number, first_page })
+  _ = @manager.send(Server.issues.update(@issue_id, change))
 }
 
 pub fn Office.move(self, code: Str, before: Str?) {

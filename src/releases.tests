@@ -1,9 +1,6 @@
-import calls { Edit }
 import test_tabs { css }
 import server/scenarios { becomes_true, kill, start, wait }
 import ./history
-import ./issue { IssueDetails }
-import ./issues
 import ./main { play }
 import ./office { Office, office_with }
 
@@ -32,18 +29,12 @@ test "a release is refused if a count in it has changed, even if it was changed 
   })
 }
 
-fn renumber(office: Office, volume: issue.Serial, number: issue.Serial) {
-  was = copy office.board().details
-  change = Edit.of(was, IssueDetails { ..was, volume, number })
-  _ = office.manager.send(Server.issues.update(office.issue_id, change))
-}
-
 test "a release is refused if the issue has been given another volume or number" {
   play(() => {
     office = office_with("4 6")
     preview = copy office.board().releasable
     (volume, number) = each((85, 3), (58, 4))
-    renumber(office, volume, number)
+    office.renumber(volume, number, 101)
     expect refusal(office, preview)
       == "This issue was made Vol. {volume}, No. {number} after this preview was shown."
     expect office.order() == ["A 101–104 ready", "B 105–110 ready"]
@@ -148,7 +139,7 @@ test "an open preview keeps its issue's name, until it's updated" with test_tabs
     office = office_with("4")
     tab = office.manager.open_tab(office.address())
     tab.click("Preview release")
-    renumber(office, 85, 3)
+    office.renumber(85, 3, 101)
     expect becomes_true(10s, () => tab.is_disabled("Release pages 101–104"))
     expect tab.is_visible("Release page numbers in Vol. 58, No. 3")
     tab.click("Update the preview")
