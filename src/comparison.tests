@@ -7,11 +7,10 @@ import ./articles
 import ./board { Board, Entry, MovePreview }
 import ./desk
 import ./history
-import ./issue { IssueDetails }
-import ./issues
 import ./main { play }
 import ./model {
-  ArticleStep, Editor, Journal, MoveOutlook, Outcome, Person, PlainIssue, Progress, Slot, Step,
+  ArticleStep, Editor, Journal, MoveOutlook, Outcome, Person, PlainIssue, Progress, Slot, StartPage,
+  Step,
 }
 import ./office { Office, office_with }
 import ./people { invited }
@@ -40,9 +39,9 @@ fn Comparison.new() -> Comparison {
     last_seen: offices.map(it => it.board()),
     offices,
     model: Journal([
-      PlainIssue { volume: 58, first_page: 101 },
-      PlainIssue { volume: 58, first_page: 105 },
-      PlainIssue { volume: 59, first_page: 101 },
+      PlainIssue { volume: 58, number: 3, first_page: 101 },
+      PlainIssue { volume: 58, number: 4, first_page: 105 },
+      PlainIssue { volume: 59, number: 5, first_page: 101 },
     ]),
   }
 
@@ -97,14 +96,7 @@ fn Comparison.send(edit self, person: Person, slot: Slot, step: Step) {
       office.move_blocker(@last_seen[slot].hold_up?.if_moved else nothing)
     }
     :add(pages) => office.add(@model.next_code(), "{pages}?")
-    :renumber(volume, first_page) => {
-      was = copy office.board().details
-      _ = client.send(Server.issues.update(office.issue_id, Edit.of(was, IssueDetails {
-        ..was,
-        volume,
-        first_page,
-      })))
-    }
+    :renumber(volume, number, first_page) => office.renumber(volume, number, first_page)
     :at(place, article_step) => @send_at(office, place, article_step)
   }
 }
@@ -138,7 +130,8 @@ fn Comparison.send_at(self, office: Office, place: Int, step: ArticleStep) {
 fn Comparison.expect_same_boards(self) {
   for slot, office in @offices {
     (shown, plain) = (office.board(), @model.issues[slot])
-    expect (shown.details.volume, shown.details.first_page) == (plain.volume, plain.first_page)
+    expect (shown.details.volume, shown.details.number, shown.details.first_page)
+      == (plain.volume, plain.number, plain.first_page)
     expect_rows(shown.entries, plain)
     expect shown.releasable.map(
       it => (code_of(shown, it.id), Int(it.span.first), Int(it.span.last))
@@ -244,7 +237,7 @@ fn random_step(edit dice: random.Rng) -> Step {
     3..=5 => :release(1 + dice.below(3))
     6 => :move_blocker
     7..=9 => :add(pages)
-    10 => :renumber(58 + dice.below(2), 101 + dice.below(8))
+    10 => :renumber(58 + dice.below(2), 2 + dice.below(4), 101 + dice.below(8))
     11 => :at(place, :move(dice.below(6)))
     12 => :at(place, :transfer(dice.below(3)))
     13 => :at(place, :assign(Editor.all[dice.below(3)]))
@@ -264,6 +257,32 @@ test "they agree on whether any one step stops a release" (step: Step) {
   })
 }
 
+// Nor do they often finish an issue. Here No. 3 is all released, as 101–107, so one step comes just
+// before No. 4's first release and another just after.
+test "they agree on the steps around a release that closes an issue" (
+  first_page: StartPage?,
+  before: (Slot, Step),
+  after: (Slot, Step),
+) {
+  set_time_limit(5m)
+  play(() => {
+    var both = Comparison()
+    steps: [(Slot, Step)] = [
+      (0, :at(2, :report(1, :firm))),
+      (0, :look),
+      (0, :release(5)),
+      (2, :add(1)),
+      (1, :renumber(58, 4, first_page else 108)),
+      (1, :look),
+      before,
+      (1, :release(1)),
+      after,
+    ]
+    for (slot, step) in steps { _ = both.take_step(:manager, slot, step) }
+    both.expect_same_boards()
+  })
+}
+
 // These answers are by hand, so they check the model too. The preview is of the first two articles,
 // which have one page and two.
 test "a release is stopped by a change to what its preview showed, and by no other" {
@@ -275,8 +294,10 @@ test "a release is stopped by a change to what its preview showed, and by no oth
     ([(1, :at(0, :transfer(0)))], :accepted),
     ([(0, :at(0, :move(1))), (0, :at(0, :move(1)))], :accepted),
     ([(0, :at(1, :transfer(2))), (2, :at(0, :transfer(0))), (0, :at(4, :move(1)))], :accepted),
-    ([(1, :renumber(58, 104)), (1, :look), (1, :release(1))], :accepted),
-    ([(1, :renumber(58, 103)), (1, :look), (1, :release(1))], :refused),
+    ([(1, :renumber(58, 5, 103))], :accepted),
+    ([(1, :renumber(59, 2, 103)), (1, :look), (1, :release(1))], :accepted),
+    ([(1, :renumber(58, 2, 103))], :refused),
+    ([(2, :renumber(58, 2, 101))], :refused),
     ([(0, :at(1, :report(1, :firm)))], :refused),
     ([(0, :at(0, :report(2, :firm))), (0, :at(0, :report(1, :firm)))], :refused),
     ([(0, :at(0, :report(1, :estimate))), (0, :at(0, :report(1, :firm)))], :refused),
@@ -292,8 +313,8 @@ test "a release is stopped by a change to what its preview showed, and by no oth
     ([(0, :at(3, :move(1)))], :refused),
     ([(0, :at(1, :remove))], :refused),
     ([(0, :at(0, :transfer(1)))], :refused),
-    ([(0, :renumber(58, 102))], :refused),
-    ([(0, :renumber(59, 101))], :refused),
+    ([(0, :renumber(58, 3, 102))], :refused),
+    ([(0, :renumber(59, 3, 101))], :refused),
     ([(0, :release(1))], :refused),
   ]
 

@@ -21,6 +21,11 @@ pub data IssueDetails {
 
 pub fn IssueDetails.name(self) -> Text { "Vol. {@volume}, No. {@number}" }
 
+// Whether this is a lower number of the same volume.
+pub fn IssueDetails.precedes(self, other: IssueDetails) -> Bool {
+  @volume == other.volume and @number < other.number
+}
+
 // `articles` is the running order. Pages are released from the front, so `released` has the final
 // pages of its first so many articles.
 pub type Issue {
@@ -75,6 +80,8 @@ pub spec fn Issue.find(self, article_id: Str) -> Int? {
 }
 
 pub fn Issue.is_released(self, position: Size) -> Bool { position < @released.size }
+
+pub fn Issue.has_release(self) -> Bool { not @released.is_empty() }
 
 pub fn Issue.is_complete(self) -> Bool {
   not @articles.is_empty() and @released.size == @articles.size

@@ -7,6 +7,7 @@ pub type Place = Int where 0 <= it <= 5
 pub type Pages = Int where 1 <= it <= 2
 pub type StartPage = Int where 101 <= it <= 108
 pub type Volume = Int where 58 <= it <= 59
+pub type Number = Int where 2 <= it <= 5
 
 pub type Progress = estimate | firm | finished
 pub type Person = manager | pia | raj | viewer
@@ -26,7 +27,7 @@ pub type Step =
   | release(count: Place)
   | move_blocker
   | add(pages: Pages)
-  | renumber(volume: Volume, first_page: StartPage)
+  | renumber(volume: Volume, number: Number, first_page: StartPage)
   | at(place: Place, step: ArticleStep)
 
 pub type Outcome = accepted | refused | forbidden
@@ -41,10 +42,10 @@ pub data Paper {
 }
 
 // A page number only means something in its volume.
-pub data Line { code: Text, changes: Int, volume: Int, first: Int, last: Int }
+pub data Line { code: Text, changes: Int, volume: Int, number: Int, first: Int, last: Int }
 pub data MoveOutlook { blocker: Text, freed: List<(Text, Int, Int)>, next_blocker: Text? }
 
-pub data PlainIssue { volume: Int, first_page: Int, papers: List<Paper> = [], released: Int = 0 }
+pub data PlainIssue { volume: Int, number: Int, first_page: Int, papers: List<Paper> = [], released: Int = 0 }
 
 pub fn PlainIssue.reach(self) -> Int {
   var count = 0
@@ -57,6 +58,7 @@ pub fn PlainIssue.lines(self) -> List<Line> {
     code: @papers[i].code,
     changes: @papers[i].changes,
     volume: @volume,
+    number: @number,
     first: @first_page + @papers[..i].sum(it => it.pages),
     last: @first_page + @papers[..i + 1].sum(it => it.pages) - 1,
   })
@@ -119,6 +121,19 @@ pub fn Journal.new(issues: [PlainIssue]) -> Journal {
 
 pub fn Journal.next_code(self) -> Text { "P{@papers_added}" }
 
+// Whether the rest of its volume stops an issue's first release.
+fn Journal.is_held(self, slot: Slot) -> Bool {
+  issue = @issues[slot]
+  lower = @issues.filter(it => it.volume == issue.volume and it.number < issue.number)
+  if issue.released > 0 or lower.is_empty() { return false }
+  if lower.any(it => it.papers.is_empty() or it.released < it.papers.size) { return true }
+  lower.flat_map(it => it.lines()).map(line => line.last + 1).max() != issue.first_page
+}
+
+fn Journal.is_closed(self, volume: Int, number: Int) -> Bool {
+  @issues.any(it => it.volume == volume and it.number > number and it.released > 0)
+}
+
 pub fn Journal.apply(edit self, person: Person, slot: Slot, step: Step) -> Outcome {
   if step is :at(_, _) and @issues[slot].papers.is_empty() { return :accepted }
   if not may_take(person, @issues[slot], step) { return :forbidden }
@@ -148,7 +163,7 @@ fn Journal.attempt(edit self, slot: Slot, step: Step) -> Bool {
       var shown = @last_seen[slot].ready(), current = issue.ready()
       shown.truncate(count)
       current.truncate(shown.size)
-      if shown.is_empty() or shown != current { return false }
+      if shown.is_empty() or shown != current or @is_held(slot) { return false }
       @issues[slot].released += shown.size
     }
     :move_blocker => {
@@ -157,12 +172,16 @@ fn Journal.attempt(edit self, slot: Slot, step: Step) -> Bool {
       @issues[slot] = issue.with_blocker_last()
     }
     :add(pages) => {
+      if @is_closed(issue.volume, issue.number) { return false }
       code = @next_code()
       @issues[slot].papers.push(Paper { code, pages, progress: :estimate })
       @papers_added += 1
     }
-    :renumber(volume, first_page) => {
-      @issues[slot] = PlainIssue { ..issue, volume, first_page }
+    :renumber(volume, number, first_page) => {
+      is_taken = @issues.any(it => it.volume == volume and it.number == number)
+      is_its_own = issue.volume == volume and issue.number == number
+      if not is_its_own and (is_taken or @is_closed(volume, number)) { return false }
+      @issues[slot] = PlainIssue { ..issue, volume, number, first_page }
       return issue.released == 0 or @issues[slot] == issue
     }
     :at(place, article_step) => return @attempt_at(slot, place % issue.papers.size, article_step)
@@ -174,7 +193,7 @@ fn Journal.attempt(edit self, slot: Slot, step: Step) -> Bool {
 fn Journal.attempt_at(edit self, slot: Slot, place: Int, step: ArticleStep) -> Bool {
   (paper, released) = (@issues[slot].papers[place], @issues[slot].released)
   if step is :transfer(target) {
-    if target == slot { return false }
+    if target == slot or @is_closed(@issues[target].volume, @issues[target].number) { return false }
     @issues[target].papers.push(paper)
   }
 

@@ -10,7 +10,7 @@ import server/saved_state { Tx }
 import server/store
 import ../share/roles { Role }
 import ./article { Article }
-import ./issue { Issue }
+import ./issue { Issue, IssueDetails }
 
 pub type UserName = Text
   where not it.is_blank() and it.char_count() <= 100, "Enter a name of up to 100 characters."
@@ -135,6 +135,13 @@ pub State is saved_state.Stored {
     if not tx.skips_proof {
       proved require if before.is_valid() { after.is_valid() }
     }
+
+    // A volume gets no gap between its issues, as `volumes_keep_running_on` shows. Older releases
+    // may have saved one, so these are about the change, and aren't invariants.
+    if not tx.skips_proof {
+      proved require first_releases_follow_on(before, after)
+      proved require closed_numbers_stay_closed(before, after)
+    }
   }
 
   fn invariants(before: State, after: State, edit checks: saved_state.Checks) {
@@ -203,6 +210,55 @@ fn State.issue_overlapping(self, id: Str, changed: Issue) -> Issue? {
   in_volume.first_where(
     ((other_id, other)) => other_id != id and other.shares_released_pages(changed)
   )?.1
+}
+
+// ## The order of a volume
+
+// Whether every lower-numbered issue of the volume is fully released, and this one starts on the
+// page after their last.
+pub spec fn State.is_turn_of(self, details: IssueDetails) -> Bool {
+  (every id: Text {
+    if @issues.row(id) is some(lower) and lower.details.precedes(details) {
+      lower.is_complete() and lower.released[lower.released.size - 1].last < details.first_page
+    }
+  })
+    and (if any id: Text { @issues.row(id) is some(lower) and lower.details.precedes(details) } {
+      any id: Text {
+        @issues.row(id) is some(lower)
+          and lower.details.precedes(details)
+          and lower.released.size > 0
+          and lower.released[lower.released.size - 1].last + 1 == details.first_page
+      }
+    })
+}
+
+// Whether a higher-numbered issue of the volume has a release.
+pub spec fn State.is_closed(self, details: IssueDetails) -> Bool {
+  any id: Text {
+    @issues.row(id) is some(higher) and details.precedes(higher.details) and higher.has_release()
+  }
+}
+
+spec fn first_releases_follow_on(before: State, after: State) -> Bool {
+  every id: Text {
+    if after.issues.row(id) is some(now)
+        and now.has_release()
+        and not (before.issues.row(id) is some(was) and was.has_release()) {
+      after.is_turn_of(now.details)
+    }
+  }
+}
+
+// Whether each issue that has a closed number already had it, and has no more articles than it did.
+spec fn closed_numbers_stay_closed(before: State, after: State) -> Bool {
+  every id: Text {
+    if after.issues.row(id) is some(now) and before.is_closed(now.details) {
+      before.issues.row(id) is some(was)
+        and was.details.volume == now.details.volume
+        and was.details.number == now.details.number
+        and now.articles.size <= was.articles.size
+    }
+  }
 }
 
 // ## For the exports' claims

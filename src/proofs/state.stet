@@ -37,3 +37,25 @@ proof fn released_in_order(saved: Issue) {
     every earlier in 0..later { spans[earlier].last < spans[later].first }
   }
 }
+
+// Whether a volume's released pages run on in the order of its issues, with no gap or overlap.
+pub spec fn State.runs_on(self, volume: Int) -> Bool {
+  every id: Text {
+    if @saved_issue(id) is some(saved) and saved.details.volume == volume and saved.has_release() {
+      @is_turn_of(saved.details)
+    }
+  }
+}
+
+// A volume with no release runs on, and `State.rules` gives these three facts about every change.
+// So only a volume that an older build saved can have a gap.
+pub proof fn volumes_keep_running_on(before: State, after: State, volume: Int) {
+  require first_releases_follow_on(before, after) and closed_numbers_stay_closed(before, after)
+  require every id: Text {
+    if before.saved_issue(id) is some(was) and was.has_release() {
+      after.saved_issue(id) is some(now) and issue.keeps_released(was, now)
+    }
+  }
+
+  claim if before.runs_on(volume) { after.runs_on(volume) }
+}
