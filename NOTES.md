@@ -1,7 +1,6 @@
 # Notes
 
 ## Open questions about the spec
-- **Should an issue have to wait for the one before it?** It doesn't. With a warning, No. 4 can be released while No. 3 still has an estimate, or from the wrong page. If No. 3 then shrinks, the volume keeps a gap unless it's filled, and if it grows, its last article has to go to another issue. If "every earlier article" means the whole volume, that release should be refused. Then no pages could be skipped for inserts or advertisements.
 - **Should a released article's manuscript ID and title be locked?** They aren't, so that typing mistakes can be corrected. But a managing editor can then put another paper on released pages, or swap two, and the history doesn't keep the old title. Locking the ID would stop a swap, and leave a mistyped one wrong for good.
 - **May people take any name?** They may, even a colleague's. The history then shows all their changes under that name, and only People tells the two apart. The alternative is that only a managing editor changes names.
 - **Should the sample be removable?** It isn't. One press leaves three made-up issues in Volume 1 for good, so don't load it on a server that will have real issues.
@@ -18,7 +17,7 @@
 2. An article is released only when its own count and every earlier one are firm.
 3. A released article keeps its place, its length and its page numbers for good.
 4. A release gives out exactly the numbers that its preview showed. It's refused if any count in the preview has changed since, even if that was changed back. So a count's revision never falls, and rises with each change to the count or its firmness.
-5. No page of a volume is released in two issues.
+5. A volume's released pages run on in the order of its issues, with no gap or overlap. A volume that an older build saved may already break this, but even there no page is released in two issues.
 6. Moving an article, within an issue or to another, never loses or repeats one, and the others keep their order. No article is in two issues.
 7. Every change to an issue is in its history, under the name of whoever made it, and the history is never rewritten.
 
@@ -31,6 +30,10 @@
 ## Other rules that a user would notice
 - A release may stop short of all that's ready. A change behind its last article, or to a stage or a note, doesn't stop it. A change to the order of its articles, or to the issue's volume, number or first page, does.
 - Making a count firm, or taking that back, counts as changing it. An editor can do either until the article is released.
+- An issue's first release is refused until every lower-numbered issue of its volume has articles, all released. An empty one has to be filled or deleted, and numbers may be skipped.
+- That release has to start on the page after the highest of theirs. The lowest-numbered issue may start anywhere. First pages are typed, and an insert is entered as an article.
+- Once an issue has a release, the lower numbers of its volume are closed. No article can be added or moved to such an issue, and no issue can be set up with, or changed to, such a number. The refusal names the nearest higher issue that has a release.
+- An issue that has a release goes on releasing, even in a saved volume that breaks those rules. Only an overlap stops it.
 - An open release preview keeps its numbers until the person updates it.
 - Moving the blocker from its preview is refused if the blocker, the articles or pages that would be freed, or the next to block has changed.
 - A released article's stage, note, title, authors, kind, manuscript ID and editor can still be corrected.

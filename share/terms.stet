@@ -29,6 +29,16 @@ pub table Standing | label: Str {
   estimated        | "Not firm yet"
 }
 
+// Why an issue can't have its first release, however firm its own counts are.
+pub type Hold = earlier_issue(name: Text) | first_page(needed: Int)
+
+pub fn Hold.reason(self) -> Text {
+  match self {
+    :earlier_issue(name) => "This issue is waiting for {name}, which isn't fully released."
+    :first_page(needed) => "This issue has to start at page {needed}, to follow the one before it."
+  }
+}
+
 // A run of pages, which includes both its ends.
 pub data Span { first: Size, last: Size }
 

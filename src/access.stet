@@ -10,12 +10,15 @@ pub fn State.issue(self, _user: User, id: Str) -> Issue { @find_issue(id) }
 
 // Returns each issue with its id, in the order of publication.
 pub fn State.all_issues(self, _user: User) -> List<(Text, Issue)> {
+  claim every volume: Int { @lists_volume(result, volume) }
+  claim if result.is_empty() { every id: Text { @issues.row(id) is none } }
+
   @issues.all_by(it => it.number).to_list()
 }
 
-// Returns them in the order of publication.
-pub fn State.issues_in_volume(self, _user: User, volume: Int) -> List<Issue> {
-  @issues.all_by(it => it.number).under(volume).values()
+// The same, for one volume.
+pub fn State.issues_in_volume(self, _user: User, volume: Int) -> List<(Text, Issue)> {
+  @issues_in(volume)
 }
 
 pub fn State.issue_numbered(self, _user: User, volume: Int, number: Int) -> (Text, Issue)? {
@@ -35,6 +38,22 @@ pub fn State.history(
   size: Size,
 ) -> store.Page<Event> {
   @events.all().under(issue_id).reversed().page(cursor, size, (_, event) => some(copy event))
+}
+
+fn State.issues_in(self, volume: Int) -> List<(Text, Issue)> {
+  claim @lists_volume(result, volume)
+
+  @issues.all_by(it => it.number).under(volume).to_list()
+}
+
+// Whether `listed` has only saved issues, and all of that volume's.
+pub spec fn State.lists_volume(self, listed: [(Text, Issue)], volume: Int) -> Bool {
+  (every (id, saved) in listed { @issues.row(id) == saved })
+    and every id: Text {
+      if @issues.row(id) is some(saved) and saved.details.volume == volume {
+        listed.has((id, saved))
+      }
+    }
 }
 
 fn State.find_issue(self, id: Str) -> Issue {

@@ -28,6 +28,7 @@ export mutation add(
   claim db.changed_only_articles(old db, issue_id)
 
   var saved = db.issue_to_manage(tx, issue_id)
+  db.check_is_open(saved.details)
   id = tx.new_id()
   check_code_is_free(db, user, id, added.details.code)
   check_editor(tx, added.details.editor_id)
@@ -131,6 +132,7 @@ export mutation transfer(
   var source = db.issue_to_manage(tx, issue_id), target = db.issue_to_manage(tx, target_id)
   if target_id == issue_id { fail calls.invalid("It's in that issue already.") }
 
+  db.check_is_open(target.details)
   moved = source.remove(source.position_of(id))
   check_as_shown(moved, seen)
   target.append(moved)

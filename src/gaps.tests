@@ -2,9 +2,10 @@
 // those of the rest of its volume.
 import test_tabs { css }
 import server/scenarios
-import ./main { play }
+import ./account { signed_in }
+import ./issue { Issue, issue_of }
+import ./main { play_on }
 import ./model { Volume }
-import ./office { Office, office_with }
 
 type Shift = Int where -1 <= it <= 1
 type Length = Int where 0 <= it <= 2
@@ -13,39 +14,43 @@ type Length = Int where 0 <= it <= 2
 // in the other volume leaves a skipped number in this one.
 data Plan { volume: Volume, shift: Shift, pages: Length, is_to_be_released: Bool }
 
-data Laid { office: Office, name: Text, volume: Int, first: Int, pages: Int, is_released: Bool }
+data Laid { saved: Issue, name: Text, volume: Int, first: Int, pages: Int, is_released: Bool }
 
+// Older builds let an issue be released whatever came before it, unless its pages were taken.
 fn lay_out(plans: [Plan]) -> List<Laid> {
-  people = office_with("")
   var laid = List<Laid>()
   for i, plan in plans {
     ahead = laid.last_where(it => it.volume == plan.volume and it.pages > 0)
     first = (ahead.map(it => it.first + it.pages) else 101) + plan.shift
-    office = people.with_issue(11 + i, first, volume: plan.volume)
-    name = copy office.board().name
-    if plan.pages > 0 { office.add(name, "{plan.pages}") }
-    is_released = plan.pages > 0 and plan.is_to_be_released and try_to_release(office)
-    laid.push(Laid { office, name, volume: plan.volume, first, pages: plan.pages, is_released })
+    is_taken = laid.any(it => {
+      it.volume == plan.volume
+        and it.is_released
+        and max(first, it.first) < min(first + plan.pages, it.first + it.pages)
+    })
+
+    is_released = plan.pages > 0 and plan.is_to_be_released and not is_taken
+    saved = issue_of(
+      if plan.pages > 0 { "{plan.pages}" } else { "" },
+      released: Int(is_released),
+      volume: plan.volume,
+      number: 11 + i,
+      first_page: first,
+      id_prefix: "{i}",
+    )
+    name = saved.details.name()
+    laid.push(Laid { saved, name, volume: plan.volume, first, pages: plan.pages, is_released })
   }
 
   laid
-}
-
-fn try_to_release(office: Office) -> Bool {
-  office.release(1) catch e {
-    expect e.message.starts_with("That would overlap")
-    return false
-  }
-
-  true
 }
 
 // A first page can be mended until there's a release, so until then only the later board warns.
 test "a board names each neighbor that its pages don't meet, and no other" (plans: [Plan; 4])
     with scenarios, test_tabs {
   set_time_limit(5m)
-  play(() => {
-    laid = lay_out(plans)
+  laid = lay_out(plans)
+  play_on(laid.map(it => it.saved), () => {
+    manager = signed_in("admin")
     for volume in [58, 59] {
       printed = laid.filter(it => it.volume == volume and it.pages > 0)
       var expected = printed.map(_ => List<Text>())
@@ -57,7 +62,7 @@ test "a board names each neighbor that its pages don't meet, and no other" (plan
       }
 
       for i, issue in printed {
-        tab = issue.office.manager.open_tab(issue.office.address())
+        tab = manager.open_tab("/issues/{issue.name}")
         named = tab.texts(css(".alert")).map(alert => Text(alert.first_bytes(issue.name.size)))
         expect (issue.name, named) == (issue.name, expected[i])
         tab.close()

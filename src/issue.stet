@@ -101,6 +101,12 @@ pub fn Issue.spans(self) -> List<Span> {
 
 pub fn Issue.released_span(self) -> Span? { terms.join(@released) }
 
+pub spec fn Issue.last_released_page(self) -> Int {
+  require @has_release()
+
+  @released[@released.size - 1].last
+}
+
 // Whether all that one issue has released comes before all that the other has.
 pub spec fn are_apart(one: Issue, other: Issue) -> Bool {
   one.released.is_empty()

@@ -81,6 +81,7 @@ export mutation delete(edit db: State, edit tx: Tx, id: Text, seen: Seen<IssueDe
 }
 
 fn check_number_is_free(db: State, user: User, details: IssueDetails) {
+  db.check_is_open(details)
   if db.issue_numbered(user, details.volume, details.number) is not none {
     fail calls.invalid("{details.name()} already exists.")
   }
@@ -97,7 +98,8 @@ pub data Neighbors { previous: Previous?, next: Next? }
 // The nearest issues of the same volume that have any pages. Their numbers needn't be adjacent.
 export query neighbors(user: User, db: State, id: Text) -> Neighbors {
   details = copy db.issue(user, id).details
-  printed = db.issues_in_volume(user, details.volume).filter(it => not it.articles.is_empty())
+  printed = db.issues_in_volume(user, details.volume)
+    .filter_map(((_, it)) => if it.articles.is_empty() { none } else { some(copy it) })
   Neighbors {
     previous: printed.last_where(it => it.details.number < details.number).map(it => Previous {
       name: it.details.name(),

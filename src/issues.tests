@@ -1,8 +1,9 @@
 import test_tabs { css }
 import server/scenarios
 import ./account { joined, signed_in }
-import ./main { play }
-import ./office { office_with }
+import ./issue { issue_of }
+import ./main { play, play_on }
+import ./office { office_at, office_with }
 
 test "a managing editor sets up an issue, but not the same one twice" with scenarios, test_tabs {
   play(() => {
@@ -87,17 +88,19 @@ test "an issue isn't deleted if it has been renumbered since it was shown" with 
 }
 
 test "two issues of a volume can't release the same page, but two volumes can" with scenarios {
-  play(() => {
-    office = office_with("4 1")
-    for other in [office.with_issue(4, 105), office.with_issue(1, 101, volume: 59)] {
-      other.add(other.board().name, "6")
+  play_on(
+    [issue_of("4 1"), issue_of("6", released: 1, number: 4, first_page: 105, id_prefix: "4")],
+    () => {
+      office = office_at("Vol. 58, No. 3")
+      other = office.with_issue(1, 101, volume: 59)
+      other.add("Z", "6")
       other.release(1)
-    }
 
-    expect office.release(2) fails e
-      and e.message == "That would overlap Vol. 58, No. 4, which has released pages 105–110."
-    office.release(1)
-  })
+      expect office.release(2) fails e
+        and e.message == "That would overlap Vol. 58, No. 4, which has released pages 105–110."
+      office.release(1)
+    },
+  )
 }
 
 test "the board warns if an issue doesn't start where the last one ends" with scenarios, test_tabs {
@@ -108,7 +111,7 @@ test "the board warns if an issue doesn't start where the last one ends" with sc
     tab = office.manager.open_tab(next.address())
     expect tab.count(css(".alert")) == 0
     tab.click("Preview release")
-    expect tab.has_text(css(".alert"), "Vol. 58, No. 3 isn't fully released")
+    expect tab.has_text(css(".alert.warning"), "Vol. 58, No. 3 isn't fully released")
     tab.click("Cancel")
 
     office.report("B", 5)
@@ -129,18 +132,16 @@ test "a release warns of a gap after an issue that's empty, or a number that's s
     later.add("Z", "3")
     tab = office.manager.open_tab(later.address())
     tab.click("Preview release")
-    expect tab.texts(css("dialog .alert"))
+    expect tab.texts(css("dialog .alert.warning"))
       == ["Vol. 58, No. 3 ends on page 110, but this issue starts on page 200."]
   })
 }
 
 test "a release warns if it stops short of the next issue's released pages"
     with scenarios, test_tabs {
-  play(() => {
-    office = office_with("4 6?")
-    next = office.with_issue(4, 111)
-    next.add("Z", "3")
-    next.release(1)
+  next = issue_of("3", released: 1, number: 4, first_page: 111, id_prefix: "4")
+  play_on([issue_of("4 6?"), next], () => {
+    office = office_at("Vol. 58, No. 3")
     office.report("B", 5)
     tab = office.manager.open_tab(office.address())
     tab.click("Preview release")

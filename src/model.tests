@@ -45,7 +45,13 @@ pub data Paper {
 pub data Line { code: Text, changes: Int, volume: Int, number: Int, first: Int, last: Int }
 pub data MoveOutlook { blocker: Text, freed: List<(Text, Int, Int)>, next_blocker: Text? }
 
-pub data PlainIssue { volume: Int, number: Int, first_page: Int, papers: List<Paper> = [], released: Int = 0 }
+pub data PlainIssue {
+  volume: Int,
+  number: Int,
+  first_page: Int,
+  papers: List<Paper> = [],
+  released: Int = 0,
+}
 
 pub fn PlainIssue.reach(self) -> Int {
   var count = 0

@@ -19,14 +19,18 @@ pub data Office { manager: TestClient, editor: TestClient, editor_id: Text, issu
 // "4! 10? 6", where "!" is finished, "?" is an estimate, and the rest are firm but still in
 // corrections. The articles are A, B, C and so on, and Pia is their editor.
 pub fn office_with(counts: Str) -> Office {
-  (editor, editor_id) = invited("pia", :production_editor)
-  var office = Office { manager: signed_in("admin"), editor, editor_id, issue_id: "" }
-  office = office.with_issue(3, 101)
+  office = office_at("").with_issue(3, 101)
   for i, word in counts.split(' ').list() {
     if not word.is_empty() { office.add("ABCDEFGHIJ"[i..i + 1], word) }
   }
 
   office
+}
+
+// Returns the people, at work on an issue that's there already, or on none.
+pub fn office_at(issue_id: Str) -> Office {
+  (editor, editor_id) = invited("pia", :production_editor)
+  Office { manager: signed_in("admin"), editor, editor_id, issue_id }
 }
 
 // Returns the same people, at work on a new issue.
@@ -64,13 +68,12 @@ pub fn Office.release(self, count: Size) {
   @manager.send(Server.releases.release(@issue_id, @board().releasable[..count]))
 }
 
-// Tries to release the first article, whether or not the board offers it. Its count has to have been
-// made firm just once.
-pub fn Office.release_regardless(self) {
+// Tries to release the first article, whether or not the board offers it.
+pub fn Office.release_regardless(self, count_revision: Int = 1) {
   shown = @board()
   line = Allotment {
     id: shown.entries[0].id,
-    count_revision: 1,
+    count_revision,
     volume: shown.details.volume,
     number: shown.details.number,
     span: shown.entries[0].span,

@@ -6,8 +6,9 @@ import tasks
 import server/scenarios
 import ./article { Report }
 import ./articles
-import ./main { play }
-import ./office { as_seen, office_with }
+import ./issue { issue_of }
+import ./main { play, play_on }
+import ./office { Office, as_seen, office_at, office_with }
 import ./order
 import ./releases
 import ./reports
@@ -70,14 +71,36 @@ test "when a release and a move race, exactly one of them is saved" (_seed: sim.
 
 test "when two issues race to release one page, exactly one of them gets it" (_seed: sim.Seed) {
   set_time_limit(5m)
+
+  // An issue only gets ahead of the one before it in a volume that an older build saved.
+  later = issue_of("2 2", released: 1, number: 4, first_page: 102, id_prefix: "4")
+  play_on([issue_of("4", first_page: 104), later], () => {
+    office = office_at("Vol. 58, No. 3")
+    next = Office { ..office, issue_id: "Vol. 58, No. 4" }
+    releases = [office, next].map(it => Server.releases.release(it.issue_id, it.board().releasable))
+    if first_wins(() => office.manager.send(releases[0]), () => office.manager.send(releases[1])) {
+      expect office.order() + next.order()[1..] == ["A 104–107 released", "B 104–105 ready"]
+    } else {
+      expect office.order() + next.order()[1..] == ["A 104–107 ready", "B 104–105 released"]
+    }
+  })
+}
+
+test "when a first release races an article for the issue that it closes, exactly one is saved" (
+  _seed: sim.Seed,
+) {
+  set_time_limit(5m)
   play(() => {
     office = office_with("4")
-    next = office.with_issue(4, 104)
+    office.release(1)
+    next = office.with_issue(4, 105)
     next.add("Z", "2")
-    if first_wins(() => office.release(1), () => next.release(1)) {
-      expect office.order() + next.order() == ["A 101–104 released", "Z 104–105 ready"]
+    releasing = Server.releases.release(next.issue_id, next.board().releasable)
+    if first_wins(() => next.manager.send(releasing), () => office.add("B", "3?")) {
+      expect office.order() + next.order() == ["A 101–104 released", "Z 105–106 released"]
     } else {
-      expect office.order() + next.order() == ["A 101–104 ready", "Z 104–105 released"]
+      expect office.order() == ["A 101–104 released", "B 105–107 blocking"]
+      expect next.entry("Z").standing is not :released
     }
   })
 }

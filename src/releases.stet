@@ -46,7 +46,12 @@ fn after_release(db: State, user: User, id: Str, take saved: Issue, preview: [Al
   claim if succeeds { db.has_room_for(id, result) }
 
   if preview.is_empty() { fail calls.invalid("There's nothing to release.") }
+  is_first = not saved.has_release()
   if not saved.release(preview) { fail calls.invalid(what_changed(saved, preview)) }
+  if is_first and db.wait_for_turn(saved.details) is some(hold) {
+    fail calls.invalid(hold.reason())
+  }
+
   if db.issue_in_the_way(user, id, saved) is some(other) and other.released_span() is some(taken) {
     fail calls.invalid(
       "That would overlap {other.details.name()}, which has released {taken.phrase()}."

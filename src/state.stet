@@ -9,8 +9,10 @@ import server/members
 import server/saved_state { Tx }
 import server/store
 import ../share/roles { Role }
+import ../share/terms { Hold }
 import ./article { Article }
 import ./issue { Issue, IssueDetails }
+import ./volumes
 
 pub type UserName = Text
   where not it.is_blank() and it.char_count() <= 100, "Enter a name of up to 100 characters."
@@ -214,20 +216,35 @@ fn State.issue_overlapping(self, id: Str, changed: Issue) -> Issue? {
 
 // ## The order of a volume
 
+// Says what an issue's first release has to wait for.
+pub fn State.wait_for_turn(self, details: IssueDetails) -> Hold? {
+  claim (result is none) == @is_turn_of(details)
+
+  volumes.wait_for_turn(details, @issues_in(details.volume))
+}
+
+pub fn State.check_is_open(self, details: IssueDetails) {
+  claim fails == @is_closed(details)
+
+  volumes.check_is_open(details, @issues_in(details.volume))
+}
+
 // Whether every lower-numbered issue of the volume is fully released, and this one starts on the
 // page after their last.
 pub spec fn State.is_turn_of(self, details: IssueDetails) -> Bool {
   (every id: Text {
     if @issues.row(id) is some(lower) and lower.details.precedes(details) {
-      lower.is_complete() and lower.released[lower.released.size - 1].last < details.first_page
+      lower.is_complete() and lower.last_released_page() < details.first_page
     }
   })
-    and (if any id: Text { @issues.row(id) is some(lower) and lower.details.precedes(details) } {
+    and (if any id: Text {
+      @issues.row(id) is some(lower) and lower.details.precedes(details)
+    } {
       any id: Text {
         @issues.row(id) is some(lower)
           and lower.details.precedes(details)
-          and lower.released.size > 0
-          and lower.released[lower.released.size - 1].last + 1 == details.first_page
+          and lower.has_release()
+          and lower.last_released_page() + 1 == details.first_page
       }
     })
 }
@@ -282,8 +299,9 @@ pub spec fn State.changed_only_articles(self, before: State, id: Str) -> Bool {
 
 pub fn State.add_issue(edit self, edit tx: Tx, take added: Issue, summary: Str) -> Text {
   id = tx.new_id()
-  if @issue_overlapping(id, added) is not none {
-    panic("only the sample's issues start out with released pages, and those are apart")
+  if @issue_overlapping(id, added) is not none
+      or (added.has_release() and @wait_for_turn(added.details) is not none) {
+    panic("only the sample's issues start out with released pages, and those run on")
   }
 
   @issues.insert(id, added)

@@ -37,6 +37,27 @@ fn broken_by_change(
   })
 }
 
+// Fills a new store with these issues, each under its name. Only a managing editor may save one, so
+// this does it as the first is added.
+pub fn save_as_older_build(saved: [Issue]) {
+  with saved_state.Store = database.open(store_options) {
+    rank = Role.managing_editor.rank
+    members.add_admin_from_env_with(
+      "ADMIN_EMAIL",
+      "ADMIN_PASSWORD",
+      database,
+      rank,
+      (draft, admin) => {
+        draft.tx.skip_proof()
+        draft.state.names.insert(admin.id, "Managing editor")
+        for it in saved {
+          draft.state.save_issue(edit draft.tx, it.details.name(), it, "set it up")
+        }
+      },
+    )
+  }
+}
+
 fn event_by(user_id: Str) -> Event {
   Event { at: Moment.epoch(), user_id, summary: "did something" }
 }
