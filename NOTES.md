@@ -33,18 +33,20 @@
 - An issue's first release is refused until every lower-numbered issue of its volume has articles, all released. An empty one has to be filled or deleted, and numbers may be skipped.
 - That release has to start on the page after the highest of theirs. The lowest-numbered issue may start anywhere. First pages are typed, and an insert is entered as an article.
 - Once an issue has a release, the lower numbers of its volume are closed. No article can be added or moved to such an issue, and no issue can be set up with, or changed to, such a number. The refusal names the nearest higher issue that has a release.
+- While a first release would be refused, the articles that would be ready are "On hold", on the board, the list of issues and the desk. The board names the lowest-numbered issue that it's waiting for, or else the page that it has to start at, or else the issue that its first article would overlap. Its own blocker, and the preview of moving that, are still shown.
+- The preview of a first release says which issue and which numbers it would close.
 - An issue that has a release goes on releasing, even in a saved volume that breaks those rules. Only an overlap stops it.
 - An open release preview keeps its numbers until the person updates it.
 - Moving the blocker from its preview is refused if the blocker, the articles or pages that would be freed, or the next to block has changed.
 - A released article's stage, note, title, authors, kind, manuscript ID and editor can still be corrected.
 - After an issue's first release, its volume, number and first page are fixed. More articles can still be added at its end.
-- A board, and its release preview, warn if its pages don't follow on from the nearest earlier issue of the volume that has articles. They also warn if they don't meet the nearest later one, once that has a release. The board's own figures go by its issue alone.
+- A board, and its release preview, warn if its pages don't follow on from the nearest earlier issue of the volume that has articles. They also warn if they don't meet the nearest later one, once that has a release.
 - An article that's added, or moved from another issue, goes last. A new one's count is an estimate.
 - Every article starts on a new page and has 1 to 999 whole pages. There are no blank pages between articles.
 - No two articles share a manuscript ID, ignoring case, and no two issues share a volume and number.
 - Only an issue with no articles can be deleted. Its history is kept, but no screen shows it.
 - Removing an article, moving it to another issue or deleting an issue is refused if anything about it has changed since it was shown. The person can then press again.
-- A "~" marks page numbers that rest on an estimate. The contents list only released pages.
+- A "~" marks page numbers that rest on an estimate or are on hold. The contents list only released pages.
 - Making a count firm clears the date by which it was expected. Dates go by the reader's calendar, and one that has passed only gets a warning. Its year is shown unless that's this year.
 - An article leaves its editor's desk once it's both finished and released. If the editor leaves, it stays theirs until the managing editor reassigns it.
 - People can change their own names, and the history shows who made each change by their present one. A line's text, such as whom an article was given to, keeps the name of the time.

@@ -20,22 +20,25 @@ pub table Kind  | label: Str {
 }
 
 // Where an article stands in the numbering. `ready` ones are firm, as is everything ahead of them.
-// The first that isn't firm is `blocking`. Behind it, firm ones are `waiting`.
+// They're `held` instead if the issue has a Hold. The first that isn't firm is `blocking`. Behind
+// it, firm ones are `waiting`.
 pub table Standing | label: Str {
   released         | "Released"
   ready            | "Ready to release"
+  held             | "On hold"
   blocking         | "Blocking"
   waiting          | "Waiting"
   estimated        | "Not firm yet"
 }
 
 // Why an issue can't have its first release, however firm its own counts are.
-pub type Hold = earlier_issue(name: Text) | first_page(needed: Int)
+pub type Hold = earlier_issue(name: Text) | first_page(needed: Int) | overlap(name: Text)
 
 pub fn Hold.reason(self) -> Text {
   match self {
     :earlier_issue(name) => "This issue is waiting for {name}, which isn't fully released."
     :first_page(needed) => "This issue has to start at page {needed}, to follow the one before it."
+    :overlap(name) => "This issue's first article would overlap {name}."
   }
 }
 

@@ -11,6 +11,7 @@
 .is-released { --tone: light-dark(#1f4e8c, #8db4ea) }
 .is-ready { --tone: light-dark(#17724a, #62cf9a) }
 .is-blocking { --tone: light-dark(#b3261e, #ff9188) }
+.is-held { --tone: light-dark(#6b4aa0, #c3a9ee) }
 .is-waiting { --tone: light-dark(#8f5a00, #ecb654) }
 .is-estimated { --tone: light-dark(#6b6660, #a9a49d) }
 .badge.standing { color: var(--tone); background: color-mix(in srgb, var(--tone) 12%, transparent) }

@@ -11,7 +11,9 @@ pub fn State.issue(self, _user: User, id: Str) -> Issue { @find_issue(id) }
 // Returns each issue with its id, in the order of publication.
 pub fn State.all_issues(self, _user: User) -> List<(Text, Issue)> {
   claim every volume: Int { @lists_volume(result, volume) }
-  claim if result.is_empty() { every id: Text { @issues.row(id) is none } }
+  claim if result.is_empty() {
+    every id: Text { @issues.row(id) is none }
+  }
 
   @issues.all_by(it => it.number).to_list()
 }
@@ -48,12 +50,9 @@ fn State.issues_in(self, volume: Int) -> List<(Text, Issue)> {
 
 // Whether `listed` has only saved issues, and all of that volume's.
 pub spec fn State.lists_volume(self, listed: [(Text, Issue)], volume: Int) -> Bool {
-  (every (id, saved) in listed { @issues.row(id) == saved })
-    and every id: Text {
-      if @issues.row(id) is some(saved) and saved.details.volume == volume {
-        listed.has((id, saved))
-      }
-    }
+  (every (id, saved) in listed { @issues.row(id) == saved }) and every id: Text {
+    if @issues.row(id) is some(saved) and saved.details.volume == volume { listed.has((id, saved)) }
+  }
 }
 
 fn State.find_issue(self, id: Str) -> Issue {

@@ -2,12 +2,13 @@
 part proofs/board
 
 import server/backend { User }
-import ../share/terms { Span, Standing }
+import ../share/terms { Hold, Span, Standing }
 import ./account
 import ./article
 import ./issue { Issue, IssueDetails }
 import ./numbering
 import ./state { State }
+import ./volumes
 
 pub type ArticleDetails = article.ArticleDetails
 pub type Allotment = issue.Allotment
@@ -34,12 +35,16 @@ pub data MovePreview { blocker_id: Text, freed: List<Freed>, next_blocker_id: Te
 // The articles behind the blocker whose counts are firm are `waiting`, and some are `finished` too.
 pub data HoldUp { blocker: Entry, waiting: Int, finished: Int, if_moved: MovePreview }
 
+// While the rest of its volume has a `hold` on an issue, nothing in it is `releasable`. `closes`
+// names the issue that its first release would close.
 pub data Board {
   key id: Text,
   name: Text,
   details: IssueDetails,
   entries: List<Entry>,
   releasable: List<Allotment>,
+  hold: Hold?,
+  closes: Text?,
   hold_up: HoldUp?,
   is_complete: Bool,
   may_manage: Bool,
@@ -47,29 +52,40 @@ pub data Board {
 
 export query get(user: User, db: State, issue_id: Text) -> Board {
   claim if succeeds {
-    db.saved_issue(issue_id) is some(saved) and result == describe(db, user, issue_id, saved)
+    db.saved_issue(issue_id) is some(shown)
+      and result
+        == describe(db, user, issue_id, shown, db.issues_in_volume(user, shown.details.volume))
   }
 
-  describe(db, user, issue_id, db.issue(user, issue_id))
+  saved = db.issue(user, issue_id)
+  describe(db, user, issue_id, saved, db.issues_in_volume(user, saved.details.volume))
 }
 
 // The boards of the issues that still have pages to release.
 export query in_production(user: User, db: State) -> List<Board> {
-  db.all_issues(user)
+  all = db.all_issues(user)
+  all
     .filter(((_, saved)) => not saved.is_complete())
-    .map(((id, saved)) => describe(db, user, id, saved))
+    .map(((id, saved)) => describe(db, user, id, saved, all))
 }
 
 // The running order as it would be with the blocker at the end. Nothing is saved.
 export query if_blocker_moved(user: User, db: State, issue_id: Text) -> List<Entry> {
   var imagined = db.issue(user, issue_id)
   imagined.move_blocker_to_end()
-  entries(db, user, imagined)
+  hold = volumes.hold_on(imagined, db.issues_in_volume(user, imagined.details.volume))
+  entries(db, user, imagined, hold is not none)
 }
 
-fn describe(db: State, user: User, id: Str, saved: Issue) -> Board {
+fn describe(db: State, user: User, id: Str, saved: Issue, others: [(Text, Issue)]) -> Board {
+  proved require db.lists_volume(others, saved.details.volume)
   spec rows = result.entries
-  claim lists(saved, rows)
+  claim lists(saved, result.hold is not none, rows)
+
+  // Nothing is offered until it's the issue's turn, and after that only an overlap holds it.
+  claim (result.hold is none | some(:overlap(_)))
+    == (saved.has_release() or db.is_turn_of(saved.details))
+  claim if result.hold is not none { result.releasable.is_empty() }
 
   // The figures at the top of the board agree with the rows below them.
   claim if result.hold_up is some(held) {
@@ -95,27 +111,30 @@ fn describe(db: State, user: User, id: Str, saved: Issue) -> Board {
       and line.count_revision == saved.articles[start + i].count_revision
   }
 
-  listed = entries(db, user, saved)
-  proof waiting_rows_add_up(saved, listed)
+  hold = volumes.hold_on(saved, others)
+  listed = entries(db, user, saved, hold is not none)
+  proof waiting_rows_add_up(saved, hold is not none, listed)
   Board {
     id,
     name: saved.details.name(),
     details: saved.details,
     hold_up: hold_up(saved, listed),
     entries: listed,
-    releasable: saved.releasable(),
+    releasable: if hold is none { saved.releasable() } else { [] },
+    hold,
+    closes: volumes.would_close(saved, others),
     is_complete: saved.is_complete(),
     may_manage: state.may_manage(user.role),
   }
 }
 
 // Whether `rows` are the issue's articles in order, each with the right pages and standing.
-pub spec fn lists(saved: Issue, rows: [Entry]) -> Bool {
+pub spec fn lists(saved: Issue, is_held: Bool, rows: [Entry]) -> Bool {
   rows.size == saved.articles.size and every i, row in rows {
     row.id == saved.articles[i].id
       and row.details == saved.articles[i].details
       and row.report == saved.articles[i].report
-      and row.standing == standing(saved, i)
+      and row.standing == standing(saved, is_held, i)
       and row.span.first
         == (if i == 0 { saved.details.first_page } else { rows[i - 1].span.last + 1 })
       and row.span.last == row.span.first + row.report.pages - 1
@@ -123,8 +142,8 @@ pub spec fn lists(saved: Issue, rows: [Entry]) -> Bool {
   }
 }
 
-pub fn entries(db: State, user: User, saved: Issue) -> List<Entry> {
-  claim lists(saved, result)
+pub fn entries(db: State, user: User, saved: Issue, is_held: Bool) -> List<Entry> {
+  claim lists(saved, is_held, result)
 
   spans = saved.spans()
   var listed = List<Entry>()
@@ -135,7 +154,7 @@ pub fn entries(db: State, user: User, saved: Issue) -> List<Entry> {
       report: it.report,
       editor: it.details.editor_id.map(id => account.name_of(db, id)),
       span: spans[position],
-      standing: standing(saved, position),
+      standing: standing(saved, is_held, position),
       may_report: state.may_report(user.id, user.role, it),
     })
   }
@@ -143,18 +162,22 @@ pub fn entries(db: State, user: User, saved: Issue) -> List<Entry> {
   listed
 }
 
-fn standing(saved: Issue, position: Size) -> Standing {
+fn standing(saved: Issue, is_held: Bool, position: Size) -> Standing {
   require position < saved.articles.size
   spec is_firm = saved.articles[position].report.is_firm
   spec is_clear_ahead = every i in 0..position { saved.articles[i].report.is_firm }
   claim (result is :released) == (position < saved.released.size)
-  claim (result is :released | :ready) == (is_firm and is_clear_ahead)
+  claim (result is :released | :ready | :held) == (is_firm and is_clear_ahead)
+  claim if is_held { result is not :ready } else { result is not :held }
   claim (result is :blocking) == (not is_firm and is_clear_ahead)
   claim (result is :waiting) == (is_firm and not is_clear_ahead)
 
   reach = numbering.reach(saved.articles)
   if saved.is_released(position) { return :released }
-  if position < reach { return :ready }
+  if position < reach {
+    return if is_held { :held } else { :ready }
+  }
+
   if position == reach { return :blocking }
   if saved.articles[position].is_firm() { :waiting } else { :estimated }
 }

@@ -132,20 +132,21 @@ fn Comparison.expect_same_boards(self) {
     (shown, plain) = (office.board(), @model.issues[slot])
     expect (shown.details.volume, shown.details.number, shown.details.first_page)
       == (plain.volume, plain.number, plain.first_page)
-    expect_rows(shown.entries, plain)
+    expect (shown.hold is not none) == @model.is_held(slot)
+    expect_rows(shown.entries, plain, @model.is_held(slot))
     expect shown.releasable.map(
       it => (code_of(shown, it.id), Int(it.span.first), Int(it.span.last))
-    ) == plain.ready().map(it => (it.code, it.first, it.last))
+    ) == @model.offered(slot).map(it => (it.code, it.first, it.last))
     expect_hold_up(shown, plain)
   }
 }
 
-fn expect_rows(entries: [Entry], plain: PlainIssue) {
+fn expect_rows(entries: [Entry], plain: PlainIssue, is_held: Bool) {
   expect entries.map(it => (Text(it.details.code), Int(it.span.first), Int(it.span.last)))
     == plain.lines().map(it => (it.code, it.first, it.last))
   for place, entry in entries {
     paper = plain.papers[place]
-    expect entry.standing.name == plain.standing(place)
+    expect entry.standing.name == plain.standing(place, is_held)
     expect (entry.report.stage is :finished) == (paper.progress is :finished)
     expect (entry.editor else "nobody") == paper.editor.name
   }
@@ -178,6 +179,7 @@ fn Comparison.expect_same_elsewhere(self) {
     expect_rows(
       office.manager.send(Server.board.if_blocker_moved(office.issue_id)),
       plain.with_blocker_last(),
+      @model.is_held(slot),
     )
     expect history_size(office, "") == @model.history_sizes[slot]
     expect desk

@@ -5,6 +5,7 @@ import server/backend { User }
 import ./board { Entry }
 import ./numbering
 import ./state { State }
+import ./volumes
 
 // `frees` is how many other articles could be numbered if this one's count became firm.
 pub data DeskItem {
@@ -20,8 +21,10 @@ pub DeskItem is fields.Fields
 // Blockers come first, and then the other counts that aren't firm. Otherwise it's in running order.
 export query mine(user: User, db: State) -> List<DeskItem> {
   var items = List<DeskItem>()
-  for (issue_id, saved) in db.all_issues(user) {
-    for position, entry in board.entries(db, user, saved) {
+  all = db.all_issues(user)
+  for (issue_id, saved) in all {
+    is_held = volumes.hold_on(saved, all) is not none
+    for position, entry in board.entries(db, user, saved, is_held) {
       is_done = entry.standing is :released and entry.report.stage is :finished
       if is_done or not state.is_on_desk(user, saved.articles[position]) { continue }
       frees = if entry.standing is :blocking {

@@ -63,7 +63,8 @@ test "a board names each neighbor that its pages don't meet, and no other" (plan
 
       for i, issue in printed {
         tab = manager.open_tab("/issues/{issue.name}")
-        named = tab.texts(css(".alert")).map(alert => Text(alert.first_bytes(issue.name.size)))
+        named =
+          tab.texts(css(".alert.warning")).map(alert => Text(alert.first_bytes(issue.name.size)))
         expect (issue.name, named) == (issue.name, expected[i])
         tab.close()
       }

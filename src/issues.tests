@@ -109,20 +109,20 @@ test "the board warns if an issue doesn't start where the last one ends" with sc
     next = office.with_issue(4, 111)
     next.add("Z", "3")
     tab = office.manager.open_tab(next.address())
-    expect tab.count(css(".alert")) == 0
-    tab.click("Preview release")
-    expect tab.has_text(css(".alert.warning"), "Vol. 58, No. 3 isn't fully released")
-    tab.click("Cancel")
+    expect tab.texts(css(".alert"))
+      == ["This issue is waiting for Vol. 58, No. 3, which isn't fully released."]
 
     office.report("B", 5)
     office.release(2)
     tab.reload()
-    expect tab.texts(css(".alert"))
-      == ["Vol. 58, No. 3 ends on page 109, but this issue starts on page 111."]
+    expect tab.texts(css(".alert")) == [
+      "This issue has to start at page 110, to follow the one before it.",
+      "Vol. 58, No. 3 ends on page 109, but this issue starts on page 111.",
+    ]
   })
 }
 
-test "a release warns of a gap after an issue that's empty, or a number that's skipped"
+test "the board warns of a gap after an issue that's empty, or a number that's skipped"
     with scenarios, test_tabs {
   play(() => {
     office = office_with("4 6")
@@ -131,8 +131,8 @@ test "a release warns of a gap after an issue that's empty, or a number that's s
     later = office.with_issue(5, 200)
     later.add("Z", "3")
     tab = office.manager.open_tab(later.address())
-    tab.click("Preview release")
-    expect tab.texts(css("dialog .alert.warning"))
+    expect tab.is_disabled("Preview release")
+    expect tab.texts(css(".alert.warning"))
       == ["Vol. 58, No. 3 ends on page 110, but this issue starts on page 200."]
   })
 }
@@ -145,7 +145,7 @@ test "a release warns if it stops short of the next issue's released pages"
     office.report("B", 5)
     tab = office.manager.open_tab(office.address())
     tab.click("Preview release")
-    expect tab.texts(css("dialog .alert")) == [
+    expect tab.texts(css("dialog .alert.warning")) == [
       "Vol. 58, No. 4 has been released from page 111, but this issue is expected to end on page 109.",
     ]
   })

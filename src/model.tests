@@ -72,11 +72,11 @@ pub fn PlainIssue.lines(self) -> List<Line> {
 
 pub fn PlainIssue.ready(self) -> List<Line> { @lines()[@released..@reach()] }
 
-pub fn PlainIssue.standing(self, place: Int) -> Text {
+pub fn PlainIssue.standing(self, place: Int, is_held: Bool) -> Text {
   if place < @released { return "released" }
   match (@papers[..place].any(it => it.progress is :estimate), @papers[place].progress) {
     (false, :estimate) => "blocking"
-    (false, _) => "ready"
+    (false, _) => if is_held { "held" } else { "ready" }
     (true, :estimate) => "estimated"
     (true, _) => "waiting"
   }
@@ -117,23 +117,33 @@ pub fn PlainIssue.desk_of(self, editor: Editor) -> List<(Text, Int)> {
 pub data Journal {
   issues: List<PlainIssue>,
   last_seen: List<PlainIssue>,
+  last_offered: List<List<Line>>,
   history_sizes: List<Int>,
   papers_added: Int = 0,
 }
 
 pub fn Journal.new(issues: [PlainIssue]) -> Journal {
-  Journal { issues, last_seen: issues, history_sizes: issues.map(_ => 1) }
+  Journal {
+    issues,
+    last_seen: issues,
+    last_offered: issues.map(_ => []),
+    history_sizes: issues.map(_ => 1),
+  }
 }
 
 pub fn Journal.next_code(self) -> Text { "P{@papers_added}" }
 
 // Whether the rest of its volume stops an issue's first release.
-fn Journal.is_held(self, slot: Slot) -> Bool {
+pub fn Journal.is_held(self, slot: Slot) -> Bool {
   issue = @issues[slot]
   lower = @issues.filter(it => it.volume == issue.volume and it.number < issue.number)
   if issue.released > 0 or lower.is_empty() { return false }
   if lower.any(it => it.papers.is_empty() or it.released < it.papers.size) { return true }
   lower.flat_map(it => it.lines()).map(line => line.last + 1).max() != issue.first_page
+}
+
+pub fn Journal.offered(self, slot: Slot) -> List<Line> {
+  if @is_held(slot) { [] } else { @issues[slot].ready() }
 }
 
 fn Journal.is_closed(self, volume: Int, number: Int) -> Bool {
@@ -164,12 +174,12 @@ fn may_take(person: Person, issue: PlainIssue, step: Step) -> Bool {
 fn Journal.attempt(edit self, slot: Slot, step: Step) -> Bool {
   issue = copy @issues[slot]
   match step {
-    :look => @last_seen[slot] = issue
+    :look => (@last_seen[slot], @last_offered[slot]) = (issue, @offered(slot))
     :release(count) => {
-      var shown = @last_seen[slot].ready(), current = issue.ready()
+      var shown = copy @last_offered[slot], current = @offered(slot)
       shown.truncate(count)
       current.truncate(shown.size)
-      if shown.is_empty() or shown != current or @is_held(slot) { return false }
+      if shown.is_empty() or shown != current { return false }
       @issues[slot].released += shown.size
     }
     :move_blocker => {

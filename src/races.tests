@@ -81,7 +81,7 @@ test "when two issues race to release one page, exactly one of them gets it" (_s
     if first_wins(() => office.manager.send(releases[0]), () => office.manager.send(releases[1])) {
       expect office.order() + next.order()[1..] == ["A 104–107 released", "B 104–105 ready"]
     } else {
-      expect office.order() + next.order()[1..] == ["A 104–107 ready", "B 104–105 released"]
+      expect office.order() + next.order()[1..] == ["A 104–107 held", "B 104–105 released"]
     }
   })
 }
@@ -99,8 +99,8 @@ test "when a first release races an article for the issue that it closes, exactl
     if first_wins(() => next.manager.send(releasing), () => office.add("B", "3?")) {
       expect office.order() + next.order() == ["A 101–104 released", "Z 105–106 released"]
     } else {
-      expect office.order() == ["A 101–104 released", "B 105–107 blocking"]
-      expect next.entry("Z").standing is not :released
+      expect office.order() + next.order()
+        == ["A 101–104 released", "B 105–107 blocking", "Z 105–106 held"]
     }
   })
 }

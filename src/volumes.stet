@@ -4,6 +4,22 @@ import calls
 import ../share/terms { Hold }
 import ./issue { Issue, IssueDetails }
 
+// Says why an issue's first release would be refused, even if it were of just one article.
+pub fn hold_on(saved: Issue, listed: [(Text, Issue)]) -> Hold? {
+  if saved.has_release() { return none }
+  if wait_for_turn(saved.details, listed) is some(hold) { return hold }
+
+  // Only in a volume that an older build saved can a later issue have these pages.
+  opening = try saved.releasable().first()
+  taker = listed.first_where(((_, it)) => {
+    it.details.volume == saved.details.volume
+      and it.released_span() is some(taken)
+      and taken.overlaps(opening.span)
+  })
+
+  taker.map(((_, it)) => Hold.overlap(it.details.name()))
+}
+
 pub fn wait_for_turn(details: IssueDetails, listed: [(Text, Issue)]) -> Hold? {
   unfinished =
     listed.first_where(((_, it)) => it.details.precedes(details) and not it.is_complete())
@@ -33,6 +49,13 @@ fn last_page_before(details: IssueDetails, listed: [(Text, Issue)]) -> Size? {
       none
     })
     .max()
+}
+
+// Returns the name of the issue that this one's first release would close. Any before that one are
+// closed already.
+pub fn would_close(saved: Issue, listed: [(Text, Issue)]) -> Text? {
+  if saved.has_release() { return none }
+  listed.last_where(((_, it)) => it.details.precedes(saved.details))?.1.details.name()
 }
 
 // An issue's first release closes the lower numbers, since its pages leave no room for more.

@@ -1,10 +1,12 @@
 import calls { Edit, Seen }
-import server/scenarios
+import test_tabs { css }
+import server/scenarios { becomes_true }
 import ./article { Report }
 import ./issue { issue_of }
 import ./issues
 import ./main { play, play_on }
 import ./office { Office, office_at }
+import ./releases
 import ./reports
 
 with scenarios
@@ -101,6 +103,105 @@ test "a volume's lowest-numbered issue may start anywhere" {
   })
 }
 
+// ## Through the page
+
+test "a board says what its first release waits for, and the preview what it closes"
+    with test_tabs {
+  play(() => {
+    (one, two) = two_issues()
+    tab = two.manager.open_tab(two.address())
+    expect tab.texts(css(".hold"))
+      == ["This issue is waiting for Vol. 5, No. 1, which isn't fully released."]
+    one.report("A", 8)
+    tab.reload()
+    expect tab.texts(css(".figure")) == ["No page yet", "Vol. 5, No. 1"]
+    expect tab.texts(css(".entry .pages, .entry .standing")) == ["~11–15", "On hold"]
+    expect tab.is_visible("0 released, 0 ready to release") and tab.is_disabled("Preview release")
+
+    one.release(1)
+    tab.reload()
+    expect tab.texts(css(".hold"))
+      == ["This issue has to start at page 9, to follow the one before it."]
+    expect tab.texts(css(".figure")) == ["No page yet", "Its first page"]
+    expect tab.is_disabled("Preview release")
+
+    tab.click("Edit issue")
+    tab.type("First page", "9")
+    tab.click("Save")
+    tab.click("Preview release")
+    expect tab.texts(css(".alert")) == [
+      "This closes Vol. 5, No. 1, so no more articles can go in it. No issue of Vol. 5 can then be given a number below 2.",
+    ]
+    tab.click("Release pages 9–13")
+    expect two.order() == ["B 9–13 released"]
+
+    two.add("C", "2")
+    tab.reload()
+    tab.click("Preview release")
+    expect tab.count(css(".alert")) == 0
+  })
+}
+
+test "a preview names the nearest earlier issue, or else just the numbers that it closes"
+    with test_tabs {
+  play(() => {
+    one = released_issue(office_at(""), 7, 1, "20")
+    two = one.with_issue(2, 21, volume: 7)
+    two.add("B", "4")
+    two.release(1)
+    (volume, notice) = each(
+      (7, "This closes Vol. 7, No. 2, so no more articles can go in it. No issue of Vol. 7"),
+      (8, "No issue of Vol. 8"),
+    )
+    six = one.with_issue(6, 25, volume: volume)
+    six.add("C", "4")
+    tab = six.manager.open_tab(six.address())
+    tab.click("Preview release")
+    expect tab.texts(css(".alert")) == ["{notice} can then be given a number below 6."]
+  })
+}
+
+test "an issue that's on hold shows its own blocker, and nothing that's ready" with test_tabs {
+  play(() => {
+    (_, two) = two_issues()
+    two.add("C", "3?")
+    two.add("D", "2!")
+    waiting = "This issue is waiting for Vol. 5, No. 1, which isn't fully released."
+    tab = two.editor.open_tab("/")
+    expect tab.texts(css(".issue-card p"))[1]
+      == "Held up by C, “Paper C”, with 1 finished article behind it. {waiting}"
+    expect tab.count(css(".is-ready")) == 0
+
+    tab.click("Vol. 5, No. 2")
+    expect tab.texts(css(".figure")) == ["No page yet", "C", "1 finished article"]
+    expect tab.texts(css(".block")) == ["~11", "~16", "~19"]
+    tab.click("Preview the move")
+    expect tab.is_visible("That frees 1 article, which would still be on hold. {waiting}")
+    expect tab.texts(css("dialog .folio")) == ["16–17"]
+    expect tab.attribute(css(".comparison .strip:last-child"), "aria-label")
+      == "On hold: 7 pages, Blocking: 3 pages"
+
+    tab.visit("/desk")
+    expect tab.texts(css("td .standing")) == ["Blocking", "Blocking", "On hold", "Waiting"]
+  })
+}
+
+test "an open preview is refused if the issue before it gains an article" with test_tabs {
+  play(() => {
+    one = released_issue(office_at(""), 9, 1, "10")
+    two = one.with_issue(2, 11, volume: 9)
+    two.add("B", "5")
+    releasing = Server.releases.release(two.issue_id, two.board().releasable)
+    tab = two.manager.open_tab(two.address())
+    tab.click("Preview release")
+    one.add("C", "2?")
+    expect becomes_true(10s, () => tab.has_text(css("dialog"), "waiting for Vol. 9, No. 1,"))
+    expect tab.is_disabled("Release pages 11–15")
+    expect two.manager.send(releasing) fails e and e.message.contains("waiting for Vol. 9, No. 1,")
+    expect two.order() == ["B 11–15 held"]
+  })
+}
+
 // ## Volumes that an older build saved
 
 test "an issue that has a release goes on releasing, whatever comes before or after it" {
@@ -142,5 +243,21 @@ test "a first release starts after the highest page so far, if earlier issues ar
     five = office_at("").with_issue(5, 6)
     five.add("Z", "2")
     expect five.release_regardless() fails e and e.message.contains("has to start at page 109,")
+  })
+}
+
+test "an issue is on hold if its first article has grown into the next issue's pages"
+    with test_tabs {
+  saved = [issue_of("12"), issue_of("5", released: 1, number: 4, first_page: 111, id_prefix: "4")]
+  play_on(saved, () => {
+    three = office_at("Vol. 58, No. 3")
+    expect three.release_regardless(count_revision: 0) fails e
+      and e.message.starts_with("That would overlap")
+    tab = three.manager.open_tab(three.address())
+    expect tab.texts(css(".hold")) == ["This issue's first article would overlap Vol. 58, No. 4."]
+    expect tab.is_disabled("Preview release")
+    three.report("A", 10)
+    three.release(1)
+    expect three.order() == ["A 101–110 released"]
   })
 }

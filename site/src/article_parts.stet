@@ -35,7 +35,7 @@ pub fn count_label(report: Report) -> Text {
   if report.is_firm { "{pages}, firm" } else { "About {pages}" }
 }
 
-// Page numbers that rest on an estimate are marked, so that nobody quotes them.
+// Page numbers that rest on an estimate, or are on hold, are marked, so that nobody quotes them.
 pub fn pages_label(entry: Entry) -> Text {
   if entry.standing is :released | :ready { entry.span.label() } else { "~{entry.span.label()}" }
 }

@@ -39,6 +39,7 @@ view BoardScreen(id: Text, edit show: Section = :order) at "/issues/{id}" in She
       </div>
     }
   </header>
+  if @issue.hold is some(hold) { <p class="alert hold">{hold.reason()}</p> }
   <GapWarnings issue={@issue}/>
   if @issue.entries.is_empty() {
     <p class="empty">

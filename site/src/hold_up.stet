@@ -11,6 +11,17 @@ pub view HoldUpPanel(issue: Board, on.preview_move) {
     if issue.hold_up is some(hold_up) {
       <Blocker blocker={hold_up.blocker} press_date={issue.details.press_date}/>
       <Waiting hold_up={hold_up} on.preview_move={on.preview_move()}/>
+    } else if issue.hold is some(hold) {
+      <div class="answer blocker clear is-held">
+        <h2>"Held up by"</h2>
+        <p class="figure">
+          match hold {
+            :earlier_issue(name) | :overlap(name) => "{name}"
+            :first_page(_) => "Its first page"
+          }
+        </p>
+        <p>"Every count in this issue is firm."</p>
+      </div>
     } else {
       <div class="answer blocker clear is-ready">
         <h2>"Held up by"</h2>

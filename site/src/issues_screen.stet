@@ -63,6 +63,7 @@ view IssueCard(issue: Board) {
       } else {
         "Every count is firm."
       }
+      if issue.hold is some(hold) { " {hold.reason()}" }
     </p>
   </div>
 }

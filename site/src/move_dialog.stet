@@ -60,13 +60,15 @@ view MovePreview(issue: Board, hold_up: HoldUp, on.close) {
 
 fn outcome(issue: Board, hold_up: HoldUp) -> Text {
   freed = hold_up.if_moved.freed
+  count = freed.size.with_noun("article", "articles")
   gain = match freed.last() {
-    some(last) => "That frees {freed.size.with_noun("article", "articles")}, and numbering can go to page {last.span.last}."
+    some(_) if issue.hold is not none => "That frees {count}, which would still be on hold."
+    some(last) => "That frees {count}, and numbering can go to page {last.span.last}."
     none => "That frees nothing yet."
   }
 
   match find_entry(issue, hold_up.if_moved.next_blocker_id else "") {
     some(next) => "{gain} The next to block would be {next.details.code}."
-    none => "{gain} Nothing else is in the way."
+    none => "{gain} {issue.hold?.reason() else "Nothing else is in the way."}"
   }
 }

@@ -11,6 +11,8 @@
   background: light-dark(#f3d494, #6e5318);
 }
 
+.block.is-held, .is-held .swatch { color: var(--foreground); background: light-dark(#d9cbf0, #4d3a70) }
+
 .block.is-blocking, .block.is-estimated, .is-blocking .swatch, .is-estimated .swatch {
   color: var(--foreground);
   box-shadow: inset 0 0 0 1.5px var(--tone);

@@ -4,6 +4,8 @@ import ../../src/board { Entry }
 import ./article_parts { count_label }
 
 pub view PageStrip(entries: [Entry], is_small: Bool = false) {
+  live is_held = entries.any(entry => entry.standing is :held)
+
   <div
     class="strip"
     class.small={is_small}
@@ -19,7 +21,7 @@ pub view PageStrip(entries: [Entry], is_small: Bool = false) {
       >
         if not is_small {
           <span class="start">
-            if entry.standing is :waiting | :estimated { "~" }
+            if @is_held or entry.standing is :waiting | :estimated { "~" }
             "{entry.span.first}"
           </span>
         }

@@ -62,7 +62,8 @@ pub view ReleaseDialog(issue: Board, on.close) {
       <ul class="list preview" class.outdated={@problem is not none}>
         for entry in @ready[..@count] { <PreviewLine entry={entry} span={entry.span}/> }
       </ul>
-      <GapWarnings issue={issue} is_releasing={true}/>
+      if @problem is none { <WhatCloses issue={issue}/> }
+      <GapWarnings issue={issue}/>
       if @problem is some(problem) {
         <div class="alert danger row" role="alert">
           <span class="grow">{problem}</span>
@@ -81,4 +82,17 @@ pub view ReleaseDialog(issue: Board, on.close) {
       </footer>
     </form>
   </AlertDialog>
+}
+
+// This follows the board, since another issue can come in front of this one without stopping the
+// release.
+view WhatCloses(issue: Board) {
+  live details = issue.details
+
+  if @details.number > 1 and issue.entries.all(entry => entry.standing is not :released) {
+    <p class="alert closing">
+      if issue.closes is some(name) { "This closes {name}, so no more articles can go in it. " }
+      "No issue of Vol. {@details.volume} can then be given a number below {@details.number}."
+    </p>
+  }
 }

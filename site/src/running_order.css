@@ -31,7 +31,7 @@
 }
 
 .pages { font: 600 1.0625rem var(--font-heading); color: var(--tone); white-space: nowrap }
-.is-waiting .pages, .is-estimated .pages { font-weight: 400; color: var(--muted-foreground) }
+.is-held .pages, .is-waiting .pages, .is-estimated .pages { font-weight: 400; color: var(--muted-foreground) }
 .about { display: grid; gap: 0.125rem; overflow-wrap: anywhere }
 .about strong { font-weight: 600 }
 .note { font-style: italic }

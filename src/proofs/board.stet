@@ -49,8 +49,8 @@ proof fn freed_pages_agree(was: Issue, preview: MovePreview, moved: Issue, count
   if count > 0 { freed_pages_agree(was, preview, moved, count - 1) }
 }
 
-proof fn waiting_rows_add_up(saved: Issue, rows: [Entry]) {
-  require lists(saved, rows)
+proof fn waiting_rows_add_up(saved: Issue, is_held: Bool, rows: [Entry]) {
+  require lists(saved, is_held, rows)
 
   spec end = min(numbering.reach(saved.articles) + 1, rows.size)
   claim rows.count(it => it.standing is :waiting)
