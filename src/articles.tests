@@ -154,6 +154,17 @@ test "a released article's manuscript ID can be corrected, but not to one that's
   })
 }
 
+test "a released article's manuscript ID can't change, and nothing else in that edit is saved" {
+  play(() => {
+    office = office_with("10")
+    office.release(1)
+    code = each("X", "a")
+    expect office.correct("A", it => { (it.code, it.title) = (code, "Another paper") }) fails e
+      and e.message == "A has been released as pages 101–110, so its manuscript ID can't change."
+    expect office.entry("A").details.title == "Paper A"
+  })
+}
+
 // ## Through the page
 
 test "an article is given to a new editor when its own has left" with test_tabs {

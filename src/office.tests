@@ -64,6 +64,14 @@ pub fn Office.report(
   _ = @editor.send(Server.reports.save(@issue_id, entry.id, change))
 }
 
+// Edits an article's details.
+pub fn Office.correct(self, code: Str, change: fn(edit ArticleDetails)) {
+  entry = @entry(code)
+  var details = copy entry.details
+  change(edit details)
+  _ = @manager.send(Server.articles.update(@issue_id, entry.id, Edit.of(entry.details, details)))
+}
+
 pub fn Office.release(self, count: Size) {
   @manager.send(Server.releases.release(@issue_id, @board().releasable[..count]))
 }

@@ -41,6 +41,20 @@ test "a release is refused if the issue has been given another volume or number"
   })
 }
 
+test "a release is refused if an article in it has another manuscript ID, but not another title" {
+  play(() => {
+    office = office_with("10")
+    preview = copy office.board().releasable
+    office.correct("A", it => { it.code = "F" })
+    expect refusal(office, preview) == "A was changed to F after this preview was shown."
+
+    updated = copy office.board().releasable
+    office.correct("F", it => { it.title = "Nickel catalysis" })
+    expect refusal(office, updated) == "It was released."
+    expect office.order() == ["F 101–110 released"]
+  })
+}
+
 test "a new stage, or a count further back, doesn't stop a release or add to it" {
   play(() => {
     office = office_with("4 6 10?")
