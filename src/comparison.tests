@@ -1,9 +1,7 @@
 // Takes the same steps on the real server and on the plain model, and compares them after each.
-import calls { CallError, Edit }
+import calls { CallError }
 import random
 import server/scenarios { TestClient, kill, start }
-import ./article { ArticleDetails }
-import ./articles
 import ./board { Board, Entry, MovePreview }
 import ./desk
 import ./history
@@ -115,12 +113,10 @@ fn Comparison.send_at(self, office: Office, place: Int, step: ArticleStep) {
     )
     :move(to) => office.move(code, others.get(to % (others.size + 1))?.details.code)
     :transfer(target) => office.transfer(code, @offices[target])
-    :assign(editor) => {
-      details = ArticleDetails { ..entry.details, editor_id: @editor_ids[Int(editor)] }
-      _ = office.manager.send(
-        Server.articles.update(office.issue_id, entry.id, Edit.of(entry.details, details))
-      )
-    }
+    :assign(editor) => office.correct(code, it => { it.editor_id = @editor_ids[Int(editor)] })
+    :recode => office.correct(code, it => {
+      it.code = if code.starts_with("P") { code.lower_ascii() } else { code.upper_ascii() }
+    })
     :remove => office.remove(entry)
   }
 }
@@ -142,18 +138,19 @@ fn Comparison.expect_same_boards(self) {
 }
 
 fn expect_rows(entries: [Entry], plain: PlainIssue, is_held: Bool) {
-  expect entries.map(it => (Text(it.details.code), Int(it.span.first), Int(it.span.last)))
+  expect entries.map(it => (it.details.code.upper_ascii(), Int(it.span.first), Int(it.span.last)))
     == plain.lines().map(it => (it.code, it.first, it.last))
   for place, entry in entries {
     paper = plain.papers[place]
     expect entry.standing.name == plain.standing(place, is_held)
     expect (entry.report.stage is :finished) == (paper.progress is :finished)
+    expect entry.details.code.starts_with("p") == paper.is_recoded
     expect (entry.editor else "nobody") == paper.editor.name
   }
 }
 
 fn expect_hold_up(shown: Board, plain: PlainIssue) {
-  expect shown.hold_up?.blocker.details.code == plain.papers.get(plain.reach())?.code
+  expect shown.hold_up?.blocker.details.code.upper_ascii() == plain.papers.get(plain.reach())?.code
   held = shown.hold_up else return
   behind = plain.papers[plain.reach() + 1..]
   expect held.waiting == behind.count(it => it.progress is not :estimate)
@@ -168,7 +165,7 @@ fn expect_hold_up(shown: Board, plain: PlainIssue) {
 }
 
 fn code_of(shown: Board, id: Str) -> Text {
-  shown.entries.first_where(it => it.id == id)?.details.code else panic("not listed")
+  shown.entries.first_where(it => it.id == id)?.details.code.upper_ascii() else panic("not listed")
 }
 
 // These take more calls than the boards, so they aren't compared after every step.
@@ -184,7 +181,7 @@ fn Comparison.expect_same_elsewhere(self) {
     expect history_size(office, "") == @model.history_sizes[slot]
     expect desk
         .filter(it => it.issue_id == office.issue_id)
-        .map(it => (Text(it.entry.details.code), it.frees))
+        .map(it => (it.entry.details.code.upper_ascii(), it.frees))
         .sorted()
       == plain.desk_of(:pia).sorted()
   }
@@ -234,7 +231,7 @@ test "they still agree after a long day's work by everyone, and a restart" {
 
 fn random_step(edit dice: random.Rng) -> Step {
   (place, pages) = (dice.below(6), 1 + dice.below(2))
-  match dice.below(20) {
+  match dice.below(21) {
     0..=2 => :look
     3..=5 => :release(1 + dice.below(3))
     6 => :move_blocker
@@ -244,6 +241,7 @@ fn random_step(edit dice: random.Rng) -> Step {
     12 => :at(place, :transfer(dice.below(3)))
     13 => :at(place, :assign(Editor.all[dice.below(3)]))
     14 => :at(place, :remove)
+    15 => :at(place, :recode)
     else => :at(place, :report(pages, Progress.all[dice.below(3)]))
   }
 }
@@ -314,6 +312,9 @@ test "a release is stopped by a change to what its preview showed, and by no oth
     // The article that takes the second's place has the same count, at the same revision.
     ([(0, :at(3, :move(1)))], :refused),
     ([(0, :at(1, :remove))], :refused),
+    ([(0, :at(1, :recode))], :refused),
+    ([(0, :at(1, :recode)), (0, :at(1, :recode))], :accepted),
+    ([(0, :at(2, :recode))], :accepted),
     ([(0, :at(0, :transfer(1)))], :refused),
     ([(0, :renumber(58, 3, 102))], :refused),
     ([(0, :renumber(59, 3, 101))], :refused),

@@ -42,18 +42,19 @@ pub type Issue {
   claim every i in 0..@articles.size {
     every j in 0..i { @articles[i].id != @articles[j].id }
   }
-  // Released articles can't be moved or resized.
+  // Released articles can't be moved, resized or made into other papers.
   claim every method { keeps_released(old self, self) }
 
 pub Issue is store.Row
 
 pub fn Issue.new(details: IssueDetails) -> Issue { Issue { details } }
 
-// Whether each article that was released `before` has the same issue, place, length and pages
-// `after`.
+// Whether each article that was released `before` has the same manuscript ID, issue, place, length
+// and pages `after`.
 pub fn keeps_released(before: Issue, after: Issue) -> Bool {
   before.released.size <= after.released.size and every i in 0..before.released.size {
     after.articles[i].id == before.articles[i].id
+      and after.articles[i].details.code == before.articles[i].details.code
       and after.articles[i].report.pages == before.articles[i].report.pages
       and after.released[i] == before.released[i]
       and after.details.volume == before.details.volume

@@ -13,12 +13,14 @@ pub type Progress = estimate | firm | finished
 pub type Person = manager | pia | raj | viewer
 pub type Editor = pia | raj | nobody
 
-// A place wraps around, so that it always names an article unless the issue is empty.
+// A place wraps around, so that it always names an article unless the issue is empty. `recode` is
+// the least change to a manuscript ID: from "P1" to "p1", or back.
 pub type ArticleStep =
   | report(pages: Pages, progress: Progress)
   | move(to: Place)
   | transfer(target: Slot)
   | assign(editor: Editor)
+  | recode
   | remove
 
 // `release` and `move_blocker` go by what the last `look` showed, however long ago that was.
@@ -39,10 +41,11 @@ pub data Paper {
   progress: Progress,
   editor: Editor = :pia,
   changes: Int = 0,
+  is_recoded: Bool = false,
 }
 
 // A page number only means something in its volume.
-pub data Line { code: Text, changes: Int, volume: Int, number: Int, first: Int, last: Int }
+pub data Line { code: Text, is_recoded: Bool, changes: Int, volume: Int, number: Int, first: Int, last: Int }
 pub data MoveOutlook { blocker: Text, freed: List<(Text, Int, Int)>, next_blocker: Text? }
 
 pub data PlainIssue {
@@ -62,6 +65,7 @@ pub fn PlainIssue.reach(self) -> Int {
 pub fn PlainIssue.lines(self) -> List<Line> {
   List.filled_by(@papers.size, i => Line {
     code: @papers[i].code,
+    is_recoded: @papers[i].is_recoded,
     changes: @papers[i].changes,
     volume: @volume,
     number: @number,
@@ -232,6 +236,10 @@ fn Journal.attempt_at(edit self, slot: Slot, place: Int, step: ArticleStep) -> B
     :assign(editor) => {
       papers[place].editor = editor
       true
+    }
+    :recode => {
+      papers[place].is_recoded = not paper.is_recoded
+      place >= released
     }
     :remove | :transfer(_) => {
       _ = papers.remove(place)

@@ -94,7 +94,7 @@ pub State is saved_state.Stored {
     })
 
     kept_released =
-      tx.keeps_rule("a released article keeps its place, length and pages", stays_released)
+      tx.keeps_rule("a released article keeps its ID, place, length and pages", stays_released)
     proved require kept_released
 
     // An article that's new to an issue is compared with itself in the issue that it came from.

@@ -102,13 +102,18 @@ test "a production editor can't release, remove or edit even their own articles"
 }
 
 test "not even a managing editor can replace or remove what's released" {
-  rule = "a released article keeps its place, length and pages"
+  rule = "a released article keeps its ID, place, length and pages"
   expect broken_by_manager(it => it.issues.put("3", issue_of("4 5?", released: 1))) is none
   expect broken_by_manager(it => it.issues.put("3", issue_of("5 5?", released: 1))) == rule
   expect broken_by_manager(it => it.issues.put("3", issue_of("4 5?", released: 1, number: 5)))
     == rule
   expect broken_by_manager(it => it.issues.put("3", issue_of("4 5?"))) == rule
   expect broken_by_manager(it => it.issues.remove("3")) == rule
+
+  var swapped = issue_of("4 5?")
+  swapped.describe_article(0, ArticleDetails { code: each("X", "a"), title: "Paper A" })
+  _ = swapped.release(swapped.releasable())
+  expect broken_by_manager(it => it.issues.put("3", swapped)) == rule
 }
 
 // Takes out D, whose count is 6, firm and at revision 0. Then it alters D, and puts it last in the
