@@ -1,7 +1,6 @@
 # Notes
 
 ## Open questions about the spec
-- **Should a released article's manuscript ID and title be locked?** They aren't, so that typing mistakes can be corrected. But a managing editor can then put another paper on released pages, or swap two, and the history doesn't keep the old title. Locking the ID would stop a swap, and leave a mistyped one wrong for good.
 - **May people take any name?** They may, even a colleague's. The history then shows all their changes under that name, and only People tells the two apart. The alternative is that only a managing editor changes names.
 - **Should the sample be removable?** It isn't. One press leaves three made-up issues in Volume 1 for good, so don't load it on a server that will have real issues.
 - **Are two manuscript IDs the same if they only look alike?** No. "JC-1" with a non-breaking hyphen or an invisible space, as pasted from a document, counts as a new one, so a paper could be entered twice. The journal's own format for IDs would settle that.
@@ -15,7 +14,7 @@
 ### Page numbers
 1. An issue's released pages run on from its first page, with no gap or overlap, and each article gets just as many as its count.
 2. An article is released only when its own count and every earlier one are firm.
-3. A released article keeps its place, its length and its page numbers for good.
+3. A released article keeps its place, its length and its page numbers for good. Its pages belong for good to the manuscript ID that their preview showed, even as to case.
 4. A release gives out exactly the numbers that its preview showed. It's refused if any count in the preview has changed since, even if that was changed back. So a count's revision never falls, and rises with each change to the count or its firmness.
 5. A volume's released pages run on in the order of its issues, with no gap or overlap. A volume that an older build saved may already break this, but even there no page is released in two issues.
 6. Moving an article, within an issue or to another, never loses or repeats one, and the others keep their order. No article is in two issues.
@@ -28,7 +27,7 @@
 11. Only a managing editor sets up issues, adds and assigns articles, sets the running order, releases pages, manages people and sees their email addresses.
 
 ## Other rules that a user would notice
-- A release may stop short of all that's ready. A change behind its last article, or to a stage or a note, doesn't stop it. A change to the order of its articles, or to the issue's volume, number or first page, does.
+- A release may stop short of all that's ready. A change behind its last article, or to a stage or a note, doesn't stop it. Nor does a corrected title. It's stopped if its articles' order or manuscript IDs, or the issue's volume, number or first page, aren't those that it showed.
 - Making a count firm, or taking that back, counts as changing it. An editor can do either until the article is released.
 - An issue's first release is refused until every lower-numbered issue of its volume has articles, all released. An empty one has to be filled or deleted, and numbers may be skipped.
 - That release has to start on the page after the highest of theirs. The lowest-numbered issue may start anywhere. First pages are typed, and an insert is entered as an article.
@@ -38,7 +37,7 @@
 - An issue that has a release goes on releasing, even in a saved volume that breaks those rules. Only an overlap stops it.
 - An open release preview keeps its numbers until the person updates it.
 - Moving the blocker from its preview is refused if the blocker, the articles or pages that would be freed, or the next to block has changed.
-- A released article's stage, note, title, authors, kind, manuscript ID and editor can still be corrected.
+- A released article's stage, note, title, authors, kind and editor can still be corrected.
 - After an issue's first release, its volume, number and first page are fixed. More articles can still be added at its end.
 - A board, and its release preview, warn if its pages don't follow on from the nearest earlier issue of the volume that has articles. They also warn if they don't meet the nearest later one, once that has a release.
 - An article that's added, or moved from another issue, goes last. A new one's count is an estimate.

@@ -133,10 +133,9 @@ fn change_part(office: Office, code: Str, part: Part) {
   _ = manager.send(Server.reports.save(issue_id, was.id, Edit.of(was.report, report)))
 }
 
-test "a released article's manuscript ID can be corrected, but not to one that's taken" {
+test "until it's released, a manuscript ID can be corrected, but not to one that's taken" {
   play(() => {
     office = office_with("4 6")
-    office.release(1)
     office.with_issue(4, 200).add("Z", "3")
     entry = office.entry("A")
     for code in ["b", "z", "a"] {
@@ -150,7 +149,7 @@ test "a released article's manuscript ID can be corrected, but not to one that's
       }
     }
 
-    expect office.order() == ["a 101–104 released", "B 105–110 ready"]
+    expect office.order() == ["a 101–104 ready", "B 105–110 ready"]
   })
 }
 
@@ -179,6 +178,7 @@ test "an article is given to a new editor when its own has left" with test_tabs 
     ] {
       tab.click("More for A")
       tab.click("Edit or reassign")
+      expect tab.is_disabled("Manuscript ID")
       tab.type(field, text)
       tab.click("Save")
       expect tab.is_visible(shown)

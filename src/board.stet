@@ -107,6 +107,7 @@ fn describe(db: State, user: User, id: Str, saved: Issue, others: [(Text, Issue)
 
   claim every i, line in result.releasable {
     line.id == rows[start + i].id
+      and line.code == rows[start + i].details.code
       and line.span == rows[start + i].span
       and line.count_revision == saved.articles[start + i].count_revision
   }

@@ -175,9 +175,16 @@ pub fn Issue.remove(edit self, position: Size) -> Article {
 pub fn Issue.describe_article(edit self, position: Size, details: ArticleDetails) {
   require position < @articles.size
 
+  spec was = (old @articles)[position]
+  claim succeeds == (position >= old @released.size or details.code == was.details.code)
+
   // Its id, its report and its count's revision stay as they were, and so does all else.
-  claim @articles[position] == Article { ..(old @articles)[position], details }
+  claim @articles[position] == (if succeeds { Article { ..was, details } } else { was })
   claim @differs_only_at(old self, position)
+
+  if details.code != @articles[position].details.code {
+    @check_not_released(position, "its manuscript ID can't change")
+  }
 
   @articles[position].details = details
 }
@@ -267,8 +274,15 @@ pub fn Issue.move_blocker_to_end(edit self) {
 
 // ## Releasing
 
-// One line of a release's preview: where an article would be cited, and the count behind that.
-pub data Allotment { key id: Text, count_revision: Int, volume: Int, number: Int, span: Span }
+// One line of a release's preview: which paper would be cited where, and the count behind that.
+pub data Allotment {
+  key id: Text,
+  code: Text,
+  count_revision: Int,
+  volume: Int,
+  number: Int,
+  span: Span,
+}
 
 // Returns all that could be released now.
 pub fn Issue.releasable(self) -> List<Allotment> {
@@ -278,6 +292,7 @@ pub fn Issue.releasable(self) -> List<Allotment> {
   start = @released.size
   List.filled_by(numbering.reach(@articles) - start, i => Allotment {
     id: @articles[start + i].id,
+    code: @articles[start + i].details.code,
     count_revision: @articles[start + i].count_revision,
     volume: @details.volume,
     number: @details.number,
@@ -299,10 +314,12 @@ pub fn Issue.release(edit self, preview: [Allotment]) -> Bool {
     }
   }
 
-  // Nothing is released on a count, or in an order, that has changed since the preview.
+  // Nothing is released with a manuscript ID, a count or an order that has changed since the
+  // preview.
   claim if result {
     every i in 0..preview.size {
       @articles[start + i].id == preview[i].id
+        and @articles[start + i].details.code == preview[i].code
         and @articles[start + i].count_revision == preview[i].count_revision
     }
   }

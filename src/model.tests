@@ -45,7 +45,16 @@ pub data Paper {
 }
 
 // A page number only means something in its volume.
-pub data Line { code: Text, is_recoded: Bool, changes: Int, volume: Int, number: Int, first: Int, last: Int }
+pub data Line {
+  code: Text,
+  is_recoded: Bool,
+  changes: Int,
+  volume: Int,
+  number: Int,
+  first: Int,
+  last: Int,
+}
+
 pub data MoveOutlook { blocker: Text, freed: List<(Text, Int, Int)>, next_blocker: Text? }
 
 pub data PlainIssue {

@@ -81,6 +81,7 @@ pub fn Office.release_regardless(self, count_revision: Int = 1) {
   shown = @board()
   line = Allotment {
     id: shown.entries[0].id,
+    code: shown.entries[0].details.code,
     count_revision,
     volume: shown.details.volume,
     number: shown.details.number,

@@ -20,6 +20,7 @@ export mutation release(
       and now.details == was.details
       and every i, line in preview {
         was.articles[was.released.size + i].id == line.id
+          and was.articles[was.released.size + i].details.code == line.code
           and was.articles[was.released.size + i].count_revision == line.count_revision
           and now.details.volume == line.volume
           and now.details.number == line.number
@@ -29,9 +30,7 @@ export mutation release(
   claim db.changed_only_issue(old db, issue_id)
 
   saved = after_release(db, user, issue_id, db.issue_to_manage(tx, issue_id), preview)
-  lines = preview.map(
-    line => "{saved.articles[saved.position_of(line.id)].details.code} as {line.span.phrase()}"
-  )
+  lines = preview.map(line => "{line.code} as {line.span.phrase()}")
   db.save_issue(edit tx, issue_id, saved, "released {lines.join(", ")}")
 }
 
@@ -74,6 +73,10 @@ fn what_changed(saved: Issue, preview: [Allotment]) -> Text {
     current = saved.articles[position]
     code = current.details.code
     if saved.is_released(position) { return "{code} has already been released." }
+    if code != line.code {
+      return "{line.code} was changed to {code} after this preview was shown."
+    }
+
     if not current.is_firm() { return "The page count of {code} is no longer firm." }
     if current.count_revision != line.count_revision {
       return "The page count of {code} was changed after this preview was shown. It's now {current.report.pages}."

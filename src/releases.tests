@@ -72,6 +72,7 @@ test "a made-up preview can't jump the blocker, or choose its own pages" {
     office = office_with("4 10? 6")
     lines = office.board().entries.map(it => Allotment {
       id: it.id,
+      code: it.details.code,
       count_revision: Int(it.report.is_firm),
       volume: 58,
       number: 3,
@@ -145,6 +146,21 @@ test "an open preview keeps its numbers when a count changes, until it's updated
     tab.click("Update the preview")
     tab.click("Release pages 101–111")
     expect office.order() == ["A 101–105 released", "B 106–111 released"]
+  })
+}
+
+test "an open preview keeps its manuscript IDs, until it's updated" with test_tabs {
+  play(() => {
+    office = office_with("10")
+    tab = office.manager.open_tab(office.address())
+    tab.click("Preview release")
+    office.correct("A", it => { it.code = "F" })
+    expect becomes_true(10s, () => tab.is_disabled("Release pages 101–110"))
+    expect tab.texts(css("dialog .code")) == ["A"]
+    tab.click("Update the preview")
+    expect tab.texts(css("dialog .code")) == ["F"]
+    tab.click("Release pages 101–110")
+    expect office.order() == ["F 101–110 released"]
   })
 }
 

@@ -44,6 +44,11 @@ pub view EditArticleDialog(issue_id: Text, entry: Entry, on.close) {
         on.close()
       }
     >
+      if entry.standing is :released {
+        <p class="alert">
+          "It has been released as {entry.span.phrase()}, so its manuscript ID is final."
+        </p>
+      }
       <ArticleFields details={edit @draft} saved={entry}/>
       <FormButtons label="Save" on.cancel={on.close()}/>
     </form>
@@ -54,10 +59,19 @@ view ArticleFields(edit details: Draft<ArticleDetails>, saved: Entry? = none, ch
   live loaded = Server.people.editors()
   live editors = @loaded else []
 
+  // A release that comes while the form is open doesn't lock it, so that typing can be taken back.
+  var is_locked = saved?.standing == :released
+
   <Field label="Title" value={edit @details.title} required autocomplete="off"/>
   <Field label="Authors" value={edit @details.authors} autocomplete="off"/>
   <div class="field-pair">
-    <Field label="Manuscript ID" value={edit @details.code} required autocomplete="off"/>
+    <Field
+      label="Manuscript ID"
+      value={edit @details.code}
+      disabled={@is_locked}
+      required
+      autocomplete="off"
+    />
     <label>
       "Kind"
       <select value={edit @details.kind}>
