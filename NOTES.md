@@ -37,7 +37,7 @@
 - An issue that has a release goes on releasing, even in a saved volume that breaks those rules. Only an overlap stops it.
 - An open release preview keeps its numbers until the person updates it.
 - Moving the blocker from its preview is refused if the blocker, the articles or pages that would be freed, or the next to block has changed.
-- A released article's stage, note, title, authors, kind and editor can still be corrected.
+- A released article's stage, note, title, authors, kind and editor can still be corrected. For its title and authors, the history gives the old text and the new.
 - After an issue's first release, its volume, number and first page are fixed. More articles can still be added at its end.
 - A board, and its release preview, warn if its pages don't follow on from the nearest earlier issue of the volume that has articles. They also warn if they don't meet the nearest later one, once that has a release.
 - An article that's added, or moved from another issue, goes last. A new one's count is an estimate.

@@ -69,13 +69,21 @@ export mutation update(
   check_code_is_free(db, user, id, details.code)
   if details.editor_id != was.editor_id { check_editor(tx, details.editor_id) }
   saved.describe_article(position, details)
-  db.save_issue(edit tx, issue_id, saved, edit_summary(db, was, details))
+  summary = edit_summary(db, was, details, saved.is_released(position))
+  db.save_issue(edit tx, issue_id, saved, summary)
   details
 }
 
-fn edit_summary(db: State, was: ArticleDetails, now: ArticleDetails) -> Text {
+fn edit_summary(db: State, was: ArticleDetails, now: ArticleDetails, is_released: Bool) -> Text {
   var summary = "edited {was.code}"
   if now.code != was.code { summary += " (now {now.code})" }
+
+  // A released article may have been cited, so what it used to be called is kept.
+  if is_released {
+    if now.title != was.title { summary += ", title “{was.title}” → “{now.title}”" }
+    if now.authors != was.authors { summary += ", authors “{was.authors}” → “{now.authors}”" }
+  }
+
   if now.editor_id == was.editor_id { return summary }
   match now.editor_id {
     some(id) => "{summary}, and gave it to {account.name_of(db, id)}"

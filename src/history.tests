@@ -34,3 +34,25 @@ test "a long history's second page starts where the first ends" with scenarios, 
     expect tab.texts(css(".history p")).first() == "pia reported on A: 1 → 2 pages"
   })
 }
+
+test "a correction to a released article gives the old text and the new" with scenarios, test_tabs {
+  play(() => {
+    office = office_with("10 4")
+    office.correct("A", it => { (it.title, it.authors) = ("Nickle catalysis", "P. Novak") })
+    office.release(1)
+    office.correct("A", it => { it.title = "Nickel catalysis" })
+    office.correct("A", it => { it.authors = "P. Novák" })
+    office.correct("A", it => {
+      (it.title, it.authors, it.editor_id) = ("Ni", "M. Chen", none)
+    })
+
+    office.correct("B", it => { it.title = "Another paper" })
+    tab = office.editor.open_tab("{office.address()}?show=history")
+    expect tab.texts(css(".history p"))[..4] == [
+      "Managing editor edited B",
+      "Managing editor edited A, title “Nickel catalysis” → “Ni”, authors “P. Novák” → “M. Chen”, and left it with no editor",
+      "Managing editor edited A, authors “P. Novak” → “P. Novák”",
+      "Managing editor edited A, title “Nickle catalysis” → “Nickel catalysis”",
+    ]
+  })
+}
