@@ -3,7 +3,6 @@
 ## Open questions about the spec
 - **May people take any name?** They may, even a colleague's. The history then shows all their changes under that name, and only People tells the two apart. The alternative is that only a managing editor changes names.
 - **Should the sample be removable?** It isn't. One press leaves three made-up issues in Volume 1 for good, so don't load it on a server that will have real issues.
-- **Are two manuscript IDs the same if they only look alike?** No. "JC-1" with a non-breaking hyphen or an invisible space, as pasted from a document, counts as a new one, so a paper could be entered twice. The journal's own format for IDs would settle that.
 - **Is "finished" the same as "firm"?** Not here. Finished is the last stage, and needs a firm count. A count can be firm sooner, and numbering goes by firm counts alone. The board gives both figures.
 - **Can the blocker itself be released, since all before it are firm?** No. Its last page isn't known, and a released article can't be resized.
 - **Do page numbers run on from one issue to the next?** We assume that they run through a volume, as is usual in chemistry. The managing editor sets each issue's first page. An overlap between two issues is refused, and a gap only gets a warning. A journal that starts every issue at page 1 would need that rule removed.
@@ -42,6 +41,7 @@
 - A board, and its release preview, warn if its pages don't follow on from the nearest earlier issue of the volume that has articles. They also warn if they don't meet the nearest later one, once that has a release.
 - An article that's added, or moved from another issue, goes last. A new one's count is an estimate.
 - Every article starts on a new page and has 1 to 999 whole pages. There are no blank pages between articles.
+- A new or changed manuscript ID loses any white space at either end, before its 30 characters are counted. README.md says what it may hold.
 - No two articles share a manuscript ID, ignoring case, and no two issues share a volume and number.
 - Only an issue with no articles can be deleted. Its history is kept, but no screen shows it.
 - Removing an article, moving it to another issue or deleting an issue is refused if anything about it has changed since it was shown. The person can then press again.

@@ -1,10 +1,13 @@
 // One article, as it's saved.
 import time
+import unicode
 import ../share/terms { Kind, Stage }
 
-// A form shows the message that follows each `where`.
+// A form shows the message that follows each `where`. A Code is an ID as it's typed, or as an older
+// build saved it, and `articles.plain_code` says what can be saved now.
 pub type Code = Text
-  where not it.is_blank() and it.char_count() <= 30, "Enter a manuscript ID of up to 30 characters."
+  where not it.is_blank() and (it.char_count() <= 30 or unicode.trim(it).char_count() <= 30),
+    "Enter a manuscript ID of up to 30 characters."
 
 pub type Title = Text
   where not it.is_blank() and it.char_count() <= 400, "Enter a title of up to 400 characters."

@@ -3,7 +3,7 @@ import calls { Edit, Seen }
 import unicode
 import server/backend { Tx, User }
 import ./account
-import ./article { Article, ArticleDetails, PageCount, Report }
+import ./article { Article, ArticleDetails, Code, PageCount, Report }
 import ./issue
 import ./state { State }
 
@@ -19,9 +19,16 @@ export mutation add(
 ) -> Text {
   claim if succeeds {
     (old db).saved_issue(issue_id) is some(was)
+      and Code.of(unicode.trim(added.details.code)) is some(code)
+      and is_plain(code)
       and db.saved_issue(issue_id)?.articles
-        == was.articles
-          + [Article { id: result, details: added.details, report: Report { pages: added.pages } }]
+        == was.articles + [
+          Article {
+            id: result,
+            details: ArticleDetails { ..added.details, code },
+            report: Report { pages: added.pages },
+          },
+        ]
   }
 
   claim db.changed_only_issue(old db, issue_id)
@@ -30,14 +37,15 @@ export mutation add(
   var saved = db.issue_to_manage(tx, issue_id)
   db.check_is_open(saved.details)
   id = tx.new_id()
-  check_code_is_free(db, user, id, added.details.code)
-  check_editor(tx, added.details.editor_id)
-  saved.append(Article { id, details: added.details, report: Report { pages: added.pages } })
+  details = ArticleDetails { ..added.details, code: plain_code(added.details.code) }
+  check_code_is_free(db, user, id, details.code)
+  check_editor(tx, details.editor_id)
+  saved.append(Article { id, details, report: Report { pages: added.pages } })
   db.save_issue(
     edit tx,
     issue_id,
     saved,
-    "added {added.details.code}, at about {added.pages.with_noun("page", "pages")}",
+    "added {details.code}, at about {added.pages.with_noun("page", "pages")}",
   )
   id
 }
@@ -56,6 +64,7 @@ export mutation update(
       and earlier.find(id) is some(at)
       and later.differs_only_at(earlier, at)
       and later.articles[at] == Article { ..earlier.articles[at], details: result }
+      and (result.code == earlier.articles[at].details.code or is_plain(result.code))
   }
 
   claim db.changed_only_issue(old db, issue_id)
@@ -63,12 +72,13 @@ export mutation update(
   var saved = db.issue_to_manage(tx, issue_id)
   position = saved.position_of(id)
   was = copy saved.articles[position].details
-  details = change.over(was)
+  var details = change.over(was)
+  if details.code != was.code { details.code = plain_code(details.code) }
   if details == was { return was }
 
+  saved.describe_article(position, details)
   check_code_is_free(db, user, id, details.code)
   if details.editor_id != was.editor_id { check_editor(tx, details.editor_id) }
-  saved.describe_article(position, details)
   summary = edit_summary(db, was, details, saved.is_released(position))
   db.save_issue(edit tx, issue_id, saved, summary)
   details
@@ -177,6 +187,18 @@ spec fn is_transferred(
         or other == target_id
         or after.saved_issue(other) == before.saved_issue(other)
     }
+}
+
+// Returns a new or changed ID as it's saved. Other characters could make two IDs look the same.
+fn plain_code(typed: Str) -> Code {
+  if Code.of(unicode.trim(typed)) is some(code) and is_plain(code) { return code }
+  fail calls.invalid(
+    "A manuscript ID can only have A to Z, a to z, 0 to 9, hyphens (-), full stops, slashes and underscores."
+  )
+}
+
+fn is_plain(code: Str) -> Bool {
+  code.bytes.all(c => c is 'A'..='Z' | 'a'..='z' | '0'..='9' | '-' | '.' | '/' | '_')
 }
 
 // A manuscript that was entered twice would be printed twice.

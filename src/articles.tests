@@ -138,7 +138,7 @@ test "until it's released, a manuscript ID can be corrected, but not to one that
     office = office_with("4 6")
     office.with_issue(4, 200).add("Z", "3")
     entry = office.entry("A")
-    for code in ["b", "z", "a"] {
+    for code in ["b", " z ", "a"] {
       change = Edit.of(entry.details, ArticleDetails { ..entry.details, code })
       correcting = Server.articles.update(office.issue_id, entry.id, change)
       if code == "a" {

@@ -193,12 +193,13 @@ test "the contents, and their spreadsheet, have only released pages" with test_t
 test "the spreadsheet keeps its subscripts and accents when it's opened in Excel" with test_tabs {
   play(() => {
     office = office_with("")
-    office.add("CO₂-Novák", "4")
+    office.add("A", "4")
+    office.correct("A", it => { (it.title, it.authors) = ("CO₂", "Novák") })
     office.release(1)
     tab = office.editor.open_tab("{office.address()}?show=contents")
     tab.click("Download CSV")
     sheet = tab.downloads()[0].body.utf8_lossy()
     expect sheet.starts_with("\u{feff}Manuscript,Kind,Title,Authors,First page,Last page\r\n")
-    expect sheet.lines()[1..] == ["CO₂-Novák,Article,Paper CO₂-Novák,,101,104"]
+    expect sheet.lines()[1..] == ["A,Article,CO₂,Novák,101,104"]
   })
 }

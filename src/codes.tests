@@ -1,7 +1,10 @@
 // What a manuscript ID may hold.
+import test_tabs { css }
 import server/scenarios
-import ./main { play }
-import ./office { Office, office_with }
+import ./article { ArticleDetails }
+import ./issue { issue_of }
+import ./main { play, play_on }
+import ./office { Office, office_at, office_with }
 
 with scenarios
 
@@ -18,6 +21,53 @@ test "a paper can't be entered again under an ID that only looks the same" {
     for code in [" JC-2 ", "ja-2027-00123x.R1", "10.1021/ja_1"] { office.add(code, "4?") }
     expect office.board().entries.map(it => Text(it.details.code))
       == ["JC-1", "JC-2", "ja-2027-00123x.R1", "10.1021/ja_1"]
+  })
+}
+
+test "the form says what's allowed, and spaces don't count towards an ID's length" with test_tabs {
+  play(() => {
+    office = office_with("")
+    tab = office.manager.open_tab(office.address())
+    tab.click("Add article")
+    tab.type("Title", "Paper A")
+    tab.type("Estimated pages", "4")
+    for (code, message) in [
+      ("JC 2", allowed),
+      ("\u{a0}", "Enter a manuscript ID of up to 30 characters."),
+      ("7".repeat(31), "Enter a manuscript ID of up to 30 characters."),
+    ] {
+      tab.type("Manuscript ID", code)
+      tab.click("Add to the end")
+      expect tab.is_visible(message)
+    }
+
+    tab.type("Manuscript ID", " {"7".repeat(30)} ")
+    tab.click("Add to the end")
+    expect office.order() == ["{"7".repeat(30)} 101–104 blocking"]
+  })
+}
+
+test "an ID that an older build saved stays, as its article is edited, moved and released"
+    with test_tabs {
+  code: Str = each("JC\u{2011}1", " JC-1 ", "JC-\n1")
+  var saved = issue_of("4 6", number: 4, first_page: 200)
+  saved.describe_article(0, ArticleDetails { code, title: "Paper A" })
+  play_on([saved], () => {
+    four = office_at("Vol. 58, No. 4")
+    tab = four.manager.open_tab(four.address())
+    tab.click(css(".order li:first-child button[aria-label^=More]"))
+    tab.click("Edit or reassign")
+    tab.type("Title", "Nickel catalysis")
+    tab.click("Save")
+    expect four.entry(code).details.title == "Nickel catalysis"
+    expect four.correct(code, it => { it.code = "JC 2" }) fails e and e.message == allowed
+
+    three = four.with_issue(3, 101)
+    four.move(code, none)
+    four.transfer(code, three)
+    three.release(1)
+    three.correct(code, it => { it.authors = "P. Novák" })
+    expect three.order() == ["{code} 101–104 released"]
   })
 }
 
