@@ -116,3 +116,28 @@ test "an invitation that's been withdrawn lets nobody in" with scenarios {
     expect admin.send(Server.people.list()).map(it => it.email) == ["admin@example.com"]
   })
 }
+
+// ## Names
+
+fn rename(person: TestClient, name: Str) {
+  _ = person.send(Server.account.rename(Edit.of(person.send(Server.account.me()).name, name)))
+}
+
+test "nobody is renamed or invited under a colleague's name, even if they've left" with scenarios {
+  play(() => {
+    ((pia, pia_id), (raj, _), admin) = (invited("pia"), invited("raj"), signed_in("admin"))
+    rename(pia, "Pia")
+    if each(false, true) { admin.send(Server.people.set_disabled(pia_id, true)) }
+
+    (taken, since) = ("Another account has that name.", checkpoint())
+    for name in ["Pia", " pia "] { expect rename(raj, name) fails e and e.message == taken }
+    expect admin.send(Server.people.invite("PIA", "new@example.com", :viewer)) fails e
+      and e.message == taken
+    wait(1m)
+    expect since.outgoing_calls("MAIL").is_empty()
+
+    for name in ["RAJ", "Pia K."] { rename(raj, name) }
+    expect admin.send(Server.people.list()).map(it => it.name).sorted()
+      == ["Managing editor", "Pia", "Pia K."]
+  })
+}
