@@ -4,6 +4,7 @@ part access
 part proofs/state
 
 import calls
+import unicode
 import server/backend { User }
 import server/members
 import server/saved_state { Tx }
@@ -69,6 +70,15 @@ pub State is saved_state.Stored {
       only_own_name or is_managing,
     )
     proved require kept_names
+
+    // Older builds let two people have one name, so this is about the names that change.
+    are_distinct = names.all_changes(before.names, (member_id, was, now) => {
+      name = now else return true
+      was == name or not after.is_name_of_another(member_id, name)
+    })
+
+    kept_distinct = tx.keeps_rule("nobody is given another account's name", are_distinct)
+    proved require kept_distinct
 
     only_reports = issues.all_changes(before.issues, (_, was, now) => {
       was is some(earlier)
@@ -180,6 +190,18 @@ fn revisions_follow(was: Issue?, articles: [Article]) -> Bool {
 
 fn arrivals(was: Issue?, now: Issue) -> List<Article> {
   now.articles.filter(it => not (was is some(earlier) and earlier.has(it.id)))
+}
+
+// People who are invited, or who have left, have names too.
+pub fn State.is_name_of_another(self, user_id: Str, name: Str) -> Bool {
+  claim result == any id: Text {
+    id != user_id
+      and @names.row(id) is some(other)
+      and unicode.name_key(other) == unicode.name_key(name)
+  }
+
+  wanted = unicode.name_key(name)
+  @names.all().to_list().any(((id, other)) => id != user_id and unicode.name_key(other) == wanted)
 }
 
 fn State.issues_with(self, article_id: Str) -> Int {

@@ -69,6 +69,17 @@ test "only a managing editor can set someone else's name" {
   expect broken_by_manager(it => it.names.put("ann", "Ann")) is none
 }
 
+test "nobody is given another account's name" {
+  for (name, is_taken) in [("Pia", true), (" pIA\u{a0}", true), ("Pia K.", false)] {
+    broken = broken_by_manager(current => {
+      current.names.put("pia", "Pia")
+      current.names.put("raj", name)
+    })
+
+    expect broken == (if is_taken { some("nobody is given another account's name") } else { none })
+  }
+}
+
 const roles_rule = "a production editor only reports, and a viewer changes nothing"
 
 test "only a managing editor can add an issue" {
