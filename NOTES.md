@@ -1,7 +1,6 @@
 # Notes
 
 ## Open questions about the spec
-- **May people take any name?** They may, even a colleague's. The history then shows all their changes under that name, and only People tells the two apart. The alternative is that only a managing editor changes names.
 - **Should the sample be removable?** It isn't. One press leaves three made-up issues in Volume 1 for good, so don't load it on a server that will have real issues.
 - **Is "finished" the same as "firm"?** Not here. Finished is the last stage, and needs a firm count. A count can be firm sooner, and numbering goes by firm counts alone. The board gives both figures.
 - **Can the blocker itself be released, since all before it are firm?** No. Its last page isn't known, and a released article can't be resized.
@@ -24,6 +23,7 @@
 9. A viewer changes nothing but their own account.
 10. A production editor reports on their own articles, and on those that have no editor. They change nothing else in an issue.
 11. Only a managing editor sets up issues, adds and assigns articles, sets the running order, releases pages, manages people and sees their email addresses.
+12. Nobody is renamed or invited under a name that another account has, ignoring case and spaces at either end. That includes people who are invited or have left.
 
 ## Other rules that a user would notice
 - A release may stop short of all that's ready. A change behind its last article, or to a stage or a note, doesn't stop it. Nor does a corrected title. It's stopped if its articles' order or manuscript IDs, or the issue's volume, number or first page, aren't those that it showed.
@@ -49,4 +49,5 @@
 - Making a count firm clears the date by which it was expected. Dates go by the reader's calendar, and one that has passed only gets a warning. Its year is shown unless that's this year.
 - An article leaves its editor's desk once it's both finished and released. If the editor leaves, it stays theirs until the managing editor reassigns it.
 - People can change their own names, and the history shows who made each change by their present one. A line's text, such as whom an article was given to, keeps the name of the time.
+- Two people who were saved with one name may each keep it. A withdrawn invitation frees its name. If "Managing editor" is taken, a new ADMIN_EMAIL's account is "Managing editor 2", and so on.
 - The sample can only be loaded while there are no issues. Its released pages are as permanent as any.

@@ -1,5 +1,6 @@
 // Joining, signing in, and a user's own account.
 import calls { Edit }
+import error
 import server/backend { Password, Session, Tx, User }
 import ../share/joining { anyone_may_join }
 import ../share/roles { Role }
@@ -10,6 +11,15 @@ pub type UserName = state.UserName
 
 pub fn name_of(db: State, user_id: Str) -> UserName {
   db.names.get(user_id) else "Someone who has left"
+}
+
+const name_is_taken = "Another account has that name."
+
+// The history goes by names, so no two accounts may be given the same one.
+pub fn set_name(edit db: State, user_id: Str, name: UserName) {
+  if db.names.get(user_id) == name { return }
+  if db.is_name_of_another(user_id, name) { fail calls.invalid(name_is_taken) }
+  db.names.put(user_id, name)
 }
 
 pub data Profile { name: UserName, role: Role, has_desk: Bool, may_manage: Bool }
@@ -25,7 +35,7 @@ export query me(user: User, db: State) -> Profile {
 
 export mutation rename(edit db: State, edit tx: Tx, change: Edit<UserName>) -> UserName {
   name = change.over(db.names.get(tx.user_id) else panic("every account has a name"))
-  db.names.put(tx.user_id, name)
+  set_name(edit db, tx.user_id, name)
   name
 }
 
@@ -45,7 +55,7 @@ export mutation join(
   if not anyone_may_join { fail calls.forbidden("You need an invitation to join.") }
   account_mail.check_can_send()
   backend.sign_up_with_code(edit session, email, password, code, database, (draft, user) => {
-    draft.state.names.insert(user.id, name)
+    set_name(edit draft.state, user.id, name) catch _ { fail error.conflict(name_is_taken) }
   })
 }
 

@@ -21,8 +21,23 @@ pub fn add_first_admin() {
     "ADMIN_PASSWORD",
     database,
     Role.managing_editor.rank,
-    (draft, admin) => { draft.state.names.insert(admin.id, "Managing editor") },
+    (draft, admin) => {
+      draft.state.names.insert(admin.id, free_admin_name(draft.state, admin.id))
+    },
   )
+}
+
+// A name that's taken mustn't stop an admin from being added, so it gets a number.
+fn free_admin_name(db: State, id: Str) -> UserName {
+  claim not db.is_name_of_another(id, result)
+
+  var name: UserName = "Managing editor", number = 1
+  while db.is_name_of_another(id, name) {
+    number += 1
+    name = "Managing editor {number}"
+  }
+
+  name
 }
 
 pub data Person {
@@ -74,7 +89,7 @@ Invitation is backend.Change {
   fn save(self, staff: Staff, edit db: State, edit tx: Tx) {
     member = password_reset.invite(edit tx, @email, members.as_staff(staff), database)
     members.set_role(edit tx, member.id, @role.rank, members.as_staff(staff), database)
-    db.names.put(member.id, @name)
+    account.set_name(edit db, member.id, @name)
   }
 }
 

@@ -1,6 +1,6 @@
 import calls { Edit }
 import test_tabs { open_tab }
-import server/scenarios { TestClient, anonymous, checkpoint, wait }
+import server/scenarios { TestClient, anonymous, checkpoint, start, wait }
 import ./account { mailed_code, signed_in }
 import ./article { Report }
 import ./history
@@ -139,5 +139,34 @@ test "nobody is renamed or invited under a colleague's name, even if they've lef
     for name in ["RAJ", "Pia K."] { rename(raj, name) }
     expect admin.send(Server.people.list()).map(it => it.name).sorted()
       == ["Managing editor", "Pia", "Pia K."]
+  })
+}
+
+test "an invitation holds its name until it's withdrawn, and can be sent again"
+    with scenarios, test_tabs {
+  play(() => {
+    (raj, admin) = (invited("raj").0, signed_in("admin"))
+    for name in ["Ann", "Ann", "ANN"] {
+      admin.send(Server.people.invite(name, "ann@example.com", :viewer))
+    }
+
+    expect admin.send(Server.people.invite("Raj", "ann@example.com", :viewer)) fails e
+      and e.kind is :invalid
+
+    tab = raj.open_tab("/account")
+    tab.type("Your name", "Ann")
+    tab.click("Save name")
+    expect tab.is_visible("Another account has that name.")
+    admin.send(Server.people.withdraw(id_of(admin, "ann")))
+    tab.click("Save name")
+    expect raj.send(Server.account.me()).name == "Ann"
+  })
+}
+
+test "each ADMIN_EMAIL's managing editor gets a name of their own" with scenarios {
+  play(() => {
+    for name in ["second", "third"] { start(["ADMIN_EMAIL={name}@example.com"]) }
+    expect signed_in("third").send(Server.people.list()).map(it => it.name).sorted()
+      == ["Managing editor", "Managing editor 2", "Managing editor 3"]
   })
 }

@@ -4,12 +4,14 @@ import calls { CallError, Edit }
 import sim
 import tasks
 import server/scenarios
+import ./account
 import ./article { Report }
 import ./articles
 import ./issue { issue_of }
 import ./main { play, play_on }
 import ./office { Office, as_seen, office_at, office_with }
 import ./order
+import ./people
 import ./releases
 import ./reports
 
@@ -118,5 +120,20 @@ test "when two transfers of an article race, it ends up in exactly one issue" (_
     } else {
       expect office.order() + next.order() + later.order() == ["A 301–304 blocking"]
     }
+  })
+}
+
+test "when a new name and an invitation race for one name, exactly one of them gets it" (
+  _seed: sim.Seed,
+) {
+  set_time_limit(5m)
+  play(() => {
+    office = office_at("")
+    renaming = Server.account.rename(Edit.of("pia", "Ann"))
+    inviting = Server.people.invite("ann", "ann@example.com", :viewer)
+    is_renamed =
+      first_wins(() => { _ = office.editor.send(renaming) }, () => office.manager.send(inviting))
+    expect office.manager.send(Server.people.list()).map(it => it.name).sorted()
+      == (if is_renamed { ["Ann", "Managing editor"] } else { ["Managing editor", "ann", "pia"] })
   })
 }

@@ -201,7 +201,11 @@ pub fn State.is_name_of_another(self, user_id: Str, name: Str) -> Bool {
   }
 
   wanted = unicode.name_key(name)
-  @names.all().to_list().any(((id, other)) => id != user_id and unicode.name_key(other) == wanted)
+  @names.all()
+    .keys()
+    .any(
+      id => id != user_id and @names.get(id) is some(other) and unicode.name_key(other) == wanted
+    )
 }
 
 fn State.issues_with(self, article_id: Str) -> Int {

@@ -1,5 +1,6 @@
 // These tests break each rule in `State.rules` on purpose. The mutations never do, so nothing else
 // would notice if a rule were weakened or removed.
+import ./account
 import ./article { ArticleDetails, Report }
 import ./issue { issue_of }
 
@@ -78,6 +79,14 @@ test "nobody is given another account's name" {
 
     expect broken == (if is_taken { some("nobody is given another account's name") } else { none })
   }
+}
+
+test "two people who were saved with one name can each keep it, or take another" {
+  var db = State {}
+  for id in ["pia", "raj"] { db.names.put(id, "Pia") }
+  account.set_name(edit db, "raj", "Pia")
+  account.set_name(edit db, "raj", "Raj")
+  expect account.set_name(edit db, "raj", "Pia") fails _
 }
 
 const roles_rule = "a production editor only reports, and a viewer changes nothing"
