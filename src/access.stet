@@ -31,6 +31,19 @@ pub fn State.issue_in_the_way(self, _user: User, id: Str, changed: Issue) -> Iss
   @issue_overlapping(id, changed)
 }
 
+// Says what an issue's first release has to wait for.
+pub fn State.wait_for_turn(self, _user: User, details: IssueDetails) -> Hold? {
+  claim (result is none) == @is_turn_of(details)
+
+  volumes.wait_for_turn(details, @issues_in(details.volume))
+}
+
+pub fn State.check_is_open(self, _user: User, details: IssueDetails) {
+  claim fails == @is_closed(details)
+
+  volumes.check_is_open(details, @issues_in(details.volume))
+}
+
 // Returns a page of an issue's history, newest first.
 pub fn State.history(
   self,

@@ -35,7 +35,7 @@ export mutation add(
   claim db.changed_only_articles(old db, issue_id)
 
   var saved = db.issue_to_manage(tx, issue_id)
-  db.check_is_open(saved.details)
+  db.check_is_open(user, saved.details)
   id = tx.new_id()
   details = ArticleDetails { ..added.details, code: plain_code(added.details.code) }
   check_code_is_free(db, user, id, details.code)
@@ -135,6 +135,7 @@ export mutation remove(
 
 // Moves an article to the end of another issue.
 export mutation transfer(
+  user: User,
   edit db: State,
   edit tx: Tx,
   issue_id: Text,
@@ -150,7 +151,7 @@ export mutation transfer(
   var source = db.issue_to_manage(tx, issue_id), target = db.issue_to_manage(tx, target_id)
   if target_id == issue_id { fail calls.invalid("It's in that issue already.") }
 
-  db.check_is_open(target.details)
+  db.check_is_open(user, target.details)
   moved = source.remove(source.position_of(id))
   check_as_shown(moved, seen)
   target.append(moved)

@@ -81,7 +81,7 @@ export mutation delete(edit db: State, edit tx: Tx, id: Text, seen: Seen<IssueDe
 }
 
 fn check_number_is_free(db: State, user: User, details: IssueDetails) {
-  db.check_is_open(details)
+  db.check_is_open(user, details)
   if db.issue_numbered(user, details.volume, details.number) is not none {
     fail calls.invalid("{details.name()} already exists.")
   }

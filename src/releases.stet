@@ -47,7 +47,7 @@ fn after_release(db: State, user: User, id: Str, take saved: Issue, preview: [Al
   if preview.is_empty() { fail calls.invalid("There's nothing to release.") }
   is_first = not saved.has_release()
   if not saved.release(preview) { fail calls.invalid(what_changed(saved, preview)) }
-  if is_first and db.wait_for_turn(saved.details) is some(hold) {
+  if is_first and db.wait_for_turn(user, saved.details) is some(hold) {
     fail calls.invalid(hold.reason())
   }
 

@@ -242,19 +242,6 @@ fn State.issue_overlapping(self, id: Str, changed: Issue) -> Issue? {
 
 // ## The order of a volume
 
-// Says what an issue's first release has to wait for.
-pub fn State.wait_for_turn(self, details: IssueDetails) -> Hold? {
-  claim (result is none) == @is_turn_of(details)
-
-  volumes.wait_for_turn(details, @issues_in(details.volume))
-}
-
-pub fn State.check_is_open(self, details: IssueDetails) {
-  claim fails == @is_closed(details)
-
-  volumes.check_is_open(details, @issues_in(details.volume))
-}
-
 // Whether every lower-numbered issue of the volume is fully released, and this one starts on the
 // page after their last.
 pub spec fn State.is_turn_of(self, details: IssueDetails) -> Bool {
@@ -326,7 +313,7 @@ pub spec fn State.changed_only_articles(self, before: State, id: Str) -> Bool {
 pub fn State.add_issue(edit self, edit tx: Tx, take added: Issue, summary: Str) -> Text {
   id = tx.new_id()
   if @issue_overlapping(id, added) is not none
-      or (added.has_release() and @wait_for_turn(added.details) is not none) {
+      or (added.has_release() and volumes.wait_for_turn(added.details, @issues_in(added.details.volume)) is not none) {
     panic("only the sample's issues start out with released pages, and those run on")
   }
 

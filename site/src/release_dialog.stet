@@ -90,7 +90,7 @@ view WhatCloses(issue: Board) {
   live details = issue.details
 
   if @details.number > 1 and issue.entries.all(entry => entry.standing is not :released) {
-    <p class="alert closing">
+    <p class="alert">
       if issue.closes is some(name) { "This closes {name}, so no more articles can go in it. " }
       "No issue of Vol. {@details.volume} can then be given a number below {@details.number}."
     </p>
