@@ -313,7 +313,8 @@ pub spec fn State.changed_only_articles(self, before: State, id: Str) -> Bool {
 pub fn State.add_issue(edit self, edit tx: Tx, take added: Issue, summary: Str) -> Text {
   id = tx.new_id()
   if @issue_overlapping(id, added) is not none
-      or (added.has_release() and volumes.wait_for_turn(added.details, @issues_in(added.details.volume)) is not none) {
+      or (added.has_release()
+        and volumes.wait_for_turn(added.details, @issues_in(added.details.volume)) is not none) {
     panic("only the sample's issues start out with released pages, and those run on")
   }
 

@@ -47,8 +47,9 @@ pub spec fn State.runs_on(self, volume: Int) -> Bool {
   }
 }
 
-// A volume with no release runs on, and `State.rules` gives these three facts about every change.
-// So only a volume that an older build saved can have a gap.
+// The harm that the rules about a volume's order are there to prevent. A volume with no release
+// runs on, and `State.rules` gives these three facts about every change. So only a volume that an
+// older build saved can have a gap.
 pub proof fn volumes_keep_running_on(before: State, after: State, volume: Int) {
   require first_releases_follow_on(before, after) and closed_numbers_stay_closed(before, after)
   require every id: Text {
@@ -58,4 +59,24 @@ pub proof fn volumes_keep_running_on(before: State, after: State, volume: Int) {
   }
 
   claim if before.runs_on(volume) { after.runs_on(volume) }
+}
+
+// The same from a reader's side, and with none of the helpers that the server uses. An issue's
+// first released page comes after all the pages of each earlier issue, and just after those of one.
+pub proof fn no_page_is_skipped(db: State, id: Text, earlier_id: Text) {
+  claim if db.saved_issue(id) is some(later)
+      and db.saved_issue(earlier_id) is some(earlier)
+      and db.runs_on(later.details.volume)
+      and earlier.details.volume == later.details.volume
+      and earlier.details.number < later.details.number
+      and later.released.first() is some(opening) {
+    earlier.released.size == earlier.articles.size
+      and earlier.released.last() is some(closing)
+      and closing.last < opening.first
+      and any other_id: Text {
+        db.saved_issue(other_id) is some(other)
+          and other.details.volume == later.details.volume
+          and other.released.last()?.last == opening.first - 1
+      }
+  }
 }
