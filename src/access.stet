@@ -18,9 +18,27 @@ pub fn State.all_issues(self, _user: User) -> List<(Text, Issue)> {
   @issues.all_by(it => it.number).to_list()
 }
 
-// The same, for one volume.
-pub fn State.issues_in_volume(self, _user: User, volume: Int) -> List<(Text, Issue)> {
-  @issues_in(volume)
+// Returns each volume that has any issues, in order.
+pub fn State.all_volumes(self, _user: User) -> List<Volume> {
+  claim every volume in result { @is_saved_as(volume) }
+
+  numbers = Set.of(@issues.all_by(it => it.number).map(row => row.value().details.volume))
+  var laid_out = List<Volume>()
+  for number in numbers { laid_out.push(@lay_out(number)) }
+  laid_out
+}
+
+// Returns an issue's volume, and its position there.
+pub fn State.volume_of(self, _user: User, id: Str) -> (Volume, Size) {
+  claim if succeeds {
+    @is_saved_as(result.0)
+      and result.1 < result.0.issues.size
+      and result.0.issues[result.1].id == id
+  }
+
+  volume = @lay_out(@find_issue(id).details.volume)
+  at = volume.issues.find_where(it => it.id == id) else panic("a volume has all its issues")
+  (volume, at)
 }
 
 pub fn State.issue_numbered(self, _user: User, volume: Int, number: Int) -> (Text, Issue)? {
@@ -53,6 +71,23 @@ pub fn State.history(
   size: Size,
 ) -> store.Page<Event> {
   @events.all().under(issue_id).reversed().page(cursor, size, (_, event) => some(copy event))
+}
+
+fn State.lay_out(self, number: Int) -> Volume {
+  claim @is_saved_as(result)
+
+  Volume(@issues_in(number))
+}
+
+// Whether `volume` has only saved issues, and all that share a volume with them.
+pub spec fn State.is_saved_as(self, volume: Volume) -> Bool {
+  every placed in volume.issues {
+    @issues.row(placed.id) == placed.saved and every id: Text {
+      if @issues.row(id) is some(saved) and saved.details.volume == placed.saved.details.volume {
+        volume.issues.any(it => it.id == id)
+      }
+    }
+  }
 }
 
 fn State.issues_in(self, volume: Int) -> List<(Text, Issue)> {

@@ -8,7 +8,7 @@ import ./article
 import ./issue { Issue, IssueDetails }
 import ./numbering
 import ./state { State }
-import ./volumes
+import ./volumes { Placed, Volume }
 
 pub type ArticleDetails = article.ArticleDetails
 pub type Allotment = issue.Allotment
@@ -41,6 +41,7 @@ pub data Board {
   key id: Text,
   name: Text,
   details: IssueDetails,
+  first_page: Size,
   entries: List<Entry>,
   releasable: List<Allotment>,
   hold: Hold?,
@@ -52,39 +53,44 @@ pub data Board {
 
 export query get(user: User, db: State, issue_id: Text) -> Board {
   claim if succeeds {
-    db.saved_issue(issue_id) is some(shown)
-      and result
-        == describe(db, user, issue_id, shown, db.issues_in_volume(user, shown.details.volume))
+    db.volume_of(user, issue_id) is (shown, at) and result == describe(db, user, shown, at)
   }
 
-  saved = db.issue(user, issue_id)
-  describe(db, user, issue_id, saved, db.issues_in_volume(user, saved.details.volume))
+  (volume, at) = db.volume_of(user, issue_id)
+  describe(db, user, volume, at)
 }
 
 // The boards of the issues that still have pages to release.
 export query in_production(user: User, db: State) -> List<Board> {
-  all = db.all_issues(user)
-  all
-    .filter(((_, saved)) => not saved.is_complete())
-    .map(((id, saved)) => describe(db, user, id, saved, all))
+  var boards = List<Board>()
+  for volume in db.all_volumes(user) {
+    for at, placed in volume.issues {
+      if not placed.saved.is_complete() { boards.push(describe(db, user, volume, at)) }
+    }
+  }
+
+  boards
 }
 
 // The running order as it would be with the blocker at the end. Nothing is saved.
 export query if_blocker_moved(user: User, db: State, issue_id: Text) -> List<Entry> {
-  var imagined = db.issue(user, issue_id)
-  imagined.move_blocker_to_end()
-  hold = volumes.hold_on(imagined, db.issues_in_volume(user, imagined.details.volume))
-  entries(db, user, imagined, hold is not none)
+  (volume, at) = db.volume_of(user, issue_id)
+  var moved = copy volume.issues[at].saved
+  moved.move_blocker_to_end()
+  imagined = Placed(issue_id, moved, volume.issues[at].first_page)
+  entries(db, user, imagined, volume.hold_on(imagined) is not none)
 }
 
-fn describe(db: State, user: User, id: Str, saved: Issue, others: [(Text, Issue)]) -> Board {
-  proved require db.lists_volume(others, saved.details.volume)
+fn describe(db: State, user: User, volume: Volume, at: Size) -> Board {
+  require at < volume.issues.size
+  proved require db.is_saved_as(volume)
+  spec shown = volume.issues[at]
   spec rows = result.entries
-  claim lists(saved, result.hold is not none, rows)
+  claim result.first_page == shown.first_page and lists(shown, result.hold is not none, rows)
 
   // Nothing is offered until it's the issue's turn, and after that only an overlap holds it.
   claim (result.hold is none | some(:overlap(_)))
-    == (saved.has_release() or db.is_turn_of(saved.details))
+    == (shown.saved.has_release() or db.is_turn_of(shown.saved.details))
   claim if result.hold is not none { result.releasable.is_empty() }
 
   // The figures at the top of the board agree with the rows below them.
@@ -94,13 +100,13 @@ fn describe(db: State, user: User, id: Str, saved: Issue, others: [(Text, Issue)
       and held.waiting == rows.count(it => it.standing is :waiting)
       and held.finished
         == rows.count(it => it.standing is :waiting and it.report.stage is :finished)
-      and held.if_moved == move_preview(saved)
+      and held.if_moved == move_preview(shown)
   } else {
     every row in rows { row.report.is_firm }
   }
 
   // A release's preview shows the rows that are ready, and sends back `releasable`.
-  spec start = saved.released.size
+  spec start = shown.saved.released.size
   claim every i, row in rows {
     (row.standing is :ready) == (start <= i < start + result.releasable.size)
   }
@@ -109,44 +115,47 @@ fn describe(db: State, user: User, id: Str, saved: Issue, others: [(Text, Issue)
     line.id == rows[start + i].id
       and line.code == rows[start + i].details.code
       and line.span == rows[start + i].span
-      and line.count_revision == saved.articles[start + i].count_revision
+      and line.count_revision == shown.saved.articles[start + i].count_revision
   }
 
-  hold = volumes.hold_on(saved, others)
-  listed = entries(db, user, saved, hold is not none)
-  proof waiting_rows_add_up(saved, hold is not none, listed)
+  placed = volume.issues[at]
+  saved = placed.saved
+  hold = volume.hold_on(placed)
+  listed = entries(db, user, placed, hold is not none)
+  proof waiting_rows_add_up(placed, hold is not none, listed)
   Board {
-    id,
+    id: placed.id,
     name: saved.details.name(),
     details: saved.details,
-    hold_up: hold_up(saved, listed),
+    first_page: placed.first_page,
+    hold_up: hold_up(placed, listed),
     entries: listed,
-    releasable: if hold is none { saved.releasable() } else { [] },
+    releasable: if hold is none { placed.releasable() } else { [] },
     hold,
-    closes: volumes.would_close(saved, others),
+    closes: volume.would_close(saved),
     is_complete: saved.is_complete(),
     may_manage: state.may_manage(user.role),
   }
 }
 
 // Whether `rows` are the issue's articles in order, each with the right pages and standing.
-pub spec fn lists(saved: Issue, is_held: Bool, rows: [Entry]) -> Bool {
+pub spec fn lists(placed: Placed, is_held: Bool, rows: [Entry]) -> Bool {
+  saved = placed.saved
   rows.size == saved.articles.size and every i, row in rows {
     row.id == saved.articles[i].id
       and row.details == saved.articles[i].details
       and row.report == saved.articles[i].report
       and row.standing == standing(saved, is_held, i)
-      and row.span.first
-        == (if i == 0 { saved.details.first_page } else { rows[i - 1].span.last + 1 })
+      and row.span.first == (if i == 0 { placed.first_page } else { rows[i - 1].span.last + 1 })
       and row.span.last == row.span.first + row.report.pages - 1
       and (i >= saved.released.size or row.span == saved.released[i])
   }
 }
 
-pub fn entries(db: State, user: User, saved: Issue, is_held: Bool) -> List<Entry> {
-  claim lists(saved, is_held, result)
+pub fn entries(db: State, user: User, placed: Placed, is_held: Bool) -> List<Entry> {
+  claim lists(placed, is_held, result)
 
-  spans = saved.spans()
+  saved = placed.saved
   var listed = List<Entry>()
   for position, it in saved.articles {
     listed.push(Entry {
@@ -154,7 +163,7 @@ pub fn entries(db: State, user: User, saved: Issue, is_held: Bool) -> List<Entry
       details: it.details,
       report: it.report,
       editor: it.details.editor_id.map(id => account.name_of(db, id)),
-      span: spans[position],
+      span: placed.spans[position],
       standing: standing(saved, is_held, position),
       may_report: state.may_report(user.id, user.role, it),
     })
@@ -183,37 +192,39 @@ fn standing(saved: Issue, is_held: Bool, position: Size) -> Standing {
   if saved.articles[position].is_firm() { :waiting } else { :estimated }
 }
 
-fn hold_up(saved: Issue, listed: [Entry]) -> HoldUp? {
-  require listed.size == saved.articles.size
-  spec position = numbering.reach(saved.articles)
-  claim (result is none) == every it in saved.articles { it.report.is_firm }
+fn hold_up(placed: Placed, listed: [Entry]) -> HoldUp? {
+  require listed.size == placed.saved.articles.size
+  spec articles = placed.saved.articles
+  spec position = numbering.reach(articles)
+  claim (result is none) == every it in articles { it.report.is_firm }
   claim if result is some(held) {
     held.blocker == listed[position]
-      and held.waiting == saved.articles[position + 1..].count(it => it.report.is_firm)
-      and held.finished == saved.articles[position + 1..].count(it => it.report.stage is :finished)
-      and held.if_moved == move_preview(saved)
+      and held.waiting == articles[position + 1..].count(it => it.report.is_firm)
+      and held.finished == articles[position + 1..].count(it => it.report.stage is :finished)
+      and held.if_moved == move_preview(placed)
   }
 
-  waiting = numbering.waiting(saved.articles)
+  waiting = numbering.waiting(placed.saved.articles)
 
   // A finished article is always firm, so none is lost by counting only those that wait.
   prove waiting.count(it => it.is_finished())
-    == saved.articles[position..].count(it => it.report.stage is :finished)
+    == articles[position..].count(it => it.report.stage is :finished)
   HoldUp {
-    blocker: listed[try saved.blocker()],
+    blocker: listed[try placed.saved.blocker()],
     waiting: waiting.size,
     finished: waiting.count(it => it.is_finished()),
-    if_moved: try move_preview(saved),
+    if_moved: try move_preview(placed),
   }
 }
 
-pub fn move_preview(saved: Issue) -> MovePreview? {
-  claim (result is none) == every it in saved.articles { it.report.is_firm }
-  claim if result is some(preview) { previews_move(saved, preview) }
+pub fn move_preview(placed: Placed) -> MovePreview? {
+  claim (result is none) == every it in placed.saved.articles { it.report.is_firm }
+  claim if result is some(preview) { previews_move(placed, preview) }
 
+  saved = placed.saved
   position = try saved.blocker()
   freed = saved.freed_by_moving_blocker()
-  spans = numbering.spans(saved.spans()[position].first, freed)
+  spans = numbering.spans(placed.spans[position].first, freed)
   MovePreview {
     blocker_id: saved.articles[position].id,
     freed: List.filled_by(freed.size, i => Freed { id: freed[i].id, span: spans[i] }),
@@ -223,7 +234,8 @@ pub fn move_preview(saved: Issue) -> MovePreview? {
 
 // Whether `preview` has the firm articles that directly follow the blocker, numbered from where it
 // starts, and then the first that isn't firm.
-pub spec fn previews_move(saved: Issue, preview: MovePreview) -> Bool {
+pub spec fn previews_move(placed: Placed, preview: MovePreview) -> Bool {
+  saved = placed.saved
   start = numbering.reach(saved.articles)
   end = start + 1 + preview.freed.size
   end <= saved.articles.size
@@ -234,7 +246,7 @@ pub spec fn previews_move(saved: Issue, preview: MovePreview) -> Bool {
       freed.id == saved.articles[start + 1 + i].id
         and saved.articles[start + 1 + i].report.is_firm
         and freed.span.first
-          == (if i == 0 { saved.spans()[start].first } else { preview.freed[i - 1].span.last + 1 })
+          == (if i == 0 { placed.spans[start].first } else { preview.freed[i - 1].span.last + 1 })
         and freed.span.last == freed.span.first + saved.articles[start + 1 + i].report.pages - 1
     }
 }

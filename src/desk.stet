@@ -5,7 +5,6 @@ import server/backend { User }
 import ./board { Entry }
 import ./numbering
 import ./state { State }
-import ./volumes
 
 // `frees` is how many other articles could be numbered if this one's count became firm.
 pub data DeskItem {
@@ -21,25 +20,26 @@ pub DeskItem is fields.Fields
 // Blockers come first, and then the other counts that aren't firm. Otherwise it's in running order.
 export query mine(user: User, db: State) -> List<DeskItem> {
   var items = List<DeskItem>()
-  all = db.all_issues(user)
-  for (issue_id, saved) in all {
-    is_held = volumes.hold_on(saved, all) is not none
-    for position, entry in board.entries(db, user, saved, is_held) {
-      is_done = entry.standing is :released and entry.report.stage is :finished
-      if is_done or not state.is_on_desk(user, saved.articles[position]) { continue }
-      frees = if entry.standing is :blocking {
-        numbering.firm_run_after(saved.articles, position)
-      } else {
-        0
-      }
+  for volume in db.all_volumes(user) {
+    for placed in volume.issues {
+      saved = placed.saved
+      for position, entry in board.entries(db, user, placed, volume.hold_on(placed) is not none) {
+        is_done = entry.standing is :released and entry.report.stage is :finished
+        if is_done or not state.is_on_desk(user, saved.articles[position]) { continue }
+        frees = if entry.standing is :blocking {
+          numbering.firm_run_after(saved.articles, position)
+        } else {
+          0
+        }
 
-      items.push(DeskItem {
-        entry,
-        issue_id,
-        issue_name: saved.details.name(),
-        press_date: saved.details.press_date,
-        frees,
-      })
+        items.push(DeskItem {
+          entry,
+          issue_id: placed.id,
+          issue_name: saved.details.name(),
+          press_date: saved.details.press_date,
+          frees,
+        })
+      }
     }
   }
 

@@ -88,15 +88,19 @@ pub fn Issue.is_complete(self) -> Bool {
   not @articles.is_empty() and @released.size == @articles.size
 }
 
+// A first release fixes where an issue starts.
+pub fn Issue.can_start_at(self, first_page: Int) -> Bool {
+  @released.is_empty() or @released[0].first == first_page
+}
+
 // Returns every article's pages. Those past the released ones are provisional.
-pub fn Issue.spans(self) -> List<Span> {
-  claim result.size == @articles.size and numbering.runs_on(@details.first_page, @articles, result)
+pub fn Issue.spans(self, first_page: Size) -> List<Span> {
+  require @can_start_at(first_page)
+  claim result.size == @articles.size and numbering.runs_on(first_page, @articles, result)
   claim every i, span in @released { result[i] == span }
 
-  spans = numbering.spans(@details.first_page, @articles)
-  proof numbering.numbered_alike(
-    @details.first_page, @articles, spans, @articles, @released, @released.size,
-  )
+  spans = numbering.spans(first_page, @articles)
+  proof numbering.numbered_alike(first_page, @articles, spans, @articles, @released, @released.size)
   spans
 }
 
@@ -285,10 +289,11 @@ pub data Allotment {
 }
 
 // Returns all that could be released now.
-pub fn Issue.releasable(self) -> List<Allotment> {
+pub fn Issue.releasable(self, first_page: Size) -> List<Allotment> {
+  require @can_start_at(first_page)
   claim @released.size + result.size == numbering.reach(@articles)
 
-  spans = @spans()
+  spans = @spans(first_page)
   start = @released.size
   List.filled_by(numbering.reach(@articles) - start, i => Allotment {
     id: @articles[start + i].id,
@@ -302,10 +307,12 @@ pub fn Issue.releasable(self) -> List<Allotment> {
 
 // Releases the articles in a preview, which may stop short of all that could be. Returns false if
 // the preview no longer holds.
-pub fn Issue.release(edit self, preview: [Allotment]) -> Bool {
+pub fn Issue.release(edit self, first_page: Size, preview: [Allotment]) -> Bool {
+  require @can_start_at(first_page)
   spec start = old @released.size
   claim @articles == old @articles and @details == old @details
   claim @released.size == start + (if result { preview.size } else { 0 })
+  claim @can_start_at(first_page)
   claim if result {
     every i in 0..preview.size {
       @released[start + i] == preview[i].span
@@ -325,17 +332,19 @@ pub fn Issue.release(edit self, preview: [Allotment]) -> Bool {
   }
 
   // A preview that still holds is never refused.
-  claim if preview.size <= (old self).releasable().size
-      and preview == (old self).releasable()[..preview.size] {
+  claim if preview.size <= (old self).releasable(first_page).size
+      and preview == (old self).releasable(first_page)[..preview.size] {
     result
   }
 
-  if not @matches(preview) { return false }
-  @released = @spans()[..@released.size + preview.size]
+  if not @matches(first_page, preview) { return false }
+  @released = @spans(first_page)[..@released.size + preview.size]
   true
 }
 
-fn Issue.matches(self, preview: [Allotment]) -> Bool {
-  current = @releasable()
+fn Issue.matches(self, first_page: Size, preview: [Allotment]) -> Bool {
+  require @can_start_at(first_page)
+
+  current = @releasable(first_page)
   preview.size <= current.size and preview == current[..preview.size]
 }

@@ -11,7 +11,7 @@ pub fn issue_of(
 ) -> Issue {
   var made = Issue(IssueDetails { volume, number, first_page })
   for it in running_order(counts) { made.append(Article { ..it, id: "{id_prefix}{it.id}" }) }
-  _ = made.release(made.releasable()[..released])
+  _ = made.release(first_page, made.releasable(first_page)[..released])
   made
 }
 

@@ -19,14 +19,14 @@ pub data ListedIssue {
 }
 
 export query list(user: User, db: State) -> List<ListedIssue> {
-  db.all_issues(user).map(((id, saved)) => ListedIssue {
-    id,
-    name: saved.details.name(),
-    details: saved.details,
-    article_count: saved.articles.size,
-    span: terms.join(saved.spans()),
-    is_complete: saved.is_complete(),
-  })
+  db.all_volumes(user).flat_map(volume => volume.issues.map(it => ListedIssue {
+    id: it.id,
+    name: it.saved.details.name(),
+    details: it.saved.details,
+    article_count: it.saved.articles.size,
+    span: terms.join(it.spans),
+    is_complete: it.saved.is_complete(),
+  }))
 }
 
 export mutation add(user: User, edit db: State, edit tx: Tx, details: IssueDetails) -> Text {
@@ -97,19 +97,17 @@ pub data Neighbors { previous: Previous?, next: Next? }
 
 // The nearest issues of the same volume that have any pages. Their numbers needn't be adjacent.
 export query neighbors(user: User, db: State, id: Text) -> Neighbors {
-  details = copy db.issue(user, id).details
-  printed = db.issues_in_volume(user, details.volume)
-    .filter_map(((_, it)) => if it.articles.is_empty() { none } else { some(copy it) })
+  (volume, at) = db.volume_of(user, id)
   Neighbors {
-    previous: printed.last_where(it => it.details.number < details.number).map(it => Previous {
-      name: it.details.name(),
-      last_page: it.spans()[it.articles.size - 1].last,
-      is_final: it.is_complete(),
+    previous: volume.issues[..at].last_where(it => not it.spans.is_empty()).map(it => Previous {
+      name: it.saved.details.name(),
+      last_page: it.spans[it.spans.size - 1].last,
+      is_final: it.saved.is_complete(),
     }),
-    next: printed.first_where(it => it.details.number > details.number).map(it => Next {
-      name: it.details.name(),
-      first_page: it.details.first_page,
-      is_fixed: not it.released.is_empty(),
+    next: volume.issues[at + 1..].first_where(it => not it.spans.is_empty()).map(it => Next {
+      name: it.saved.details.name(),
+      first_page: it.first_page,
+      is_fixed: it.saved.has_release(),
     }),
   }
 }

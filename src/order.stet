@@ -1,6 +1,6 @@
 // Changing an issue's running order.
 import calls { Seen }
-import server/backend { Tx }
+import server/backend { Tx, User }
 import ./board { MovePreview }
 import ./issue
 import ./state { State }
@@ -35,6 +35,7 @@ export mutation move(edit db: State, edit tx: Tx, issue_id: Text, id: Text, befo
 }
 
 export mutation move_blocker_to_end(
+  user: User,
   edit db: State,
   edit tx: Tx,
   issue_id: Text,
@@ -42,7 +43,8 @@ export mutation move_blocker_to_end(
 ) {
   claim if succeeds {
     (old db).saved_issue(issue_id) is some(was)
-      and board.previews_move(was, seen.value)
+      and (old db).volume_of(user, issue_id) is (shown, place)
+      and board.previews_move(shown.issues[place], seen.value)
       and was.blocker() is some(at)
       and db.saved_issue(issue_id)?.articles == issue.without(was.articles, at) + [was.articles[at]]
   }
@@ -51,7 +53,8 @@ export mutation move_blocker_to_end(
   claim db.changed_only_articles(old db, issue_id)
 
   var saved = db.issue_to_manage(tx, issue_id)
-  preview = board.move_preview(saved)
+  (volume, place) = db.volume_of(user, issue_id)
+  preview = board.move_preview(volume.issues[place])
     else fail calls.invalid("Every count is firm now, so nothing needs to move.")
   seen.check_unchanged(
     preview,

@@ -29,24 +29,31 @@ export mutation release(
 
   claim db.changed_only_issue(old db, issue_id)
 
-  saved = after_release(db, user, issue_id, db.issue_to_manage(tx, issue_id), preview)
+  state.check_manages(tx)
+  saved = after_release(db, user, issue_id, preview)
   lines = preview.map(line => "{line.code} as {line.span.phrase()}")
   db.save_issue(edit tx, issue_id, saved, "released {lines.join(", ")}")
 }
 
 // Says why this preview would now be refused, so that the page can warn before anyone presses.
 export query objection(user: User, db: State, issue_id: Text, preview: List<Allotment>) -> Text? {
-  saved = db.issue(user, issue_id)
-  _ = after_release(db, user, issue_id, saved, preview) catch refusal { return refusal.message }
+  _ = db.issue(user, issue_id)
+  _ = after_release(db, user, issue_id, preview) catch refusal { return refusal.message }
   none
 }
 
-fn after_release(db: State, user: User, id: Str, take saved: Issue, preview: [Allotment]) -> Issue {
+fn after_release(db: State, user: User, id: Str, preview: [Allotment]) -> Issue {
   claim if succeeds { db.has_room_for(id, result) }
 
+  (volume, at) = db.volume_of(user, id)
+  placed = volume.issues[at]
+  var saved = copy placed.saved
   if preview.is_empty() { fail calls.invalid("There's nothing to release.") }
   is_first = not saved.has_release()
-  if not saved.release(preview) { fail calls.invalid(what_changed(saved, preview)) }
+  if not saved.release(placed.first_page, preview) {
+    fail calls.invalid(what_changed(saved, preview))
+  }
+
   if is_first and db.wait_for_turn(user, saved.details) is some(hold) {
     fail calls.invalid(hold.reason())
   }

@@ -53,7 +53,7 @@ fn add_issue(edit db: State, edit tx: Tx, number: Serial, days_to_press: Int, re
     }
   }
 
-  _ = added.release(added.releasable()[..released])
+  _ = added.release(first_page, added.releasable(first_page)[..released])
   _ = db.add_issue(edit tx, added, "loaded this sample issue")
 }
 

@@ -13,7 +13,7 @@ import ../share/roles { Role }
 import ../share/terms { Hold }
 import ./article { Article }
 import ./issue { Issue, IssueDetails }
-import ./volumes
+import ./volumes { Volume }
 
 pub type UserName = Text
   where not it.is_blank() and it.char_count() <= 100, "Enter a name of up to 100 characters."

@@ -117,7 +117,7 @@ test "a production editor can't release, remove or edit even their own articles"
   expect broken_by_change("pia", :production_editor, it => { _ = it.remove(3) }) == roles_rule
   expect broken_by_change("pia", :production_editor, it => {
     it.report(1, Report { pages: 5, is_firm: true })
-    _ = it.release(it.releasable())
+    _ = it.release(101, it.releasable(101))
   }) == roles_rule
 }
 
@@ -132,7 +132,7 @@ test "not even a managing editor can replace or remove what's released" {
 
   var swapped = issue_of("4 5?")
   swapped.describe_article(0, ArticleDetails { code: each("X", "a"), title: "Paper A" })
-  _ = swapped.release(swapped.releasable())
+  _ = swapped.release(101, swapped.releasable(101))
   expect broken_by_manager(it => it.issues.put("3", swapped)) == rule
 }
 

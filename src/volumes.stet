@@ -1,23 +1,49 @@
-// How the issues of a volume wait for one another. Each function takes `listed`, which has at least
-// that volume's issues, with their ids and in the order of publication.
+// Where each issue of a volume starts, and how they wait for one another.
 import calls
-import ../share/terms { Hold }
-import ./issue { Issue, IssueDetails }
+import ../share/terms { Hold, Span }
+import ./issue { Allotment, Issue, IssueDetails }
+import ./numbering
+
+// An issue, with the pages that its articles get from its place in the volume.
+pub type Placed {
+  pub readonly id: Text,
+  pub readonly saved: Issue,
+  pub readonly first_page: Size,
+  pub readonly spans: List<Span>,
+}
+  claim @saved.can_start_at(@first_page)
+  claim @spans.size == @saved.articles.size
+    and numbering.runs_on(@first_page, @saved.articles, @spans)
+  // No shift changes a released page.
+  claim every i, span in @saved.released { @spans[i] == span }
+
+// An issue that has a release keeps its own start, in place of `next_page`.
+pub fn Placed.new(take id: Text, take saved: Issue, next_page: Size) -> Placed {
+  first_page = saved.released.first()?.first else next_page
+  Placed { id, spans: saved.spans(first_page), saved, first_page }
+}
+
+pub fn Placed.releasable(self) -> List<Allotment> { @saved.releasable(@first_page) }
+
+// The issues of one volume, in order.
+pub type Volume { pub readonly issues: List<Placed> }
+
+pub fn Volume.new(take listed: List<(Text, Issue)>) -> Volume {
+  Volume { issues: listed.map(((id, saved)) => Placed(id, saved, saved.details.first_page)) }
+}
 
 // Says why an issue's first release would be refused, even if it were of just one article.
-pub fn hold_on(saved: Issue, listed: [(Text, Issue)]) -> Hold? {
-  if saved.has_release() { return none }
-  if wait_for_turn(saved.details, listed) is some(hold) { return hold }
+pub fn Volume.hold_on(self, placed: Placed) -> Hold? {
+  if placed.saved.has_release() { return none }
+  listed = @issues.map(it => (it.id, it.saved))
+  if wait_for_turn(placed.saved.details, listed) is some(hold) { return hold }
 
   // Only in a volume that an older build saved can a later issue have these pages.
-  opening = try saved.releasable().first()
-  taker = listed.first_where(((_, it)) => {
-    it.details.volume == saved.details.volume
-      and it.released_span() is some(taken)
-      and taken.overlaps(opening.span)
-  })
-
-  taker.map(((_, it)) => Hold.overlap(it.details.name()))
+  opening = try placed.releasable().first()
+  taker = @issues.first_where(
+    it => it.saved.released_span() is some(taken) and taken.overlaps(opening.span)
+  )
+  taker.map(it => Hold.overlap(it.saved.details.name()))
 }
 
 pub fn wait_for_turn(details: IssueDetails, listed: [(Text, Issue)]) -> Hold? {
@@ -53,9 +79,9 @@ fn last_page_before(details: IssueDetails, listed: [(Text, Issue)]) -> Size? {
 
 // Returns the name of the issue that this one's first release would close. Any before that one are
 // closed already.
-pub fn would_close(saved: Issue, listed: [(Text, Issue)]) -> Text? {
+pub fn Volume.would_close(self, saved: Issue) -> Text? {
   if saved.has_release() { return none }
-  listed.last_where(((_, it)) => it.details.precedes(saved.details))?.1.details.name()
+  @issues.last_where(it => it.saved.details.precedes(saved.details))?.saved.details.name()
 }
 
 // An issue's first release closes the lower numbers, since its pages leave no room for more.

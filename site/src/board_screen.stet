@@ -75,7 +75,7 @@ pub fn subtitle(issue: Board) -> Text {
   page_count = issue.entries.sum(entry => entry.span.page_count())
   var parts: List<Text> = [
     issue.entries.size.with_noun("article", "articles"),
-    "{page_count.with_noun("page", "pages")} from page {issue.details.first_page}",
+    "{page_count.with_noun("page", "pages")} from page {issue.first_page}",
   ]
   if issue.details.press_date is some(day) { parts.push("Press date {locale.date(day)}") }
   parts.join(" · ")

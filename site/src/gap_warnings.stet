@@ -16,7 +16,7 @@ pub view GapWarnings(issue: Board) {
 }
 
 view StartWarning(issue: Board, previous: Previous) {
-  live first_page = issue.details.first_page
+  live first_page = issue.first_page
 
   if previous.last_page + 1 != @first_page {
     <p class="alert warning no-print">

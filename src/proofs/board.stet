@@ -3,28 +3,23 @@ part of board
 
 // Makes the move that was previewed, and compares the two. Nothing calls this, but it's proved for
 // every issue.
-pub fn move_preview_comes_true(edit saved: Issue) -> ProofOnly<Bool> fails nothing {
+pub fn move_preview_comes_true(was: Placed) -> ProofOnly<Bool> fails nothing {
   claim result
 
+  var saved = copy was.saved
   start = numbering.reach(saved.articles)
-  preview = move_preview(saved) else return proof_only(start == saved.articles.size)
+  preview = move_preview(was) else return proof_only(start == saved.articles.size)
   blocker_id = copy saved.articles[start].id
 
-  spec was = saved
-
   saved.move_blocker_to_end()
-  (reach, spans, last) = (numbering.reach(saved.articles), saved.spans(), saved.articles.size - 1)
+  moved = Placed(was.id, saved, was.first_page)
+  (reach, spans, last) = (numbering.reach(saved.articles), moved.spans, saved.articles.size - 1)
   prove reach == start + preview.freed.size
   proof numbering.numbered_alike(
-    saved.details.first_page,
-    was.articles,
-    was.spans(),
-    saved.articles,
-    spans,
-    start,
+    was.first_page, was.saved.articles, was.spans, saved.articles, spans, start,
   )
-  prove spans[start].first == was.spans()[start].first
-  proof freed_pages_agree(was, preview, saved, preview.freed.size)
+  prove spans[start].first == was.spans[start].first
+  proof freed_pages_agree(was, preview, moved, preview.freed.size)
   proof_only(
     preview.blocker_id == blocker_id
       and saved.articles[last].id == blocker_id
@@ -37,21 +32,23 @@ pub fn move_preview_comes_true(edit saved: Issue) -> ProofOnly<Bool> fails nothi
   )
 }
 
-proof fn freed_pages_agree(was: Issue, preview: MovePreview, moved: Issue, count: Size) {
-  spec start = numbering.reach(was.articles)
+proof fn freed_pages_agree(was: Placed, preview: MovePreview, moved: Placed, count: Size) {
+  spec start = numbering.reach(was.saved.articles)
 
   require previews_move(was, preview) and count <= preview.freed.size
-  require moved.articles == issue.without(was.articles, start) + [was.articles[start]]
-  require moved.spans()[start].first == was.spans()[start].first
+  require moved.saved.articles
+    == issue.without(was.saved.articles, start) + [was.saved.articles[start]]
+  require moved.spans[start].first == was.spans[start].first
 
-  claim every i in 0..count { preview.freed[i].span == moved.spans()[start + i] }
+  claim every i in 0..count { preview.freed[i].span == moved.spans[start + i] }
 
   if count > 0 { freed_pages_agree(was, preview, moved, count - 1) }
 }
 
-proof fn waiting_rows_add_up(saved: Issue, is_held: Bool, rows: [Entry]) {
-  require lists(saved, is_held, rows)
+proof fn waiting_rows_add_up(placed: Placed, is_held: Bool, rows: [Entry]) {
+  require lists(placed, is_held, rows)
 
+  spec saved = placed.saved
   spec end = min(numbering.reach(saved.articles) + 1, rows.size)
   claim rows.count(it => it.standing is :waiting)
     == saved.articles[end..].count(it => it.report.is_firm)
