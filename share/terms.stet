@@ -32,12 +32,12 @@ pub table Standing | label: Str {
 }
 
 // Why an issue can't have its first release, however firm its own counts are.
-pub type Hold = earlier_issue(name: Text) | first_page(needed: Int) | overlap(name: Text)
+pub type Hold = too_late | earlier_issue(name: Text) | overlap(name: Text)
 
 pub fn Hold.reason(self) -> Text {
   match self {
+    :too_late => "This issue would start after page 999,999, so it's on hold."
     :earlier_issue(name) => "This issue is waiting for {name}, which isn't fully released."
-    :first_page(needed) => "This issue has to start at page {needed}, to follow the one before it."
     :overlap(name) => "This issue's first article would overlap {name}."
   }
 }

@@ -29,6 +29,7 @@ dialog { overflow-wrap: break-word }
 .error-page { display: grid; gap: 1rem; justify-items: center; padding: 15vh 1rem; text-align: center }
 .short-form { max-width: 28rem }
 .field-pair { display: grid; align-items: start; grid-template-columns: repeat(2, minmax(0, 1fr)); gap: 1rem }
+.follows-on { margin: 0; align-self: center; font-size: 0.875rem }
 
 /* Signing in */
 .doorway { padding-top: 12vh }

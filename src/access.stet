@@ -18,6 +18,11 @@ pub fn State.all_issues(self, _user: User) -> List<(Text, Issue)> {
   @issues.all_by(it => it.number).to_list()
 }
 
+// The same, for one volume.
+pub fn State.issues_in_volume(self, _user: User, volume: Int) -> List<(Text, Issue)> {
+  @issues_in(volume)
+}
+
 // Returns each volume that has any issues, in order.
 pub fn State.all_volumes(self, _user: User) -> List<Volume> {
   claim every volume in result { @is_saved_as(volume) }
@@ -49,12 +54,8 @@ pub fn State.issue_in_the_way(self, _user: User, id: Str, changed: Issue) -> Iss
   @issue_overlapping(id, changed)
 }
 
-// Says what an issue's first release has to wait for.
-pub fn State.wait_for_turn(self, _user: User, details: IssueDetails) -> Hold? {
-  claim (result is none) == @is_turn_of(details)
-
-  volumes.wait_for_turn(details, @issues_in(details.volume))
-}
+// Returns none if the volume has no issues.
+pub fn State.first_page_of(self, _user: User, volume: Int) -> FirstPage? { @first_page(volume) }
 
 pub fn State.check_is_open(self, _user: User, details: IssueDetails) {
   claim fails == @is_closed(details)
@@ -73,10 +74,11 @@ pub fn State.history(
   @events.all().under(issue_id).reversed().page(cursor, size, (_, event) => some(copy event))
 }
 
+// Only for a volume that has issues.
 fn State.lay_out(self, number: Int) -> Volume {
   claim @is_saved_as(result)
 
-  Volume(@issues_in(number))
+  Volume(@first_page(number) else panic("that volume has no issues"), @issues_in(number))
 }
 
 // Whether `volume` has only saved issues, and all that share a volume with them.

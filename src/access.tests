@@ -40,7 +40,7 @@ test "only a managing editor can tell what someone's email address is" with scen
     entry = office.entry("A")
     change = Edit.of(entry.details, ArticleDetails { ..entry.details, editor_id: ann.id })
     assigning = Server.articles.update(office.issue_id, entry.id, change)
-    (next, preview) = (office.with_issue(4, 200), office.move_preview())
+    (next, preview) = (office.with_issue(4), office.move_preview())
     ready = copy office.board().releasable
 
     // The test can't make up these calls by itself. The last two guess her address.
@@ -82,7 +82,11 @@ fn set_up_users(name: Str) -> Customer {
   (leaver, leaver_id) = invited("left-{name}", :managing_editor)
 
   // The test learns how to make each call from the ones that are made here.
-  office = Office { manager, editor, editor_id, issue_id: "" }.with_issue(1, 1, volume: name.size)
+  office = Office { manager, editor, editor_id, issue_id: "" }.with_issue(
+    1,
+    volume: name.size,
+    first_page: 1,
+  )
   office.add("{name}-1", "4!")
   office.release(1)
   first = office.entry("{name}-1")
@@ -92,7 +96,7 @@ fn set_up_users(name: Str) -> Customer {
   office.add("{name}-3", "8?")
   office.move("{name}-3", "{name}-2")
   office.move_blocker(office.move_preview())
-  next = office.with_issue(2, 100, volume: name.size)
+  next = office.with_issue(2, volume: name.size)
   office.transfer("{name}-3", next)
   next.remove(next.entry("{name}-3"))
   manager.send(Server.people.set_disabled(leaver_id, true))

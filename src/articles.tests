@@ -45,7 +45,7 @@ test "any production editor may report on an article that has no editor" {
 
 test "an article isn't added twice, for a viewer to edit, or by a production editor" {
   play(() => {
-    office = office_with("4").with_issue(4, 200)
+    office = office_with("4").with_issue(4)
     var added = NewArticle { details: ArticleDetails { code: " a ", title: "Again" }, pages: 4 }
     expect office.manager.send(Server.articles.add(office.issue_id, added)) fails e
       and e.message.ends_with("is already in Vol. 58, No. 3.")
@@ -65,7 +65,7 @@ test "an article can't leave once it's released, or on a report that's out of da
     office = office_with("4 10?")
     office.release(1)
     expect office.remove(office.entry("A")) fails e and e.message.ends_with("stay in this issue.")
-    expect office.transfer("A", office.with_issue(4, 200)) fails e
+    expect office.transfer("A", office.with_issue(4)) fails e
       and e.message.ends_with("stay in this issue.")
     expect office.transfer("B", office) fails e and e.message == "It's in that issue already."
 
@@ -79,7 +79,7 @@ test "an article can't leave once it's released, or on a report that's out of da
 test "an article isn't sent to another issue on a report that's out of date" {
   play(() => {
     office = office_with("10?")
-    (seen, next) = (office.entry("A"), office.with_issue(4, 200))
+    (seen, next) = (office.entry("A"), office.with_issue(4))
     office.report("A", 9)
     moving = Server.articles.transfer(office.issue_id, seen.id, as_seen(seen), next.issue_id)
     expect office.manager.send(moving) fails e and e.code == "changed_elsewhere"
@@ -97,7 +97,7 @@ test "an article only leaves its issue if all of it is as it was shown" (
   set_time_limit(5m)
   play(() => {
     office = office_with("10? 4?")
-    (shown, next) = (office.entry("A"), office.with_issue(4, 200))
+    (shown, next) = (office.entry("A"), office.with_issue(4))
     if changed is some(part) {
       change_part(office, if is_its_own { "A" } else { "B" }, part)
     }
@@ -136,7 +136,7 @@ fn change_part(office: Office, code: Str, part: Part) {
 test "until it's released, a manuscript ID can be corrected, but not to one that's taken" {
   play(() => {
     office = office_with("4 6")
-    office.with_issue(4, 200).add("Z", "3")
+    office.with_issue(4).add("Z", "3")
     entry = office.entry("A")
     for code in ["b", " z ", "a"] {
       change = Edit.of(entry.details, ArticleDetails { ..entry.details, code })
@@ -189,7 +189,7 @@ test "an article is given to a new editor when its own has left" with test_tabs 
 test "a blocker goes to the next issue, and a withdrawn article is removed" with test_tabs {
   play(() => {
     office = office_with("10? 4 6")
-    next = office.with_issue(4, 200)
+    next = office.with_issue(4)
     (tab, editor) =
       (office.manager.open_tab(office.address()), office.editor.open_tab(office.address()))
     editor.click("Report on A")
@@ -197,7 +197,7 @@ test "a blocker goes to the next issue, and a withdrawn article is removed" with
     tab.click("Move to another issue")
     tab.type("Issue", "Vol. 58, No. 4")
     tab.click("Move it")
-    expect next.order() == ["A 200–209 blocking"]
+    expect next.order() == ["A 111–120 blocking"]
     expect becomes_true(10s, () => editor.is_visible("That article is no longer in this issue."))
 
     tab.click("More for B")

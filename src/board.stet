@@ -42,6 +42,7 @@ pub data Board {
   name: Text,
   details: IssueDetails,
   first_page: Size,
+  is_lowest: Bool,
   entries: List<Entry>,
   releasable: List<Allotment>,
   hold: Hold?,
@@ -90,7 +91,8 @@ fn describe(db: State, user: User, volume: Volume, at: Size) -> Board {
 
   // Nothing is offered until it's the issue's turn, and after that only an overlap holds it.
   claim (result.hold is none | some(:overlap(_)))
-    == (shown.saved.has_release() or db.is_turn_of(shown.saved.details))
+    == (shown.saved.has_release()
+      or (db.is_turn_of(shown.saved.details, shown.first_page) and shown.first_page <= 999_999))
   claim if result.hold is not none { result.releasable.is_empty() }
 
   // The figures at the top of the board agree with the rows below them.
@@ -128,6 +130,7 @@ fn describe(db: State, user: User, volume: Volume, at: Size) -> Board {
     name: saved.details.name(),
     details: saved.details,
     first_page: placed.first_page,
+    is_lowest: at == 0,
     hold_up: hold_up(placed, listed),
     entries: listed,
     releasable: if hold is none { placed.releasable() } else { [] },

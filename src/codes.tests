@@ -62,12 +62,12 @@ test "an ID that an older build saved stays, as its article is edited, moved and
     expect four.entry(code).details.title == "Nickel catalysis"
     expect four.correct(code, it => { it.code = "JC 2" }) fails e and e.message == allowed
 
-    three = four.with_issue(3, 101)
+    three = four.with_issue(3)
     four.move(code, none)
     four.transfer(code, three)
     three.release(1)
     three.correct(code, it => { it.authors = "P. Novák" })
-    expect three.order() == ["{code} 101–104 released"]
+    expect three.order() == ["{code} 200–203 released"]
   })
 }
 

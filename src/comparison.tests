@@ -26,11 +26,15 @@ type Comparison {
   model: Journal,
 }
 
-// The first two issues are in one volume, and would overlap if the first were released in full.
+// The first two issues are in one volume.
 fn Comparison.new() -> Comparison {
   first = office_with("")
   (raj, raj_id) = invited("raj", :production_editor)
-  offices: List<Office> = [first, first.with_issue(4, 105), first.with_issue(5, 101, volume: 59)]
+  offices: List<Office> = [
+    first,
+    first.with_issue(4),
+    first.with_issue(5, volume: 59, first_page: 101),
+  ]
   var both = Comparison {
     clients: [first.manager, first.editor, raj, invited("vi").0],
     editor_ids: [first.editor_id, raj_id, none],
@@ -38,7 +42,7 @@ fn Comparison.new() -> Comparison {
     offices,
     model: Journal([
       PlainIssue { volume: 58, number: 3, first_page: 101 },
-      PlainIssue { volume: 58, number: 4, first_page: 105 },
+      PlainIssue { volume: 58, number: 4, first_page: 101 },
       PlainIssue { volume: 59, number: 5, first_page: 101 },
     ]),
   }
@@ -94,7 +98,8 @@ fn Comparison.send(edit self, person: Person, slot: Slot, step: Step) {
       office.move_blocker(@last_seen[slot].hold_up?.if_moved else nothing)
     }
     :add(pages) => office.add(@model.next_code(), "{pages}?")
-    :renumber(volume, number, first_page) => office.renumber(volume, number, first_page)
+    :renumber(volume, number, first_page) =>
+      office.renumber(volume, number, first_page: first_page.map(it => it))
     :at(place, article_step) => @send_at(office, place, article_step)
   }
 }
@@ -126,7 +131,7 @@ fn Comparison.send_at(self, office: Office, place: Int, step: ArticleStep) {
 fn Comparison.expect_same_boards(self) {
   for slot, office in @offices {
     (shown, plain) = (office.board(), @model.issues[slot])
-    expect (shown.details.volume, shown.details.number, shown.details.first_page)
+    expect (shown.details.volume, shown.details.number, Int(shown.first_page))
       == (plain.volume, plain.number, plain.first_page)
     expect (shown.hold is not none) == @model.is_held(slot)
     expect_rows(shown.entries, plain, @model.is_held(slot))
@@ -208,7 +213,7 @@ test "the server agrees with a plain model" (steps: List<(Slot, Step)>) {
 }
 
 // Generated lists shrink well, but they're short. These runs are long enough for previews to go out
-// of date, and for one issue's pages to run into another's.
+// of date, and for one issue's pages to shift another's.
 test "they still agree after a long day's work by everyone, and a restart" {
   set_time_limit(5m)
   seed = each(0..12)
@@ -236,7 +241,7 @@ fn random_step(edit dice: random.Rng) -> Step {
     3..=5 => :release(1 + dice.below(3))
     6 => :move_blocker
     7..=9 => :add(pages)
-    10 => :renumber(58 + dice.below(2), 2 + dice.below(4), 101 + dice.below(8))
+    10 => :renumber(58 + dice.below(2), 2 + dice.below(4), StartPage.of(101 + dice.below(16)))
     11 => :at(place, :move(dice.below(6)))
     12 => :at(place, :transfer(dice.below(3)))
     13 => :at(place, :assign(Editor.all[dice.below(3)]))
@@ -260,7 +265,6 @@ test "they agree on whether any one step stops a release" (step: Step) {
 // Nor do they often finish an issue. Here No. 3 is all released, as 101–107, so one step comes just
 // before No. 4's first release and another just after.
 test "they agree on the steps around a release that closes an issue" (
-  first_page: StartPage?,
   before: (Slot, Step),
   after: (Slot, Step),
 ) {
@@ -272,7 +276,6 @@ test "they agree on the steps around a release that closes an issue" (
       (0, :look),
       (0, :release(5)),
       (2, :add(1)),
-      (1, :renumber(58, 4, first_page else 108)),
       (1, :look),
       before,
       (1, :release(1)),
@@ -294,10 +297,10 @@ test "a release is stopped by a change to what its preview showed, and by no oth
     ([(1, :at(0, :transfer(0)))], :accepted),
     ([(0, :at(0, :move(1))), (0, :at(0, :move(1)))], :accepted),
     ([(0, :at(1, :transfer(2))), (2, :at(0, :transfer(0))), (0, :at(4, :move(1)))], :accepted),
-    ([(1, :renumber(58, 5, 103))], :accepted),
-    ([(1, :renumber(59, 2, 103)), (1, :look), (1, :release(1))], :accepted),
-    ([(1, :renumber(58, 2, 103))], :refused),
-    ([(2, :renumber(58, 2, 101))], :refused),
+    ([(1, :renumber(58, 5, none))], :accepted),
+    ([(1, :renumber(59, 2, none)), (1, :look), (1, :release(1))], :accepted),
+    ([(1, :renumber(58, 2, none))], :refused),
+    ([(2, :renumber(58, 2, none))], :refused),
     ([(0, :at(1, :report(1, :firm)))], :refused),
     ([(0, :at(0, :report(2, :firm))), (0, :at(0, :report(1, :firm)))], :refused),
     ([(0, :at(0, :report(1, :estimate))), (0, :at(0, :report(1, :firm)))], :refused),
@@ -317,7 +320,7 @@ test "a release is stopped by a change to what its preview showed, and by no oth
     ([(0, :at(2, :recode))], :accepted),
     ([(0, :at(0, :transfer(1)))], :refused),
     ([(0, :renumber(58, 3, 102))], :refused),
-    ([(0, :renumber(59, 3, 101))], :refused),
+    ([(0, :renumber(59, 3, none))], :refused),
     ([(0, :release(1))], :refused),
   ]
 

@@ -14,6 +14,7 @@ type Length = Int where 0 <= it <= 2
 // in the other volume leaves a skipped number in this one.
 data Plan { volume: Volume, shift: Shift, pages: Length, is_to_be_released: Bool }
 
+// `first` is the page that was typed for it.
 data Laid { saved: Issue, name: Text, volume: Int, first: Int, pages: Int, is_released: Bool }
 
 // Older builds let an issue be released whatever came before it, unless its pages were taken.
@@ -44,7 +45,21 @@ fn lay_out(plans: [Plan]) -> List<Laid> {
   laid
 }
 
-// A first page can be mended until there's a release, so until then only the later board warns.
+// Without a release, an issue's typed page only counts if it's the volume's lowest.
+fn with_pages_followed_on(laid: [Laid]) -> List<Laid> {
+  var followed = List<Laid>()
+  for issue in laid {
+    lower = followed.filter(it => it.volume == issue.volume)
+    next_page = lower.filter(it => it.pages > 0).map(it => it.first + it.pages).max()
+      else laid.first_where(it => it.volume == issue.volume)?.first
+      else issue.first
+    followed.push(Laid { ..issue, first: if issue.is_released { issue.first } else { next_page } })
+  }
+
+  followed
+}
+
+// Until an issue has a release it can still shift, so until then only its own board warns.
 test "a board names each neighbor that its pages don't meet, and no other" (plans: [Plan; 4])
     with scenarios, test_tabs {
   set_time_limit(5m)
@@ -52,7 +67,7 @@ test "a board names each neighbor that its pages don't meet, and no other" (plan
   play_on(laid.map(it => it.saved), () => {
     manager = signed_in("admin")
     for volume in [58, 59] {
-      printed = laid.filter(it => it.volume == volume and it.pages > 0)
+      printed = with_pages_followed_on(laid).filter(it => it.volume == volume and it.pages > 0)
       var expected = printed.map(_ => List<Text>())
       for i in 1..printed.size {
         (earlier, later) = (printed[i - 1], printed[i])

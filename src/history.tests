@@ -6,7 +6,7 @@ import ./office { office_with }
 test "the history says who did what to this issue, newest first" with scenarios, test_tabs {
   play(() => {
     office = office_with("10? 6!")
-    office.with_issue(4, 200).add("Z", "3")
+    office.with_issue(4).add("Z", "3")
     office.move_blocker(office.move_preview())
     office.release(1)
     office.report("A", 12, is_firm: false, stage: :accepted)

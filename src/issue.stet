@@ -12,12 +12,7 @@ import ./numbering
 pub type Serial = Int where 1 <= it <= 9_999, "Enter a number from 1 to 9,999."
 pub type FirstPage = Int where 1 <= it <= 999_999, "Enter a page from 1 to 999,999."
 
-pub data IssueDetails {
-  volume: Serial,
-  number: Serial,
-  first_page: FirstPage,
-  press_date: time.Date? = none,
-}
+pub data IssueDetails { volume: Serial, number: Serial, press_date: time.Date? = none }
 
 pub fn IssueDetails.name(self) -> Text { "Vol. {@volume}, No. {@number}" }
 
@@ -27,14 +22,17 @@ pub fn IssueDetails.precedes(self, other: IssueDetails) -> Bool {
 }
 
 // `articles` is the running order. Pages are released from the front, so `released` has the final
-// pages of its first so many articles.
+// pages of its first so many articles. Until it has any, volumes.stet works out where it starts.
 pub type Issue {
   pub readonly details: IssueDetails,
   pub readonly articles: List<Article> = [],
   pub readonly released: List<Span> = [],
+
+  // What an older build had as its first page. See `State.first_page`.
+  pub readonly old_first_page: FirstPage? = none,
 }
   // Page numbers run without gaps or overlaps.
-  claim numbering.runs_on(@details.first_page, @articles, @released)
+  claim @released.is_empty() or numbering.runs_on(@released[0].first, @articles, @released)
   // A released article's count is firm, and so is every earlier one.
   claim every i in 0..@released.size { i < @articles.size and @articles[i].report.is_firm }
   // No article is listed twice.
@@ -45,7 +43,40 @@ pub type Issue {
   // Released articles can't be moved, resized or made into other papers.
   claim every method { keeps_released(old self, self) }
 
-pub Issue is store.Row
+pub Issue is store.Row {
+  version = 2
+  fn upgrade(take old: IssueV1) -> Issue { upgraded(old) }
+}
+
+// An issue as it was saved when each had its own first page.
+data IssueDetailsV1 {
+  volume: Serial,
+  number: Serial,
+  first_page: FirstPage,
+  press_date: time.Date? = none,
+}
+
+type IssueV1 { details: IssueDetailsV1, articles: List<Article> = [], released: List<Span> = [] }
+  claim numbering.runs_on(@details.first_page, @articles, @released)
+  claim every i in 0..@released.size { i < @articles.size and @articles[i].report.is_firm }
+  // allow(slow-guard): An issue has tens of articles, and is only read from the server's own disk.
+  claim every i in 0..@articles.size {
+    every j in 0..i { @articles[i].id != @articles[j].id }
+  }
+
+pub IssueV1 is store.Row
+
+fn upgraded(take was: IssueV1) -> Issue {
+  claim result.articles == was.articles and result.released == was.released
+
+  IssueDetailsV1 { volume, number, first_page, press_date } = was.details
+  Issue {
+    details: IssueDetails { volume, number, press_date },
+    articles: was.articles,
+    released: was.released,
+    old_first_page: first_page,
+  }
+}
 
 pub fn Issue.new(details: IssueDetails) -> Issue { Issue { details } }
 
@@ -139,21 +170,24 @@ fn Issue.check_not_released(self, position: Size, consequence: Str) {
 
 pub fn Issue.describe(edit self, details: IssueDetails) {
   spec was = old @details
-  spec keeps_numbers = details.volume == was.volume
-    and details.number == was.number
-    and details.first_page == was.first_page
+  spec keeps_numbers = details.volume == was.volume and details.number == was.number
   claim succeeds == (old @released.size == 0 or keeps_numbers)
   claim @details == (if succeeds { details } else { was })
   claim @articles == old @articles and @released == old @released
 
-  if not @released.is_empty()
-      and details != (IssueDetails { ..@details, press_date: details.press_date }) {
+  if (details.volume, details.number) != (@details.volume, @details.number) {
+    @check_has_no_release()
+  }
+
+  @details = details
+}
+
+pub fn Issue.check_has_no_release(self) {
+  if @has_release() {
     fail calls.invalid(
       "Pages have been released, so the volume, number and first page can't change."
     )
   }
-
-  @details = details
 }
 
 pub fn Issue.append(edit self, added: Article) {

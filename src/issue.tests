@@ -1,6 +1,6 @@
 import ./numbering { running_order }
 
-// Returns an issue with its first so many articles released.
+// Returns an issue as an older build saved it, with its first so many articles released.
 pub fn issue_of(
   counts: Str,
   released: Size = 0,
@@ -9,7 +9,7 @@ pub fn issue_of(
   first_page: FirstPage = 101,
   id_prefix: Str = "",
 ) -> Issue {
-  var made = Issue(IssueDetails { volume, number, first_page })
+  var made = upgraded(IssueV1 { details: IssueDetailsV1 { volume, number, first_page } })
   for it in running_order(counts) { made.append(Article { ..it, id: "{id_prefix}{it.id}" }) }
   _ = made.release(first_page, made.releasable(first_page)[..released])
   made

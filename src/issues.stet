@@ -29,11 +29,28 @@ export query list(user: User, db: State) -> List<ListedIssue> {
   }))
 }
 
-export mutation add(user: User, edit db: State, edit tx: Tx, details: IssueDetails) -> Text {
+// Only a volume's first issue comes with a first page.
+export mutation add(
+  user: User,
+  edit db: State,
+  edit tx: Tx,
+  details: IssueDetails,
+  first_page: FirstPage?,
+) -> Text {
   state.check_manages(tx)
   check_number_is_free(db, user, details)
-  db.add_issue(edit tx, Issue(details), "set up the issue, starting at page {details.first_page}")
+  settle_first_page(edit db, user, details.volume, first_page.map(now => NewFirstPage {
+    was: none,
+    now,
+  }))
+
+  start = if first_page is some(page) { ", starting at page {page}" } else { "" }
+  db.add_issue(edit tx, Issue(details), "set up the issue{start}")
 }
+
+// A volume's first page as someone saw it, and as they typed it. It `was` none if the volume had no
+// issues. This isn't among an issue's details, so that a shift can't stop an edit of those.
+pub data NewFirstPage { was: FirstPage?, now: FirstPage }
 
 export mutation update(
   user: User,
@@ -41,6 +58,7 @@ export mutation update(
   edit tx: Tx,
   id: Text,
   change: Edit<IssueDetails>,
+  first_page: NewFirstPage?,
 ) -> IssueDetails {
   claim if succeeds { db.saved_issue(id)?.details == result }
   claim db.saved_issue(id)?.articles == (old db).saved_issue(id)?.articles
@@ -49,18 +67,44 @@ export mutation update(
 
   var saved = db.issue_to_manage(tx, id)
   details = change.over(saved.details)
-  if details == saved.details { return details }
+  if first_page is not none {
+    saved.check_has_no_release()
+    check_is_lowest(db, user, id, details)
+  }
+
+  keeps_first_page = first_page is none or first_page?.now == db.first_page_of(user, details.volume)
+  if details == saved.details and keeps_first_page { return details }
 
   if details.name() != saved.details.name() { check_number_is_free(db, user, details) }
+  db.keep_first_page(saved.details.volume)
   saved.describe(details)
+  settle_first_page(edit db, user, details.volume, first_page)
+  start = if first_page is some(typed) { ", from page {typed.now}" } else { "" }
   press = if details.press_date is some(day) { "press date {day}" } else { "no press date" }
-  db.save_issue(
-    edit tx,
-    id,
-    saved,
-    "made this {details.name()}, from page {details.first_page}, with {press}",
-  )
+  db.save_issue(edit tx, id, saved, "made this {details.name()}{start}, with {press}")
   details
+}
+
+fn check_is_lowest(db: State, user: User, id: Str, details: IssueDetails) {
+  in_volume = db.issues_in_volume(user, details.volume)
+  if in_volume.any(((other_id, other)) => other_id != id and other.details.precedes(details)) {
+    fail calls.invalid(
+      "{details.name()} follows on from the lower numbers, so its first page can't be set."
+    )
+  }
+}
+
+// Saves the first page of a volume that an issue is about to be saved in.
+fn settle_first_page(edit db: State, user: User, volume: Int, typed: NewFirstPage?) {
+  current = db.first_page_of(user, volume)
+  if typed is some(page) and current is some(other) and page.was != other {
+    fail calls.invalid("Vol. {volume} starts on page {other} now, so nothing was saved.")
+      .with_code("first_page_changed")
+  }
+
+  page =
+    typed?.now else current else fail calls.invalid("Enter the page that Vol. {volume} starts on.")
+  db.set_first_page(volume, page)
 }
 
 // Only an empty issue can go, so an out-of-date screen can't delete anyone's work.
@@ -77,6 +121,7 @@ export mutation delete(edit db: State, edit tx: Tx, id: Text, seen: Seen<IssueDe
   }
 
   seen.check_unchanged(saved.details)
+  db.keep_first_page(saved.details.volume)
   db.remove_issue(edit tx, id, "deleted {saved.details.name()}")
 }
 

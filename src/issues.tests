@@ -8,12 +8,13 @@ import ./office { office_at, office_with }
 test "a managing editor sets up an issue, but not the same one twice" with scenarios, test_tabs {
   play(() => {
     tab = signed_in("admin").open_tab("/")
-    for _ in 0..2 {
+    for is_first in [true, false] {
       tab.visit("/")
       tab.click("New issue")
       tab.type("Volume", "58")
       tab.type("Number", "3")
-      tab.type("First page", "101")
+      expect tab.is_visible("First page") == is_first
+      if is_first { tab.type("First page", "101") }
       tab.click("Create issue")
     }
 
@@ -53,10 +54,10 @@ test "the first page can change until there's a release, and then only the date 
 
 test "an issue can't be given another's volume and number" with scenarios {
   play(() => {
-    office = office_with("").with_issue(4, 200)
+    office = office_with("").with_issue(4)
     was = copy office.board().details
     renumbering =
-      Server.issues.update(office.issue_id, Edit.of(was, IssueDetails { ..was, number: 3 }))
+      Server.issues.update(office.issue_id, Edit.of(was, IssueDetails { ..was, number: 3 }), none)
     expect office.manager.send(renumbering) fails e
       and e.message == "Vol. 58, No. 3 already exists."
   })
@@ -67,7 +68,7 @@ test "only an empty issue can be deleted" with scenarios, test_tabs {
     office = office_with("4?")
     deleting = Server.issues.delete(office.issue_id, Seen.of(office.board().details))
     expect office.manager.send(deleting) fails e and e.message.contains("has articles in it")
-    tab = office.manager.open_tab(office.with_issue(4, 200).address())
+    tab = office.manager.open_tab(office.with_issue(4).address())
     tab.click("Edit issue")
     tab.click("Delete this issue")
     tab.click("Delete it")
@@ -80,7 +81,7 @@ test "an issue isn't deleted if it has been renumbered since it was shown" with 
     office = office_with("")
     was = copy office.board().details
     change = Edit.of(was, IssueDetails { ..was, number: 4 })
-    _ = office.manager.send(Server.issues.update(office.issue_id, change))
+    _ = office.manager.send(Server.issues.update(office.issue_id, change, none))
     expect office.manager.send(Server.issues.delete(office.issue_id, Seen.of(was))) fails e
       and e.code == "changed_elsewhere"
     expect office.board().name == "Vol. 58, No. 4"
@@ -92,7 +93,7 @@ test "two issues of a volume can't release the same page, but two volumes can" w
     [issue_of("4 1"), issue_of("6", released: 1, number: 4, first_page: 105, id_prefix: "4")],
     () => {
       office = office_at("Vol. 58, No. 3")
-      other = office.with_issue(1, 101, volume: 59)
+      other = office.with_issue(1, volume: 59, first_page: 101)
       other.add("Z", "6")
       other.release(1)
 
@@ -103,10 +104,11 @@ test "two issues of a volume can't release the same page, but two volumes can" w
   )
 }
 
-test "the board warns if an issue doesn't start where the last one ends" with scenarios, test_tabs {
+test "an issue starts where the last one ends, so its board has nothing to warn of"
+    with scenarios, test_tabs {
   play(() => {
     office = office_with("4 6?")
-    next = office.with_issue(4, 111)
+    next = office.with_issue(4)
     next.add("Z", "3")
     tab = office.manager.open_tab(next.address())
     expect tab.texts(css(".alert"))
@@ -115,23 +117,19 @@ test "the board warns if an issue doesn't start where the last one ends" with sc
     office.report("B", 5)
     office.release(2)
     tab.reload()
-    expect tab.texts(css(".alert")) == [
-      "This issue has to start at page 110, to follow the one before it.",
-      "Vol. 58, No. 3 ends on page 109, but this issue starts on page 111.",
-    ]
+    expect tab.count(css(".alert")) == 0 and next.order() == ["Z 110–112 ready"]
   })
 }
 
-test "the board warns of a gap after an issue that's empty, or a number that's skipped"
+test "the board warns of a saved gap after an issue that's empty, or a number that's skipped"
     with scenarios, test_tabs {
-  play(() => {
-    office = office_with("4 6")
-    office.release(2)
-    if each(false, true) { _ = office.with_issue(4, 111) }
-    later = office.with_issue(5, 200)
-    later.add("Z", "3")
-    tab = office.manager.open_tab(later.address())
-    expect tab.is_disabled("Preview release")
+  var saved: List<Issue> = [
+    issue_of("4 6", released: 2),
+    issue_of("3", released: 1, number: 5, first_page: 200, id_prefix: "5"),
+  ]
+  if each(false, true) { saved.push(issue_of("", number: 4, first_page: 111)) }
+  play_on(saved, () => {
+    tab = signed_in("admin").open_tab("/issues/Vol. 58, No. 5")
     expect tab.texts(css(".alert.warning"))
       == ["Vol. 58, No. 3 ends on page 110, but this issue starts on page 200."]
   })
@@ -154,14 +152,14 @@ test "a release warns if it stops short of the next issue's released pages"
 test "the list says what holds each issue up, and suggests the next" with scenarios, test_tabs {
   play(() => {
     office = office_with("4 10? 6! 2 3!")
-    done = office.with_issue(2, 91)
+    done = office.with_issue(2)
     done.add("Z", "10")
     done.release(1)
     tab = office.manager.open_tab("/")
     expect tab.texts(css(".issue-card p"))
       == ["Held up by B, “Paper B”, with 2 finished articles behind it."]
-    expect tab.is_visible("1 ready to release") and tab.is_visible("1 article, pages 91–100")
+    expect tab.is_visible("1 ready to release") and tab.is_visible("1 article, pages 101–110")
     tab.click("New issue")
-    expect (tab.value("Volume"), tab.value("Number"), tab.value("First page")) == ("58", "4", "126")
+    expect (tab.value("Volume"), tab.value("Number")) == ("58", "4")
   })
 }

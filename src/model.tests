@@ -29,7 +29,7 @@ pub type Step =
   | release(count: Place)
   | move_blocker
   | add(pages: Pages)
-  | renumber(volume: Volume, number: Number, first_page: StartPage)
+  | renumber(volume: Volume, number: Number, first_page: StartPage?)
   | at(place: Place, step: ArticleStep)
 
 pub type Outcome = accepted | refused | forbidden
@@ -57,6 +57,7 @@ pub data Line {
 
 pub data MoveOutlook { blocker: Text, freed: List<(Text, Int, Int)>, next_blocker: Text? }
 
+// `first_page` is where it starts for now.
 pub data PlainIssue {
   volume: Int,
   number: Int,
@@ -129,15 +130,18 @@ pub fn PlainIssue.desk_of(self, editor: Editor) -> List<(Text, Int)> {
 
 pub data Journal {
   issues: List<PlainIssue>,
+  first_pages: Map<Int, Int>,
   last_seen: List<PlainIssue>,
   last_offered: List<List<Line>>,
   history_sizes: List<Int>,
   papers_added: Int = 0,
 }
 
+// Each of `issues` is empty, and so starts on its volume's first page.
 pub fn Journal.new(issues: [PlainIssue]) -> Journal {
   Journal {
     issues,
+    first_pages: Map.of(issues, it => (it.volume, it.first_page)),
     last_seen: issues,
     last_offered: issues.map(_ => []),
     history_sizes: issues.map(_ => 1),
@@ -150,9 +154,20 @@ pub fn Journal.next_code(self) -> Text { "P{@papers_added}" }
 pub fn Journal.is_held(self, slot: Slot) -> Bool {
   issue = @issues[slot]
   lower = @issues.filter(it => it.volume == issue.volume and it.number < issue.number)
-  if issue.released > 0 or lower.is_empty() { return false }
-  if lower.any(it => it.papers.is_empty() or it.released < it.papers.size) { return true }
-  lower.flat_map(it => it.lines()).map(line => line.last + 1).max() != issue.first_page
+  issue.released == 0 and lower.any(it => it.papers.is_empty() or it.released < it.papers.size)
+}
+
+// Each pass settles at least one more issue of each volume.
+fn Journal.follow_on(edit self) {
+  for _ in 0..@issues.size {
+    for slot in 0..@issues.size {
+      issue = copy @issues[slot]
+      if issue.released > 0 { continue }
+      lower = @issues.filter(it => it.volume == issue.volume and it.number < issue.number)
+      @issues[slot].first_page = lower.flat_map(it => it.lines()).map(line => line.last + 1).max()
+        else @first_pages[issue.volume]
+    }
+  }
 }
 
 pub fn Journal.offered(self, slot: Slot) -> List<Line> {
@@ -168,11 +183,14 @@ pub fn Journal.apply(edit self, person: Person, slot: Slot, step: Step) -> Outco
   if not may_take(person, @issues[slot], step) { return :forbidden }
 
   var next = copy self
-  if not next.attempt(slot, step) or next.has_a_page_twice() { return :refused }
+  if not next.attempt(slot, step) { return :refused }
   for i in 0..@issues.size {
-    if next.issues[i] != @issues[i] { next.history_sizes[i] += 1 }
+    is_retyped = i == slot and next.first_pages != @first_pages
+    if next.issues[i] != @issues[i] or is_retyped { next.history_sizes[i] += 1 }
   }
 
+  next.follow_on()
+  if next.has_a_page_twice() { return :refused }
   self = next
   :accepted
 }
@@ -210,8 +228,12 @@ fn Journal.attempt(edit self, slot: Slot, step: Step) -> Bool {
       is_taken = @issues.any(it => it.volume == volume and it.number == number)
       is_its_own = issue.volume == volume and issue.number == number
       if not is_its_own and (is_taken or @is_closed(volume, number)) { return false }
-      @issues[slot] = PlainIssue { ..issue, volume, number, first_page }
-      return issue.released == 0 or @issues[slot] == issue
+      is_new_volume = not @issues.any(it => it.volume == volume)
+      @issues[slot] = PlainIssue { ..issue, volume, number }
+      page = first_page else return not is_new_volume and (issue.released == 0 or is_its_own)
+      @first_pages[volume] = page
+      return issue.released == 0
+        and not @issues.any(it => it.volume == volume and it.number < number)
     }
     :at(place, article_step) => return @attempt_at(slot, place % issue.papers.size, article_step)
   }

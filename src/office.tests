@@ -6,8 +6,9 @@ import ./account { signed_in }
 import ./article { ArticleDetails, PageCount, Report }
 import ./articles { NewArticle, ShownArticle }
 import ./board { Board, Entry, MovePreview }
+import ./history
 import ./issue { Allotment, FirstPage, IssueDetails, Serial }
-import ./issues
+import ./issues { NewFirstPage }
 import ./order
 import ./people { invited }
 import ./releases
@@ -19,7 +20,7 @@ pub data Office { manager: TestClient, editor: TestClient, editor_id: Text, issu
 // "4! 10? 6", where "!" is finished, "?" is an estimate, and the rest are firm but still in
 // corrections. The articles are A, B, C and so on, and Pia is their editor.
 pub fn office_with(counts: Str) -> Office {
-  office = office_at("").with_issue(3, 101)
+  office = office_at("").with_issue(3, first_page: 101)
   for i, word in counts.split(' ').list() {
     if not word.is_empty() { office.add("ABCDEFGHIJ"[i..i + 1], word) }
   }
@@ -33,14 +34,14 @@ pub fn office_at(issue_id: Str) -> Office {
   Office { manager: signed_in("admin"), editor, editor_id, issue_id }
 }
 
-// Returns the same people, at work on a new issue.
+// Returns the same people, at work on a new issue. Only a volume's first has a first page.
 pub fn Office.with_issue(
   self,
   number: Serial,
-  first_page: FirstPage,
   volume: Serial = 58,
+  first_page: FirstPage? = none,
 ) -> Office {
-  issue_id = @manager.send(Server.issues.add(IssueDetails { volume, number, first_page }))
+  issue_id = @manager.send(Server.issues.add(IssueDetails { volume, number }, first_page))
   Office { ..self, issue_id }
 }
 
@@ -91,10 +92,17 @@ pub fn Office.release_regardless(self, count_revision: Int = 1) {
   @manager.send(Server.releases.release(@issue_id, [line]))
 }
 
-pub fn Office.renumber(self, volume: Serial, number: Serial, first_page: FirstPage) {
-  was = copy @board().details
-  change = Edit.of(was, IssueDetails { ..was, volume, number, first_page })
-  _ = @manager.send(Server.issues.update(@issue_id, change))
+pub fn Office.renumber(self, volume: Serial, number: Serial, first_page: FirstPage? = none) {
+  shown = copy @board().details
+  lowest = @manager.send(Server.issues.list()).first_where(it => it.details.volume == volume)?.id
+  was = lowest.map(id => Office { ..self, issue_id: id }.board().first_page)
+  typed = first_page.map(now => NewFirstPage { was: FirstPage.of(was else 0), now })
+  change = Edit.of(shown, IssueDetails { ..shown, volume, number })
+  _ = @manager.send(Server.issues.update(@issue_id, change, typed))
+}
+
+pub fn Office.delete(self) {
+  @manager.send(Server.issues.delete(@issue_id, Seen.of(@board().details)))
 }
 
 pub fn Office.move(self, code: Str, before: Str?) {
@@ -133,4 +141,8 @@ pub fn Office.entry(self, code: Str) -> Entry {
 // Returns the running order as lines such as "A 101–104 ready".
 pub fn Office.order(self) -> List<Text> {
   @board().entries.map(it => "{it.details.code} {it.span.label()} {it.standing.name}")
+}
+
+pub fn Office.history(self) -> List<Text> {
+  @manager.send(Server.history.page(@issue_id, "")).lines.map(it => it.summary)
 }

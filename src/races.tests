@@ -95,14 +95,14 @@ test "when a first release races an article for the issue that it closes, exactl
   play(() => {
     office = office_with("4")
     office.release(1)
-    next = office.with_issue(4, 105)
+    next = office.with_issue(4)
     next.add("Z", "2")
     releasing = Server.releases.release(next.issue_id, next.board().releasable)
     if first_wins(() => next.manager.send(releasing), () => office.add("B", "3?")) {
       expect office.order() + next.order() == ["A 101–104 released", "Z 105–106 released"]
     } else {
       expect office.order() + next.order()
-        == ["A 101–104 released", "B 105–107 blocking", "Z 105–106 held"]
+        == ["A 101–104 released", "B 105–107 blocking", "Z 108–109 held"]
     }
   })
 }
@@ -111,14 +111,14 @@ test "when two transfers of an article race, it ends up in exactly one issue" (_
   set_time_limit(5m)
   play(() => {
     office = office_with("4?")
-    (entry, next, later) = (office.entry("A"), office.with_issue(4, 201), office.with_issue(5, 301))
+    (entry, next, later) = (office.entry("A"), office.with_issue(4), office.with_issue(5))
     moves = [next, later].map(
       it => Server.articles.transfer(office.issue_id, entry.id, as_seen(entry), it.issue_id)
     )
     if first_wins(() => office.manager.send(moves[0]), () => office.manager.send(moves[1])) {
-      expect office.order() + next.order() + later.order() == ["A 201–204 blocking"]
+      expect [office, next, later].map(it => it.order()) == [[], ["A 101–104 blocking"], []]
     } else {
-      expect office.order() + next.order() + later.order() == ["A 301–304 blocking"]
+      expect [office, next, later].map(it => it.order()) == [[], [], ["A 101–104 blocking"]]
     }
   })
 }

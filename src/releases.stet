@@ -49,13 +49,9 @@ fn after_release(db: State, user: User, id: Str, preview: [Allotment]) -> Issue 
   placed = volume.issues[at]
   var saved = copy placed.saved
   if preview.is_empty() { fail calls.invalid("There's nothing to release.") }
-  is_first = not saved.has_release()
+  if volume.wait_for_turn(placed) is some(hold) { fail calls.invalid(hold.reason()) }
   if not saved.release(placed.first_page, preview) {
     fail calls.invalid(what_changed(saved, preview))
-  }
-
-  if is_first and db.wait_for_turn(user, saved.details) is some(hold) {
-    fail calls.invalid(hold.reason())
   }
 
   if db.issue_in_the_way(user, id, saved) is some(other) and other.released_span() is some(taken) {

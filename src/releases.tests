@@ -34,7 +34,7 @@ test "a release is refused if the issue has been given another volume or number"
     office = office_with("4 6")
     preview = copy office.board().releasable
     (volume, number) = each((85, 3), (58, 4))
-    office.renumber(volume, number, 101)
+    office.renumber(volume, number, first_page: 101)
     expect refusal(office, preview)
       == "This issue was made Vol. {volume}, No. {number} after this preview was shown."
     expect office.order() == ["A 101–104 ready", "B 105–110 ready"]
@@ -169,7 +169,7 @@ test "an open preview keeps its issue's name, until it's updated" with test_tabs
     office = office_with("4")
     tab = office.manager.open_tab(office.address())
     tab.click("Preview release")
-    office.renumber(85, 3, 101)
+    office.renumber(85, 3, first_page: 101)
     expect becomes_true(10s, () => tab.is_disabled("Release pages 101–104"))
     expect tab.is_visible("Release page numbers in Vol. 58, No. 3")
     tab.click("Update the preview")

@@ -34,6 +34,7 @@ export mutation load(user: User, edit db: State, edit tx: Tx) {
     fail calls.invalid("The sample can only be loaded while there are no issues.")
   }
 
+  db.set_first_page(volume, start_page)
   add_issue(edit db, edit tx, number: 2, days_to_press: -18, released: 4)
   add_issue(edit db, edit tx, number: 3, days_to_press: 10, released: 2)
   add_issue(edit db, edit tx, number: 4, days_to_press: 38, released: 0)
@@ -44,8 +45,7 @@ fn add_issue(edit db: State, edit tx: Tx, number: Serial, days_to_press: Int, re
   editors = production_editors(tx)
   today = time.date(tx.now)
   first_page = start_page + papers.filter(it => it.number < number).sum(it => it.pages)
-  var added =
-    Issue(IssueDetails { volume, number, first_page, press_date: today.plus_days(days_to_press) })
+  var added = Issue(IssueDetails { volume, number, press_date: today.plus_days(days_to_press) })
   for i, paper in papers {
     editor_id = editors.get(i % max(editors.size, 1))
     if paper.number == number {

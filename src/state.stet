@@ -10,9 +10,8 @@ import server/members
 import server/saved_state { Tx }
 import server/store
 import ../share/roles { Role }
-import ../share/terms { Hold }
 import ./article { Article }
-import ./issue { Issue, IssueDetails }
+import ./issue { FirstPage, Issue, IssueDetails }
 import ./volumes { Volume }
 
 pub type UserName = Text
@@ -37,6 +36,7 @@ pub type State {
   // Other modules can only read these through access.stet.
   issues: store.Table<Text, Issue, store.InMemory, IssueIndexes> = store.Table(),  // by id
   events: store.Table<(Text, Text), Event> = store.Table(),  // by issue id, and then oldest first
+  first_pages: store.Table<Int, FirstPage> = store.Table(),  // by volume
 }
 
 pub State is store.Tables
@@ -61,7 +61,7 @@ pub State is saved_state.Stored {
   // This runs after every change, whichever mutation made it. If a rule is broken, nothing is
   // saved.
   fn rules(before: State, after: State, edit tx: Tx) {
-    State { names, issues, events } = after
+    State { names, issues, events, first_pages } = after
     is_managing = tx.role >= Role.managing_editor.rank
 
     only_own_name = names.all_changes(before.names, (member_id, _, _) => member_id == tx.user_id)
@@ -89,7 +89,8 @@ pub State is saved_state.Stored {
 
     kept_roles = tx.keeps_rule(
       "a production editor only reports, and a viewer changes nothing",
-      is_managing or only_reports,
+      is_managing
+        or (only_reports and first_pages.all_changes(before.first_pages, (_, _, _) => false)),
     )
     proved require kept_roles
 
@@ -135,13 +136,29 @@ pub State is saved_state.Stored {
     kept_history = tx.keeps_rule("the history is only added to, in one's own name", is_honest)
     proved require kept_history
 
-    // This one is checked on every change, and isn't proved.
+    // These two are checked on every change, and aren't proved.
     is_in_one_issue = issues.all_changes(before.issues, (_, was, now) => {
       later = now else return true
       arrivals(was, later).all(arrived => after.issues_with(arrived.id) == 1)
     })
 
     tx.guard_rule("no article is in two issues", is_in_one_issue)
+
+    first_pages_stay = first_pages.all_changes(
+      before.first_pages,
+      (volume, _, _) => keeps_first_page(before, after, volume),
+    )
+      and issues.all_changes(before.issues, (_, was, now) => {
+        was?.details == now?.details
+          or [was?.details.volume, now?.details.volume].all(
+            it => it is none or it is some(volume) and keeps_first_page(before, after, volume)
+          )
+      })
+
+    tx.guard_rule(
+      "a volume's first page only changes by an edit of its lowest issue",
+      first_pages_stay,
+    )
 
     // No page of a volume is released in two issues. `invariants` has the guard for this one.
     if not tx.skips_proof {
@@ -240,14 +257,45 @@ fn State.issue_overlapping(self, id: Str, changed: Issue) -> Issue? {
   )?.1
 }
 
+// ## A volume's first page
+
+// Returns none if the volume has no issues. An older build saved no row for it, and there the
+// lowest issue has it until `keep_first_page` is called.
+fn State.first_page(self, volume: Int) -> FirstPage? {
+  if @issues.count_by(it => it.volume, volume) == 0 { return none }
+  if @first_pages.get(volume) is some(page) { return page }
+  @lowest_issue(volume)?.1.old_first_page else panic("a volume's first issue gives its first page")
+}
+
+fn State.lowest_issue(self, volume: Int) -> (Text, Issue)? {
+  @issues.all_by(it => it.number).under(volume).limit(1).to_list().pop()
+}
+
+// Call this before a volume's lowest issue can become another.
+pub fn State.keep_first_page(edit self, volume: Int) {
+  if @first_page(volume) is some(page) { @first_pages.put(volume, page) }
+}
+
+pub fn State.set_first_page(edit self, volume: Int, page: FirstPage) {
+  @first_pages.put(volume, page)
+}
+
+// Whether it stayed, or else the lowest issue has no release and has a new line in its history.
+fn keeps_first_page(before: State, after: State, volume: Int) -> Bool {
+  was = before.first_page(volume) else return true
+  (id, lowest) = after.lowest_issue(volume) else return true
+  after.first_page(volume) == was
+    or (not lowest.has_release() and after.events.count_under(id) > before.events.count_under(id))
+}
+
 // ## The order of a volume
 
 // Whether every lower-numbered issue of the volume is fully released, and this one starts on the
 // page after their last.
-pub spec fn State.is_turn_of(self, details: IssueDetails) -> Bool {
+pub spec fn State.is_turn_of(self, details: IssueDetails, first_page: Int) -> Bool {
   (every id: Text {
     if @issues.row(id) is some(lower) and lower.details.precedes(details) {
-      lower.is_complete() and lower.last_released_page() < details.first_page
+      lower.is_complete() and lower.last_released_page() < first_page
     }
   })
     and (if any id: Text {
@@ -257,7 +305,7 @@ pub spec fn State.is_turn_of(self, details: IssueDetails) -> Bool {
         @issues.row(id) is some(lower)
           and lower.details.precedes(details)
           and lower.has_release()
-          and lower.last_released_page() + 1 == details.first_page
+          and lower.last_released_page() + 1 == first_page
       }
     })
 }
@@ -274,7 +322,7 @@ spec fn first_releases_follow_on(before: State, after: State) -> Bool {
     if after.issues.row(id) is some(now)
         and now.has_release()
         and not (before.issues.row(id) is some(was) and was.has_release()) {
-      after.is_turn_of(now.details)
+      after.is_turn_of(now.details, now.released[0].first)
     }
   }
 }
@@ -313,8 +361,12 @@ pub spec fn State.changed_only_articles(self, before: State, id: Str) -> Bool {
 pub fn State.add_issue(edit self, edit tx: Tx, take added: Issue, summary: Str) -> Text {
   id = tx.new_id()
   if @issue_overlapping(id, added) is not none
-      or (added.has_release()
-        and volumes.wait_for_turn(added.details, @issues_in(added.details.volume)) is not none) {
+      or (added.released.first() is some(opening)
+        and not volumes.can_join_at(
+          added.details,
+          opening.first,
+          @issues_in(added.details.volume),
+        )) {
     panic("only the sample's issues start out with released pages, and those run on")
   }
 

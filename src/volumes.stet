@@ -1,7 +1,7 @@
 // Where each issue of a volume starts, and how they wait for one another.
 import calls
 import ../share/terms { Hold, Span }
-import ./issue { Allotment, Issue, IssueDetails }
+import ./issue { Allotment, FirstPage, Issue, IssueDetails }
 import ./numbering
 
 // An issue, with the pages that its articles get from its place in the volume.
@@ -25,18 +25,69 @@ pub fn Placed.new(take id: Text, take saved: Issue, next_page: Size) -> Placed {
 
 pub fn Placed.releasable(self) -> List<Allotment> { @saved.releasable(@first_page) }
 
-// The issues of one volume, in order.
-pub type Volume { pub readonly issues: List<Placed> }
+pub fn Placed.is_empty(self) -> Bool { @spans.is_empty() }
 
-pub fn Volume.new(take listed: List<(Text, Issue)>) -> Volume {
-  Volume { issues: listed.map(((id, saved)) => Placed(id, saved, saved.details.first_page)) }
+pub fn Placed.last_page(self) -> Size {
+  require not @is_empty()
+
+  @spans[@spans.size - 1].last
+}
+
+pub fn Placed.is_too_late(self) -> Bool { not @saved.has_release() and @first_page > 999_999 }
+
+// The issues of one volume, in order.
+pub type Volume { pub readonly first_page: FirstPage, pub readonly issues: List<Placed> }
+  claim every i in 0..@issues.size {
+    every j in 0..i { @issues[j].saved.details.precedes(@issues[i].saved.details) }
+  }
+  // An issue without a release always follows on from the lower numbers.
+  claim every i, it in @issues {
+    it.saved.has_release() or follows_on(@first_page, @issues, i, it.first_page)
+  }
+
+// Whether `page` is just after the highest of the first `count` issues, or is the volume's first
+// if they're all empty.
+pub spec fn follows_on(first_page: Int, issues: [Placed], count: Int, page: Int) -> Bool {
+  require 0 <= count <= issues.size
+
+  if every i in 0..count { issues[i].is_empty() } { return page == first_page }
+  (every i in 0..count { issues[i].is_empty() or issues[i].last_page() < page })
+    and any i in 0..count {
+      not issues[i].is_empty() and issues[i].last_page() + 1 == page
+    }
+}
+
+pub fn Volume.new(first_page: FirstPage, take listed: List<(Text, Issue)>) -> Volume {
+  proved require every i in 0..listed.size {
+    every j in 0..i { listed[j].1.details.precedes(listed[i].1.details) }
+  }
+
+  // The last issue doesn't have the highest page if an older build saved them out of order.
+  var issues = List<Placed>(), highest: Size? = none
+  for (id, saved) in take listed {
+    placed = Placed(id, saved, if highest is some(page) { page + 1 } else { first_page })
+    if not placed.is_empty() { highest = max(highest else 0, placed.last_page()) }
+    issues.push(placed)
+  }
+
+  Volume { first_page, issues }
+}
+
+// Says what an issue's first release has to wait for.
+pub fn Volume.wait_for_turn(self, placed: Placed) -> Hold? {
+  if placed.saved.has_release() { return none }
+  if placed.is_too_late() { return :too_late }
+  @issues
+    .first_where(
+      it => it.saved.details.precedes(placed.saved.details) and not it.saved.is_complete()
+    )
+    .map(it => Hold.earlier_issue(it.saved.details.name()))
 }
 
 // Says why an issue's first release would be refused, even if it were of just one article.
 pub fn Volume.hold_on(self, placed: Placed) -> Hold? {
   if placed.saved.has_release() { return none }
-  listed = @issues.map(it => (it.id, it.saved))
-  if wait_for_turn(placed.saved.details, listed) is some(hold) { return hold }
+  if @wait_for_turn(placed) is some(hold) { return hold }
 
   // Only in a volume that an older build saved can a later issue have these pages.
   opening = try placed.releasable().first()
@@ -46,13 +97,21 @@ pub fn Volume.hold_on(self, placed: Placed) -> Hold? {
   taker.map(it => Hold.overlap(it.saved.details.name()))
 }
 
-pub fn wait_for_turn(details: IssueDetails, listed: [(Text, Issue)]) -> Hold? {
-  unfinished =
-    listed.first_where(((_, it)) => it.details.precedes(details) and not it.is_complete())
-  if unfinished is some((_, earlier)) { return :earlier_issue(earlier.details.name()) }
+// Returns the name of the issue that this one's first release would close. Any before that one are
+// closed already.
+pub fn Volume.would_close(self, saved: Issue) -> Text? {
+  if saved.has_release() { return none }
+  @issues.last_where(it => it.saved.details.precedes(saved.details))?.saved.details.name()
+}
 
-  last_page = try last_page_before(details, listed)
-  if details.first_page == last_page + 1 { none } else { :first_page(last_page + 1) }
+// ## Joining a volume
+// These take `listed`, which has that volume's issues with their ids, in order.
+
+// Whether an issue that already has released pages would run on from the lower numbers.
+pub fn can_join_at(details: IssueDetails, first_page: Size, listed: [(Text, Issue)]) -> Bool {
+  if listed.any(((_, it)) => it.details.precedes(details) and not it.is_complete()) { return false }
+  last_page = last_page_before(details, listed) else return true
+  first_page == last_page + 1
 }
 
 fn last_page_before(details: IssueDetails, listed: [(Text, Issue)]) -> Size? {
@@ -75,13 +134,6 @@ fn last_page_before(details: IssueDetails, listed: [(Text, Issue)]) -> Size? {
       none
     })
     .max()
-}
-
-// Returns the name of the issue that this one's first release would close. Any before that one are
-// closed already.
-pub fn Volume.would_close(self, saved: Issue) -> Text? {
-  if saved.has_release() { return none }
-  @issues.last_where(it => it.saved.details.precedes(saved.details))?.saved.details.name()
 }
 
 // An issue's first release closes the lower numbers, since its pages leave no room for more.

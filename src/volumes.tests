@@ -1,9 +1,8 @@
-import calls { Edit, Seen }
+import calls { Edit }
 import test_tabs { css }
 import server/scenarios { becomes_true }
 import ./article { Report }
 import ./issue { issue_of }
-import ./issues
 import ./main { play, play_on }
 import ./office { Office, office_at }
 import ./releases
@@ -11,10 +10,10 @@ import ./reports
 
 with scenarios
 
-// Vol. 5, No. 1 has A, at about 10 pages. No. 2 starts at page 11 with B, which is firm at 5.
+// Vol. 5, No. 1 has A, at about 10 pages. No. 2 has B, which is firm at 5.
 fn two_issues() -> (Office, Office) {
   people = office_at("")
-  (one, two) = (people.with_issue(1, 1, volume: 5), people.with_issue(2, 11, volume: 5))
+  (one, two) = (people.with_issue(1, volume: 5, first_page: 1), people.with_issue(2, volume: 5))
   one.add("A", "10?")
   two.add("B", "5")
   (one, two)
@@ -28,9 +27,6 @@ test "an issue isn't released until the one before it is, and then only from the
     one.report("A", 8)
     expect two.release_regardless() fails e and e.message == waiting
     one.release(1)
-    expect two.release_regardless() fails e
-      and e.message == "This issue has to start at page 9, to follow the one before it."
-    two.renumber(5, 2, 9)
     two.release(1)
     expect one.order() + two.order() == ["A 1–8 released", "B 9–13 released"]
   })
@@ -43,7 +39,7 @@ fn released_issue(
   number: issue.Serial,
   pages: Str,
 ) -> Office {
-  office = people.with_issue(number, 1, volume: volume)
+  office = people.with_issue(number, volume: volume, first_page: 1)
   office.add("A", pages)
   office.release(1)
   office
@@ -52,7 +48,7 @@ fn released_issue(
 test "no article joins an issue once the next has a release, though reports go on" {
   play(() => {
     one = released_issue(office_at(""), 5, 1, "8")
-    (two, elsewhere) = (one.with_issue(2, 9, volume: 5), one.with_issue(1, 1, volume: 6))
+    (two, elsewhere) = (one.with_issue(2, volume: 5), one.with_issue(1, volume: 6, first_page: 1))
     two.add("B", "5")
     two.release(1)
     elsewhere.add("Z", "3?")
@@ -73,30 +69,31 @@ test "no article joins an issue once the next has a release, though reports go o
 test "an empty issue is waited for until it's deleted, and its number is then closed" {
   play(() => {
     one = released_issue(office_at(""), 7, 1, "20")
-    (two, three) = (one.with_issue(2, 21, volume: 7), one.with_issue(3, 21, volume: 7))
-    four = one.with_issue(4, 25, volume: 7)
+    (two, three) = (one.with_issue(2, volume: 7), one.with_issue(3, volume: 7))
+    four = one.with_issue(4, volume: 7)
     three.add("B", "4")
     four.add("C", "1")
     for later in [three, four] {
       expect later.release_regardless() fails e and e.message.contains("waiting for Vol. 7, No. 2,")
     }
 
-    two.manager.send(Server.issues.delete(two.issue_id, Seen.of(two.board().details)))
+    two.delete()
     three.release(1)
     expect three.order() == ["B 21–24 released"]
 
     closed = "Vol. 7, No. 2 is closed, since Vol. 7, No. 3 has released pages."
-    expect one.with_issue(2, 21, volume: 7) fails e and e.message == closed
-    expect four.renumber(7, 2, 25) fails e and e.message == closed
-    expect one.with_issue(2, 1, volume: 8).renumber(7, 2, 1) fails e and e.message == closed
+    expect one.with_issue(2, volume: 7) fails e and e.message == closed
+    expect four.renumber(7, 2) fails e and e.message == closed
+    expect one.with_issue(2, volume: 8, first_page: 1).renumber(7, 2) fails e
+      and e.message == closed
     four.release(1)
-    expect one.with_issue(2, 21, volume: 7) fails e and e.message == closed
+    expect one.with_issue(2, volume: 7) fails e and e.message == closed
   })
 }
 
 test "a volume's lowest-numbered issue may start anywhere" {
   play(() => {
-    office = released_issue(office_at(""), 7, 1, "20").with_issue(6, 501, volume: 8)
+    office = released_issue(office_at(""), 7, 1, "20").with_issue(6, volume: 8, first_page: 501)
     office.add("B", "4")
     office.release(1)
     expect office.order() == ["B 501–504 released"]
@@ -115,19 +112,11 @@ test "a board says what its first release waits for, and the preview what it clo
     one.report("A", 8)
     tab.reload()
     expect tab.texts(css(".figure")) == ["No page yet", "Vol. 5, No. 1"]
-    expect tab.texts(css(".entry .pages, .entry .standing")) == ["~11–15", "On hold"]
+    expect tab.texts(css(".entry .pages, .entry .standing")) == ["~9–13", "On hold"]
     expect tab.is_visible("0 released, 0 ready to release") and tab.is_disabled("Preview release")
 
     one.release(1)
     tab.reload()
-    expect tab.texts(css(".hold"))
-      == ["This issue has to start at page 9, to follow the one before it."]
-    expect tab.texts(css(".figure")) == ["No page yet", "Its first page"]
-    expect tab.is_disabled("Preview release")
-
-    tab.click("Edit issue")
-    tab.type("First page", "9")
-    tab.click("Save")
     tab.click("Preview release")
     expect tab.texts(css(".alert")) == [
       "This closes Vol. 5, No. 1, so no more articles can go in it. No issue of Vol. 5 can then be given a number below 2.",
@@ -146,14 +135,14 @@ test "a preview names the nearest earlier issue, or else just the numbers that i
     with test_tabs {
   play(() => {
     one = released_issue(office_at(""), 7, 1, "20")
-    two = one.with_issue(2, 21, volume: 7)
+    two = one.with_issue(2, volume: 7)
     two.add("B", "4")
     two.release(1)
     (volume, notice) = each(
       (7, "This closes Vol. 7, No. 2, so no more articles can go in it. No issue of Vol. 7"),
       (8, "No issue of Vol. 8"),
     )
-    six = one.with_issue(6, 25, volume: volume)
+    six = one.with_issue(6, volume: volume, first_page: if volume == 8 { 25 } else { none })
     six.add("C", "4")
     tab = six.manager.open_tab(six.address())
     tab.click("Preview release")
@@ -189,7 +178,7 @@ test "an issue that's on hold shows its own blocker, and nothing that's ready" w
 test "an open preview is refused if the issue before it gains an article" with test_tabs {
   play(() => {
     one = released_issue(office_at(""), 9, 1, "10")
-    two = one.with_issue(2, 11, volume: 9)
+    two = one.with_issue(2, volume: 9)
     two.add("B", "5")
     releasing = Server.releases.release(two.issue_id, two.board().releasable)
     tab = two.manager.open_tab(two.address())
@@ -198,7 +187,7 @@ test "an open preview is refused if the issue before it gains an article" with t
     expect becomes_true(10s, () => tab.has_text(css("dialog"), "waiting for Vol. 9, No. 1,"))
     expect tab.is_disabled("Release pages 11–15")
     expect two.manager.send(releasing) fails e and e.message.contains("waiting for Vol. 9, No. 1,")
-    expect two.order() == ["B 11–15 held"]
+    expect two.order() == ["B 13–17 held"]
   })
 }
 
@@ -224,10 +213,10 @@ test "an issue that was overtaken can still be mended and released, so that late
   saved = [issue_of("8"), issue_of("5", released: 1, number: 4, first_page: 111, id_prefix: "4")]
   play_on(saved, () => {
     three = office_at("Vol. 58, No. 3")
-    five = three.with_issue(5, 116)
+    five = three.with_issue(5)
     five.add("Z", "2")
     expect five.release_regardless() fails e and e.message.contains("waiting for Vol. 58, No. 3,")
-    three.renumber(58, 3, 103)
+    three.renumber(58, 3, first_page: 103)
     three.release(1)
     five.release(1)
     expect three.order() + five.order() == ["A 103–110 released", "Z 116–117 released"]
@@ -240,9 +229,10 @@ test "a first release starts after the highest page so far, if earlier issues ar
     issue_of("5", released: 1, number: 4, first_page: 1, id_prefix: "4"),
   ]
   play_on(saved, () => {
-    five = office_at("").with_issue(5, 6)
+    five = office_at("").with_issue(5)
     five.add("Z", "2")
-    expect five.release_regardless() fails e and e.message.contains("has to start at page 109,")
+    five.release(1)
+    expect five.order() == ["Z 109–110 released"]
   })
 }
 

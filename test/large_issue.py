@@ -45,7 +45,7 @@ def with_server(work):
 
 
 def fill_and_release():
-    issue_id = call("issues/add", details={"volume": 1, "number": 1, "first_page": FIRST_PAGE})
+    issue_id = call("issues/add", details={"volume": 1, "number": 1}, first_page=FIRST_PAGE)
     for number in range(ARTICLES):
         details = {"code": f"{number:030}", "title": "₂" * 400, "authors": "₂" * 400}
         article_id = call("articles/add", issue_id=issue_id, added={"details": details, "pages": 1})

@@ -17,7 +17,7 @@ pub view HoldUpPanel(issue: Board, on.preview_move) {
         <p class="figure">
           match hold {
             :earlier_issue(name) | :overlap(name) => "{name}"
-            :first_page(_) => "Its first page"
+            :too_late => "Its first page"
           }
         </p>
         <p>"Every count in this issue is firm."</p>

@@ -1,10 +1,10 @@
 // Setting up an issue, and changing or deleting it.
-import calls
+import calls { Edit }
 import editing { Draft }
 import router
 import widgets/dialog { AlertDialog }
 import ../../src/board { Board }
-import ../../src/issues { FirstPage, IssueDetails, ListedIssue, Serial }
+import ../../src/issues { FirstPage, IssueDetails, ListedIssue, NewFirstPage, Serial }
 import ./layout { Field, FormButtons }
 
 // Suggests the issue that would follow `latest`.
@@ -12,13 +12,15 @@ fn suggest(edit draft: Draft<IssueDetails>, latest: ListedIssue?) {
   previous = latest else return
   draft.volume.set(previous.details.volume)
   if Serial.of(previous.details.number + 1) is some(number) { draft.number.set(number) }
-  if previous.span is some(span) and FirstPage.of(span.last + 1) is some(page) {
-    draft.first_page.set(page)
-  }
 }
 
-pub view NewIssueDialog(latest: ListedIssue?, on.close) {
-  var draft = Draft<IssueDetails>.blank().preset((edit blank) => suggest(edit blank, latest))
+// Whether the volume that's typed has no issues, so that it needs a first page.
+fn starts_volume(draft: Draft<IssueDetails>, listed: [ListedIssue]) -> Bool {
+  not listed.any(it => it.details.volume == draft.volume.value())
+}
+
+pub view NewIssueDialog(listed: [ListedIssue], on.close) {
+  var draft = Draft<IssueDetails>.blank().preset((edit blank) => suggest(edit blank, listed.last()))
 
   <AlertDialog aria-label="Set up an issue" on.close={on.close()}>
     <h2>"Set up an issue"</h2>
@@ -30,7 +32,13 @@ pub view NewIssueDialog(latest: ListedIssue?, on.close) {
         router.push("/issues/{id}")
       }
     >
-      <IssueFields details={edit @draft}/>
+      <IssueFields details={edit @draft}>
+        if starts_volume(@draft, listed) {
+          <Field label="First page" name="first_page" inputmode="numeric" required/>
+        } else {
+          <FollowsOn/>
+        }
+      </IssueFields>
       <FormButtons label="Create issue" on.cancel={on.close()}/>
     </form>
   </AlertDialog>
@@ -43,6 +51,30 @@ pub view EditIssueDialog(issue: Board, on.close) {
   // A release that comes while the form is open doesn't lock it, so that typing can be taken back.
   var is_locked = issue.entries.any(entry => entry.standing is :released)
 
+  // Nor does a new lowest issue take the first page's field away.
+  var seen_first_page = volume_first_page(issue)
+  live shown_page: Size = volume_first_page(issue) else @seen_first_page else issue.first_page
+  live listed = Server.issues.list()
+  live is_new_volume = @listed is some(listed) and starts_volume(@draft, listed)
+  live has_first_page = @draft.volume.value() == issue.details.volume
+    and (issue.is_lowest or @seen_first_page is not none)
+
+  action save(change: Edit<IssueDetails>, first_page: FirstPage?) {
+    skip if running
+
+    // A first page that's left alone isn't sent, so a shift can't stop the rest from being saved.
+    was = if @is_new_volume { none } else { @seen_first_page else volume_first_page(issue) }
+    is_typed = @is_new_volume or first_page != @shown_page
+    typed = if is_typed { first_page.map(now => NewFirstPage { was, now }) } else { none }
+    await Server.issues.update(issue.id, change, typed) catch error {
+      // They've now been told of anyone else's first page, and may save over it.
+      if error.code == "first_page_changed" { @seen_first_page = volume_first_page(issue) }
+      fail error
+    }
+
+    await on.close()
+  }
+
   action delete() {
     skip if running
 
@@ -54,18 +86,19 @@ pub view EditIssueDialog(issue: Board, on.close) {
 
   <AlertDialog aria-label="Edit the issue" on.close={on.close()}>
     <h2>"Edit {issue.name}"</h2>
-    <form
-      edits={edit @draft}
-      key={issue.id}
-      on.submit={
-        await Server.issues.update(issue.id, form)
-        on.close()
-      }
-    >
+    <form edits={edit @draft} key={issue.id} on.submit={save(form)}>
       if @is_locked {
         <p class="alert">"Pages have been released, so only the press date can change."</p>
       }
-      <IssueFields details={edit @draft} is_locked={@is_locked}/>
+      <IssueFields details={edit @draft} is_locked={@is_locked}>
+        if @is_locked {
+          <Field label="First page" value={issue.first_page} disabled/>
+        } else if @is_new_volume or @has_first_page {
+          <Field label="First page" name="first_page" inputmode="numeric" value={@shown_page} required/>
+        } else {
+          <FollowsOn/>
+        }
+      </IssueFields>
       if issue.entries.is_empty() {
         <div>
           <button type="button" class="link danger" on.click={delete()}>"Delete this issue"</button>
@@ -76,7 +109,11 @@ pub view EditIssueDialog(issue: Board, on.close) {
   </AlertDialog>
 }
 
-view IssueFields(edit details: Draft<IssueDetails>, is_locked: Bool = false) {
+fn volume_first_page(issue: Board) -> FirstPage? {
+  if issue.is_lowest { FirstPage.of(issue.first_page) } else { none }
+}
+
+view IssueFields(edit details: Draft<IssueDetails>, children: view(), is_locked: Bool = false) {
   <div class="field-pair">
     <Field
       label="Volume"
@@ -92,13 +129,11 @@ view IssueFields(edit details: Draft<IssueDetails>, is_locked: Bool = false) {
       disabled={is_locked}
       required
     />
-    <Field
-      label="First page"
-      inputmode="numeric"
-      value={edit @details.first_page}
-      disabled={is_locked}
-      required
-    />
+    children()
     <Field label="Press date" type="date" value={edit @details.press_date}/>
   </div>
+}
+
+view FollowsOn() {
+  <p class="muted follows-on">"Its first page comes from its place in the volume."</p>
 }

@@ -36,7 +36,7 @@ view IssuesScreen() at "/" in Shell {
     </section>
   }
   if @is_adding {
-    <NewIssueDialog latest={@listed.last()} on.close={@is_adding = false}/>
+    <NewIssueDialog listed={@listed} on.close={@is_adding = false}/>
   }
 }
 

@@ -42,7 +42,7 @@ proof fn released_in_order(saved: Issue) {
 pub spec fn State.runs_on(self, volume: Int) -> Bool {
   every id: Text {
     if @saved_issue(id) is some(saved) and saved.details.volume == volume and saved.has_release() {
-      @is_turn_of(saved.details)
+      @is_turn_of(saved.details, saved.released[0].first)
     }
   }
 }
