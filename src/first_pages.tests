@@ -4,7 +4,9 @@ import server/scenarios { becomes_true, kill, start }
 import ./issue { issue_of }
 import ./main { play, play_on }
 import ./office { Office, office_at, office_with }
+import ./issues
 import ./releases
+import ./sample
 
 with scenarios
 
@@ -97,6 +99,44 @@ test "an issue that would start after page 999,999 is on hold, and says why" wit
     expect two.release_regardless() fails e and e.message == reason
     tab = two.editor.open_tab(two.address())
     expect tab.texts(css(".hold, .entry .standing")) == [reason, "On hold"]
+  })
+}
+
+test "an open board follows a shift, which adds no history and stops no form" with test_tabs {
+  play(() => {
+    people = office_at("")
+    people.manager.send(Server.sample.load())
+    ids = people.manager.send(Server.issues.list()).map(it => it.id)
+    (three, four) = (Office { ..people, issue_id: ids[1] }, Office { ..people, issue_id: ids[2] })
+    tab = four.manager.open_tab(four.address())
+    expect tab.has_text(css("hgroup"), "40 pages from page ~314")
+    expect tab.texts(css(".block")) == ["~314", "~328", "~332"]
+    expect tab.texts(css(".entry .pages")) == ["~314–327", "~328–331", "~332–353"]
+    tab.click("Edit issue")
+    tab.type("Press date", "2027-04-12")
+
+    three.report("JC-0398", 30, is_firm: false)
+    expect becomes_true(10s, () => tab.has_text(css("hgroup"), "40 pages from page ~318"))
+    expect tab.texts(css(".entry .pages")) == ["~318–331", "~332–335", "~336–357"]
+    expect four.history() == ["loaded this sample issue"]
+    tab.click("Save")
+    expect four.history()[0] == "made this Vol. 1, No. 4, with press date 2027-04-12"
+  })
+}
+
+test "an issue's pages lose their marks once the lower numbers are fully released" with test_tabs {
+  play(() => {
+    three = office_with("4")
+    four = three.with_issue(4)
+    four.add("Y", "5")
+    four.add("Z", "5?")
+    tab = four.editor.open_tab(four.address())
+    expect tab.texts(css("hgroup span, .block"))
+      == ["2 articles · 10 pages from page ~105", "~105", "~110"]
+    three.release(1)
+    tab.reload()
+    expect tab.texts(css("hgroup span, .block"))
+      == ["2 articles · 10 pages from page 105", "105", "110"]
   })
 }
 

@@ -166,7 +166,7 @@ test "an issue that's on hold shows its own blocker, and nothing that's ready" w
     expect tab.texts(css(".block")) == ["~11", "~16", "~19"]
     tab.click("Preview the move")
     expect tab.is_visible("That frees 1 article, which would still be on hold. {waiting}")
-    expect tab.texts(css("dialog .folio")) == ["16–17"]
+    expect tab.texts(css("dialog .folio")) == ["~16–17"]
     expect tab.attribute(css(".comparison .strip:last-child"), "aria-label")
       == "On hold: 7 pages, Blocking: 3 pages"
 

@@ -17,7 +17,7 @@ pub view StageMeter(stage: Stage) {
 }
 
 // An article in a preview, with the pages that it would get.
-pub view PreviewLine(entry: Entry, span: Span) {
+pub view PreviewLine(entry: Entry, span: Span, is_held: Bool = false) {
   <li>
     <div>
       {entry.details.title}
@@ -26,7 +26,7 @@ pub view PreviewLine(entry: Entry, span: Span) {
         " · {entry.report.stage.label} · {count_label(entry.report)}"
       </small>
     </div>
-    <strong class="folio">{span.label()}</strong>
+    <strong class="folio">{marked(span.label(), is_held)}</strong>
   </li>
 }
 
@@ -36,9 +36,15 @@ pub fn count_label(report: Report) -> Text {
 }
 
 // Page numbers that rest on an estimate, or are on hold, are marked, so that nobody quotes them.
-pub fn pages_label(entry: Entry) -> Text {
-  if entry.standing is :released | :ready { entry.span.label() } else { "~{entry.span.label()}" }
+pub fn marked(pages: Str, is_provisional: Bool) -> Text {
+  if is_provisional { "~{pages}" } else { pages }
 }
+
+pub fn pages_label(entry: Entry) -> Text {
+  marked(entry.span.label(), entry.standing is not :released | :ready)
+}
+
+pub fn first_page_label(issue: Board) -> Text { marked("{issue.first_page}", issue.hold is not none) }
 
 pub fn find_entry(issue: Board, id: Str) -> Entry? {
   issue.entries.first_where(entry => entry.id == id)

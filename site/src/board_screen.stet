@@ -3,6 +3,7 @@ import icons { Icon }
 import locale
 import widgets/tabs
 import ../../src/board { Board }
+import ./article_parts { first_page_label }
 import ./board_dialogs { BoardDialog, OpenDialog }
 import ./contents { Contents }
 import ./dates { PressCountdown }
@@ -46,7 +47,7 @@ view BoardScreen(id: Text, edit show: Section = :order) at "/issues/{id}" in She
       "This issue has no articles yet. The managing editor adds them, in running order."
     </p>
   } else {
-    <div><PageStrip entries={@issue.entries}/><StripLegend entries={@issue.entries}/></div>
+    <div><PageStrip entries={@issue.entries} is_held={@issue.hold is not none}/><StripLegend entries={@issue.entries}/></div>
     <HoldUpPanel issue={@issue} on.preview_move={@open = :move_blocker}/>
   }
   <tabs.Tabs
@@ -75,7 +76,7 @@ pub fn subtitle(issue: Board) -> Text {
   page_count = issue.entries.sum(entry => entry.span.page_count())
   var parts: List<Text> = [
     issue.entries.size.with_noun("article", "articles"),
-    "{page_count.with_noun("page", "pages")} from page {issue.first_page}",
+    "{page_count.with_noun("page", "pages")} from page {first_page_label(issue)}",
   ]
   if issue.details.press_date is some(day) { parts.push("Press date {locale.date(day)}") }
   parts.join(" · ")

@@ -1,6 +1,7 @@
 // Warns if an issue's pages may not meet those of the issues on either side of it.
 import ../../src/board { Board }
 import ../../src/issues { Next, Previous }
+import ./article_parts { first_page_label, marked }
 
 pub view GapWarnings(issue: Board) {
   live found = Server.issues.neighbors(issue.id)
@@ -16,21 +17,20 @@ pub view GapWarnings(issue: Board) {
 }
 
 view StartWarning(issue: Board, previous: Previous) {
-  live first_page = issue.first_page
-
-  if previous.last_page + 1 != @first_page {
+  if previous.last_page + 1 != issue.first_page {
     <p class="alert warning no-print">
-      "{previous.name} {ends(previous.is_final)} on page {previous.last_page}, but this issue starts on page {@first_page}."
+      "{previous.name} {ends(previous.is_final)} on page {previous.last_page}, but this issue starts on page {first_page_label(issue)}."
     </p>
   }
 }
 
 view EndWarning(issue: Board, next: Next) {
   last_page = issue.entries.last()?.span.last else return
+  shown = marked("{last_page}", issue.hold is not none)
 
   if last_page + 1 != next.first_page {
     <p class="alert warning no-print">
-      "{next.name} has been released from page {next.first_page}, but this issue {ends(issue.is_complete)} on page {last_page}."
+      "{next.name} has been released from page {next.first_page}, but this issue {ends(issue.is_complete)} on page {shown}."
     </p>
   }
 }

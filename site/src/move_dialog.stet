@@ -47,7 +47,7 @@ view MovePreview(issue: Board, hold_up: HoldUp, on.close) {
       <ul class="list preview">
         for freed in @preview.freed {
           entry = find_entry(issue, freed.id) else continue
-          <PreviewLine entry={entry} span={freed.span}/>
+          <PreviewLine entry={entry} span={freed.span} is_held={issue.hold is not none}/>
         }
       </ul>
     }
