@@ -33,6 +33,13 @@ pub fn State.all_volumes(self, _user: User) -> List<Volume> {
   laid_out
 }
 
+pub fn State.volume(self, _user: User, number: Int) -> Volume {
+  claim if succeeds { @is_saved_as(result) }
+
+  if @first_page(number) is none { fail calls.not_found("That volume has no issues.") }
+  @lay_out(number)
+}
+
 // Returns an issue's volume, and its position there.
 pub fn State.volume_of(self, _user: User, id: Str) -> (Volume, Size) {
   claim if succeeds {

@@ -65,7 +65,7 @@ test "only a managing editor can tell what someone's email address is" with scen
 const not_for_viewers = """
   /_calls/* except /_calls/account/* /_calls/reset/* /_calls/sign_out /_calls/session
   /_calls/issues/list /_calls/board/* /_calls/history/page /_calls/releases/objection
-  /_calls/issues/neighbors /_calls/desk/mine
+  /_calls/issues/neighbors /_calls/desk/mine /_calls/plan/*
   """
 
 const not_for_visitors = """
@@ -87,6 +87,7 @@ fn set_up_users(name: Str) -> Customer {
     volume: name.size,
     first_page: 1,
   )
+  office.renumber(name.size, 1, first_page: 11)
   office.add("{name}-1", "4!")
   office.release(1)
   first = office.entry("{name}-1")

@@ -82,7 +82,7 @@ export query if_blocker_moved(user: User, db: State, issue_id: Text) -> List<Ent
   entries(db, user, imagined, volume.hold_on(imagined) is not none)
 }
 
-fn describe(db: State, user: User, volume: Volume, at: Size) -> Board {
+pub fn describe(db: State, user: User, volume: Volume, at: Size) -> Board {
   require at < volume.issues.size
   proved require db.is_saved_as(volume)
   spec shown = volume.issues[at]

@@ -28,6 +28,24 @@ pub fn office_with(counts: Str) -> Office {
   office
 }
 
+// Sets up a volume, with an issue for each running order, from No. 1. The articles' letters run on
+// from one issue to the next.
+pub fn volume_with(orders: [Str], first_page: FirstPage = 1) -> List<Office> {
+  people = office_at("")
+  var issues = List<Office>(), letter = 0
+  for i, counts in orders {
+    office = people.with_issue(i + 1, volume: 5, first_page: if i == 0 { first_page } else { none })
+    for word in counts.words() {
+      office.add("ABCDEFGHIJ"[letter..letter + 1], word.utf8_lossy())
+      letter += 1
+    }
+
+    issues.push(office)
+  }
+
+  issues
+}
+
 // Returns the people, at work on an issue that's there already, or on none.
 pub fn office_at(issue_id: Str) -> Office {
   (editor, editor_id) = invited("pia", :production_editor)

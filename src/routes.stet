@@ -10,6 +10,7 @@ import ./history
 import ./issues
 import ./order
 import ./people
+import ./plan
 import ./releases
 import ./reports
 import ./reset
@@ -33,6 +34,7 @@ pub fn add(edit router: backend.Router) {
   issues.add_routes(edit router)
   order.add_routes(edit router)
   people.add_routes(edit router)
+  plan.add_routes(edit router)
   releases.add_routes(edit router)
   reports.add_routes(edit router)
   reset.add_routes(edit router)

@@ -35,6 +35,12 @@ pub fn count_label(report: Report) -> Text {
   if report.is_firm { "{pages}, firm" } else { "About {pages}" }
 }
 
+// Such as "3 firm articles wait, 2 of them finished".
+pub fn waiting_label(firm: Int, finished: Int, place: Str = "") -> Text {
+  share = if firm > 1 { "{finished} of them finished" } else if finished == 1 { "finished" } else { "not finished" }
+  "{firm.with_noun("firm article waits", "firm articles wait")}{place}, {share}"
+}
+
 // Page numbers that rest on an estimate, or are on hold, are marked, so that nobody quotes them.
 pub fn marked(pages: Str, is_provisional: Bool) -> Text {
   if is_provisional { "~{pages}" } else { pages }

@@ -30,15 +30,18 @@ view BoardScreen(id: Text, edit show: Section = :order) at "/issues/{id}" in She
       <h1>{@issue.name}</h1>
       <p class="row"><span>{subtitle(@issue)}</span><PressCountdown issue={@issue}/></p>
     </hgroup>
-    if @issue.may_manage {
-      <div class="row no-print">
+    <div class="row no-print">
+      <a class="button ghost" href="/volumes/{@issue.details.volume}">
+        <Icon name={icons.library}/>"All of Vol. {@issue.details.volume}"
+      </a>
+      if @issue.may_manage {
         <button class="ghost" on.click={@open = :issue}>"Edit issue"</button>
         <button on.click={@open = :new_article}><Icon name={icons.plus}/>"Add article"</button>
         <button class="primary" disabled={@issue.releasable.is_empty()} on.click={@open = :release}>
           "Preview release"
         </button>
-      </div>
-    }
+      }
+    </div>
   </header>
   if @issue.hold is some(hold) { <p class="alert hold">{hold.reason()}</p> }
   <GapWarnings issue={@issue}/>

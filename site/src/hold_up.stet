@@ -1,7 +1,9 @@
-// The board's three answers: how far numbering can go, what's blocking it, and what waits behind.
+// The three answers, for an issue or a volume: how far numbering can go, what's blocking it, and
+// what waits behind.
 import icons { Icon }
 import time
 import ../../src/board { Board, Entry, HoldUp }
+import ../../src/plan { Outlook }
 import ./article_parts { count_label }
 import ./dates { FirmBy }
 
@@ -9,7 +11,7 @@ pub view HoldUpPanel(issue: Board, on.preview_move) {
   <div class="answers">
     <Reach entries={issue.entries}/>
     if issue.hold_up is some(hold_up) {
-      <Blocker blocker={hold_up.blocker} press_date={issue.details.press_date}/>
+      <Blocker blocker={hold_up.blocker} press_date={issue.details.press_date}></Blocker>
       <Waiting hold_up={hold_up} on.preview_move={on.preview_move()}/>
     } else if issue.hold is some(hold) {
       <div class="answer blocker clear is-held">
@@ -56,7 +58,7 @@ view Reach(entries: [Entry]) {
   </div>
 }
 
-view Blocker(blocker: Entry, press_date: time.Date?) {
+view Blocker(blocker: Entry, press_date: time.Date?, children: view()) {
   live report = blocker.report
 
   <div class="answer blocker is-blocking">
@@ -70,6 +72,7 @@ view Blocker(blocker: Entry, press_date: time.Date?) {
       "{count_label(@report)} · {@report.stage.label} · {blocker.editor else "No editor"}"
     </p>
     if not @report.note.is_blank() { <p><em>{@report.note}</em></p> }
+    children()
   </div>
 }
 
@@ -90,6 +93,54 @@ view Waiting(hold_up: HoldUp, on.preview_move) {
       <button class="no-print" on.click={on.preview_move()}>
         <Icon name={icons.arrow_down_to_line}/>"Preview the move"
       </button>
+    }
+  </div>
+}
+
+pub view VolumeHoldUpPanel(outlook: Outlook, boards: [Board]) {
+  live firm = outlook.waiting.sum(it => it.firm)
+  live finished = outlook.waiting.sum(it => it.finished)
+  live too_late = boards.first_where(it => it.hold is some(:too_late) and not it.entries.is_empty())
+
+  <div class="answers">
+    <div class="answer reach is-ready">
+      <h2>"Numbering can go to"</h2>
+      <p class="figure">
+        if outlook.last_page is some(page) { "Page {page}" } else { <span class="muted">"No page yet"</span> }
+      </p>
+      <p class="muted">"By releasing issue after issue"</p>
+    </div>
+    if outlook.blocker is some(blocker) {
+      if blocker.article is some(article) {
+        <Blocker blocker={article} press_date={blocker.press_date}>
+          <p>"In " <a href="/issues/{blocker.issue_id}">{blocker.issue_name}</a></p>
+        </Blocker>
+      } else {
+        <div class="answer blocker is-blocking">
+          <h2>"Held up by"</h2>
+          <p class="figure"><a href="/issues/{blocker.issue_id}">{blocker.issue_name}</a></p>
+          <p>"It has no articles, so it has to be filled or deleted."</p>
+        </div>
+      }
+    } else if @too_late is some(issue) {
+      <div class="answer blocker is-held">
+        <h2>"Held up by"</h2>
+        <p class="figure">{issue.name}</p>
+        <p>"It would start after page 999,999."</p>
+      </div>
+    } else {
+      <div class="answer blocker clear is-ready">
+        <h2>"Held up by"</h2>
+        <p class="figure">"Nothing"</p>
+        <p>"Every count is firm."</p>
+      </div>
+    }
+    if outlook.blocker is not none or @too_late is not none {
+      <div class="answer waiting is-waiting">
+        <h2>"Waiting behind it"</h2>
+        <p class="figure">{@firm.with_noun("firm article", "firm articles")}</p>
+        <p>"{@finished.with_noun("finished article", "finished articles")} among them."</p>
+      </div>
     }
   </div>
 }

@@ -14,6 +14,7 @@ view IssuesScreen() at "/" in Shell {
   live listed = await Server.issues.list()
   live boards = await Server.board.in_production()
   live complete = @listed.filter(issue => issue.is_complete).reversed()
+  live volumes = Set.of(@listed.map(issue => issue.details.volume)).into_list().reversed()
   var is_adding = false
 
   <title>"Issues"</title>
@@ -26,6 +27,14 @@ view IssuesScreen() at "/" in Shell {
     }
   </header>
   if @listed.is_empty() { <NoIssues may_manage={@me.may_manage}/> }
+  if not @volumes.is_empty() {
+    <div class="row">
+      <span class="muted">"Whole volumes"</span>
+      for number in @volumes key number {
+        <a class="button small" href="/volumes/{number}">"Vol. {number}"</a>
+      }
+    </div>
+  }
   for issue in @boards { <IssueCard issue={issue}/> }
   if not @complete.is_empty() {
     <section>

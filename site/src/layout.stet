@@ -39,7 +39,7 @@ pub view Shell(children: view()) in Layout {
     <header>
       <a class="brand" href="/"><Icon name={icons.flask_conical}/>"Pages Held Up"</a>
       <nav>
-        <a href="/" aria-current={if @section == "issues" { "page" }}>
+        <a href="/" aria-current={if @section == "issues" or @section == "volumes" { "page" }}>
           <Icon name={icons.book_open}/>"Issues"
         </a>
         if @me.has_desk {

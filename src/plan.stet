@@ -1,0 +1,76 @@
+// What a volume's screen shows, and what its boards add about the whole volume.
+import time
+import server/backend { User }
+import ./board { Board, Entry }
+import ./state { State }
+import ./volume_numbering
+import ./volumes { Placed, Volume }
+
+// The articles of one issue that have firm counts, but are behind where numbering stops.
+pub data IssueWaiting { issue_id: Text, number: Int, firm: Int, finished: Int }
+
+// With no `article`, it's the issue itself that blocks, by being empty.
+pub data VolumeBlocker {
+  issue_id: Text,
+  issue_name: Text,
+  number: Int,
+  press_date: time.Date?,
+  article: Entry?,
+}
+
+// Releasing issue after issue would reach `last_page`.
+pub data Outlook { last_page: Size?, blocker: VolumeBlocker?, waiting: List<IssueWaiting> }
+
+// There's no outlook while an issue has a release and a lower number isn't fully released.
+pub data Plan { boards: List<Board>, outlook: Outlook? }
+
+export query of_volume(user: User, db: State, number: Int) -> Plan {
+  volume = db.volume(user, number)
+  Plan {
+    boards: List.filled_by(volume.issues.size, at => board.describe(db, user, volume, at)),
+    outlook: outlook(db, user, volume),
+  }
+}
+
+// The outlook for the volume that an issue is in.
+export query around(user: User, db: State, issue_id: Text) -> Outlook? {
+  outlook(db, user, db.volume_of(user, issue_id).0)
+}
+
+fn outlook(db: State, user: User, volume: Volume) -> Outlook? {
+  if not volume_numbering.is_in_turn(volume) { return none }
+
+  issues = volume.issues
+  reaches = volume_numbering.reaches(issues)
+  last_pages = List.filled_by(issues.size, i => issues[i].spans[..reaches[i]].last()?.last)
+  Outlook {
+    last_page: last_pages.filter_map(page => page).max(),
+    blocker: volume_numbering.blocking_issue(volume)
+      .map(at => blocker_in(db, user, volume, issues[at])),
+    waiting: List.filled_by(issues.size, i => waiting_in(issues[i], reaches[i])),
+  }
+}
+
+fn blocker_in(db: State, user: User, volume: Volume, placed: Placed) -> VolumeBlocker {
+  details = placed.saved.details
+  entries = board.entries(db, user, placed, volume.hold_on(placed) is not none)
+  VolumeBlocker {
+    issue_id: placed.id,
+    issue_name: details.name(),
+    number: details.number,
+    press_date: details.press_date,
+    article: placed.saved.blocker().map(position => entries[position]),
+  }
+}
+
+fn waiting_in(placed: Placed, reach: Size) -> IssueWaiting {
+  require reach <= placed.saved.articles.size
+
+  behind = placed.saved.articles[reach..]
+  IssueWaiting {
+    issue_id: placed.id,
+    number: placed.saved.details.number,
+    firm: behind.count(it => it.is_firm()),
+    finished: behind.count(it => it.is_finished()),
+  }
+}
