@@ -111,8 +111,10 @@ test "an issue starts where the last one ends, so its board has nothing to warn 
     next = office.with_issue(4)
     next.add("Z", "3")
     tab = office.manager.open_tab(next.address())
-    expect tab.texts(css(".alert"))
-      == ["This issue is waiting for Vol. 58, No. 3, which isn't fully released."]
+    expect tab.texts(css(".alert")) == [
+      "This issue is waiting for Vol. 58, No. 3, which isn't fully released.",
+      "Vol. 58 is held up by B, in No. 3.",
+    ]
 
     office.report("B", 5)
     office.release(2)

@@ -97,3 +97,33 @@ test "a saved volume has no figures while a release is ahead of its turn" {
     expect tab.texts(css(".figure")) == ["Page 115", "B", "0 firm articles"]
   })
 }
+
+// ## On the boards
+
+test "the blocker's board adds what waits in later issues, and later boards link to it" {
+  play(() => {
+    issues = volume_with(["2!", "10! 20? 5!", "6! 4 8? 3!", "7!"])
+    tab = issues[0].editor.open_tab(issues[0].address())
+    expect tab.count(css(".volume-blocker")) == 0
+
+    tab.visit(issues[2].address())
+    expect tab.texts(css(".figure")) == ["No page yet", "G", "1 finished article"]
+    tab.visit(issues[each(2, 3)].address())
+    expect tab.texts(css(".volume-blocker")) == ["Vol. 5 is held up by C, in No. 2."]
+    tab.click("C, in No. 2")
+    expect tab.texts(css("h1, .figure"))
+      == ["Vol. 5, No. 2", "No page yet", "C", "1 finished article"]
+    expect tab.texts(css(".volume-blocker"))
+      == ["C holds up Vol. 5. 4 firm articles wait in later issues, 3 of them finished."]
+  })
+}
+
+test "boards name an empty issue that holds up the volume" {
+  play(() => {
+    issues = volume_with(["10!", "", "5!"])
+    tab = issues[2].editor.open_tab(issues[2].address())
+    tab.click("No. 2, which is empty")
+    expect tab.texts(css(".volume-blocker"))
+      == ["This empty issue holds up Vol. 5. 1 firm article waits in later issues, finished."]
+  })
+}

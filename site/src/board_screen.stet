@@ -3,6 +3,7 @@ import icons { Icon }
 import locale
 import widgets/tabs
 import ../../src/board { Board }
+import ../../src/plan
 import ./article_parts { first_page_label }
 import ./board_dialogs { BoardDialog, OpenDialog }
 import ./contents { Contents }
@@ -13,6 +14,7 @@ import ./hold_up { HoldUpPanel }
 import ./layout { Shell }
 import ./page_strip { PageStrip, StripLegend }
 import ./running_order { RunningOrder }
+import ./volume_blocker { VolumeBlockerNote }
 
 table Section | label: Str {
   order       | "Running order"
@@ -22,6 +24,7 @@ table Section | label: Str {
 
 view BoardScreen(id: Text, edit show: Section = :order) at "/issues/{id}" in Shell {
   live issue = await Server.board.get(id)
+  live outlook = await Server.plan.around(id)
   var open: OpenDialog? = none
 
   <title>{@issue.name}</title>
@@ -44,6 +47,7 @@ view BoardScreen(id: Text, edit show: Section = :order) at "/issues/{id}" in She
     </div>
   </header>
   if @issue.hold is some(hold) { <p class="alert hold">{hold.reason()}</p> }
+  if @outlook is some(outlook) { <VolumeBlockerNote issue={@issue} outlook={outlook}/> }
   <GapWarnings issue={@issue}/>
   if @issue.entries.is_empty() {
     <p class="empty">
