@@ -12,6 +12,7 @@ import ./model {
 }
 import ./office { Office, office_with }
 import ./people { invited }
+import ./plan
 import ./releases
 
 with scenarios
@@ -140,6 +141,27 @@ fn Comparison.expect_same_boards(self) {
     ) == @model.offered(slot).map(it => (it.code, it.first, it.last))
     expect_hold_up(shown, plain)
   }
+
+  for volume in [58, 59] { @expect_same_outlook(volume) }
+}
+
+fn Comparison.expect_same_outlook(self, volume: Int) {
+  slots = @model.slots_of(volume)
+  office = @offices[slots.first() else return]
+  shown = office.manager.send(Server.plan.around(office.issue_id)) else panic("it's in turn")
+  numbered = @model.numbered(volume)
+  expect shown.last_page.map(page => Int(page)) == numbered.last()?.last
+  expect shown.blocker.map(it => (it.issue_id, it.article?.details.code.upper_ascii()))
+    == @model.blocker(volume).map(((slot, code)) => (@offices[slot].issue_id, code))
+  expect shown.waiting.map(it => (it.issue_id, it.firm, it.finished)) == slots.map(slot => {
+    behind =
+      @model.issues[slot].papers.filter(paper => not numbered.any(it => it.code == paper.code))
+    (
+      @offices[slot].issue_id,
+      behind.count(it => it.progress is not :estimate),
+      behind.count(it => it.progress is :finished),
+    )
+  })
 }
 
 fn expect_rows(entries: [Entry], plain: PlainIssue, is_held: Bool) {
@@ -188,7 +210,7 @@ fn Comparison.expect_same_elsewhere(self) {
         .filter(it => it.issue_id == office.issue_id)
         .map(it => (it.entry.details.code.upper_ascii(), it.frees))
         .sorted()
-      == plain.desk_of(:pia).sorted()
+      == @model.desk_of(slot, :pia).sorted()
   }
 }
 

@@ -114,20 +114,6 @@ pub fn PlainIssue.move_outlook(self) -> MoveOutlook? {
   }
 }
 
-// Returns each paper that's on someone's desk, and how many others a firm count for it would free.
-pub fn PlainIssue.desk_of(self, editor: Editor) -> List<(Text, Int)> {
-  var desk = List<(Text, Int)>()
-  for place, paper in @papers {
-    is_done = place < @released and paper.progress is :finished
-    if is_done or not [editor, :nobody].has(paper.editor) { continue }
-    var settled = copy self
-    settled.papers[place].progress = :firm
-    desk.push((paper.code, max(settled.reach() - @reach() - 1, 0)))
-  }
-
-  desk
-}
-
 pub data Journal {
   issues: List<PlainIssue>,
   first_pages: Map<Int, Int>,
@@ -173,6 +159,55 @@ fn Journal.follow_on(edit self) {
 pub fn Journal.offered(self, slot: Slot) -> List<Line> {
   if @is_held(slot) { [] } else { @issues[slot].ready() }
 }
+
+// ## Whole volumes
+
+// Returns the slots of a volume's issues, in order.
+pub fn Journal.slots_of(self, volume: Int) -> List<Int> {
+  List.filled_by(@issues.size, i => i)
+    .filter(i => @issues[i].volume == volume)
+    .sorted_by(i => @issues[i].number)
+}
+
+// Releases issue after issue on a copy, and returns all that the volume has then released.
+pub fn Journal.numbered(self, volume: Int) -> List<Line> {
+  var done = copy self
+  for slot in @slots_of(volume) { done.issues[slot].released += done.offered(slot).size }
+  @slots_of(volume).flat_map(slot => done.issues[slot].lines()[..done.issues[slot].released])
+}
+
+// Returns the blocker's slot, and its code unless it's the issue that blocks, by being empty.
+pub fn Journal.blocker(self, volume: Int) -> (Int, Text?)? {
+  var empty: Int? = none
+  for slot in @slots_of(volume) {
+    if @issues[slot].papers.is_empty() { empty = empty else slot }
+    for paper in @issues[slot].papers {
+      if empty is some(sooner) { return (sooner, none) }
+      if paper.progress is :estimate { return (slot, paper.code) }
+    }
+  }
+
+  none
+}
+
+// Returns each paper of an issue that's on someone's desk, and how many others a firm count for it
+// would free.
+pub fn Journal.desk_of(self, slot: Slot, editor: Editor) -> List<(Text, Int)> {
+  issue = @issues[slot]
+  var desk = List<(Text, Int)>()
+  for place, paper in issue.papers {
+    is_done = place < issue.released and paper.progress is :finished
+    if is_done or not [editor, :nobody].has(paper.editor) { continue }
+    var settled = copy self
+    settled.issues[slot].papers[place].progress = :firm
+    gain = settled.numbered(issue.volume).size - @numbered(issue.volume).size
+    desk.push((paper.code, max(gain - 1, 0)))
+  }
+
+  desk
+}
+
+// ## Taking a step
 
 fn Journal.is_closed(self, volume: Int, number: Int) -> Bool {
   @issues.any(it => it.volume == volume and it.number > number and it.released > 0)

@@ -57,3 +57,15 @@ spec fn blocks(issues: [Placed], at: Int) -> Bool {
   issues[at].saved.articles.any(it => not it.report.is_firm)
     or (issues[at].is_empty() and any i in at + 1..issues.size { not issues[i].is_empty() })
 }
+
+// Returns how many other articles could be numbered if the volume's blocker, in the issue `at`, had
+// a firm count.
+pub fn freed_by_firm_count(volume: Volume, at: Size, position: Size) -> Int {
+  require at < volume.issues.size and position < volume.issues[at].saved.articles.size
+
+  if volume.issues[at].is_too_late() { return 0 }
+  articles = volume.issues[at].saved.articles
+  run = numbering.firm_run_after(articles, position)
+  if position + 1 + run < articles.size { return run }
+  run + reaches(volume.issues[at + 1..]).sum(it => Int(it))
+}

@@ -25,7 +25,7 @@ view DeskScreen() at "/desk" in Shell {
   <header>
     <hgroup>
       <h1>"My desk"</h1>
-      <p>"Your articles, and those with no editor. Any that block an issue come first."</p>
+      <p>"Your articles, and those with no editor. Any that block a volume come first."</p>
     </hgroup>
   </header>
   <data_table.DataTable table={@table} label="My articles" empty="There's nothing on your desk.">
