@@ -5,6 +5,7 @@ import server/two_worlds
 import ./account { joined, signed_in }
 import ./article { ArticleDetails }
 import ./articles
+import ./hold_over
 import ./main { play }
 import ./office { Office, as_seen, office_with }
 import ./order
@@ -42,6 +43,7 @@ test "only a managing editor can tell what someone's email address is" with scen
     assigning = Server.articles.update(office.issue_id, entry.id, change)
     (next, preview) = (office.with_issue(4), office.move_preview())
     ready = copy office.board().releasable
+    holding_over = Server.hold_over.send(Seen.of(office.hold_over_preview()))
 
     // The test can't make up these calls by itself. The last two guess her address.
     for outsider in [office.editor, viewer, anonymous()] {
@@ -52,6 +54,7 @@ test "only a managing editor can tell what someone's email address is" with scen
       _ = outsider.post_call(Server.articles.remove(office.issue_id, entry.id, as_seen(entry)))
       _ = outsider.post_call(Server.releases.release(office.issue_id, ready))
       _ = outsider.post_call(Server.order.move_blocker_to_end(office.issue_id, Seen.of(preview)))
+      _ = outsider.post_call(holding_over)
       _ = outsider.post_call(Server.sample.load())
       _ = outsider.post_call(Server.reset.send_link("ann@example.com"))
       _ = outsider.post_call(Server.account.sign_in("ann@example.com", "a-wrong-one"))
@@ -98,6 +101,8 @@ fn set_up_users(name: Str) -> Customer {
   office.move("{name}-3", "{name}-2")
   office.move_blocker(office.move_preview())
   next = office.with_issue(2, volume: name.size)
+  office.hold_over(office.hold_over_preview())
+  next.transfer("{name}-3", office)
   office.transfer("{name}-3", next)
   next.remove(next.entry("{name}-3"))
   manager.send(Server.people.set_disabled(leaver_id, true))
@@ -107,6 +112,7 @@ fn set_up_users(name: Str) -> Customer {
     staff_only: [
       "/_calls/people/*", "/_calls/issues/add", "/_calls/issues/update", "/_calls/issues/delete",
       "/_calls/articles/*", "/_calls/order/*", "/_calls/sample/*", "/_calls/releases/release",
+      "/_calls/hold_over/*",
     ],
     // The leaver isn't in `leavers`, since those may go on using a `:shared` route.
     refused: [

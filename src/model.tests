@@ -164,7 +164,8 @@ pub fn Journal.offered(self, slot: Slot) -> List<Line> {
 
 // Returns the slots of a volume's issues, in order.
 pub fn Journal.slots_of(self, volume: Int) -> List<Int> {
-  List.filled_by(@issues.size, i => i)
+  List
+    .filled_by(@issues.size, i => i)
     .filter(i => @issues[i].volume == volume)
     .sorted_by(i => @issues[i].number)
 }

@@ -7,10 +7,12 @@ import ./article { ArticleDetails, PageCount, Report }
 import ./articles { NewArticle, ShownArticle }
 import ./board { Board, Entry, MovePreview }
 import ./history
+import ./hold_over { HoldOver, HoldOverPreview }
 import ./issue { Allotment, FirstPage, IssueDetails, Serial }
 import ./issues { NewFirstPage }
 import ./order
 import ./people { invited }
+import ./plan
 import ./releases
 import ./reports
 
@@ -133,6 +135,19 @@ pub fn Office.move_preview(self) -> MovePreview {
 
 pub fn Office.move_blocker(self, preview: MovePreview) {
   @manager.send(Server.order.move_blocker_to_end(@issue_id, Seen.of(preview)))
+}
+
+pub fn Office.holding_over(self) -> HoldOver? {
+  @manager.send(Server.plan.around(@issue_id))?.hold_over
+}
+
+pub fn Office.hold_over_preview(self) -> HoldOverPreview {
+  some(:possible(preview)) = @holding_over() else panic("nothing can be held over")
+  copy preview
+}
+
+pub fn Office.hold_over(self, preview: HoldOverPreview) {
+  @manager.send(Server.hold_over.send(Seen.of(preview)))
 }
 
 pub fn Office.transfer(self, code: Str, target: Office) { @transfer_as_seen(@entry(code), target) }

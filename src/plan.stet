@@ -2,6 +2,7 @@
 import time
 import server/backend { User }
 import ./board { Board, Entry }
+import ./hold_over { HoldOver }
 import ./state { State }
 import ./volume_numbering
 import ./volumes { Placed, Volume }
@@ -19,7 +20,12 @@ pub data VolumeBlocker {
 }
 
 // Releasing issue after issue would reach `last_page`.
-pub data Outlook { last_page: Size?, blocker: VolumeBlocker?, waiting: List<IssueWaiting> }
+pub data Outlook {
+  last_page: Size?,
+  blocker: VolumeBlocker?,
+  waiting: List<IssueWaiting>,
+  hold_over: HoldOver?,
+}
 
 // There's no outlook while an issue has a release and a lower number isn't fully released.
 pub data Plan { boards: List<Board>, outlook: Outlook? }
@@ -48,6 +54,7 @@ fn outlook(db: State, user: User, volume: Volume) -> Outlook? {
     blocker: volume_numbering.blocking_issue(volume)
       .map(at => blocker_in(db, user, volume, issues[at])),
     waiting: List.filled_by(issues.size, i => waiting_in(issues[i], reaches[i])),
+    hold_over: hold_over.preview(volume),
   }
 }
 

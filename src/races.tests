@@ -7,9 +7,10 @@ import server/scenarios
 import ./account
 import ./article { Report }
 import ./articles
+import ./board
 import ./issue { issue_of }
 import ./main { play, play_on }
-import ./office { Office, as_seen, office_at, office_with }
+import ./office { Office, as_seen, office_at, office_with, volume_with }
 import ./order
 import ./people
 import ./releases
@@ -120,6 +121,37 @@ test "when two transfers of an article race, it ends up in exactly one issue" (_
     } else {
       expect [office, next, later].map(it => it.order()) == [[], [], ["A 101–104 blocking"]]
     }
+  })
+}
+
+test "when holding over races a new count, it never frees other pages than it showed" (
+  _seed: sim.Seed,
+) {
+  set_time_limit(5m)
+  play(() => {
+    issues = volume_with(["2! 9?", "3!"])
+    (one, two) = (issues[0], issues[1])
+    (preview, entry) = (one.hold_over_preview(), one.entry("B"))
+    change = Edit.of(entry.report, Report { pages: 8, is_firm: true })
+    reporting = Server.reports.save(one.issue_id, entry.id, change)
+    if first_wins(() => one.hold_over(preview), () => { _ = one.editor.send(reporting) }) {
+      expect one.order() + two.order() == ["A 1–2 ready", "C 3–5 held", "B 6–14 blocking"]
+    } else {
+      expect one.order() + two.order() == ["A 1–2 ready", "B 3–10 ready", "C 11–13 held"]
+    }
+  })
+}
+
+test "when two issues race to begin a volume, exactly one gives its first page" (_seed: sim.Seed) {
+  set_time_limit(5m)
+  play(() => {
+    people = office_at("")
+    is_first = first_wins(
+      () => { _ = people.with_issue(1, first_page: 11) },
+      () => { _ = people.with_issue(2, first_page: 21) },
+    )
+    boards = people.manager.send(Server.board.in_production())
+    expect boards.map(it => it.first_page) == [if is_first { 11 } else { 21 }]
   })
 }
 

@@ -7,6 +7,7 @@ import ./articles
 import ./board
 import ./desk
 import ./history
+import ./hold_over
 import ./issues
 import ./order
 import ./people
@@ -31,6 +32,7 @@ pub fn add(edit router: backend.Router) {
   board.add_routes(edit router)
   desk.add_routes(edit router)
   history.add_routes(edit router)
+  hold_over.add_routes(edit router)
   issues.add_routes(edit router)
   order.add_routes(edit router)
   people.add_routes(edit router)

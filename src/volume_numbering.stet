@@ -5,7 +5,9 @@ import ./volumes { Placed, Volume }
 // False only if an older build let an issue have a release ahead of a lower number.
 pub fn is_in_turn(volume: Volume) -> Bool {
   claim result == every i, later in volume.issues {
-    every j in 0..i { volume.issues[j].saved.is_complete() or not later.saved.has_release() }
+    every j in 0..i {
+      volume.issues[j].saved.is_complete() or not later.saved.has_release()
+    }
   }
 
   unfinished = volume.issues.find_where(it => not it.saved.is_complete()) else return true
@@ -21,16 +23,21 @@ pub fn is_clear(placed: Placed) -> Bool {
 pub fn reaches(issues: [Placed]) -> List<Size> {
   claim result.size == issues.size
   claim every i, it in issues {
-    result[i] == (if not it.is_too_late() and every j in 0..i { is_clear(issues[j]) } {
-      numbering.reach(it.saved.articles)
-    } else {
-      0
-    })
+    result[i]
+      == (if not it.is_too_late() and every j in 0..i { is_clear(issues[j]) } {
+        numbering.reach(it.saved.articles)
+      } else {
+        0
+      })
   }
 
   front = issues.find_where(it => not is_clear(it)) else issues.size
   List.filled_by(issues.size, i => {
-    if i <= front and not issues[i].is_too_late() { numbering.reach(issues[i].saved.articles) } else { 0 }
+    if i <= front and not issues[i].is_too_late() {
+      numbering.reach(issues[i].saved.articles)
+    } else {
+      0
+    }
   })
 }
 
@@ -39,9 +46,7 @@ pub fn reaches(issues: [Placed]) -> List<Size> {
 pub fn blocking_issue(volume: Volume) -> Size? {
   spec issues = volume.issues
   claim if result is some(at) {
-    at < issues.size
-      and blocks(issues, at)
-      and every i in 0..at { not blocks(issues, i) }
+    at < issues.size and blocks(issues, at) and every i in 0..at { not blocks(issues, i) }
   } else {
     every i in 0..issues.size { not blocks(issues, i) }
   }

@@ -37,7 +37,14 @@ pub fn count_label(report: Report) -> Text {
 
 // Such as "3 firm articles wait, 2 of them finished".
 pub fn waiting_label(firm: Int, finished: Int, place: Str = "") -> Text {
-  share = if firm > 1 { "{finished} of them finished" } else if finished == 1 { "finished" } else { "not finished" }
+  share = if firm > 1 {
+    "{finished} of them finished"
+  } else if finished == 1 {
+    "finished"
+  } else {
+    "not finished"
+  }
+
   "{firm.with_noun("firm article waits", "firm articles wait")}{place}, {share}"
 }
 
@@ -50,7 +57,9 @@ pub fn pages_label(entry: Entry) -> Text {
   marked(entry.span.label(), entry.standing is not :released | :ready)
 }
 
-pub fn first_page_label(issue: Board) -> Text { marked("{issue.first_page}", issue.hold is not none) }
+pub fn first_page_label(issue: Board) -> Text {
+  marked("{issue.first_page}", issue.hold is not none)
+}
 
 pub fn find_entry(issue: Board, id: Str) -> Entry? {
   issue.entries.first_where(entry => entry.id == id)

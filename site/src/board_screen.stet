@@ -54,7 +54,10 @@ view BoardScreen(id: Text, edit show: Section = :order) at "/issues/{id}" in She
       "This issue has no articles yet. The managing editor adds them, in running order."
     </p>
   } else {
-    <div><PageStrip entries={@issue.entries} is_held={@issue.hold is not none}/><StripLegend entries={@issue.entries}/></div>
+    <div>
+      <PageStrip entries={@issue.entries} is_held={@issue.hold is not none}/>
+      <StripLegend entries={@issue.entries}/>
+    </div>
     <HoldUpPanel issue={@issue} on.preview_move={@open = :move_blocker}/>
   }
   <tabs.Tabs

@@ -106,7 +106,11 @@ pub view VolumeHoldUpPanel(outlook: Outlook, boards: [Board]) {
     <div class="answer reach is-ready">
       <h2>"Numbering can go to"</h2>
       <p class="figure">
-        if outlook.last_page is some(page) { "Page {page}" } else { <span class="muted">"No page yet"</span> }
+        if outlook.last_page is some(page) {
+          "Page {page}"
+        } else {
+          <span class="muted">"No page yet"</span>
+        }
       </p>
       <p class="muted">"By releasing issue after issue"</p>
     </div>

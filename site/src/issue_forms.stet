@@ -94,7 +94,13 @@ pub view EditIssueDialog(issue: Board, on.close) {
         if @is_locked {
           <Field label="First page" value={issue.first_page} disabled/>
         } else if @is_new_volume or @has_first_page {
-          <Field label="First page" name="first_page" inputmode="numeric" value={@shown_page} required/>
+          <Field
+            label="First page"
+            name="first_page"
+            inputmode="numeric"
+            value={@shown_page}
+            required
+          />
         } else {
           <FollowsOn/>
         }

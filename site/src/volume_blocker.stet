@@ -25,7 +25,11 @@ pub view VolumeBlockerNote(issue: Board, outlook: Outlook) {
       <span>
         "Vol. {issue.details.volume} is held up by "
         <a href="/issues/{blocker.issue_id}">
-          if code is some(name) { "{name}, in No. {blocker.number}" } else { "No. {blocker.number}, which is empty" }
+          if code is some(name) {
+            "{name}, in No. {blocker.number}"
+          } else {
+            "No. {blocker.number}, which is empty"
+          }
         </a>
         "."
       </span>

@@ -1,0 +1,164 @@
+import server/scenarios
+import ./account { joined }
+import ./issue { issue_of }
+import ./main { play, play_on }
+import ./office { Office, office_at, volume_with }
+
+with scenarios
+
+// B blocks No. 1, and F is the next estimate, in No. 2.
+fn three_issues() -> List<Office> { volume_with(["10! 20? 5!", "6! 4! 8? 3!", "7!"]) }
+
+// Returns lines such as "C 11–15", and then the next to block.
+fn in_words(issues: [Office]) -> List<Text> {
+  shown = issues[0].hold_over_preview()
+  codes = Map.of(issues.flat_map(it => it.board().entries), it => (it.id, it.details.code))
+  (shown.freed_here + shown.freed_in_target).map(it => "{codes[it.id]} {it.span.label()}")
+    + ["then {codes[shown.next_blocker_id]}"]
+}
+
+test "holding over frees what its preview showed, and releases still go in turn" {
+  play(() => {
+    issues = three_issues()
+    (one, two, three) = (issues[0], issues[1], issues[2])
+    expect one.move_preview().freed.map(it => it.id) == [one.entry("C").id]
+    expect in_words(issues) == ["C 11–15", "D 16–21", "E 22–25", "then F"]
+    one.hold_over(one.hold_over_preview())
+    expect two.order() + three.order() == [
+      "D 16–21 held", "E 22–25 held", "F 26–33 blocking", "G 34–36 waiting", "B 37–56 estimated",
+      "H 57–63 held",
+    ]
+    for office in [one, two] {
+      expect office.history()[0] == "moved B from Vol. 5, No. 1 to Vol. 5, No. 2"
+    }
+
+    expect three.history()[0].starts_with("reported on H")
+
+    for _ in 0..2 {
+      expect two.release_regardless() fails e and e.message.contains("waiting for Vol. 5, No. 1,")
+      one.release(1)
+    }
+
+    two.release(2)
+    expect one.order()[1..] + two.order()[..2]
+      == ["C 11–15 released", "D 16–21 released", "E 22–25 released"]
+  })
+}
+
+test "a preview stops at the next estimate, which may be the same article" {
+  play(() => {
+    (orders, expected): (List<Text>, List<Text>) = each(
+      (["2! 9?", "3! 4", "5!"], ["C 3–5", "D 6–9", "then B"]),
+      (["9? 2! 1? 1!", "3!"], ["B 1–2", "then C"]),
+      (["9? 2!", "", "3!"], ["B 1–2", "then A"]),
+      (["1!", "2! 9?", "3? 4!"], ["then D"]),
+    )
+    expect in_words(volume_with(orders.map(it => it[..]))) == expected
+  })
+}
+
+test "a preview frees nothing in an issue that would still start after page 999,999" {
+  play(() => {
+    (count, expected): (Text, List<Text>) = each(
+      ("9!", ["B 999990–999998", "C 999999–1000000", "then A"]),
+      ("10!", ["B 999990–999999", "then A"]),
+    )
+    expect in_words(volume_with(["5? {count}", "2!"], first_page: 999_990)) == expected
+  })
+}
+
+type Meanwhile =
+  | freed_count
+  | freed_order
+  | pages_ahead
+  | blocker_is_firm
+  | blocker_count
+  | earlier_blocker
+  | next_is_firm
+  | next_is_another
+  | target_number
+  | target_is_another
+  | count_further_back
+  | freed_stage_and_title
+  | later_issue
+
+test "holding over is refused if what its preview showed has changed, and only then" {
+  play(() => {
+    issues = three_issues()
+    (one, two, three) = (issues[0], issues[1], issues[2])
+    shown = one.hold_over_preview()
+    change = Meanwhile.all[each(0..Meanwhile.all.size)]
+    match change {
+      :freed_count => two.report("D", 7)
+      :freed_order => two.move("E", "D")
+      :pages_ahead => one.renumber(5, 1, first_page: 2)
+      :blocker_is_firm => one.report("B", 20)
+      :blocker_count => one.report("B", 21, is_firm: false)
+      :earlier_blocker => one.report("A", 10, is_firm: false)
+      :next_is_firm => two.report("F", 8)
+      :next_is_another => {
+        two.add("Z", "8?")
+        two.move("Z", "F")
+      }
+      :target_number => {
+        three.renumber(5, 9)
+        two.renumber(5, 3)
+      }
+      :target_is_another => two.renumber(5, 4)
+      :count_further_back => two.report("G", 4)
+      :freed_stage_and_title => {
+        two.report("D", 6)
+        two.correct("D", it => { it.title = "Nickel catalysis" })
+      }
+      :later_issue => three.add("Z", "2?")
+    }
+
+    before = issues.map(it => it.order())
+    if change is :count_further_back | :freed_stage_and_title | :later_issue {
+      one.hold_over(shown)
+      expect two.order().last()?.starts_with("B ") == true
+    } else {
+      expect one.hold_over(shown) fails e and e.message.ends_with("so nothing was moved.")
+      expect issues.map(it => it.order()) == before
+    }
+  })
+}
+
+test "anyone can see the preview, and only a managing editor can act on it" {
+  play(() => {
+    one = copy three_issues()[0]
+    other = Office { ..one, manager: if each(false, true) { one.editor } else { joined("vi") } }
+    expect other.hold_over_preview() == one.hold_over_preview()
+    expect other.hold_over(other.hold_over_preview()) fails e and e.kind is :forbidden
+  })
+}
+
+test "a blocker isn't held over if it's alone in its issue, or that's the volume's last" {
+  play(() => {
+    issues = volume_with(["2! 9?", "3!"])
+    (one, two) = (issues[0], issues[1])
+    shown = one.hold_over_preview()
+    if each(false, true) {
+      one.remove(one.entry("A"))
+      expect one.holding_over() is some(:only_article)
+    } else {
+      two.renumber(6, 1, first_page: 1)
+      expect one.holding_over() is some(:no_next_issue)
+    }
+
+    expect one.hold_over(shown) fails e and e.message.ends_with("so nothing was moved.")
+  })
+}
+
+test "nothing is held over while an empty issue comes first, or a saved release is out of turn" {
+  saved = [issue_of("4 6?"), issue_of("5", released: 1, number: 4, first_page: 111, id_prefix: "4")]
+  play_on(saved, () => {
+    three = office_at("Vol. 58, No. 3")
+    empty = three.with_issue(1, volume: 5, first_page: 1)
+    two = three.with_issue(2, volume: 5)
+    two.add("Y", "2?")
+    two.add("Z", "2!")
+    _ = three.with_issue(3, volume: 5)
+    expect [three, empty, two].all(it => it.holding_over() is none)
+  })
+}
