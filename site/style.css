@@ -24,6 +24,7 @@
 .preview { max-height: 45vh; overflow-y: auto }
 .preview.outdated .folio { text-decoration: line-through; color: var(--muted-foreground) }
 dialog.roomy { width: 38rem; max-width: calc(100vw - 2rem) }
+dialog.roomy.paired { width: 64rem }
 dialog { overflow-wrap: break-word }
 .account-link { color: inherit; text-decoration: none; --gap: 0.5rem }
 .error-page { display: grid; gap: 1rem; justify-items: center; padding: 15vh 1rem; text-align: center }

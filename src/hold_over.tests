@@ -1,4 +1,5 @@
-import server/scenarios
+import test_tabs { css }
+import server/scenarios { becomes_true }
 import ./account { joined }
 import ./issue { issue_of }
 import ./main { play, play_on }
@@ -160,5 +161,83 @@ test "nothing is held over while an empty issue comes first, or a saved release 
     two.add("Z", "2!")
     _ = three.with_issue(3, volume: 5)
     expect [three, empty, two].all(it => it.holding_over() is none)
+  })
+}
+
+// ## Through the page
+
+test "the volume's screen and the blocker's board show both previews, side by side" with test_tabs {
+  play(() => {
+    issues = three_issues()
+    tab = issues[0].manager.open_tab(
+      if each(false, true) { "/volumes/5" } else { issues[0].address() }
+    )
+    expect tab.is_visible("Holding it over to Vol. 5, No. 2 would free 3.")
+    tab.click("Preview the move")
+    expect tab.texts(css(".to-end li .code, .to-end .folio")) == ["C", "11–15"]
+    expect tab.texts(css(".held-over li .code, .held-over .folio"))
+      == ["C", "11–15", "D", "16–21", "E", "22–25"]
+    expect tab.is_visible(
+      "That frees 3 articles, and numbering can go to page 25. The next to block would be F."
+    )
+
+    tab.click("Hold it over")
+    expect tab.is_visible("Held B over to Vol. 5, No. 2.") and tab.count(css("dialog")) == 0
+    tab.visit("/volumes/5")
+    expect tab.texts(css(".volume-issue .folio")) == ["1–15", "~16–56", "~57–63"]
+    expect tab.texts(css(".figure")) == ["Page 25", "F", "2 firm articles"]
+  })
+}
+
+test "an open preview that has changed isn't acted on until it's pressed again" with test_tabs {
+  play(() => {
+    issues = three_issues()
+    tab = issues[0].manager.open_tab("/volumes/5")
+    tab.click("Preview the move")
+    issues[1].report("D", 7)
+    if each(false, true) {
+      expect becomes_true(
+        10s,
+        () => tab.texts(css(".held-over .folio")) == ["11–15", "16–22", "23–26"],
+      )
+    }
+
+    tab.click("Hold it over")
+    expect tab.has_text(css("dialog"), "changed") and issues[0].order().size == 3
+    expect becomes_true(
+      10s,
+      () => tab.texts(css(".held-over .folio")) == ["11–15", "16–22", "23–26"],
+    )
+    tab.click("Hold it over")
+    expect issues[1].order()[..2] == ["D 16–22 held", "E 23–26 held"]
+  })
+}
+
+test "a blocker that's last in its issue has a preview, with no button for the others"
+    with test_tabs {
+  play(() => {
+    one = copy volume_with(["2! 9?", "3!"])[0]
+    tab = (if each(false, true) { copy one.editor } else { joined("vi") }).open_tab(one.address())
+    tab.click("Preview the move")
+    expect tab.is_visible(
+      "That frees 1 article, and numbering can go to page 5. The next to block would be B again."
+    )
+    expect tab.texts(css("dialog footer button")) == ["Close"]
+  })
+}
+
+test "a screen says why its blocker can't be held over, and a later board says nothing"
+    with test_tabs {
+  play(() => {
+    issues = volume_with(["9?", "3? 1!"])
+    is_on_board = each(false, true)
+    tab = issues[1].editor.open_tab(issues[1].address())
+    expect not tab.screen().contains("held over") and not tab.screen().contains("Holding")
+    tab.visit(if is_on_board { issues[0].address() } else { "/volumes/5" })
+    expect tab.is_visible("It can't be held over, since it's its issue's only article.")
+    issues[0].report("A", 9)
+    tab.visit(if is_on_board { issues[1].address() } else { "/volumes/5" })
+    tab.reload()
+    expect tab.is_visible("It can't be held over, since this volume has no next issue.")
   })
 }

@@ -17,6 +17,7 @@ test "the board names the blocker, counts what waits, and previews its move" wit
       "3 finished articles",
       "And 1 still in production, with a firm count.",
       "Moving it to the end would free 2 of 4.",
+      "It can't be held over, since this volume has no next issue.",
     ]
 
     tab.click("Preview the move")

@@ -3,6 +3,7 @@ import time
 import server/backend { User }
 import ./board { Board, Entry }
 import ./hold_over { HoldOver }
+import ./numbering
 import ./state { State }
 import ./volume_numbering
 import ./volumes { Placed, Volume }
@@ -19,12 +20,14 @@ pub data VolumeBlocker {
   article: Entry?,
 }
 
-// Releasing issue after issue would reach `last_page`.
+// Releasing issue after issue would reach `last_page`. `target_front` has the articles of the next
+// issue that a preview of holding over can name.
 pub data Outlook {
   last_page: Size?,
   blocker: VolumeBlocker?,
   waiting: List<IssueWaiting>,
   hold_over: HoldOver?,
+  target_front: List<Entry>,
 }
 
 // There's no outlook while an issue has a release and a lower number isn't fully released.
@@ -48,13 +51,18 @@ fn outlook(db: State, user: User, volume: Volume) -> Outlook? {
 
   issues = volume.issues
   reaches = volume_numbering.reaches(issues)
+  blocking = volume_numbering.blocking_issue(volume)
   last_pages = List.filled_by(issues.size, i => issues[i].spans[..reaches[i]].last()?.last)
   Outlook {
     last_page: last_pages.filter_map(page => page).max(),
-    blocker: volume_numbering.blocking_issue(volume)
-      .map(at => blocker_in(db, user, volume, issues[at])),
+    blocker: blocking.map(at => blocker_in(db, user, volume, issues[at])),
     waiting: List.filled_by(issues.size, i => waiting_in(issues[i], reaches[i])),
     hold_over: hold_over.preview(volume),
+    target_front: if blocking is some(at) and issues.get(at + 1) is some(target) {
+      front_of(db, user, target)
+    } else {
+      []
+    },
   }
 }
 
@@ -68,6 +76,13 @@ fn blocker_in(db: State, user: User, volume: Volume, placed: Placed) -> VolumeBl
     press_date: details.press_date,
     article: placed.saved.blocker().map(position => entries[position]),
   }
+}
+
+// Returns the rows of an issue that's waiting, up to and including its own blocker.
+fn front_of(db: State, user: User, placed: Placed) -> List<Entry> {
+  var rows = board.entries(db, user, placed, true)
+  rows.truncate(numbering.reach(placed.saved.articles) + 1)
+  rows
 }
 
 fn waiting_in(placed: Placed, reach: Size) -> IssueWaiting {

@@ -2,6 +2,7 @@
 // else moves or releases its article.
 import widgets/dialog { Dialog }
 import ../../src/board { Board }
+import ../../src/plan { Outlook }
 import ./article_forms { EditArticleDialog, NewArticleDialog, TransferDialog }
 import ./article_parts { find_entry }
 import ./issue_forms { EditIssueDialog }
@@ -18,12 +19,12 @@ pub type OpenDialog =
   | move_blocker
   | article(id: Text, form: ArticleForm)
 
-pub view BoardDialog(issue: Board, open: OpenDialog, on.close) {
+pub view BoardDialog(issue: Board, outlook: Outlook?, open: OpenDialog, on.close) {
   match open {
     :issue => <EditIssueDialog key={issue.id} issue={issue} on.close={on.close()}/>
     :new_article => <NewArticleDialog issue_id={issue.id} on.close={on.close()}/>
     :release => <ReleaseDialog key={issue.id} issue={issue} on.close={on.close()}/>
-    :move_blocker => <MoveDialog issue={issue} on.close={on.close()}/>
+    :move_blocker => <MoveDialog issue={issue} outlook={outlook} on.close={on.close()}/>
     :article(id, wanted) => <ArticleDialog
       issue={issue}
       id={id}

@@ -58,7 +58,7 @@ view BoardScreen(id: Text, edit show: Section = :order) at "/issues/{id}" in She
       <PageStrip entries={@issue.entries} is_held={@issue.hold is not none}/>
       <StripLegend entries={@issue.entries}/>
     </div>
-    <HoldUpPanel issue={@issue} on.preview_move={@open = :move_blocker}/>
+    <HoldUpPanel issue={@issue} outlook={@outlook} on.preview_move={@open = :move_blocker}/>
   }
   <tabs.Tabs
     id="sections"
@@ -78,7 +78,7 @@ view BoardScreen(id: Text, edit show: Section = :order) at "/issues/{id}" in She
     }
   </tabs.Panel>
   if @open is some(open) {
-    <BoardDialog issue={@issue} open={open} on.close={@open = none}/>
+    <BoardDialog issue={@issue} outlook={@outlook} open={open} on.close={@open = none}/>
   }
 }
 

@@ -3,16 +3,22 @@
 import icons { Icon }
 import time
 import ../../src/board { Board, Entry, HoldUp }
+import ../../src/hold_over { HoldOver }
 import ../../src/plan { Outlook }
 import ./article_parts { count_label }
 import ./dates { FirmBy }
+import ./hold_over_preview { HoldOverSummary, hold_over_from }
 
-pub view HoldUpPanel(issue: Board, on.preview_move) {
+pub view HoldUpPanel(issue: Board, outlook: Outlook?, on.preview_move) {
   <div class="answers">
     <Reach entries={issue.entries}/>
     if issue.hold_up is some(hold_up) {
       <Blocker blocker={hold_up.blocker} press_date={issue.details.press_date}></Blocker>
-      <Waiting hold_up={hold_up} on.preview_move={on.preview_move()}/>
+      <Waiting
+        hold_up={hold_up}
+        hold_over={hold_over_from(issue, outlook)}
+        on.preview_move={on.preview_move()}
+      />
     } else if issue.hold is some(hold) {
       <div class="answer blocker clear is-held">
         <h2>"Held up by"</h2>
@@ -76,7 +82,7 @@ view Blocker(blocker: Entry, press_date: time.Date?, children: view()) {
   </div>
 }
 
-view Waiting(hold_up: HoldUp, on.preview_move) {
+view Waiting(hold_up: HoldUp, hold_over: HoldOver?, on.preview_move) {
   live unfinished = hold_up.waiting - hold_up.finished
   live freed = hold_up.if_moved.freed.size
 
@@ -90,14 +96,20 @@ view Waiting(hold_up: HoldUp, on.preview_move) {
     }
     if hold_up.waiting > 0 {
       <p>"Moving it to the end would free " <strong>"{@freed} of {hold_up.waiting}"</strong> "."</p>
-      <button class="no-print" on.click={on.preview_move()}>
-        <Icon name={icons.arrow_down_to_line}/>"Preview the move"
-      </button>
+    }
+    if hold_over is some(offer) { <HoldOverSummary hold_over={offer}/> }
+    if hold_up.waiting > 0 or hold_over is some(:possible(_)) {
+      <PreviewButton on.click={on.preview_move()}/>
     }
   </div>
 }
 
-pub view VolumeHoldUpPanel(outlook: Outlook, boards: [Board]) {
+view PreviewButton(...button) {
+  <button class="no-print" ...><Icon name={icons.arrow_down_to_line}/>"Preview the move"</button>
+}
+
+pub view VolumeHoldUpPanel(outlook: Outlook, boards: [Board], on.preview_move) {
+  live hold_up = boards.first_where(it => it.id == outlook.blocker?.issue_id)?.hold_up
   live firm = outlook.waiting.sum(it => it.firm)
   live finished = outlook.waiting.sum(it => it.finished)
   live too_late = boards.first_where(it => it.hold is some(:too_late) and not it.entries.is_empty())
@@ -144,6 +156,16 @@ pub view VolumeHoldUpPanel(outlook: Outlook, boards: [Board]) {
         <h2>"Waiting behind it"</h2>
         <p class="figure">{@firm.with_noun("firm article", "firm articles")}</p>
         <p>"{@finished.with_noun("finished article", "finished articles")} among them."</p>
+        if @hold_up is some(own) and outlook.hold_over is some(hold_over) {
+          <p>
+            "Moving it to its issue's end would free "
+            <strong>"{own.if_moved.freed.size}"</strong> "."
+          </p>
+          <HoldOverSummary hold_over={hold_over}/>
+          if own.waiting > 0 or hold_over is :possible(_) {
+            <PreviewButton on.click={on.preview_move()}/>
+          }
+        }
       </div>
     }
   </div>

@@ -1,16 +1,45 @@
 // What moving the blocker to the end would free. Anyone can look, and a managing editor can do it.
+// If it blocks the volume too, the preview of holding it over is beside this one.
 import calls
 import widgets/dialog { Dialog }
 import widgets/toasts
 import ../../src/board { Board, HoldUp }
 import ../../src/order
+import ../../src/plan { Outlook }
 import ./article_parts { PreviewLine, find_entry }
+import ./hold_over_preview { HoldOverForm, hold_over_from }
 import ./page_strip { PageStrip }
 
-pub view MoveDialog(issue: Board, on.close) {
-  <Dialog class="roomy" aria-label="Move preview" on.close={on.close()}>
+pub view MoveDialog(issue: Board, outlook: Outlook?, on.close) {
+  live hold_over = hold_over_from(issue, outlook)
+  live is_paired = @hold_over is some(:possible(_))
+
+  <Dialog
+    class={if @is_paired { "roomy paired" } else { "roomy" }}
+    aria-label="Move preview"
+    on.close={on.close()}
+  >
     if issue.hold_up is some(hold_up) {
-      <MovePreview issue={issue} hold_up={hold_up} on.close={on.close()}/>
+      <div class="choices">
+        <div class="choice to-end">
+          <MovePreview
+            issue={issue}
+            hold_up={hold_up}
+            has_close={not @is_paired}
+            on.close={on.close()}
+          />
+        </div>
+        if @hold_over is some(:possible(preview)) {
+          <div class="choice held-over">
+            <HoldOverForm
+              issue={issue}
+              preview={preview}
+              target_front={outlook?.target_front else []}
+              on.close={on.close()}
+            />
+          </div>
+        }
+      </div>
     } else {
       <h2>"Every count is firm now, so nothing needs to move."</h2>
       <footer><button on.click={on.close()}>"Close"</button></footer>
@@ -18,7 +47,7 @@ pub view MoveDialog(issue: Board, on.close) {
   </Dialog>
 }
 
-view MovePreview(issue: Board, hold_up: HoldUp, on.close) {
+view MovePreview(issue: Board, hold_up: HoldUp, has_close: Bool, on.close) {
   live preview = hold_up.if_moved
   live decision = calls.deciding_on(@preview)
   live imagined = Server.board.if_blocker_moved(issue.id)
@@ -52,7 +81,9 @@ view MovePreview(issue: Board, hold_up: HoldUp, on.close) {
       </ul>
     }
     <footer>
-      <button type="button" on.click={on.close()}>"Close"</button>
+      if has_close {
+        <button type="button" on.click={on.close()}>"Close"</button>
+      }
       if issue.may_manage { <button class="primary">"Move it to the end"</button> }
     </footer>
   </form>

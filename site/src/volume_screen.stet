@@ -6,11 +6,13 @@ import ./article_parts { marked, waiting_label }
 import ./dates { PressCountdown }
 import ./hold_up { VolumeHoldUpPanel }
 import ./layout { Shell }
+import ./move_dialog { MoveDialog }
 import ./page_strip { PageStrip, StripLegend }
 
 view VolumeScreen(number: Int) at "/volumes/{number}" in Shell {
   live volume = await Server.plan.of_volume(number)
   live entries = @volume.boards.flat_map(issue => issue.entries)
+  var previewed_id: Text? = none
 
   <title>"Vol. {number}"</title>
   <header>
@@ -22,7 +24,11 @@ view VolumeScreen(number: Int) at "/volumes/{number}" in Shell {
     </hgroup>
   </header>
   if @volume.outlook is some(outlook) {
-    <VolumeHoldUpPanel outlook={outlook} boards={@volume.boards}/>
+    <VolumeHoldUpPanel
+      outlook={outlook}
+      boards={@volume.boards}
+      on.preview_move={@previewed_id = outlook.blocker?.issue_id}
+    />
   } else {
     <p class="alert">
       "An issue has released pages while a lower number isn't fully released. Until it is, only each board has figures."
@@ -32,6 +38,9 @@ view VolumeScreen(number: Int) at "/volumes/{number}" in Shell {
     <VolumeIssue issue={issue} waiting={@volume.outlook?.waiting.get(at)}/>
   }
   <StripLegend entries={@entries}/>
+  if @volume.boards.first_where(it => it.id == @previewed_id) is some(issue) {
+    <MoveDialog issue={issue} outlook={@volume.outlook} on.close={@previewed_id = none}/>
+  }
 }
 
 view VolumeIssue(issue: Board, waiting: IssueWaiting?) {

@@ -1,0 +1,86 @@
+// What sending a volume's blocker to the next issue would free. Anyone can look, and a managing
+// editor can do it.
+import calls
+import widgets/toasts
+import ../../src/board { Board, Entry, Freed }
+import ../../src/hold_over { HoldOver, HoldOverPreview }
+import ../../src/plan { Outlook }
+import ./article_parts { PreviewLine }
+
+// Returns none unless this issue has its volume's blocker.
+pub fn hold_over_from(issue: Board, outlook: Outlook?) -> HoldOver? {
+  if outlook?.blocker?.issue_id == issue.id { outlook?.hold_over } else { none }
+}
+
+pub view HoldOverSummary(hold_over: HoldOver) {
+  <p>
+    match hold_over {
+      :possible(preview) => {
+        "Holding it over to {preview.target_name} would free "
+        <strong>"{preview.freed_here.size + preview.freed_in_target.size}"</strong> "."
+      }
+      :no_next_issue => "It can't be held over, since this volume has no next issue."
+      :only_article => "It can't be held over, since it's its issue's only article."
+    }
+  </p>
+}
+
+// `target_front` has the next issue's articles that the preview names.
+pub view HoldOverForm(issue: Board, preview: HoldOverPreview, target_front: [Entry], on.close) {
+  live decision = calls.deciding_on(preview)
+  live entries: List<Entry> = issue.entries + target_front
+
+  action hold_over() {
+    skip if running
+
+    done = "Held {preview.blocker.details.code} over to {preview.target_name}."
+    await Server.hold_over.send(@decision.seen)
+    toasts.show(done, kind: :success)
+    await on.close()
+  }
+
+  <hgroup>
+    <h2>
+      "If "
+      <span class="code">{preview.blocker.details.code}</span>
+      " is held over to {preview.target_name}"
+    </h2>
+    <p>{outcome(preview, @entries)}</p>
+  </hgroup>
+  <form on.submit={hold_over()}>
+    <FreedIn name={issue.name} freed={preview.freed_here} entries={@entries}/>
+    <FreedIn name={preview.target_name} freed={preview.freed_in_target} entries={@entries}/>
+    <p class="muted">"It would go last there. Each issue is still released in its turn."</p>
+    <footer>
+      <button type="button" on.click={on.close()}>"Close"</button>
+      if issue.may_manage { <button class="primary">"Hold it over"</button> }
+    </footer>
+  </form>
+}
+
+view FreedIn(name: Str, freed: [Freed], entries: [Entry]) {
+  if freed.is_empty() { return }
+
+  <div>
+    <small class="muted">"In {name}"</small>
+    <ul class="list preview">
+      for line in freed {
+        entry = entries.first_where(it => it.id == line.id) else continue
+        <PreviewLine entry={entry} span={line.span}/>
+      }
+    </ul>
+  </div>
+}
+
+fn outcome(preview: HoldOverPreview, entries: [Entry]) -> Text {
+  freed = preview.freed_here + preview.freed_in_target
+  count = freed.size.with_noun("article", "articles")
+  gain = match freed.last() {
+    some(last) => "That frees {count}, and numbering can go to page {last.span.last}."
+    none => "That frees nothing yet."
+  }
+
+  next = entries.first_where(it => it.id == preview.next_blocker_id) else return gain
+  again = if next.id == preview.blocker_id { " again" } else { "" }
+  "{gain} The next to block would be {next.details.code}{again}."
+}
