@@ -114,7 +114,7 @@ test "the blocker's board adds what waits in later issues, and later boards link
     expect tab.texts(css("h1, .figure"))
       == ["Vol. 5, No. 2", "No page yet", "C", "1 finished article"]
     expect tab.texts(css(".volume-blocker"))
-      == ["C holds up Vol. 5. 4 firm articles wait in later issues, 3 of them finished."]
+      == ["C holds up the volume. In later issues, 4 firm articles wait, 3 of them finished."]
   })
 }
 
@@ -124,6 +124,6 @@ test "boards name an empty issue that holds up the volume" {
     tab = issues[2].editor.open_tab(issues[2].address())
     tab.click("No. 2, which is empty")
     expect tab.texts(css(".volume-blocker"))
-      == ["This empty issue holds up Vol. 5. 1 firm article waits in later issues, finished."]
+      == ["This empty issue holds up the volume. In later issues, 1 firm article waits, finished."]
   })
 }

@@ -36,7 +36,7 @@ pub fn count_label(report: Report) -> Text {
 }
 
 // Such as "3 firm articles wait, 2 of them finished".
-pub fn waiting_label(firm: Int, finished: Int, place: Str = "") -> Text {
+pub fn waiting_label(firm: Int, finished: Int) -> Text {
   share = if firm > 1 {
     "{finished} of them finished"
   } else if finished == 1 {
@@ -45,7 +45,7 @@ pub fn waiting_label(firm: Int, finished: Int, place: Str = "") -> Text {
     "not finished"
   }
 
-  "{firm.with_noun("firm article waits", "firm articles wait")}{place}, {share}"
+  "{firm.with_noun("firm article waits", "firm articles wait")}, {share}"
 }
 
 // Page numbers that rest on an estimate, or are on hold, are marked, so that nobody quotes them.

@@ -12,13 +12,13 @@ pub view VolumeBlockerNote(issue: Board, outlook: Outlook) {
 
   if blocker.issue_id == issue.id and not @later.is_empty() {
     waiting = if @firm == 0 {
-      "No firm article waits in later issues"
+      "no firm article waits"
     } else {
-      waiting_label(@firm, @later.sum(it => it.finished), place: " in later issues")
+      waiting_label(@firm, @later.sum(it => it.finished))
     }
 
     <p class="alert volume-blocker">
-      "{code else "This empty issue"} holds up Vol. {issue.details.volume}. {waiting}."
+      "{code else "This empty issue"} holds up the volume. In later issues, {waiting}."
     </p>
   } else if blocker.number < issue.details.number {
     <p class="alert volume-blocker">
