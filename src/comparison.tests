@@ -2,9 +2,12 @@
 import calls { CallError }
 import random
 import server/scenarios { TestClient, kill, start }
+import ./article { ArticleDetails, Report }
+import ./articles { ShownArticle }
 import ./board { Board, Entry, MovePreview }
 import ./desk
 import ./history
+import ./hold_over { HoldOverPreview }
 import ./main { play }
 import ./model {
   ArticleStep, Editor, Journal, MoveOutlook, Outcome, Person, PlainIssue, Progress, Slot, StartPage,
@@ -17,13 +20,14 @@ import ./releases
 
 with scenarios
 
-// `clients` has one for each Person, and `editor_ids` one for each Editor. `offices` and
-// `last_seen` have one for each issue.
+// `clients` has one for each Person, and `editor_ids` one for each Editor. `offices`,
+// `last_seen` and `last_hold_overs` have one for each issue.
 type Comparison {
   clients: List<TestClient>,
   editor_ids: List<Text?>,
   offices: List<Office>,
   last_seen: List<Board>,
+  last_hold_overs: List<HoldOverPreview?>,
   model: Journal,
 }
 
@@ -40,6 +44,7 @@ fn Comparison.new() -> Comparison {
     clients: [first.manager, first.editor, raj, invited("vi").0],
     editor_ids: [first.editor_id, raj_id, none],
     last_seen: offices.map(it => it.board()),
+    last_hold_overs: offices.map(_ => none),
     offices,
     model: Journal([
       PlainIssue { volume: 58, number: 3, first_page: 101 },
@@ -82,7 +87,11 @@ fn Comparison.send(edit self, person: Person, slot: Slot, step: Step) {
   client = copy @clients[Int(person)]
   office = Office { ..@offices[slot], manager: client, editor: client }
   match step {
-    :look => @last_seen[slot] = office.board()
+    :look => {
+      @last_seen[slot] = office.board()
+      @last_hold_overs[slot] = if office.holding_over() is some(:possible(it)) { it } else { none }
+    }
+    :hold_over => office.hold_over(@last_hold_overs[slot] else made_up_hold_over(office))
     :release(count) => {
       var preview = copy @last_seen[slot].releasable
       preview.truncate(count)
@@ -102,6 +111,22 @@ fn Comparison.send(edit self, person: Person, slot: Slot, step: Step) {
     :renumber(volume, number, first_page) =>
       office.renumber(volume, number, first_page: first_page.map(it => it))
     :at(place, article_step) => @send_at(office, place, article_step)
+  }
+}
+
+fn made_up_hold_over(office: Office) -> HoldOverPreview {
+  HoldOverPreview {
+    issue_id: office.issue_id,
+    blocker_id: "",
+    blocker: ShownArticle {
+      details: ArticleDetails { code: "Z", title: "Z" },
+      report: Report { pages: 1 },
+    },
+    target_id: "",
+    target_name: "",
+    freed_here: [],
+    freed_in_target: [],
+    next_blocker_id: "",
   }
 }
 
@@ -130,6 +155,7 @@ fn Comparison.send_at(self, office: Office, place: Int, step: ArticleStep) {
 // ## Comparing
 
 fn Comparison.expect_same_boards(self) {
+  var codes = Map<Text, Text>()
   for slot, office in @offices {
     (shown, plain) = (office.board(), @model.issues[slot])
     expect (shown.details.volume, shown.details.number, Int(shown.first_page))
@@ -140,12 +166,13 @@ fn Comparison.expect_same_boards(self) {
       it => (code_of(shown, it.id), Int(it.span.first), Int(it.span.last))
     ) == @model.offered(slot).map(it => (it.code, it.first, it.last))
     expect_hold_up(shown, plain)
+    for entry in shown.entries { codes[entry.id] = entry.details.code.upper_ascii() }
   }
 
-  for volume in [58, 59] { @expect_same_outlook(volume) }
+  for volume in [58, 59] { @expect_same_outlook(volume, codes) }
 }
 
-fn Comparison.expect_same_outlook(self, volume: Int) {
+fn Comparison.expect_same_outlook(self, volume: Int, codes: Map<Text, Text>) {
   slots = @model.slots_of(volume)
   office = @offices[slots.first() else return]
   shown = office.manager.send(Server.plan.around(office.issue_id)) else panic("it's in turn")
@@ -162,6 +189,15 @@ fn Comparison.expect_same_outlook(self, volume: Int) {
       behind.count(it => it.progress is :finished),
     )
   })
+
+  plain = @model.hold_over_outlook(volume)
+  expect (shown.hold_over is some(:possible(_))) == (plain is not none)
+  some(:possible(preview)) = shown.hold_over else return
+  freed = (preview.freed_here + preview.freed_in_target).map(
+    it => (codes[it.id], preview.freed_in_target.has(it), Int(it.span.first), Int(it.span.last))
+  )
+  expect plain?.freed == freed and plain?.next_blocker == codes[preview.next_blocker_id]
+  expect plain.map(it => @offices[it.to].issue_id) == preview.target_id
 }
 
 fn expect_rows(entries: [Entry], plain: PlainIssue, is_held: Bool) {
@@ -258,7 +294,7 @@ test "they still agree after a long day's work by everyone, and a restart" {
 
 fn random_step(edit dice: random.Rng) -> Step {
   (place, pages) = (dice.below(6), 1 + dice.below(2))
-  match dice.below(21) {
+  match dice.below(23) {
     0..=2 => :look
     3..=5 => :release(1 + dice.below(3))
     6 => :move_blocker
@@ -269,6 +305,7 @@ fn random_step(edit dice: random.Rng) -> Step {
     13 => :at(place, :assign(Editor.all[dice.below(3)]))
     14 => :at(place, :remove)
     15 => :at(place, :recode)
+    16..=17 => :hold_over
     else => :at(place, :report(pages, Progress.all[dice.below(3)]))
   }
 }
@@ -280,6 +317,17 @@ test "they agree on whether any one step stops a release" (step: Step) {
     var both = Comparison()
     _ = both.take_step(:manager, 0, step)
     _ = both.take_step(:manager, 0, :release(2))
+    both.expect_same_boards()
+  })
+}
+
+test "they agree on whether any one step stops holding over" (slot: Slot, step: Step) {
+  set_time_limit(5m)
+  play(() => {
+    var both = Comparison()
+    _ = both.take_step(:manager, 0, :look)
+    _ = both.take_step(:manager, slot, step)
+    _ = both.take_step(:manager, 0, :hold_over)
     both.expect_same_boards()
   })
 }

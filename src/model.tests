@@ -23,11 +23,13 @@ pub type ArticleStep =
   | recode
   | remove
 
-// `release` and `move_blocker` go by what the last `look` showed, however long ago that was.
+// `release`, `move_blocker` and `hold_over` go by what the last `look` showed, however long ago that
+// was.
 pub type Step =
   | look
   | release(count: Place)
   | move_blocker
+  | hold_over
   | add(pages: Pages)
   | renumber(volume: Volume, number: Number, first_page: StartPage?)
   | at(place: Place, step: ArticleStep)
@@ -56,6 +58,17 @@ pub data Line {
 }
 
 pub data MoveOutlook { blocker: Text, freed: List<(Text, Int, Int)>, next_blocker: Text? }
+
+// `from` and `to` are slots, and `to_number` is the receiving issue's volume and number. Each freed
+// paper says whether it's in that issue, and then has its pages.
+pub data HoldOverOutlook {
+  blocker: Paper,
+  from: Int,
+  to: Int,
+  to_number: (Int, Int),
+  freed: List<(Text, Bool, Int, Int)>,
+  next_blocker: Text?,
+}
 
 // `first_page` is where it starts for now.
 pub data PlainIssue {
@@ -119,6 +132,7 @@ pub data Journal {
   first_pages: Map<Int, Int>,
   last_seen: List<PlainIssue>,
   last_offered: List<List<Line>>,
+  last_hold_overs: List<HoldOverOutlook?>,
   history_sizes: List<Int>,
   papers_added: Int = 0,
 }
@@ -130,6 +144,7 @@ pub fn Journal.new(issues: [PlainIssue]) -> Journal {
     first_pages: Map.of(issues, it => (it.volume, it.first_page)),
     last_seen: issues,
     last_offered: issues.map(_ => []),
+    last_hold_overs: issues.map(_ => none),
     history_sizes: issues.map(_ => 1),
   }
 }
@@ -191,6 +206,32 @@ pub fn Journal.blocker(self, volume: Int) -> (Int, Text?)? {
   none
 }
 
+// Holds the blocker over on a copy, and reads off what came of it.
+pub fn Journal.hold_over_outlook(self, volume: Int) -> HoldOverOutlook? {
+  some((from, some(_))) = @blocker(volume) else return none
+  to = try @slots_of(volume).first_where(slot => @issues[slot].number > @issues[from].number)
+  if @issues[from].papers.size == 1 { return none }
+
+  var moved = copy self
+  moved.send_blocker(from, to)
+  moved.follow_on()
+  freed = moved.numbered(volume)[@numbered(volume).size..]
+  HoldOverOutlook {
+    // A count that was changed back doesn't stop it.
+    blocker: Paper { ..@issues[from].papers[@issues[from].reach()], changes: 0 },
+    from,
+    to,
+    to_number: (volume, @issues[to].number),
+    freed: freed.map(it => (it.code, it.number == @issues[to].number, it.first, it.last)),
+    next_blocker: moved.blocker(volume)?.1,
+  }
+}
+
+fn Journal.send_blocker(edit self, from: Int, to: Int) {
+  blocker = @issues[from].papers.remove(@issues[from].reach())
+  @issues[to].papers.push(blocker)
+}
+
 // Returns each paper of an issue that's on someone's desk, and how many others a firm count for it
 // would free.
 pub fn Journal.desk_of(self, slot: Slot, editor: Editor) -> List<(Text, Int)> {
@@ -241,7 +282,15 @@ fn may_take(person: Person, issue: PlainIssue, step: Step) -> Bool {
 fn Journal.attempt(edit self, slot: Slot, step: Step) -> Bool {
   issue = copy @issues[slot]
   match step {
-    :look => (@last_seen[slot], @last_offered[slot]) = (issue, @offered(slot))
+    :look => {
+      (@last_seen[slot], @last_offered[slot]) = (issue, @offered(slot))
+      @last_hold_overs[slot] = @hold_over_outlook(issue.volume)
+    }
+    :hold_over => {
+      shown = copy (@last_hold_overs[slot] else return false)
+      if @hold_over_outlook(@issues[shown.from].volume) != shown { return false }
+      @send_blocker(shown.from, shown.to)
+    }
     :release(count) => {
       var shown = copy @last_offered[slot], current = @offered(slot)
       shown.truncate(count)
