@@ -251,6 +251,7 @@ fn State.issue_overlapping(self, id: Str, changed: Issue) -> Issue? {
   claim (result is none) == @has_room_for(id, changed)
   claim if result is some(other) { not issue.are_apart(other, changed) }
 
+  if not changed.has_release() { return none }
   in_volume = @issues.all_with_key(it => it.volume, changed.details.volume).to_list()
   in_volume.first_where(
     ((other_id, other)) => other_id != id and other.shares_released_pages(changed)
