@@ -83,24 +83,37 @@ pub fn State.history(
 
 // Only for a volume that has issues.
 fn State.lay_out(self, number: Int) -> Volume {
-  claim @is_saved_as(result)
+  claim @is_saved_as(result) and result.issues[0].saved.details.volume == number
 
-  Volume(@first_page(number) else panic("that volume has no issues"), @issues_in(number))
+  listed = @issues_in(number)
+  (_, lowest) = listed.first() else panic("that volume has no issues")
+  for i in 1..listed.size {
+    invariant every j in 1..i { listed[j - 1].1.details.number < listed[j].1.details.number }
+
+    if listed[i - 1].1.details.number == listed[i].1.details.number { panic("the index is unique") }
+  }
+
+  Volume(@first_page_with(lowest), listed)
 }
 
-// Whether `volume` has only saved issues, and all that share a volume with them.
+// Whether `volume` has the first page and just the issues of a volume that's saved.
 pub spec fn State.is_saved_as(self, volume: Volume) -> Bool {
-  every placed in volume.issues {
-    @issues.row(placed.id) == placed.saved and every id: Text {
-      if @issues.row(id) is some(saved) and saved.details.volume == placed.saved.details.volume {
-        volume.issues.any(it => it.id == id)
+  lowest = volume.issues.first()?.saved else return false
+  volume.first_page == (@first_pages.row(lowest.details.volume) else lowest.old_first_page)
+    and (every it in volume.issues { @issues.row(it.id) == it.saved })
+    and every id: Text {
+      if @issues.row(id) is some(saved) and saved.details.volume == lowest.details.volume {
+        any it in volume.issues { it.id == id }
       }
     }
-  }
 }
 
 fn State.issues_in(self, volume: Int) -> List<(Text, Issue)> {
   claim @lists_volume(result, volume)
+  claim every (_, saved) in result { saved.details.volume == volume }
+  claim every i in 0..result.size {
+    every j in 0..i { result[j].1.details.number <= result[i].1.details.number }
+  }
 
   @issues.all_by(it => it.number).under(volume).to_list()
 }

@@ -148,6 +148,18 @@ export mutation transfer(
   claim if succeeds { is_as_shown(old db, issue_id, id, seen.value) }
   claim db.changed_only_articles(old db, issue_id) and db.changed_only_articles(old db, target_id)
 
+  move_between(user, edit db, edit tx, issue_id, id, seen, target_id)
+}
+
+pub fn move_between(
+  user: User,
+  edit db: State,
+  edit tx: Tx,
+  issue_id: Str,
+  id: Str,
+  seen: Seen<ShownArticle>,
+  target_id: Str,
+) {
   var source = db.issue_to_manage(tx, issue_id), target = db.issue_to_manage(tx, target_id)
   if target_id == issue_id { fail calls.invalid("It's in that issue already.") }
 
@@ -164,14 +176,14 @@ fn check_as_shown(leaving: Article, seen: Seen<ShownArticle>) {
   seen.check_unchanged(ShownArticle { details: leaving.details, report: leaving.report })
 }
 
-spec fn is_as_shown(db: State, issue_id: Str, id: Str, shown: ShownArticle) -> Bool {
+pub spec fn is_as_shown(db: State, issue_id: Str, id: Str, shown: ShownArticle) -> Bool {
   db.saved_issue(issue_id) is some(saved)
     and saved.find(id) is some(at)
     and saved.articles[at].details == shown.details
     and saved.articles[at].report == shown.report
 }
 
-spec fn is_transferred(
+pub spec fn is_transferred(
   before: State,
   after: State,
   id: Str,

@@ -123,6 +123,7 @@ pub fn describe(db: State, user: User, volume: Volume, at: Size) -> Board {
   placed = volume.issues[at]
   saved = placed.saved
   hold = volume.hold_on(placed)
+  proof state.turn_comes_in_order(db, volume, at)
   listed = entries(db, user, placed, hold is not none)
   proof waiting_rows_add_up(placed, hold is not none, listed)
   Board {

@@ -1,4 +1,6 @@
 // Sending a volume's blocker to the end of the next issue, after a preview.
+part proofs/hold_over
+
 import calls { Seen }
 import server/backend { Tx, User }
 import ./articles { ShownArticle }
@@ -24,12 +26,16 @@ pub data HoldOverPreview {
 pub type HoldOver = possible(HoldOverPreview) | no_next_issue | only_article
 
 export mutation send(user: User, edit db: State, edit tx: Tx, seen: Seen<HoldOverPreview>) {
+  spec sent = seen.value
+  claim if succeeds { is_still_right(old db, sent) and is_sent(old db, db, sent) }
+  claim if succeeds {
+    articles.is_as_shown(old db, sent.issue_id, sent.blocker_id, sent.blocker)
+  }
+
   state.check_manages(tx)
-  changed = "This preview has changed since you saw it, so nothing was moved."
-  (volume, _) = db.volume_of(user, seen.value.issue_id)
-  some(:possible(shown)) = preview(volume) else fail calls.invalid(changed)
-  seen.check_unchanged(shown, message: changed)
-  articles.transfer(
+  check_is_still_right(db, user, seen)
+  shown = seen.value
+  articles.move_between(
     user,
     edit db,
     edit tx,
@@ -40,9 +46,42 @@ export mutation send(user: User, edit db: State, edit tx: Tx, seen: Seen<HoldOve
   )
 }
 
+fn check_is_still_right(db: State, user: User, seen: Seen<HoldOverPreview>) {
+  claim if succeeds { is_still_right(db, seen.value) }
+
+  changed = "This preview has changed since you saw it, so nothing was moved."
+  (volume, _) = db.volume_of(user, seen.value.issue_id)
+  some(:possible(current)) = preview(volume) else fail calls.invalid(changed)
+  seen.check_unchanged(current, message: changed)
+}
+
+spec fn is_still_right(db: State, shown: HoldOverPreview) -> Bool {
+  opaque
+
+  any volume: Volume { db.is_saved_as(volume) and previews(volume, shown) }
+}
+
+// Whether the blocker has left its issue and gone last in the target, and nothing else has changed.
+spec fn is_sent(before: State, after: State, shown: HoldOverPreview) -> Bool {
+  articles.is_transferred(before, after, shown.blocker_id, shown.issue_id, shown.target_id)
+    and after.changed_only_articles(before, shown.issue_id)
+    and after.changed_only_articles(before, shown.target_id)
+    and after.has_first_pages_of(before)
+}
+
 // Makes the move on a copy, and reads off what came of it. Returns none if no article blocks the
 // volume, or if it has a release that's out of turn.
 pub fn preview(volume: Volume) -> HoldOver? {
+  claim if result is some(:possible(shown)) { previews(volume, shown) }
+
+  // It's offered whenever an article that isn't alone blocks a volume that has a next issue.
+  claim if volume_numbering.is_in_turn(volume)
+      and volume_numbering.blocking_issue(volume) is some(at)
+      and at + 1 < volume.issues.size
+      and volume.issues[at].saved.articles.size > 1 {
+    result is some(:possible(_))
+  }
+
   if not volume_numbering.is_in_turn(volume) { return none }
   at = try volume_numbering.blocking_issue(volume)
   source = volume.issues[at]
@@ -50,18 +89,32 @@ pub fn preview(volume: Volume) -> HoldOver? {
   if at + 1 == volume.issues.size { return :no_next_issue }
   if source.saved.articles.size == 1 { return :only_article }
 
-  moved = with_article_held_over(volume, at, position)
+  :possible(outcome(volume, with_article_held_over(volume, at, position), at, position))
+}
+
+fn outcome(volume: Volume, moved: Volume, at: Size, position: Size) -> HoldOverPreview {
+  proved require is_held_over(volume, moved, at, position)
+  proved require volume_numbering.blocking_issue(volume) == at
+    and volume.issues[at].saved.blocker() == position
+  proved require volume.issues[at].saved.articles.size > 1
+  claim names(volume, at, position, result) and frees(volume, moved, at, result)
+
+  source = volume.issues[at]
+  proof earlier_issues_stay(volume, moved, at, position, at)
   (before, after) =
     (volume_numbering.reaches(volume.issues), volume_numbering.reaches(moved.issues))
   (rest, target) = (moved.issues[at], moved.issues[at + 1])
   blocker = source.saved.articles[position]
+  prove not volume_numbering.is_clear(source) and not volume_numbering.is_clear(target)
+  prove volume_numbering.blocking_issue(moved)
+    == (if rest.saved.blocker() is none { at + 1 } else { at })
   next = if rest.saved.blocker() is some(later) {
     rest.saved.articles[later]
   } else {
     target.saved.articles[numbering.reach(target.saved.articles)]
   }
 
-  :possible(HoldOverPreview {
+  HoldOverPreview {
     issue_id: source.id,
     blocker_id: blocker.id,
     blocker: ShownArticle { details: blocker.details, report: blocker.report },
@@ -70,11 +123,12 @@ pub fn preview(volume: Volume) -> HoldOver? {
     freed_here: freed_in(rest, before[at], after[at]),
     freed_in_target: freed_in(target, 0, after[at + 1]),
     next_blocker_id: next.id,
-  })
+  }
 }
 
 fn with_article_held_over(volume: Volume, at: Size, position: Size) -> Volume {
   require at + 1 < volume.issues.size and position < volume.issues[at].saved.articles.size
+  claim is_held_over(volume, result, at, position)
 
   var listed = volume.issues.map(it => (it.id, it.saved))
   held = listed[at].1.remove(position) catch _ { panic("a blocker isn't released") }
@@ -84,6 +138,7 @@ fn with_article_held_over(volume: Volume, at: Size, position: Size) -> Volume {
 
 fn freed_in(placed: Placed, from: Size, to: Size) -> List<Freed> {
   require from <= to <= placed.spans.size
+  claim lists_freed(placed, from, to, result)
 
   List.filled_by(to - from, i => Freed {
     id: placed.saved.articles[from + i].id,

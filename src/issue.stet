@@ -28,7 +28,7 @@ pub type Issue {
   pub readonly articles: List<Article> = [],
   pub readonly released: List<Span> = [],
 
-  // What an older build had as its first page. See `State.first_page`.
+  // What an older build had as its first page. See `State.first_page_with`.
   pub readonly old_first_page: FirstPage? = none,
 }
   // Page numbers run without gaps or overlaps.
@@ -42,6 +42,7 @@ pub type Issue {
   }
   // Released articles can't be moved, resized or made into other papers.
   claim every method { keeps_released(old self, self) }
+  claim every method { @old_first_page == old @old_first_page }
 
 pub Issue is store.Row {
   version = 2
@@ -248,6 +249,7 @@ pub fn Issue.move(edit self, from: Size, to: Size) {
   require from < @articles.size and to < @articles.size
   claim succeeds == (from >= old @released.size and to >= old @released.size)
   claim is_permutation(@articles, old @articles)
+  claim every it in @articles { (old @articles).has(it) }
   claim if succeeds { @articles[to] == (old @articles)[from] }
 
   // The others keep their order.

@@ -23,8 +23,8 @@ pub type ArticleStep =
   | recode
   | remove
 
-// `release`, `move_blocker` and `hold_over` go by what the last `look` showed, however long ago that
-// was.
+// `release`, `move_blocker` and `hold_over` go by what the last `look` showed, however long ago
+// that was.
 pub type Step =
   | look
   | release(count: Place)

@@ -47,6 +47,39 @@ export query around(user: User, db: State, issue_id: Text) -> Outlook? {
 }
 
 fn outlook(db: State, user: User, volume: Volume) -> Outlook? {
+  spec numbered = volume_numbering.reaches(volume.issues)
+  claim (result is none) == not volume_numbering.is_in_turn(volume)
+
+  // Numbering reaches the highest page of the articles that can be numbered.
+  claim if result is some(shown) {
+    (every i, it in volume.issues {
+      numbered[i] == 0 or (shown.last_page is some(page) and it.spans[numbered[i] - 1].last <= page)
+    })
+      and (shown.last_page is none or any i, it in volume.issues {
+        numbered[i] > 0 and it.spans[numbered[i] - 1].last == shown.last_page
+      })
+  }
+
+  claim if result is some(shown) {
+    shown.waiting.size == volume.issues.size and every i, it in volume.issues {
+      shown.waiting[i].issue_id == it.id
+        and shown.waiting[i].firm == it.saved.articles[numbered[i]..].count(a => a.report.is_firm)
+        and shown.waiting[i].finished
+          == it.saved.articles[numbered[i]..].count(a => a.report.stage is :finished)
+    }
+  }
+
+  claim if result is some(shown) {
+    if volume_numbering.blocking_issue(volume) is some(at) {
+      shown.blocker is some(blocker)
+        and blocker.issue_id == volume.issues[at].id
+        and blocker.article?.id
+          == volume.issues[at].saved.articles.first_where(it => not it.report.is_firm)?.id
+    } else {
+      shown.blocker is none
+    }
+  }
+
   if not volume_numbering.is_in_turn(volume) { return none }
 
   issues = volume.issues

@@ -27,6 +27,12 @@ export mutation release(
       }
   }
 
+  // The pages are those that the issue had from its place in the volume.
+  claim if succeeds {
+    (old db).volume_of(user, issue_id) is (volume, at)
+      and db.saved_issue(issue_id)?.released.first()?.first == volume.issues[at].first_page
+  }
+
   claim db.changed_only_issue(old db, issue_id)
 
   state.check_manages(tx)
@@ -44,12 +50,16 @@ export query objection(user: User, db: State, issue_id: Text, preview: List<Allo
 
 fn after_release(db: State, user: User, id: Str, preview: [Allotment]) -> Issue {
   claim if succeeds { db.has_room_for(id, result) }
+  claim if succeeds and db.saved_issue(id) is some(was) and not was.has_release() {
+    result.has_release() and db.is_turn_of(was.details, result.released[0].first)
+  }
 
   (volume, at) = db.volume_of(user, id)
   placed = volume.issues[at]
   var saved = copy placed.saved
   if preview.is_empty() { fail calls.invalid("There's nothing to release.") }
   if volume.wait_for_turn(placed) is some(hold) { fail calls.invalid(hold.reason()) }
+  proof state.turn_comes_in_order(db, volume, at)
   if not saved.release(placed.first_page, preview) {
     fail calls.invalid(what_changed(saved, preview))
   }

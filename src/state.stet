@@ -206,6 +206,10 @@ fn revisions_follow(was: Issue?, articles: [Article]) -> Bool {
 }
 
 fn arrivals(was: Issue?, now: Issue) -> List<Article> {
+  claim every it in result {
+    now.articles.has(it) and not (was is some(earlier) and earlier.has(it.id))
+  }
+
   now.articles.filter(it => not (was is some(earlier) and earlier.has(it.id)))
 }
 
@@ -260,12 +264,19 @@ fn State.issue_overlapping(self, id: Str, changed: Issue) -> Issue? {
 
 // ## A volume's first page
 
-// Returns none if the volume has no issues. An older build saved no row for it, and there the
-// lowest issue has it until `keep_first_page` is called.
+// Returns none if the volume has no issues.
 fn State.first_page(self, volume: Int) -> FirstPage? {
-  if @issues.count_by(it => it.volume, volume) == 0 { return none }
-  if @first_pages.get(volume) is some(page) { return page }
-  @lowest_issue(volume)?.1.old_first_page else panic("a volume's first issue gives its first page")
+  @lowest_issue(volume).map(((_, lowest)) => @first_page_with(lowest))
+}
+
+// An older build saved no row for a volume, so there its lowest issue has the page, until
+// `keep_first_page` is called.
+fn State.first_page_with(self, lowest: Issue) -> FirstPage {
+  claim result == (@first_pages.row(lowest.details.volume) else lowest.old_first_page)
+
+  @first_pages.get(lowest.details.volume)
+    else lowest.old_first_page
+    else panic("a volume's first issue gives its first page")
 }
 
 fn State.lowest_issue(self, volume: Int) -> (Text, Issue)? {
@@ -354,6 +365,13 @@ pub spec fn State.changed_only_issue(self, before: State, id: Str) -> Bool {
 pub spec fn State.changed_only_articles(self, before: State, id: Str) -> Bool {
   @issues.row(id)?.details == before.issues.row(id)?.details
     and @issues.row(id)?.released == before.issues.row(id)?.released
+}
+
+pub spec fn State.has_first_pages_of(self, before: State) -> Bool {
+  (every volume: Int { @first_pages.row(volume) == before.first_pages.row(volume) })
+    and every id: Text {
+      @issues.row(id)?.old_first_page == before.issues.row(id)?.old_first_page
+    }
 }
 
 // ## Changing rows

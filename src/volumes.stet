@@ -19,6 +19,9 @@ pub type Placed {
 
 // An issue that has a release keeps its own start, in place of `next_page`.
 pub fn Placed.new(take id: Text, take saved: Issue, next_page: Size) -> Placed {
+  claim result.id == id and result.saved == saved
+  claim saved.has_release() or result.first_page == next_page
+
   first_page = saved.released.first()?.first else next_page
   Placed { id, spans: saved.spans(first_page), saved, first_page }
 }
@@ -34,6 +37,16 @@ pub fn Placed.last_page(self) -> Size {
 }
 
 pub fn Placed.is_too_late(self) -> Bool { not @saved.has_release() and @first_page > 999_999 }
+
+pub proof fn placed_alike(one: Placed, other: Placed) {
+  require one.id == other.id and one.saved == other.saved and one.first_page == other.first_page
+  claim one == other
+
+  spec articles = one.saved.articles
+  numbering.numbered_alike(
+    one.first_page, articles, one.spans, articles, other.spans, articles.size,
+  )
+}
 
 // The issues of one volume, in order.
 pub type Volume { pub readonly first_page: FirstPage, pub readonly issues: List<Placed> }
@@ -62,9 +75,22 @@ pub fn Volume.new(first_page: FirstPage, take listed: List<(Text, Issue)>) -> Vo
     every j in 0..i { listed[j].1.details.precedes(listed[i].1.details) }
   }
 
+  claim result.first_page == first_page and result.issues.size == listed.size
+  claim every i, it in result.issues { it.id == listed[i].0 and it.saved == listed[i].1 }
+
   // The last issue doesn't have the highest page if an older build saved them out of order.
   var issues = List<Placed>(), highest: Size? = none
-  for (id, saved) in take listed {
+  spec given = listed
+  for done, (id, saved) in take listed {
+    invariant issues.size == done
+    invariant every i, it in issues { it.id == given[i].0 and it.saved == given[i].1 }
+    invariant every i, it in issues {
+      it.saved.has_release() or follows_on(first_page, issues, i, it.first_page)
+    }
+
+    invariant (highest is none) == every it in issues { it.is_empty() }
+    invariant highest is none or follows_on(first_page, issues, done, (highest else 0) + 1)
+
     placed = Placed(id, saved, if highest is some(page) { page + 1 } else { first_page })
     if not placed.is_empty() { highest = max(highest else 0, placed.last_page()) }
     issues.push(placed)
@@ -75,6 +101,14 @@ pub fn Volume.new(first_page: FirstPage, take listed: List<(Text, Issue)>) -> Vo
 
 // Says what an issue's first release has to wait for.
 pub fn Volume.wait_for_turn(self, placed: Placed) -> Hold? {
+  spec is_next = every it in @issues {
+    not it.saved.details.precedes(placed.saved.details) or it.saved.is_complete()
+  }
+
+  claim (result is none)
+    == (placed.saved.has_release() or (is_next and placed.first_page <= 999_999))
+  claim result is not some(:overlap(_))
+
   if placed.saved.has_release() { return none }
   if placed.is_too_late() { return :too_late }
   @issues

@@ -2,6 +2,7 @@
 part of state
 
 import ../numbering
+import ../volumes { Volume }
 
 pub proof fn new_state_is_valid() { claim State {}.is_valid() }
 
@@ -78,5 +79,50 @@ pub proof fn no_page_is_skipped(db: State, id: Text, earlier_id: Text) {
           and other.details.volume == later.details.volume
           and other.released.last()?.last == opening.first - 1
       }
+  }
+}
+
+// An issue that follows on starts on the right page by the time that its turn comes.
+pub proof fn turn_comes_in_order(db: State, volume: Volume, at: Size) {
+  require db.is_saved_as(volume) and at < volume.issues.size
+
+  spec placed = volume.issues[at]
+  claim placed.saved.has_release()
+    or db.is_turn_of(placed.saved.details, placed.first_page) == every it in volume.issues {
+      not it.saved.details.precedes(placed.saved.details) or it.saved.is_complete()
+    }
+}
+
+// There's only one way to lay out a saved volume.
+pub proof fn laid_out_alike(db: State, one: Volume, other: Volume, count: Size) {
+  require db.is_saved_as(one) and db.is_saved_as(other) and count <= one.issues.size
+  require one.issues[0].saved.details.volume == other.issues[0].saved.details.volume
+  claim count <= other.issues.size and every i in 0..count { one.issues[i] == other.issues[i] }
+  claim if count == one.issues.size { count == other.issues.size }
+
+  if count > 0 {
+    laid_out_alike(db, one, other, count - 1)
+    listed_alike(db, one, other, 1)
+    listed_alike(db, one, other, count)
+    volumes.placed_alike(one.issues[count - 1], other.issues[count - 1])
+  }
+}
+
+proof fn listed_alike(db: State, one: Volume, other: Volume, count: Size) {
+  require db.is_saved_as(one) and db.is_saved_as(other) and count <= one.issues.size
+  require one.issues[0].saved.details.volume == other.issues[0].saved.details.volume
+  claim count <= other.issues.size
+    and every i in 0..count { one.issues[i].id == other.issues[i].id }
+  claim if count == one.issues.size { count == other.issues.size }
+
+  if count > 0 {
+    listed_alike(db, one, other, count - 1)
+    spec at = count - 1
+    prove any i in at..other.issues.size { other.issues[i].id == one.issues[at].id }
+    prove any i in at..one.issues.size { one.issues[i].id == other.issues[at].id }
+    prove one.issues[at].id == other.issues[at].id
+    if count < other.issues.size {
+      prove any i in count..one.issues.size { one.issues[i].id == other.issues[count].id }
+    }
   }
 }
