@@ -1,7 +1,8 @@
 import test_tabs { css }
 import server/scenarios
 import ./account { signed_in }
-import ./main { play }
+import ./issue { issue_of }
+import ./main { play, play_on }
 import ./office { Office, office_with, volume_with }
 import ./people { invited }
 import ./sample
@@ -62,5 +63,19 @@ test "a firm count frees nothing in an issue that would start after page 999,999
   play(() => {
     editor = volume_with(["5? 5!", "2!"], first_page: 999_990)[0].editor
     expect editor.send(Server.desk.mine())[0].frees == 1
+  })
+}
+
+test "a saved volume with a release out of turn has its blocker first, and no figure"
+    with scenarios {
+  saved = [
+    issue_of("4 2? 3"),
+    issue_of("5 2? 1", released: 1, number: 4, first_page: 111, id_prefix: "4"),
+  ]
+  play_on(saved, () => {
+    items = signed_in("admin").send(Server.desk.mine())
+    expect items[..2].map(it => (it.entry.id, it.blocks_volume))
+      == [(Text("B"), true), (Text("4B"), false)]
+    expect items.all(it => it.frees == 0)
   })
 }

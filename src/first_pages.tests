@@ -1,6 +1,7 @@
 // Only a volume's first page is typed, and each issue follows on from the lower numbers.
 import test_tabs { css }
 import server/scenarios { becomes_true, kill, start }
+import ../share/terms { Hold }
 import ./issue { issue_of }
 import ./main { play, play_on }
 import ./office { Office, office_at, office_with }
@@ -251,5 +252,22 @@ test "a saved volume keeps its lowest issue's first page, whatever becomes of th
     }
 
     expect Office { ..three, issue_id: "Vol. 58, No. 4" }.board().first_page == 101
+  })
+}
+
+test "a saved issue that now follows on into released pages is on hold, and can take a later number" {
+  saved = [
+    issue_of("10", released: 1, number: 1, first_page: 1),
+    issue_of("4", number: 2, first_page: 50, id_prefix: "2"),
+    issue_of("10", released: 1, number: 3, first_page: 11, id_prefix: "3"),
+  ]
+  play_on(saved, () => {
+    two = office_at("Vol. 58, No. 2")
+    expect two.order() == ["A 11–14 held"] and two.board().hold == Hold.overlap("Vol. 58, No. 3")
+    expect two.release_regardless(count_revision: 0) fails e
+      and e.message.starts_with("That would overlap")
+    two.renumber(58, 4)
+    two.release(1)
+    expect two.order() == ["A 21–24 released"]
   })
 }

@@ -43,7 +43,7 @@ export mutation release(
 
 // Says why this preview would now be refused, so that the page can warn before anyone presses.
 export query objection(user: User, db: State, issue_id: Text, preview: List<Allotment>) -> Text? {
-  _ = db.issue(user, issue_id)
+  _ = db.issue(user, issue_id)  // An issue that has gone is an error, and not an objection.
   _ = after_release(db, user, issue_id, preview) catch refusal { return refusal.message }
   none
 }

@@ -144,20 +144,18 @@ pub State is saved_state.Stored {
 
     tx.guard_rule("no article is in two issues", is_in_one_issue)
 
-    first_pages_stay = first_pages.all_changes(
+    is_kept_in_table = first_pages.all_changes(
       before.first_pages,
       (volume, _, _) => keeps_first_page(before, after, volume),
     )
-      and issues.all_changes(before.issues, (_, was, now) => {
-        was?.details == now?.details
-          or [was?.details.volume, now?.details.volume].all(
-            it => it is none or it is some(volume) and keeps_first_page(before, after, volume)
-          )
-      })
+    is_kept_by_issues = issues.all_changes(before.issues, (_, was, now) => {
+      touched = [was?.details.volume, now?.details.volume].filter_map(volume => volume)
+      was?.details == now?.details or touched.all(volume => keeps_first_page(before, after, volume))
+    })
 
     tx.guard_rule(
       "a volume's first page only changes by an edit of its lowest issue",
-      first_pages_stay,
+      is_kept_in_table and is_kept_by_issues,
     )
 
     // No page of a volume is released in two issues. `invariants` has the guard for this one.

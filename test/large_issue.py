@@ -1,6 +1,7 @@
 #!/usr/bin/env python3
 """Fills an issue with far more articles than a real one has, each with the longest texts allowed.
-Then it releases them all at once, kills the built server, and reads the pages back."""
+Then it releases them all at once, kills the built server, and reads the pages back. It also
+holds a blocker over between two issues of that size."""
 import http.client
 import json
 import os
@@ -44,23 +45,43 @@ def with_server(work):
         server.wait()
 
 
-def fill_and_release():
-    issue_id = call("issues/add", details={"volume": 1, "number": 1}, first_page=FIRST_PAGE)
-    for number in range(ARTICLES):
-        details = {"code": f"{number:030}", "title": "₂" * 400, "authors": "₂" * 400}
+def fill(volume, number, first_page=None, estimate_at=None):
+    issue_id = call("issues/add", details={"volume": volume, "number": number}, first_page=first_page)
+    for place in range(ARTICLES):
+        details = {"code": f"{volume}-{number}-{place:026}", "title": "₂" * 400, "authors": "₂" * 400}
         article_id = call("articles/add", issue_id=issue_id, added={"details": details, "pages": 1})
-        change = {"was": {"pages": 1}, "now": {"pages": PAGES, "is_firm": True, "note": "₂" * 500}}
-        call("reports/save", issue_id=issue_id, id=article_id, change=change)
+        report = {"pages": PAGES, "is_firm": place != estimate_at, "note": "₂" * 500}
+        call("reports/save", issue_id=issue_id, id=article_id, change={"was": {"pages": 1}, "now": report})
+    return issue_id
 
+
+def spans_from(first_page, count):
+    return [{"first": first_page + i * PAGES, "last": first_page + (i + 1) * PAGES - 1} for i in range(count)]
+
+
+def fill_and_release():
+    issue_id = fill(1, 1, FIRST_PAGE)
     preview = call("board/get", issue_id=issue_id)["releasable"]
     call("releases/release", issue_id=issue_id, preview=preview)
     return issue_id
 
 
+def fill_and_hold_over():
+    issue_id = fill(2, 1, 1, estimate_at=0)
+    fill(2, 2)
+    preview = call("plan/around", issue_id=issue_id)["hold_over"]["possible"]
+    call("hold_over/send", seen=preview)
+    return preview["freed_here"] + preview["freed_in_target"]
+
+
 filled_id = with_server(fill_and_release)
 board = with_server(lambda: call("board/get", issue_id=filled_id))
 assert board["is_complete"]
-assert [entry["span"] for entry in board["entries"]] == [
-    {"first": FIRST_PAGE + i * PAGES, "last": FIRST_PAGE + (i + 1) * PAGES - 1}
-    for i in range(ARTICLES)
-]
+assert [entry["span"] for entry in board["entries"]] == spans_from(FIRST_PAGE, ARTICLES)
+
+freed = with_server(fill_and_hold_over)
+plan = with_server(lambda: call("plan/of_volume", number=2))
+rows = [{"id": row["id"], "span": row["span"]} for issue in plan["boards"] for row in issue["entries"]]
+assert [line["span"] for line in freed] == spans_from(1, 2 * ARTICLES - 1)
+assert rows[:-1] == freed
+assert plan["outlook"]["last_page"] == freed[-1]["span"]["last"]
