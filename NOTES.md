@@ -34,7 +34,7 @@
 - Once an issue has a release, the lower numbers of its volume are closed. No article can be added or moved to such an issue, and no issue can be set up with, or changed to, such a number. The refusal names the nearest higher issue that has a release.
 - While a first release would be refused, the articles that would be ready are "On hold", on the board, the list of issues and the desk. The board says that it would start after page 999,999, or else names the lowest-numbered issue that it's waiting for, or else the issue that its first article would overlap. Its own blocker, and the preview of moving that, are still shown.
 - The preview of a first release says which issue and which numbers it would close.
-- An issue that has a release goes on releasing, even in a saved volume that breaks those rules. Only an overlap stops it. An issue that a later one has overtaken needn't meet it.
+- An issue that has a release goes on releasing, even in a saved volume that breaks those rules. Only an overlap stops it. An issue that a later one has overtaken needn't meet it. If it follows on into that one's pages, it can be given a later number, or its articles moved.
 - An open release preview keeps its numbers until the person updates it.
 - Moving the blocker from its preview is refused if the blocker, the articles or pages that would be freed, or the next to block has changed.
 - A volume's blocker is its first count that isn't firm, in the order of its issues. If an empty issue with articles after it comes sooner, that's named instead, and then no article is the blocker.
