@@ -1,7 +1,7 @@
 # Notes
 
 ## Open questions about the spec
-- **Should a change to the blocker's own report or details stop it from being held over?** It does, as it stops any move between issues, though the ticket's "the blocker has changed" may only mean that another article blocks now. The person can press again.
+- **Where should an article go back if the one that followed it has since been released?** Just before that one would break rule 3, and the ticket names no other place. So it's refused, with the reason, and has to be added again by hand. It could go just after the released articles instead, or last.
 
 ## Rules that must always hold
 ### Page numbers
@@ -14,13 +14,15 @@
 7. Every change to an issue is in its history, under the name of whoever made it, and the history is never rewritten. A shift of its pages isn't a change to it.
 8. An issue without a release always follows on from the lower numbers, with nothing retyped. It starts after their highest page, estimates included, or on the volume's first page if they have none. A first release fixes its start for good, so no shift changes a released page.
 9. Holding over frees exactly the articles, on exactly the pages, that its preview showed.
+10. An article that's put back has exactly the details and report that it had when it was removed.
+11. Putting back adds that one article, once, and the others keep their order.
 
 ### People
-10. Only people who have been invited see anything. Each of them sees every issue.
-11. A viewer changes nothing but their own account.
-12. A production editor reports on their own articles, and on those that have no editor. They change nothing else in an issue.
-13. Only a managing editor sets up issues, types a volume's first page, adds and assigns articles, sets the running order, holds articles over, releases pages, manages people and sees their email addresses.
-14. Nobody is renamed or invited under a name that another account has, ignoring case and spaces at either end. That includes people who are invited or have left.
+12. Only people who have been invited see anything. Each of them sees every issue.
+13. A viewer changes nothing but their own account.
+14. A production editor reports on their own articles, and on those that have no editor. They change nothing else in an issue.
+15. Only a managing editor sets up issues, types a volume's first page, adds, assigns, removes and puts back articles, sets the running order, holds articles over, releases pages, manages people and sees their email addresses.
+16. Nobody is renamed or invited under a name that another account has, ignoring case and spaces at either end. That includes people who are invited or have left.
 
 ## Other rules that a user would notice
 - Finished is the last stage, and needs a firm count. A count can be firm sooner, and numbering goes by firm counts alone. The board gives both figures.
@@ -31,7 +33,7 @@
 - Only a volume's first page is typed. It's given when an issue is set up in, or changed to, a volume that has no issues, even one that used to. It can be edited on the lowest-numbered issue until that has a release, and that goes in the issue's history. It's refused on any other issue, or if someone else has just changed it.
 - A volume's first page stays when its issues are set up, deleted or renumbered. In a saved volume it's that of the lowest issue, and issues with a release keep their pages.
 - A shift doesn't stop an issue's open forms from being saved. It does put a preview of a release or a move out of date, since that gives pages. An insert is entered as an article.
-- Once an issue has a release, the lower numbers of its volume are closed. No article can be added or moved to such an issue, and no issue can be set up with, or changed to, such a number. The refusal names the nearest higher issue that has a release.
+- Once an issue has a release, the lower numbers of its volume are closed. No article can be added, moved or put back in such an issue, and no issue can be set up with, or changed to, such a number. The refusal names the nearest higher issue that has a release.
 - While a first release would be refused, the articles that would be ready are "On hold", on the board, the list of issues and the desk. The board says that it would start after page 999,999, or else names the lowest-numbered issue that it's waiting for, or else the issue that its first article would overlap. Its own blocker, and the preview of moving that, are still shown.
 - The preview of a first release says which issue and which numbers it would close.
 - An issue that has a release goes on releasing, even in a saved volume that breaks those rules. Only an overlap stops it. An issue that a later one has overtaken needn't meet it. If it follows on into that one's pages, it can be given a later number, or its articles moved.
@@ -39,9 +41,9 @@
 - Moving the blocker from its preview is refused if the blocker, the articles or pages that would be freed, or the next to block has changed.
 - A volume's blocker is its first count that isn't firm, in the order of its issues. If an empty issue with articles after it comes sooner, that's named instead, and then no article is the blocker.
 - A volume's screen gives the page that releasing issue after issue would reach, and the firm and the finished articles behind that, in all and by issue. Numbering also stops at an issue that would start after page 999,999.
-- The blocker's board adds how many wait in later issues, and later boards name it and link to it. Each board keeps its own figures.
+- The blocker's board adds how many wait in later issues, and later boards name it and link to it. Each board keeps its own figures. That and the reason for a hold are one notice.
 - A desk has volumes' blockers first, then issues' own, and then the other estimates. "A firm count frees" is only said of a volume's blocker, and counts on through later issues, to where numbering would next stop.
-- Holding over sends a volume's blocker to the end of the volume's next issue, which may be empty. It isn't offered if there's none, or if the blocker is its issue's only article. It's refused if the blocker, the receiving issue or its number, the freed articles or pages, or the next to block has changed since the preview.
+- Holding over sends a volume's blocker to the end of the volume's next issue, which may be empty. It isn't offered if there's none, or if the blocker is its issue's only article. It's refused if the blocker, its report or details, the receiving issue or its number, the freed articles or pages, or the next to block has changed since the preview.
 - A released article's stage, note, title, authors, kind and editor can still be corrected. For its title and authors, the history gives the old text and the new.
 - After an issue's first release, its volume and number are fixed. More articles can still be added at its end, until it's closed.
 - In a saved volume, a board and its release preview warn if its pages don't follow on from the nearest earlier issue of the volume that has articles. They also warn if they don't meet the nearest later one, once that has a release.
@@ -50,7 +52,10 @@
 - Every article starts on a new page and has 1 to 999 whole pages. There are no blank pages between articles.
 - A new or changed manuscript ID loses any white space at either end, before its 30 characters are counted. README.md says what it may hold.
 - No two articles share a manuscript ID, ignoring case, and no two issues share a volume and number.
-- Only an issue with no articles can be deleted. Its history is kept, but no screen shows it.
+- A board lists the articles that were removed from its issue, latest first, if there are any. Those that an older build removed aren't listed. A removed article takes no pages, is in no figure, desk or contents, and leaves its manuscript ID free.
+- An article is put back just before the one that followed it when it was last removed. It goes last if none did, or if that one isn't in the issue now. It keeps its editor, even one who has left. The history gives its place.
+- Putting back is refused if the article is already back, the issue is closed, another article has its manuscript ID, or the one that it would go before is released. A refusal doesn't take it off the list.
+- Only an issue with no articles can be deleted. Removed ones don't count, and their list goes with it, as it then stands. Its history is kept, but no screen shows it.
 - Removing an article, moving it to another issue or deleting an issue is refused if anything about it has changed since it was shown. The person can then press again.
 - A "~" marks page numbers that rest on an estimate, and all those of an issue that's on hold, in its heading, its strip and the preview of a move too. A volume's figure, and the preview of holding over, give pages as they'd be released in turn, with no "~". The contents list only released pages.
 - Making a count firm clears the date by which it was expected. Dates go by the reader's calendar, and one that has passed only gets a warning. Its year is shown unless that's this year.
