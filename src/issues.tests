@@ -112,8 +112,7 @@ test "an issue starts where the last one ends, so its board has nothing to warn 
     next.add("Z", "3")
     tab = office.manager.open_tab(next.address())
     expect tab.texts(css(".alert")) == [
-      "This issue is waiting for Vol. 58, No. 3, which isn't fully released.",
-      "Vol. 58 is held up by B, in No. 3.",
+      "This issue is waiting for Vol. 58, No. 3, which isn't fully released. Vol. 58 is held up by B, in No. 3.",
     ]
 
     office.report("B", 5)

@@ -127,3 +127,17 @@ test "boards name an empty issue that holds up the volume" {
       == ["This empty issue holds up the volume. In later issues, 1 firm article waits, finished."]
   })
 }
+
+test "a board has one notice, even if the issue that it waits for isn't the blocker's" {
+  play(() => {
+    issues = volume_with(["2!", "20?", "6!"])
+    waiting = "This issue is waiting for Vol. 5, No. 1, which isn't fully released."
+    tab = issues[2].editor.open_tab(issues[2].address())
+    expect tab.texts(css(".alert")) == ["{waiting} Vol. 5 is held up by B, in No. 2."]
+    tab.click("B, in No. 2")
+    expect tab.texts(css(".alert"))
+      == ["{waiting} B holds up the volume. In later issues, 1 firm article waits, finished."]
+    tab.visit(issues[0].address())
+    expect tab.count(css(".alert")) == 0
+  })
+}

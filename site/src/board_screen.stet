@@ -14,7 +14,7 @@ import ./hold_up { HoldUpPanel }
 import ./layout { Shell }
 import ./page_strip { PageStrip, StripLegend }
 import ./running_order { RunningOrder }
-import ./volume_blocker { VolumeBlockerNote }
+import ./volume_blocker { VolumeNotice }
 
 table Section | label: Str {
   order       | "Running order"
@@ -46,8 +46,7 @@ view BoardScreen(id: Text, edit show: Section = :order) at "/issues/{id}" in She
       }
     </div>
   </header>
-  if @issue.hold is some(hold) { <p class="alert hold">{hold.reason()}</p> }
-  if @outlook is some(outlook) { <VolumeBlockerNote issue={@issue} outlook={outlook}/> }
+  <VolumeNotice issue={@issue} outlook={@outlook}/>
   <GapWarnings issue={@issue}/>
   if @issue.entries.is_empty() {
     <p class="empty">
