@@ -19,7 +19,8 @@
 .code { white-space: nowrap; font-variant-numeric: tabular-nums }
 .folio { font: 600 1.0625rem var(--font-heading); white-space: nowrap }
 .two-lines { display: grid; gap: 0.2rem; justify-items: start; padding-block: 0.25rem }
-.history > li { align-items: center; overflow-wrap: anywhere }
+.removed { margin-top: 2rem }
+.history > li, .removed li { align-items: center; overflow-wrap: anywhere }
 .grow { flex: 1 1 14rem }
 .preview { max-height: 45vh; overflow-y: auto }
 .preview.outdated .folio { text-decoration: line-through; color: var(--muted-foreground) }

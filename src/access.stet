@@ -81,6 +81,11 @@ pub fn State.history(
   @events.all().under(issue_id).reversed().page(cursor, size, (_, event) => some(copy event))
 }
 
+// Returns what has been removed from an issue, latest first.
+pub fn State.removals_from(self, _user: User, issue_id: Str) -> List<Removal> {
+  @removals.all_with_key(it => it.issue, issue_id).values().sorted_by(it => it.stamp[..]).reversed()
+}
+
 // Only for a volume that has issues.
 fn State.lay_out(self, number: Int) -> Volume {
   claim @is_saved_as(result) and result.issues[0].saved.details.volume == number

@@ -5,7 +5,7 @@ import server/backend { Tx, User }
 import ./account
 import ./article { Article, ArticleDetails, Code, PageCount, Report }
 import ./issue
-import ./state { State }
+import ./state { Removal, State }
 
 pub data NewArticle { details: ArticleDetails, pages: PageCount }
 
@@ -104,7 +104,7 @@ fn edit_summary(db: State, was: ArticleDetails, now: ArticleDetails, is_released
 // What someone was looking at when they decided that an article should leave its issue.
 pub data ShownArticle { details: ArticleDetails, report: Report }
 
-// For a manuscript that has been withdrawn.
+// For a manuscript that has been withdrawn. It joins its issue's list of removed articles.
 export mutation remove(
   edit db: State,
   edit tx: Tx,
@@ -123,8 +123,11 @@ export mutation remove(
   claim db.changed_only_articles(old db, issue_id)
 
   var saved = db.issue_to_manage(tx, issue_id)
-  removed = saved.remove(saved.position_of(id))
+  position = saved.position_of(id)
+  removed = saved.remove(position)
   check_as_shown(removed, seen)
+  follower_id = saved.articles.get(position)?.id
+  db.list_removal(Removal { issue_id, article: removed, follower_id, stamp: tx.new_id() })
   db.save_issue(
     edit tx,
     issue_id,

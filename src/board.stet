@@ -73,6 +73,18 @@ export query in_production(user: User, db: State) -> List<Board> {
   boards
 }
 
+pub data RemovedArticle { key id: Text, code: Text, title: Text, pages: Int }
+
+// This isn't part of a Board, since the screens that show many of those don't need it.
+export query removed(user: User, db: State, issue_id: Text) -> List<RemovedArticle> {
+  db.removals_from(user, issue_id).map(it => RemovedArticle {
+    id: it.article.id,
+    code: it.article.details.code,
+    title: it.article.details.title,
+    pages: it.article.report.pages,
+  })
+}
+
 // The running order as it would be with the blocker at the end. Nothing is saved.
 export query if_blocker_moved(user: User, db: State, issue_id: Text) -> List<Entry> {
   (volume, at) = db.volume_of(user, issue_id)

@@ -176,6 +176,11 @@ pub fn Office.order(self) -> List<Text> {
   @board().entries.map(it => "{it.details.code} {it.span.label()} {it.standing.name}")
 }
 
+// Returns the removed articles as lines such as "B 4", with their page counts.
+pub fn Office.removed(self) -> List<Text> {
+  @manager.send(Server.board.removed(@issue_id)).map(it => "{it.code} {it.pages}")
+}
+
 pub fn Office.history(self) -> List<Text> {
   @manager.send(Server.history.page(@issue_id, "")).lines.map(it => it.summary)
 }

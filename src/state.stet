@@ -26,6 +26,16 @@ pub IssueIndexes is store.Indexes<Text, Issue> {
   }
 }
 
+// An article as it was when it was removed, and the one that followed it then. A later removal has
+// a higher `stamp`.
+pub data Removal { issue_id: Text, article: Article, follower_id: Text?, stamp: Text }
+
+pub data RemovalIndexes { issue: store.Index<Text> }
+
+pub RemovalIndexes is store.Indexes<Text, Removal> {
+  fn add_keys(edit self, _id: Text, removal: Removal) { @issue.add(removal.issue_id) }
+}
+
 // One line of an issue's history. `summary` follows the person's name, as in "moved A to the end".
 pub data Event { at: Moment, user_id: Text, summary: Text }
 
@@ -37,6 +47,9 @@ pub type State {
   issues: store.Table<Text, Issue, store.InMemory, IssueIndexes> = store.Table(),  // by id
   events: store.Table<(Text, Text), Event> = store.Table(),  // by issue id, and then oldest first
   first_pages: store.Table<Int, FirstPage> = store.Table(),  // by volume
+
+  // By article id. These aren't in their issues' rows, so that no page or figure can count them.
+  removals: store.Table<Text, Removal, store.InMemory, RemovalIndexes> = store.Table(),
 }
 
 pub State is store.Tables
@@ -61,7 +74,7 @@ pub State is saved_state.Stored {
   // This runs after every change, whichever mutation made it. If a rule is broken, nothing is
   // saved.
   fn rules(before: State, after: State, edit tx: Tx) {
-    State { names, issues, events, first_pages } = after
+    State { names, issues, events, first_pages, removals } = after
     is_managing = tx.role >= Role.managing_editor.rank
 
     only_own_name = names.all_changes(before.names, (member_id, _, _) => member_id == tx.user_id)
@@ -90,7 +103,9 @@ pub State is saved_state.Stored {
     kept_roles = tx.keeps_rule(
       "a production editor only reports, and a viewer changes nothing",
       is_managing
-        or (only_reports and first_pages.all_changes(before.first_pages, (_, _, _) => false)),
+        or (only_reports
+          and first_pages.all_changes(before.first_pages, (_, _, _) => false)
+          and removals.all_changes(before.removals, (_, _, _) => false)),
     )
     proved require kept_roles
 
@@ -399,9 +414,17 @@ pub fn State.save_issue(edit self, edit tx: Tx, id: Str, take changed: Issue, su
 
 pub fn State.remove_issue(edit self, edit tx: Tx, id: Str, summary: Str) {
   @issues.remove(id)
+  for key in @removals.all_with_key(it => it.issue, id).keys() { @removals.remove(key) }
   @record(edit tx, id, summary)
 }
 
 fn State.record(edit self, edit tx: Tx, issue_id: Str, summary: Str) {
   @events.insert((issue_id, tx.new_id()), Event { at: tx.now, user_id: tx.user_id, summary })
+}
+
+// ## The lists of removed articles
+// These go with a `save_issue`, which has the history's line.
+
+pub fn State.list_removal(edit self, removal: Removal) {
+  @removals.insert(removal.article.id, removal)
 }

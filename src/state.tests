@@ -121,6 +121,18 @@ test "a production editor can't release, remove or edit even their own articles"
   }) == roles_rule
 }
 
+test "only a managing editor changes a list of removed articles" {
+  removal = Removal {
+    issue_id: "3",
+    article: issue_of("2").articles[0],
+    follower_id: none,
+    stamp: "",
+  }
+
+  expect broken_by("pia", each(:viewer, :production_editor), it => it.removals.put("A", removal))
+    == roles_rule
+}
+
 test "not even a managing editor can replace or remove what's released" {
   rule = "a released article keeps its ID, place, length and pages"
   expect broken_by_manager(it => it.issues.put("3", issue_of("4 5?", released: 1))) is none

@@ -13,6 +13,7 @@ import ./history_list { HistoryList }
 import ./hold_up { HoldUpPanel }
 import ./layout { Shell }
 import ./page_strip { PageStrip, StripLegend }
+import ./removed_list { RemovedList }
 import ./running_order { RunningOrder }
 import ./volume_blocker { VolumeNotice }
 
@@ -25,6 +26,7 @@ table Section | label: Str {
 view BoardScreen(id: Text, edit show: Section = :order) at "/issues/{id}" in Shell {
   live issue = await Server.board.get(id)
   live outlook = await Server.plan.around(id)
+  live removed = await Server.board.removed(id)
   var open: OpenDialog? = none
 
   <title>{@issue.name}</title>
@@ -71,7 +73,10 @@ view BoardScreen(id: Text, edit show: Section = :order) at "/issues/{id}" in She
   </tabs.Tabs>
   <tabs.Panel id="sections">
     match @show {
-      :order => <RunningOrder issue={@issue} on.open={@open = value}/>
+      :order => {
+        <RunningOrder issue={@issue} on.open={@open = value}/>
+        <RemovedList removed={@removed}/>
+      }
       :contents => <Contents issue={@issue}/>
       :history => <HistoryList issue_id={id}/>
     }

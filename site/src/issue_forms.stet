@@ -78,7 +78,9 @@ pub view EditIssueDialog(issue: Board, on.close) {
   action delete() {
     skip if running
 
-    if await dialog.confirm("Delete {issue.name}?", accept: "Delete it", is_destructive: true) {
+    question = "Delete {issue.name}?"
+    detail = "Any articles that were removed from it can't be put back after that."
+    if await dialog.confirm(question, detail, accept: "Delete it", is_destructive: true) {
       await Server.issues.delete(issue.id, @decision.seen)
       router.replace("/")
     }
