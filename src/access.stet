@@ -147,6 +147,18 @@ pub fn State.issue_to_manage(self, tx: Tx, id: Str) -> Issue {
   @find_issue(id)
 }
 
+pub fn State.removal_to_manage(self, tx: Tx, issue_id: Str, id: Str) -> Removal {
+  saved = @issue_to_manage(tx, issue_id)
+  if saved.articles.first_where(it => it.id == id) is some(back) {
+    fail calls.invalid("{back.details.code} is already back in this issue.")
+  }
+
+  if @removals.get(id) is some(removal) and removal.issue_id == issue_id { return removal }
+  fail calls.not_found(
+    "That article is no longer on this list. The history says what happened to it."
+  )
+}
+
 // ## Reporting
 
 pub fn is_editor(rank: Int) -> Bool { rank >= Role.production_editor.rank }

@@ -105,6 +105,8 @@ fn set_up_users(name: Str) -> Customer {
   next.transfer("{name}-3", office)
   office.transfer("{name}-3", next)
   next.remove(next.entry("{name}-3"))
+  next.put_back("{name}-3")
+  next.remove(next.entry("{name}-3"))
   manager.send(Server.people.set_disabled(leaver_id, true))
   Customer {
     people: [editor],

@@ -1,4 +1,4 @@
-// Adding, editing and removing an issue's articles.
+// Adding, editing and removing an issue's articles, and putting them back.
 import calls { Edit, Seen }
 import unicode
 import server/backend { Tx, User }
@@ -134,6 +134,18 @@ export mutation remove(
     saved,
     "removed {removed.details.code}, “{removed.details.title}”",
   )
+}
+
+// Its editor isn't checked, since an article stays with one who has left until it's reassigned.
+export mutation put_back(user: User, edit db: State, edit tx: Tx, issue_id: Text, id: Text) {
+  var saved = db.issue_to_manage(tx, issue_id)
+  removal = db.removal_to_manage(tx, issue_id, id)
+  code = removal.article.details.code
+  db.check_is_open(user, saved.details)
+  check_code_is_free(db, user, id, code)
+  position = saved.put_back(removal.article, removal.follower_id)
+  db.unlist_removal(id)
+  db.save_issue(edit tx, issue_id, saved, "put {code} back, at place {position + 1}")
 }
 
 // Moves an article to the end of another issue.

@@ -211,6 +211,16 @@ pub fn Issue.remove(edit self, position: Size) -> Article {
   @articles.remove(position)
 }
 
+// Puts an article just before the one that's named, or last if that one isn't here. Returns its
+// position.
+pub fn Issue.put_back(edit self, returning: Article, follower_id: Text?) -> Size {
+  if @has(returning.id) { panic("an article joins an issue only once") }
+  position = @articles.find_where(it => it.id == follower_id) else @articles.size
+  @check_not_released(position, "{returning.details.code} can't go back in front of it")
+  @articles.insert(position, returning)
+  position
+}
+
 pub fn Issue.describe_article(edit self, position: Size, details: ArticleDetails) {
   require position < @articles.size
 

@@ -160,6 +160,13 @@ pub fn Office.remove(self, entry: Entry) {
   @manager.send(Server.articles.remove(@issue_id, entry.id, as_seen(entry)))
 }
 
+// Puts back the latest to be removed with that manuscript ID.
+pub fn Office.put_back(self, code: Str) {
+  listed = @manager.send(Server.board.removed(@issue_id))
+  id = listed.first_where(it => it.code == code)?.id else panic("not listed")
+  @manager.send(Server.articles.put_back(@issue_id, id))
+}
+
 pub fn as_seen(entry: Entry) -> Seen<ShownArticle> {
   Seen.of(ShownArticle { details: entry.details, report: entry.report })
 }

@@ -124,6 +124,35 @@ test "when two transfers of an article race, it ends up in exactly one issue" (_
   })
 }
 
+test "when two managing editors race to put an article back, it's back once" (_seed: sim.Seed) {
+  set_time_limit(5m)
+  play(() => {
+    office = office_with("4 6 2")
+    (entry, other) = (office.entry("B"), people.invited("jo", :managing_editor).0)
+    office.remove(entry)
+    putting_back = Server.articles.put_back(office.issue_id, entry.id)
+    _ = first_wins(() => office.manager.send(putting_back), () => other.send(putting_back))
+    expect office.order() == ["A 101–104 ready", "B 105–110 ready", "C 111–112 ready"]
+    expect office.history()[..2] == ["put B back, at place 2", "removed B, “Paper B”"]
+  })
+}
+
+test "when putting back races the release of what followed it, exactly one is saved" (
+  _seed: sim.Seed,
+) {
+  set_time_limit(5m)
+  play(() => {
+    office = office_with("4 6")
+    office.remove(office.entry("A"))
+    releasing = Server.releases.release(office.issue_id, office.board().releasable)
+    if first_wins(() => office.manager.send(releasing), () => office.put_back("A")) {
+      expect office.order() + office.removed() == ["B 101–106 released", "A 4"]
+    } else {
+      expect office.order() + office.removed() == ["A 101–104 ready", "B 105–110 ready"]
+    }
+  })
+}
+
 test "when holding over races a new count, it never frees other pages than it showed" (
   _seed: sim.Seed,
 ) {

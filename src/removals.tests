@@ -1,11 +1,20 @@
 // Removing articles, and putting them back.
-import test_tabs { css }
-import server/scenarios { anonymous, kill, start }
+import calls { Edit }
+import test_tabs { css, wait }
+import server/scenarios { anonymous, becomes_true, kill, start }
 import ./account { joined }
+import ./article { Report }
+import ./articles
 import ./board
 import ./desk
+import ./history
 import ./main { play }
-import ./office { Office, volume_with }
+import ./office { Office, office_at, volume_with }
+import ./people { invited }
+import ./releases
+import ./reports
+import ./sample
+import ./issues
 
 with scenarios
 
@@ -60,12 +69,166 @@ test "an issue with only removed articles is empty, and deleting it drops just i
   })
 }
 
+// ## Putting back
+
+fn Office.codes(self) -> Text { @board().entries.map(it => it.details.code).join("") }
+
+test "an article goes back as it was, just before the one that followed it" {
+  play(() => {
+    office = four_articles()
+    was = office.entry("B")
+    office.withdraw("B")
+    expect office.desk() == ["A", "C", "D"]
+    office.move("D", "A")
+    office.put_back("B")
+    expect office.order() == ["D 1–5 ready", "A 6–15 ready", "B 16–19 ready", "C 20–25 blocking"]
+    now = office.entry("B")
+    expect now.details == was.details and now.report == was.report
+    expect now.report.is_firm and now.report.stage is :finished
+    expect office.desk() == ["A", "B", "C", "D"] and office.removed() == []
+    expect office.history()[0] == "put B back, at place 3"
+  })
+}
+
+test "an article goes last if the one that followed it isn't in the issue" {
+  play(() => {
+    office = four_articles()
+    office.withdraw("B")
+    office.withdraw("C")
+    expect office.removed() == ["C 6", "B 4"]
+    (first, second, codes) = each(("C", "B", "ABCD"), ("B", "C", "ACDB"))
+    office.put_back(first)
+    office.put_back(second)
+    expect office.codes() == codes
+  })
+}
+
+test "an article that was last goes last again, after a restart" {
+  play(() => {
+    office = four_articles()
+    office.withdraw("D")
+    office.add("E", "2?")
+    kill()
+    start([])
+    expect office.removed() == ["D 5"]
+    office.put_back("D")
+    expect office.codes() == "ABCED" and office.order()[4] == "D 23–27 waiting"
+  })
+}
+
+test "an article that's removed again is listed once, as it was the second time" {
+  play(() => {
+    office = four_articles()
+    office.withdraw("C")
+    office.put_back("C")
+    office.report("C", 7)
+    office.withdraw("C")
+    expect office.removed() == ["C 7"]
+    office.put_back("C")
+    expect office.order()[2] == "C 15–21 ready"
+  })
+}
+
+test "an article goes back to an editor who has left" {
+  play(() => {
+    office = four_articles()
+    was = office.entry("B")
+    office.withdraw("B")
+    office.manager.send(Server.people.set_disabled(office.editor_id, true))
+    office.put_back("B")
+    expect office.entry("B") == was
+  })
+}
+
+test "only a managing editor can put an article back" {
+  play(() => {
+    office = four_articles()
+    putting_back = Server.articles.put_back(office.issue_id, office.entry("B").id)
+    office.withdraw("B")
+    for other in [office.editor, joined("vi")] {
+      expect other.send(putting_back) fails e and e.kind is :forbidden
+    }
+
+    expect anonymous().send(putting_back) fails e and e.kind is :signed_out
+    expect office.codes() == "ACD" and office.removed() == ["B 4"]
+  })
+}
+
+type Obstacle = follower_released | closed | id_taken | moved_on | removed_elsewhere
+
+test "if an article can't be put back, the refusal says why, and nothing changes" {
+  play(() => {
+    issues = volume_with(["10 4 6", "5"])
+    (one, two) = (issues[0], issues[1])
+    putting_back = Server.articles.put_back(one.issue_id, one.entry("B").id)
+    one.withdraw("B")
+    obstacle = Obstacle.all[each(0..Obstacle.all.size)]
+    reason = match obstacle {
+      :follower_released => {
+        one.release(2)
+        "C has been released as pages 11–16, so B can't go back in front of it."
+      }
+      :closed => {
+        one.withdraw("C")
+        one.release(1)
+        two.release(1)
+        "Vol. 5, No. 1 is closed, since Vol. 5, No. 2 has released pages."
+      }
+      :id_taken => {
+        two.add("b", "4")
+        "B is already in Vol. 5, No. 2."
+      }
+      :moved_on | :removed_elsewhere => {
+        one.put_back("B")
+        one.transfer("B", two)
+        if obstacle is :removed_elsewhere { two.withdraw("B") }
+        "That article is no longer on this list. The history says what happened to it."
+      }
+    }
+
+    before = issues.map(it => (it.board(), it.removed(), it.history()))
+    expect one.manager.send(putting_back) fails e and e.message == reason
+    expect issues.map(it => (it.board(), it.removed(), it.history())) == before
+  })
+}
+
+test "an article can go back just behind released ones" {
+  play(() => {
+    office = copy volume_with(["10 4 6"])[0]
+    (code, released) = each(("B", 1), ("C", 2))
+    office.withdraw(code)
+    office.release(released)
+    office.put_back(code)
+    expect office.board().entries.map(it => it.span.label()) == ["1–10", "11–14", "15–20"]
+  })
+}
+
+test "a count that changed before a removal still stops an older release preview" {
+  play(() => {
+    office = four_articles()
+    releasing = Server.releases.release(office.issue_id, office.board().releasable)
+    is_changed = each(false, true)
+    if is_changed {
+      for pages in [5, 4] { office.report("B", pages) }
+    }
+
+    office.withdraw("B")
+    office.put_back("B")
+    if is_changed {
+      expect office.manager.send(releasing) fails e and e.message.contains("B was changed")
+    } else {
+      office.manager.send(releasing)
+    }
+  })
+}
+
 // ## Through the page
 
 test "everyone who is signed in sees the list, once there's something in it" with test_tabs {
   play(() => {
     office = four_articles()
-    reader = [office.manager, office.editor, joined("vi")][each(0..3)]
+    who = each(0..3)
+    reader = [office.manager, office.editor, joined("vi")][who]
     tab = reader.open_tab(office.address())
     expect not tab.is_visible("Removed articles")
     office.withdraw("B")
@@ -73,8 +236,136 @@ test "everyone who is signed in sees the list, once there's something in it" wit
     tab.reload()
     expect tab.is_visible("Removed articles")
     expect tab.texts(css(".removed li div")) == ["Paper C C · 6 pages", "Paper B B · 4 pages"]
+    expect tab.count(css(".removed button")) == (if who == 0 { 2 } else { 0 })
 
     expect anonymous().send(Server.board.removed(office.issue_id)) fails e and e.kind is :signed_out
     expect not anonymous().open_tab(office.address()).screen().contains("Paper")
+  })
+}
+
+// Returns the sample's No. 3 and No. 4.
+fn sample_issues() -> (Office, Office) {
+  people = office_at("")
+  people.manager.send(Server.sample.load())
+  listed = people.manager.send(Server.issues.list())
+  (Office { ..people, issue_id: listed[1].id }, Office { ..people, issue_id: listed[2].id })
+}
+
+test "the sample's blocker is removed and put back, and its volume follows" with test_tabs {
+  play(() => {
+    (three, four) = sample_issues()
+    was = three.entry("JC-0398")
+    (tab, volume) = (three.manager.open_tab(three.address()), three.editor.open_tab("/volumes/1"))
+    tab.click("More for JC-0398")
+    tab.click("Remove")
+    expect tab.has_text(css("dialog"), "It can be put back")
+    tab.click("Remove it")
+    expect tab.texts(css(".removed li div"))
+      == ["Metal–organic frameworks for direct air capture JC-0398 · 26 pages"]
+    expect becomes_true(10s, () => volume.texts(css(".figure"))[..2] == ["Page 267", "JC-0440"])
+    expect volume.texts(css(".volume-issue .folio"))[2] == "~288–327"
+
+    tab.click("Put back JC-0398")
+    expect tab.texts(css(".entry .code"))[4] == "JC-0398"
+    expect tab.texts(css(".entry .pages"))[4] == "~241–266"
+    expect three.entry("JC-0398") == was and not tab.is_visible("Removed articles")
+    expect becomes_true(10s, () => volume.texts(css(".figure"))[..2] == ["Page 240", "JC-0398"])
+    expect volume.texts(css(".volume-issue .folio"))[2] == "~314–353"
+
+    tab.click("History")
+    expect tab.texts(css(".history p"))[..2] == [
+      "Managing editor put JC-0398 back, at place 5",
+      "Managing editor removed JC-0398, “Metal–organic frameworks for direct air capture”",
+    ]
+    expect four.history() == ["loaded this sample issue"]
+
+    tab.visit(four.address())
+    expect tab.texts(css(".alert")) == [
+      "This issue is waiting for Vol. 1, No. 3, which isn't fully released. Vol. 1 is held up by JC-0398, in No. 3.",
+    ]
+    tab.click("JC-0398, in No. 3")
+    expect tab.texts(css("h1")) == ["Vol. 1, No. 3"]
+  })
+}
+
+test "the second managing editor to press is told that it's already back" with test_tabs {
+  play(() => {
+    office = four_articles()
+    office.withdraw("B")
+    first = office.manager.open_tab(office.address())
+    second = invited("jo", :managing_editor).0.open_tab(office.address())
+
+    // The one who presses sooner may still reach the server later.
+    if each(false, true) {
+      second.set_network(:late_request(5s))
+      second.click("Put back B")
+      first.click("Put back B")
+    } else {
+      first.click("Put back B")
+      second.click("Put back B")
+    }
+
+    // The reason has to outlast the row that was pressed.
+    expect becomes_true(10s, () => not second.is_visible("Removed articles"))
+    expect second.screen().contains("B is already back in this issue.")
+    wait(10s)  // The page has sent a late press again, and the first try is still to arrive.
+    expect office.codes() == "ABCD"
+    lines = office.manager.send(Server.history.page(office.issue_id, "")).lines
+    expect lines.filter(it => it.summary.starts_with("put")).map(it => it.name)
+      == ["Managing editor"]
+  })
+}
+
+test "a press whose reply is lost puts the article back once, with no refusal" with test_tabs {
+  play(() => {
+    office = four_articles()
+    office.withdraw("B")
+    tab = office.manager.open_tab(office.address())
+    tab.set_network(:lost_reply(1))
+    tab.click("Put back B")
+    expect becomes_true(30s, () => tab.texts(css(".entry .code")) == ["A", "B", "C", "D"])
+    expect not tab.screen().contains("already back")
+    expect office.history()[..2] == ["put B back, at place 2", "removed B, “Paper B”"]
+  })
+}
+
+test "a deleted issue's board puts nothing back, even if its number is in use again"
+    with test_tabs {
+  play(() => {
+    office = office_at("").with_issue(1, volume: 6, first_page: 1)
+    office.add("F", "3")
+    office.withdraw("F")
+    (tab, stale) =
+      (office.manager.open_tab(office.address()), office.manager.open_tab(office.address()))
+    stale.set_network(:late_request(20s))
+    stale.click("Put back F")
+    tab.click("Edit issue")
+    tab.click("Delete this issue")
+    expect tab.is_visible("Any articles that were removed from it can't be put back after that.")
+    tab.click("Delete it")
+    again = office.with_issue(1, volume: 6, first_page: 1)
+    expect becomes_true(30s, () => stale.screen().contains("It may have been deleted."))
+    wait(30s)
+    expect again.order() + again.removed() == []
+    expect office.manager.send(Server.issues.list()).map(it => it.id) == [again.issue_id]
+    expect office.history()[0] == "deleted Vol. 6, No. 1"
+  })
+}
+
+test "a change to the blocker's note stops holding it over" with test_tabs {
+  play(() => {
+    (three, four) = sample_issues()
+    tab = three.manager.open_tab(three.address())
+    tab.click("Preview the move")
+    entry = three.entry("JC-0398")
+    change = Edit.of(entry.report, Report { ..entry.report, note: "One table will do." })
+    _ = three.manager.send(Server.reports.save(three.issue_id, entry.id, change))
+    before = [three.order(), four.order()]
+    if each(false, true) {
+      expect becomes_true(10s, () => tab.screen().contains("One table will do."))
+    }
+
+    tab.click("Hold it over")
+    expect tab.has_text(css("dialog"), "changed") and [three.order(), four.order()] == before
   })
 }

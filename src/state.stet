@@ -428,3 +428,5 @@ fn State.record(edit self, edit tx: Tx, issue_id: Str, summary: Str) {
 pub fn State.list_removal(edit self, removal: Removal) {
   @removals.insert(removal.article.id, removal)
 }
+
+pub fn State.unlist_removal(edit self, article_id: Str) { @removals.remove(article_id) }

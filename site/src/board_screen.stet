@@ -75,7 +75,7 @@ view BoardScreen(id: Text, edit show: Section = :order) at "/issues/{id}" in She
     match @show {
       :order => {
         <RunningOrder issue={@issue} on.open={@open = value}/>
-        <RemovedList removed={@removed}/>
+        <RemovedList issue={@issue} removed={@removed}/>
       }
       :contents => <Contents issue={@issue}/>
       :history => <HistoryList issue_id={id}/>

@@ -16,7 +16,7 @@ pub view EntryMenu(issue: Board, entry: Entry, on.open: OpenDialog) {
     skip if running
 
     question = "Remove {entry.details.code}?"
-    detail = "Its details are deleted, and the articles behind it move up."
+    detail = "The articles behind it move up. It can be put back from the list of removed articles."
     if await dialog.confirm(question, detail, accept: "Remove it", is_destructive: true) {
       await Server.articles.remove(issue.id, entry.id, @decision.seen)
     }

@@ -1,7 +1,8 @@
 // The articles that were removed from an issue, latest first.
-import ../../src/board { RemovedArticle }
+import ../../src/articles
+import ../../src/board { Board, RemovedArticle }
 
-pub view RemovedList(removed: [RemovedArticle]) {
+pub view RemovedList(issue: Board, removed: [RemovedArticle]) {
   if removed.is_empty() { return }
 
   <section class="removed no-print">
@@ -16,6 +17,15 @@ pub view RemovedList(removed: [RemovedArticle]) {
               " · {article.pages.with_noun("page", "pages")}"
             </small>
           </div>
+          if issue.may_manage {
+            <button
+              class="small"
+              aria-label="Put back {article.code}"
+              on.click={await Server.articles.put_back(issue.id, article.id)}
+            >
+              "Put back"
+            </button>
+          }
         </li>
       }
     </ul>
