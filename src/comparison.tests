@@ -10,8 +10,8 @@ import ./history
 import ./hold_over { HoldOverPreview }
 import ./main { play }
 import ./model {
-  ArticleStep, Editor, Journal, MoveOutlook, Outcome, Person, PlainIssue, Progress, Slot, StartPage,
-  Step,
+  ArticleStep, Editor, Journal, MoveOutlook, Outcome, Person, Place, PlainIssue, Progress, Slot,
+  StartPage, Step,
 }
 import ./office { Office, office_with }
 import ./people { invited }
@@ -108,6 +108,10 @@ fn Comparison.send(edit self, person: Person, slot: Slot, step: Step) {
       office.move_blocker(@last_seen[slot].hold_up?.if_moved else nothing)
     }
     :add(pages) => office.add(@model.next_code(), "{pages}?")
+    :put_back(place) => {
+      listed = client.send(Server.board.removed(office.issue_id))
+      if not listed.is_empty() { office.put_back(listed[place % listed.size].code) }
+    }
     :renumber(volume, number, first_page) =>
       office.renumber(volume, number, first_page: first_page.map(it => it))
     :at(place, article_step) => @send_at(office, place, article_step)
@@ -166,6 +170,8 @@ fn Comparison.expect_same_boards(self) {
       it => (code_of(shown, it.id), Int(it.span.first), Int(it.span.last))
     ) == @model.offered(slot).map(it => (it.code, it.first, it.last))
     expect_hold_up(shown, plain)
+    expect office.removed().map(it => it.upper_ascii())
+      == plain.removed.map(((paper, _)) => "{paper.code} {paper.pages}")
     for entry in shown.entries { codes[entry.id] = entry.details.code.upper_ascii() }
   }
 
@@ -294,7 +300,7 @@ test "they still agree after a long day's work by everyone, and a restart" {
 
 fn random_step(edit dice: random.Rng) -> Step {
   (place, pages) = (dice.below(6), 1 + dice.below(2))
-  match dice.below(23) {
+  match dice.below(26) {
     0..=2 => :look
     3..=5 => :release(1 + dice.below(3))
     6 => :move_blocker
@@ -303,9 +309,10 @@ fn random_step(edit dice: random.Rng) -> Step {
     11 => :at(place, :move(dice.below(6)))
     12 => :at(place, :transfer(dice.below(3)))
     13 => :at(place, :assign(Editor.all[dice.below(3)]))
-    14 => :at(place, :remove)
+    14 | 18 => :at(place, :remove)
     15 => :at(place, :recode)
     16..=17 => :hold_over
+    19..=20 => :put_back(place)
     else => :at(place, :report(pages, Progress.all[dice.below(3)]))
   }
 }
@@ -328,6 +335,20 @@ test "they agree on whether any one step stops holding over" (slot: Slot, step: 
     _ = both.take_step(:manager, 0, :look)
     _ = both.take_step(:manager, slot, step)
     _ = both.take_step(:manager, 0, :hold_over)
+    both.expect_same_boards()
+  })
+}
+
+test "they agree on where an article goes back, after any two steps" (
+  place: Place,
+  first: Step,
+  second: Step,
+) {
+  set_time_limit(5m)
+  play(() => {
+    var both = Comparison()
+    steps: [Step] = [:at(place, :remove), :look, first, second, :put_back(0)]
+    for step in steps { _ = both.take_step(:manager, 0, step) }
     both.expect_same_boards()
   })
 }
@@ -385,6 +406,7 @@ test "a release is stopped by a change to what its preview showed, and by no oth
     // The article that takes the second's place has the same count, at the same revision.
     ([(0, :at(3, :move(1)))], :refused),
     ([(0, :at(1, :remove))], :refused),
+    ([(0, :at(1, :remove)), (0, :put_back(0))], :accepted),
     ([(0, :at(1, :recode))], :refused),
     ([(0, :at(1, :recode)), (0, :at(1, :recode))], :accepted),
     ([(0, :at(2, :recode))], :accepted),

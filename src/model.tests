@@ -24,13 +24,14 @@ pub type ArticleStep =
   | remove
 
 // `release`, `move_blocker` and `hold_over` go by what the last `look` showed, however long ago
-// that was.
+// that was. `put_back` has a place in the list of removed papers.
 pub type Step =
   | look
   | release(count: Place)
   | move_blocker
   | hold_over
   | add(pages: Pages)
+  | put_back(place: Place)
   | renumber(volume: Volume, number: Number, first_page: StartPage?)
   | at(place: Place, step: ArticleStep)
 
@@ -70,13 +71,15 @@ pub data HoldOverOutlook {
   next_blocker: Text?,
 }
 
-// `first_page` is where it starts for now.
+// `first_page` is where it starts for now. `removed` is latest first, and has the code of the paper
+// that followed each.
 pub data PlainIssue {
   volume: Int,
   number: Int,
   first_page: Int,
   papers: List<Paper> = [],
   released: Int = 0,
+  removed: List<(Paper, Text?)> = [],
 }
 
 pub fn PlainIssue.reach(self) -> Int {
@@ -257,6 +260,7 @@ fn Journal.is_closed(self, volume: Int, number: Int) -> Bool {
 
 pub fn Journal.apply(edit self, person: Person, slot: Slot, step: Step) -> Outcome {
   if step is :at(_, _) and @issues[slot].papers.is_empty() { return :accepted }
+  if step is :put_back(_) and @issues[slot].removed.is_empty() { return :accepted }
   if not may_take(person, @issues[slot], step) { return :forbidden }
 
   var next = copy self
@@ -309,6 +313,13 @@ fn Journal.attempt(edit self, slot: Slot, step: Step) -> Bool {
       @issues[slot].papers.push(Paper { code, pages, progress: :estimate })
       @papers_added += 1
     }
+    :put_back(place) => {
+      (paper, follower) = @issues[slot].removed.remove(place % issue.removed.size)
+      var ahead = 0
+      while ahead < issue.papers.size and issue.papers[ahead].code != follower { ahead += 1 }
+      @issues[slot].papers = issue.papers[..ahead] + [paper] + issue.papers[ahead..]
+      return ahead >= issue.released and not @is_closed(issue.volume, issue.number)
+    }
     :renumber(volume, number, first_page) => {
       is_taken = @issues.any(it => it.volume == volume and it.number == number)
       is_its_own = issue.volume == volume and issue.number == number
@@ -331,6 +342,11 @@ fn Journal.attempt_at(edit self, slot: Slot, place: Int, step: ArticleStep) -> B
   if step is :transfer(target) {
     if target == slot or @is_closed(@issues[target].volume, @issues[target].number) { return false }
     @issues[target].papers.push(paper)
+  }
+
+  if step is :remove {
+    follower = @issues[slot].papers.get(place + 1)?.code
+    @issues[slot].removed.insert(0, (paper, follower))
   }
 
   edit papers = @issues[slot].papers
