@@ -118,8 +118,17 @@ export mutation remove(
       and db.saved_issue(issue_id)?.articles == issue.without(was.articles, at)
   }
 
+  claim if succeeds {
+    (old db).saved_issue(issue_id) is some(was)
+      and was.find(id) is some(at)
+      and db.saved_removal(id) is some(listed)
+      and listed.issue_id == issue_id
+      and listed.article == was.articles[at]
+      and listed.follower_id == was.articles.get(at + 1)?.id
+  }
+
   claim if succeeds { is_as_shown(old db, issue_id, id, seen.value) }
-  claim db.changed_only_issue(old db, issue_id)
+  claim db.changed_only_issue(old db, issue_id) and db.changed_only_removal(old db, id)
   claim db.changed_only_articles(old db, issue_id)
 
   var saved = db.issue_to_manage(tx, issue_id)
@@ -138,6 +147,18 @@ export mutation remove(
 
 // Its editor isn't checked, since an article stays with one who has left until it's reassigned.
 export mutation put_back(user: User, edit db: State, edit tx: Tx, issue_id: Text, id: Text) {
+  // It leaves the list, and is just before its follower or else last. The others keep their order.
+  claim if succeeds {
+    (old db).saved_removal(id) is some(listed)
+      and listed.issue_id == issue_id
+      and db.saved_removal(id) is none
+      and (old db).saved_issue(issue_id) is some(was)
+      and db.saved_issue(issue_id)?.articles == was.order_with(listed.article, listed.follower_id)
+  }
+
+  claim db.changed_only_issue(old db, issue_id) and db.changed_only_removal(old db, id)
+  claim db.changed_only_articles(old db, issue_id)
+
   var saved = db.issue_to_manage(tx, issue_id)
   removal = db.removal_to_manage(tx, issue_id, id)
   code = removal.article.details.code
@@ -175,6 +196,10 @@ pub fn move_between(
   seen: Seen<ShownArticle>,
   target_id: Str,
 ) {
+  claim if succeeds {
+    db.has_more_history_than(old db, issue_id) and db.has_more_history_than(old db, target_id)
+  }
+
   var source = db.issue_to_manage(tx, issue_id), target = db.issue_to_manage(tx, target_id)
   if target_id == issue_id { fail calls.invalid("It's in that issue already.") }
 

@@ -112,6 +112,18 @@ pub spec fn Issue.find(self, article_id: Str) -> Int? {
   @articles.find_where(it => it.id == article_id)
 }
 
+// The position of the article that's named, or else the end.
+pub spec fn Issue.place_before(self, follower_id: Text?) -> Int {
+  id = follower_id else return @articles.size
+  @find(id) else @articles.size
+}
+
+// The running order with one more article, at that position.
+pub spec fn Issue.order_with(self, added: Article, follower_id: Text?) -> [Article] {
+  place = @place_before(follower_id)
+  @articles[..place] + [added] + @articles[place..]
+}
+
 pub fn Issue.is_released(self, position: Size) -> Bool { position < @released.size }
 
 pub fn Issue.has_release(self) -> Bool { not @released.is_empty() }
@@ -214,6 +226,19 @@ pub fn Issue.remove(edit self, position: Size) -> Article {
 // Puts an article just before the one that's named, or last if that one isn't here. Returns its
 // position.
 pub fn Issue.put_back(edit self, returning: Article, follower_id: Text?) -> Size {
+  spec place = (old self).place_before(follower_id)
+  claim succeeds == (place >= old @released.size)
+  claim @details == old @details and @released == old @released
+  claim if succeeds {
+    result == place and @articles == (old self).order_with(returning, follower_id)
+  }
+
+  // Wherever it goes, it's there once, and no other article is lost, changed or reordered.
+  claim if succeeds {
+    @articles.count(it => it.id == returning.id) == 1
+      and without(@articles, result) == old @articles
+  }
+
   if @has(returning.id) { panic("an article joins an issue only once") }
   position = @articles.find_where(it => it.id == follower_id) else @articles.size
   @check_not_released(position, "{returning.details.code} can't go back in front of it")

@@ -113,6 +113,18 @@ export mutation delete(edit db: State, edit tx: Tx, id: Text, seen: Seen<IssueDe
     (old db).saved_issue(id) is some(was) and was.articles.is_empty() and was.details == seen.value
   }
 
+  // Its list of removed articles goes with it, and no other issue's does.
+  claim if succeeds {
+    every article_id: Text {
+      db.saved_removal(article_id)
+        == (if (old db).saved_removal(article_id)?.issue_id == id {
+          none
+        } else {
+          (old db).saved_removal(article_id)
+        })
+    }
+  }
+
   claim db.changed_only_issue(old db, id)
 
   saved = db.issue_to_manage(tx, id)

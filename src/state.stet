@@ -36,6 +36,8 @@ pub RemovalIndexes is store.Indexes<Text, Removal> {
   fn add_keys(edit self, _id: Text, removal: Removal) { @issue.add(removal.issue_id) }
 }
 
+type Removals = store.Table<Text, Removal, store.InMemory, RemovalIndexes>
+
 // One line of an issue's history. `summary` follows the person's name, as in "moved A to the end".
 pub data Event { at: Moment, user_id: Text, summary: Text }
 
@@ -49,7 +51,7 @@ pub type State {
   first_pages: store.Table<Int, FirstPage> = store.Table(),  // by volume
 
   // By article id. These aren't in their issues' rows, so that no page or figure can count them.
-  removals: store.Table<Text, Removal, store.InMemory, RemovalIndexes> = store.Table(),
+  removals: Removals = store.Table(),
 }
 
 pub State is store.Tables
@@ -139,6 +141,18 @@ pub State is saved_state.Stored {
     )
     proved require kept_revisions
 
+    // So an article that's put back has just the details, report and revision that it left with.
+    returns_unchanged = removals.all_changes(before.removals, (id, was, now) => match (was, now) {
+      (none, some(listed)) =>
+        listed.article.id == id and before.holds(listed) and not after.holds(listed)
+      (some(listed), none) => after.holds(listed) or not issues.has(listed.issue_id)
+      else => was == now
+    })
+
+    kept_removals =
+      tx.keeps_rule("a removed article is kept, and put back, as it was", returns_unchanged)
+    proved require kept_removals
+
     is_recorded = issues.all_changes(
       before.issues,
       (id, _, _) => events.count_under(id) > before.events.count_under(id),
@@ -151,13 +165,20 @@ pub State is saved_state.Stored {
     kept_history = tx.keeps_rule("the history is only added to, in one's own name", is_honest)
     proved require kept_history
 
-    // These two are checked on every change, and aren't proved.
+    // These three are checked on every change, and aren't proved.
     is_in_one_issue = issues.all_changes(before.issues, (_, was, now) => {
       later = now else return true
       arrivals(was, later).all(arrived => after.issues_with(arrived.id) == 1)
     })
 
     tx.guard_rule("no article is in two issues", is_in_one_issue)
+
+    has_left_list = issues.all_changes(before.issues, (_, was, now) => {
+      later = now else return true
+      arrivals(was, later).all(arrived => not removals.has(arrived.id))
+    })
+
+    tx.guard_rule("no article joins an issue while it's listed as removed", has_left_list)
 
     is_kept_in_table = first_pages.all_changes(
       before.first_pages,
@@ -224,6 +245,11 @@ fn arrivals(was: Issue?, now: Issue) -> List<Article> {
   }
 
   now.articles.filter(it => not (was is some(earlier) and earlier.has(it.id)))
+}
+
+// Whether the article is in the issue that it's listed under, just as it's listed.
+fn State.holds(self, listed: Removal) -> Bool {
+  @issues.get(listed.issue_id) is some(saved) and saved.articles.has(listed.article)
 }
 
 // People who are invited, or who have left, have names too.
@@ -368,6 +394,14 @@ spec fn closed_numbers_stay_closed(before: State, after: State) -> Bool {
 
 pub spec fn State.saved_issue(self, id: Str) -> Issue? { @issues.row(id) }
 
+pub spec fn State.saved_removal(self, article_id: Str) -> Removal? { @removals.row(article_id) }
+
+pub spec fn State.changed_only_removal(self, before: State, article_id: Str) -> Bool {
+  every other: Text {
+    other == article_id or @removals.row(other) == before.removals.row(other)
+  }
+}
+
 pub spec fn State.changed_only_issue(self, before: State, id: Str) -> Bool {
   every other: Text {
     other == id or @issues.row(other) == before.issues.row(other)
@@ -378,6 +412,10 @@ pub spec fn State.changed_only_issue(self, before: State, id: Str) -> Bool {
 pub spec fn State.changed_only_articles(self, before: State, id: Str) -> Bool {
   @issues.row(id)?.details == before.issues.row(id)?.details
     and @issues.row(id)?.released == before.issues.row(id)?.released
+}
+
+pub spec fn State.has_more_history_than(self, before: State, id: Text) -> Bool {
+  @events.count_in(:under(id)) > before.events.count_in(:under(id))
 }
 
 pub spec fn State.has_first_pages_of(self, before: State) -> Bool {
@@ -414,7 +452,7 @@ pub fn State.save_issue(edit self, edit tx: Tx, id: Str, take changed: Issue, su
 
 pub fn State.remove_issue(edit self, edit tx: Tx, id: Str, summary: Str) {
   @issues.remove(id)
-  for key in @removals.all_with_key(it => it.issue, id).keys() { @removals.remove(key) }
+  drop_list(edit @removals, id)
   @record(edit tx, id, summary)
 }
 
@@ -423,10 +461,26 @@ fn State.record(edit self, edit tx: Tx, issue_id: Str, summary: Str) {
 }
 
 // ## The lists of removed articles
-// These go with a `save_issue`, which has the history's line.
+// These go with a change to the issue, which has the history's line.
 
 pub fn State.list_removal(edit self, removal: Removal) {
   @removals.insert(removal.article.id, removal)
 }
 
 pub fn State.unlist_removal(edit self, article_id: Str) { @removals.remove(article_id) }
+
+fn drop_list(edit removals: Removals, issue_id: Str) {
+  claim every id: Text {
+    removals.row(id)
+      == (if (old removals).row(id)?.issue_id == issue_id { none } else { (old removals).row(id) })
+  }
+
+  dropped = removals.all_with_key(it => it.issue, issue_id).keys()
+  for done, key in dropped {
+    invariant every id: Text {
+      removals.row(id) == (if dropped[..done].has(id) { none } else { (old removals).row(id) })
+    }
+
+    removals.remove(key)
+  }
+}

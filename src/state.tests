@@ -184,6 +184,84 @@ test "an article can move to another issue, but can't be in both" {
   expect broken == "no article is in two issues"
 }
 
+// Returns the first rule that's broken by removing B from No. 3, or else by the change after that.
+// `alter` changes what's listed.
+fn broken_by_removal(alter: fn(edit Removal), then: fn(edit State, Issue)) -> Text? {
+  var saved = issue_of("4 5? 6"), whole = State {}
+  whole.issues.put("3", saved)
+  article = saved.remove(1) catch e { panic("{e}") }
+  var listed = Removal { issue_id: "3", article, follower_id: "C", stamp: "" }, without = State {}
+  alter(edit listed)
+  without.issues.put("3", saved)
+  without.events.put(("3", "earlier"), event_by("mo"))
+  without.removals.put("B", listed)
+  var later = copy without
+  later.events.put(("3", "later"), event_by("mo"))
+  then(edit later, saved)
+  broken_between(whole, without) else broken_between(without, later)
+}
+
+fn broken_between(before: State, after: State) -> Text? {
+  var tx = saved_state.fake_tx("mo", Moment.epoch(), Role.managing_editor.rank)
+  saved_state.run_rules(before, after, edit tx)
+  tx.broken_rule.map(rule => "{rule}")
+}
+
+const removal_rule = "a removed article is kept, and put back, as it was"
+
+test "an article is listed as it was when it left, and stays so until it's back or its issue goes" {
+  expect broken_by_removal(_ => {}, (_, _) => {}) is none
+  expect broken_by_removal(it => { it.article.report.note = "New" }, (_, _) => {}) == removal_rule
+  expect broken_by_removal(it => { it.issue_id = "4" }, (_, _) => {}) == removal_rule
+  expect broken_by_removal(_ => {}, (db, _) => db.removals.remove("B")) == removal_rule
+  expect broken_by_removal(
+    _ => {},
+    (db, _) => {
+      _ = db.removals.update("B", it => { it.article.details.title = "New" })
+    },
+  ) == removal_rule
+
+  expect broken_by_removal(
+    _ => {},
+    (db, _) => {
+      db.issues.remove("3")
+      db.removals.remove("B")
+    },
+  ) is none
+
+  // This one is still in its issue.
+  listed = Removal {
+    issue_id: "3",
+    article: issue_of("4").articles[0],
+    follower_id: none,
+    stamp: "",
+  }
+
+  expect broken_by_manager(it => it.removals.put("A", listed)) == removal_rule
+}
+
+fn broken_by_putting_back(alter: fn(edit Article), is_unlisted: Bool = true) -> Text? {
+  broken_by_removal(
+    _ => {},
+    (db, rest) => {
+      var saved = copy rest, returning = db.removals.get("B")?.article else panic("it's listed")
+      alter(edit returning)
+      saved.append(returning)
+      db.issues.put("3", saved)
+      if is_unlisted { db.removals.remove("B") }
+    },
+  )
+}
+
+test "an article can only come back as it was, and off the list" {
+  expect broken_by_putting_back(_ => {}) is none
+  expect broken_by_putting_back(it => { it.details.editor_id = "raj" }) == removal_rule
+  expect broken_by_putting_back(it => { it.report.stage = :typesetting }) == removal_rule
+  expect broken_by_putting_back(it => { it.count_revision = -1 }) == removal_rule
+  expect broken_by_putting_back(_ => {}, is_unlisted: false)
+    == "no article joins an issue while it's listed as removed"
+}
+
 test "every change to an issue is in its history" {
   broken = broken_by_manager(current => {
     current.issues.put("4", issue_of("", number: 4))
