@@ -1,7 +1,8 @@
 #!/usr/bin/env python3
 """Fills an issue with far more articles than a real one has, each with the longest texts allowed.
 Then it releases them all at once, kills the built server, and reads the pages back. It also
-holds a blocker over between two issues of that size."""
+holds a blocker over between two issues of that size, and removes all of one's articles and puts
+them back."""
 import http.client
 import json
 import os
@@ -74,6 +75,19 @@ def fill_and_hold_over():
     return preview["freed_here"] + preview["freed_in_target"]
 
 
+def remove_all(board):
+    for entry in board["entries"]:
+        seen = {"details": entry["details"], "report": entry["report"]}
+        call("articles/remove", issue_id=board["id"], id=entry["id"], seen=seen)
+
+
+def put_all_back(issue_id):
+    for article in call("board/removed", issue_id=issue_id):
+        call("articles/put_back", issue_id=issue_id, id=article["id"])
+    assert call("board/removed", issue_id=issue_id) == []
+    return call("board/get", issue_id=issue_id)
+
+
 filled_id = with_server(fill_and_release)
 board = with_server(lambda: call("board/get", issue_id=filled_id))
 assert board["is_complete"]
@@ -85,3 +99,7 @@ rows = [{"id": row["id"], "span": row["span"]} for issue in plan["boards"] for r
 assert [line["span"] for line in freed] == spans_from(1, 2 * ARTICLES - 1)
 assert rows[:-1] == freed
 assert plan["outlook"]["last_page"] == freed[-1]["span"]["last"]
+
+emptied = plan["boards"][1]
+with_server(lambda: remove_all(emptied))
+assert with_server(lambda: put_all_back(emptied["id"])) == emptied
