@@ -3,7 +3,7 @@
 A status board for a journal's issues. One article of uncertain length keeps all those behind it from getting final page numbers. The board shows how far numbering can go, which article is blocking it, how many finished articles wait behind, and what moving it to the end would free. Pages run on through a volume, and each volume has a screen with the same figures for all of its issues.
 
 - **Production editors** report each article's stage and page count, and say when that's firm. Their desk puts the articles that block a volume first.
-- **The managing editor** sets up issues, drags articles into order, and releases page numbers from the front, after a preview. Only a volume's first page is typed, and each issue follows on from the lower numbers. An issue's first release waits until those are fully released, and then closes them. A volume's blocker can be held over to the next issue, after a preview.
+- **The managing editor** sets up issues, drags articles into order, and releases page numbers from the front, after a preview. Only a volume's first page is typed, and each issue follows on from the lower numbers. An issue's first release waits until those are fully released, and then closes them. A volume's blocker can be held over to the next issue, after a preview. An article that was removed is listed under the running order, and can be put back as it was.
 - **Viewers** follow along. Everyone sees changes as they happen, along with each issue's history and its contents, which download as CSV.
 
 Two limits keep a paper from being entered twice, and a person from passing as another:
@@ -33,7 +33,8 @@ These cover any mutation that's added later.
 - An issue has its first release only once every lower-numbered issue of its volume is fully released, and starts on the page after their last. From then on no issue takes a lower number, and the issues that have one never grow. So a volume's released pages run on in the order of its issues, with no gap or overlap, unless an older build had already broken that. For the sample's issues, the start is checked as each is added.
 - No page of a volume is released twice, in one issue or in two. For the sample's issues, which start out with released pages, that's checked as each is added.
 - A count's revision never falls, and it rises whenever the count or its firmness changes, even as the article moves to another issue. So a count that still has its preview's revision hasn't changed since, even to be changed back.
-- Only a managing editor changes an issue or a volume's first page, except that a production editor reports on articles that are theirs or nobody's. Only a managing editor sets someone else's name.
+- An article joins a list of removed articles just as it was in its issue, and isn't edited there. It only leaves the list by going back into that issue with the same details, report and revision, or when the issue is deleted.
+- Only a managing editor changes an issue, its list of removed articles or a volume's first page, except that a production editor reports on articles that are theirs or nobody's. Only a managing editor sets someone else's name.
 - Nobody is given a name that another account has, going by Stet's `unicode.name_key`.
 - Each change to an issue adds a line to its history under that person's account, and no line is edited or removed. What the line says is only tested.
 
@@ -46,7 +47,8 @@ Each of these also leaves every other issue alone. Only a release gives out page
 - Holding over is such a move, of the volume's blocker to its next issue. Numbering then goes further by just the articles that its preview listed, on the pages that it listed, and stops at the article that it named. That it's refused if the next issue has been renumbered is only tested.
 - A report changes only that article's report and revision, and an edit only its details. That what's saved is what was typed is only tested.
 - A new or changed manuscript ID has passed the check on its characters. That the check allows just those that are listed above is only tested.
-- Adding or removing an article leaves the others as they were. Editing an issue leaves its articles alone, and only an empty issue is deleted.
+- Adding or removing an article leaves the others as they were. Editing an issue leaves its articles alone, and only an empty issue is deleted. That drops its list of removed articles, and no other.
+- Removing an article lists it, and notes which one followed it. Putting it back takes it off the list and adds it once, just before that one, or else last. The others keep their order.
 - An article is only removed, held over or sent to another issue, and an issue only deleted, if it's still as the call says that it was shown.
 
 ### Proved of an issue's board, as the server sends it
@@ -66,30 +68,31 @@ Each of these also leaves every other issue alone. Only a release gives out page
 ### Where the proofs stop
 - They trust Stet's store and sign-in, and that a new article never gets an id that has been used before. They say nothing of a call that panics, which saves nothing.
 - They're about this program's changes. Rows that another release saved are checked at the start, for gaps within an issue, overlaps, released counts that aren't firm, and an article that's twice in one issue. A gap between issues, an ID with other characters or a name that two people share doesn't stop it.
-- That no issue lists an article twice is checked whenever one joins it, and proved of the other changes. That none is in two issues is checked on every change, whichever mutation makes it.
+- That no issue lists an article twice is checked whenever one joins it, and proved of the other changes. That none is in two issues, or joins one while it's listed as removed, is checked on every change, whichever mutation makes it.
 - It's also checked on every change that a volume's first page stays, unless its lowest issue has no release and gets a line in its history.
-- An Issue is proved to accept each move, report, removal and release that the rules allow. That the server goes on to accept them, or a preview of holding over, is only tested.
+- An Issue is proved to accept each move, report, removal, putting back and release that the rules allow. That the server goes on to accept them, or a preview of holding over, is only tested.
 
 ### Only tested
 - Everything that the page shows and sends, the desk and what it says that a firm count frees, the list of issues, and the strip of pages in a move's preview.
+- Which removed articles a board is sent, that the latest is first, and the reason that's given when one can't be put back.
 - When a first page has to be typed or is refused, and that a shift doesn't stop an open form.
 - That manuscript IDs and issue numbers aren't repeated.
 - The warnings about a gap between two issues, the hold on an issue that would overlap a later one, and which issue a refusal or a preview names as closing or closed.
 - Accounts, that visitors and people who have left see nothing, and that only managing editors see email addresses.
 
-The tests compare the server with a plain model of three issues, in which four people add, report on, reassign, move, transfer, hold over, remove and release articles, and change manuscript IDs, volumes, numbers and first pages. They also cover volumes that an older build saved, out-of-date screens, races, lost replies, crashes and issues of 300 articles.
+The tests compare the server with a plain model of three issues, in which four people add, report on, reassign, move, transfer, hold over, remove, put back and release articles, and change manuscript IDs, volumes, numbers and first pages. They also cover volumes that an older build saved, out-of-date screens, races, lost replies, crashes and issues of 300 articles.
 
 ## Reading the code
 Start with src/issue.stet, src/numbering.stet, src/volumes.stet and src/volume_numbering.stet, which have the rules about pages. src/state.stet has the rules for every change, and src/access.stet says who may do what. The other files in src/ export what the screens in site/src/ call. src/proofs/ has lemmas, which never run. src/office.tests sets up the tests' scenes, and src/model.tests is the plain model.
 
-Every account may read every issue, so rows have no owner and aren't `Private`. Instead, the tables of issues and history are private to the state's module, and reading them takes a signed-in user.
+Every account may read every issue, so rows have no owner and aren't `Private`. Instead, the tables of issues, removed articles and history are private to the state's module, and reading them takes a signed-in user.
 
-The page uses Stet's look, data table, sortable list, dialogs, menus, tabs, toasts, tooltips and icons. The running order isn't a data table, since a table's rows can't be dragged, and nor are a volume's issues, since each is a strip of pages. Editors are chosen from a plain select and not a combobox, since a journal has only a few.
+The page uses Stet's look, data table, sortable list, dialogs, menus, tabs, toasts, tooltips and icons. The running order isn't a data table, since a table's rows can't be dragged, and nor are a volume's issues, since each is a strip of pages. Removed articles are a plain list, like the history, since they're few and have one fixed order. Editors are chosen from a plain select and not a combobox, since a journal has only a few.
 
 ## Putting it online
 Stet's pages are experimental.
 
-Back the data up before you upgrade from a build in which each issue had its own first page. That build won't start on what this one has saved.
+Back the data up before you upgrade from a build that had no list of removed articles. That build won't start on what this one has saved.
 
 For a hosting service, run `stet release --verify --target x86_64-linux-gnu` and then `stet deploy docker`, which adds a Dockerfile and out/backup. Ship everything in out/, and give it these settings. `stet doc DEPLOY BACKUPS` has the rest.
 - HOST=0.0.0.0 serves other machines, and PORT is 8080 by default. HOSTS lists the names that people call it by, separated by commas, such as notes.example.com or a router's nas.lan or nas.fritz.box. The server refuses any other, apart from an address or a local name such as localhost.
