@@ -3,7 +3,7 @@
 A status board for a journal's issues. One article of uncertain length keeps all those behind it from getting final page numbers. The board shows how far numbering can go, which article is blocking it, how many finished articles wait behind, and what moving it to the end would free. Pages run on through a volume, and each volume has a screen with the same figures for all of its issues.
 
 - **Production editors** report each article's stage and page count, and say when that's firm. Their desk puts the articles that block a volume first.
-- **The managing editor** sets up issues, drags articles into order, and releases page numbers from the front, after a preview. Only a volume's first page is typed, and each issue follows on from the lower numbers. An issue's first release waits until those are fully released, and then closes them. A volume's blocker can be held over to the next issue, after a preview. An article that was removed is listed under the running order, and can be put back as it was.
+- **The managing editor** sets up issues, drags articles into order, and releases page numbers from the front, after a preview. Only a volume's first page is typed, and each issue follows on from the lower numbers. An issue's first release waits until those are fully released, and then closes them. A volume's blocker can be held over to the next issue, after a preview. An article that was removed is listed under the running order, and can be put back as it was, unless the one that followed it has been released, its issue is closed or its manuscript ID has been taken.
 - **Viewers** follow along. Everyone sees changes as they happen, along with each issue's history and its contents, which download as CSV.
 
 Two limits keep a paper from being entered twice, and a person from passing as another:
@@ -32,24 +32,26 @@ These cover any mutation that's added later.
 - A released article keeps its manuscript ID, issue, place, length and pages. Its title and authors can still be edited.
 - An issue has its first release only once every lower-numbered issue of its volume is fully released, and starts on the page after their last. From then on no issue takes a lower number, and the issues that have one never grow. So a volume's released pages run on in the order of its issues, with no gap or overlap, unless an older build had already broken that. For the sample's issues, the start is checked as each is added.
 - No page of a volume is released twice, in one issue or in two. For the sample's issues, which start out with released pages, that's checked as each is added.
-- A count's revision never falls, and it rises whenever the count or its firmness changes, even as the article moves to another issue. So a count that still has its preview's revision hasn't changed since, even to be changed back.
+- Each count has a revision number, which never falls, and rises whenever the count or its firmness changes, even as the article moves to another issue. That's how a release can tell that a count has changed since its preview, even if it was changed back.
 - An article joins a list of removed articles just as it was in its issue, and isn't edited there. It only leaves the list by going back into that issue with the same details, report and revision, or when the issue is deleted.
 - Only a managing editor changes an issue, its list of removed articles or a volume's first page, except that a production editor reports on articles that are theirs or nobody's. Only a managing editor sets someone else's name.
-- Nobody is given a name that another account has, going by Stet's `unicode.name_key`.
+- Nobody is given a name that another account has, ignoring case and spaces at either end.
 - Each change to an issue adds a line to its history under that person's account, and no line is edited or removed. What the line says is only tested.
 
 ### Proved of what each mutation saves
-Each of these also leaves every other issue alone. Only a release gives out pages, and only editing an issue changes its volume or number. A shift saves nothing, since an issue's start is worked out as it's read. The compiler stops a new mutation from releasing by `Issue.release`, which only a release and the sample may use.
-- A release gives out exactly the pages in the preview that it's sent, in the volume and issue number that it names, and only if those articles are next in order, have the manuscript IDs that it gives, and their counts have the same revisions. A first release starts where the issue had followed on to.
+Each of these also leaves every other issue as it was saved, though a later issue's provisional pages may shift. Of these, only a release gives out pages, and only editing an issue changes its volume or number. The compiler lets only a release and the sample use `Issue.release`.
+
+That a report, an edit or a new issue saves what was typed is only tested. That includes a volume's first page, which all its page numbers rest on.
+- A release gives out exactly the pages in its preview, in the volume and issue that the preview names. It's refused unless those articles are next in order, with the same manuscript IDs, and with counts that haven't changed since. A first release starts on the page that the issue's board gives.
 - A move puts the article just before the one that was named, or last, and the others keep their order.
 - Moving the blocker puts it last, and the others keep their order. It's only done if its preview is still right.
 - A move between issues takes the article out of one and puts it last in the other, unchanged. No article is lost or repeated.
 - Holding over is such a move, of the volume's blocker to its next issue. Numbering then goes further by just the articles that its preview listed, on the pages that it listed, and stops at the article that it named. That it's refused if the next issue has been renumbered is only tested.
-- A report changes only that article's report and revision, and an edit only its details. That what's saved is what was typed is only tested.
+- A report changes only that article's report and revision, and an edit only its details.
 - A new or changed manuscript ID has passed the check on its characters. That the check allows just those that are listed above is only tested.
 - Adding or removing an article leaves the others as they were. Editing an issue leaves its articles alone, and only an empty issue is deleted. That drops its list of removed articles, and no other.
 - Removing an article lists it, and notes which one followed it. Putting it back takes it off the list and adds it once, just before that one, or else last. The others keep their order.
-- An article is only removed, held over or sent to another issue, and an issue only deleted, if it's still as the call says that it was shown.
+- An article is only removed, held over or sent to another issue if its details and report are still those that were shown. An issue is only deleted if its volume, number and press date are. Its list of removed articles isn't compared.
 
 ### Proved of an issue's board, as the server sends it
 - An issue without a release starts just after the highest page of the lower numbers, estimates included, or on the volume's first page if they have none. One with a release keeps its start.
@@ -57,25 +59,27 @@ Each of these also leaves every other issue alone. Only a release gives out page
 - The blocker is the first article whose count isn't firm. The figures for waiting and finished articles are the numbers of firm and of finished ones behind it, and agree with the rows.
 - The preview of moving the blocker comes true. After the move, numbering goes further by just the articles that it listed, on the pages that it listed, and stops at the next blocker that it named. In an issue that's on hold, those articles still have to wait.
 - What it offers for release is just the rows that are ready, with the manuscript IDs and pages that those show. In a volume that an older build saved, a release can still be refused for pages that another issue has.
-- No row is ready while the issue's first release has to wait for an earlier issue, or would start after page 999,999. The board gives one of those reasons at just those times. Which it gives, and which issue it names, is only tested.
+- No row is ready while the issue's first release has to wait for an earlier issue, or would start after page 999,999. The board then gives one of those two reasons, and never gives them otherwise. Which it gives, and which issue it names, is only tested. So is that nothing else puts an issue on hold, apart from an overlap in an older build's volume.
 
 ### Proved of a volume's figures, as the server works them out
-- An article can be numbered if it and all before it in the volume are firm, no earlier issue is empty, and no issue up to its own would start after page 999,999. The page that's given is the highest of those articles'. That releasing issue after issue really gets there is only tested.
-- Each issue's figures for waiting and finished articles are the numbers of its firm and its finished ones that can't be numbered. The page adds them up, which is only tested.
+Numbering stops at the first count that isn't firm, at an empty issue, or at an issue that would start after page 999,999. That it stops at an empty issue is only tested. So is that releasing issue after issue really gets as far as they say.
+- The page that numbering can go to is the highest page before it stops.
+- Each issue's figures count its firm and its finished articles behind that point. The screen adds them up, which is only tested.
 - The blocker is the first count that isn't firm, unless an empty issue with articles after it comes sooner.
-- Holding over is offered whenever an article blocks the volume, isn't alone in its issue, and has a next issue to go to. That and the figures are only left out for a release that's ahead of its turn.
+- Holding over has a preview whenever an article blocks the volume, isn't alone in its issue, and has a next issue to go to. That the screens are sent that preview is only tested.
+- The figures and that preview are only left out if an older build let an issue have a release before the lower numbers were fully released.
 
 ### Where the proofs stop
 - They trust Stet's store and sign-in, and that a new article never gets an id that has been used before. They say nothing of a call that panics, which saves nothing.
 - They're about this program's changes. Rows that another release saved are checked at the start, for gaps within an issue, overlaps, released counts that aren't firm, and an article that's twice in one issue. A gap between issues, an ID with other characters or a name that two people share doesn't stop it.
 - That no issue lists an article twice is checked whenever one joins it, and proved of the other changes. That none is in two issues, or joins one while it's listed as removed, is checked on every change, whichever mutation makes it.
 - It's also checked on every change that a volume's first page stays, unless its lowest issue has no release and gets a line in its history.
-- An Issue is proved to accept each move, report, removal, putting back and release that the rules allow. That the server goes on to accept them, or a preview of holding over, is only tested.
+- The proofs mostly say what a change does if it's saved. An issue's own rules are also proved to accept each move, report, removal, putting back and release that they should. That the server doesn't refuse one of those, or holding over, for some other reason is only tested.
 
 ### Only tested
 - Everything that the page shows and sends, the desk and what it says that a firm count frees, the list of issues, and the strip of pages in a move's preview.
 - Which removed articles a board is sent, that the latest is first, and the reason that's given when one can't be put back.
-- When a first page has to be typed or is refused, and that a shift doesn't stop an open form.
+- When a first page has to be typed or is refused, and that an open form can still be saved after its issue's pages have shifted.
 - That manuscript IDs and issue numbers aren't repeated.
 - The warnings about a gap between two issues, the hold on an issue that would overlap a later one, and which issue a refusal or a preview names as closing or closed.
 - Accounts, that visitors and people who have left see nothing, and that only managing editors see email addresses.
