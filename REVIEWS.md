@@ -27,3 +27,34 @@ Each of these was seen. NOTES.md or README.md allows all but the last.
 4. **A release can give pages to a title that its preview didn't show.** While the preview is open, B's title becomes "Another paper", under the same ID. The preview keeps "Paper B", and the release succeeds.
 5. **Old data can mislead.** If No. 1 was released as 101–110 and No. 2 as 91–100, No. 2's next article is "Ready to release" on 101–120, and the volume says that nothing holds it up. The release is then refused. And beside an old "JC‑1" with a non-breaking hyphen, a new "JC-1" is accepted.
 6. **The CSV adds apostrophes, which a printer or an indexer would get.** The IDs `2027-0412`, `0012` and `27/114` come out as `'2027-0412` and so on, and the title `Spin states 0,+1,-1` as `Spin states 0,'+1,-1`. That stops Excel from changing or running them. Is the file for Excel, or for import?
+
+## 2027-01-08, a second review, at 66ed6e6
+Two more bugs were found: the app can't be put online as README.md says, and a preview can act on another article than it was opened for. The code is the same as at 802320c, so the bugs above are still open.
+
+### What was tried
+- **Running it:** README.md's steps for starting it and putting it online. An upgrade from eb6d424 with a board open, going back to that build, two servers on one folder, and data files cut short. Backups couldn't be tried, because of bug 1.
+- **Accounts and mail:** a relay that's busy, refuses an address or isn't set, and a restart with mail waiting. Odd and taken addresses, an invitation's link through to signing in, and two managing editors demoting each other at once, 60 times.
+- **The built page, in Chromium:** two changes in a row under an open preview, a change during a drag, the keyboard, ten tabs, and a restart, an ended session or a change of account with a form open. Also numbers typed in English and German, three time zones, the desk's search and sorting, 522 lines of history, and printing the contents of 260 articles.
+
+### Bugs
+**1. The app can't be put online, or backed up, as README.md says.**
+- **Input:** in a clean clone, run `stet release --verify --target x86_64-linux-gnu`, from "Putting it online".
+- **Right answer:** a release in out/, to which `stet deploy docker` adds a Dockerfile and out/backup. README.md gives no other way to ship it or to back it up.
+- **What it did:** "FAILED: 5 errors. Nothing was built." Each is an unproved guard in src/issue.stet, at lines 88 (two), 175, 369 and 412, and says "Claims can't help here, because the page may run this code". Plain `stet release` fails too, as it does at eb6d424. `stet deploy docker` and `stet deploy backup` then refuse, since there's no release. The gate doesn't show this: `stet prove --thorough` passes, and `stet build` and `stet run` work.
+
+**2. "Hold it over" and "Move it to the end" can move another article than the preview was opened for, and aren't stopped.**
+- **Input:** Vol. 5 starts at 1. No. 1 has A (firm, 10), B (estimate, 4), C (firm, 5) and D (firm, 6), and No. 2 has E (firm, 3). On No. 1, press "Preview the move", which is about B. While it's open, Pia makes B firm, and two seconds later takes C back to an estimate. Press "Hold it over".
+- **Right answer:** the press is refused, and nothing moves. NOTES.md says of both moves that they're refused if the blocker has changed since the preview. That's what happens if Pia makes the same two changes in the other order.
+- **What it did:** the dialog redrew itself for C, and the first press went through: "moved C from Vol. 5, No. 1 to Vol. 5, No. 2". "Move it to the end" moves C too. Holding over also went through at the first press in each of these:
+  - B is made firm, and then a new article is added. The new one is held over, from the board or the volume's screen.
+  - B is made firm, and then taken back with a new count and note. The ticket's case 8 says that a new note alone stops it.
+  - An empty No. 2 is deleted, and then No. 7 is set up. B goes to No. 7.
+
+### For the owner to decide
+Each of these was seen, and no rule forbids it.
+1. **A blocker whose editor has left is on nobody's desk, and its board doesn't say so.** After Raj is disabled, the board still reads "About 10 pages · Accepted · Raj". NOTES.md says that it stays his until it's reassigned, but nothing prompts that. Should it be marked, or go on the managing editor's desk?
+2. **"Update the preview" keeps how many articles were chosen, and not which.** Of A, B, C and D, choose to release up to B. Someone moves C to the front. The updated preview is of C and A, so it has one that was left out on purpose. It shows that, but a release can't be undone.
+3. **An issue that's changed to a new volume brings its old page with it.** Change an issue on ~2314 to No. 1 of a new volume. "First page" is filled in as 2314, becomes 2321 when an earlier estimate grows, and is saved with nothing typed. Should it start blank, as in "New issue"?
+4. **"New issue" changes its own number while it's open.** It suggests No. 3, someone else sets up No. 3, and "Create issue" makes No. 4 with no message. That's like the first review's bug 2, though the extra issue can be deleted.
+5. **With both previews side by side, the dialog opens with the focus on "Move it to the end".** So pressing Enter twice on "Preview the move" moves the blocker. With one preview, the focus is on "Close".
+6. **An invitation that the mail relay refuses still shows as "Invited".** Only the server's log says that it was never sent.
