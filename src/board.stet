@@ -5,13 +5,14 @@ import server/backend { User }
 import ../share/terms { Hold, Span, Standing }
 import ./account
 import ./article
-import ./issue { Issue, IssueDetails }
+import ./issue { Issue }
+import ./issue_details { IssueDetails }
 import ./numbering
 import ./state { State }
 import ./volumes { Placed, Volume }
 
 pub type ArticleDetails = article.ArticleDetails
-pub type Allotment = issue.Allotment
+pub type Allotment = issue_details.Allotment
 pub type Report = article.Report
 
 // An article's place in the running order. Its `span` is provisional until it's released.

@@ -1,4 +1,5 @@
-// One issue of the journal, as it's saved, and the changes that can be made to it.
+// One issue of the journal, as it's saved, and the changes that can be made to it. The page mustn't
+// use a type from here, or a release can't use the claims to prove this file's guards.
 must only panic explicitly
 
 import calls
@@ -6,20 +7,8 @@ import time
 import server/store
 import ../share/terms { Span }
 import ./article { Article, ArticleDetails, Report }
+import ./issue_details { Allotment, FirstPage, IssueDetails, Serial }
 import ./numbering
-
-// A form shows the message that follows each `where`.
-pub type Serial = Int where 1 <= it <= 9_999, "Enter a number from 1 to 9,999."
-pub type FirstPage = Int where 1 <= it <= 999_999, "Enter a page from 1 to 999,999."
-
-pub data IssueDetails { volume: Serial, number: Serial, press_date: time.Date? = none }
-
-pub fn IssueDetails.name(self) -> Text { "Vol. {@volume}, No. {@number}" }
-
-// Whether this is a lower number of the same volume.
-pub fn IssueDetails.precedes(self, other: IssueDetails) -> Bool {
-  @volume == other.volume and @number < other.number
-}
 
 // `articles` is the running order. Pages are released from the front, so `released` has the final
 // pages of its first so many articles. Until it has any, volumes.stet works out where it starts.
@@ -348,16 +337,6 @@ pub fn Issue.move_blocker_to_end(edit self) {
 }
 
 // ## Releasing
-
-// One line of a release's preview: which paper would be cited where, and the count behind that.
-pub data Allotment {
-  key id: Text,
-  code: Text,
-  count_revision: Int,
-  volume: Int,
-  number: Int,
-  span: Span,
-}
 
 // Returns all that could be released now.
 pub fn Issue.releasable(self, first_page: Size) -> List<Allotment> {

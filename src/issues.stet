@@ -3,11 +3,12 @@ import calls { Edit, Seen }
 import server/backend { Tx, User }
 import ../share/terms { Span }
 import ./issue { Issue }
+import ./issue_details
 import ./state { State }
 
-pub type FirstPage = issue.FirstPage
-pub type IssueDetails = issue.IssueDetails
-pub type Serial = issue.Serial
+pub type FirstPage = issue_details.FirstPage
+pub type IssueDetails = issue_details.IssueDetails
+pub type Serial = issue_details.Serial
 
 pub data ListedIssue {
   key id: Text,

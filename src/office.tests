@@ -8,7 +8,7 @@ import ./articles { NewArticle, ShownArticle }
 import ./board { Board, Entry, MovePreview }
 import ./history
 import ./hold_over { HoldOver, HoldOverPreview }
-import ./issue { Allotment, FirstPage, IssueDetails, Serial }
+import ./issue_details { Allotment, FirstPage, IssueDetails, Serial }
 import ./issues { NewFirstPage }
 import ./order
 import ./people { invited }

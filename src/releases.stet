@@ -2,7 +2,8 @@
 // exactly or not at all.
 import calls
 import server/backend { Tx, User }
-import ./issue { Allotment, Issue }
+import ./issue { Issue }
+import ./issue_details { Allotment }
 import ./state { State }
 
 export mutation release(

@@ -6,7 +6,8 @@ import server/backend { Tx, User }
 import ../share/roles { Role }
 import ../share/terms { Kind, Stage }
 import ./article { Article, ArticleDetails, Authors, Code, Note, PageCount, Report, Title }
-import ./issue { Issue, IssueDetails, Serial }
+import ./issue { Issue }
+import ./issue_details { IssueDetails, Serial }
 import ./state { State }
 
 // Released pages can't be deleted, so the sample is in a volume that most journals are past.

@@ -11,7 +11,8 @@ import server/saved_state { Tx }
 import server/store
 import ../share/roles { Role }
 import ./article { Article }
-import ./issue { FirstPage, Issue, IssueDetails }
+import ./issue { Issue }
+import ./issue_details { FirstPage, IssueDetails }
 import ./volumes { Volume }
 
 pub type UserName = Text

@@ -1,7 +1,8 @@
 // Where each issue of a volume starts, and how they wait for one another.
 import calls
 import ../share/terms { Hold, Span }
-import ./issue { Allotment, FirstPage, Issue, IssueDetails }
+import ./issue { Issue }
+import ./issue_details { Allotment, FirstPage, IssueDetails }
 import ./numbering
 
 // An issue, with the pages that its articles get from its place in the volume.

@@ -3,6 +3,7 @@ import test_tabs { css }
 import server/scenarios { becomes_true }
 import ./article { Report }
 import ./issue { issue_of }
+import ./issue_details
 import ./main { play, play_on }
 import ./office { Office, office_at }
 import ./releases
@@ -35,8 +36,8 @@ test "an issue isn't released until the one before it is, and then only from the
 // Returns an issue that has one article, which is released.
 fn released_issue(
   people: Office,
-  volume: issue.Serial,
-  number: issue.Serial,
+  volume: issue_details.Serial,
+  number: issue_details.Serial,
   pages: Str,
 ) -> Office {
   office = people.with_issue(number, volume: volume, first_page: 1)
