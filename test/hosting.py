@@ -1,13 +1,15 @@
 #!/usr/bin/env python3
 """Follows README.md's "Putting it online" in a clean copy of the project. A release makes checks
 that `stet prove` and `stet test` don't, so nothing else shows that one can be built."""
+import json
 import os
 import platform
+import re
 import shutil
 import subprocess
 from pathlib import Path
 
-from built_server import call, with_server
+from built_server import FIRST_START, call, with_server
 
 RELEASE = "stet release --verify --target x86_64-linux-gnu"
 
@@ -21,4 +23,43 @@ assert RELEASE in (copy / "README.md").read_text()
 
 # The run that started this script has the tests.
 subprocess.run(RELEASE.split() + ["--no-tests"], cwd=copy, check=True)
-assert with_server(lambda: call("issues/list"), copy / "out/main") == []
+
+# There may be no Docker here, so this only checks that the container would start the release.
+container = (copy / "Dockerfile").read_text()
+assert "COPY out/ /app/" in container
+[command] = json.loads(re.search(r"^CMD (.*)", container, re.MULTILINE)[1])
+server = copy / command.replace("/app/", "out/")
+
+
+def back_up(folder, new_folder):
+    subprocess.run([copy / "out/backup", "--from", folder, "--to", new_folder], check=True)
+
+
+def third_issue():
+    issue_id = call("issues/list")[1]["id"]
+    return (
+        call("board/get", issue_id=issue_id),
+        call("board/removed", issue_id=issue_id),
+        call("history/page", issue_id=issue_id, cursor="")["lines"],
+    )
+
+
+def work_and_back_up():
+    call("sample/load")
+    board, _, _ = third_issue()
+    call("releases/release", issue_id=board["id"], preview=board["releasable"])
+    blocker = board["hold_up"]["blocker"]
+    seen = {"details": blocker["details"], "report": blocker["report"]}
+    call("articles/remove", issue_id=board["id"], id=blocker["id"], seen=seen)
+    back_up("data", "backup")
+    return third_issue()
+
+
+saved = with_server(work_and_back_up, server, FIRST_START | {"DATA": "data"})
+shutil.rmtree("data")
+back_up("backup", "restored")
+board, removed, history = with_server(third_issue, server, {"DATA": "restored", "DATA_THERE": "1"})
+assert (board, removed, history) == saved
+assert [row for row in board["entries"] if row["standing"] == "released"][-1]["span"]["last"] == 240
+assert [article["code"] for article in removed] == ["JC-0398"]
+assert [line["summary"].split()[0] for line in history] == ["removed", "released", "loaded"]
