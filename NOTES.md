@@ -2,6 +2,7 @@
 
 ## Open questions about the spec
 - **Where should an article go back if the one that followed it has since been released?** Just before that one would break rule 3, and the ticket names no other place. So it's refused, with the reason, and has to be added again by hand. It could go just after the released articles instead, or last.
+- **Should hosting go back to `stet deploy docker`?** The ticket wants README.md's steps to work as written, but that one needs Stet's extra tools, which this copy doesn't have. So the project has its own Dockerfile and backup tool, and README.md leaves that step out. Stet's own tool would also end the sign-ins in a restored backup, which this one doesn't.
 
 ## Rules that must always hold
 ### Page numbers
@@ -23,6 +24,10 @@
 14. A production editor reports on their own articles, and on those that have no editor. They change nothing else in an issue.
 15. Only a managing editor sets up issues, types a volume's first page, adds, assigns, removes and puts back articles, sets the running order, holds articles over, releases pages, manages people and sees their email addresses.
 16. Nobody is renamed or invited under a name that another account has, ignoring case and spaces at either end. That includes people who are invited or have left.
+
+### Hosting
+17. The app can be built for hosting as README.md says.
+18. A restored backup has all that had been saved when it was taken.
 
 ## Other rules that a user would notice
 - Finished is the last stage, and needs a firm count. A count can be firm sooner, and numbering goes by firm counts alone. The board gives both figures.

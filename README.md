@@ -82,12 +82,13 @@ Numbering stops at the first count that isn't firm, at an empty issue, or at an 
 - When a first page has to be typed or is refused, and that an open form can still be saved after its issue's pages have shifted.
 - That manuscript IDs and issue numbers aren't repeated.
 - The warnings about a gap between two issues, the hold on an issue that would overlap a later one, and which issue a refusal or a preview names as closing or closed.
+- That a release can be built, and that a restored backup has all that had been saved. Nothing tests building or running the container.
 - Accounts, that visitors and people who have left see nothing, and that only managing editors see email addresses.
 
 The tests compare the server with a plain model of three issues, in which four people add, report on, reassign, move, transfer, hold over, remove, put back and release articles, and change manuscript IDs, volumes, numbers and first pages. They also cover volumes that an older build saved, out-of-date screens, races, lost replies, crashes and issues of 300 articles.
 
 ## Reading the code
-Start with src/issue.stet, src/numbering.stet, src/volumes.stet and src/volume_numbering.stet, which have the rules about pages. src/state.stet has the rules for every change, and src/access.stet says who may do what. The other files in src/ export what the screens in site/src/ call. src/proofs/ has lemmas, which never run. src/office.tests sets up the tests' scenes, and src/model.tests is the plain model.
+Start with src/issue.stet, src/numbering.stet, src/volumes.stet and src/volume_numbering.stet, which have the rules about pages. src/state.stet has the rules for every change, and src/access.stet says who may do what. The other files in src/ export what the screens in site/src/ call. src/proofs/ has lemmas, which never run. src/backup/ is the backup tool. src/office.tests sets up the tests' scenes, and src/model.tests is the plain model.
 
 Every account may read every issue, so rows have no owner and aren't `Private`. Instead, the tables of issues, removed articles and history are private to the state's module, and reading them takes a signed-in user.
 
@@ -98,9 +99,23 @@ Stet's pages are experimental.
 
 Back the data up before you upgrade from a build that had no list of removed articles. That build won't start on what this one has saved.
 
-For a hosting service, run `stet release --verify --target x86_64-linux-gnu` and then `stet deploy docker`, which adds a Dockerfile and out/backup. Ship everything in out/, and give it these settings. `stet doc DEPLOY BACKUPS` has the rest.
+For a hosting service, run `stet release --verify --target x86_64-linux-gnu`. That writes the server, out/main, and the backup tool, out/backup. Without Stet's extra tools it ends with "passed, but not verified", and the release is complete all the same. Don't run `stet deploy`, which needs those tools too.
+
+Ship everything in out/, or build a container of it from the Dockerfile here, with `docker build -t pages-held-up .`. That has the programs in /app, sets HOST, PORT and DATA, and needs a volume at /disk that its user, app, can write. Give the server these settings.
 - HOST=0.0.0.0 serves other machines, and PORT is 8080 by default. HOSTS lists the names that people call it by, separated by commas, such as notes.example.com or a router's nas.lan or nas.fritz.box. The server refuses any other, apart from an address or a local name such as localhost.
 - STET_BEHIND_PROXY=https says that a proxy in front of it handles TLS. With no proxy, as on a local network, set it to `none`. Passwords and cookies then travel unencrypted.
-- DATA is the folder that it saves in, which has to be on a disk that lasts. After the first start, set DATA_THERE=1, so that it won't start empty if that disk is missing. Back it up with `out/backup --from FOLDER --to NEW_FOLDER`, and never with cp.
+- DATA is the folder that it saves in, which has to be on a disk that lasts. After the first start, set DATA_THERE=1, so that it won't start empty if that disk is missing.
 - ADMIN_EMAIL and ADMIN_PASSWORD add a managing editor. Use an address that's yours, since its mail can reset the password. If none can sign in, a new address adds another. Managing editors can demote or disable each other.
 - SMTP is the mail relay's HOST:PORT, and SMTP_LOGIN is user:password@HOST if it needs a login. MAIL_FROM is the sender's address, and SITE_URL is where a mail's links lead.
+
+### Backing up
+Run `out/backup --from FOLDER --to NEW_FOLDER`, where FOLDER is the server's DATA, as a user who can read that. The server can keep running. The backup has all that had been saved when it began, accounts included, and NEW_FOLDER appears only once it's whole. Never copy DATA with cp, which can catch the server halfway through a change to its files.
+
+A finished backup can be copied in any way. Keep it on another machine, and keep it private, since it has email addresses and passwords' hashes. The server doesn't know of these backups, so set BACKUP_SENT=none to stop it warning that there are none.
+
+### Restoring a backup
+1. Stop the server.
+2. Run `out/backup --from BACKUP --to NEW_FOLDER`, as the user that the server runs as. It refuses a backup that's damaged or cut short, and never writes over a folder.
+3. Start the server with DATA=NEW_FOLDER and DATA_THERE=1. Use the release that was running when the backup was taken, or a later one.
+
+All that was saved after the backup is lost. So check for pages that had been released since, which the board will offer again. Accounts, passwords and sign-ins go back too, so disable again anyone who has left since.

@@ -10,6 +10,10 @@ limits src/main.stet
   // Otherwise a route could let itself off the proofs of State's rules.
   nobody may use saved_state.Tx.skip_proof
 
+limits src/backup/main.stet
+  may read $--from
+  may edit $--to, $TMPDIR, /tmp
+
 // The sites that the page may load from or send to. It checks each address against this as it runs (stet doc NEEDS, Pages).
 limits site
   may connect to self

@@ -1,6 +1,7 @@
 // Scenes run the real main on a simulated network, disk and clock.
 import server/scenarios
 import ./account { signed_in }  // so that stet eval has it
+import ./backup/main as backup
 import ./issue { Issue }
 import ./people { invited }  // so that stet eval has it
 
@@ -17,7 +18,12 @@ fn scene_settings() -> List<Text> {
 
 // Starts the server and runs a scene.
 pub fn play(scene: fn()) {
-  scenarios.run(main, settings: scene_settings().map(it => it[..]), scene)
+  scenarios.run(
+    main,
+    settings: scene_settings().map(it => it[..]),
+    other_programs: _ => backup.main(),
+    scene,
+  )
 }
 
 // The same, on issues that an older build saved, which no call could set up now.

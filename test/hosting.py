@@ -7,6 +7,7 @@ import platform
 import re
 import shutil
 import subprocess
+from concurrent.futures import ThreadPoolExecutor
 from pathlib import Path
 
 from built_server import FIRST_START, call, with_server
@@ -63,3 +64,29 @@ assert (board, removed, history) == saved
 assert [row for row in board["entries"] if row["standing"] == "released"][-1]["span"]["last"] == 240
 assert [article["code"] for article in removed] == ["JC-0398"]
 assert [line["summary"].split()[0] for line in history] == ["removed", "released", "loaded"]
+
+
+def back_up_while_busy():
+    """Three callers save enough for the server to rewrite its log a few times. Returns each backup,
+    with the articles that had been confirmed before it began."""
+    issue_id = call("issues/add", details={"volume": 2, "number": 1}, first_page=1)
+    confirmed, backups = [], {}
+
+    def add(number):
+        details = {"code": f"N{number}", "title": "₂" * 400, "authors": "₂" * 400}
+        confirmed.append(call("articles/add", issue_id=issue_id, added={"details": details, "pages": 1}))
+
+    with ThreadPoolExecutor(3) as callers:
+        additions = [callers.submit(add, number) for number in range(150)]
+        for number in range(0, 150, 15):
+            additions[number].result()
+            backups[f"busy{number}"] = set(confirmed)
+            back_up("restored", f"busy{number}")
+
+    return issue_id, backups
+
+
+issue_id, backups = with_server(back_up_while_busy, server, {"DATA": "restored"})
+for folder, confirmed in backups.items():
+    board = with_server(lambda: call("board/get", issue_id=issue_id), server, {"DATA": folder})
+    assert confirmed <= {row["id"] for row in board["entries"]}, folder

@@ -1,0 +1,3 @@
+# The data and any secrets stay out of the build.
+*
+!out
