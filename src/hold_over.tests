@@ -1,4 +1,4 @@
-import test_tabs { css }
+import test_tabs { css, wait }
 import server/scenarios { becomes_true }
 import ./account { joined }
 import ./issue { issue_of }
@@ -239,5 +239,83 @@ test "a screen says why its blocker can't be held over, and a later board says n
     tab.visit(if is_on_board { issues[1].address() } else { "/volumes/5" })
     tab.reload()
     expect tab.is_visible("It can't be held over, since this volume has no next issue.")
+  })
+}
+
+// ## Several changes under an open preview
+
+// B blocks No. 1.
+fn two_issues() -> (Office, Office) {
+  issues = volume_with(["10 4? 5 6", "3"])
+  (copy issues[0], copy issues[1])
+}
+
+fn Office.pages(self) -> List<Text> {
+  @board().entries.map(it => "{it.details.code} {it.span.label()}")
+}
+
+test "a preview doesn't move another article, though nothing blocked in between" with test_tabs {
+  play(() => {
+    (one, two) = two_issues()
+    tab = one.manager.open_tab(if each(false, true) { "/volumes/5" } else { one.address() })
+    tab.click("Preview the move")
+    one.report("B", 4)
+    wait(2s)
+    one.report("C", 5, is_firm: false)
+    wait(2s)
+
+    (button, expected): (Text, List<Text>) = each(
+      ("Hold it over", ["A 1–10", "B 11–14", "D 15–20", "E 21–23", "C 24–28"]),
+      ("Move it to the end", ["A 1–10", "B 11–14", "D 15–20", "C 21–25", "E 26–28"]),
+    )
+    if each(false, true) { tab.double_click(button) } else { tab.click(button) }
+    expect one.pages() == ["A 1–10", "B 11–14", "C 15–19", "D 20–25"]
+    expect tab.has_text(css("dialog"), "changed")
+
+    wait(1s)
+    tab.click(button)
+    expect one.pages() + two.pages() == expected
+  })
+}
+
+type Detour = new_article | new_count | new_target | first_target
+
+test "holding over is stopped by a change, though it wasn't offered just before" with test_tabs {
+  play(() => {
+    detour = Detour.all[each(0..Detour.all.size)]
+    issues = volume_with(["10 4? 5 6", if detour is :new_article | :new_count { "3" } else { "" }])
+    (one, two) = (issues[0], issues[1])
+    if detour is :first_target { two.delete() }
+    tab = one.manager.open_tab(one.address())
+    tab.click("Preview the move")
+    if detour is :new_target { two.delete() } else { one.report("B", 4) }
+    wait(2s)
+    match detour {
+      :new_article => one.add("F", "2?")
+      :new_count => one.report("B", 7, is_firm: false)
+      :new_target => _ = one.with_issue(7, volume: 5)
+      :first_target => {
+        one.report("C", 5, is_firm: false)
+        wait(2s)
+        _ = one.with_issue(2, volume: 5)
+      }
+    }
+
+    wait(2s)
+    before = one.order()
+    tab.click("Hold it over")
+    expect one.order() == before and tab.has_text(css("dialog"), "changed")
+  })
+}
+
+test "a corrected title ahead of the blocker doesn't stop holding it over" with test_tabs {
+  play(() => {
+    (one, two) = two_issues()
+    tab = one.manager.open_tab(one.address())
+    tab.click("Preview the move")
+    one.correct("A", it => { it.title = "Nickel catalysis" })
+    wait(2s)
+    tab.click("Hold it over")
+    expect one.pages() + two.pages() == ["A 1–10", "C 11–15", "D 16–21", "E 22–24", "B 25–28"]
   })
 }
