@@ -1,6 +1,7 @@
 // Takes the same steps on the real server and on the plain model, and compares them after each.
 import calls { CallError }
 import random
+import test_tabs { css, wait }
 import server/scenarios { TestClient, kill, start }
 import ./article { ArticleDetails, Report }
 import ./articles { ShownArticle }
@@ -10,8 +11,8 @@ import ./history
 import ./hold_over { HoldOverPreview }
 import ./main { play }
 import ./model {
-  ArticleStep, Editor, Journal, MoveOutlook, Outcome, Person, Place, PlainIssue, Progress, Slot,
-  StartPage, Step,
+  ArticleStep, Editor, HoldOverOutlook, Journal, MoveOutlook, Outcome, Person, Place, PlainIssue,
+  Progress, Slot, StartPage, Step,
 }
 import ./office { Office, office_with }
 import ./people { invited }
@@ -421,6 +422,74 @@ test "a release is stopped by a change to what its preview showed, and by no oth
     var both = Comparison()
     for (slot, step) in meanwhile { expect both.take_step(:manager, slot, step) is :accepted }
     expect both.take_step(:manager, 0, :release(2)) == outcome
+    both.expect_same_boards()
+  })
+}
+
+// ## Through the page
+
+// Steps that take a preview of No. 3's blocker away, bring one, change it or leave it alone.
+// Random ones would seldom do the first two.
+const upsets: List<(Slot, Step)> = [
+  (0, :at(2, :report(1, :firm))),
+  (0, :at(2, :report(2, :estimate))),
+  (0, :at(3, :report(2, :estimate))),
+  (0, :add(1)),
+  (0, :at(0, :assign(:raj))),
+  (1, :at(0, :report(2, :firm))),
+  (1, :renumber(59, 3, none)),
+  (1, :renumber(58, 5, none)),
+  (0, :renumber(59, 2, none)),
+  (0, :renumber(58, 3, none)),
+]
+
+type Upset = Int where 0 <= it <= 9
+
+// What the model says that a step from the first issue's preview would do.
+fn Comparison.previewed(self, step: Step) -> (MoveOutlook?, HoldOverOutlook?) {
+  issue = @model.issues[0]
+  if step is :move_blocker { return (issue.move_outlook(), none) }
+  held = @model.hold_over_outlook(issue.volume)
+  (none, if held?.from == 0 { held } else { none })
+}
+
+test "a preview's first press is refused just if it has changed, however it got there" (
+  has_next_issue: Bool,
+  meanwhile: [Upset; 3],
+) with test_tabs {
+  set_time_limit(5m)
+  (button, step): (Text, Step) =
+    each(("Hold it over", :hold_over), ("Move it to the end", :move_blocker))
+  is_on_volume = each(false, true)
+  play(() => {
+    var both = Comparison()
+    if not has_next_issue { _ = both.take_step(:manager, 1, :renumber(59, 3, none)) }
+    office = copy both.offices[0]
+    tab = office.manager.open_tab(if is_on_volume { "/volumes/58" } else { office.address() })
+    tab.click("Preview the move")
+
+    chosen = both.previewed(step)
+    var has_changed = false, has_left_screen = false
+    for upset in meanwhile {
+      _ = both.take_step(:manager, upsets[upset].0, upsets[upset].1)
+      wait(2s)
+      if both.previewed(step) != chosen { has_changed = true }
+      if is_on_volume and both.model.issues[0].volume != 58 { has_left_screen = true }
+    }
+
+    is_offered = both.previewed(step) != (none, none) and not has_left_screen
+    expect tab.is_visible(button) == is_offered
+    if not is_offered { return }
+
+    if has_changed {
+      tab.click(button)
+      both.expect_same_boards()
+      expect tab.has_text(css("dialog"), "changed")
+    }
+
+    tab.click(button)
+    expect both.model.apply(:manager, 0, :look) is :accepted
+    expect both.model.apply(:manager, 0, step) is :accepted
     both.expect_same_boards()
   })
 }
