@@ -17,17 +17,18 @@
 9. Holding over frees exactly the articles, on exactly the pages, that its preview showed.
 10. An article that's put back has exactly the details and report that it had when it was removed.
 11. Putting back adds that one article, once, and the others keep their order.
+12. A move takes the article that was chosen to the place that was chosen, or is refused with a reason and moves nothing.
 
 ### People
-12. Only people who have been invited see anything. Each of them sees every issue.
-13. A viewer changes nothing but their own account.
-14. A production editor reports on their own articles, and on those that have no editor. They change nothing else in an issue.
-15. Only a managing editor sets up issues, types a volume's first page, adds, assigns, removes and puts back articles, sets the running order, holds articles over, releases pages, manages people and sees their email addresses.
-16. Nobody is renamed or invited under a name that another account has, ignoring case and spaces at either end. That includes people who are invited or have left.
+13. Only people who have been invited see anything. Each of them sees every issue.
+14. A viewer changes nothing but their own account.
+15. A production editor reports on their own articles, and on those that have no editor. They change nothing else in an issue.
+16. Only a managing editor sets up issues, types a volume's first page, adds, assigns, removes and puts back articles, sets the running order, holds articles over, releases pages, manages people and sees their email addresses.
+17. Nobody is renamed or invited under a name that another account has, ignoring case and spaces at either end. That includes people who are invited or have left.
 
 ### Hosting
-17. The app can be built for hosting as README.md says.
-18. A restored backup has all that had been saved when it was taken.
+18. The app can be built for hosting as README.md says.
+19. A restored backup has all that had been saved when it was taken.
 
 ## Other rules that a user would notice
 - Finished is the last stage, and needs a firm count. A count can be firm sooner, and numbering goes by firm counts alone. The board gives both figures.
@@ -44,6 +45,7 @@
 - An issue that has a release goes on releasing, even in a saved volume that breaks those rules. Only an overlap stops it. An issue that a later one has overtaken needn't meet it. If it follows on into that one's pages, it can be given a later number, or its articles moved.
 - An open release preview keeps its numbers until the person updates it.
 - Moving the blocker from its preview is refused if the blocker, the articles or pages that would be freed, or the next to block has changed.
+- Whatever stops a move from its preview does so however many changes came before it, even if it was changed back or there was nothing to preview in between. So does "Hold it over" appearing in an open dialog. Each of the two buttons is refused once, and then acts on the preview that's shown. On a volume's screen, the dialog closes if its issue leaves the volume.
 - A volume's blocker is its first count that isn't firm, in the order of its issues. If an empty issue with articles after it comes sooner, that's named instead, and then no article is the blocker.
 - A volume's screen gives the page that releasing issue after issue would reach, and the firm and the finished articles behind that, in all and by issue. Numbering also stops at an issue that would start after page 999,999.
 - The blocker's board adds how many wait in later issues, and later boards name it and link to it. Each board keeps its own figures. That and the reason for a hold are one notice.

@@ -454,13 +454,18 @@ fn Comparison.previewed(self, step: Step) -> (MoveOutlook?, HoldOverOutlook?) {
 }
 
 test "a preview's first press is refused just if it has changed, however it got there" (
+  is_holding_over: Bool,
+  is_on_volume: Bool,
   has_next_issue: Bool,
   meanwhile: [Upset; 3],
 ) with test_tabs {
   set_time_limit(5m)
-  (button, step): (Text, Step) =
-    each(("Hold it over", :hold_over), ("Move it to the end", :move_blocker))
-  is_on_volume = each(false, true)
+  (button, step): (Text, Step) = if is_holding_over {
+    ("Hold it over", :hold_over)
+  } else {
+    ("Move it to the end", :move_blocker)
+  }
+
   play(() => {
     var both = Comparison()
     if not has_next_issue { _ = both.take_step(:manager, 1, :renumber(59, 3, none)) }

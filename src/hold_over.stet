@@ -25,16 +25,19 @@ pub data HoldOverPreview {
 
 pub type HoldOver = possible(HoldOverPreview) | no_next_issue | only_article
 
-export mutation send(user: User, edit db: State, edit tx: Tx, seen: Seen<HoldOverPreview>) {
-  spec sent = seen.value
-  claim if succeeds { is_still_right(old db, sent) and is_sent(old db, db, sent) }
+export mutation send(user: User, edit db: State, edit tx: Tx, seen: Seen<HoldOverPreview?>) {
   claim if succeeds {
-    articles.is_as_shown(old db, sent.issue_id, sent.blocker_id, sent.blocker)
+    seen.value is some(sent) and is_still_right(old db, sent) and is_sent(old db, db, sent)
+  }
+
+  claim if succeeds {
+    seen.value is some(sent)
+      and articles.is_as_shown(old db, sent.issue_id, sent.blocker_id, sent.blocker)
   }
 
   state.check_manages(tx)
-  check_is_still_right(db, user, seen)
-  shown = seen.value
+  shown = seen.value else fail calls.invalid("There's nothing to hold over.")
+  check_is_still_right(db, user, Seen.of(shown))
   articles.move_between(
     user,
     edit db,

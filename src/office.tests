@@ -134,7 +134,7 @@ pub fn Office.move_preview(self) -> MovePreview {
 }
 
 pub fn Office.move_blocker(self, preview: MovePreview) {
-  @manager.send(Server.order.move_blocker_to_end(@issue_id, Seen.of(preview)))
+  @manager.send(Server.order.move_blocker_to_end(@issue_id, Seen.of(some(preview))))
 }
 
 pub fn Office.holding_over(self) -> HoldOver? {
@@ -147,7 +147,7 @@ pub fn Office.hold_over_preview(self) -> HoldOverPreview {
 }
 
 pub fn Office.hold_over(self, preview: HoldOverPreview) {
-  @manager.send(Server.hold_over.send(Seen.of(preview)))
+  @manager.send(Server.hold_over.send(Seen.of(some(preview))))
 }
 
 pub fn Office.transfer(self, code: Str, target: Office) { @transfer_as_seen(@entry(code), target) }

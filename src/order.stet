@@ -39,12 +39,13 @@ export mutation move_blocker_to_end(
   edit db: State,
   edit tx: Tx,
   issue_id: Text,
-  seen: Seen<MovePreview>,
+  seen: Seen<MovePreview?>,
 ) {
   claim if succeeds {
     (old db).saved_issue(issue_id) is some(was)
       and (old db).volume_of(user, issue_id) is (shown, place)
-      and board.previews_move(shown.issues[place], seen.value)
+      and seen.value is some(sent)
+      and board.previews_move(shown.issues[place], sent)
       and was.blocker() is some(at)
       and db.saved_issue(issue_id)?.articles == issue.without(was.articles, at) + [was.articles[at]]
   }

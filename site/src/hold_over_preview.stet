@@ -1,6 +1,6 @@
 // What sending a volume's blocker to the next issue would free. Anyone can look, and a managing
 // editor can do it.
-import calls
+import calls { Seen }
 import widgets/toasts
 import ../../src/board { Board, Entry, Freed }
 import ../../src/hold_over { HoldOver, HoldOverPreview }
@@ -10,6 +10,10 @@ import ./article_parts { PreviewLine }
 // Returns none unless this issue has its volume's blocker.
 pub fn hold_over_from(issue: Board, outlook: Outlook?) -> HoldOver? {
   if outlook?.blocker?.issue_id == issue.id { outlook?.hold_over } else { none }
+}
+
+pub fn hold_over_preview(issue: Board, outlook: Outlook?) -> HoldOverPreview? {
+  if hold_over_from(issue, outlook) is some(:possible(preview)) { preview } else { none }
 }
 
 pub view HoldOverSummary(hold_over: HoldOver) {
@@ -26,15 +30,20 @@ pub view HoldOverSummary(hold_over: HoldOver) {
 }
 
 // `target_front` has the next issue's articles that the preview names.
-pub view HoldOverForm(issue: Board, preview: HoldOverPreview, target_front: [Entry], on.close) {
-  live decision = calls.deciding_on(preview)
+pub view HoldOverForm(
+  issue: Board,
+  preview: HoldOverPreview,
+  seen: Seen<HoldOverPreview?>,
+  target_front: [Entry],
+  on.close,
+) {
   live entries: List<Entry> = issue.entries + target_front
 
   action hold_over() {
     skip if running
 
     done = "Held {preview.blocker.details.code} over to {preview.target_name}."
-    await Server.hold_over.send(@decision.seen)
+    await Server.hold_over.send(seen)
     toasts.show(done, kind: :success)
     await on.close()
   }

@@ -1,18 +1,22 @@
 // What moving the blocker to the end would free. Anyone can look, and a managing editor can do it.
 // If it blocks the volume too, the preview of holding it over is beside this one.
-import calls
+import calls { Seen }
 import widgets/dialog { Dialog }
 import widgets/toasts
-import ../../src/board { Board, HoldUp }
+import ../../src/board { Board, HoldUp, MovePreview }
 import ../../src/order
 import ../../src/plan { Outlook }
 import ./article_parts { PreviewLine, find_entry }
-import ./hold_over_preview { HoldOverForm, hold_over_from }
+import ./hold_over_preview { HoldOverForm, hold_over_preview }
 import ./page_strip { PageStrip }
 
 pub view MoveDialog(issue: Board, outlook: Outlook?, on.close) {
-  live hold_over = hold_over_from(issue, outlook)
-  live is_paired = @hold_over is some(:possible(_))
+  live hold_over = hold_over_preview(issue, outlook)
+  live is_paired = @hold_over is not none
+
+  // These are here, and not in the forms, since a change can take a form away and bring it back.
+  live moving = calls.deciding_on(issue.hold_up?.if_moved)
+  live holding_over = calls.deciding_on(@hold_over)
 
   <Dialog
     class={if @is_paired { "roomy paired" } else { "roomy" }}
@@ -22,22 +26,27 @@ pub view MoveDialog(issue: Board, outlook: Outlook?, on.close) {
     if issue.hold_up is some(hold_up) {
       <div class="choices">
         <div class="choice to-end">
-          <MovePreview
+          <MoveToEndForm
             issue={issue}
             hold_up={hold_up}
+            seen={@moving.seen}
             has_close={not @is_paired}
             on.close={on.close()}
           />
         </div>
-        if @hold_over is some(:possible(preview)) {
+        if @hold_over is some(preview) {
           <div class="choice held-over">
             <HoldOverForm
               issue={issue}
               preview={preview}
+              seen={@holding_over.seen}
               target_front={outlook?.target_front else []}
               on.close={on.close()}
             />
           </div>
+        } else if issue.may_manage {
+          // A decision lets a new button's first press through, so this one is never new.
+          <button hidden>"Hold it over"</button>
         }
       </div>
     } else {
@@ -47,16 +56,21 @@ pub view MoveDialog(issue: Board, outlook: Outlook?, on.close) {
   </Dialog>
 }
 
-view MovePreview(issue: Board, hold_up: HoldUp, has_close: Bool, on.close) {
+view MoveToEndForm(
+  issue: Board,
+  hold_up: HoldUp,
+  seen: Seen<MovePreview?>,
+  has_close: Bool,
+  on.close,
+) {
   live preview = hold_up.if_moved
-  live decision = calls.deciding_on(@preview)
   live imagined = Server.board.if_blocker_moved(issue.id)
 
   action move() {
     skip if running
 
     code = copy hold_up.blocker.details.code
-    await Server.order.move_blocker_to_end(issue.id, @decision.seen)
+    await Server.order.move_blocker_to_end(issue.id, seen)
     toasts.show("Moved {code} to the end.", kind: :success)
     await on.close()
   }

@@ -13,6 +13,14 @@ view VolumeScreen(number: Int) at "/volumes/{number}" in Shell {
   live volume = await Server.plan.of_volume(number)
   live entries = @volume.boards.flat_map(issue => issue.entries)
   var previewed_id: Text? = none
+  live previewed = @volume.boards.first_where(it => it.id == @previewed_id)
+
+  // If its issue leaves the volume and comes back, the dialog mustn't reopen on another blocker.
+  task close_preview {
+    run while @previewed is none
+
+    @previewed_id = none
+  }
 
   <title>"Vol. {number}"</title>
   <header>
@@ -38,7 +46,7 @@ view VolumeScreen(number: Int) at "/volumes/{number}" in Shell {
     <VolumeIssue issue={issue} waiting={@volume.outlook?.waiting.get(at)}/>
   }
   <StripLegend entries={@entries}/>
-  if @volume.boards.first_where(it => it.id == @previewed_id) is some(issue) {
+  if @previewed is some(issue) {
     <MoveDialog issue={issue} outlook={@volume.outlook} on.close={@previewed_id = none}/>
   }
 }
