@@ -1,7 +1,7 @@
-import test_tabs { css }
+import test_tabs { css, wait }
 import server/scenarios { anonymous, becomes_true }
 import ./main { play }
-import ./office { Office, as_seen, office_with }
+import ./office { Office, as_seen, office_with, volume_with }
 import ./people { invited }
 import ./reports
 
@@ -222,5 +222,42 @@ test "an article isn't removed if it became another while the question was open"
     tab.click("Remove it")
     expect office.order() == ["Q 101–110 blocking", "B 111–114 waiting"]
     expect tab.has_text(css("body"), "has changed")
+  })
+}
+
+// ## Choosing another issue
+
+test "an article goes to the issue that was shown, though a later one is set up" with test_tabs {
+  play(() => {
+    issues = volume_with(["10 4? 5 6", "3"])
+    tab = issues[0].manager.open_tab(issues[0].address())
+    tab.click("More for B")
+    tab.click("Move to another issue")
+    later = issues[0].with_issue(1, volume: 6, first_page: 1)
+    wait(2s)
+    tab.click("Move it")
+    expect issues[1].order() == ["E 22–24 held", "B 25–28 blocking"] and later.order() == []
+  })
+}
+
+test "an article stays if the issue that was shown is deleted, until another is picked"
+    with test_tabs {
+  play(() => {
+    issues = volume_with(["10 4? 5 6", "3", ""])
+    tab = issues[0].manager.open_tab(issues[0].address())
+    tab.click("More for B")
+    tab.click("Move to another issue")
+    if each(false, true) { tab.type("Issue", "Vol. 5, No. 3") }
+    issues[2].delete()
+    if each(true, false) { wait(2s) }
+    for _ in 0..2 {
+      tab.click("Move it")
+      expect issues[0].order()[1] == "B 11–14 blocking"
+      expect tab.has_text(css("dialog [role=alert]"), "deleted")
+    }
+
+    tab.type("Issue", "Vol. 5, No. 2")
+    tab.click("Move it")
+    expect issues[1].order() == ["E 22–24 held", "B 25–28 blocking"]
   })
 }
