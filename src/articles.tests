@@ -229,35 +229,109 @@ test "an article isn't removed if it became another while the question was open"
 
 test "an article goes to the issue that was shown, though a later one is set up" with test_tabs {
   play(() => {
-    issues = volume_with(["10 4? 5 6", "3"])
-    tab = issues[0].manager.open_tab(issues[0].address())
+    volume = volume_with(["10 4? 5 6", "3"])
+    tab = volume[0].manager.open_tab(volume[0].address())
     tab.click("More for B")
     tab.click("Move to another issue")
-    later = issues[0].with_issue(1, volume: 6, first_page: 1)
+    later = volume[0].with_issue(1, volume: 6, first_page: 1)
     wait(2s)
     tab.click("Move it")
-    expect issues[1].order() == ["E 22–24 held", "B 25–28 blocking"] and later.order() == []
+    expect volume[1].order() == ["E 22–24 held", "B 25–28 blocking"] and later.order() == []
   })
 }
 
 test "an article stays if the issue that was shown is deleted, until another is picked"
     with test_tabs {
   play(() => {
-    issues = volume_with(["10 4? 5 6", "3", ""])
-    tab = issues[0].manager.open_tab(issues[0].address())
+    volume = volume_with(["10 4? 5 6", "3", ""])
+    tab = volume[0].manager.open_tab(volume[0].address())
     tab.click("More for B")
     tab.click("Move to another issue")
     if each(false, true) { tab.type("Issue", "Vol. 5, No. 3") }
-    issues[2].delete()
+    volume[2].delete()
     if each(true, false) { wait(2s) }
     for _ in 0..2 {
       tab.click("Move it")
-      expect issues[0].order()[1] == "B 11–14 blocking"
+      expect volume[0].order()[1] == "B 11–14 blocking"
       expect tab.has_text(css("dialog [role=alert]"), "deleted")
     }
 
     tab.type("Issue", "Vol. 5, No. 2")
     tab.click("Move it")
-    expect issues[1].order() == ["E 22–24 held", "B 25–28 blocking"]
+    expect volume[1].order() == ["E 22–24 held", "B 25–28 blocking"]
+  })
+}
+
+// Each place is in the list of the other issues, and wraps around.
+type Place = Int where 0 <= it <= 2
+type Meanwhile = pick(Place) | delete(Place) | renumber(Place) | set_up | remove_and_put_back
+
+test "an article goes to the issue that was chosen, or else stays with a reason" (
+  steps: List<Meanwhile>,
+  is_page_behind: Bool,
+) with test_tabs {
+  set_time_limit(5m)
+  play(() => {
+    volume = volume_with(["10 4?", "", ""])
+    home = volume[0]
+    tab = home.manager.open_tab(home.address())
+    tab.click("More for B")
+    tab.click("Move to another issue")
+
+    var others: List<Office> = copy volume[1..], chosen = volume[2].board(), fresh_volume = 6
+    for step in steps {
+      wait(2s)
+      match step {
+        :pick(_) | :delete(_) | :renumber(_) if others.is_empty() => {}
+        :pick(place) => {
+          picked = others[place % others.size].board()
+          if picked.id == chosen.id { continue }
+          chosen = picked
+          tab.type("Issue", chosen.name)
+        }
+        :delete(place) => others.remove(place % others.size).delete()
+        :renumber(place) => others[place % others.size].renumber(fresh_volume, 1, first_page: 1)
+        :set_up => others.push(home.with_issue(1, volume: fresh_volume, first_page: 1))
+        :remove_and_put_back => {
+          home.remove(home.entry("B"))
+          wait(2s)
+          home.put_back("B")
+          wait(2s)
+        }
+      }
+
+      fresh_volume += 1
+    }
+
+    if not is_page_behind { wait(2s) }
+    target = others.first_where(it => it.issue_id == chosen.id)
+    if target?.board().name != chosen.name {
+      tab.click("Move it")
+      expect home.order().size == 2 and tab.count(css("dialog [role=alert]")) == 1
+    }
+
+    // Once they've been told its new number, it can go there.
+    tab.click("Move it")
+    expect others.filter(it => it.order().size == 1).map(it => it.issue_id)
+      == (if target is none { [] } else { [chosen.id] })
+  })
+}
+
+test "an article that changed while it was in another issue isn't moved unseen" with test_tabs {
+  play(() => {
+    volume = volume_with(["10 4?", "3"])
+    (one, two) = (volume[0], volume[1])
+    tab = one.manager.open_tab(one.address())
+    tab.click("More for B")
+    tab.click("Move to another issue")
+    one.transfer("B", two)
+    wait(2s)
+    two.report("B", 7)
+    two.transfer("B", one)
+    wait(2s)
+    tab.click("Move it")
+    expect one.order().size == 2 and tab.has_text(css("dialog"), "changed")
+    tab.click("Move it")
+    expect two.order() == ["C 11–13 held", "B 14–20 held"]
   })
 }
