@@ -64,6 +64,7 @@
 - Putting back is refused if the article is already back, the issue is closed, another article has its manuscript ID, or the one that it would go before is released. A refusal doesn't take it off the list.
 - Only an issue with no articles can be deleted. Removed ones don't count, and their list goes with it, as it then stands. Its history is kept, but no screen shows it.
 - Removing an article, moving it to another issue or deleting an issue is refused if anything about it has changed since it was shown. The person can then press again.
+- "Move to another issue" suggests the latest other issue, and then keeps to that or to the one that's picked. If that's deleted, the field says so, and the move is refused until another is picked. If it's given another volume or number, or the article leaves its issue and comes back, the move is refused once.
 - A "~" marks page numbers that rest on an estimate, and all those of an issue that's on hold, in its heading, its strip and the preview of a move too. A volume's figure, and the preview of holding over, give pages as they'd be released in turn, with no "~". The contents list only released pages.
 - Making a count firm clears the date by which it was expected. Dates go by the reader's calendar, and one that has passed only gets a warning. Its year is shown unless that's this year.
 - An article leaves its editor's desk once it's both finished and released. If the editor leaves, it stays theirs until the managing editor reassigns it.

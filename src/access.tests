@@ -7,7 +7,7 @@ import ./article { ArticleDetails }
 import ./articles
 import ./hold_over
 import ./main { play }
-import ./office { Office, as_seen, office_with }
+import ./office { Office, as_present, as_seen, office_with }
 import ./order
 import ./releases
 import ./reset
@@ -49,7 +49,7 @@ test "only a managing editor can tell what someone's email address is" with scen
     for outsider in [office.editor, viewer, anonymous()] {
       _ = outsider.post_call(assigning)
       _ = outsider.post_call(
-        Server.articles.transfer(office.issue_id, entry.id, as_seen(entry), next.issue_id)
+        Server.articles.transfer(office.issue_id, entry.id, as_present(entry), next.issue_id)
       )
       _ = outsider.post_call(Server.articles.remove(office.issue_id, entry.id, as_seen(entry)))
       _ = outsider.post_call(Server.releases.release(office.issue_id, ready))

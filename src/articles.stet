@@ -169,22 +169,37 @@ export mutation put_back(user: User, edit db: State, edit tx: Tx, issue_id: Text
   db.save_issue(edit tx, issue_id, saved, "put {code} back, at place {position + 1}")
 }
 
-// Moves an article to the end of another issue.
+// Moves an article to the end of another issue. `target_name` is what that was called when it was
+// chosen, which a page from an older build doesn't send.
 export mutation transfer(
   user: User,
   edit db: State,
   edit tx: Tx,
   issue_id: Text,
   id: Text,
-  seen: Seen<ShownArticle>,
+  seen: Seen<ShownArticle?>,
   target_id: Text,
+  target_name: Text? = none,
 ) {
   // It leaves the one and joins the other, just as it was. No other article or issue changes.
   claim if succeeds { is_transferred(old db, db, id, issue_id, target_id) }
-  claim if succeeds { is_as_shown(old db, issue_id, id, seen.value) }
-  claim db.changed_only_articles(old db, issue_id) and db.changed_only_articles(old db, target_id)
+  claim if succeeds {
+    seen.value is some(sent) and is_as_shown(old db, issue_id, id, sent)
+  }
 
-  move_between(user, edit db, edit tx, issue_id, id, seen, target_id)
+  claim db.changed_only_articles(old db, issue_id) and db.changed_only_articles(old db, target_id)
+  claim if succeeds and target_name is not none {
+    (old db).saved_issue(target_id)?.details.name() == target_name
+  }
+
+  name = db.issue_to_manage(tx, target_id).details.name()
+  if target_name is some(chosen) and chosen != name {
+    fail calls.invalid("{chosen} has become {name}, so nothing was moved.")
+      .with_code("target_renumbered")
+  }
+
+  shown = seen.value else fail calls.invalid("There's nothing to move.")
+  move_between(user, edit db, edit tx, issue_id, id, Seen.of(shown), target_id)
 }
 
 pub fn move_between(

@@ -1,7 +1,7 @@
 import test_tabs { css, wait }
 import server/scenarios { anonymous, becomes_true }
 import ./main { play }
-import ./office { Office, as_seen, office_with, volume_with }
+import ./office { Office, as_present, office_with, volume_with }
 import ./people { invited }
 import ./reports
 
@@ -81,7 +81,7 @@ test "an article isn't sent to another issue on a report that's out of date" {
     office = office_with("10?")
     (seen, next) = (office.entry("A"), office.with_issue(4))
     office.report("A", 9)
-    moving = Server.articles.transfer(office.issue_id, seen.id, as_seen(seen), next.issue_id)
+    moving = Server.articles.transfer(office.issue_id, seen.id, as_present(seen), next.issue_id)
     expect office.manager.send(moving) fails e and e.code == "changed_elsewhere"
     expect office.order() + next.order() == ["A 101–109 ready"]
   })
@@ -304,6 +304,13 @@ test "an article goes to the issue that was chosen, or else stays with a reason"
     }
 
     if not is_page_behind { wait(2s) }
+
+    // The article's having been away stops a press of its own.
+    if steps.has(:remove_and_put_back) {
+      tab.click("Move it")
+      expect home.order().size == 2 and tab.has_text(css("dialog"), "changed")
+    }
+
     target = others.first_where(it => it.issue_id == chosen.id)
     if target?.board().name != chosen.name {
       tab.click("Move it")

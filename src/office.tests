@@ -153,7 +153,7 @@ pub fn Office.hold_over(self, preview: HoldOverPreview) {
 pub fn Office.transfer(self, code: Str, target: Office) { @transfer_as_seen(@entry(code), target) }
 
 pub fn Office.transfer_as_seen(self, entry: Entry, target: Office) {
-  @manager.send(Server.articles.transfer(@issue_id, entry.id, as_seen(entry), target.issue_id))
+  @manager.send(Server.articles.transfer(@issue_id, entry.id, as_present(entry), target.issue_id))
 }
 
 pub fn Office.remove(self, entry: Entry) {
@@ -170,6 +170,8 @@ pub fn Office.put_back(self, code: Str) {
 pub fn as_seen(entry: Entry) -> Seen<ShownArticle> {
   Seen.of(ShownArticle { details: entry.details, report: entry.report })
 }
+
+pub fn as_present(entry: Entry) -> Seen<ShownArticle?> { Seen.of(some(as_seen(entry).value)) }
 
 pub fn Office.address(self) -> Text { "/issues/{@issue_id}" }
 pub fn Office.board(self) -> Board { @manager.send(Server.board.get(@issue_id)) }

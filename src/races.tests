@@ -10,7 +10,7 @@ import ./articles
 import ./board
 import ./issue { issue_of }
 import ./main { play, play_on }
-import ./office { Office, as_seen, office_at, office_with, volume_with }
+import ./office { Office, as_present, as_seen, office_at, office_with, volume_with }
 import ./order
 import ./people
 import ./releases
@@ -114,7 +114,7 @@ test "when two transfers of an article race, it ends up in exactly one issue" (_
     office = office_with("4?")
     (entry, next, later) = (office.entry("A"), office.with_issue(4), office.with_issue(5))
     moves = [next, later].map(
-      it => Server.articles.transfer(office.issue_id, entry.id, as_seen(entry), it.issue_id)
+      it => Server.articles.transfer(office.issue_id, entry.id, as_present(entry), it.issue_id)
     )
     if first_wins(() => office.manager.send(moves[0]), () => office.manager.send(moves[1])) {
       expect [office, next, later].map(it => it.order()) == [[], ["A 101–104 blocking"], []]

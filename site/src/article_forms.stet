@@ -94,34 +94,3 @@ view ArticleFields(edit details: Draft<ArticleDetails>, saved: Entry? = none, ch
     children()
   </div>
 }
-
-pub view TransferDialog(issue_id: Text, entry: Entry, on.close) {
-  live listed = Server.issues.list()
-  live decision = calls.deciding_on(as_shown(entry))
-
-  others = (@listed else return).filter(other => other.id != issue_id)
-
-  <AlertDialog aria-label="Choose an issue" on.close={on.close()}>
-    <h2>"Move {entry.details.code} to another issue"</h2>
-    if others.last() is some(latest) {
-      <form
-        on.submit={
-          await Server.articles.transfer(issue_id, entry.id, @decision.seen, form)
-          on.close()
-        }
-      >
-        <label>
-          "Issue"
-          <select name="target_id" value={latest.id}>
-            for other in others { <option value={other.id}>{other.name}</option> }
-          </select>
-        </label>
-        <p class="muted">"It will go at the end, and keep its editor, stage and count."</p>
-        <FormButtons label="Move it" on.cancel={on.close()}/>
-      </form>
-    } else {
-      <p>"There's no other issue yet. Set one up first."</p>
-      <footer><button on.click={on.close()}>"Close"</button></footer>
-    }
-  </AlertDialog>
-}

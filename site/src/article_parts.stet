@@ -1,4 +1,5 @@
 // The pieces that describe an article, wherever it's listed.
+import widgets/dialog { Dialog }
 import ../../share/terms { Span, Stage, Standing }
 import ../../src/articles { ShownArticle }
 import ../../src/board { Board, Entry, Report }
@@ -28,6 +29,14 @@ pub view PreviewLine(entry: Entry, span: Span, is_held: Bool = false) {
     </div>
     <strong class="folio">{marked(span.label(), is_held)}</strong>
   </li>
+}
+
+pub view ArticleHasGone(on.close) {
+  <Dialog aria-label="The article has gone" on.close={on.close()}>
+    <h2>"That article is no longer in this issue."</h2>
+    <p>"The history says what happened to it."</p>
+    <footer><button on.click={on.close()}>"Close"</button></footer>
+  </Dialog>
 }
 
 pub fn count_label(report: Report) -> Text {

@@ -36,7 +36,7 @@ pub view EntryMenu(issue: Board, entry: Entry, on.open: OpenDialog) {
           "Move to the end"
         </MenuItem>
       }
-      <MenuItem on.click={on.open(:article(entry.id, :transfer))}>"Move to another issue"</MenuItem>
+      <MenuItem on.click={on.open(:transfer(entry.id))}>"Move to another issue"</MenuItem>
       <hr/>
       <MenuItem on.click={remove()}>"Remove"</MenuItem>
     }
