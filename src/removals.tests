@@ -154,7 +154,7 @@ test "only a managing editor can put an article back" {
   })
 }
 
-type Obstacle = follower_released | closed | id_taken | moved_on | removed_elsewhere
+type Obstacle = closed | id_taken | moved_on | removed_elsewhere
 
 test "if an article can't be put back, the refusal says why, and nothing changes" {
   play(() => {
@@ -164,10 +164,6 @@ test "if an article can't be put back, the refusal says why, and nothing changes
     one.withdraw("B")
     obstacle = Obstacle.all[each(0..Obstacle.all.size)]
     reason = match obstacle {
-      :follower_released => {
-        one.release(2)
-        "C has been released as pages 11–16, so B can't go back in front of it."
-      }
       :closed => {
         one.withdraw("C")
         one.release(1)
@@ -200,6 +196,20 @@ test "an article can go back just behind released ones" {
     office.release(released)
     office.put_back(code)
     expect office.board().entries.map(it => it.span.label()) == ["1–10", "11–14", "15–20"]
+  })
+}
+
+test "an article goes last if the one that followed it has been released" {
+  play(() => {
+    office = copy volume_with(["10 4? 5 6", "3"])[0]
+    (released, expected): (Size, List<Text>) = each(
+      (2, ["A 1–10 released", "C 11–15 released", "D 16–21 ready", "B 22–25 blocking"]),
+      (1, ["A 1–10 released", "B 11–14 blocking", "C 15–19 waiting", "D 20–25 waiting"]),
+    )
+    office.withdraw("B")
+    office.release(released)
+    office.put_back("B")
+    expect office.order() == expected
   })
 }
 
@@ -285,6 +295,29 @@ test "the sample's blocker is removed and put back, and its volume follows" with
     ]
     tab.click("JC-0398, in No. 3")
     expect tab.texts(css("h1")) == ["Vol. 1, No. 3"]
+  })
+}
+
+test "the sample's blocker goes back last, once what it held up is released" with test_tabs {
+  play(() => {
+    (three, _) = sample_issues()
+    was = three.entry("JC-0398")
+    three.withdraw("JC-0398")
+    three.release(three.board().releasable.size)
+    tab = three.manager.open_tab(three.address())
+    expect tab.texts(css(".figure"))[0] == "Page 267"
+
+    tab.click("Put back JC-0398")
+    expect tab.texts(css(".entry .code")).last() == "JC-0398"
+    expect tab.texts(css(".entry .pages")).last() == "~288–313"
+    now = three.entry("JC-0398")
+    expect now.details == was.details and now.report == was.report
+    expect three.history()[0] == "put JC-0398 back, at place 11"
+    expect three.order().has("JC-0427 241–249 released") and not tab.is_visible("Removed articles")
+
+    tab.visit("/volumes/1")
+    expect tab.texts(css(".figure"))[..2] == ["Page 267", "JC-0440"]
+    expect tab.texts(css(".volume-issue .folio"))[2] == "~314–353"
   })
 }
 
