@@ -101,10 +101,10 @@ pub spec fn Issue.find(self, article_id: Str) -> Int? {
   @articles.find_where(it => it.id == article_id)
 }
 
-// The position of the article that's named, or else the end.
+// The position of the article that's named, unless it's released or isn't here, and then the end.
 pub spec fn Issue.place_before(self, follower_id: Text?) -> Int {
   id = follower_id else return @articles.size
-  @find(id) else @articles.size
+  if @find(id) is some(at) and at >= @released.size { at } else { @articles.size }
 }
 
 // The running order with one more article, at that position.
@@ -216,7 +216,7 @@ pub fn Issue.remove(edit self, position: Size) -> Article {
 // position.
 pub fn Issue.put_back(edit self, returning: Article, follower_id: Text?) -> Size {
   spec place = (old self).place_before(follower_id)
-  claim succeeds == (place >= old @released.size)
+  claim succeeds
   claim @details == old @details and @released == old @released
   claim if succeeds {
     result == place and @articles == (old self).order_with(returning, follower_id)

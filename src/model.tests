@@ -317,8 +317,9 @@ fn Journal.attempt(edit self, slot: Slot, step: Step) -> Bool {
       (paper, follower) = @issues[slot].removed.remove(place % issue.removed.size)
       var ahead = 0
       while ahead < issue.papers.size and issue.papers[ahead].code != follower { ahead += 1 }
+      if ahead < issue.released { ahead = issue.papers.size }
       @issues[slot].papers = issue.papers[..ahead] + [paper] + issue.papers[ahead..]
-      return ahead >= issue.released and not @is_closed(issue.volume, issue.number)
+      return not @is_closed(issue.volume, issue.number)
     }
     :renumber(volume, number, first_page) => {
       is_taken = @issues.any(it => it.volume == volume and it.number == number)
