@@ -1,7 +1,6 @@
 # Notes
 
 ## Open questions about the spec
-- **Where should an article go back if the one that followed it has since been released?** Just before that one would break rule 3, and the ticket names no other place. So it's refused, with the reason, and has to be added again by hand. It could go just after the released articles instead, or last.
 - **Should hosting go back to `stet deploy docker`?** The ticket wants README.md's steps to work as written, but that one needs Stet's extra tools, which this copy doesn't have. So the project has its own Dockerfile and backup tool, and README.md leaves that step out. Stet's own tool would also end the sign-ins in a restored backup, which this one doesn't.
 
 ## Rules that must always hold
@@ -16,7 +15,7 @@
 8. An issue without a release always follows on from the lower numbers, with nothing retyped. It starts after their highest page, estimates included, or on the volume's first page if they have none. A first release fixes its start for good, so no shift changes a released page.
 9. Holding over frees exactly the articles, on exactly the pages, that its preview showed.
 10. An article that's put back has exactly the details and report that it had when it was removed.
-11. Putting back adds that one article, once, and the others keep their order.
+11. Putting back adds that one article, once. It never changes a released article's place or pages, and the others keep their order.
 12. A move takes the article that was chosen to the place that was chosen, or is refused with a reason and moves nothing.
 
 ### People
@@ -60,8 +59,8 @@
 - A new or changed manuscript ID loses any white space at either end, before its 30 characters are counted. README.md says what it may hold.
 - No two articles share a manuscript ID, ignoring case, and no two issues share a volume and number.
 - A board lists the articles that were removed from its issue, latest first, if there are any. Those that an older build removed aren't listed. A removed article takes no pages, is in no figure, desk or contents, and leaves its manuscript ID free.
-- An article is put back just before the one that followed it when it was last removed. It goes last if none did, or if that one isn't in the issue now. It keeps its editor, even one who has left. The history gives its place.
-- Putting back is refused if the article is already back, the issue is closed, another article has its manuscript ID, or the one that it would go before is released. A refusal doesn't take it off the list.
+- An article is put back just before the one that followed it when it was last removed. It goes last if none did, or if that one has been released or isn't in the issue now. It keeps its editor, even one who has left. The history gives its place.
+- Putting back is refused if the article is already back, the issue is closed, or another article has its manuscript ID. A refusal doesn't take it off the list.
 - Only an issue with no articles can be deleted. Removed ones don't count, and their list goes with it, as it then stands. Its history is kept, but no screen shows it.
 - Removing an article, moving it to another issue or deleting an issue is refused if anything about it has changed since it was shown. The person can then press again.
 - "Move to another issue" suggests the latest other issue, and then keeps to that or to the one that's picked. If that's deleted, the field says so, and the move is refused until another is picked. If it's given another volume or number, or the article leaves its issue and comes back, the move is refused once.

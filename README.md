@@ -3,7 +3,7 @@
 A status board for a journal's issues. One article of uncertain length keeps all those behind it from getting final page numbers. The board shows how far numbering can go, which article is blocking it, how many finished articles wait behind, and what moving it to the end would free. Pages run on through a volume, and each volume has a screen with the same figures for all of its issues.
 
 - **Production editors** report each article's stage and page count, and say when that's firm. Their desk puts the articles that block a volume first.
-- **The managing editor** sets up issues, drags articles into order, and releases page numbers from the front, after a preview. Only a volume's first page is typed, and each issue follows on from the lower numbers. An issue's first release waits until those are fully released, and then closes them. A volume's blocker can be held over to the next issue, after a preview. An article that was removed is listed under the running order, and can be put back as it was, unless the one that followed it has been released, its issue is closed or its manuscript ID has been taken.
+- **The managing editor** sets up issues, drags articles into order, and releases page numbers from the front, after a preview. Only a volume's first page is typed, and each issue follows on from the lower numbers. An issue's first release waits until those are fully released, and then closes them. A volume's blocker can be held over to the next issue, after a preview. An article that was removed is listed under the running order, and can be put back as it was, unless its issue is closed or its manuscript ID has been taken. It goes last if the one that followed it has been released.
 - **Viewers** follow along. Everyone sees changes as they happen, along with each issue's history and its contents, which download as CSV.
 
 Two limits keep a paper from being entered twice, and a person from passing as another:
@@ -50,7 +50,7 @@ That a report, an edit or a new issue saves what was typed is only tested. That 
 - A report changes only that article's report and revision, and an edit only its details.
 - A new or changed manuscript ID has passed the check on its characters. That the check allows just those that are listed above is only tested.
 - Adding or removing an article leaves the others as they were. Editing an issue leaves its articles alone, and only an empty issue is deleted. That drops its list of removed articles, and no other.
-- Removing an article lists it, and notes which one followed it. Putting it back takes it off the list and adds it once, just before that one, or else last. The others keep their order.
+- Removing an article lists it, and notes which one followed it. Putting it back takes it off the list and adds it once, just before that one, or last if that one is released or gone. The others keep their order.
 - An article is only removed, held over or sent to another issue if its details and report are still those that were shown. An issue is only deleted if its volume, number and press date are. Its list of removed articles isn't compared.
 
 ### Proved of an issue's board, as the server sends it

@@ -212,25 +212,21 @@ pub fn Issue.remove(edit self, position: Size) -> Article {
   @articles.remove(position)
 }
 
-// Puts an article just before the one that's named, or last if that one isn't here. Returns its
-// position.
+// Puts an article just before the one that's named, or last if that one is released or isn't here.
+// Returns its position.
 pub fn Issue.put_back(edit self, returning: Article, follower_id: Text?) -> Size {
-  spec place = (old self).place_before(follower_id)
   claim succeeds
   claim @details == old @details and @released == old @released
-  claim if succeeds {
-    result == place and @articles == (old self).order_with(returning, follower_id)
-  }
+  claim result == (old self).place_before(follower_id)
+  claim @articles == (old self).order_with(returning, follower_id)
 
   // Wherever it goes, it's there once, and no other article is lost, changed or reordered.
-  claim if succeeds {
-    @articles.count(it => it.id == returning.id) == 1
-      and without(@articles, result) == old @articles
-  }
+  claim @articles.count(it => it.id == returning.id) == 1
+    and without(@articles, result) == old @articles
 
   if @has(returning.id) { panic("an article joins an issue only once") }
-  position = @articles.find_where(it => it.id == follower_id) else @articles.size
-  @check_not_released(position, "{returning.details.code} can't go back in front of it")
+  follower = @articles.find_where(it => it.id == follower_id)
+  position = if follower is some(at) and not @is_released(at) { at } else { @articles.size }
   @articles.insert(position, returning)
   position
 }
