@@ -8,7 +8,8 @@ import ./articles
 import ./board
 import ./desk
 import ./history
-import ./main { play }
+import ./issue { issue_of }
+import ./main { play, play_on }
 import ./office { Office, office_at, volume_with }
 import ./people { invited }
 import ./releases
@@ -400,5 +401,27 @@ test "a change to the blocker's note stops holding it over" with test_tabs {
 
     tab.click("Hold it over")
     expect tab.has_text(css("dialog"), "changed") and [three.order(), four.order()] == before
+  })
+}
+
+// ## The question before a removal
+
+test "in a closed issue, the question says that the removal is final, and why" with test_tabs {
+  saved = [
+    issue_of("10 4", released: 1, volume: 5, number: 1, first_page: 1),
+    issue_of("10", released: 1, volume: 5, number: 2, first_page: 15, id_prefix: "2"),
+  ]
+  play_on(saved, () => {
+    office = office_at("Vol. 5, No. 1")
+    tab = office.manager.open_tab(office.address())
+    tab.click("More for B")
+    tab.click("Remove")
+    expect tab.texts(css("dialog p")) == [
+      "The articles behind it move up. Vol. 5, No. 1 is closed, since Vol. 5, No. 2 has released pages. So this removal is final.",
+    ]
+
+    tab.click("Cancel")
+    office.release(1)
+    expect office.order() == ["A 1–10 released", "B 11–14 released"]
   })
 }
