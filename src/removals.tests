@@ -425,3 +425,42 @@ test "in a closed issue, the question says that the removal is final, and why" w
     expect office.order() == ["A 1–10 released", "B 11–14 released"]
   })
 }
+
+// An issue as an older build may have saved it, whatever the others had released.
+data OldIssue { is_in_volume: Bool, has_release: Bool }
+
+type OldPlace = Int where 0 <= it <= 2
+
+test "the question promises that an article can be put back just if it then can" (
+  old_issues: [OldIssue; 3],
+  place: OldPlace,
+) with test_tabs {
+  set_time_limit(5m)
+  saved = List.filled_by(
+    3,
+    i => issue_of(
+      if i == place { "10 4" } else { "10" },
+      released: Int(old_issues[i].has_release),
+      volume: if old_issues[i].is_in_volume { 5 } else { 6 },
+      number: i + 1,
+      first_page: 1 + 100 * i,
+      id_prefix: "{i}",
+    ),
+  )
+
+  play_on(saved, () => {
+    office = office_at(saved[place].details.name())
+    tab = office.manager.open_tab(office.address())
+    tab.click("More for B")
+    tab.click("Remove")
+    question = tab.texts(css("dialog p")).join(" ")
+    tab.click("Remove it")
+    office.put_back("B") catch refusal {
+      expect not question.contains("put back")
+      expect question.contains(refusal.message) and question.contains("final")
+      return
+    }
+
+    expect question.contains("can be put back") and not question.contains("final")
+  })
+}
