@@ -61,6 +61,7 @@
 - A board lists the articles that were removed from its issue, latest first, if there are any. Those that an older build removed aren't listed. A removed article takes no pages, is in no figure, desk or contents, and leaves its manuscript ID free.
 - An article is put back just before the one that followed it when it was last removed. It goes last if none did, or if that one has been released or isn't in the issue now. It keeps its editor, even one who has left. The history gives its place.
 - Putting back is refused if the article is already back, the issue is closed, or another article has its manuscript ID. A refusal doesn't take it off the list.
+- In a closed issue, the question before a removal says that it's final, and why. In any other it says that the article can be put back.
 - Only an issue with no articles can be deleted. Removed ones don't count, and their list goes with it, as it then stands. Its history is kept, but no screen shows it.
 - Removing an article, moving it to another issue or deleting an issue is refused if anything about it has changed since it was shown. The person can then press again.
 - "Move to another issue" suggests the latest other issue, and then keeps to that or to the one that's picked. If that's deleted, the field says so, and the move is refused until another is picked. If it's given another volume or number, or the article leaves its issue and comes back, the move is refused once.

@@ -58,6 +58,7 @@ That a report, an edit or a new issue saves what was typed is only tested. That 
 - Its rows are the issue's articles in order. Their pages run on from the first page, and a released row has the pages that were released.
 - The blocker is the first article whose count isn't firm. The figures for waiting and finished articles are the numbers of firm and of finished ones behind it, and agree with the rows.
 - The preview of moving the blocker comes true. After the move, numbering goes further by just the articles that it listed, on the pages that it listed, and stops at the next blocker that it named. In an issue that's on hold, those articles still have to wait.
+- It says that the issue is closed just if it is. That the question before a removal then calls it final is only tested.
 - What it offers for release is just the rows that are ready, with the manuscript IDs and pages that those show. In a volume that an older build saved, a release can still be refused for pages that another issue has.
 - No row is ready while the issue's first release has to wait for an earlier issue, or would start after page 999,999. The board then gives one of those two reasons, and never gives them otherwise. Which it gives, and which issue it names, is only tested. So is that nothing else puts an issue on hold, apart from an overlap in an older build's volume.
 

@@ -48,6 +48,7 @@ pub data Board {
   releasable: List<Allotment>,
   hold: Hold?,
   closes: Text?,
+  why_closed: Text?,
   hold_up: HoldUp?,
   is_complete: Bool,
   may_manage: Bool,
@@ -108,6 +109,9 @@ pub fn describe(db: State, user: User, volume: Volume, at: Size) -> Board {
       or (db.is_turn_of(shown.saved.details, shown.first_page) and shown.first_page <= 999_999))
   claim if result.hold is not none { result.releasable.is_empty() }
 
+  // It's shown as closed just if putting an article back would be refused for that.
+  claim (result.why_closed is not none) == db.is_closed(shown.saved.details)
+
   // The figures at the top of the board agree with the rows below them.
   claim if result.hold_up is some(held) {
     held.blocker.standing is :blocking
@@ -150,6 +154,7 @@ pub fn describe(db: State, user: User, volume: Volume, at: Size) -> Board {
     releasable: if hold is none { placed.releasable() } else { [] },
     hold,
     closes: volume.would_close(saved),
+    why_closed: volume.why_closed(saved.details),
     is_complete: saved.is_complete(),
     may_manage: state.may_manage(user.role),
   }

@@ -139,6 +139,12 @@ pub fn Volume.would_close(self, saved: Issue) -> Text? {
   @issues.last_where(it => it.saved.details.precedes(saved.details))?.saved.details.name()
 }
 
+// Says why no article can join an issue, or returns none if it's open.
+pub fn Volume.why_closed(self, details: IssueDetails) -> Text? {
+  closer = @issues.first_where(it => details.precedes(it.saved.details) and it.saved.has_release())
+  closer.map(it => closed_by(details, it.saved))
+}
+
 // ## Joining a volume
 // These take `listed`, which has that volume's issues with their ids, in order.
 
@@ -174,9 +180,9 @@ fn last_page_before(details: IssueDetails, listed: [(Text, Issue)]) -> Size? {
 // An issue's first release closes the lower numbers, since its pages leave no room for more.
 pub fn check_is_open(details: IssueDetails, listed: [(Text, Issue)]) {
   closer = listed.first_where(((_, it)) => details.precedes(it.details) and it.has_release())
-  if closer is some((_, later)) {
-    fail calls.invalid(
-      "{details.name()} is closed, since {later.details.name()} has released pages."
-    )
-  }
+  if closer is some((_, later)) { fail calls.invalid(closed_by(details, later)) }
+}
+
+fn closed_by(details: IssueDetails, later: Issue) -> Text {
+  "{details.name()} is closed, since {later.details.name()} has released pages."
 }

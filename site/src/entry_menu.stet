@@ -16,7 +16,12 @@ pub view EntryMenu(issue: Board, entry: Entry, on.open: OpenDialog) {
     skip if running
 
     question = "Remove {entry.details.code}?"
-    detail = "The articles behind it move up. It can be put back from the list of removed articles."
+    way_back = match issue.why_closed {
+      some(reason) => "{reason} So this removal is final."
+      none => "It can be put back from the list of removed articles."
+    }
+
+    detail = "The articles behind it move up. {way_back}"
     if await dialog.confirm(question, detail, accept: "Remove it", is_destructive: true) {
       await Server.articles.remove(issue.id, entry.id, @decision.seen)
     }
