@@ -278,14 +278,14 @@ test "a preview doesn't move another article, though nothing blocked in between"
   })
 }
 
-type Detour = new_article | new_count | new_target | first_target
+type Detour = new_article | new_count | new_target | first_target | first_target_sooner
 
 test "holding over is stopped by a change, though it wasn't offered just before" with test_tabs {
   play(() => {
     detour = Detour.all[each(0..Detour.all.size)]
     issues = volume_with(["10 4? 5 6", if detour is :new_article | :new_count { "3" } else { "" }])
     (one, two) = (issues[0], issues[1])
-    if detour is :first_target { two.delete() }
+    if detour is :first_target | :first_target_sooner { two.delete() }
     tab = one.manager.open_tab(one.address())
     tab.click("Preview the move")
     if detour is :new_target { two.delete() } else { one.report("B", 4) }
@@ -298,6 +298,11 @@ test "holding over is stopped by a change, though it wasn't offered just before"
         one.report("C", 5, is_firm: false)
         wait(2s)
         _ = one.with_issue(2, volume: 5)
+      }
+      :first_target_sooner => {
+        _ = one.with_issue(2, volume: 5)
+        wait(2s)
+        one.report("C", 5, is_firm: false)
       }
     }
 

@@ -23,6 +23,8 @@ pub view MoveDialog(issue: Board, outlook: Outlook?, on.close) {
     aria-label="Move preview"
     on.close={on.close()}
   >
+    // A decision lets a new button's first press through, so this one is never new.
+    if issue.may_manage and not @is_paired { <button hidden>"Hold it over"</button> }
     if issue.hold_up is some(hold_up) {
       <div class="choices">
         <div class="choice to-end">
@@ -44,9 +46,6 @@ pub view MoveDialog(issue: Board, outlook: Outlook?, on.close) {
               on.close={on.close()}
             />
           </div>
-        } else if issue.may_manage {
-          // A decision lets a new button's first press through, so this one is never new.
-          <button hidden>"Hold it over"</button>
         }
       </div>
     } else {

@@ -34,9 +34,7 @@ pub view TransferDialog(issue_id: Text, id: Text, entry: Entry?, on.close) {
     @target = target_in(@others, picked_id) else Target { id: picked_id, name: "That issue" }
   }
 
-  action move(to: Target) {
-    skip if running
-
+  fn move(to: Target) {
     await Server.articles.transfer(issue_id, id, @decision.seen, to.id, to.name) catch error {
       // They've now been told its new number, and may still send the article there.
       if error.code == "target_renumbered" { @target = target_in(@others, to.id) else to }
@@ -55,7 +53,7 @@ pub view TransferDialog(issue_id: Text, id: Text, entry: Entry?, on.close) {
   <AlertDialog aria-label="Choose an issue" on.close={on.close()}>
     <h2>"Move {code} to another issue"</h2>
     if @target is some(to) {
-      <form data-never-store="" on.submit={move(to)}>
+      <form data-never-store="" on.submit={await move(to)}>
         <label>
           "Issue"
           <select value={to.id} on.change={pick(value)}>
