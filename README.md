@@ -45,7 +45,7 @@ That a report, an edit or a new issue saves what was typed is only tested. That 
 - A release gives out exactly the pages in its preview, in the volume and issue that the preview names. It's refused unless those articles are next in order, with the same manuscript IDs, and with counts that haven't changed since. A first release starts on the page that the issue's board gives.
 - A move puts the article just before the one that was named, or last, and the others keep their order.
 - Moving the blocker puts it last, and the others keep their order. It's only done if its preview is still right.
-- A move between issues takes the article out of one and puts it last in the other, unchanged. No article is lost or repeated.
+- A move between issues takes the article out of one and puts it last in the other, unchanged. No article is lost or repeated. It's refused if the receiving issue no longer has the volume and number that the page sent.
 - Holding over is such a move, of the volume's blocker to its next issue. Numbering then goes further by just the articles that its preview listed, on the pages that it listed, and stops at the article that it named. That it's refused if the next issue has been renumbered is only tested.
 - A report changes only that article's report and revision, and an edit only its details.
 - A new or changed manuscript ID has passed the check on its characters. That the check allows just those that are listed above is only tested.
@@ -79,6 +79,7 @@ Numbering stops at the first count that isn't firm, at an empty issue, or at an 
 
 ### Only tested
 - Everything that the page shows and sends, the desk and what it says that a firm count frees, the list of issues, and the strip of pages in a move's preview.
+- That an open dialog keeps to the article and the issue that were chosen, whatever changes meanwhile.
 - Which removed articles a board is sent, that the latest is first, and the reason that's given when one can't be put back.
 - When a first page has to be typed or is refused, and that an open form can still be saved after its issue's pages have shifted.
 - That manuscript IDs and issue numbers aren't repeated.
@@ -86,7 +87,7 @@ Numbering stops at the first count that isn't firm, at an empty issue, or at an 
 - That a release can be built, and that a restored backup has all that had been saved. Nothing tests building or running the container.
 - Accounts, that visitors and people who have left see nothing, and that only managing editors see email addresses.
 
-The tests compare the server with a plain model of three issues, in which four people add, report on, reassign, move, transfer, hold over, remove, put back and release articles, and change manuscript IDs, volumes, numbers and first pages. They also cover volumes that an older build saved, out-of-date screens, races, lost replies, crashes and issues of 300 articles.
+The tests compare the server with a plain model of three issues, in which four people add, report on, reassign, move, transfer, hold over, remove, put back and release articles, and change manuscript IDs, volumes, numbers and first pages. A move's preview is compared with it through the page too. They also cover volumes that an older build saved, out-of-date screens, races, lost replies, crashes and issues of 300 articles.
 
 ## Reading the code
 Start with src/issue.stet, src/numbering.stet, src/volumes.stet and src/volume_numbering.stet, which have the rules about pages. src/state.stet has the rules for every change, and src/access.stet says who may do what. The other files in src/ export what the screens in site/src/ call. src/proofs/ has lemmas, which never run. src/backup/ is the backup tool. src/office.tests sets up the tests' scenes, and src/model.tests is the plain model.
