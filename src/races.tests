@@ -137,7 +137,7 @@ test "when two managing editors race to put an article back, it's back once" (_s
   })
 }
 
-test "when putting back races the release of what followed it, exactly one is saved" (
+test "when putting back races the release of what followed it, no released page moves" (
   _seed: sim.Seed,
 ) {
   set_time_limit(5m)
@@ -145,8 +145,15 @@ test "when putting back races the release of what followed it, exactly one is sa
     office = office_with("4 6")
     office.remove(office.entry("A"))
     releasing = Server.releases.release(office.issue_id, office.board().releasable)
-    if first_wins(() => office.manager.send(releasing), () => office.put_back("A")) {
-      expect office.order() + office.removed() == ["B 101–106 released", "A 4"]
+    (is_released, _) = simulate(
+      only: [],
+      () => tasks.all(
+        () => is_saved(() => office.manager.send(releasing)),
+        () => office.put_back("A"),
+      ),
+    )
+    if is_released {
+      expect office.order() + office.removed() == ["B 101–106 released", "A 107–110 ready"]
     } else {
       expect office.order() + office.removed() == ["A 101–104 ready", "B 105–110 ready"]
     }
