@@ -2,7 +2,10 @@
 """Fills an issue with far more articles than a real one has, each with the longest texts allowed.
 Then it releases them all at once, kills the built server, and reads the pages back. It also
 holds a blocker over between two issues of that size, and removes all of one's articles and puts
-them back."""
+them back. Last, it moves an article between those two, and restores a backup of everything."""
+import os
+import subprocess
+
 from built_server import call, with_server
 
 ARTICLES, PAGES, FIRST_PAGE = 300, 999, 999_999
@@ -50,6 +53,15 @@ def put_all_back(issue_id):
     return call("board/get", issue_id=issue_id)
 
 
+def transfer_and_back_up(source, target):
+    entry = source["entries"][0]
+    seen = {"details": entry["details"], "report": entry["report"]}
+    names = {"target_id": target["id"], "target_name": target["name"]}
+    call("articles/transfer", issue_id=source["id"], id=entry["id"], seen=seen, **names)
+    subprocess.run([os.environ["BIN"] + "/backup", "--from", "data", "--to", "backup"], check=True)
+    return call("plan/of_volume", number=2)
+
+
 filled_id = with_server(fill_and_release)
 board = with_server(lambda: call("board/get", issue_id=filled_id))
 assert board["is_complete"]
@@ -65,3 +77,7 @@ assert plan["outlook"]["last_page"] == freed[-1]["span"]["last"]
 emptied = plan["boards"][1]
 with_server(lambda: remove_all(emptied))
 assert with_server(lambda: put_all_back(emptied["id"])) == emptied
+
+moved = with_server(lambda: transfer_and_back_up(*plan["boards"]))
+assert moved["boards"][1]["entries"][-1]["id"] == plan["boards"][0]["entries"][0]["id"]
+assert with_server(lambda: call("plan/of_volume", number=2), settings={"DATA": "backup"}) == moved
