@@ -262,6 +262,60 @@ test "an article stays if the issue that was shown is deleted, until another is 
   })
 }
 
+test "the dialog says when there's no other issue, and offers one once it's set up" with test_tabs {
+  play(() => {
+    one = copy volume_with(["10! 4? 5! 6!"])[0]
+    tab = one.manager.open_tab(one.address())
+    tab.click("More for B")
+    tab.click("Move to another issue")
+    expect tab.texts(css("dialog p")) == ["There's no other issue yet. Set one up first."]
+    expect tab.texts(css("dialog button")) == ["Close"]
+
+    two = one.with_issue(2, volume: 5)
+    expect becomes_true(10s, () => tab.texts(css("dialog option")) == ["Vol. 5, No. 2"])
+    tab.click("Move it")
+    expect one.order() == ["A 1–10 ready", "C 11–15 ready", "D 16–21 ready"]
+    tab.visit(two.address())
+    expect tab.texts(css(".entry .pages, .entry .code")) == ["~22–25", "B"]
+  })
+}
+
+test "an issue that's renumbered under the dialog takes a second press" with test_tabs {
+  play(() => {
+    volume = volume_with(["10! 4? 5! 6!", "3!"])
+    (one, two) = (volume[0], volume[1])
+    tab = one.manager.open_tab(one.address())
+    tab.click("More for B")
+    tab.click("Move to another issue")
+    two.renumber(5, 4)
+    wait(2s)
+    tab.click("Move it")
+    expect tab.is_visible("Vol. 5, No. 2 has become Vol. 5, No. 4, so nothing was moved.")
+    expect two.order() == ["E 26–28 held"]
+
+    tab.click("Move it")
+    expect one.history()[0] == "moved B from Vol. 5, No. 1 to Vol. 5, No. 4"
+    tab.visit(two.address())
+    expect tab.texts(css(".entry .pages, .entry .code")) == ["~22–24", "E", "~25–28", "B"]
+  })
+}
+
+test "the dialog offers a closed issue, and the refusal says what closed it" with test_tabs {
+  play(() => {
+    volume = volume_with(["10!", "3! 4?"])
+    (one, two) = (volume[0], volume[1])
+    one.release(1)
+    two.release(1)
+    tab = two.manager.open_tab(two.address())
+    tab.click("More for C")
+    tab.click("Move to another issue")
+    expect tab.texts(css("dialog option")) == ["Vol. 5, No. 1"]
+    tab.click("Move it")
+    expect tab.is_visible("Vol. 5, No. 1 is closed, since Vol. 5, No. 2 has released pages.")
+    expect tab.texts(css(".entry .pages, .entry .code")) == ["11–13", "B", "~14–17", "C"]
+  })
+}
+
 // Each place is in the list of the other issues, and wraps around.
 type Place = Int where 0 <= it <= 2
 type Meanwhile = pick(Place) | delete(Place) | renumber(Place) | set_up | remove_and_put_back

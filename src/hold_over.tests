@@ -278,6 +278,41 @@ test "a preview doesn't move another article, though nothing blocked in between"
   })
 }
 
+test "a preview has only Close once every count is firm" with test_tabs {
+  play(() => {
+    one = copy volume_with(["10! 4? 5! 6!", "3!"])[0]
+    tab = one.manager.open_tab(one.address())
+    tab.click("Preview the move")
+    one.report("B", 4)
+    expect becomes_true(
+      10s,
+      () => tab.is_visible("Every count is firm now, so nothing needs to move."),
+    )
+    expect ["Close", "Move it to the end", "Hold it over"].map(it => tab.is_visible(it))
+      == [true, false, false]
+  })
+}
+
+test "a press is refused again if the blocker changes after a refusal" with test_tabs {
+  play(() => {
+    volume = volume_with(["10! 4? 5! 6!", "3!"])
+    (one, two) = (volume[0], volume[1])
+    tab = one.manager.open_tab(one.address())
+    tab.click("Preview the move")
+    for (settled, doubted) in [("B", "C"), ("C", "D")] {
+      wait(2s)
+      one.report(settled, one.entry(settled).report.pages)
+      wait(2s)
+      one.report(doubted, one.entry(doubted).report.pages, is_firm: false)
+      wait(2s)
+      tab.click("Hold it over")
+      expect tab.has_text(css("dialog"), "changed")
+      expect one.pages() == ["A 1–10", "B 11–14", "C 15–19", "D 20–25"]
+      expect two.pages() == ["E 26–28"]
+    }
+  })
+}
+
 type Detour = new_article | new_count | new_target | first_target | first_target_sooner
 
 test "holding over is stopped by a change, though it wasn't offered just before" with test_tabs {

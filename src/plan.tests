@@ -141,3 +141,23 @@ test "a board has one notice, even if the issue that it waits for isn't the bloc
     expect tab.count(css(".alert")) == 0
   })
 }
+
+test "the blocker's board says so when nothing waits in later issues" {
+  play(() => {
+    one = copy volume_with(["10! 4? 5! 6!", ""])[0]
+    expect one.editor.open_tab(one.address()).texts(css(".alert"))
+      == ["B holds up the volume. In later issues, no firm article waits."]
+  })
+}
+
+test "a volume can be numbered to its end while a later board has no page yet" {
+  play(() => {
+    two = copy volume_with(["10! 4! 5! 6!", "3!"])[1]
+    tab = two.editor.open_tab("/volumes/5")
+    expect tab.texts(css(".reach h2, .reach .figure")) == ["Numbering can go to", "Page 28"]
+    tab.visit(two.address())
+    expect tab.texts(css(".reach .figure")) == ["No page yet"]
+    expect tab.texts(css(".blocker h2, .blocker p"))
+      == ["Held up by", "Vol. 5, No. 1", "Every count in this issue is firm."]
+  })
+}
