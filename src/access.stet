@@ -86,54 +86,6 @@ pub fn State.removals_from(self, _user: User, issue_id: Str) -> List<Removal> {
   @removals.all_with_key(it => it.issue, issue_id).values().sorted_by(it => it.stamp[..]).reversed()
 }
 
-// Only for a volume that has issues.
-fn State.lay_out(self, number: Int) -> Volume {
-  claim @is_saved_as(result) and result.issues[0].saved.details.volume == number
-
-  listed = @issues_in(number)
-  (_, lowest) = listed.first() else panic("that volume has no issues")
-  for i in 1..listed.size {
-    invariant every j in 1..i { listed[j - 1].1.details.number < listed[j].1.details.number }
-
-    if listed[i - 1].1.details.number == listed[i].1.details.number { panic("the index is unique") }
-  }
-
-  Volume(@first_page_with(lowest), listed)
-}
-
-// Whether `volume` has the first page and just the issues of a volume that's saved.
-pub spec fn State.is_saved_as(self, volume: Volume) -> Bool {
-  lowest = volume.issues.first()?.saved else return false
-  volume.first_page == (@first_pages.row(lowest.details.volume) else lowest.old_first_page)
-    and (every it in volume.issues { @issues.row(it.id) == it.saved })
-    and every id: Text {
-      if @issues.row(id) is some(saved) and saved.details.volume == lowest.details.volume {
-        any it in volume.issues { it.id == id }
-      }
-    }
-}
-
-fn State.issues_in(self, volume: Int) -> List<(Text, Issue)> {
-  claim @lists_volume(result, volume)
-  claim every (_, saved) in result { saved.details.volume == volume }
-  claim every i in 0..result.size {
-    every j in 0..i { result[j].1.details.number <= result[i].1.details.number }
-  }
-
-  @issues.all_by(it => it.number).under(volume).to_list()
-}
-
-// Whether `listed` has only saved issues, and all of that volume's.
-pub spec fn State.lists_volume(self, listed: [(Text, Issue)], volume: Int) -> Bool {
-  (every (id, saved) in listed { @issues.row(id) == saved }) and every id: Text {
-    if @issues.row(id) is some(saved) and saved.details.volume == volume { listed.has((id, saved)) }
-  }
-}
-
-fn State.find_issue(self, id: Str) -> Issue {
-  @issues.get(id) else fail calls.not_found("There's no such issue. It may have been deleted.")
-}
-
 // ## Managing
 
 pub fn may_manage(rank: Int) -> Bool { rank >= Role.managing_editor.rank }

@@ -1,6 +1,9 @@
-// What the server saves, and the rules that every change has to follow. access.stet says who may
-// see and do what.
-part access
+// What the server saves, and the list of rules that every change has to follow.
+part access  // who may see and do what
+part state/changes
+part state/first_pages
+part state/lookups
+part state/specs
 part proofs/state
 
 import calls
@@ -200,7 +203,7 @@ pub State is saved_state.Stored {
       proved require if before.is_valid() { after.is_valid() }
     }
 
-    // A volume gets no gap between its issues, as `volumes_keep_running_on` shows. Older releases
+    // A volume gets no gap between its issues, as `volumes_keep_running_on` shows. An older build
     // may have saved one, so these are about the change, and aren't invariants.
     if not tx.skips_proof {
       proved require first_releases_follow_on(before, after)
@@ -253,235 +256,6 @@ fn State.holds(self, listed: Removal) -> Bool {
   @issues.get(listed.issue_id) is some(saved) and saved.articles.has(listed.article)
 }
 
-// People who are invited, or who have left, have names too.
-pub fn State.is_name_of_another(self, user_id: Str, name: Str) -> Bool {
-  claim result == any id: Text {
-    id != user_id
-      and @names.row(id) is some(other)
-      and unicode.name_key(other) == unicode.name_key(name)
-  }
-
-  wanted = unicode.name_key(name)
-  @names.all()
-    .keys()
-    .any(
-      id => id != user_id and @names.get(id) is some(other) and unicode.name_key(other) == wanted
-    )
-}
-
 fn State.issues_with(self, article_id: Str) -> Int {
   @issues.all().values().count(it => it.has(article_id))
-}
-
-// Whether no page of a volume is released in two issues.
-pub spec fn State.is_valid(self) -> Bool {
-  every id: Text {
-    if @issues.row(id) is some(saved) { @has_room_for(id, saved) }
-  }
-}
-
-pub spec fn State.has_room_for(self, id: Str, changed: Issue) -> Bool {
-  every other_id: Text {
-    if other_id != id
-        and @issues.row(other_id) is some(other)
-        and other.details.volume == changed.details.volume {
-      issue.are_apart(other, changed)
-    }
-  }
-}
-
-// Returns another issue of the same volume that has released any of the same pages.
-fn State.issue_overlapping(self, id: Str, changed: Issue) -> Issue? {
-  claim (result is none) == @has_room_for(id, changed)
-  claim if result is some(other) { not issue.are_apart(other, changed) }
-
-  if not changed.has_release() { return none }
-  in_volume = @issues.all_with_key(it => it.volume, changed.details.volume).to_list()
-  in_volume.first_where(
-    ((other_id, other)) => other_id != id and other.shares_released_pages(changed)
-  )?.1
-}
-
-// ## A volume's first page
-
-// Returns none if the volume has no issues.
-fn State.first_page(self, volume: Int) -> FirstPage? {
-  @lowest_issue(volume).map(((_, lowest)) => @first_page_with(lowest))
-}
-
-// An older build saved no row for a volume, so there its lowest issue has the page, until
-// `keep_first_page` is called.
-fn State.first_page_with(self, lowest: Issue) -> FirstPage {
-  claim result == (@first_pages.row(lowest.details.volume) else lowest.old_first_page)
-
-  @first_pages.get(lowest.details.volume)
-    else lowest.old_first_page
-    else panic("a volume's first issue gives its first page")
-}
-
-fn State.lowest_issue(self, volume: Int) -> (Text, Issue)? {
-  @issues.all_by(it => it.number).under(volume).limit(1).to_list().pop()
-}
-
-// Call this before a volume's lowest issue can become another.
-pub fn State.keep_first_page(edit self, volume: Int) {
-  if @first_page(volume) is some(page) { @first_pages.put(volume, page) }
-}
-
-pub fn State.set_first_page(edit self, volume: Int, page: FirstPage) {
-  @first_pages.put(volume, page)
-}
-
-// Whether it stayed, or else the lowest issue has no release and has a new line in its history.
-fn keeps_first_page(before: State, after: State, volume: Int) -> Bool {
-  was = before.first_page(volume) else return true
-  (id, lowest) = after.lowest_issue(volume) else return true
-  after.first_page(volume) == was
-    or (not lowest.has_release() and after.events.count_under(id) > before.events.count_under(id))
-}
-
-// ## The order of a volume
-
-// Whether every lower-numbered issue of the volume is fully released, and this one starts on the
-// page after their last.
-pub spec fn State.is_turn_of(self, details: IssueDetails, first_page: Int) -> Bool {
-  (every id: Text {
-    if @issues.row(id) is some(lower) and lower.details.precedes(details) {
-      lower.is_complete() and lower.last_released_page() < first_page
-    }
-  })
-    and (if any id: Text {
-      @issues.row(id) is some(lower) and lower.details.precedes(details)
-    } {
-      any id: Text {
-        @issues.row(id) is some(lower)
-          and lower.details.precedes(details)
-          and lower.has_release()
-          and lower.last_released_page() + 1 == first_page
-      }
-    })
-}
-
-// Whether a higher-numbered issue of the volume has a release.
-pub spec fn State.is_closed(self, details: IssueDetails) -> Bool {
-  any id: Text {
-    @issues.row(id) is some(higher) and details.precedes(higher.details) and higher.has_release()
-  }
-}
-
-spec fn first_releases_follow_on(before: State, after: State) -> Bool {
-  every id: Text {
-    if after.issues.row(id) is some(now)
-        and now.has_release()
-        and not (before.issues.row(id) is some(was) and was.has_release()) {
-      after.is_turn_of(now.details, now.released[0].first)
-    }
-  }
-}
-
-// Whether each issue that has a closed number already had it, and has no more articles than it did.
-spec fn closed_numbers_stay_closed(before: State, after: State) -> Bool {
-  every id: Text {
-    if after.issues.row(id) is some(now) and before.is_closed(now.details) {
-      before.issues.row(id) is some(was)
-        and was.details.volume == now.details.volume
-        and was.details.number == now.details.number
-        and now.articles.size <= was.articles.size
-    }
-  }
-}
-
-// ## For the exports' claims
-
-pub spec fn State.saved_issue(self, id: Str) -> Issue? { @issues.row(id) }
-
-pub spec fn State.saved_removal(self, article_id: Str) -> Removal? { @removals.row(article_id) }
-
-pub spec fn State.changed_only_removal(self, before: State, article_id: Str) -> Bool {
-  every other: Text {
-    other == article_id or @removals.row(other) == before.removals.row(other)
-  }
-}
-
-pub spec fn State.changed_only_issue(self, before: State, id: Str) -> Bool {
-  every other: Text {
-    other == id or @issues.row(other) == before.issues.row(other)
-  }
-}
-
-// Whether the issue has the same details as `before`, and has released no more pages.
-pub spec fn State.changed_only_articles(self, before: State, id: Str) -> Bool {
-  @issues.row(id)?.details == before.issues.row(id)?.details
-    and @issues.row(id)?.released == before.issues.row(id)?.released
-}
-
-pub spec fn State.has_more_history_than(self, before: State, id: Text) -> Bool {
-  @events.count_in(:under(id)) > before.events.count_in(:under(id))
-}
-
-pub spec fn State.has_first_pages_of(self, before: State) -> Bool {
-  (every volume: Int { @first_pages.row(volume) == before.first_pages.row(volume) })
-    and every id: Text {
-      @issues.row(id)?.old_first_page == before.issues.row(id)?.old_first_page
-    }
-}
-
-// ## Changing rows
-// Each of these takes the line that the history will have.
-
-pub fn State.add_issue(edit self, edit tx: Tx, take added: Issue, summary: Str) -> Text {
-  id = tx.new_id()
-  if @issue_overlapping(id, added) is not none
-      or (added.released.first() is some(opening)
-        and not volumes.can_join_at(
-          added.details,
-          opening.first,
-          @issues_in(added.details.volume),
-        )) {
-    panic("only the sample's issues start out with released pages, and those run on")
-  }
-
-  @issues.insert(id, added)
-  @record(edit tx, id, summary)
-  id
-}
-
-pub fn State.save_issue(edit self, edit tx: Tx, id: Str, take changed: Issue, summary: Str) {
-  @issues.put(id, changed)
-  @record(edit tx, id, summary)
-}
-
-pub fn State.remove_issue(edit self, edit tx: Tx, id: Str, summary: Str) {
-  @issues.remove(id)
-  drop_list(edit @removals, id)
-  @record(edit tx, id, summary)
-}
-
-fn State.record(edit self, edit tx: Tx, issue_id: Str, summary: Str) {
-  @events.insert((issue_id, tx.new_id()), Event { at: tx.now, user_id: tx.user_id, summary })
-}
-
-// ## The lists of removed articles
-// These go with a change to the issue, which has the history's line.
-
-pub fn State.list_removal(edit self, removal: Removal) {
-  @removals.insert(removal.article.id, removal)
-}
-
-pub fn State.unlist_removal(edit self, article_id: Str) { @removals.remove(article_id) }
-
-fn drop_list(edit removals: Removals, issue_id: Str) {
-  claim every id: Text {
-    removals.row(id)
-      == (if (old removals).row(id)?.issue_id == issue_id { none } else { (old removals).row(id) })
-  }
-
-  dropped = removals.all_with_key(it => it.issue, issue_id).keys()
-  for done, key in dropped {
-    invariant every id: Text {
-      removals.row(id) == (if dropped[..done].has(id) { none } else { (old removals).row(id) })
-    }
-
-    removals.remove(key)
-  }
 }
