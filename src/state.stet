@@ -3,6 +3,7 @@ part access  // who may see and do what
 part state/changes
 part state/first_pages
 part state/lookups
+part state/rules
 part state/specs
 part proofs/state
 
@@ -78,139 +79,83 @@ pub State is saved_state.Stored {
   staff_role = Role.managing_editor.rank  // The lowest rank for an export that takes `Staff`.
 
   // This runs after every change, whichever mutation made it. If a rule is broken, nothing is
-  // saved.
+  // saved. state/rules.stet has the test for each, in the same order.
   fn rules(before: State, after: State, edit tx: Tx) {
-    State { names, issues, events, first_pages, removals } = after
-    is_managing = tx.role >= Role.managing_editor.rank
+    // A new table won't compile until it's listed here, so that its rules aren't forgotten.
+    State { names: _, issues: _, events: _, first_pages: _, removals: _ } = after
 
-    only_own_name = names.all_changes(before.names, (member_id, _, _) => member_id == tx.user_id)
+    // ## Checked on every change, and proved of every mutation
+
     kept_names = tx.keeps_rule(
       "only a managing editor can set someone else's name",
-      only_own_name or is_managing,
+      may_set_names(before, after, tx),
     )
     proved require kept_names
 
-    // Older builds let two people have one name, so this is about the names that change.
-    are_distinct = names.all_changes(before.names, (member_id, was, now) => {
-      name = now else return true
-      was == name or not after.is_name_of_another(member_id, name)
-    })
-
-    kept_distinct = tx.keeps_rule("nobody is given another account's name", are_distinct)
+    kept_distinct =
+      tx.keeps_rule("nobody is given another account's name", new_names_are_free(before, after))
     proved require kept_distinct
-
-    only_reports = issues.all_changes(before.issues, (_, was, now) => {
-      was is some(earlier)
-        and now is some(later)
-        and differs_only_in_reports(earlier, later, tx.user_id)
-        and tx.role >= Role.production_editor.rank
-    })
 
     kept_roles = tx.keeps_rule(
       "a production editor only reports, and a viewer changes nothing",
-      is_managing
-        or (only_reports
-          and first_pages.all_changes(before.first_pages, (_, _, _) => false)
-          and removals.all_changes(before.removals, (_, _, _) => false)),
+      stays_within_role(before, after, tx),
     )
     proved require kept_roles
 
-    // Issue's own claims don't stop a whole row from being replaced or removed.
-    stays_released = issues.all_changes(before.issues, (_, was, now) => {
-      earlier = was else return true
-      if now is some(later) {
-        issue.keeps_released(earlier, later)
-      } else {
-        earlier.released.is_empty()
-      }
-    })
-
-    kept_released =
-      tx.keeps_rule("a released article keeps its ID, place, length and pages", stays_released)
+    kept_released = tx.keeps_rule(
+      "a released article keeps its ID, place, length and pages",
+      released_articles_stay(before, after),
+    )
     proved require kept_released
-
-    // An article that's new to an issue is compared with itself in the issue that it came from.
-    revisions_rise = issues.all_changes(before.issues, (_, was, now) => {
-      later = now else return true
-      revisions_follow(was, later.articles)
-        and issues.all_changes(
-          before.issues,
-          (_, source, _) => revisions_follow(source, arrivals(was, later)),
-        )
-    })
 
     kept_revisions = tx.keeps_rule(
       "a count's revision never falls, and rises when the count changes",
-      revisions_rise,
+      revisions_rise(before, after),
     )
     proved require kept_revisions
 
-    // So an article that's put back has just the details, report and revision that it left with.
-    returns_unchanged = removals.all_changes(before.removals, (id, was, now) => match (was, now) {
-      (none, some(listed)) =>
-        listed.article.id == id and before.holds(listed) and not after.holds(listed)
-      (some(listed), none) => after.holds(listed) or not issues.has(listed.issue_id)
-      else => was == now
-    })
-
-    kept_removals =
-      tx.keeps_rule("a removed article is kept, and put back, as it was", returns_unchanged)
+    kept_removals = tx.keeps_rule(
+      "a removed article is kept, and put back, as it was",
+      removed_articles_stay(before, after),
+    )
     proved require kept_removals
 
-    is_recorded = issues.all_changes(
-      before.issues,
-      (id, _, _) => events.count_under(id) > before.events.count_under(id),
-    )
-    kept_record = tx.keeps_rule("every change to an issue is in its history", is_recorded)
+    kept_record =
+      tx.keeps_rule("every change to an issue is in its history", is_recorded(before, after))
     proved require kept_record
 
-    is_honest = events.all_old_rows(before.events, _ => false)
-      and events.all_new_values(before.events, event => event.user_id, id => id == tx.user_id)
-    kept_history = tx.keeps_rule("the history is only added to, in one's own name", is_honest)
+    kept_history = tx.keeps_rule(
+      "the history is only added to, in one's own name",
+      history_is_honest(before, after, tx),
+    )
     proved require kept_history
 
-    // These three are checked on every change, and aren't proved.
-    is_in_one_issue = issues.all_changes(before.issues, (_, was, now) => {
-      later = now else return true
-      arrivals(was, later).all(arrived => after.issues_with(arrived.id) == 1)
-    })
+    // ## Checked on every change, and not proved
 
-    tx.guard_rule("no article is in two issues", is_in_one_issue)
-
-    has_left_list = issues.all_changes(before.issues, (_, was, now) => {
-      later = now else return true
-      arrivals(was, later).all(arrived => not removals.has(arrived.id))
-    })
-
-    tx.guard_rule("no article joins an issue while it's listed as removed", has_left_list)
-
-    is_kept_in_table = first_pages.all_changes(
-      before.first_pages,
-      (volume, _, _) => keeps_first_page(before, after, volume),
+    tx.guard_rule("no article is in two issues", arrivals_are_in_one_issue(before, after))
+    tx.guard_rule(
+      "no article joins an issue while it's listed as removed",
+      arrivals_are_unlisted(before, after),
     )
-    is_kept_by_issues = issues.all_changes(before.issues, (_, was, now) => {
-      touched = [was?.details.volume, now?.details.volume].filter_map(volume => volume)
-      was?.details == now?.details or touched.all(volume => keeps_first_page(before, after, volume))
-    })
-
     tx.guard_rule(
       "a volume's first page only changes by an edit of its lowest issue",
-      is_kept_in_table and is_kept_by_issues,
+      first_pages_only_change_by_edit(before, after),
     )
 
-    // No page of a volume is released in two issues. `invariants` has the guard for this one.
-    if not tx.skips_proof {
-      proved require if before.is_valid() { after.is_valid() }
-    }
+    // ## Proved of every mutation, from the definitions in state/specs.stet
 
-    // A volume gets no gap between its issues, as `volumes_keep_running_on` shows. An older build
-    // may have saved one, so these are about the change, and aren't invariants.
     if not tx.skips_proof {
+      // No page of a volume is released in two issues. `invariants` checks this one too.
+      proved require if before.is_valid() { after.is_valid() }
+
+      // A volume gets no gap between its issues, as `volumes_keep_running_on` shows. An older build
+      // may have saved one, so these are about the change, and aren't invariants.
       proved require first_releases_follow_on(before, after)
       proved require closed_numbers_stay_closed(before, after)
     }
   }
 
+  // This also runs at a start, on the rows that another build saved.
   fn invariants(before: State, after: State, edit checks: saved_state.Checks) {
     are_apart = after.issues.all_changes(before.issues, (id, _, now) => {
       changed = now else return true
@@ -219,43 +164,4 @@ pub State is saved_state.Stored {
 
     checks.guard_rule("no page of a volume is released in two issues", are_apart)
   }
-}
-
-// Whether all that has changed is the reports on articles that no other editor has.
-fn differs_only_in_reports(before: Issue, after: Issue, editor_id: Str) -> Bool {
-  after.details == before.details
-    and after.released == before.released
-    and after.articles.size == before.articles.size
-    and every i in 0..before.articles.size {
-      is_same_or_reported(before.articles[i], after.articles[i], editor_id)
-    }
-}
-
-fn is_same_or_reported(before: Article, after: Article, editor_id: Str) -> Bool {
-  if before.details.editor_id is some(owner) and owner != editor_id { return after == before }
-  after.id == before.id and after.details == before.details
-}
-
-fn revisions_follow(was: Issue?, articles: [Article]) -> Bool {
-  earlier = was else return true
-  articles.all(now => {
-    earlier.articles.all(it => it.id != now.id or now.revision_follows(it))
-  })
-}
-
-fn arrivals(was: Issue?, now: Issue) -> List<Article> {
-  claim every it in result {
-    now.articles.has(it) and not (was is some(earlier) and earlier.has(it.id))
-  }
-
-  now.articles.filter(it => not (was is some(earlier) and earlier.has(it.id)))
-}
-
-// Whether the article is in the issue that it's listed under, just as it's listed.
-fn State.holds(self, listed: Removal) -> Bool {
-  @issues.get(listed.issue_id) is some(saved) and saved.articles.has(listed.article)
-}
-
-fn State.issues_with(self, article_id: Str) -> Int {
-  @issues.all().values().count(it => it.has(article_id))
 }

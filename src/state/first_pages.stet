@@ -28,11 +28,3 @@ pub fn State.keep_first_page(edit self, volume: Int) {
 pub fn State.set_first_page(edit self, volume: Int, page: FirstPage) {
   @first_pages.put(volume, page)
 }
-
-// Whether it stayed, or else the lowest issue has no release and has a new line in its history.
-fn keeps_first_page(before: State, after: State, volume: Int) -> Bool {
-  was = before.first_page(volume) else return true
-  (id, lowest) = after.lowest_issue(volume) else return true
-  after.first_page(volume) == was
-    or (not lowest.has_release() and after.events.count_under(id) > before.events.count_under(id))
-}
