@@ -36,7 +36,7 @@ pub fn State.all_volumes(self, _user: User) -> List<Volume> {
 pub fn State.volume(self, _user: User, number: Int) -> Volume {
   claim if succeeds { @is_saved_as(result) }
 
-  if @first_page(number) is none { fail calls.not_found("That volume has no issues.") }
+  if @lowest_issue(number) is none { fail calls.not_found("That volume has no issues.") }
   @lay_out(number)
 }
 
@@ -62,7 +62,9 @@ pub fn State.issue_in_the_way(self, _user: User, id: Str, changed: Issue) -> Iss
 }
 
 // Returns none if the volume has no issues.
-pub fn State.first_page_of(self, _user: User, volume: Int) -> FirstPage? { @first_page(volume) }
+pub fn State.first_page(self, _user: User, volume: Int) -> FirstPage? {
+  @lowest_issue(volume).map(((_, lowest)) => @saved_or_old_first_page(lowest))
+}
 
 pub fn State.check_is_open(self, _user: User, details: IssueDetails) {
   claim fails == @is_closed(details)

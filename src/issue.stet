@@ -17,7 +17,7 @@ pub type Issue {
   pub readonly articles: List<Article> = [],
   pub readonly released: List<Span> = [],
 
-  // What an older build had as its first page. See `State.first_page_with`.
+  // What an older build had as its first page. See state/first_pages.stet.
   pub readonly old_first_page: FirstPage? = none,
 }
   // Page numbers run without gaps or overlaps.

@@ -40,13 +40,10 @@ export mutation add(
 ) -> Text {
   state.check_manages(tx)
   check_number_is_free(db, user, details)
-  settle_first_page(edit db, user, details.volume, first_page.map(now => NewFirstPage {
-    was: none,
-    now,
-  }))
-
+  typed = first_page.map(now => NewFirstPage { was: none, now })
+  volume_start = first_page_to_save(db, user, details.volume, typed)
   start = if first_page is some(page) { ", starting at page {page}" } else { "" }
-  db.add_issue(edit tx, Issue(details), "set up the issue{start}")
+  db.add_issue(edit tx, Issue(details), volume_start, "set up the issue{start}")
 }
 
 // A volume's first page as someone saw it, and as they typed it. It `was` none if the volume had no
@@ -73,16 +70,16 @@ export mutation update(
     check_is_lowest(db, user, id, details)
   }
 
-  keeps_first_page = first_page is none or first_page?.now == db.first_page_of(user, details.volume)
-  if details == saved.details and keeps_first_page { return details }
+  is_same_page = first_page is none or first_page?.now == db.first_page(user, details.volume)
+  if details == saved.details and is_same_page { return details }
 
   if details.name() != saved.details.name() { check_number_is_free(db, user, details) }
-  db.keep_first_page(saved.details.volume)
   saved.describe(details)
-  settle_first_page(edit db, user, details.volume, first_page)
+  volume_start = first_page_to_save(db, user, details.volume, first_page)
   start = if first_page is some(typed) { ", from page {typed.now}" } else { "" }
   press = if details.press_date is some(day) { "press date {day}" } else { "no press date" }
-  db.save_issue(edit tx, id, saved, "made this {details.name()}{start}, with {press}")
+  summary = "made this {details.name()}{start}, with {press}"
+  db.save_details(edit tx, id, saved, volume_start, summary)
   details
 }
 
@@ -95,17 +92,15 @@ fn check_is_lowest(db: State, user: User, id: Str, details: IssueDetails) {
   }
 }
 
-// Saves the first page of a volume that an issue is about to be saved in.
-fn settle_first_page(edit db: State, user: User, volume: Int, typed: NewFirstPage?) {
-  current = db.first_page_of(user, volume)
+// Returns the page that was typed for a volume, or else the one that it has.
+fn first_page_to_save(db: State, user: User, volume: Int, typed: NewFirstPage?) -> FirstPage {
+  current = db.first_page(user, volume)
   if typed is some(page) and current is some(other) and page.was != other {
     fail calls.invalid("Vol. {volume} starts on page {other} now, so nothing was saved.")
       .with_code("first_page_changed")
   }
 
-  page =
-    typed?.now else current else fail calls.invalid("Enter the page that Vol. {volume} starts on.")
-  db.set_first_page(volume, page)
+  typed?.now else current else fail calls.invalid("Enter the page that Vol. {volume} starts on.")
 }
 
 // Only an empty issue can go, so an out-of-date screen can't delete anyone's work.
@@ -134,7 +129,6 @@ export mutation delete(edit db: State, edit tx: Tx, id: Text, seen: Seen<IssueDe
   }
 
   seen.check_unchanged(saved.details)
-  db.keep_first_page(saved.details.volume)
   db.remove_issue(edit tx, id, "deleted {saved.details.name()}")
 }
 

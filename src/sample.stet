@@ -35,7 +35,6 @@ export mutation load(user: User, edit db: State, edit tx: Tx) {
     fail calls.invalid("The sample can only be loaded while there are no issues.")
   }
 
-  db.set_first_page(volume, start_page)
   add_issue(edit db, edit tx, number: 2, days_to_press: -18, released: 4)
   add_issue(edit db, edit tx, number: 3, days_to_press: 10, released: 2)
   add_issue(edit db, edit tx, number: 4, days_to_press: 38, released: 0)
@@ -55,7 +54,7 @@ fn add_issue(edit db: State, edit tx: Tx, number: Serial, days_to_press: Int, re
   }
 
   _ = added.release(first_page, added.releasable(first_page)[..released])
-  _ = db.add_issue(edit tx, added, "loaded this sample issue")
+  _ = db.add_issue(edit tx, added, start_page, "loaded this sample issue")
 }
 
 fn production_editors(tx: Tx) -> List<Text> {

@@ -315,14 +315,19 @@ test "a volume's first page only changes by a managing editor's edit of its lowe
   expect broken_by_manager(it => it.first_pages.put(58, 101)) is none
   expect broken_by_manager(it => it.first_pages.put(58, 7)) == rule
 
-  // Deleting No. 3 would make No. 4's old page the volume's, unless that's kept first.
+  // Deleting No. 3 would make No. 4's old page the volume's, but `remove_issue` keeps it.
   var before = State {}, tx = saved_state.fake_tx("mo", Moment.epoch(), Role.managing_editor.rank)
   before.issues.put("3", issue_of(""))
   before.issues.put("4", issue_of("", number: 4, first_page: 150))
   var after = copy before
   is_kept = each(false, true)
-  if is_kept { after.keep_first_page(58) }
-  after.remove_issue(edit tx, "3", "deleted it")
+  if is_kept {
+    after.remove_issue(edit tx, "3", "deleted it")
+  } else {
+    after.issues.remove("3")
+    after.record(edit tx, "3", "deleted it")
+  }
+
   saved_state.run_rules(before, after, edit tx)
   expect tx.broken_rule.map(it => "{it}") == (if is_kept { none } else { some(rule) })
 }

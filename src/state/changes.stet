@@ -4,7 +4,14 @@ part of state
 // ## Issues
 // Each of these takes the line that the history will have.
 
-pub fn State.add_issue(edit self, edit tx: Tx, take added: Issue, summary: Str) -> Text {
+// `first_page` is that of the volume that it joins.
+pub fn State.add_issue(
+  edit self,
+  edit tx: Tx,
+  take added: Issue,
+  first_page: FirstPage,
+  summary: Str,
+) -> Text {
   id = tx.new_id()
   if @issue_overlapping(id, added) is not none
       or (added.released.first() is some(opening)
@@ -16,17 +23,34 @@ pub fn State.add_issue(edit self, edit tx: Tx, take added: Issue, summary: Str) 
     panic("only the sample's issues start out with released pages, and those run on")
   }
 
+  @first_pages.put(added.details.volume, first_page)
   @issues.insert(id, added)
   @record(edit tx, id, summary)
   id
 }
 
+// For a change to its articles or its released pages.
 pub fn State.save_issue(edit self, edit tx: Tx, id: Str, take changed: Issue, summary: Str) {
   @issues.put(id, changed)
   @record(edit tx, id, summary)
 }
 
+// For a change to its details. `first_page` is that of the volume that it's now in.
+pub fn State.save_details(
+  edit self,
+  edit tx: Tx,
+  id: Str,
+  take changed: Issue,
+  first_page: FirstPage,
+  summary: Str,
+) {
+  @adopt_old_first_page(id)
+  @first_pages.put(changed.details.volume, first_page)
+  @save_issue(edit tx, id, changed, summary)
+}
+
 pub fn State.remove_issue(edit self, edit tx: Tx, id: Str, summary: Str) {
+  @adopt_old_first_page(id)
   @issues.remove(id)
   drop_list(edit @removals, id)
   @record(edit tx, id, summary)

@@ -1,14 +1,11 @@
-// A volume's first page.
+// Where a volume's first page is saved.
+//
+// It's the volume's row in `first_pages`. An older build had no such rows, so a volume that it
+// saved starts on its lowest issue's `old_first_page`, until that's copied to a row. An export
+// needn't know which: it reads `State.first_page`, and the functions in changes.stet keep the row.
 part of state
 
-// Returns none if the volume has no issues.
-fn State.first_page(self, volume: Int) -> FirstPage? {
-  @lowest_issue(volume).map(((_, lowest)) => @first_page_with(lowest))
-}
-
-// An older build saved no row for a volume, so there its lowest issue has the page, until
-// `keep_first_page` is called.
-fn State.first_page_with(self, lowest: Issue) -> FirstPage {
+fn State.saved_or_old_first_page(self, lowest: Issue) -> FirstPage {
   claim result == (@first_pages.row(lowest.details.volume) else lowest.old_first_page)
 
   @first_pages.get(lowest.details.volume)
@@ -16,15 +13,12 @@ fn State.first_page_with(self, lowest: Issue) -> FirstPage {
     else panic("a volume's first issue gives its first page")
 }
 
-fn State.lowest_issue(self, volume: Int) -> (Text, Issue)? {
-  @issues.all_by(it => it.number).under(volume).limit(1).to_list().pop()
-}
-
-// Call this before a volume's lowest issue can become another.
-pub fn State.keep_first_page(edit self, volume: Int) {
-  if @first_page(volume) is some(page) { @first_pages.put(volume, page) }
-}
-
-pub fn State.set_first_page(edit self, volume: Int, page: FirstPage) {
-  @first_pages.put(volume, page)
+// Gives an issue's volume its row, before that issue is renumbered or deleted. Otherwise another
+// issue could become the lowest, and the volume would start on that one's old page.
+fn State.adopt_old_first_page(edit self, issue_id: Str) {
+  volume = @issues.get(issue_id)?.details.volume else return
+  if @first_pages.has(volume) { return }
+  if @lowest_issue(volume) is some((_, lowest)) {
+    @first_pages.put(volume, @saved_or_old_first_page(lowest))
+  }
 }

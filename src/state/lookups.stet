@@ -16,6 +16,10 @@ fn State.issues_in(self, volume: Int) -> List<(Text, Issue)> {
   @issues.all_by(it => it.number).under(volume).to_list()
 }
 
+fn State.lowest_issue(self, volume: Int) -> (Text, Issue)? {
+  @issues.all_by(it => it.number).under(volume).limit(1).to_list().pop()
+}
+
 // Only for a volume that has issues.
 fn State.lay_out(self, number: Int) -> Volume {
   claim @is_saved_as(result) and result.issues[0].saved.details.volume == number
@@ -28,7 +32,7 @@ fn State.lay_out(self, number: Int) -> Volume {
     if listed[i - 1].1.details.number == listed[i].1.details.number { panic("the index is unique") }
   }
 
-  Volume(@first_page_with(lowest), listed)
+  Volume(@saved_or_old_first_page(lowest), listed)
 }
 
 // Returns another issue of the same volume that has released any of the same pages.

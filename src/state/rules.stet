@@ -156,8 +156,8 @@ fn first_pages_only_change_by_edit(before: State, after: State) -> Bool {
 // Whether a volume's first page stayed, or else its lowest issue has no release and has a new line
 // in its history.
 fn is_same_or_edited(before: State, after: State, volume: Int) -> Bool {
-  was = before.first_page(volume) else return true
+  (_, was_lowest) = before.lowest_issue(volume) else return true
   (id, lowest) = after.lowest_issue(volume) else return true
-  after.first_page(volume) == was
+  after.saved_or_old_first_page(lowest) == before.saved_or_old_first_page(was_lowest)
     or (not lowest.has_release() and after.events.count_under(id) > before.events.count_under(id))
 }
