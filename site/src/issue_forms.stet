@@ -44,6 +44,39 @@ pub view NewIssueDialog(listed: [ListedIssue], on.close) {
   </AlertDialog>
 }
 
+// Returns none unless this is its volume's lowest issue.
+fn volume_first_page(issue: Board) -> FirstPage? {
+  if issue.is_lowest { FirstPage.of(issue.first_page) } else { none }
+}
+
+// The "First page" field of an issue that's being edited. It starts out with `shown`, and what's
+// typed takes the place of `replaces`, which is none for a new volume.
+data FirstPageField { shown: Size, replaces: FirstPage? }
+
+// Returns none if the issue follows on from a lower number. `seen` is what `volume_first_page` gave
+// when the form opened, so that a new lowest issue doesn't take the field away.
+fn first_page_field(
+  issue: Board,
+  draft: Draft<IssueDetails>,
+  listed: List<ListedIssue>?,
+  seen: FirstPage?,
+) -> FirstPageField? {
+  current = volume_first_page(issue)
+  shown: Size = current else seen else issue.first_page
+  if listed is some(all) and starts_volume(draft, all) {
+    return FirstPageField { shown, replaces: none }
+  }
+
+  if draft.volume.value() != issue.details.volume { return none }
+  FirstPageField { shown, replaces: try (seen else current) }
+}
+
+// A first page that's left alone isn't sent, so a shift can't stop the rest from being saved.
+fn FirstPageField.to_send(self, typed: FirstPage) -> NewFirstPage? {
+  if @replaces is not none and typed == @shown { return none }
+  NewFirstPage { was: @replaces, now: typed }
+}
+
 pub view EditIssueDialog(issue: Board, on.close) {
   var draft = Draft.of(issue.details)
   live decision = calls.deciding_on(issue.details)
@@ -51,21 +84,14 @@ pub view EditIssueDialog(issue: Board, on.close) {
   // A release that comes while the form is open doesn't lock it, so that typing can be taken back.
   var is_locked = issue.entries.any(entry => entry.standing is :released)
 
-  // Nor does a new lowest issue take the first page's field away.
   var seen_first_page = volume_first_page(issue)
-  live shown_page: Size = volume_first_page(issue) else @seen_first_page else issue.first_page
   live listed = Server.issues.list()
-  live is_new_volume = @listed is some(listed) and starts_volume(@draft, listed)
-  live has_first_page = @draft.volume.value() == issue.details.volume
-    and (issue.is_lowest or @seen_first_page is not none)
+  live page_field = first_page_field(issue, @draft, @listed, @seen_first_page)
 
   action save(change: Edit<IssueDetails>, first_page: FirstPage?) {
     skip if running
 
-    // A first page that's left alone isn't sent, so a shift can't stop the rest from being saved.
-    was = if @is_new_volume { none } else { @seen_first_page else volume_first_page(issue) }
-    is_typed = @is_new_volume or first_page != @shown_page
-    typed = if is_typed { first_page.map(now => NewFirstPage { was, now }) } else { none }
+    typed = if first_page is some(page) { @page_field?.to_send(page) } else { none }
     await Server.issues.update(issue.id, change, typed) catch error {
       // They've now been told of anyone else's first page, and may save over it.
       if error.code == "first_page_changed" { @seen_first_page = volume_first_page(issue) }
@@ -95,12 +121,12 @@ pub view EditIssueDialog(issue: Board, on.close) {
       <IssueFields details={edit @draft} is_locked={@is_locked}>
         if @is_locked {
           <Field label="First page" value={issue.first_page} disabled/>
-        } else if @is_new_volume or @has_first_page {
+        } else if @page_field is some(field) {
           <Field
             label="First page"
             name="first_page"
             inputmode="numeric"
-            value={@shown_page}
+            value={field.shown}
             required
           />
         } else {
@@ -115,10 +141,6 @@ pub view EditIssueDialog(issue: Board, on.close) {
       <FormButtons label="Save" on.cancel={on.close()}/>
     </form>
   </AlertDialog>
-}
-
-fn volume_first_page(issue: Board) -> FirstPage? {
-  if issue.is_lowest { FirstPage.of(issue.first_page) } else { none }
 }
 
 view IssueFields(edit details: Draft<IssueDetails>, children: view(), is_locked: Bool = false) {
