@@ -104,7 +104,12 @@ fn edit_summary(db: State, was: ArticleDetails, now: ArticleDetails, is_released
 // What someone was looking at when they decided that an article should leave its issue.
 pub data ShownArticle { details: ArticleDetails, report: Report }
 
-// For a manuscript that has been withdrawn. It joins its issue's list of removed articles.
+pub fn as_shown(leaving: Article) -> ShownArticle {
+  ShownArticle { details: leaving.details, report: leaving.report }
+}
+
+// For a manuscript that has been withdrawn. It joins its issue's list of removed articles. The
+// article's own row asks for this, so `seen` always has an article, as `transfer`'s needn't.
 export mutation remove(
   edit db: State,
   edit tx: Tx,
@@ -134,7 +139,7 @@ export mutation remove(
   var saved = db.issue_to_manage(tx, issue_id)
   position = saved.position_of(id)
   removed = saved.remove(position)
-  check_as_shown(removed, seen)
+  seen.check_unchanged(as_shown(removed))
   follower_id = saved.articles.get(position)?.id
   db.list_removal(Removal { issue_id, article: removed, follower_id, stamp: tx.new_id() })
   db.save_issue(
@@ -171,6 +176,10 @@ export mutation put_back(user: User, edit db: State, edit tx: Tx, issue_id: Text
 
 // Moves an article to the end of another issue. `target_name` is what that was called when it was
 // chosen, which a page from an older build doesn't send.
+//
+// `seen` is optional because the dialog stays open while its article is out of the issue, and
+// decides on none meanwhile. If it only decided while there was an article, it would forget what
+// had been shown, and would move one that came back changed.
 export mutation transfer(
   user: User,
   edit db: State,
@@ -198,19 +207,22 @@ export mutation transfer(
       .with_code("target_renumbered")
   }
 
-  shown = seen.value else fail calls.invalid("There's nothing to move.")
-  move_between(user, edit db, edit tx, issue_id, id, Seen.of(shown), target_id)
+  if seen.value is none { fail calls.invalid("There's nothing to move.") }
+  moved = move_between(user, edit db, edit tx, issue_id, id, target_id)
+
+  // A refusal saves nothing. This one is last, since pressing again can't get past the others.
+  seen.check_unchanged(as_shown(moved))
 }
 
+// Returns the article that was moved. It's for the caller to check that it's as it was shown.
 pub fn move_between(
   user: User,
   edit db: State,
   edit tx: Tx,
   issue_id: Str,
   id: Str,
-  seen: Seen<ShownArticle>,
   target_id: Str,
-) {
+) -> Article {
   claim if succeeds {
     db.has_more_history_than(old db, issue_id) and db.has_more_history_than(old db, target_id)
   }
@@ -220,15 +232,11 @@ pub fn move_between(
 
   db.check_is_open(user, target.details)
   moved = source.remove(source.position_of(id))
-  check_as_shown(moved, seen)
   target.append(moved)
   summary = "moved {moved.details.code} from {source.details.name()} to {target.details.name()}"
   db.save_issue(edit tx, issue_id, source, summary)
   db.save_issue(edit tx, target_id, target, summary)
-}
-
-fn check_as_shown(leaving: Article, seen: Seen<ShownArticle>) {
-  seen.check_unchanged(ShownArticle { details: leaving.details, report: leaving.report })
+  moved
 }
 
 pub spec fn is_as_shown(db: State, issue_id: Str, id: Str, shown: ShownArticle) -> Bool {

@@ -33,6 +33,9 @@ pub data Freed { key id: Text, span: Span }
 // stop, unless that's at the same article.
 pub data MovePreview { blocker_id: Text, freed: List<Freed>, next_blocker_id: Text? }
 
+// The refusal of either move of a blocker, to the end or to the next issue.
+pub const preview_has_changed = "This preview has changed since you saw it, so nothing was moved."
+
 // The articles behind the blocker whose counts are firm are `waiting`, and some are `finished` too.
 pub data HoldUp { blocker: Entry, waiting: Int, finished: Int, if_moved: MovePreview }
 

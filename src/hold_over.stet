@@ -25,6 +25,8 @@ pub data HoldOverPreview {
 
 pub type HoldOver = possible(HoldOverPreview) | no_next_issue | only_article
 
+// `seen` is optional because the dialog stays open while there's no preview, and decides on none
+// meanwhile. Otherwise it would forget what had been shown, and could move the next blocker unseen.
 export mutation send(user: User, edit db: State, edit tx: Tx, seen: Seen<HoldOverPreview?>) {
   claim if succeeds {
     seen.value is some(sent) and is_still_right(old db, sent) and is_sent(old db, db, sent)
@@ -37,25 +39,30 @@ export mutation send(user: User, edit db: State, edit tx: Tx, seen: Seen<HoldOve
 
   state.check_manages(tx)
   shown = seen.value else fail calls.invalid("There's nothing to hold over.")
-  check_is_still_right(db, user, Seen.of(shown))
-  articles.move_between(
+  seen.check_unchanged(
+    current_preview(db, user, shown.issue_id),
+    message: board.preview_has_changed,
+  )
+  _ = articles.move_between(
     user,
     edit db,
     edit tx,
     shown.issue_id,
     shown.blocker_id,
-    Seen.of(shown.blocker),
     shown.target_id,
   )
 }
 
-fn check_is_still_right(db: State, user: User, seen: Seen<HoldOverPreview>) {
-  claim if succeeds { is_still_right(db, seen.value) }
+// Returns what holding over would now do in an issue's volume, and fails if it isn't offered.
+fn current_preview(db: State, user: User, issue_id: Str) -> HoldOverPreview {
+  claim if succeeds { is_still_right(db, result) }
+  claim if succeeds {
+    articles.is_as_shown(db, result.issue_id, result.blocker_id, result.blocker)
+  }
 
-  changed = "This preview has changed since you saw it, so nothing was moved."
-  (volume, _) = db.volume_of(user, seen.value.issue_id)
-  some(:possible(current)) = preview(volume) else fail calls.invalid(changed)
-  seen.check_unchanged(current, message: changed)
+  (volume, _) = db.volume_of(user, issue_id)
+  some(:possible(current)) = take preview(volume) else fail calls.invalid(board.preview_has_changed)
+  current
 }
 
 spec fn is_still_right(db: State, shown: HoldOverPreview) -> Bool {
@@ -120,7 +127,7 @@ fn outcome(volume: Volume, moved: Volume, at: Size, position: Size) -> HoldOverP
   HoldOverPreview {
     issue_id: source.id,
     blocker_id: blocker.id,
-    blocker: ShownArticle { details: blocker.details, report: blocker.report },
+    blocker: articles.as_shown(blocker),
     target_id: target.id,
     target_name: target.saved.details.name(),
     freed_here: freed_in(rest, before[at], after[at]),

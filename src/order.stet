@@ -34,6 +34,7 @@ export mutation move(edit db: State, edit tx: Tx, issue_id: Text, id: Text, befo
   db.save_issue(edit tx, issue_id, saved, "moved {code} from place {from + 1} to {to + 1}")
 }
 
+// `seen` is optional for the same reason as in `hold_over.send`, whose dialog this shares.
 export mutation move_blocker_to_end(
   user: User,
   edit db: State,
@@ -57,10 +58,7 @@ export mutation move_blocker_to_end(
   (volume, place) = db.volume_of(user, issue_id)
   preview = board.move_preview(volume.issues[place])
     else fail calls.invalid("Every count is firm now, so nothing needs to move.")
-  seen.check_unchanged(
-    preview,
-    message: "This preview has changed since you saw it, so nothing was moved.",
-  )
+  seen.check_unchanged(preview, message: board.preview_has_changed)
   if saved.articles.last()?.id == preview.blocker_id { return }
 
   code = copy saved.articles[saved.position_of(preview.blocker_id)].details.code

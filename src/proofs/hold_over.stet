@@ -16,7 +16,10 @@ spec fn previews(volume: Volume, shown: HoldOverPreview) -> Bool {
 spec fn names(volume: Volume, at: Size, position: Size, shown: HoldOverPreview) -> Bool {
   at + 1 < volume.issues.size
     and shown.issue_id == volume.issues[at].id
-    and shown.blocker_id == volume.issues[at].saved.articles.get(position)?.id
+    and volume.issues[at].saved.articles.get(position) is some(blocker)
+    and shown.blocker_id == blocker.id
+    and shown.blocker.details == blocker.details
+    and shown.blocker.report == blocker.report
     and shown.target_id == volume.issues[at + 1].id
 }
 
