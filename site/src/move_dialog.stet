@@ -14,7 +14,8 @@ pub view MoveDialog(issue: Board, outlook: Outlook?, on.close) {
   live hold_over = hold_over_preview(issue, outlook)
   live is_paired = @hold_over is not none
 
-  // These are here, and not in the forms, since a change can take a form away and bring it back.
+  // Someone else's change can take a form away, and another can bring it back for a new blocker.
+  // A form's own decision would start afresh then, and its first press would move that blocker.
   live moving = calls.deciding_on(issue.hold_up?.if_moved)
   live holding_over = calls.deciding_on(@hold_over)
 
@@ -23,7 +24,10 @@ pub view MoveDialog(issue: Board, outlook: Outlook?, on.close) {
     aria-label="Move preview"
     on.close={on.close()}
   >
-    // A decision lets a new button's first press through, so this one is never new.
+    // Don't remove this hidden button. After a change, `deciding_on` stops the next press of each
+    // button that the dialog has had, going by its label, but lets a new one through. So without
+    // this, a "Hold it over" that appeared in the open dialog would act on its first press, even
+    // though the blocker was no longer the one that the dialog was opened for.
     if issue.may_manage and not @is_paired { <button hidden>"Hold it over"</button> }
     if issue.hold_up is some(hold_up) {
       <div class="choices">
