@@ -29,15 +29,17 @@ pub fn State.all_volumes(self, _user: User) -> List<Volume> {
 
   numbers = Set.of(@issues.all_by(it => it.number).map(row => row.value().details.volume))
   var laid_out = List<Volume>()
-  for number in numbers { laid_out.push(@lay_out(number)) }
+  for number in numbers {
+    laid_out.push(@lay_out(number) else panic("it has an issue"))
+  }
+
   laid_out
 }
 
 pub fn State.volume(self, _user: User, number: Int) -> Volume {
   claim if succeeds { @is_saved_as(result) }
 
-  if @lowest_issue(number) is none { fail calls.not_found("That volume has no issues.") }
-  @lay_out(number)
+  @lay_out(number) else fail calls.not_found("That volume has no issues.")
 }
 
 // Returns an issue's volume, and its position there.
@@ -48,7 +50,7 @@ pub fn State.volume_of(self, _user: User, id: Str) -> (Volume, Size) {
       and result.0.issues[result.1].id == id
   }
 
-  volume = @lay_out(@find_issue(id).details.volume)
+  volume = @lay_out(@find_issue(id).details.volume) else panic("it has this issue")
   at = volume.issues.find_where(it => it.id == id) else panic("a volume has all its issues")
   (volume, at)
 }
@@ -69,7 +71,7 @@ pub fn State.first_page(self, _user: User, volume: Int) -> FirstPage? {
 pub fn State.check_is_open(self, _user: User, details: IssueDetails) {
   claim fails == @is_closed(details)
 
-  volumes.check_is_open(details, @issues_in(details.volume))
+  if @lay_out(details.volume)?.why_closed(details) is some(reason) { fail calls.invalid(reason) }
 }
 
 // Returns a page of an issue's history, newest first.

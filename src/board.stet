@@ -96,7 +96,7 @@ export query if_blocker_moved(user: User, db: State, issue_id: Text) -> List<Ent
   var moved = copy volume.issues[at].saved
   moved.move_blocker_to_end()
   imagined = Placed(issue_id, moved, volume.issues[at].first_page)
-  entries(db, user, imagined, volume.hold_on(imagined) is not none)
+  entries(db, user, volume, imagined)
 }
 
 pub fn describe(db: State, user: User, volume: Volume, at: Size) -> Board {
@@ -144,7 +144,7 @@ pub fn describe(db: State, user: User, volume: Volume, at: Size) -> Board {
   saved = placed.saved
   hold = volume.hold_on(placed)
   proof state.turn_comes_in_order(db, volume, at)
-  listed = entries(db, user, placed, hold is not none)
+  listed = entries_with_hold(db, user, placed, hold)
   proof waiting_rows_add_up(placed, hold is not none, listed)
   Board {
     id: placed.id,
@@ -177,8 +177,13 @@ pub spec fn lists(placed: Placed, is_held: Bool, rows: [Entry]) -> Bool {
   }
 }
 
-pub fn entries(db: State, user: User, placed: Placed, is_held: Bool) -> List<Entry> {
-  claim lists(placed, is_held, result)
+pub fn entries(db: State, user: User, volume: Volume, placed: Placed) -> List<Entry> {
+  entries_with_hold(db, user, placed, volume.hold_on(placed))
+}
+
+// A board shows its hold too, and this saves working that out twice.
+fn entries_with_hold(db: State, user: User, placed: Placed, hold: Hold?) -> List<Entry> {
+  claim lists(placed, hold is not none, result)
 
   saved = placed.saved
   var listed = List<Entry>()
@@ -189,7 +194,7 @@ pub fn entries(db: State, user: User, placed: Placed, is_held: Bool) -> List<Ent
       report: it.report,
       editor: it.details.editor_id.map(id => account.name_of(db, id)),
       span: placed.spans[position],
-      standing: standing(saved, is_held, position),
+      standing: standing(saved, hold is not none, position),
       may_report: state.may_report(user.id, user.role, it),
     })
   }

@@ -27,7 +27,7 @@ export query mine(user: User, db: State) -> List<DeskItem> {
     blocking = volume_numbering.blocking_issue(volume)
     for at, placed in volume.issues {
       saved = placed.saved
-      for position, entry in board.entries(db, user, placed, volume.hold_on(placed) is not none) {
+      for position, entry in board.entries(db, user, volume, placed) {
         is_done = entry.standing is :released and entry.report.stage is :finished
         if is_done or not state.is_on_desk(user, saved.articles[position]) { continue }
         blocks_volume = blocking == at and entry.standing is :blocking

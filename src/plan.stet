@@ -92,7 +92,7 @@ fn outlook(db: State, user: User, volume: Volume) -> Outlook? {
     waiting: List.filled_by(issues.size, i => waiting_in(issues[i], reaches[i])),
     hold_over: hold_over.preview(volume),
     target_front: if blocking is some(at) and issues.get(at + 1) is some(target) {
-      front_of(db, user, target)
+      front_of(db, user, volume, target)
     } else {
       []
     },
@@ -101,7 +101,7 @@ fn outlook(db: State, user: User, volume: Volume) -> Outlook? {
 
 fn blocker_in(db: State, user: User, volume: Volume, placed: Placed) -> VolumeBlocker {
   details = placed.saved.details
-  entries = board.entries(db, user, placed, volume.hold_on(placed) is not none)
+  entries = board.entries(db, user, volume, placed)
   VolumeBlocker {
     issue_id: placed.id,
     issue_name: details.name(),
@@ -111,9 +111,9 @@ fn blocker_in(db: State, user: User, volume: Volume, placed: Placed) -> VolumeBl
   }
 }
 
-// Returns the rows of an issue that's waiting, up to and including its own blocker.
-fn front_of(db: State, user: User, placed: Placed) -> List<Entry> {
-  var rows = board.entries(db, user, placed, true)
+// Returns the rows of an issue, up to and including its own blocker.
+fn front_of(db: State, user: User, volume: Volume, placed: Placed) -> List<Entry> {
+  var rows = board.entries(db, user, volume, placed)
   rows.truncate(numbering.reach(placed.saved.articles) + 1)
   rows
 }

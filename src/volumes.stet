@@ -1,5 +1,4 @@
 // Where each issue of a volume starts, and how they wait for one another.
-import calls
 import ../share/terms { Hold, Span }
 import ./issue { Issue }
 import ./issue_details { Allotment, FirstPage, IssueDetails }
@@ -139,10 +138,13 @@ pub fn Volume.would_close(self, saved: Issue) -> Text? {
   @issues.last_where(it => it.saved.details.precedes(saved.details))?.saved.details.name()
 }
 
-// Says why no article can join an issue, or returns none if it's open.
+// Says why no article can join an issue, and no issue can take its number, or returns none if it's
+// open. A first release closes the lower numbers, since its pages leave no room for more.
 pub fn Volume.why_closed(self, details: IssueDetails) -> Text? {
   closer = @issues.first_where(it => details.precedes(it.saved.details) and it.saved.has_release())
-  closer.map(it => closed_by(details, it.saved))
+  closer.map(
+    it => "{details.name()} is closed, since {it.saved.details.name()} has released pages."
+  )
 }
 
 // ## Joining a volume
@@ -175,14 +177,4 @@ fn last_page_before(details: IssueDetails, listed: [(Text, Issue)]) -> Size? {
       none
     })
     .max()
-}
-
-// An issue's first release closes the lower numbers, since its pages leave no room for more.
-pub fn check_is_open(details: IssueDetails, listed: [(Text, Issue)]) {
-  closer = listed.first_where(((_, it)) => details.precedes(it.details) and it.has_release())
-  if closer is some((_, later)) { fail calls.invalid(closed_by(details, later)) }
-}
-
-fn closed_by(details: IssueDetails, later: Issue) -> Text {
-  "{details.name()} is closed, since {later.details.name()} has released pages."
 }

@@ -20,12 +20,16 @@ fn State.lowest_issue(self, volume: Int) -> (Text, Issue)? {
   @issues.all_by(it => it.number).under(volume).limit(1).to_list().pop()
 }
 
-// Only for a volume that has issues.
-fn State.lay_out(self, number: Int) -> Volume {
-  claim @is_saved_as(result) and result.issues[0].saved.details.volume == number
+// Returns none if the volume has no issues.
+fn State.lay_out(self, number: Int) -> Volume? {
+  claim if result is some(volume) {
+    @is_saved_as(volume) and volume.issues[0].saved.details.volume == number
+  } else {
+    every id: Text { @issues.row(id)?.details.volume != number }
+  }
 
   listed = @issues_in(number)
-  (_, lowest) = listed.first() else panic("that volume has no issues")
+  (_, lowest) = try listed.first()
   for i in 1..listed.size {
     invariant every j in 1..i { listed[j - 1].1.details.number < listed[j].1.details.number }
 
