@@ -1,6 +1,6 @@
 // The pieces that describe an article, wherever it's listed.
 import widgets/dialog { Dialog }
-import ../../share/terms { Span, Stage, Standing }
+import ../../share/terms { Stage, Standing }
 import ../../src/articles { ShownArticle }
 import ../../src/board { Board, Entry, Report }
 
@@ -15,20 +15,6 @@ pub view StageMeter(stage: Stage) {
       for step in Stage.all key step { <i class.done={Int(step) <= Int(stage)}></i> }
     </span>
   </div>
-}
-
-// An article in a preview, with the pages that it would get.
-pub view PreviewLine(entry: Entry, span: Span, is_held: Bool = false) {
-  <li>
-    <div>
-      {entry.details.title}
-      <small>
-        <span class="code">{entry.details.code}</span>
-        " · {entry.report.stage.label} · {count_label(entry.report)}"
-      </small>
-    </div>
-    <strong class="folio">{marked(span.label(), is_held)}</strong>
-  </li>
 }
 
 pub view ArticleHasGone(on.close) {

@@ -5,7 +5,7 @@ import widgets/toasts
 import ../../src/board { Board, Entry, Freed }
 import ../../src/hold_over { HoldOver, HoldOverPreview }
 import ../../src/plan { Outlook }
-import ./article_parts { PreviewLine }
+import ./preview_parts { FreedList, outcome }
 
 // Returns none unless this issue has its volume's blocker.
 pub fn hold_over_from(issue: Board, outlook: Outlook?) -> HoldOver? {
@@ -38,6 +38,7 @@ pub view HoldOverForm(
   on.close,
 ) {
   live entries: List<Entry> = issue.entries + target_front
+  live next = @entries.first_where(it => it.id == preview.next_blocker_id)
 
   action hold_over() {
     skip if running
@@ -54,7 +55,7 @@ pub view HoldOverForm(
       <span class="code">{preview.blocker.details.code}</span>
       " is held over to {preview.target_name}"
     </h2>
-    <p>{outcome(preview, @entries)}</p>
+    <p>{outcome(preview.blocker_id, preview.freed_here + preview.freed_in_target, @next)}</p>
   </hgroup>
   <form on.submit={hold_over()}>
     <FreedIn name={issue.name} freed={preview.freed_here} entries={@entries}/>
@@ -72,24 +73,6 @@ view FreedIn(name: Str, freed: [Freed], entries: [Entry]) {
 
   <div>
     <small class="muted">"In {name}"</small>
-    <ul class="list preview">
-      for line in freed {
-        entry = entries.first_where(it => it.id == line.id) else continue
-        <PreviewLine entry={entry} span={line.span}/>
-      }
-    </ul>
+    <FreedList freed={freed} entries={entries}/>
   </div>
-}
-
-fn outcome(preview: HoldOverPreview, entries: [Entry]) -> Text {
-  freed = preview.freed_here + preview.freed_in_target
-  count = freed.size.with_noun("article", "articles")
-  gain = match freed.last() {
-    some(last) => "That frees {count}, and numbering can go to page {last.span.last}."
-    none => "That frees nothing yet."
-  }
-
-  next = entries.first_where(it => it.id == preview.next_blocker_id) else return gain
-  again = if next.id == preview.blocker_id { " again" } else { "" }
-  "{gain} The next to block would be {next.details.code}{again}."
 }

@@ -6,9 +6,10 @@ import widgets/toasts
 import ../../src/board { Board, HoldUp, MovePreview }
 import ../../src/order
 import ../../src/plan { Outlook }
-import ./article_parts { PreviewLine, find_entry }
+import ./article_parts { find_entry }
 import ./hold_over_preview { HoldOverForm, hold_over_preview }
 import ./page_strip { PageStrip }
+import ./preview_parts { FreedList, outcome }
 
 pub view MoveDialog(issue: Board, outlook: Outlook?, on.close) {
   live hold_over = hold_over_preview(issue, outlook)
@@ -67,6 +68,7 @@ view MoveToEndForm(
   on.close,
 ) {
   live preview = hold_up.if_moved
+  live next = find_entry(issue, @preview.next_blocker_id else "")
   live imagined = Server.board.if_blocker_moved(issue.id)
 
   action move() {
@@ -80,7 +82,10 @@ view MoveToEndForm(
 
   <hgroup>
     <h2>"If " <span class="code">{hold_up.blocker.details.code}</span> " goes to the end"</h2>
-    <p>{outcome(issue, hold_up)}</p>
+    <p>
+      {outcome(@preview.blocker_id, @preview.freed, @next, is_held: issue.hold is not none)}
+      if @next is none { " {issue.hold?.reason() else "Nothing else is in the way."}" }
+    </p>
   </hgroup>
   <form on.submit={move()}>
     <div class="comparison">
@@ -90,12 +95,7 @@ view MoveToEndForm(
       <PageStrip entries={@imagined else []} is_small={true}/>
     </div>
     if not @preview.freed.is_empty() {
-      <ul class="list preview">
-        for freed in @preview.freed {
-          entry = find_entry(issue, freed.id) else continue
-          <PreviewLine entry={entry} span={freed.span} is_held={issue.hold is not none}/>
-        }
-      </ul>
+      <FreedList freed={@preview.freed} entries={issue.entries} is_held={issue.hold is not none}/>
     }
     <footer>
       if has_close {
@@ -104,19 +104,4 @@ view MoveToEndForm(
       if issue.may_manage { <button class="primary">"Move it to the end"</button> }
     </footer>
   </form>
-}
-
-fn outcome(issue: Board, hold_up: HoldUp) -> Text {
-  freed = hold_up.if_moved.freed
-  count = freed.size.with_noun("article", "articles")
-  gain = match freed.last() {
-    some(_) if issue.hold is not none => "That frees {count}, which would still be on hold."
-    some(last) => "That frees {count}, and numbering can go to page {last.span.last}."
-    none => "That frees nothing yet."
-  }
-
-  match find_entry(issue, hold_up.if_moved.next_blocker_id else "") {
-    some(next) => "{gain} The next to block would be {next.details.code}."
-    none => "{gain} {issue.hold?.reason() else "Nothing else is in the way."}"
-  }
 }

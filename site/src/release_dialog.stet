@@ -4,8 +4,8 @@ import widgets/toasts
 import ../../share/terms
 import ../../src/board { Allotment, Board }
 import ../../src/releases
-import ./article_parts { PreviewLine }
 import ./gap_warnings { GapWarnings }
+import ./preview_parts { PreviewLine }
 
 pub view ReleaseDialog(issue: Board, on.close) {
   // The board follows other people's changes. The preview mustn't, or numbers could be released

@@ -1,0 +1,42 @@
+// What the previews of a release and of the two moves have in common.
+import ../../share/terms { Span }
+import ../../src/board { Entry, Freed }
+import ./article_parts { count_label, marked }
+
+// An article in a preview, with the pages that it would get.
+pub view PreviewLine(entry: Entry, span: Span, is_held: Bool = false) {
+  <li>
+    <div>
+      {entry.details.title}
+      <small>
+        <span class="code">{entry.details.code}</span>
+        " · {entry.report.stage.label} · {count_label(entry.report)}"
+      </small>
+    </div>
+    <strong class="folio">{marked(span.label(), is_held)}</strong>
+  </li>
+}
+
+// `entries` has the articles that are `freed`.
+pub view FreedList(freed: [Freed], entries: [Entry], is_held: Bool = false) {
+  <ul class="list preview">
+    for line in freed {
+      entry = entries.first_where(it => it.id == line.id) else continue
+      <PreviewLine entry={entry} span={line.span} is_held={is_held}/>
+    }
+  </ul>
+}
+
+// Says what moving the blocker would free, and which article would block `next`, if any would.
+pub fn outcome(blocker_id: Str, freed: [Freed], next: Entry?, is_held: Bool = false) -> Text {
+  count = freed.size.with_noun("article", "articles")
+  gain = match freed.last() {
+    some(_) if is_held => "That frees {count}, which would still be on hold."
+    some(last) => "That frees {count}, and numbering can go to page {last.span.last}."
+    none => "That frees nothing yet."
+  }
+
+  blocking = next else return gain
+  again = if blocking.id == blocker_id { " again" } else { "" }
+  "{gain} The next to block would be {blocking.details.code}{again}."
+}
