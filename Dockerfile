@@ -1,5 +1,5 @@
-# Build the release first, as README.md says. Its programs need no libraries, and Alpine has the
-# certificates by which the mail relay is checked.
+# Make the build for hosting first, as README.md says. Its programs need no libraries, and Alpine has
+# the certificates by which the mail relay is checked.
 FROM alpine:3
 RUN adduser -D -H app && install -d -o app -m 700 /disk
 COPY out/ /app/

@@ -20,8 +20,8 @@ pub table Kind  | label: Str {
 }
 
 // Where an article stands in the numbering. `ready` ones are firm, as is everything ahead of them.
-// They're `held` instead if the issue has a Hold. The first that isn't firm is `blocking`. Behind
-// it, firm ones are `waiting`.
+// They're `held` instead if their issue is on hold, which has nothing to do with being held over.
+// The first that isn't firm is `blocking`. Behind it, firm ones are `waiting`.
 pub table Standing | label: Str {
   released         | "Released"
   ready            | "Ready to release"

@@ -116,13 +116,13 @@ pub fn describe(db: State, user: User, volume: Volume, at: Size) -> Board {
   claim (result.why_closed is not none) == db.is_closed(shown.saved.details)
 
   // The figures at the top of the board agree with the rows below them.
-  claim if result.hold_up is some(held) {
-    held.blocker.standing is :blocking
-      and rows.has(held.blocker)
-      and held.waiting == rows.count(it => it.standing is :waiting)
-      and held.finished
+  claim if result.hold_up is some(found) {
+    found.blocker.standing is :blocking
+      and rows.has(found.blocker)
+      and found.waiting == rows.count(it => it.standing is :waiting)
+      and found.finished
         == rows.count(it => it.standing is :waiting and it.report.stage is :finished)
-      and held.if_moved == move_preview(shown)
+      and found.if_moved == move_preview(shown)
   } else {
     every row in rows { row.report.is_firm }
   }
@@ -164,13 +164,13 @@ pub fn describe(db: State, user: User, volume: Volume, at: Size) -> Board {
 }
 
 // Whether `rows` are the issue's articles in order, each with the right pages and standing.
-pub spec fn lists(placed: Placed, is_held: Bool, rows: [Entry]) -> Bool {
+pub spec fn lists(placed: Placed, is_on_hold: Bool, rows: [Entry]) -> Bool {
   saved = placed.saved
   rows.size == saved.articles.size and every i, row in rows {
     row.id == saved.articles[i].id
       and row.details == saved.articles[i].details
       and row.report == saved.articles[i].report
-      and row.standing == standing(saved, is_held, i)
+      and row.standing == standing(saved, is_on_hold, i)
       and row.span.first == (if i == 0 { placed.first_page } else { rows[i - 1].span.last + 1 })
       and row.span.last == row.span.first + row.report.pages - 1
       and (i >= saved.released.size or row.span == saved.released[i])
@@ -202,20 +202,20 @@ fn entries_with_hold(db: State, user: User, placed: Placed, hold: Hold?) -> List
   listed
 }
 
-fn standing(saved: Issue, is_held: Bool, position: Size) -> Standing {
+fn standing(saved: Issue, is_on_hold: Bool, position: Size) -> Standing {
   require position < saved.articles.size
   spec is_firm = saved.articles[position].report.is_firm
   spec is_clear_ahead = every i in 0..position { saved.articles[i].report.is_firm }
   claim (result is :released) == (position < saved.released.size)
   claim (result is :released | :ready | :held) == (is_firm and is_clear_ahead)
-  claim if is_held { result is not :ready } else { result is not :held }
+  claim if is_on_hold { result is not :ready } else { result is not :held }
   claim (result is :blocking) == (not is_firm and is_clear_ahead)
   claim (result is :waiting) == (is_firm and not is_clear_ahead)
 
   reach = numbering.reach(saved.articles)
   if saved.is_released(position) { return :released }
   if position < reach {
-    return if is_held { :held } else { :ready }
+    return if is_on_hold { :held } else { :ready }
   }
 
   if position == reach { return :blocking }
@@ -227,11 +227,11 @@ fn hold_up(placed: Placed, listed: [Entry]) -> HoldUp? {
   spec articles = placed.saved.articles
   spec position = numbering.reach(articles)
   claim (result is none) == every it in articles { it.report.is_firm }
-  claim if result is some(held) {
-    held.blocker == listed[position]
-      and held.waiting == articles[position + 1..].count(it => it.report.is_firm)
-      and held.finished == articles[position + 1..].count(it => it.report.stage is :finished)
-      and held.if_moved == move_preview(placed)
+  claim if result is some(found) {
+    found.blocker == listed[position]
+      and found.waiting == articles[position + 1..].count(it => it.report.is_firm)
+      and found.finished == articles[position + 1..].count(it => it.report.stage is :finished)
+      and found.if_moved == move_preview(placed)
   }
 
   waiting = numbering.waiting(placed.saved.articles)

@@ -165,8 +165,8 @@ fn Comparison.expect_same_boards(self) {
     (shown, plain) = (office.board(), @model.issues[slot])
     expect (shown.details.volume, shown.details.number, Int(shown.first_page))
       == (plain.volume, plain.number, plain.first_page)
-    expect (shown.hold is not none) == @model.is_held(slot)
-    expect_rows(shown.entries, plain, @model.is_held(slot))
+    expect (shown.hold is not none) == @model.is_on_hold(slot)
+    expect_rows(shown.entries, plain, @model.is_on_hold(slot))
     expect shown.releasable.map(
       it => (code_of(shown, it.id), Int(it.span.first), Int(it.span.last))
     ) == @model.offered(slot).map(it => (it.code, it.first, it.last))
@@ -207,12 +207,12 @@ fn Comparison.expect_same_outlook(self, volume: Int, codes: Map<Text, Text>) {
   expect plain.map(it => @offices[it.to].issue_id) == preview.target_id
 }
 
-fn expect_rows(entries: [Entry], plain: PlainIssue, is_held: Bool) {
+fn expect_rows(entries: [Entry], plain: PlainIssue, is_on_hold: Bool) {
   expect entries.map(it => (it.details.code.upper_ascii(), Int(it.span.first), Int(it.span.last)))
     == plain.lines().map(it => (it.code, it.first, it.last))
   for place, entry in entries {
     paper = plain.papers[place]
-    expect entry.standing.name == plain.standing(place, is_held)
+    expect entry.standing.name == plain.standing(place, is_on_hold)
     expect (entry.report.stage is :finished) == (paper.progress is :finished)
     expect entry.details.code.starts_with("p") == paper.is_recoded
     expect (entry.editor else "nobody") == paper.editor.name
@@ -221,16 +221,16 @@ fn expect_rows(entries: [Entry], plain: PlainIssue, is_held: Bool) {
 
 fn expect_hold_up(shown: Board, plain: PlainIssue) {
   expect shown.hold_up?.blocker.details.code.upper_ascii() == plain.papers.get(plain.reach())?.code
-  held = shown.hold_up else return
+  hold_up = shown.hold_up else return
   behind = plain.papers[plain.reach() + 1..]
-  expect held.waiting == behind.count(it => it.progress is not :estimate)
-  expect held.finished == behind.count(it => it.progress is :finished)
+  expect hold_up.waiting == behind.count(it => it.progress is not :estimate)
+  expect hold_up.finished == behind.count(it => it.progress is :finished)
   expect plain.move_outlook() == MoveOutlook {
-    blocker: code_of(shown, held.if_moved.blocker_id),
-    freed: held.if_moved.freed.map(
+    blocker: code_of(shown, hold_up.if_moved.blocker_id),
+    freed: hold_up.if_moved.freed.map(
       it => (code_of(shown, it.id), Int(it.span.first), Int(it.span.last))
     ),
-    next_blocker: held.if_moved.next_blocker_id.map(id => code_of(shown, id)),
+    next_blocker: hold_up.if_moved.next_blocker_id.map(id => code_of(shown, id)),
   }
 }
 
@@ -246,7 +246,7 @@ fn Comparison.expect_same_elsewhere(self) {
     expect_rows(
       office.manager.send(Server.board.if_blocker_moved(office.issue_id)),
       plain.with_blocker_last(),
-      @model.is_held(slot),
+      @model.is_on_hold(slot),
     )
     expect history_size(office, "") == @model.history_sizes[slot]
     expect desk
@@ -449,8 +449,8 @@ type Upset = Int where 0 <= it <= 9
 fn Comparison.previewed(self, step: Step) -> (MoveOutlook?, HoldOverOutlook?) {
   issue = @model.issues[0]
   if step is :move_blocker { return (issue.move_outlook(), none) }
-  held = @model.hold_over_outlook(issue.volume)
-  (none, if held?.from == 0 { held } else { none })
+  outlook = @model.hold_over_outlook(issue.volume)
+  (none, if outlook?.from == 0 { outlook } else { none })
 }
 
 test "a preview's first press is refused just if it has changed, however it got there" (

@@ -141,8 +141,8 @@ fn with_article_held_over(volume: Volume, at: Size, position: Size) -> Volume {
   claim is_held_over(volume, result, at, position)
 
   var listed = volume.issues.map(it => (it.id, it.saved))
-  held = listed[at].1.remove(position) catch _ { panic("a blocker isn't released") }
-  listed[at + 1].1.append(held)
+  blocker = listed[at].1.remove(position) catch _ { panic("a blocker isn't released") }
+  listed[at + 1].1.append(blocker)
   Volume(volume.first_page, listed)
 }
 

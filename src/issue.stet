@@ -1,5 +1,5 @@
 // One issue of the journal, as it's saved, and the changes that can be made to it. The page mustn't
-// use a type from here, or a release can't use the claims to prove this file's guards.
+// use a type from here, or a build for hosting can't use the claims to prove this file's guards.
 must only panic explicitly
 
 import calls

@@ -102,11 +102,11 @@ pub fn PlainIssue.lines(self) -> List<Line> {
 
 pub fn PlainIssue.ready(self) -> List<Line> { @lines()[@released..@reach()] }
 
-pub fn PlainIssue.standing(self, place: Int, is_held: Bool) -> Text {
+pub fn PlainIssue.standing(self, place: Int, is_on_hold: Bool) -> Text {
   if place < @released { return "released" }
   match (@papers[..place].any(it => it.progress is :estimate), @papers[place].progress) {
     (false, :estimate) => "blocking"
-    (false, _) => if is_held { "held" } else { "ready" }
+    (false, _) => if is_on_hold { "held" } else { "ready" }
     (true, :estimate) => "estimated"
     (true, _) => "waiting"
   }
@@ -155,7 +155,7 @@ pub fn Journal.new(issues: [PlainIssue]) -> Journal {
 pub fn Journal.next_code(self) -> Text { "P{@papers_added}" }
 
 // Whether the rest of its volume stops an issue's first release.
-pub fn Journal.is_held(self, slot: Slot) -> Bool {
+pub fn Journal.is_on_hold(self, slot: Slot) -> Bool {
   issue = @issues[slot]
   lower = @issues.filter(it => it.volume == issue.volume and it.number < issue.number)
   issue.released == 0 and lower.any(it => it.papers.is_empty() or it.released < it.papers.size)
@@ -175,7 +175,7 @@ fn Journal.follow_on(edit self) {
 }
 
 pub fn Journal.offered(self, slot: Slot) -> List<Line> {
-  if @is_held(slot) { [] } else { @issues[slot].ready() }
+  if @is_on_hold(slot) { [] } else { @issues[slot].ready() }
 }
 
 // ## Whole volumes

@@ -1,6 +1,6 @@
 #!/usr/bin/env python3
-"""Follows README.md's "Putting it online" in a clean copy of the project. A release makes checks
-that `stet prove` and `stet test` don't, so nothing else shows that one can be built."""
+"""Follows README.md's "Putting it online" in a clean copy of the project. A build for hosting makes
+checks that `stet prove` and `stet test` don't, so nothing else shows that one can be made."""
 import json
 import os
 import platform
@@ -12,20 +12,20 @@ from pathlib import Path
 
 from built_server import FIRST_START, call, with_server
 
-RELEASE = "stet release --verify --target x86_64-linux-gnu"
+BUILD_COMMAND = "stet release --verify --target x86_64-linux-gnu"
 
 if (platform.system(), platform.machine()) != ("Linux", "x86_64"):
-    Path(os.environ["SKIP_FILE"]).write_text("The release is for Linux on x86-64.")
+    Path(os.environ["SKIP_FILE"]).write_text("The build is for Linux on x86-64.")
     raise SystemExit
 
 leftovers = shutil.ignore_patterns(".*", "data", "out", "tmp", "dist", "node_modules")
 copy = shutil.copytree(Path(__file__).parent.parent, Path("copy").absolute(), ignore=leftovers)
-assert RELEASE in (copy / "README.md").read_text()
+assert BUILD_COMMAND in (copy / "README.md").read_text()
 
 # The run that started this script has the tests.
-subprocess.run(RELEASE.split() + ["--no-tests"], cwd=copy, check=True)
+subprocess.run(BUILD_COMMAND.split() + ["--no-tests"], cwd=copy, check=True)
 
-# There may be no Docker here, so this only checks that the container would start the release.
+# There may be no Docker here, so this only checks that the container would start the server.
 container = (copy / "Dockerfile").read_text()
 assert "COPY out/ /app/" in container
 [command] = json.loads(re.search(r"^CMD (.*)", container, re.MULTILINE)[1])

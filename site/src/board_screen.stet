@@ -56,7 +56,7 @@ view BoardScreen(id: Text, edit show: Section = :order) at "/issues/{id}" in She
     </p>
   } else {
     <div>
-      <PageStrip entries={@issue.entries} is_held={@issue.hold is not none}/>
+      <PageStrip entries={@issue.entries} is_on_hold={@issue.hold is not none}/>
       <StripLegend entries={@issue.entries}/>
     </div>
     <HoldUpPanel issue={@issue} outlook={@outlook} on.preview_move={@open = :move_blocker}/>

@@ -12,7 +12,7 @@ pub view GapWarnings(issue: Board) {
     <StartWarning issue={issue} previous={previous}/>
   }
 
-  // Until the next issue has a release, its first page can be mended, and its own board says so.
+  // Until the next issue has a release, its start still shifts, so only its own board warns.
   if neighbors.next is some(next) and next.is_fixed { <EndWarning issue={issue} next={next}/> }
 }
 

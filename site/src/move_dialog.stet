@@ -83,7 +83,7 @@ view MoveToEndForm(
   <hgroup>
     <h2>"If " <span class="code">{hold_up.blocker.details.code}</span> " goes to the end"</h2>
     <p>
-      {outcome(@preview.blocker_id, @preview.freed, @next, is_held: issue.hold is not none)}
+      {outcome(@preview.blocker_id, @preview.freed, @next, is_on_hold: issue.hold is not none)}
       if @next is none { " {issue.hold?.reason() else "Nothing else is in the way."}" }
     </p>
   </hgroup>
@@ -95,7 +95,11 @@ view MoveToEndForm(
       <PageStrip entries={@imagined else []} is_small={true}/>
     </div>
     if not @preview.freed.is_empty() {
-      <FreedList freed={@preview.freed} entries={issue.entries} is_held={issue.hold is not none}/>
+      <FreedList
+        freed={@preview.freed}
+        entries={issue.entries}
+        is_on_hold={issue.hold is not none}
+      />
     }
     <footer>
       if has_close {

@@ -3,8 +3,8 @@ import ../../share/terms { Standing }
 import ../../src/board { Entry }
 import ./article_parts { count_label }
 
-// A small strip has no page numbers, so it needn't be told that its issue `is_held`.
-pub view PageStrip(entries: [Entry], is_held: Bool = false, is_small: Bool = false) {
+// A small strip has no page numbers, so it needn't be told that its issue `is_on_hold`.
+pub view PageStrip(entries: [Entry], is_on_hold: Bool = false, is_small: Bool = false) {
   <div
     class="strip"
     class.small={is_small}
@@ -20,7 +20,7 @@ pub view PageStrip(entries: [Entry], is_held: Bool = false, is_small: Bool = fal
       >
         if not is_small {
           <span class="start">
-            if is_held or entry.standing is :waiting | :estimated { "~" }
+            if is_on_hold or entry.standing is :waiting | :estimated { "~" }
             "{entry.span.first}"
           </span>
         }

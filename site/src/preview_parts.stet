@@ -4,7 +4,7 @@ import ../../src/board { Entry, Freed }
 import ./article_parts { count_label, marked }
 
 // An article in a preview, with the pages that it would get.
-pub view PreviewLine(entry: Entry, span: Span, is_held: Bool = false) {
+pub view PreviewLine(entry: Entry, span: Span, is_on_hold: Bool = false) {
   <li>
     <div>
       {entry.details.title}
@@ -13,25 +13,25 @@ pub view PreviewLine(entry: Entry, span: Span, is_held: Bool = false) {
         " · {entry.report.stage.label} · {count_label(entry.report)}"
       </small>
     </div>
-    <strong class="folio">{marked(span.label(), is_held)}</strong>
+    <strong class="folio">{marked(span.label(), is_on_hold)}</strong>
   </li>
 }
 
 // `entries` has the articles that are `freed`.
-pub view FreedList(freed: [Freed], entries: [Entry], is_held: Bool = false) {
+pub view FreedList(freed: [Freed], entries: [Entry], is_on_hold: Bool = false) {
   <ul class="list preview">
     for line in freed {
       entry = entries.first_where(it => it.id == line.id) else continue
-      <PreviewLine entry={entry} span={line.span} is_held={is_held}/>
+      <PreviewLine entry={entry} span={line.span} is_on_hold={is_on_hold}/>
     }
   </ul>
 }
 
 // Says what moving the blocker would free, and which article would block `next`, if any would.
-pub fn outcome(blocker_id: Str, freed: [Freed], next: Entry?, is_held: Bool = false) -> Text {
+pub fn outcome(blocker_id: Str, freed: [Freed], next: Entry?, is_on_hold: Bool = false) -> Text {
   count = freed.size.with_noun("article", "articles")
   gain = match freed.last() {
-    some(_) if is_held => "That frees {count}, which would still be on hold."
+    some(_) if is_on_hold => "That frees {count}, which would still be on hold."
     some(last) => "That frees {count}, and numbering can go to page {last.span.last}."
     none => "That frees nothing yet."
   }

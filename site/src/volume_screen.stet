@@ -62,7 +62,7 @@ view VolumeIssue(issue: Board, waiting: IssueWaiting?) {
       }
     </div>
     if not issue.entries.is_empty() {
-      <PageStrip entries={issue.entries} is_held={issue.hold is not none}/>
+      <PageStrip entries={issue.entries} is_on_hold={issue.hold is not none}/>
     }
     if issue.hold is some(hold) { <small class="muted">{hold.reason()}</small> }
   </div>

@@ -45,8 +45,8 @@ proof fn freed_pages_agree(was: Placed, preview: MovePreview, moved: Placed, cou
   if count > 0 { freed_pages_agree(was, preview, moved, count - 1) }
 }
 
-proof fn waiting_rows_add_up(placed: Placed, is_held: Bool, rows: [Entry]) {
-  require lists(placed, is_held, rows)
+proof fn waiting_rows_add_up(placed: Placed, is_on_hold: Bool, rows: [Entry]) {
+  require lists(placed, is_on_hold, rows)
 
   spec saved = placed.saved
   spec end = min(numbering.reach(saved.articles) + 1, rows.size)
