@@ -1,13 +1,10 @@
 // The managing editor's forms for an article.
-import calls
 import editing { Draft }
 import widgets/dialog { AlertDialog }
 import ../../share/terms { Kind }
 import ../../src/articles { NewArticle }
 import ../../src/board { ArticleDetails, Entry }
-import ../../src/issues
 import ../../src/people
-import ./article_parts { as_shown }
 import ./layout { Field, FormButtons }
 
 pub view NewArticleDialog(issue_id: Text, on.close) {

@@ -3,7 +3,8 @@
 import ../../src/board { Board }
 import ../../src/plan { Outlook }
 import ./article_forms { EditArticleDialog, NewArticleDialog }
-import ./article_parts { ArticleHasGone, find_entry }
+import ./article_has_gone { ArticleHasGone }
+import ./article_parts { find_entry }
 import ./issue_forms { EditIssueDialog }
 import ./move_dialog { MoveDialog }
 import ./release_dialog { ReleaseDialog }

@@ -4,13 +4,13 @@ import locale
 import widgets/tabs
 import ../../src/board { Board }
 import ../../src/plan
-import ./article_parts { first_page_label }
 import ./board_dialogs { BoardDialog, OpenDialog }
 import ./contents { Contents }
 import ./dates { PressCountdown }
 import ./gap_warnings { GapWarnings }
 import ./history_list { HistoryList }
 import ./hold_up { HoldUpPanel }
+import ./labels { first_page_label }
 import ./layout { Shell }
 import ./page_strip { PageStrip, StripLegend }
 import ./removed_list { RemovedList }

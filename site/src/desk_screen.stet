@@ -1,8 +1,9 @@
 // An editor's own articles, with those that hold others up first.
 import extra/data_table
 import ../../src/desk { DeskItem }
-import ./article_parts { StageMeter, StandingBadge, count_label }
+import ./article_parts { StageMeter, StandingBadge }
 import ./dates { FirmBy }
+import ./labels { count_label }
 import ./layout { Shell }
 import ./report_form { ReportDialog }
 

@@ -1,7 +1,7 @@
 // Warns if an issue's pages may not meet those of the issues on either side of it.
 import ../../src/board { Board }
 import ../../src/issues { Next, Previous }
-import ./article_parts { first_page_label, marked }
+import ./labels { first_page_label, marked }
 
 pub view GapWarnings(issue: Board) {
   live found = Server.issues.neighbors(issue.id)

@@ -6,9 +6,9 @@ import ../../share/terms { Standing }
 import ../../src/board { Board, Entry, HoldUp }
 import ../../src/hold_over { HoldOver }
 import ../../src/plan { Outlook, VolumeBlocker }
-import ./article_parts { count_label }
 import ./dates { FirmBy }
 import ./hold_over_preview { HoldOverSummary, hold_over_from }
+import ./labels { count_label }
 
 // ## For an issue
 

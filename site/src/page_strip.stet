@@ -1,7 +1,7 @@
 // An issue drawn from its first page to its last, with each article as wide as it is long.
 import ../../share/terms { Standing }
 import ../../src/board { Entry }
-import ./article_parts { count_label }
+import ./labels { count_label }
 
 // A small strip has no page numbers, so it needn't be told that its issue `is_on_hold`.
 pub view PageStrip(entries: [Entry], is_on_hold: Bool = false, is_small: Bool = false) {

@@ -1,7 +1,7 @@
 // What the previews of a release and of the two moves have in common.
 import ../../share/terms { Span }
 import ../../src/board { Entry, Freed }
-import ./article_parts { count_label, marked }
+import ./labels { count_label, marked }
 
 // An article in a preview, with the pages that it would get.
 pub view PreviewLine(entry: Entry, span: Span, is_on_hold: Bool = false) {

@@ -3,10 +3,11 @@ import icons { Icon }
 import extra/sortable { Sortable }
 import ../../src/board { Board, Entry }
 import ../../src/order
-import ./article_parts { StageMeter, StandingBadge, count_label, pages_label }
+import ./article_parts { StageMeter, StandingBadge }
 import ./board_dialogs { OpenDialog }
 import ./dates { FirmBy }
 import ./entry_menu { EntryMenu }
+import ./labels { count_label, pages_label }
 
 pub view RunningOrder(issue: Board, on.open: OpenDialog) {
   live fixed = issue.entries.filter(entry => entry.standing is :released or not issue.may_manage)

@@ -4,7 +4,8 @@ import widgets/dialog { AlertDialog }
 import ../../src/articles
 import ../../src/board { Entry }
 import ../../src/issues
-import ./article_parts { ArticleHasGone, as_shown }
+import ./article_has_gone { ArticleHasGone }
+import ./article_parts { as_shown }
 import ./layout { FormButtons }
 
 // This stays open while its article is out of the issue, and `entry` is none. If it closed, it

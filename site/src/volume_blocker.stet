@@ -1,7 +1,7 @@
 // What a board says about the rest of its volume. Its own figures are only about its own issue.
 import ../../src/board { Board }
 import ../../src/plan { IssueWaiting, Outlook, VolumeBlocker }
-import ./article_parts { waiting_label }
+import ./labels { waiting_label }
 
 // The issue that this one waits for needn't be the blocker's, so the notice gives both.
 pub view VolumeNotice(issue: Board, outlook: Outlook?) {

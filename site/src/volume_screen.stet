@@ -2,9 +2,9 @@
 import ../../share/terms
 import ../../src/board { Board }
 import ../../src/plan { IssueWaiting }
-import ./article_parts { marked, waiting_label }
 import ./dates { PressCountdown }
 import ./hold_up { VolumeHoldUpPanel }
+import ./labels { marked, waiting_label }
 import ./layout { Shell }
 import ./move_dialog { MoveDialog }
 import ./page_strip { PageStrip, StripLegend }
