@@ -4,16 +4,12 @@ part proofs/board
 import server/backend { User }
 import ../share/terms { Hold, Span, Standing }
 import ./account
-import ./article
+import ./article { ArticleDetails, Report }
 import ./issue { Issue }
-import ./issue_details { IssueDetails }
+import ./issue_details { Allotment, IssueDetails }
 import ./numbering
 import ./state { State }
 import ./volumes { Placed, Volume }
-
-pub type ArticleDetails = article.ArticleDetails
-pub type Allotment = issue_details.Allotment
-pub type Report = article.Report
 
 // An article's place in the running order. Its `span` is provisional until it's released.
 pub data Entry {

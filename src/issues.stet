@@ -3,12 +3,8 @@ import calls { Edit, Seen }
 import server/backend { Tx, User }
 import ../share/terms { Span }
 import ./issue { Issue }
-import ./issue_details
+import ./issue_details { FirstPage, IssueDetails }
 import ./state { State }
-
-pub type FirstPage = issue_details.FirstPage
-pub type IssueDetails = issue_details.IssueDetails
-pub type Serial = issue_details.Serial
 
 pub data ListedIssue {
   key id: Text,

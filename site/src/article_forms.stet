@@ -2,8 +2,9 @@
 import editing { Draft }
 import widgets/dialog { AlertDialog }
 import ../../share/terms { Kind }
+import ../../src/article { ArticleDetails }
 import ../../src/articles { NewArticle }
-import ../../src/board { ArticleDetails, Entry }
+import ../../src/board { Entry }
 import ../../src/people
 import ./layout { Field, FormButtons }
 

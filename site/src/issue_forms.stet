@@ -4,7 +4,8 @@ import editing { Draft }
 import router
 import widgets/dialog { AlertDialog }
 import ../../src/board { Board }
-import ../../src/issues { FirstPage, IssueDetails, ListedIssue, NewFirstPage, Serial }
+import ../../src/issue_details { FirstPage, IssueDetails, Serial }
+import ../../src/issues { ListedIssue, NewFirstPage }
 import ./layout { Field, FormButtons }
 
 // Suggests the issue that would follow `latest`.

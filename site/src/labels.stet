@@ -1,5 +1,6 @@
 // How counts and page numbers are worded, for an article or an issue.
-import ../../src/board { Board, Entry, Report }
+import ../../src/article { Report }
+import ../../src/board { Board, Entry }
 
 pub fn count_label(report: Report) -> Text {
   pages = report.pages.with_noun("page", "pages")

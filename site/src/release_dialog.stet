@@ -2,7 +2,8 @@
 import widgets/dialog { AlertDialog }
 import widgets/toasts
 import ../../share/terms
-import ../../src/board { Allotment, Board }
+import ../../src/board { Board }
+import ../../src/issue_details { Allotment }
 import ../../src/releases
 import ./gap_warnings { GapWarnings }
 import ./preview_parts { PreviewLine }
