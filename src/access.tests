@@ -7,7 +7,7 @@ import ./article { ArticleDetails }
 import ./articles
 import ./hold_over
 import ./main { play }
-import ./office { Office, as_present, as_seen, office_with }
+import ./office { Office, office_with, seen_for_removal, seen_for_transfer }
 import ./order
 import ./releases
 import ./reset
@@ -49,9 +49,11 @@ test "only a managing editor can tell what someone's email address is" with scen
     for outsider in [office.editor, viewer, anonymous()] {
       _ = outsider.post_call(assigning)
       _ = outsider.post_call(
-        Server.articles.transfer(office.issue_id, entry.id, as_present(entry), next.issue_id)
+        Server.articles.transfer(office.issue_id, entry.id, seen_for_transfer(entry), next.issue_id)
       )
-      _ = outsider.post_call(Server.articles.remove(office.issue_id, entry.id, as_seen(entry)))
+      _ = outsider.post_call(
+        Server.articles.remove(office.issue_id, entry.id, seen_for_removal(entry))
+      )
       _ = outsider.post_call(Server.releases.release(office.issue_id, ready))
       _ = outsider.post_call(Server.order.move_blocker_to_end(office.issue_id, Seen.of(preview)))
       _ = outsider.post_call(holding_over)
@@ -104,9 +106,9 @@ fn set_up_users(name: Str) -> Customer {
   office.hold_over(office.hold_over_preview())
   next.transfer("{name}-3", office)
   office.transfer("{name}-3", next)
-  next.remove(next.entry("{name}-3"))
+  next.remove("{name}-3")
   next.put_back("{name}-3")
-  next.remove(next.entry("{name}-3"))
+  next.remove("{name}-3")
   manager.send(Server.people.set_disabled(leaver_id, true))
   Customer {
     people: [editor],

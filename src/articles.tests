@@ -1,7 +1,7 @@
 import test_tabs { css, wait }
 import server/scenarios { anonymous, becomes_true }
 import ./main { play }
-import ./office { Office, as_present, office_with, volume_with }
+import ./office { Office, office_with, seen_for_transfer, two_issues, volume_with }
 import ./people { invited }
 import ./reports
 
@@ -64,14 +64,14 @@ test "an article can't leave once it's released, or on a report that's out of da
   play(() => {
     office = office_with("4 10?")
     office.release(1)
-    expect office.remove(office.entry("A")) fails e and e.message.ends_with("stay in this issue.")
+    expect office.remove("A") fails e and e.message.ends_with("stay in this issue.")
     expect office.transfer("A", office.with_issue(4)) fails e
       and e.message.ends_with("stay in this issue.")
     expect office.transfer("B", office) fails e and e.message == "It's in that issue already."
 
     seen = office.entry("B")
     office.report("B", 9)
-    expect office.remove(seen) fails e and e.code == "changed_elsewhere"
+    expect office.remove_as_shown(seen) fails e and e.code == "changed_elsewhere"
     expect office.order() == ["A 101–104 released", "B 105–113 ready"]
   })
 }
@@ -81,7 +81,8 @@ test "an article isn't sent to another issue on a report that's out of date" {
     office = office_with("10?")
     (seen, next) = (office.entry("A"), office.with_issue(4))
     office.report("A", 9)
-    moving = Server.articles.transfer(office.issue_id, seen.id, as_present(seen), next.issue_id)
+    moving =
+      Server.articles.transfer(office.issue_id, seen.id, seen_for_transfer(seen), next.issue_id)
     expect office.manager.send(moving) fails e and e.code == "changed_elsewhere"
     expect office.order() + next.order() == ["A 101–109 ready"]
   })
@@ -103,7 +104,11 @@ test "an article only leaves its issue if all of it is as it was shown" (
     }
 
     {
-      if is_transfer { office.transfer_as_seen(shown, next) } else { office.remove(shown) }
+      if is_transfer {
+        office.transfer_as_shown(shown, next)
+      } else {
+        office.remove_as_shown(shown)
+      }
     } catch e {
       expect e.code == "changed_elsewhere"
     }
@@ -282,8 +287,7 @@ test "the dialog says when there's no other issue, and offers one once it's set 
 
 test "an issue that's renumbered under the dialog takes a second press" with test_tabs {
   play(() => {
-    volume = volume_with(["10! 4? 5! 6!", "3!"])
-    (one, two) = (volume[0], volume[1])
+    (one, two) = two_issues("10! 4? 5! 6!", "3!")
     tab = one.manager.open_tab(one.address())
     tab.click("More for B")
     tab.click("Move to another issue")
@@ -302,8 +306,7 @@ test "an issue that's renumbered under the dialog takes a second press" with tes
 
 test "the dialog offers a closed issue, and the refusal says what closed it" with test_tabs {
   play(() => {
-    volume = volume_with(["10!", "3! 4?"])
-    (one, two) = (volume[0], volume[1])
+    (one, two) = two_issues("10!", "3! 4?")
     one.release(1)
     two.release(1)
     tab = two.manager.open_tab(two.address())
@@ -347,7 +350,7 @@ test "an article goes to the issue that was chosen, or else stays with a reason"
         :renumber(place) => others[place % others.size].renumber(fresh_volume, 1, first_page: 1)
         :set_up => others.push(home.with_issue(1, volume: fresh_volume, first_page: 1))
         :remove_and_put_back => {
-          home.remove(home.entry("B"))
+          home.remove("B")
           wait(2s)
           home.put_back("B")
           wait(2s)
@@ -380,8 +383,7 @@ test "an article goes to the issue that was chosen, or else stays with a reason"
 
 test "an article that changed while it was in another issue isn't moved unseen" with test_tabs {
   play(() => {
-    volume = volume_with(["10 4?", "3"])
-    (one, two) = (volume[0], volume[1])
+    (one, two) = two_issues("10 4?", "3")
     tab = one.manager.open_tab(one.address())
     tab.click("More for B")
     tab.click("Move to another issue")

@@ -22,7 +22,7 @@ test "a backup has all that had been saved, whether or not the server was runnin
     office = copy volume_with(["10 4? 5"])[0]
     office.release(1)
     if each(false, true) { start([]) }
-    office.remove(office.entry("B"))
+    office.remove("B")
     saved = (office.board(), office.removed(), office.history())
     is_running = each(true, false)
     if not is_running { kill() }

@@ -153,7 +153,7 @@ fn Comparison.send_at(self, office: Office, place: Int, step: ArticleStep) {
     :recode => office.correct(code, it => {
       it.code = if code.starts_with("P") { code.lower_ascii() } else { code.upper_ascii() }
     })
-    :remove => office.remove(entry)
+    :remove => office.remove_as_shown(entry)
   }
 }
 

@@ -4,10 +4,8 @@ import server/scenarios { becomes_true, kill, start }
 import ../share/terms { Hold }
 import ./issue { issue_of }
 import ./main { play, play_on }
-import ./office { Office, office_at, office_with }
-import ./issues
+import ./office { Office, office_at, office_with, sample_issues }
 import ./releases
-import ./sample
 
 with scenarios
 
@@ -105,10 +103,7 @@ test "an issue that would start after page 999,999 is on hold, and says why" wit
 
 test "an open board follows a shift, which adds no history and stops no form" with test_tabs {
   play(() => {
-    people = office_at("")
-    people.manager.send(Server.sample.load())
-    ids = people.manager.send(Server.issues.list()).map(it => it.id)
-    (three, four) = (Office { ..people, issue_id: ids[1] }, Office { ..people, issue_id: ids[2] })
+    (three, four) = sample_issues()
     tab = four.manager.open_tab(four.address())
     expect tab.has_text(css("hgroup"), "40 pages from page ~314")
     expect tab.texts(css(".block")) == ["~314", "~328", "~332"]

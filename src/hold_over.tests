@@ -1,9 +1,12 @@
+import calls { Edit }
 import test_tabs { css, wait }
 import server/scenarios { becomes_true }
 import ./account { joined }
+import ./article { Report }
 import ./issue { issue_of }
 import ./main { play, play_on }
-import ./office { Office, office_at, volume_with }
+import ./office { Office, office_at, sample_issues, two_issues, volume_with }
+import ./reports
 
 with scenarios
 
@@ -136,11 +139,10 @@ test "anyone can see the preview, and only a managing editor can act on it" {
 
 test "a blocker isn't held over if it's alone in its issue, or that's the volume's last" {
   play(() => {
-    issues = volume_with(["2! 9?", "3!"])
-    (one, two) = (issues[0], issues[1])
+    (one, two) = two_issues("2! 9?", "3!")
     shown = one.hold_over_preview()
     if each(false, true) {
-      one.remove(one.entry("A"))
+      one.remove("A")
       expect one.holding_over() is some(:only_article)
     } else {
       two.renumber(6, 1, first_page: 1)
@@ -213,6 +215,24 @@ test "an open preview that has changed isn't acted on until it's pressed again" 
   })
 }
 
+test "a change to the blocker's note stops holding it over" with test_tabs {
+  play(() => {
+    (three, four) = sample_issues()
+    tab = three.manager.open_tab(three.address())
+    tab.click("Preview the move")
+    entry = three.entry("JC-0398")
+    change = Edit.of(entry.report, Report { ..entry.report, note: "One table will do." })
+    _ = three.manager.send(Server.reports.save(three.issue_id, entry.id, change))
+    before = [three.order(), four.order()]
+    if each(false, true) {
+      expect becomes_true(10s, () => tab.screen().contains("One table will do."))
+    }
+
+    tab.click("Hold it over")
+    expect tab.has_text(css("dialog"), "changed") and [three.order(), four.order()] == before
+  })
+}
+
 test "a blocker that's last in its issue has a preview, with no button for the others"
     with test_tabs {
   play(() => {
@@ -244,19 +264,9 @@ test "a screen says why its blocker can't be held over, and a later board says n
 
 // ## Several changes under an open preview
 
-// B blocks No. 1.
-fn two_issues() -> (Office, Office) {
-  issues = volume_with(["10 4? 5 6", "3"])
-  (copy issues[0], copy issues[1])
-}
-
-fn Office.pages(self) -> List<Text> {
-  @board().entries.map(it => "{it.details.code} {it.span.label()}")
-}
-
 test "a preview doesn't move another article, though nothing blocked in between" with test_tabs {
   play(() => {
-    (one, two) = two_issues()
+    (one, two) = two_issues("10 4? 5 6", "3")
     tab = one.manager.open_tab(if each(false, true) { "/volumes/5" } else { one.address() })
     tab.click("Preview the move")
     one.report("B", 4)
@@ -295,8 +305,7 @@ test "a preview has only Close once every count is firm" with test_tabs {
 
 test "a press is refused again if the blocker changes after a refusal" with test_tabs {
   play(() => {
-    volume = volume_with(["10! 4? 5! 6!", "3!"])
-    (one, two) = (volume[0], volume[1])
+    (one, two) = two_issues("10! 4? 5! 6!", "3!")
     tab = one.manager.open_tab(one.address())
     tab.click("Preview the move")
     for (settled, doubted) in [("B", "C"), ("C", "D")] {
@@ -350,7 +359,7 @@ test "holding over is stopped by a change, though it wasn't offered just before"
 
 test "a corrected title ahead of the blocker doesn't stop holding it over" with test_tabs {
   play(() => {
-    (one, two) = two_issues()
+    (one, two) = two_issues("10 4? 5 6", "3")
     tab = one.manager.open_tab(one.address())
     tab.click("Preview the move")
     one.correct("A", it => { it.title = "Nickel catalysis" })

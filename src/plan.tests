@@ -4,7 +4,7 @@ import server/scenarios { becomes_true }
 import ./account { joined, signed_in }
 import ./issue { issue_of }
 import ./main { play, play_on }
-import ./office { Office, office_at, volume_with }
+import ./office { office_at, volume_with }
 import ./sample
 
 with scenarios, test_tabs
@@ -54,7 +54,7 @@ test "an empty issue is named if it has articles after it, and comes before any 
     issues[2].add("Z", "2?")
     tab.reload()
     expect tab.texts(css(".figure")) == ["Page 110", "Vol. 5, No. 2", "1 firm article"]
-    issues[2].remove(issues[2].entry("Z"))
+    issues[2].remove("Z")
     issues[1].delete()
     tab.reload()
     expect tab.texts(css(".figure")) == ["Page 115", "Nothing"]

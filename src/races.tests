@@ -10,7 +10,7 @@ import ./articles
 import ./board
 import ./issue { issue_of }
 import ./main { play, play_on }
-import ./office { Office, as_present, as_seen, office_at, office_with, volume_with }
+import ./office { Office, office_at, office_with, seen_for_transfer, two_issues }
 import ./order
 import ./people
 import ./releases
@@ -114,7 +114,12 @@ test "when two transfers of an article race, it ends up in exactly one issue" (_
     office = office_with("4?")
     (entry, next, later) = (office.entry("A"), office.with_issue(4), office.with_issue(5))
     moves = [next, later].map(
-      it => Server.articles.transfer(office.issue_id, entry.id, as_present(entry), it.issue_id)
+      it => Server.articles.transfer(
+        office.issue_id,
+        entry.id,
+        seen_for_transfer(entry),
+        it.issue_id,
+      )
     )
     if first_wins(() => office.manager.send(moves[0]), () => office.manager.send(moves[1])) {
       expect [office, next, later].map(it => it.order()) == [[], ["A 101–104 blocking"], []]
@@ -129,7 +134,7 @@ test "when two managing editors race to put an article back, it's back once" (_s
   play(() => {
     office = office_with("4 6 2")
     (entry, other) = (office.entry("B"), people.invited("jo", :managing_editor).0)
-    office.remove(entry)
+    office.remove_as_shown(entry)
     putting_back = Server.articles.put_back(office.issue_id, entry.id)
     _ = first_wins(() => office.manager.send(putting_back), () => other.send(putting_back))
     expect office.order() == ["A 101–104 ready", "B 105–110 ready", "C 111–112 ready"]
@@ -143,7 +148,7 @@ test "when putting back races the release of what followed it, no released page 
   set_time_limit(5m)
   play(() => {
     office = office_with("4 6")
-    office.remove(office.entry("A"))
+    office.remove("A")
     releasing = Server.releases.release(office.issue_id, office.board().releasable)
     (is_released, _) = simulate(
       only: [],
@@ -165,8 +170,7 @@ test "when holding over races a new count, it never frees other pages than it sh
 ) {
   set_time_limit(5m)
   play(() => {
-    issues = volume_with(["2! 9?", "3!"])
-    (one, two) = (issues[0], issues[1])
+    (one, two) = two_issues("2! 9?", "3!")
     (preview, entry) = (one.hold_over_preview(), one.entry("B"))
     change = Edit.of(entry.report, Report { pages: 8, is_firm: true })
     reporting = Server.reports.save(one.issue_id, entry.id, change)

@@ -1,20 +1,15 @@
 // Removing articles, and putting them back.
-import calls { Edit }
 import test_tabs { css, wait }
 import server/scenarios { anonymous, becomes_true, kill, start }
 import ./account { joined }
-import ./article { Report }
 import ./articles
 import ./board
-import ./desk
 import ./history
 import ./issue { issue_of }
 import ./main { play, play_on }
-import ./office { Office, office_at, volume_with }
+import ./office { Office, office_at, sample_issues, two_issues, volume_with }
 import ./people { invited }
 import ./releases
-import ./reports
-import ./sample
 import ./issues
 
 with scenarios
@@ -22,17 +17,11 @@ with scenarios
 // Vol. 5, No. 1 starts on page 1. B is finished, and C is an estimate.
 fn four_articles() -> Office { copy volume_with(["10 4! 6? 5"])[0] }
 
-fn Office.withdraw(self, code: Str) { @remove(@entry(code)) }
-
-fn Office.desk(self) -> List<Text> {
-  @editor.send(Server.desk.mine()).map(it => Text(it.entry.details.code)).sorted()
-}
-
 test "removed articles are listed latest first, take no pages, and outlast a restart" {
   play(() => {
     office = four_articles()
     next = office.with_issue(2, volume: 5)
-    for code in ["B", "D", "A"] { office.withdraw(code) }
+    for code in ["B", "D", "A"] { office.remove(code) }
     kill()
     start([])
     expect office.removed() == ["A 10", "D 5", "B 4"] and next.removed() == []
@@ -48,8 +37,8 @@ test "an article that goes to another issue, or can't be removed, isn't listed" 
     office.release(1)
     seen = office.entry("C")
     office.report("C", 7)
-    expect office.withdraw("A") fails _
-    expect office.remove(seen) fails _
+    expect office.remove("A") fails _
+    expect office.remove_as_shown(seen) fails _
     expect office.removed() == []
   })
 }
@@ -57,11 +46,11 @@ test "an article that goes to another issue, or can't be removed, isn't listed" 
 test "an issue with only removed articles is empty, and deleting it drops just its own list" {
   play(() => {
     other = four_articles()
-    other.withdraw("B")
+    other.remove("B")
     office = other.with_issue(1, volume: 6, first_page: 1)
     for code in ["F", "G"] {
       office.add(code, "3")
-      office.withdraw(code)
+      office.remove(code)
     }
 
     office.delete()
@@ -72,13 +61,11 @@ test "an issue with only removed articles is empty, and deleting it drops just i
 
 // ## Putting back
 
-fn Office.codes(self) -> Text { @board().entries.map(it => it.details.code).join("") }
-
 test "an article goes back as it was, just before the one that followed it" {
   play(() => {
     office = four_articles()
     was = office.entry("B")
-    office.withdraw("B")
+    office.remove("B")
     expect office.desk() == ["A", "C", "D"]
     office.move("D", "A")
     office.put_back("B")
@@ -94,8 +81,8 @@ test "an article goes back as it was, just before the one that followed it" {
 test "an article goes last if the one that followed it isn't in the issue" {
   play(() => {
     office = four_articles()
-    office.withdraw("B")
-    office.withdraw("C")
+    office.remove("B")
+    office.remove("C")
     expect office.removed() == ["C 6", "B 4"]
     (first, second, codes) = each(("C", "B", "ABCD"), ("B", "C", "ACDB"))
     office.put_back(first)
@@ -107,7 +94,7 @@ test "an article goes last if the one that followed it isn't in the issue" {
 test "an article that was last goes last again, after a restart" {
   play(() => {
     office = four_articles()
-    office.withdraw("D")
+    office.remove("D")
     office.add("E", "2?")
     kill()
     start([])
@@ -120,10 +107,10 @@ test "an article that was last goes last again, after a restart" {
 test "an article that's removed again is listed once, as it was the second time" {
   play(() => {
     office = four_articles()
-    office.withdraw("C")
+    office.remove("C")
     office.put_back("C")
     office.report("C", 7)
-    office.withdraw("C")
+    office.remove("C")
     expect office.removed() == ["C 7"]
     office.put_back("C")
     expect office.order()[2] == "C 15–21 ready"
@@ -134,7 +121,7 @@ test "an article goes back to an editor who has left" {
   play(() => {
     office = four_articles()
     was = office.entry("B")
-    office.withdraw("B")
+    office.remove("B")
     office.manager.send(Server.people.set_disabled(office.editor_id, true))
     office.put_back("B")
     expect office.entry("B") == was
@@ -145,7 +132,7 @@ test "only a managing editor can put an article back" {
   play(() => {
     office = four_articles()
     putting_back = Server.articles.put_back(office.issue_id, office.entry("B").id)
-    office.withdraw("B")
+    office.remove("B")
     for other in [office.editor, joined("vi")] {
       expect other.send(putting_back) fails e and e.kind is :forbidden
     }
@@ -159,14 +146,13 @@ type Obstacle = closed | id_taken | moved_on | removed_elsewhere
 
 test "if an article can't be put back, the refusal says why, and nothing changes" {
   play(() => {
-    issues = volume_with(["10 4 6", "5"])
-    (one, two) = (issues[0], issues[1])
+    (one, two) = two_issues("10 4 6", "5")
     putting_back = Server.articles.put_back(one.issue_id, one.entry("B").id)
-    one.withdraw("B")
+    one.remove("B")
     obstacle = Obstacle.all[each(0..Obstacle.all.size)]
     reason = match obstacle {
       :closed => {
-        one.withdraw("C")
+        one.remove("C")
         one.release(1)
         two.release(1)
         "Vol. 5, No. 1 is closed, since Vol. 5, No. 2 has released pages."
@@ -178,14 +164,14 @@ test "if an article can't be put back, the refusal says why, and nothing changes
       :moved_on | :removed_elsewhere => {
         one.put_back("B")
         one.transfer("B", two)
-        if obstacle is :removed_elsewhere { two.withdraw("B") }
+        if obstacle is :removed_elsewhere { two.remove("B") }
         "That article is no longer on this list. The history says what happened to it."
       }
     }
 
-    before = issues.map(it => (it.board(), it.removed(), it.history()))
+    before = [one, two].map(it => (it.board(), it.removed(), it.history()))
     expect one.manager.send(putting_back) fails e and e.message == reason
-    expect issues.map(it => (it.board(), it.removed(), it.history())) == before
+    expect [one, two].map(it => (it.board(), it.removed(), it.history())) == before
   })
 }
 
@@ -193,7 +179,7 @@ test "an article can go back just behind released ones" {
   play(() => {
     office = copy volume_with(["10 4 6"])[0]
     (code, released) = each(("B", 1), ("C", 2))
-    office.withdraw(code)
+    office.remove(code)
     office.release(released)
     office.put_back(code)
     expect office.board().entries.map(it => it.span.label()) == ["1–10", "11–14", "15–20"]
@@ -207,7 +193,7 @@ test "an article goes last if the one that followed it has been released" {
       (2, ["A 1–10 released", "C 11–15 released", "D 16–21 ready", "B 22–25 blocking"]),
       (1, ["A 1–10 released", "B 11–14 blocking", "C 15–19 waiting", "D 20–25 waiting"]),
     )
-    office.withdraw("B")
+    office.remove("B")
     office.release(released)
     office.put_back("B")
     expect office.order() == expected
@@ -223,7 +209,7 @@ test "a count that changed before a removal still stops an older release preview
       for pages in [5, 4] { office.report("B", pages) }
     }
 
-    office.withdraw("B")
+    office.remove("B")
     office.put_back("B")
     if is_changed {
       expect office.manager.send(releasing) fails e and e.message.contains("B was changed")
@@ -242,8 +228,8 @@ test "everyone who is signed in sees the list, once there's something in it" wit
     reader = [office.manager, office.editor, joined("vi")][who]
     tab = reader.open_tab(office.address())
     expect not tab.is_visible("Removed articles")
-    office.withdraw("B")
-    office.withdraw("C")
+    office.remove("B")
+    office.remove("C")
     tab.reload()
     expect tab.is_visible("Removed articles")
     expect tab.texts(css(".removed li div")) == ["Paper C C · 6 pages", "Paper B B · 4 pages"]
@@ -252,14 +238,6 @@ test "everyone who is signed in sees the list, once there's something in it" wit
     expect anonymous().send(Server.board.removed(office.issue_id)) fails e and e.kind is :signed_out
     expect not anonymous().open_tab(office.address()).screen().contains("Paper")
   })
-}
-
-// Returns the sample's No. 3 and No. 4.
-fn sample_issues() -> (Office, Office) {
-  people = office_at("")
-  people.manager.send(Server.sample.load())
-  listed = people.manager.send(Server.issues.list())
-  (Office { ..people, issue_id: listed[1].id }, Office { ..people, issue_id: listed[2].id })
 }
 
 test "the sample's blocker is removed and put back, and its volume follows" with test_tabs {
@@ -303,7 +281,7 @@ test "the sample's blocker goes back last, once what it held up is released" wit
   play(() => {
     (three, _) = sample_issues()
     was = three.entry("JC-0398")
-    three.withdraw("JC-0398")
+    three.remove("JC-0398")
     three.release(three.board().releasable.size)
     tab = three.manager.open_tab(three.address())
     expect tab.texts(css(".figure"))[0] == "Page 267"
@@ -325,7 +303,7 @@ test "the sample's blocker goes back last, once what it held up is released" wit
 test "the second managing editor to press is told that it's already back" with test_tabs {
   play(() => {
     office = four_articles()
-    office.withdraw("B")
+    office.remove("B")
     first = office.manager.open_tab(office.address())
     second = invited("jo", :managing_editor).0.open_tab(office.address())
 
@@ -353,7 +331,7 @@ test "the second managing editor to press is told that it's already back" with t
 test "a press whose reply is lost puts the article back once, with no refusal" with test_tabs {
   play(() => {
     office = four_articles()
-    office.withdraw("B")
+    office.remove("B")
     tab = office.manager.open_tab(office.address())
     tab.set_network(:lost_reply(1))
     tab.click("Put back B")
@@ -368,7 +346,7 @@ test "a deleted issue's board puts nothing back, even if its number is in use ag
   play(() => {
     office = office_at("").with_issue(1, volume: 6, first_page: 1)
     office.add("F", "3")
-    office.withdraw("F")
+    office.remove("F")
     (tab, stale) =
       (office.manager.open_tab(office.address()), office.manager.open_tab(office.address()))
     stale.set_network(:late_request(20s))
@@ -383,24 +361,6 @@ test "a deleted issue's board puts nothing back, even if its number is in use ag
     expect again.order() + again.removed() == []
     expect office.manager.send(Server.issues.list()).map(it => it.id) == [again.issue_id]
     expect office.history()[0] == "deleted Vol. 6, No. 1"
-  })
-}
-
-test "a change to the blocker's note stops holding it over" with test_tabs {
-  play(() => {
-    (three, four) = sample_issues()
-    tab = three.manager.open_tab(three.address())
-    tab.click("Preview the move")
-    entry = three.entry("JC-0398")
-    change = Edit.of(entry.report, Report { ..entry.report, note: "One table will do." })
-    _ = three.manager.send(Server.reports.save(three.issue_id, entry.id, change))
-    before = [three.order(), four.order()]
-    if each(false, true) {
-      expect becomes_true(10s, () => tab.screen().contains("One table will do."))
-    }
-
-    tab.click("Hold it over")
-    expect tab.has_text(css("dialog"), "changed") and [three.order(), four.order()] == before
   })
 }
 

@@ -5,24 +5,15 @@ import ./article { Report }
 import ./issue { issue_of }
 import ./issue_details
 import ./main { play, play_on }
-import ./office { Office, office_at }
+import ./office { Office, office_at, two_issues }
 import ./releases
 import ./reports
 
 with scenarios
 
-// Vol. 5, No. 1 has A, at about 10 pages. No. 2 has B, which is firm at 5.
-fn two_issues() -> (Office, Office) {
-  people = office_at("")
-  (one, two) = (people.with_issue(1, volume: 5, first_page: 1), people.with_issue(2, volume: 5))
-  one.add("A", "10?")
-  two.add("B", "5")
-  (one, two)
-}
-
 test "an issue isn't released until the one before it is, and then only from the next page" {
   play(() => {
-    (one, two) = two_issues()
+    (one, two) = two_issues("10?", "5")
     waiting = "This issue is waiting for Vol. 5, No. 1, which isn't fully released."
     expect two.release_regardless() fails e and e.message == waiting
     one.report("A", 8)
@@ -106,7 +97,7 @@ test "a volume's lowest-numbered issue may start anywhere" {
 test "a board says what its first release waits for, and the preview what it closes"
     with test_tabs {
   play(() => {
-    (one, two) = two_issues()
+    (one, two) = two_issues("10?", "5")
     tab = two.manager.open_tab(two.address())
     expect tab.texts(css(".hold"))
       == ["This issue is waiting for Vol. 5, No. 1, which isn't fully released."]
@@ -153,7 +144,7 @@ test "a preview names the nearest earlier issue, or else just the numbers that i
 
 test "an issue that's on hold shows its own blocker, and nothing that's ready" with test_tabs {
   play(() => {
-    (_, two) = two_issues()
+    (_, two) = two_issues("10?", "5")
     two.add("C", "3?")
     two.add("D", "2!")
     waiting = "This issue is waiting for Vol. 5, No. 1, which isn't fully released."
