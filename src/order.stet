@@ -53,6 +53,8 @@ export mutation move_blocker_to_end(
 
   claim db.changed_only_issue(old db, issue_id)
   claim db.changed_only_articles(old db, issue_id)
+  claim db.saved_issue(issue_id) == (old db).saved_issue(issue_id)
+    or db.has_more_history_than(old db, issue_id)
 
   var saved = db.issue_to_manage(tx, issue_id)
   (volume, place) = db.volume_of(user, issue_id)
