@@ -174,6 +174,8 @@ pub spec fn lists(placed: Placed, is_on_hold: Bool, rows: [Entry]) -> Bool {
 }
 
 pub fn entries(db: State, user: User, volume: Volume, placed: Placed) -> List<Entry> {
+  claim lists(placed, volume.hold_on(placed) is not none, result)
+
   entries_with_hold(db, user, placed, volume.hold_on(placed))
 }
 
