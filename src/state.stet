@@ -79,7 +79,7 @@ pub State is saved_state.Stored {
   staff_role = Role.managing_editor.rank  // The lowest rank for an export that takes `Staff`.
 
   // This runs after every change, whichever mutation made it. If a rule is broken, nothing is
-  // saved. state/rules.stet has the test for each, in the same order.
+  // saved. state/rules.stet has the function for each, in the same order.
   fn rules(before: State, after: State, edit tx: Tx) {
     // A new table won't compile until it's listed here, so that its rules aren't forgotten.
     State { names: _, issues: _, events: _, first_pages: _, removals: _ } = after

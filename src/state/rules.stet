@@ -1,5 +1,5 @@
-// The test for each of `State.rules`, which says which are proved. Each compares the state before a
-// change with the state after it.
+// A function for each of `State.rules`, which says which are proved. Each compares the state before
+// a change with the state after it.
 part of state
 
 // ## Names and roles
