@@ -111,11 +111,10 @@ pub fn Volume.wait_for_turn(self, placed: Placed) -> Hold? {
 
   if placed.saved.has_release() { return none }
   if placed.is_too_late() { return :too_late }
-  @issues
-    .first_where(
-      it => it.saved.details.precedes(placed.saved.details) and not it.saved.is_complete()
-    )
-    .map(it => Hold.earlier_issue(it.saved.details.name()))
+  awaited = try @issues.find_where(
+    it => it.saved.details.precedes(placed.saved.details) and not it.saved.is_complete()
+  )
+  Hold.earlier_issue(@issues[awaited].saved.details.name())
 }
 
 // Says why an issue's first release would be refused, even if it were of just one article.
